@@ -1,0 +1,138 @@
+// Finds what's left of each line without the comment's delimiters, gutter and margin.
+
+import ./fragment { Fragment }
+
+const tab_width = 4
+const blanks = ascii_set(" \t")
+const string_prefixes = ascii_set("rRuU")
+
+// A marker comes before any that it begins with.
+const line_markers: List<Text> = [
+  "///<", "//!<", "///", "//!", "//", "#'", "#:", "##", "#", "---", "--", ";;;", ";;", "%",
+]
+
+// Returns one fragment for each line, from the opening delimiter's line to the closing one's.
+pub fn strip(raw: Str) -> List<Fragment> {
+  file = Fragment { text: raw, start: 0 }
+  whole = file.strip_prefix("\u{feff}") else file
+  if inside_block(whole.trim()) is some(inside) { return without_stars(inside.lines()) }
+  if inside_quotes(whole.trim()) is some(inside) { return without_hanging_margin(inside.lines()) }
+
+  lines = whole.lines()
+  for marker in line_markers {
+    if lines.all(line => line.text.is_blank() or line.trim().text.starts_with(marker)) {
+      return without_markers(lines, marker)
+    }
+  }
+
+  without_hanging_margin(lines)
+}
+
+// Counts the columns of a line's indentation.
+pub fn indent_of(line: Str) -> Int {
+  var columns = 0
+  for byte in line.bytes.span(blanks) { columns = column_after(columns, byte) }
+  columns
+}
+
+fn column_after(column: Int, blank: u8) -> Int {
+  if blank == '\t' { (column + 1).round_up(tab_width) } else { column + 1 }
+}
+
+// The closing delimiter is optional here and for quotes, since an editor sees unfinished comments.
+fn inside_block(whole: Fragment) -> Fragment? {
+  var inside = try whole.strip_prefix("/*")
+  if inside.strip_suffix("*/") is some(open) {
+    // More stars belong to the delimiter, unless they touch a word, as in `**bold***/`.
+    bare = open.text.trim_end_chars("*")
+    inside = if bare.bytes.last() is some(last) and not last.is_space() {
+      open
+    } else {
+      open.before(bare.size)
+    }
+  }
+
+  inside = inside.strip_prefix("!") else inside.skip(inside.text.bytes.skip(0, "*"))
+  inside.strip_prefix("< ") else inside
+}
+
+fn inside_quotes(whole: Fragment) -> Fragment? {
+  quoted = if string_prefixes.has(try whole.text.get(0)) { whole.skip(1) } else { whole }
+  quotes = if quoted.text.starts_with("'") { "'''" } else { `"""` }
+  inside = try quoted.strip_prefix(quotes)
+  inside.strip_suffix(quotes) else inside
+}
+
+fn without_markers(lines: [Fragment], marker: Str) -> List<Fragment> {
+  from lines
+
+  // Repeats of the marker's character are decoration too, as in `##` or a ruler of slashes.
+  bare = lines.map(line => {
+    rest = line.trim().strip_prefix(marker) else return line
+    rest.skip(rest.text.bytes.find_where(byte => byte != marker[0]) else rest.text.size)
+  })
+
+  margin = margin_of(bare)
+  bare.map(line => dedent(line, margin))
+}
+
+fn without_stars(lines: [Fragment]) -> List<Fragment> {
+  second = lines[1..].first_where(line => not line.text.is_blank())
+    else return without_hanging_margin(lines)
+  gutter = indent_of(second.text)
+  if after_star(second, gutter) is none { return without_hanging_margin(lines) }
+
+  // Text on the opening line stands two columns past the gutter, as `/** a` does over ` *  b`.
+  opening = lines[0].trim()
+  var margin = margin_of(lines[1..].filter_map(line => after_star(line, gutter)))
+  if not opening.is_empty() { margin = min(margin, 2) }
+
+  var bare: List<Fragment> = [opening]
+  for line in lines[1..] {
+    bare.push(match after_star(line, gutter) {
+      some(rest) => dedent(rest, margin)
+      none => dedent(line, gutter + 1 + margin)
+    })
+  }
+
+  bare
+}
+
+// A star that's out of line and touches a word, as in `*next = 0`, belongs to the text.
+fn after_star(line: Fragment, gutter: Int) -> Fragment? {
+  rest = try line.trim().strip_prefix("*")
+  if rest.text.bytes.all(byte => byte == '*') { return rest.skip(rest.text.size) }
+  if indent_of(line.text) == gutter or rest.text[0].is_space() { rest } else { none }
+}
+
+// The first line follows the opening delimiter, so only the others show where the margin is.
+fn without_hanging_margin(lines: [Fragment]) -> List<Fragment> {
+  opening = lines[0].trim()
+  var margin = margin_of(lines[1..])
+
+  // Under an opening such as `Args:`, the other lines may all be indented on purpose.
+  is_label = opening.text.ends_with("::")
+    or (opening.text.ends_with(":") and not opening.text.has(' ') and opening.text[0].is_letter())
+  if is_label and lines[1..].first_where(line => not line.text.is_blank()) is some(second) {
+    if indent_of(second.text) == margin { margin = 0 }
+  }
+
+  var bare: List<Fragment> = [opening]
+  for line in lines[1..] { bare.push(dedent(line, margin)) }
+  bare
+}
+
+fn margin_of(lines: [Fragment]) -> Int {
+  lines.filter(line => not line.text.is_blank()).map(line => indent_of(line.text)).min() else 0
+}
+
+fn dedent(line: Fragment, margin: Int) -> Fragment {
+  var column = 0, size = 0
+  for byte in line.text.bytes.span(blanks) {
+    column = column_after(column, byte)
+    if column > margin { break }
+    size += 1
+  }
+
+  line.skip(size)
+}

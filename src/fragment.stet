@@ -1,0 +1,44 @@
+// A borrowed part of a comment, which keeps its offset however it's cut up.
+
+pub data Fragment { text: Str, start: Int }
+
+pub fn Fragment.end(self) -> Int { @start + @text.size }
+
+pub fn Fragment.is_empty(self) -> Bool { @text.is_empty() }
+
+pub fn Fragment.before(self, at: Int) -> Fragment { Fragment { text: @text[..at], start: @start } }
+
+pub fn Fragment.skip(self, size: Int) -> Fragment {
+  Fragment { text: @text[size..], start: @start + size }
+}
+
+pub fn Fragment.trim(self) -> Fragment {
+  rest = @text.trim_start()
+  Fragment { text: rest.trim_end(), start: @end() - rest.size }
+}
+
+pub fn Fragment.strip_prefix(self, prefix: Str) -> Fragment? {
+  from self
+
+  if @text.starts_with(prefix) { @skip(prefix.size) } else { none }
+}
+
+pub fn Fragment.strip_suffix(self, suffix: Str) -> Fragment? {
+  from self
+
+  if @text.ends_with(suffix) { @before(@text.size - suffix.size) } else { none }
+}
+
+// Splits at LF, CR LF or CR. There's always one more line than there are line breaks.
+pub fn Fragment.lines(self) -> List<Fragment> {
+  var lines = List<Fragment>(), start = 0
+  for at, byte in @text.bytes {
+    if byte == '\n' or (byte == '\r' and @text.get(at + 1) != '\n') {
+      lines.push(@before(at).skip(start))
+      start = at + 1
+    }
+  }
+
+  lines.push(@skip(start))
+  lines
+}
