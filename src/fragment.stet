@@ -42,3 +42,9 @@ pub fn Fragment.lines(self) -> List<Fragment> {
   lines.push(@skip(start))
   lines
 }
+
+// Splits off the first word, and trims the rest.
+pub fn Fragment.cut_word(self) -> (Fragment, Fragment) {
+  size = @text.bytes.find_where(byte => byte.is_space()) else @text.size
+  (@before(size), @skip(size).trim())
+}
