@@ -6,8 +6,8 @@ import ./fragment { Fragment }
 
 const code_directives: List<Text> = ["code", "code-block", "sourcecode", "doctest", "testcode"]
 
-// `end` is the index of the line after the block, and `code` leaves out its delimiters.
-pub data CodeBlock { end: Int, code: Fragment, language: Fragment? = none }
+// The block takes the lines `first..end`, and `code` leaves out its delimiters.
+pub data CodeBlock { first: Int, end: Int, code: Fragment, language: Fragment? = none }
 
 pub data CodeMap {
   blocks: List<CodeBlock>,
@@ -58,7 +58,7 @@ fn doctest(comment: Comment, first: Int) -> CodeBlock? {
     lines[index].is_blank() or lines[index].indent < lines[first].indent
   })
 
-  CodeBlock { end, code: comment.passage(first, end) }
+  CodeBlock { first, end, code: comment.passage(first, end) }
 }
 
 // As in Markdown, a fence that's never closed takes the rest of the comment.
@@ -80,7 +80,7 @@ fn fenced(comment: Comment, first: Int) -> CodeBlock? {
   })
 
   code = comment.between(line.end(), lines[closing - 1].end)
-  CodeBlock { end: min(closing + 1, lines.size), code, language: info.cut_word().0 }
+  CodeBlock { first, end: min(closing + 1, lines.size), code, language: info.cut_word().0 }
 }
 
 // Tildes that are as long as the title above them underline it.
@@ -148,7 +148,11 @@ fn delimited(comment: Comment, first: Int, start: Int, open: Str, close: Str) ->
     (before, after) = lowered.cut_text(close)
     if before.contains(open) { return none }
     if after is not none {
-      return CodeBlock { end: index + 1, code: comment.between(start, line.start + before.size) }
+      return CodeBlock {
+        first,
+        end: index + 1,
+        code: comment.between(start, line.start + before.size),
+      }
     }
   }
 
@@ -174,7 +178,7 @@ fn literal(comment: Comment, head: Int) -> CodeBlock? {
   }
 
   code = comment.between(comment.lines[first - 1].end, comment.lines[end - 1].end)
-  CodeBlock { end, code, language }
+  CodeBlock { first: head, end, code, language }
 }
 
 // Finds each `{@code …}` and `{@snippet …}` that runs over a line break, by the line it opens on.
@@ -202,6 +206,7 @@ fn snippet(comment: Comment, first: Int, inline_tag: Fragment?) -> CodeBlock? {
   if tag.start != line.start { return none }
   if line.text != "\{@code" and not line.text.starts_with("\{@snippet") { return none }
   CodeBlock {
+    first,
     end: comment.line_at(tag.end()) + 1,
     code: comment.between(line.end(), tag.end() - 1),
   }
