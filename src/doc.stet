@@ -14,3 +14,7 @@ pub data Doc {
 
 // A tag, section or field that isn't known, or a part of a known one that couldn't be read.
 pub data Unknown { name: Excerpt, body: Excerpt?, span: Span }
+
+// `keyword` is for one that's listed as a keyword argument, `variadic` for `*args` or `...rest`,
+// and `variadic_keywords` for `**kwargs`.
+pub type ParameterKind = plain | keyword | variadic | variadic_keywords

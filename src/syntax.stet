@@ -1,0 +1,174 @@
+// The pieces of grammar that the conventions share: brackets, separators, names and types.
+
+import ./doc { ParameterKind }
+import ./fragment { Fragment }
+
+pub const blanks = ascii_set(" \t")
+const name_ends = ascii_set(" \t\n,:(")
+const dashes: List<Text> = ["--", "-", "–", "—"]
+
+// If the text starts with `open`, returns what's inside the brackets and what follows them.
+pub fn cut_bracketed(part: Fragment, open: u8, close: u8) -> (Fragment, Fragment)? {
+  text = part.text
+  if text.get(0) != open { return none }
+  var depth = 0
+  for at, byte in text.bytes {
+    is_quoted = text.get(at - 1) is some('"' | '\'') and text.get(at - 1) == text.get(at + 1)
+    if is_quoted { continue }
+    if byte == open { depth += 1 }
+    if byte == close { depth -= 1 }
+    if depth == 0 { return (part.before(at).skip(1).trim(), part.skip(at + 1)) }
+  }
+
+  none
+}
+
+// The first position that matches, leaving out those in brackets or backticks.
+pub fn find_unbracketed(text: Str, matches: fn(Int) -> Bool) -> Int? {
+  var depth = 0, is_in_code = false
+  for at, byte in text.bytes {
+    if byte == '`' and text.get(at - 1) != '`' { is_in_code = not is_in_code }
+    if is_in_code { continue }
+    if depth == 0 and matches(at) { return at }
+    if byte is '(' | '[' | '{' | '<' { depth += 1 }
+    if byte is ')' | ']' | '}' | '>' and depth > 0 { depth -= 1 }
+  }
+
+  none
+}
+
+// Splits off the first word, which may hold spaces in brackets, as `Map<K, V>` does.
+pub fn cut_term(part: Fragment) -> (Fragment, Fragment) {
+  size = find_unbracketed(part.text, at => part.text[at].is_space()) else part.text.size
+  word = part.before(size)
+  term = word.strip_suffix(":") else word.strip_suffix(",") else word
+  (term, part.skip(term.text.size))
+}
+
+pub fn skip_blanks(part: Fragment) -> Fragment { part.skip(part.text.bytes.skip(0, blanks)) }
+
+// Returns what follows the colon or dash that sets a description off from a name. A dash on the
+// next line is a bullet, and one that touches a word is a minus sign.
+pub fn after_separator(part: Fragment) -> Fragment? {
+  text = skip_blanks(part)
+  if text.strip_prefix(":") is some(rest) and (text.start == part.start or is_at_break(rest)) {
+    return rest
+  }
+
+  for dash in dashes {
+    if text.strip_prefix(dash) is some(rest) and is_at_break(rest) { return rest }
+  }
+
+  none
+}
+
+pub fn without_separator(part: Fragment) -> Fragment { (after_separator(part) else part).trim() }
+
+fn is_at_break(rest: Fragment) -> Bool { rest.is_empty() or rest.text[0].is_space() }
+
+// A parameter's name, and what the marks around it say.
+pub data Name {
+  bare: Fragment,
+  kind: ParameterKind = :plain,
+  is_optional: Bool = false,
+  default: Fragment? = none,
+}
+
+// Reads a name such as `x`, `**x**`, `*args`, `...rest`, `x?` or `x=1`.
+pub fn read_name(written: Fragment) -> Name? {
+  var name = Name { bare: unquote(written) }
+  if name.bare.text.find('=') is some(at) {
+    name = Name {
+      bare: name.bare.before(at).trim(),
+      is_optional: true,
+      default: name.bare.skip(at + 1),
+    }
+  }
+
+  if name.bare.strip_suffix("?") is some(bare) { name = Name { ..name, bare, is_optional: true } }
+  if name.bare.text == "..." { return Name { ..name, kind: :variadic } }
+
+  marks = name.bare.text.bytes.span(name_marks)
+  stars = marks.count(mark => mark == '*')
+  name.bare = name.bare.skip(marks.size)
+  if stars > 0 {
+    name.kind = if stars == 1 { :variadic } else { :variadic_keywords }
+  }
+
+  if (name.bare.strip_prefix("...") else name.bare.strip_suffix("...")) is some(bare) {
+    name = Name { ..name, bare, kind: :variadic }
+  }
+
+  if is_identifier(name.bare.text) { name } else { none }
+}
+
+// A backslash escapes a star in reStructuredText, and an ampersand marks a reference.
+const name_marks = ascii_set("*\\&")
+
+fn unquote(written: Fragment) -> Fragment {
+  var name = written
+  for quote in ["**", "*", "``", "`"] {
+    if name.strip_prefix(quote) is some(rest) { name = rest.strip_suffix(quote) else name }
+  }
+
+  name
+}
+
+// This allows a path to a member, such as `items[].id`.
+fn is_identifier(name: Str) -> Bool {
+  first = name.get(0) else return false
+  is_initial(first) and not name.ends_with(".") and name.bytes.all(byte => {
+    is_initial(byte) or byte.is_digit() or byte is '.' | '-' | '[' | ']'
+  })
+}
+
+fn is_initial(byte: u8) -> Bool { byte.is_letter() or byte is '_' | '$' or byte >= 0x80 }
+
+// Reads one name, or several with commas between them, and returns what follows.
+pub fn cut_names(part: Fragment, allows_spaces: Bool) -> (List<Name>, Fragment)? {
+  var names = List<Name>(), start = 0
+  loop {
+    decreases part.text.size - start
+
+    end = start + part.text.bytes[start..].find_in_or_end(name_ends)
+    names.push(try read_name(part.before(end).skip(start)))
+    if part.text.get(end) != ',' { return (names, part.skip(end)) }
+    if not allows_spaces and is_at_break(part.skip(end + 1)) { return (names, part.skip(end + 1)) }
+    start = part.text.bytes.skip(end + 1, blanks)
+  }
+}
+
+// A parameter's type, and what the notes around it say.
+pub data Type {
+  bare: Fragment,
+  is_optional: Bool = false,
+  is_variadic: Bool = false,
+  default: Fragment? = none,
+}
+
+// Reads a type such as `int, optional`, `int, default 5`, `number=` or `...number`.
+pub fn read_type(written: Fragment) -> Type {
+  var read = Type { bare: written.trim() }
+  text = read.bare.text
+  if find_unbracketed(text, at => text.bytes[at..].starts_with(", default")) is some(at) {
+    rest = read.bare.skip(at + ", default".size)
+    value = rest.strip_prefix("s to") else rest.strip_prefix(" is ") else rest
+    if value.start > rest.start or rest.text.get(0) is some(' ' | '=' | ':') {
+      default = value.skip(value.text.bytes.skip(0, before_default))
+      read = Type { bare: read.bare.before(at), is_optional: true, default }
+    }
+  }
+
+  if read.bare.text == "optional" {
+    return Type { ..read, bare: read.bare.before(0), is_optional: true }
+  }
+
+  if (read.bare.strip_suffix(", optional") else read.bare.strip_suffix("=")) is some(bare) {
+    read = Type { ..read, bare, is_optional: true }
+  }
+
+  if read.bare.strip_prefix("...") is some(bare) { read = Type { ..read, bare, is_variadic: true } }
+  read
+}
+
+const before_default = ascii_set(" =:")
