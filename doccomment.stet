@@ -14,6 +14,10 @@ pub type Span = source.Span
 pub type Excerpt = source.Excerpt
 pub type Convention = doc.Convention
 pub type Doc = doc.Doc
+pub type Parameter = doc.Parameter
+pub type ParameterKind = doc.ParameterKind
+pub type Output = doc.Output
+pub type Failure = doc.Failure
 pub type Unknown = doc.Unknown
 
 // Reads one comment, with or without its delimiters. Any text can be read, so this never fails.

@@ -2,9 +2,11 @@
 
 import ./code { CodeMap }
 import ./comment { Comment, find_line }
-import ./doc { Convention, Doc, Unknown }
+import ./doc { Convention, Doc, Failure, Output, Parameter, ParameterKind, Unknown }
 import ./entry { Entry }
 import ./fragment { Fragment }
+import ./source { Excerpt }
+import ./syntax
 
 pub fn assemble(
   comment: Comment,
@@ -23,6 +25,9 @@ pub fn assemble(
         if size > 0 { built.summary = comment.optional(item.content.before(size)) }
         if comment.optional(item.content.skip(size)) is some(rest) { built.description.push(rest) }
       }
+      :parameter | :keyword => built.parameters.append(parameters(comment, item))
+      :returned | :yielded => built.results.push(output(comment, item))
+      :error => built.errors.push(failure(comment, item))
       :unknown => built.unknown.push(unknown(comment, item))
     }
   }
@@ -43,6 +48,53 @@ fn summary_size(comment: Comment, code_map: CodeMap, prose: Fragment) -> Int {
   }
 
   if end <= first { 0 } else { comment.lines[end - 1].end - prose.start }
+}
+
+fn parameters(comment: Comment, item: Entry) -> List<Parameter> {
+  declared = syntax.read_type(item.type_name else item.content.before(0))
+  type_name = share(comment, declared.bare)
+  default = share(comment, declared.default)
+  description = share(comment, item.description)
+  kind: ParameterKind = if declared.is_variadic {
+    :variadic
+  } else if item.role is :keyword {
+    :keyword
+  } else {
+    :plain
+  }
+
+  item.names.map(name => Parameter {
+    name: comment.excerpt(name.bare),
+    kind: if name.kind is :plain { kind } else { name.kind },
+    type_name,
+    is_optional: name.is_optional or declared.is_optional,
+    default: share(comment, name.default) else default,
+    direction: comment.optional(item.direction),
+    description,
+    span: comment.span(item.whole),
+  })
+}
+
+fn share(comment: Comment, part: Fragment?) -> Frozen<Excerpt>? {
+  Frozen.of(try comment.optional(part))
+}
+
+fn output(comment: Comment, item: Entry) -> Output {
+  Output {
+    name: comment.optional(item.names.first()?.bare),
+    is_yielded: item.role is :yielded,
+    type_name: comment.optional(item.type_name),
+    description: comment.optional(item.description),
+    span: comment.span(item.whole),
+  }
+}
+
+fn failure(comment: Comment, item: Entry) -> Failure {
+  Failure {
+    type_name: comment.optional(item.type_name),
+    description: comment.optional(item.description),
+    span: comment.span(item.whole),
+  }
 }
 
 fn unknown(comment: Comment, item: Entry) -> Unknown {

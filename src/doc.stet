@@ -9,6 +9,9 @@ pub data Doc {
   convention: Convention?,  // This is none for plain prose.
   summary: Excerpt? = none,
   description: List<Excerpt> = [],  // One for each stretch of prose, as a section may interrupt it.
+  parameters: List<Parameter> = [],
+  results: List<Output> = [],
+  errors: List<Failure> = [],
   unknown: List<Unknown> = [],
 }
 
@@ -18,3 +21,28 @@ pub data Unknown { name: Excerpt, body: Excerpt?, span: Span }
 // `keyword` is for one that's listed as a keyword argument, `variadic` for `*args` or `...rest`,
 // and `variadic_keywords` for `**kwargs`.
 pub type ParameterKind = plain | keyword | variadic | variadic_keywords
+
+// One entry may name many parameters, as `x, y : int` does. They share its Frozen parts, since a
+// copy for each would let a small comment fill the memory.
+pub data Parameter {
+  name: Excerpt,  // Without quotes, or marks such as `*` and `...`.
+  kind: ParameterKind,
+  type_name: Frozen<Excerpt>?,
+  is_optional: Bool,
+  default: Frozen<Excerpt>?,
+  direction: Excerpt?,  // Doxygen's `in`, `out` or `in,out`.
+  description: Frozen<Excerpt>?,
+  span: Span,
+}
+
+// A value that's returned or yielded.
+pub data Output {
+  name: Excerpt?,
+  is_yielded: Bool,
+  type_name: Excerpt?,
+  description: Excerpt?,
+  span: Span,
+}
+
+// An error that's thrown, raised or returned.
+pub data Failure { type_name: Excerpt?, description: Excerpt?, span: Span }

@@ -1,16 +1,26 @@
 // What each convention's reader makes of a comment: a list of entries, in order.
 
 import ./fragment { Fragment }
+import ./syntax { Name }
 
-pub type Role = prose | summary | unknown
+pub type Role = prose | summary | parameter | keyword | returned | yielded | error | unknown
 
 pub data Entry {
   role: Role,
   whole: Fragment,
   label: Fragment,    // The name of its tag, section or field.
-  content: Fragment,  // All that follows the label.
+  content: Fragment,  // All that follows the label. The other fields are parts of this.
+  names: List<Name> = [],
+  type_name: Fragment? = none,
+  direction: Fragment? = none,
+  description: Fragment? = none,
 }
 
 pub fn Entry.prose(text: Fragment) -> Entry {
   Entry { role: :prose, whole: text, label: text.before(0), content: text }
+}
+
+// An entry that can't be read is kept whole.
+pub fn Entry.unread(self) -> Entry {
+  Entry { role: :unknown, whole: @whole, label: @label, content: @content }
 }

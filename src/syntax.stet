@@ -172,3 +172,9 @@ pub fn read_type(written: Fragment) -> Type {
 }
 
 const before_default = ascii_set(" =:")
+
+// Tells the name of an error, such as `NotFound` or `std::bad_alloc`, from a sentence's first word.
+pub fn is_error_type(word: Str) -> Bool {
+  word is "Error" | "Exception" | "Throwable"
+    or (word.size > 1 and word.bytes[1..].any(byte => byte is not 'a'..='z' | '\''))
+}

@@ -5,6 +5,7 @@ import ./comment { Comment }
 import ./entry { Entry, Role }
 import ./fragment { Fragment }
 import ./markers
+import ./syntax { Name, cut_bracketed, cut_term, without_separator }
 
 const name_bytes = ascii_set_where(c => c is 'a'..='z' | 'A'..='Z' | '0'..='9' | '_' | '-')
 
@@ -13,6 +14,11 @@ fn standard_role(name: Str) -> Role? {
   match name {
     "brief" | "short" | "summary" => :summary
     "description" | "desc" | "details" => :prose
+    "param" | "arg" | "argument" => :parameter
+    "keyword" | "kwarg" => :keyword
+    "return" | "returns" | "result" | "retval" => :returned
+    "yield" | "yields" => :yielded
+    "throw" | "throws" | "exception" | "raise" | "raises" => :error
     "author" | "since" | "version" | "deprecated" | "remarks" | "note" | "warning" | "todo" =>
       :unknown
     "public" | "private" | "protected" | "internal" | "static" | "async" | "beta" => :unknown
@@ -35,7 +41,7 @@ pub fn read(comment: Comment, code_map: CodeMap) -> List<Entry> {
     rest = whole.skip(tag.name.end() - whole.start)
     content = (rest.strip_prefix(":") else rest).trim()
     role = standard_role(tag.name.text) else :unknown
-    entries.push(Entry { role, whole, label: tag.name, content })
+    entries.push(read_parts(Entry { role, whole, label: tag.name, content }))
   }
 
   entries
@@ -70,4 +76,77 @@ fn tag_at(comment: Comment, index: Int) -> Tag? {
   }
 
   Tag { line: index, name: rest.before(size), has_backslash: line.text[0] == '\\' }
+}
+
+fn read_parts(tag: Entry) -> Entry {
+  match tag.role {
+    :parameter | :keyword => read_parameter(tag) else tag.unread()
+    :returned | :yielded => read_result(tag)
+    :error => read_error(tag)
+    :prose | :summary | :unknown => tag
+  }
+}
+
+// Reads `[in] {type} name - text`, where only the name is required.
+fn read_parameter(tag: Entry) -> Entry? {
+  (direction, typed) = cut_direction(tag.content)
+  (type_name, rest) = cut_php_type(typed) else cut_type(typed)
+  (names, text) = try cut_optional_name(rest.trim())
+  Entry { ..tag, names, type_name, direction, description: without_separator(text) }
+}
+
+fn cut_direction(content: Fragment) -> (Fragment?, Fragment) {
+  (inside, rest) = cut_bracketed(content, '[', ']') else return (none, content)
+  is_direction = inside.text is "in" | "out" | "inout" | "in,out" | "in, out" | "out,in" | "in/out"
+  if is_direction { (inside, rest.trim()) } else { (none, content) }
+}
+
+// An inline tag, such as `{@code null}`, isn't a type.
+fn cut_type(content: Fragment) -> (Fragment?, Fragment) {
+  (inside, rest) = cut_bracketed(content, '{', '}') else return (none, content)
+  if inside.text.starts_with("@") { (none, content) } else { (inside, rest) }
+}
+
+// PHPDoc has no braces, but its names begin with a dollar sign: `int $count`.
+fn cut_php_type(content: Fragment) -> (Fragment?, Fragment)? {
+  (term, rest) = cut_term(content)
+  name = try syntax.read_name(rest.trim().cut_word().0)
+  is_variable = name.bare.text.bytes is ['$', second, ..] and not second.is_digit()
+  if is_variable and not term.text.has('$') { (term, rest) } else { none }
+}
+
+// JSDoc puts brackets around a name that's optional: `[count=1]`.
+fn cut_optional_name(content: Fragment) -> (List<Name>, Fragment)? {
+  (inside, rest) =
+    cut_bracketed(content, '[', ']') else return syntax.cut_names(content, allows_spaces: false)
+  name = try syntax.read_name(inside)
+  ([Name { ..name, is_optional: true }], rest)
+}
+
+fn read_result(tag: Entry) -> Entry {
+  if tag.label.text == "retval" {
+    (value, text) = cut_term(tag.content)
+    return Entry { ..tag, names: [Name { bare: value }], description: without_separator(text) }
+  }
+
+  (type_name, rest) = cut_type(tag.content)
+  Entry {
+    ..tag,
+    type_name,
+    description: if type_name is none { rest } else { without_separator(rest) },
+  }
+}
+
+fn read_error(tag: Entry) -> Entry {
+  (braced, text) = cut_type(tag.content)
+  if braced is not none {
+    return Entry { ..tag, type_name: braced, description: without_separator(text) }
+  }
+
+  // Javadoc names the type first, while JSDoc also allows `@throws if it's empty`.
+  (term, rest) = cut_term(tag.content)
+  is_type =
+    rest.is_empty() or syntax.after_separator(rest) is not none or syntax.is_error_type(term.text)
+  if not is_type { return Entry { ..tag, description: tag.content } }
+  Entry { ..tag, type_name: term, description: without_separator(rest) }
 }

@@ -7,3 +7,19 @@ pub fn description(doc: Doc) -> List<Text> { doc.description.map(part => part.te
 pub fn unknown(doc: Doc) -> List<Text> {
   doc.unknown.map(item => "{item.name.text}|{item.body?.text else ""}")
 }
+
+pub fn parameters(doc: Doc) -> List<Text> {
+  doc.parameters.map(item => {
+    "{item.name.text}|{item.type_name?.text else ""}|{item.description?.text else ""}"
+  })
+}
+
+pub fn results(doc: Doc) -> List<Text> {
+  doc.results.map(item => {
+    "{item.name?.text else ""}|{item.type_name?.text else ""}|{item.description?.text else ""}"
+  })
+}
+
+pub fn errors(doc: Doc) -> List<Text> {
+  doc.errors.map(item => "{item.type_name?.text else ""}|{item.description?.text else ""}")
+}

@@ -1,5 +1,5 @@
 import doccomment { parse }
-import ./helpers { description, unknown }
+import ./helpers { description, errors, parameters, results, unknown }
 
 test "the first paragraph is the summary" {
   doc = parse("/**\n * Adds two\n * numbers.\n *\n * More.\n *\n * And more.\n * @since 2\n */")
@@ -36,4 +36,70 @@ test "not every at sign or backslash begins a tag" {
   )
   doc = parse("\nAdds.\n\n{line}")
   expect description(doc) == [line.trim()] and unknown(doc) == []
+}
+
+test "Javadoc" {
+  doc = parse("""
+    /**
+     * @param <T> the items' type
+     * @param items what to search,
+     *              in order
+     * @param
+     *   key what to find
+     * @return \{@code -1} if absent
+     * @throws IOException if it can't be read
+     */
+    """)
+
+  expect parameters(doc) == ["items||what to search,\nin order", "key||what to find"]
+  expect results(doc) == [`||{@code -1} if absent`]
+  expect errors(doc) == ["IOException|if it can't be read"]
+  expect unknown(doc) == ["param|<T> the items' type"]
+}
+
+test "JSDoc" {
+  doc = parse("""
+    /**
+     * @param \{\{a: string,
+     *          b: number}} options - settings
+     * @param \{string[]} [options.names = ["a b"]] whom to greet
+     * @param \{number=} limit
+     * @param \{...number} rest
+     * @yields \{string} - a greeting
+     * @throws \{RangeError} if negative
+     * @throws If it's late.
+     */
+    """)
+
+  expect parameters(doc) == [
+    "options|\{a: string,\nb: number}|settings",
+    "options.names|string[]|whom to greet",
+    "limit|number|",
+    "rest|number|",
+  ]
+
+  expect doc.parameters.map(item => item.is_optional) == [false, true, true, false]
+  expect doc.parameters[1].default?.text == `["a b"]` and doc.parameters[3].kind == :variadic
+  expect results(doc) == ["|string|a greeting"] and doc.results[0].is_yielded
+  expect errors(doc) == ["RangeError|if negative", "|If it's late."]
+}
+
+test "Doxygen" {
+  doc = parse(
+    "//! \\param[in] x,y the point\n//! \\param [in,out] n a count\n//! \\retval -1 if full"
+  )
+  expect parameters(doc) == ["x||the point", "y||the point", "n||a count"]
+  expect doc.parameters[1].direction?.text == "in" and doc.parameters[2].direction?.text == "in,out"
+  expect results(doc) == ["-1||if full"]
+}
+
+test "PHPDoc" {
+  doc = parse("@param array<int, string> $rows all\n@param int ...$ids\n@param price $5 or so")
+  expect parameters(doc) == ["$rows|array<int, string>|all", "$ids|int|", "price||$5 or so"]
+}
+
+test "a parameter tag without a name is kept as unknown" {
+  content = each("", `{int}`, `{int x`, "[x", "- no name")
+  doc = parse("@param {content}")
+  expect parameters(doc) == [] and unknown(doc) == ["param|{content}"]
 }
