@@ -5,9 +5,9 @@ pub module
 import ./src/assemble { assemble }
 import ./src/code
 import ./src/comment { Comment }
+import ./src/detect
 import ./src/doc
 import ./src/source
-import ./src/tags
 
 pub type Position = source.Position
 pub type Span = source.Span
@@ -24,6 +24,14 @@ pub type Unknown = doc.Unknown
 pub fn parse(raw: Str) -> Doc {
   comment = Comment(raw)
   code_map = code.find(comment)
-  entries = tags.read(comment, code_map)
-  assemble(comment, code_map, :tags, entries)
+  reading = detect.best_reading(comment, code_map)
+  assemble(comment, code_map, reading.convention, reading.entries)
+}
+
+// Reads a comment in a convention that the caller has chosen.
+pub fn parse_as(raw: Str, convention: Convention) -> Doc {
+  comment = Comment(raw)
+  code_map = code.find(comment)
+  reading = detect.read_as(comment, code_map, convention)
+  assemble(comment, code_map, reading.convention, reading.entries)
 }

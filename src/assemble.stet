@@ -26,9 +26,10 @@ pub fn assemble(
         if comment.optional(item.content.skip(size)) is some(rest) { built.description.push(rest) }
       }
       :parameter | :keyword => built.parameters.append(parameters(comment, item))
-      :returned | :yielded => built.results.push(output(comment, item))
+      :returned | :yielded | :returned_type | :yielded_type =>
+        built.results.push(output(comment, item))
       :error => built.errors.push(failure(comment, item))
-      :unknown => built.unknown.push(unknown(comment, item))
+      :parameter_type | :unknown => built.unknown.push(unknown(comment, item))
     }
   }
 
@@ -82,7 +83,7 @@ fn share(comment: Comment, part: Fragment?) -> Frozen<Excerpt>? {
 fn output(comment: Comment, item: Entry) -> Output {
   Output {
     name: comment.optional(item.names.first()?.bare),
-    is_yielded: item.role is :yielded,
+    is_yielded: item.role is :yielded | :yielded_type,
     type_name: comment.optional(item.type_name),
     description: comment.optional(item.description),
     span: comment.span(item.whole),

@@ -3,7 +3,19 @@
 import ./fragment { Fragment }
 import ./syntax { Name }
 
-pub type Role = prose | summary | parameter | keyword | returned | yielded | error | unknown
+// The roles that end in `_type` give the type of another entry, as `:rtype:` does for `:returns:`.
+pub type Role =
+  | prose
+  | summary
+  | parameter
+  | keyword
+  | parameter_type
+  | returned
+  | yielded
+  | returned_type
+  | yielded_type
+  | error
+  | unknown
 
 pub data Entry {
   role: Role,

@@ -2,6 +2,8 @@
 
 import ./code { CodeMap }
 import ./comment { Comment }
+import ./entry { Entry, Role }
+import ./fragment { Fragment }
 
 // As in Markdown, text that's indented this far is code or a continuation.
 pub const nesting_indent = 4
@@ -10,4 +12,47 @@ pub const nesting_indent = 4
 pub fn may_hold_marker(comment: Comment, code_map: CodeMap, index: Int, previous: Int?) -> Bool {
   margin = previous.map(head => comment.lines[head].indent) else 0
   not code_map.is_code[index] and comment.lines[index].indent < margin + nesting_indent
+}
+
+// Makes the entry for a marker, before its parts are read.
+pub fn labeled(role: Role, whole: Fragment, label: Fragment) -> Entry {
+  rest = whole.skip(label.end() - whole.start)
+  Entry { role, whole, label, content: (rest.strip_prefix(":") else rest).trim() }
+}
+
+// Moves each type that has an entry of its own into the entry that it's for, which may come before
+// or after it. A type that's for none of them stays as it is.
+pub fn attach_types(take entries: List<Entry>) -> List<Entry> {
+  var untyped = Map<Text, Deque<Int>>()
+  for at, item in entries {
+    if item.type_name is none {
+      untyped.get_or_insert(subject(item) else continue, Deque()).push_back(at)
+    }
+  }
+
+  var is_attached = List.filled(entries.size, false)
+  for at in 0..entries.size {
+    if entries[at].role is not :parameter_type | :returned_type | :yielded_type { continue }
+    edit waiting = untyped.get(subject(entries[at]) else continue) else continue
+    owner = waiting.pop_front() else continue
+    entries[owner].type_name = entries[at].type_name
+    is_attached[at] = true
+  }
+
+  var kept = List<Entry>()
+  for at, item in take entries {
+    if not is_attached[at] { kept.push(item) }
+  }
+
+  kept
+}
+
+// What an entry is about. No parameter's name has angle brackets.
+fn subject(item: Entry) -> Text? {
+  match item.role {
+    :parameter | :keyword | :parameter_type if item.names.size == 1 => item.names[0].bare.text
+    :returned | :returned_type => "<returned>"
+    :yielded | :yielded_type => "<yielded>"
+    else => none
+  }
 }

@@ -16,6 +16,8 @@ fn standard_role(name: Str) -> Role? {
     "description" | "desc" | "details" => :prose
     "param" | "arg" | "argument" => :parameter
     "keyword" | "kwarg" => :keyword
+    "type" => :parameter_type
+    "rtype" => :returned_type
     "return" | "returns" | "result" | "retval" => :returned
     "yield" | "yields" => :yielded
     "throw" | "throws" | "exception" | "raise" | "raises" => :error
@@ -38,13 +40,11 @@ pub fn read(comment: Comment, code_map: CodeMap) -> List<Entry> {
   if prose_end > 0 { entries.push(Entry.prose(comment.passage(0, prose_end))) }
   for at, tag in tags {
     whole = comment.passage(tag.line, tags.get(at + 1)?.line else comment.lines.size)
-    rest = whole.skip(tag.name.end() - whole.start)
-    content = (rest.strip_prefix(":") else rest).trim()
     role = standard_role(tag.name.text) else :unknown
-    entries.push(read_parts(Entry { role, whole, label: tag.name, content }))
+    entries.push(read_parts(markers.labeled(role, whole, tag.name)))
   }
 
-  entries
+  markers.attach_types(entries)
 }
 
 fn find_tags(comment: Comment, code_map: CodeMap) -> List<Tag> {
@@ -82,6 +82,8 @@ fn read_parts(tag: Entry) -> Entry {
   match tag.role {
     :parameter | :keyword => read_parameter(tag) else tag.unread()
     :returned | :yielded => read_result(tag)
+    :parameter_type => read_parameter_type(tag) else tag.unread()
+    :returned_type | :yielded_type => Entry { ..tag, type_name: tag.content }
     :error => read_error(tag)
     :prose | :summary | :unknown => tag
   }
@@ -121,6 +123,12 @@ fn cut_optional_name(content: Fragment) -> (List<Name>, Fragment)? {
     cut_bracketed(content, '[', ']') else return syntax.cut_names(content, allows_spaces: false)
   name = try syntax.read_name(inside)
   ([Name { ..name, is_optional: true }], rest)
+}
+
+// Reads Epydoc's `@type name: text`.
+fn read_parameter_type(tag: Entry) -> Entry? {
+  (names, rest) = try syntax.cut_names(tag.content, allows_spaces: false)
+  Entry { ..tag, names, type_name: try rest.strip_prefix(":") }
 }
 
 fn read_result(tag: Entry) -> Entry {

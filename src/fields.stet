@@ -1,0 +1,131 @@
+// Reads a field list, as reStructuredText and Sphinx write it: `:param type name: text`.
+
+import ./code { CodeMap }
+import ./comment { Comment, find_line }
+import ./entry { Entry, Role }
+import ./fragment { Fragment }
+import ./markers
+import ./syntax
+
+const name_ends = ascii_set(" \t:")
+
+fn role_of(name: Str) -> Role {
+  match name.lower_ascii() {
+    "summary" | "synopsis" => :summary
+    "description" => :prose
+    "param" | "parameter" | "arg" | "argument" => :parameter
+    "key" | "keyword" | "kwarg" | "kwparam" => :keyword
+    "type" | "kwtype" | "paramtype" => :parameter_type
+    "return" | "returns" => :returned
+    "yield" | "yields" => :yielded
+    "rtype" => :returned_type
+    "ytype" => :yielded_type
+    "raise" | "raises" | "except" | "exception" | "throws" => :error
+    else => :unknown
+  }
+}
+
+// `argument` is what stands between the name and the closing colon.
+type Field { line: Int, role: Role, name: Fragment, argument: Fragment }
+
+pub fn read(comment: Comment, code_map: CodeMap) -> List<Entry> {
+  from comment
+
+  var fields = List<Field>()
+  for index in 0..comment.lines.size {
+    if not markers.may_hold_marker(comment, code_map, index, fields.last()?.line) { continue }
+    fields.push(field_at(comment, index) else continue)
+  }
+
+  var entries = List<Entry>(), done = 0
+  for at, field in fields {
+    if done < field.line { entries.push(Entry.prose(comment.passage(done, field.line))) }
+    done = end_of(comment, code_map, field, fields.get(at + 1)?.line else comment.lines.size)
+    entries.push(read_parts(field, comment.passage(field.line, done)))
+  }
+
+  if done < comment.lines.size {
+    entries.push(Entry.prose(comment.passage(done, comment.lines.size)))
+  }
+
+  markers.attach_types(entries)
+}
+
+fn field_at(comment: Comment, line: Int) -> Field? {
+  rest = try comment.line(line).strip_prefix(":")
+  if not (try rest.text.get(0)).is_letter() { return none }
+  name = rest.before(rest.text.bytes.find_in_or_end(name_ends))
+  role = role_of(name.text)
+  close = closing_colon(rest.text) else {
+    // A known field that lacks its colon mustn't pass for a part of the field above it.
+    return if role is :unknown {
+      none
+    } else {
+      Field { line, role: :unknown, name, argument: name }
+    }
+  }
+
+  // That leaves out a role at the start of a line, such as :class:`Path` or :keyword:`with`.
+  if rest.text.get(close + 1) is some(next) and not next.is_space() {
+    if role is :unknown or (next == '`' and close == name.text.size) { return none }
+  }
+
+  Field { line, role, name, argument: rest.before(close).skip(name.text.size) }
+}
+
+// This passes over the colons in a type, such as `std::string` or :py:class:`Path`.
+fn closing_colon(text: Str) -> Int? {
+  var is_in_role = false
+  syntax.find_unbracketed(text, at => {
+    if text[at] == ' ' {
+      is_in_role = text.get(at + 1) == ':' and text.get(at + 2) is some(next) and next.is_letter()
+    }
+
+    text[at] == ':' and not is_in_role and text.get(at - 1) != ':' and text.get(at + 1) != ':'
+  })
+}
+
+// A field ends where a paragraph begins that isn't indented under it, or else at the next field.
+fn end_of(comment: Comment, code_map: CodeMap, field: Field, next_field: Int) -> Int {
+  find_line(field.line + 1, next_field, index => {
+    line = comment.lines[index]
+    is_outdented = not line.is_blank() and line.indent <= comment.lines[field.line].indent
+    is_outdented and comment.starts_paragraph(index) and not code_map.is_code[index]
+  })
+}
+
+fn read_parts(field: Field, whole: Fragment) -> Entry {
+  item = markers.labeled(field.role, whole, field.name)
+  if field.role is :unknown { return item }
+  argument = field.argument.trim()
+  body = whole.skip(field.argument.end() + 1 - whole.start).trim()
+  match field.role {
+    :parameter | :keyword => {
+      (type_name, names) = typed_names(argument) else return item.unread()
+      Entry { ..item, names, type_name, description: body }
+    }
+    :parameter_type => {
+      name = syntax.read_name(argument) else return item.unread()
+      Entry { ..item, names: [name], type_name: body }
+    }
+    :returned | :yielded | :error => {
+      Entry {
+        ..item,
+        type_name: if argument.is_empty() { none } else { argument },
+        description: body,
+      }
+    }
+    :returned_type | :yielded_type => Entry { ..item, type_name: item.content }
+    :prose | :summary | :unknown => item
+  }
+}
+
+// Reads `x`, `x, y` or `list of int x`.
+fn typed_names(argument: Fragment) -> (Fragment?, List<syntax.Name>)? {
+  if syntax.cut_names(argument, allows_spaces: true) is some((names, rest)) and rest.is_empty() {
+    return (none, names)
+  }
+
+  space = try argument.text.find_last(' ')
+  (argument.before(space), [try syntax.read_name(argument.skip(space + 1))])
+}
