@@ -178,3 +178,7 @@ pub fn is_error_type(word: Str) -> Bool {
   word is "Error" | "Exception" | "Throwable"
     or (word.size > 1 and word.bytes[1..].any(byte => byte is not 'a'..='z' | '\''))
 }
+
+pub fn after_bullet(item: Fragment) -> Fragment? {
+  if item.text.bytes is ['-' | '*' | '+', ' ', ..] { item.skip(2).trim() } else { none }
+}

@@ -1,0 +1,165 @@
+// Divides a comment into headed sections.
+
+import ./code { CodeMap }
+import ./comment { Comment, find_line }
+import ./entry { Role }
+import ./fragment { Fragment }
+import ./markers { nesting_indent }
+import ./syntax
+
+// An unknown title that's longer than this, and ends in a colon, is taken for a sentence.
+const max_title_words = 3
+
+// Google writes `Args:`, NumPy underlines `Parameters`, and Markdown has `# Arguments`.
+pub type Form = colon | underlined | hashed(Int)
+
+// `content_start` is the offset just past the heading.
+pub data Heading { line: Int, form: Form, title: Fragment, role: Role?, content_start: Int }
+
+// `end` is the index of the line after the section.
+pub data Section { heading: Heading, end: Int }
+
+// Titles that have no place in a Doc are listed too, if they're common, to tell them from prose.
+fn standard_role(title: Str) -> Role? {
+  match title.lower_ascii() {
+    "summary" => :summary
+    "description" => :prose
+    "args" | "arguments" | "parameters" | "params" | "other parameters" => :parameter
+    "keyword args" | "keyword arguments" | "keyword parameters" | "kwargs" => :keyword
+    "return" | "returns" | "return value" => :returned
+    "yield" | "yields" => :yielded
+    "raise" | "raises" | "throws" | "errors" | "exceptions" => :error
+    "note" | "notes" | "warning" | "warnings" | "attributes" | "todo" => :unknown
+    else => none
+  }
+}
+
+pub fn find_sections(comment: Comment, code_map: CodeMap) -> List<Section> {
+  from comment
+
+  var sections = List<Section>(), end = 0
+  for index in 0..comment.lines.size {
+    if index < end { continue }
+    heading = heading_at(comment, code_map, index, is_set_off: index == end) else continue
+    end = if heading.form is :colon {
+      end_of_colon_section(comment, code_map, heading)
+    } else {
+      end_of_open_section(comment, code_map, heading)
+    }
+
+    sections.push(Section { heading, end })
+  }
+
+  sections
+}
+
+// `is_set_off` says that the line doesn't continue a sentence, though no blank line is above it.
+fn heading_at(
+  comment: Comment,
+  code_map: CodeMap,
+  index: Int,
+  is_set_off: Bool = false,
+) -> Heading? {
+  from comment
+
+  line = comment.lines[index]
+  if line.is_blank() or code_map.is_code[index] or line.indent >= nesting_indent { return none }
+  hashed(comment, index)
+    else underlined(comment, index)
+    else with_colon(comment, index, is_set_off or comment.starts_paragraph(index))
+}
+
+fn hashed(comment: Comment, line: Int) -> Heading? {
+  (hashes, rest) = comment.line(line).cut_word()
+  if rest.is_empty()
+      or hashes.text.bytes.any(byte => byte != '#')
+      or comment.lines[line].indent > 0 {
+    return none
+  }
+
+  titled(line, :hashed(hashes.text.size), rest, rest.end())
+}
+
+fn underlined(comment: Comment, line: Int) -> Heading? {
+  if line + 1 == comment.lines.size { return none }
+  title = comment.line(line)
+  rule = comment.line(line + 1)
+  if rule.text.size < 3 or title.text.ends_with(".") or title.text[0] is '@' | ':' { return none }
+  is_rule =
+    rule.text.bytes.all(byte => byte is '-' | '=') or code.is_tilde_underline(comment, line + 1)
+  if is_rule { titled(line, :underlined, title, rule.end()) } else { none }
+}
+
+fn with_colon(comment: Comment, line: Int, is_set_off: Bool) -> Heading? {
+  text = comment.line(line)
+  colon = try text.text.find(':')
+  rest = text.skip(colon + 1).strip_prefix("**") else text.skip(colon + 1)
+  heading = try titled(line, :colon, text.before(colon), rest.start)
+  is_capitalized = heading.title.text[0] is 'A'..='Z'
+  is_heading = if heading.role is none {
+    rest.is_empty() and is_capitalized and is_set_off and is_custom_heading(comment, heading)
+  } else if rest.is_empty() {
+    is_capitalized or is_set_off
+  } else {
+    is_capitalized and rest.text[0].is_space()
+  }
+
+  if is_heading { heading } else { none }
+}
+
+// Tells `Side effects:` from the likes of `For example:`, which a blank line usually follows.
+fn is_custom_heading(comment: Comment, heading: Heading) -> Bool {
+  words = heading.title.text.words().list()
+  if words.size > max_title_words or not has_indented_body(comment, heading) { return false }
+  not comment.lines[heading.line + 1].is_blank() or words.all(word => word[0] is 'A'..='Z')
+}
+
+const title_marks = ascii_set("*: \t")
+
+fn titled(line: Int, form: Form, written: Fragment, content_start: Int) -> Heading? {
+  rest = written.skip(written.text.bytes.skip(0, title_marks))
+  title = rest.before(rest.text.trim_end_chars(title_marks).size)
+  if title.is_empty() { return none }
+  Heading { line, form, title, role: standard_role(title.text), content_start }
+}
+
+fn has_indented_body(comment: Comment, heading: Heading) -> Bool {
+  head = comment.lines[heading.line]
+  body = comment.lines.get(comment.skip_blanks(heading.line + 1)) else return false
+  heading.content_start == head.end and body.indent > head.indent
+}
+
+// A body that isn't indented is one paragraph, or one list.
+fn end_of_colon_section(comment: Comment, code_map: CodeMap, heading: Heading) -> Int {
+  head = comment.lines[heading.line]
+  is_indented = has_indented_body(comment, heading)
+  first = if heading.content_start < head.end {
+    heading.line
+  } else {
+    comment.skip_blanks(heading.line + 1)
+  }
+
+  find_line(heading.line + 1, comment.lines.size, index => {
+    line = comment.lines[index]
+    if line.is_blank() or line.indent > head.indent or code_map.is_code[index] { return false }
+    if is_indented or heading_at(comment, code_map, index) is not none { return true }
+    index > first
+      and comment.starts_paragraph(index)
+      and syntax.after_bullet(comment.line(index)) is none
+  })
+}
+
+fn end_of_open_section(comment: Comment, code_map: CodeMap, heading: Heading) -> Int {
+  find_line(comment.line_at(heading.content_start) + 1, comment.lines.size, index => {
+    next = heading_at(comment, code_map, index) else return false
+    match (heading.form, next.form) {
+      (:underlined, :underlined) => true
+      (:hashed(level), :hashed(next_level)) => next_level <= level or next.role is not none
+
+      // In a known section, `args :` is an entry and not a heading of another form.
+      else => heading.role is none | some(:unknown | :prose | :summary)
+        and next.role is some(role)
+        and role is not :unknown
+    }
+  })
+}
