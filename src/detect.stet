@@ -5,20 +5,21 @@ import ./comment { Comment }
 import ./doc { Convention }
 import ./entry { Entry }
 import ./fields
+import ./sections
 import ./tags
 
 pub data Reading { convention: Convention?, entries: List<Entry> }
 
 // A tie goes to the first, whose markers are the least likely to be written by accident.
-const preference: [Convention; 2] = [:tags, :fields]
+const preference: [Convention; 3] = [:tags, :fields, :sections]
 
 pub fn read_as(comment: Comment, code_map: CodeMap, convention: Convention) -> Reading {
   from comment
 
-  entries = if convention is :fields {
-    fields.read(comment, code_map)
-  } else {
-    tags.read(comment, code_map)
+  entries = match convention {
+    :tags => tags.read(comment, code_map)
+    :sections => sections.read(comment, code_map)
+    :fields => fields.read(comment, code_map)
   }
 
   is_plain_prose = entries.all(item => item.label.is_empty())

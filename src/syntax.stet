@@ -37,11 +37,15 @@ pub fn find_unbracketed(text: Str, matches: fn(Int) -> Bool) -> Int? {
   none
 }
 
-// Splits off the first word, which may hold spaces in brackets, as `Map<K, V>` does.
+// Splits off the first word, which may hold spaces in brackets or after commas, as `Map<K, V>` and
+// `KeyError, TypeError` do.
 pub fn cut_term(part: Fragment) -> (Fragment, Fragment) {
-  size = find_unbracketed(part.text, at => part.text[at].is_space()) else part.text.size
+  size = find_unbracketed(
+    part.text,
+    at => part.text[at].is_space() and part.text.get(at - 1) != ',',
+  ) else part.text.size
   word = part.before(size)
-  term = word.strip_suffix(":") else word.strip_suffix(",") else word
+  term = word.strip_suffix(":") else word
   (term, part.skip(term.text.size))
 }
 
@@ -173,12 +177,25 @@ pub fn read_type(written: Fragment) -> Type {
 
 const before_default = ascii_set(" =:")
 
-// Tells the name of an error, such as `NotFound` or `std::bad_alloc`, from a sentence's first word.
-pub fn is_error_type(word: Str) -> Bool {
-  word is "Error" | "Exception" | "Throwable"
-    or (word.size > 1 and word.bytes[1..].any(byte => byte is not 'a'..='z' | '\''))
+// Splits `NotFound if it's absent` into its type and its description. `If it's absent` has no type.
+pub fn cut_error_type(content: Fragment) -> (Fragment?, Fragment) {
+  (term, rest) = cut_term(content)
+  initial = term.text.get(0) else return (none, content)
+  stands_alone = is_at_line_end(rest) and initial is not 'a'..='z' and not term.text.ends_with(".")
+  is_type = stands_alone or after_separator(rest) is not none or is_error_type(term.text)
+  if is_type { (term, without_separator(rest)) } else { (none, content) }
+}
+
+// Tells a name such as `NotFound` or `std::bad_alloc` from an ordinary word or an acronym.
+fn is_error_type(word: Str) -> Bool {
+  if word is "Error" | "Exception" | "Throwable" { return true }
+  word.bytes.any(byte => byte is 'a'..='z')
+    and not word.ends_with(".")
+    and word.bytes[1..].any(byte => byte is 'A'..='Z' | '.' | ':' | '_')
 }
 
 pub fn after_bullet(item: Fragment) -> Fragment? {
   if item.text.bytes is ['-' | '*' | '+', ' ', ..] { item.skip(2).trim() } else { none }
 }
+
+pub fn is_at_line_end(rest: Fragment) -> Bool { skip_blanks(rest).text.get(0) is none | some('\n') }

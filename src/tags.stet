@@ -151,10 +151,6 @@ fn read_error(tag: Entry) -> Entry {
     return Entry { ..tag, type_name: braced, description: without_separator(text) }
   }
 
-  // Javadoc names the type first, while JSDoc also allows `@throws if it's empty`.
-  (term, rest) = cut_term(tag.content)
-  is_type =
-    rest.is_empty() or syntax.after_separator(rest) is not none or syntax.is_error_type(term.text)
-  if not is_type { return Entry { ..tag, description: tag.content } }
-  Entry { ..tag, type_name: term, description: without_separator(rest) }
+  (type_name, description) = syntax.cut_error_type(tag.content)
+  Entry { ..tag, type_name, description }
 }

@@ -1,0 +1,185 @@
+// Reads the entries of headed sections, as Google, NumPy and Markdown styles write them.
+
+import ./code { CodeMap }
+import ./comment { Comment }
+import ./entry { Entry }
+import ./fragment { Fragment }
+import ./headings { Heading, Section }
+import ./syntax { after_bullet, after_separator, is_at_line_end, skip_blanks }
+
+pub fn read(comment: Comment, code_map: CodeMap) -> List<Entry> {
+  from comment
+
+  var entries = List<Entry>(), done = 0
+  for section in headings.find_sections(comment, code_map) {
+    first = section.heading.line
+    if done < first { entries.push(Entry.prose(comment.passage(done, first))) }
+    entries.append(read_section(comment, code_map, section))
+    done = section.end
+  }
+
+  if done < comment.lines.size {
+    entries.push(Entry.prose(comment.passage(done, comment.lines.size)))
+  }
+
+  entries
+}
+
+fn read_section(comment: Comment, code_map: CodeMap, section: Section) -> List<Entry> {
+  from comment, section
+
+  heading = section.heading
+  whole = comment.passage(heading.line, section.end)
+  content = whole.skip(heading.content_start - whole.start).trim()
+  as_one = Entry { role: heading.role else :unknown, whole, label: heading.title, content }
+  if as_one.role is :prose | :summary | :unknown { return [as_one] }
+
+  is_result = as_one.role is :returned | :yielded
+  says_none = content.text.trim_suffix(".").equals_no_case_ascii("none")
+  if content.is_empty() or (says_none and not is_result) { return [as_one.unread()] }
+
+  items = split_items(comment, code_map, heading, content)
+
+  // Only NumPy indents a result's further paragraphs.
+  is_one_result = is_result
+    and heading.form is not :underlined
+    and items.any(item => read_item(heading, item) is none)
+  if is_one_result {
+    return [read_item(heading, content) else read_prose(heading, content)]
+  }
+
+  items.map(item => read_item(heading, item) else read_prose(heading, item))
+}
+
+// An item begins at each line that's indented no further than the first, unless that line only
+// continues a sentence.
+fn split_items(
+  comment: Comment,
+  code_map: CodeMap,
+  heading: Heading,
+  content: Fragment,
+) -> List<Fragment> {
+  from comment
+
+  first = comment.line_at(content.start)
+  end = comment.line_at(content.end()) + 1
+
+  // An item that shares the heading's line has its column, and not that line's indentation.
+  indent = comment.lines[first].indent + content.start - comment.lines[first].start
+  var items = List<Fragment>(), start = content.start
+  for index in first + 1..end {
+    line = comment.lines[index]
+    if line.is_blank() or line.indent > indent or code_map.is_code[index] { continue }
+    text = comment.line(index)
+    starts_item = comment.starts_paragraph(index)
+      or comment.lines[index - 1].indent > indent
+      or after_bullet(text) is not none
+      or text.text.contains(": ")
+      or read_item(heading, text) is not none
+
+    if not starts_item { continue }
+    items.push(comment.between(start, line.start))
+    start = line.start
+  }
+
+  items.push(comment.between(start, content.end()))
+  items
+}
+
+fn blank_entry(heading: Heading, item: Fragment) -> Entry {
+  Entry { role: heading.role else :unknown, whole: item, label: heading.title, content: item }
+}
+
+// Returns none if the item doesn't begin with a name or a type.
+fn read_item(heading: Heading, item: Fragment) -> Entry? {
+  blank = blank_entry(heading, item)
+  bulleted = after_bullet(item)
+  text = bulleted else item
+  is_numpy = heading.form is :underlined and bulleted is none
+  match blank.role {
+    :parameter | :keyword => read_named(blank, text, is_numpy)
+    :returned | :yielded => read_result(blank, text, is_numpy)
+    :error => read_error(blank, text)
+    else => none
+  }
+}
+
+// A result or an error can do without a name, but a parameter can't.
+fn read_prose(heading: Heading, item: Fragment) -> Entry {
+  blank = blank_entry(heading, item)
+  match blank.role {
+    :returned | :yielded => Entry { ..blank, description: item }
+    :error => {
+      (type_name, description) = syntax.cut_error_type(after_bullet(item) else item)
+      Entry { ..blank, type_name, description }
+    }
+    else => blank.unread()
+  }
+}
+
+// Reads `name (type): text`, or NumPy's `name : type` with the text below it.
+fn read_named(blank: Entry, text: Fragment, is_numpy: Bool) -> Entry? {
+  (names, after_names) = try syntax.cut_names(text, allows_spaces: true)
+  bracketed = syntax.cut_bracketed(skip_blanks(after_names), '(', ')')
+  rest = bracketed?.1 else after_names
+  if is_numpy and bracketed is none and skip_blanks(rest).strip_prefix(":") is some(typed) {
+    (type_name, description) = cut_type_line(typed)
+    return Entry { ..blank, names, type_name, description }
+  }
+
+  // A name in backticks on a bullet needs nothing more to set it off.
+  is_set_off = is_at_line_end(rest) or (text.text[0] == '`' and text.start > blank.whole.start)
+  if not is_set_off and after_separator(rest) is none { return none }
+  Entry { ..blank, names, type_name: bracketed?.0, description: syntax.without_separator(rest) }
+}
+
+// A type ends with its line, unless a bracket is still open and is closed further on.
+fn cut_type_line(text: Fragment) -> (Fragment, Fragment) {
+  size =
+    syntax.find_unbracketed(text.text, at => text.text[at] == '\n') else text.text.find_or_end('\n')
+  (text.before(size), text.skip(size))
+}
+
+// Reads `type: text` or `name (type): text`, or NumPy's `type` or `name : type`.
+fn read_result(blank: Entry, text: Fragment, is_numpy: Bool) -> Entry? {
+  if read_named(blank, text, is_numpy) is some(named) and named.type_name is not none {
+    // Several names, as in `x, y : int`, stand for one tuple.
+    first = named.names[0].bare.start - text.start
+    end = named.names[named.names.size - 1].bare.end() - text.start
+    return Entry { ..named, names: [syntax.Name { bare: text.before(end).skip(first) }] }
+  }
+
+  (line, below) = cut_type_line(text)
+  size = syntax.find_unbracketed(line.text, at => {
+    line.text[at] == ':' and line.text.get(at + 1) is none | some(' ')
+  })
+
+  if size is none and not is_numpy { return none }
+  type_name = line.before(size else line.text.size)
+  if not is_type(type_name.trim().text) { return none }
+  Entry { ..blank, type_name, description: size.map(at => text.skip(at + 1)) else below }
+}
+
+// Tells `list of int or None` from a sentence: no two terms stand side by side.
+fn is_type(text: Str) -> Bool {
+  gap = syntax.find_unbracketed(text, at => {
+    if text[at] != ' ' { return false }
+    is_joined = ["or", "of", "|", "->"].any(word => {
+      text[..at].ends_with(" {word}") or text[at..].starts_with(" {word} ")
+    })
+
+    not is_joined and text.get(at - 1) != ','
+  })
+
+  gap is none and not text.is_empty() and not text.ends_with(".") and not text.ends_with(":")
+}
+
+fn read_error(blank: Entry, text: Fragment) -> Entry? {
+  (type_name, description) = syntax.cut_error_type(text)
+  rest = text.skip((try type_name).text.size)
+
+  // A line of prose may well begin with a word in backticks or a link.
+  is_set_off = is_at_line_end(rest) or after_separator(rest) is not none
+  if not is_set_off and not text.text[0].is_letter() { return none }
+  Entry { ..blank, type_name, description }
+}

@@ -1,0 +1,111 @@
+import doccomment { parse }
+import ./helpers { description, errors, parameters, results, unknown }
+
+test "Google style" {
+  doc = parse("""
+    '''Fetches rows.
+
+    Args:
+        table (Dict[str,
+            int]): where to look:
+            anywhere
+        limit (int, optional): how many
+        **options:
+            the rest
+
+    Returns:
+        list of Row: the rows.
+
+        Never empty.
+
+    Raises:
+        IOError, OSError: if it's down
+        ValueError if it's negative
+
+    Side Effects:
+        Warms the cache.
+
+    Closing words.
+    '''
+    """)
+
+  expect doc.convention == :sections and description(doc) == ["Closing words."]
+  expect parameters(doc)
+    == ["table|Dict[str,\nint]|where to look:\nanywhere", "limit|int|how many", "options||the rest"]
+
+  expect doc.parameters[1].is_optional and doc.parameters[2].kind == :variadic_keywords
+  expect results(doc) == ["|list of Row|the rows.\n\nNever empty."]
+  expect errors(doc) == ["IOError, OSError|if it's down", "ValueError|if it's negative"]
+  expect unknown(doc) == ["Side Effects|Warms the cache."]
+}
+
+test "NumPy style" {
+  doc = parse("""
+    Solves it.
+
+    Parameters
+    ----------
+    x1, x2 : array_like
+        The inputs.
+    mode : \{'fast',
+            'exact'}, default 'fast'
+        How.
+    out
+        Where.
+
+    Returns
+    -------
+    low, high : float
+        The bounds.
+    int or None
+        A count.
+
+    Raises
+    ------
+    Singular
+        If it can't.
+    """)
+
+  expect parameters(doc) == [
+    "x1|array_like|The inputs.",
+    "x2|array_like|The inputs.",
+    "mode|\{'fast',\n'exact'}|How.",
+    "out||Where.",
+  ]
+
+  expect doc.parameters[2].default?.text == "'fast'"
+  expect results(doc) == ["low, high|float|The bounds.", "|int or None|A count."]
+  expect errors(doc) == ["Singular|If it can't."]
+}
+
+test "Markdown style" {
+  doc = parse("""
+    /// # Arguments
+    ///
+    /// * `path` - where it is,
+    /// more or less
+    /// * `mode` how to open it
+    ///
+    /// # Errors
+    ///
+    /// Fails if the file doesn't
+    /// exist.
+    ///
+    /// # Panics
+    /// Never.
+    """)
+
+  expect parameters(doc) == ["path||where it is,\nmore or less", "mode||how to open it"]
+  expect errors(doc) == ["|Fails if the file doesn't\nexist."] and unknown(doc) == ["Panics|Never."]
+}
+
+test "entries may begin on the heading's line" {
+  doc = parse("\nArgs: x: one\n      y: two\nReturns: the sum of both: x + y")
+  expect parameters(doc) == ["x||one", "y||two"] and results(doc) == ["||the sum of both: x + y"]
+}
+
+test "prose among the parameters is kept, and isn't one" {
+  prose = each("None", "None.", "The same as for\nthe other one.", "x int: a size")
+  doc = parse("Adds.\n\nArgs:\n  {prose.replace("\n", "\n  ")}")
+  expect parameters(doc) == [] and unknown(doc) == ["Args|{prose}"]
+}
