@@ -18,6 +18,8 @@ pub type Parameter = doc.Parameter
 pub type ParameterKind = doc.ParameterKind
 pub type Output = doc.Output
 pub type Failure = doc.Failure
+pub type Example = doc.Example
+pub type Code = doc.Code
 pub type Unknown = doc.Unknown
 
 // Reads one comment, with or without its delimiters. Any text can be read, so this never fails.

@@ -4,6 +4,7 @@ import ./code { CodeMap }
 import ./comment { Comment, find_line }
 import ./doc { Convention, Doc, Failure, Output, Parameter, ParameterKind, Unknown }
 import ./entry { Entry }
+import ./examples
 import ./fragment { Fragment }
 import ./source { Excerpt }
 import ./syntax
@@ -24,11 +25,13 @@ pub fn assemble(
         size = if at == summary_at { summary_size(comment, code_map, item.content) } else { 0 }
         if size > 0 { built.summary = comment.optional(item.content.before(size)) }
         if comment.optional(item.content.skip(size)) is some(rest) { built.description.push(rest) }
+        built.examples.append(examples.in_prose(comment, code_map, item.content))
       }
       :parameter | :keyword => built.parameters.append(parameters(comment, item))
       :returned | :yielded | :returned_type | :yielded_type =>
         built.results.push(output(comment, item))
       :error => built.errors.push(failure(comment, item))
+      :example => built.examples.push(examples.of_entry(comment, code_map, item))
       :parameter_type | :unknown => built.unknown.push(unknown(comment, item))
     }
   }

@@ -6,12 +6,19 @@ import ./fragment { Fragment }
 
 const code_directives: List<Text> = ["code", "code-block", "sourcecode", "doctest", "testcode"]
 
+const example_labels: List<Text> = [
+  "example:", "examples:", ":example:", ":examples:", "@example", "@examples",
+]
+
 // The block takes the lines `first..end`, and `code` leaves out its delimiters.
 pub data CodeBlock { first: Int, end: Int, code: Fragment, language: Fragment? = none }
 
 pub data CodeMap {
   blocks: List<CodeBlock>,
   is_code: List<Bool>,  // Whether each line begins inside code.
+
+  // Whether each line is indented under a label such as `Example:`, so that it may be bare code.
+  is_under_example: List<Bool>,
 }
 
 pub fn find(comment: Comment) -> CodeMap {
@@ -32,7 +39,21 @@ pub fn find(comment: Comment) -> CodeMap {
     blocks.push(block)
   }
 
-  CodeMap { blocks, is_code }
+  CodeMap { blocks, is_code, is_under_example: lines_under_examples(comment) }
+}
+
+fn lines_under_examples(comment: Comment) -> List<Bool> {
+  var is_under_example = List<Bool>(), end = 0
+  for index in 0..comment.lines.size {
+    is_under_example.push(index < end)
+    if index < end { continue }
+    label = comment.line(index).cut_word().0.text
+    if example_labels.any(known => label.equals_no_case_ascii(known)) {
+      end = comment.end_of_indented(index)
+    }
+  }
+
+  is_under_example
 }
 
 // The blocks whose code starts in a fragment.

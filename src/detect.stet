@@ -5,6 +5,7 @@ import ./comment { Comment }
 import ./doc { Convention }
 import ./entry { Entry }
 import ./fields
+import ./fragment { Fragment }
 import ./sections
 import ./tags
 
@@ -30,16 +31,43 @@ pub fn best_reading(comment: Comment, code_map: CodeMap) -> Reading {
   from comment
 
   var readings = preference.map(convention => read_as(comment, code_map, convention))
-  best =
-    readings.find_max_by(reading => evidence(reading.entries)) else panic("there are conventions")
+  var is_example = List.filled(comment.lines.size, false)
+  for reading in readings {
+    for example in examples_in(reading.entries) {
+      for index in comment.line_at(example.start)..=comment.line_at(example.end()) {
+        if comment.lines[index].start >= example.start { is_example[index] = true }
+      }
+    }
+  }
+
+  best = readings.find_max_by(reading => evidence(comment, reading.entries, is_example))
+    else panic("there are conventions")
+
   readings.swap_remove(best)
 }
 
-// Parameters count first, then anything else that was understood, and then any marker at all.
-fn evidence(entries: [Entry]) -> (Int, Int, Int) {
+// A reading that has found parameters is trusted to know where its examples end.
+fn examples_in(entries: [Entry]) -> List<Fragment> {
+  has_parameters = entries.any(item => item.role is :parameter | :keyword)
+  entries.filter_map(item => {
+    if item.role is :example and has_parameters { item.content } else { item.surely_example }
+  })
+}
+
+// Parameters count first, then anything else that was understood, and then any marker at all. What
+// stands in an example doesn't count.
+fn evidence(comment: Comment, entries: [Entry], is_example: [Bool]) -> (Int, Int, Int) {
+  roles = entries.filter_map(item => {
+    if item.label.is_empty() or is_example[comment.line_at(item.label.start)] {
+      none
+    } else {
+      some(item.role)
+    }
+  })
+
   (
-    entries.count(item => item.role is :parameter | :keyword),
-    entries.count(item => not item.label.is_empty() and item.role is not :unknown),
-    entries.count(item => not item.label.is_empty()),
+    roles.count(role => role is :parameter | :keyword),
+    roles.count(role => role is not :unknown),
+    roles.size,
   )
 }

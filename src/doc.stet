@@ -12,6 +12,7 @@ pub data Doc {
   parameters: List<Parameter> = [],
   results: List<Output> = [],
   errors: List<Failure> = [],
+  examples: List<Example> = [],
   unknown: List<Unknown> = [],
 }
 
@@ -46,3 +47,13 @@ pub data Output {
 
 // An error that's thrown, raised or returned.
 pub data Failure { type_name: Excerpt?, description: Excerpt?, span: Span }
+
+pub data Example {
+  body: Excerpt,  // As it's written, with any prose and fences.
+  code: List<Code>,
+  is_in_description: Bool,  // This is code in the description, which holds it too.
+  span: Span,
+}
+
+// `source` leaves out the fences or other marks around it.
+pub data Code { source: Excerpt, language: Excerpt? }

@@ -15,6 +15,7 @@ pub type Role =
   | returned_type
   | yielded_type
   | error
+  | example
   | unknown
 
 pub data Entry {
@@ -26,6 +27,9 @@ pub data Entry {
   type_name: Fragment? = none,
   direction: Fragment? = none,
   description: Fragment? = none,
+
+  // The part of an example that can't be another convention's entries.
+  surely_example: Fragment? = none,
 }
 
 pub fn Entry.prose(text: Fragment) -> Entry {

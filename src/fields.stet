@@ -21,6 +21,7 @@ fn role_of(name: Str) -> Role {
     "rtype" => :returned_type
     "ytype" => :yielded_type
     "raise" | "raises" | "except" | "exception" | "throws" => :error
+    "example" | "examples" => :example
     else => :unknown
   }
 }
@@ -87,6 +88,14 @@ fn closing_colon(text: Str) -> Int? {
 
 // A field ends where a paragraph begins that isn't indented under it, or else at the next field.
 fn end_of(comment: Comment, code_map: CodeMap, field: Field, next_field: Int) -> Int {
+  // An example is often written below its field without being indented.
+  is_bare = field.argument.end() + 1 == comment.lines[field.line].end
+  if field.role is :example
+      and is_bare
+      and comment.skip_blanks(field.line + 1) == comment.end_of_indented(field.line) {
+    return next_field
+  }
+
   find_line(field.line + 1, next_field, index => {
     line = comment.lines[index]
     is_outdented = not line.is_blank() and line.indent <= comment.lines[field.line].indent
@@ -116,6 +125,7 @@ fn read_parts(field: Field, whole: Fragment) -> Entry {
       }
     }
     :returned_type | :yielded_type => Entry { ..item, type_name: item.content }
+    :example => Entry { ..item, surely_example: item.content }
     :prose | :summary | :unknown => item
   }
 }

@@ -29,6 +29,7 @@ fn standard_role(title: Str) -> Role? {
     "return" | "returns" | "return value" => :returned
     "yield" | "yields" => :yielded
     "raise" | "raises" | "throws" | "errors" | "exceptions" => :error
+    "example" | "examples" => :example
     "note" | "notes" | "warning" | "warnings" | "attributes" | "todo" => :unknown
     else => none
   }
@@ -64,6 +65,7 @@ fn heading_at(
 
   line = comment.lines[index]
   if line.is_blank() or code_map.is_code[index] or line.indent >= nesting_indent { return none }
+  if code_map.is_under_example[index] { return none }
   hashed(comment, index)
     else underlined(comment, index)
     else with_colon(comment, index, is_set_off or comment.starts_paragraph(index))
@@ -129,7 +131,7 @@ fn has_indented_body(comment: Comment, heading: Heading) -> Bool {
   heading.content_start == head.end and body.indent > head.indent
 }
 
-// A body that isn't indented is one paragraph, or one list.
+// A body that isn't indented is one paragraph or one list, unless it's an example.
 fn end_of_colon_section(comment: Comment, code_map: CodeMap, heading: Heading) -> Int {
   head = comment.lines[heading.line]
   is_indented = has_indented_body(comment, heading)
@@ -143,6 +145,7 @@ fn end_of_colon_section(comment: Comment, code_map: CodeMap, heading: Heading) -
     line = comment.lines[index]
     if line.is_blank() or line.indent > head.indent or code_map.is_code[index] { return false }
     if is_indented or heading_at(comment, code_map, index) is not none { return true }
+    if heading.role == :example and first > heading.line { return false }
     index > first
       and comment.starts_paragraph(index)
       and syntax.after_bullet(comment.line(index)) is none

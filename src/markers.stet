@@ -11,7 +11,9 @@ pub const nesting_indent = 4
 // Whether a line may hold a marker, given the line of the marker before it.
 pub fn may_hold_marker(comment: Comment, code_map: CodeMap, index: Int, previous: Int?) -> Bool {
   margin = previous.map(head => comment.lines[head].indent) else 0
-  not code_map.is_code[index] and comment.lines[index].indent < margin + nesting_indent
+  not code_map.is_code[index]
+    and not code_map.is_under_example[index]
+    and comment.lines[index].indent < margin + nesting_indent
 }
 
 // Makes the entry for a marker, before its parts are read.

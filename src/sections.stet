@@ -1,7 +1,7 @@
 // Reads the entries of headed sections, as Google, NumPy and Markdown styles write them.
 
 import ./code { CodeMap }
-import ./comment { Comment }
+import ./comment { Comment, find_line }
 import ./entry { Entry }
 import ./fragment { Fragment }
 import ./headings { Heading, Section }
@@ -33,6 +33,9 @@ fn read_section(comment: Comment, code_map: CodeMap, section: Section) -> List<E
   content = whole.skip(heading.content_start - whole.start).trim()
   as_one = Entry { role: heading.role else :unknown, whole, label: heading.title, content }
   if as_one.role is :prose | :summary | :unknown { return [as_one] }
+  if as_one.role is :example {
+    return [Entry { ..as_one, surely_example: bare_code(comment, code_map, section, content) }]
+  }
 
   is_result = as_one.role is :returned | :yielded
   says_none = content.text.trim_suffix(".").equals_no_case_ascii("none")
@@ -49,6 +52,24 @@ fn read_section(comment: Comment, code_map: CodeMap, section: Section) -> List<E
   }
 
   items.map(item => read_item(heading, item) else read_prose(heading, item))
+}
+
+// An example's heading also turns up in prose that tags or fields follow. So only its first
+// paragraph is sure to be code, and only if the writer doesn't mark or indent code.
+fn bare_code(
+  comment: Comment,
+  code_map: CodeMap,
+  section: Section,
+  content: Fragment,
+) -> Fragment? {
+  from comment
+
+  if section.heading.form is :colon or content.is_empty() { return none }
+  if not code_map.blocks_in(content).is_empty() { return none }
+  first = comment.line_at(content.start)
+  comment.passage(first, find_line(first + 1, section.end, index => {
+    comment.lines[index].is_blank() or comment.lines[index].indent < comment.lines[first].indent
+  }))
 }
 
 // An item begins at each line that's indented no further than the first, unless that line only

@@ -21,6 +21,7 @@ fn standard_role(name: Str) -> Role? {
     "return" | "returns" | "result" | "retval" => :returned
     "yield" | "yields" => :yielded
     "throw" | "throws" | "exception" | "raise" | "raises" => :error
+    "example" | "examples" => :example
     "author" | "since" | "version" | "deprecated" | "remarks" | "note" | "warning" | "todo" =>
       :unknown
     "public" | "private" | "protected" | "internal" | "static" | "async" | "beta" => :unknown
@@ -58,10 +59,31 @@ fn find_tags(comment: Comment, code_map: CodeMap) -> List<Tag> {
     // Outside a comment that's written with backslashes, `\alpha` is more likely TeX.
     is_standard = standard_role(tag.name.text) is not none
     if tag.has_backslash and not is_standard and tags.last()?.has_backslash != true { continue }
+    if tags.last() is some(last) and standard_role(last.name.text) == :example {
+      if not is_standard and is_decorator(comment, last, tag) { continue }
+    }
+
     tags.push(tag)
   }
 
   tags
+}
+
+// Nothing but the next tag ends an `@example`, so one that's unknown has to be told from code such
+// as `@Input() name`, `@observable count = 0`, or `@property` above a function.
+fn is_decorator(comment: Comment, example: Tag, tag: Tag) -> Bool {
+  line = comment.line(tag.line)
+  if tag.name.text[0] is 'A'..='Z' or line.text.contains(" = ") { return true }
+  if line.text.ends_with(";") or line.text.ends_with("\{") { return true }
+
+  // An example isn't likely to be empty.
+  is_example_bare = example.name.end() == comment.lines[example.line].end
+  if is_example_bare and tag.line == example.line + 1 { return true }
+
+  next = comment.lines.get(tag.line + 1) else return false
+  if tag.name.end() < line.end() or next.is_blank() { return false }
+  next_tag = tag_at(comment, tag.line + 1) else return true
+  standard_role(next_tag.name.text) is none
 }
 
 fn tag_at(comment: Comment, index: Int) -> Tag? {
@@ -85,6 +107,7 @@ fn read_parts(tag: Entry) -> Entry {
     :parameter_type => read_parameter_type(tag) else tag.unread()
     :returned_type | :yielded_type => Entry { ..tag, type_name: tag.content }
     :error => read_error(tag)
+    :example => Entry { ..tag, surely_example: tag.content }
     :prose | :summary | :unknown => tag
   }
 }

@@ -23,3 +23,7 @@ pub fn results(doc: Doc) -> List<Text> {
 pub fn errors(doc: Doc) -> List<Text> {
   doc.errors.map(item => "{item.type_name?.text else ""}|{item.description?.text else ""}")
 }
+
+pub fn code(doc: Doc) -> List<Text> {
+  doc.examples.flat_map(example => example.code.map(block => block.source.text))
+}

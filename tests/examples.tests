@@ -1,0 +1,67 @@
+import doccomment { parse }
+import ./helpers { code, description, parameters, unknown }
+
+const lookalikes =
+  "@param fake a\n@param fake b\n:param fake: c\n:param fake: d\nArgs:\n  fake: e\n@odd"
+
+fn indented(text: Str, indent: Str) -> Text { indent + text.replace("\n", "\n{indent}") }
+
+test "markers in marked code stay in it, in every convention" {
+  block = each(
+    "```\n{lookalikes}\n```",
+    "<pre>\{@code\n{lookalikes}\n}</pre>",
+    "@code\n{lookalikes}\n@endcode",
+    "::\n\n{indented(lookalikes, " ")}",
+  )
+
+  real = each("@param x one", ":param x: one", "Args:\n  x: one", "Parameters\n---\nx\n  one")
+  doc = parse("Adds.\n\n{block}\n\n{real}")
+  expect parameters(doc) == ["x||one"] and unknown(doc) == [] and code(doc) == [lookalikes]
+  expect description(doc) == [block] and doc.examples[0].is_in_description
+}
+
+test "markers that are indented under an example's label stay in it" {
+  (label, real) = each(
+    ("@example", "@param x one"),
+    (":example:", ":param x: one"),
+    ("Examples:", "Args:\n  x: one"),
+  )
+  example = "Adds.\n\n{label}\n{indented(lookalikes, each(" ", "    ", "\t"))}"
+  expect parameters(parse(example)) == [] and code(parse(example)) == [lookalikes]
+  doc = parse("{example}\n{real}")
+  expect parameters(doc) == ["x||one"] and code(doc) == [lookalikes]
+}
+
+test "bare code under a heading doesn't decide the convention" {
+  heading = each("Examples\n--------", "# Examples\n")
+  expect code(parse("Adds.\n\n{heading}\n{lookalikes}")) == [lookalikes]
+  doc = parse("Parameters\n---\nx\n\nExamples\n---\nf()\n\n{lookalikes}")
+  expect parameters(doc) == ["x||"] and code(doc) == ["f()\n\n{lookalikes}"]
+  expect code(parse("@example\nParameters:\n  Size: 5")) == ["Parameters:\n  Size: 5"]
+}
+
+test "an example's heading in the description doesn't hide the tags after it" {
+  example = each("# Example\nf()\n", "# Example\n```\nf()\n```", "Example: f()", "Example:\nf()")
+  expect parameters(parse("Adds.\n\n{example}\n@param x one")) == ["x||one"]
+}
+
+test "decorators stay in an example that isn't indented" {
+  source = each(
+    "f()\n@Component(\{})\nclass A \{}",
+    "f()\n@Override void g()",
+    "f()\n@cached\n@property\ndef g(): pass",
+    "f()\n@observable count = 0",
+    "@sealed class A",
+  )
+
+  doc = parse("@example\n{source}\n@owner Ann\n@deprecated\nSoon.")
+  expect code(doc) == [source] and unknown(doc) == ["owner|Ann", "deprecated|Soon."]
+}
+
+test "an example's code is picked out from its prose" {
+  body = "Like so:\n\n>>> f()\n1\n\nOr:\n\n```py\ng()\n```"
+  doc = parse("Adds.\n\n{each("Examples\n---", "Example:", ":Example:\n", "@example")}\n{body}")
+  expect doc.examples.size == 1 and doc.examples[0].body.text == body
+  expect code(doc) == [">>> f()\n1", "g()"] and doc.examples[0].code[1].language?.text == "py"
+  expect code(parse("@example <caption>Basic</caption>\nf()")) == ["f()"]
+}
