@@ -20,6 +20,7 @@ pub type Output = doc.Output
 pub type Failure = doc.Failure
 pub type Example = doc.Example
 pub type Code = doc.Code
+pub type Reference = doc.Reference
 pub type Unknown = doc.Unknown
 
 // Reads one comment, with or without its delimiters. Any text can be read, so this never fails.

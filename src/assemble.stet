@@ -6,7 +6,7 @@ import ./doc { Convention, Doc, Failure, Output, Parameter, ParameterKind, Unkno
 import ./entry { Entry }
 import ./examples
 import ./fragment { Fragment }
-import ./source { Excerpt }
+import ./references
 import ./syntax
 
 pub fn assemble(
@@ -32,10 +32,12 @@ pub fn assemble(
         built.results.push(output(comment, item))
       :error => built.errors.push(failure(comment, item))
       :example => built.examples.push(examples.of_entry(comment, code_map, item))
+      :reference => {}  // These are merged with the inline links below.
       :parameter_type | :unknown => built.unknown.push(unknown(comment, item))
     }
   }
 
+  built.references = references.find(comment, code_map, entries, built.examples)
   built
 }
 
@@ -56,9 +58,9 @@ fn summary_size(comment: Comment, code_map: CodeMap, prose: Fragment) -> Int {
 
 fn parameters(comment: Comment, item: Entry) -> List<Parameter> {
   declared = syntax.read_type(item.type_name else item.content.before(0))
-  type_name = share(comment, declared.bare)
-  default = share(comment, declared.default)
-  description = share(comment, item.description)
+  type_name = comment.shared(declared.bare)
+  default = comment.shared(declared.default)
+  description = comment.shared(item.description)
   kind: ParameterKind = if declared.is_variadic {
     :variadic
   } else if item.role is :keyword {
@@ -72,15 +74,11 @@ fn parameters(comment: Comment, item: Entry) -> List<Parameter> {
     kind: if name.kind is :plain { kind } else { name.kind },
     type_name,
     is_optional: name.is_optional or declared.is_optional,
-    default: share(comment, name.default) else default,
+    default: comment.shared(name.default) else default,
     direction: comment.optional(item.direction),
     description,
     span: comment.span(item.whole),
   })
-}
-
-fn share(comment: Comment, part: Fragment?) -> Frozen<Excerpt>? {
-  Frozen.of(try comment.optional(part))
 }
 
 fn output(comment: Comment, item: Entry) -> Output {

@@ -95,6 +95,10 @@ pub fn Comment.optional(self, fragment: Fragment?) -> Excerpt? {
   if content.is_empty() { none } else { @excerpt(content) }
 }
 
+pub fn Comment.shared(self, fragment: Fragment?) -> Frozen<Excerpt>? {
+  Frozen.of(try @optional(fragment))
+}
+
 // The fragment mustn't begin or end with white space.
 pub fn Comment.excerpt(self, content: Fragment) -> Excerpt {
   if not content.text.has('\n') { return Excerpt { text: content.text, span: @span(content) } }

@@ -13,6 +13,7 @@ pub data Doc {
   results: List<Output> = [],
   errors: List<Failure> = [],
   examples: List<Example> = [],
+  references: List<Reference> = [],
   unknown: List<Unknown> = [],
 }
 
@@ -57,3 +58,11 @@ pub data Example {
 
 // `source` leaves out the fences or other marks around it.
 pub data Code { source: Excerpt, language: Excerpt? }
+
+// The targets of one entry, as in `min, max : the extremes`, share its description.
+pub data Reference {
+  target: Excerpt,
+  description: Frozen<Excerpt>?,
+  is_inline: Bool,  // This is a link within some other text, which holds it too.
+  span: Span,
+}

@@ -16,14 +16,15 @@ pub type Role =
   | yielded_type
   | error
   | example
+  | reference
   | unknown
 
 pub data Entry {
   role: Role,
   whole: Fragment,
-  label: Fragment,    // The name of its tag, section or field.
-  content: Fragment,  // All that follows the label. The other fields are parts of this.
-  names: List<Name> = [],
+  label: Fragment,         // The name of its tag, section or field.
+  content: Fragment,       // All that follows the label. The other fields are parts of this.
+  names: List<Name> = [],  // For a reference, these are its targets.
   type_name: Fragment? = none,
   direction: Fragment? = none,
   description: Fragment? = none,

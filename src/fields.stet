@@ -4,6 +4,7 @@ import ./code { CodeMap }
 import ./comment { Comment, find_line }
 import ./entry { Entry, Role }
 import ./fragment { Fragment }
+import ./links
 import ./markers
 import ./syntax
 
@@ -22,6 +23,7 @@ fn role_of(name: Str) -> Role {
     "ytype" => :yielded_type
     "raise" | "raises" | "except" | "exception" | "throws" => :error
     "example" | "examples" => :example
+    "see" | "seealso" | "see also" => :reference
     else => :unknown
   }
 }
@@ -55,7 +57,10 @@ pub fn read(comment: Comment, code_map: CodeMap) -> List<Entry> {
 fn field_at(comment: Comment, line: Int) -> Field? {
   rest = try comment.line(line).strip_prefix(":")
   if not (try rest.text.get(0)).is_letter() { return none }
-  name = rest.before(rest.text.bytes.find_in_or_end(name_ends))
+  is_see_also = rest.text.bytes.starts_with_no_case_ascii("see also:")
+  name = rest.before(
+    if is_see_also { "see also".size } else { rest.text.bytes.find_in_or_end(name_ends) }
+  )
   role = role_of(name.text)
   close = closing_colon(rest.text) else {
     // A known field that lacks its colon mustn't pass for a part of the field above it.
@@ -126,6 +131,7 @@ fn read_parts(field: Field, whole: Fragment) -> Entry {
     }
     :returned_type | :yielded_type => Entry { ..item, type_name: item.content }
     :example => Entry { ..item, surely_example: item.content }
+    :reference => links.read_targets(item, item.content, needs_separator: false) else item.unread()
     :prose | :summary | :unknown => item
   }
 }

@@ -30,6 +30,7 @@ fn standard_role(title: Str) -> Role? {
     "yield" | "yields" => :yielded
     "raise" | "raises" | "throws" | "errors" | "exceptions" => :error
     "example" | "examples" => :example
+    "see" | "see also" => :reference
     "note" | "notes" | "warning" | "warnings" | "attributes" | "todo" => :unknown
     else => none
   }

@@ -5,6 +5,7 @@ import ./comment { Comment, find_line }
 import ./entry { Entry }
 import ./fragment { Fragment }
 import ./headings { Heading, Section }
+import ./links
 import ./syntax { after_bullet, after_separator, is_at_line_end, skip_blanks }
 
 pub fn read(comment: Comment, code_map: CodeMap) -> List<Entry> {
@@ -121,6 +122,7 @@ fn read_item(heading: Heading, item: Fragment) -> Entry? {
     :parameter | :keyword => read_named(blank, text, is_numpy)
     :returned | :yielded => read_result(blank, text, is_numpy)
     :error => read_error(blank, text)
+    :reference => links.read_targets(blank, text, needs_separator: true)
     else => none
   }
 }

@@ -4,6 +4,7 @@ import ./code { CodeMap }
 import ./comment { Comment }
 import ./entry { Entry, Role }
 import ./fragment { Fragment }
+import ./links
 import ./markers
 import ./syntax { Name, cut_bracketed, cut_term, without_separator }
 
@@ -22,6 +23,7 @@ fn standard_role(name: Str) -> Role? {
     "yield" | "yields" => :yielded
     "throw" | "throws" | "exception" | "raise" | "raises" => :error
     "example" | "examples" => :example
+    "see" | "sa" | "seealso" => :reference
     "author" | "since" | "version" | "deprecated" | "remarks" | "note" | "warning" | "todo" =>
       :unknown
     "public" | "private" | "protected" | "internal" | "static" | "async" | "beta" => :unknown
@@ -108,6 +110,7 @@ fn read_parts(tag: Entry) -> Entry {
     :returned_type | :yielded_type => Entry { ..tag, type_name: tag.content }
     :error => read_error(tag)
     :example => Entry { ..tag, surely_example: tag.content }
+    :reference => links.read_targets(tag, tag.content, needs_separator: false) else tag.unread()
     :prose | :summary | :unknown => tag
   }
 }

@@ -27,3 +27,7 @@ pub fn errors(doc: Doc) -> List<Text> {
 pub fn code(doc: Doc) -> List<Text> {
   doc.examples.flat_map(example => example.code.map(block => block.source.text))
 }
+
+pub fn references(doc: Doc) -> List<Text> {
+  doc.references.map(item => "{item.target.text}|{item.description?.text else ""}")
+}

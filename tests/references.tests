@@ -1,0 +1,46 @@
+import doccomment { parse }
+import ./helpers { references, unknown }
+
+test "a listed reference reads the same in every convention" {
+  label =
+    each("@see ", `\sa `, ":see also: ", "See Also:\n  ", "See Also\n--------\n", "# See also\n- ")
+  (written, wanted) = each(
+    ("Map#put(K, V)", "Map#put(K, V)|"),
+    ("https://example.org/a", "https://example.org/a|"),
+    ("min, max : the extremes", "min|the extremes; max|the extremes"),
+    (`{@link Path} for more`, "Path|for more"),
+    (":func:`a`, :func:`b`", "a|; b|"),
+    (`"The Art of Sums"`, "The Art of Sums|"),
+    (`<a href="a.html">the guide</a>`, "a.html|the guide"),
+  )
+
+  doc = parse("Adds.\n\n{label}{written}")
+  expect references(doc).join("; ") == wanted and doc.references.all(item => not item.is_inline)
+}
+
+test "a tag's first word is its target" {
+  expect references(parse(each("@see sort which is faster", "@see sort, which is faster")))
+    == ["sort|which is faster"]
+}
+
+test "a sentence under a heading is kept, and isn't a target" {
+  doc = parse("See Also:\n  The user guide.")
+  expect references(doc) == [] and unknown(doc) == ["See Also|The user guide."]
+}
+
+test "links in the text are references, in order" {
+  summary = "Like \{@link A#f(int, int) this}, \{@linkcode B|that} or :py:class:`~c.C`."
+  doc = parse("{summary}\n@see D\n@param x a [`E`], [an F](f.html) or :ref:`a G <g>`")
+  expect references(doc)
+    == ["A#f(int, int)|this", "B|that", "c.C|", "D|", "E|", "f.html|an F", "g|a G"]
+  expect doc.summary?.text == summary and doc.references[0].is_inline
+}
+
+test "code has no links" {
+  raw = each(
+    "`\{@link A}` or :math:`x` or a[0]",
+    "```\n\{@link A}\n```",
+    "@example\nhooks[0](event)",
+  )
+  expect references(parse(raw)) == []
+}
