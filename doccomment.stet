@@ -1,4 +1,5 @@
-// Parses a documentation comment that's written with tags, headed sections or a field list.
+// Parses a documentation comment that's written with tags, headed sections or a field list, and
+// checks it against the signature that it describes.
 
 pub module
 
@@ -7,6 +8,7 @@ import ./src/code
 import ./src/comment { Comment }
 import ./src/detect
 import ./src/doc
+import ./src/signature
 import ./src/source
 
 pub type Position = source.Position
@@ -22,6 +24,7 @@ pub type Example = doc.Example
 pub type Code = doc.Code
 pub type Reference = doc.Reference
 pub type Unknown = doc.Unknown
+pub type Report = signature.Report
 
 // Reads one comment, with or without its delimiters. Any text can be read, so this never fails.
 pub fn parse(raw: Str) -> Doc {
@@ -37,4 +40,10 @@ pub fn parse_as(raw: Str, convention: Convention) -> Doc {
   code_map = code.find(comment)
   reading = detect.read_as(comment, code_map, convention)
   assemble(comment, code_map, reading.convention, reading.entries)
+}
+
+// Compares a Doc's parameters with the real ones, which are given in the signature's order. Names
+// may have marks such as `**kwargs`. Leave out a receiver such as `self` if it isn't documented.
+pub fn check(parsed: Doc, parameter_names: [Text]) -> Report {
+  signature.check(parsed, parameter_names)
 }
