@@ -1,5 +1,6 @@
 // The one structure that every convention is read into.
 
+import json { Json }
 import ./source { Excerpt, Span }
 
 pub type Convention = tags | sections | fields
@@ -16,6 +17,8 @@ pub data Doc {
   references: List<Reference> = [],
   unknown: List<Unknown> = [],
 }
+
+pub Doc is Json
 
 // A tag, section or field that isn't known, or a part of a known one that couldn't be read.
 pub data Unknown { name: Excerpt, body: Excerpt?, span: Span }

@@ -1,5 +1,6 @@
 // Checks a Doc against the parameters of the signature that it describes.
 
+import json { Json }
 import ./compare
 import ./doc { Doc, Parameter }
 import ./fragment { Fragment }
@@ -15,6 +16,8 @@ pub data Report {
   out_of_order: List<Excerpt> = [],  // The fewest that would have to move.
   stale: List<Excerpt> = [],         // Documented, but no longer in the signature.
 }
+
+pub Report is Json
 
 pub fn Report.is_clean(self) -> Bool { self == Report {} }
 
