@@ -15,6 +15,7 @@ pub type Comment {
   text: Text,
   raw_line_starts: List<Int>,
   pub readonly lines: List<Line>,
+  pub readonly first_indent: Int,  // That of the first line with text.
 }
 
 pub fn Comment.new(raw: Str) -> Comment {
@@ -29,7 +30,8 @@ pub fn Comment.new(raw: Str) -> Comment {
   }
 
   raw_lines = Fragment { text: raw, start: 0 }.lines()
-  Comment { text, raw_line_starts: raw_lines.map(line => line.start), lines }
+  first_indent = lines.first_where(line => not line.is_blank())?.indent else 0
+  Comment { text, raw_line_starts: raw_lines.map(line => line.start), lines, first_indent }
 }
 
 pub fn Comment.between(self, start: Int, end: Int) -> Fragment {

@@ -76,11 +76,24 @@ fn without_markers(lines: [Fragment], marker: Str) -> List<Fragment> {
   bare.map(line => dedent(line, margin))
 }
 
+// Stars are a gutter, and not bullets, if they start at once, stand to the left of the text above,
+// or come before a tag.
+fn gutter_column(lines: [Fragment]) -> Int? {
+  filled = lines[1..].filter(line => not line.text.is_blank())
+  starred = filled.filter(line => line.trim().text.starts_with("*"))
+  first = try starred.first()
+  column = indent_of(first.text)
+  if first.start == filled[0].start
+      or column < indent_of(filled[0].text)
+      or starred.any(line => line.trim().skip(1).trim().text.starts_with("@")) {
+    column
+  } else {
+    none
+  }
+}
+
 fn without_stars(lines: [Fragment]) -> List<Fragment> {
-  second = lines[1..].first_where(line => not line.text.is_blank())
-    else return without_hanging_margin(lines)
-  gutter = indent_of(second.text)
-  if after_star(second, gutter) is none { return without_hanging_margin(lines) }
+  gutter = gutter_column(lines) else return without_hanging_margin(lines)
 
   // Text on the opening line stands two columns past the gutter, as `/** a` does over ` *  b`.
   opening = lines[0].trim()

@@ -38,3 +38,8 @@ test "stars and hashes in the text are kept" {
   expect stripped("# Errors\nNone.") == "# Errors\nNone."
   expect stripped("## One\n# # Errors") == "One\n# Errors"
 }
+
+test "a line that lacks its star doesn't turn the gutter into bullets" {
+  expect stripped("/** One\n    two\n *  three */") == "One\ntwo\nthree"
+  expect stripped("/** One\n two\n *  @param x */") == "One\ntwo\n@param x"
+}

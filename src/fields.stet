@@ -122,6 +122,10 @@ fn read_parts(field: Field, whole: Fragment) -> Entry {
       name = syntax.read_name(argument) else return item.unread()
       Entry { ..item, names: [name], type_name: body }
     }
+    :error if argument.is_empty() => {
+      (type_name, description) = syntax.cut_error_type(body)
+      Entry { ..item, type_name, description }
+    }
     :returned | :yielded | :error => {
       Entry {
         ..item,

@@ -24,7 +24,8 @@ fn standard_role(title: Str) -> Role? {
   match title.lower_ascii() {
     "summary" => :summary
     "description" => :prose
-    "args" | "arguments" | "parameters" | "params" | "other parameters" => :parameter
+    "args" | "arguments" | "parameters" | "parameter" | "params" => :parameter
+    "other parameters" | "optional parameters" | "optional arguments" => :parameter
     "keyword args" | "keyword arguments" | "keyword parameters" | "kwargs" => :keyword
     "return" | "returns" | "return value" => :returned
     "yield" | "yields" => :yielded
@@ -65,7 +66,12 @@ fn heading_at(
   from comment
 
   line = comment.lines[index]
-  if line.is_blank() or code_map.is_code[index] or line.indent >= nesting_indent { return none }
+  if line.is_blank()
+      or code_map.is_code[index]
+      or line.indent >= comment.first_indent + nesting_indent {
+    return none
+  }
+
   if code_map.is_under_example[index] { return none }
   hashed(comment, index)
     else underlined(comment, index)
@@ -76,7 +82,7 @@ fn hashed(comment: Comment, line: Int) -> Heading? {
   (hashes, rest) = comment.line(line).cut_word()
   if rest.is_empty()
       or hashes.text.bytes.any(byte => byte != '#')
-      or comment.lines[line].indent > 0 {
+      or comment.lines[line].indent > comment.first_indent {
     return none
   }
 
@@ -88,8 +94,8 @@ fn underlined(comment: Comment, line: Int) -> Heading? {
   title = comment.line(line)
   rule = comment.line(line + 1)
   if rule.text.size < 3 or title.text.ends_with(".") or title.text[0] is '@' | ':' { return none }
-  is_rule =
-    rule.text.bytes.all(byte => byte is '-' | '=') or code.is_tilde_underline(comment, line + 1)
+  is_rule = rule.text.bytes.all(byte => byte is '-' | '=' | '_')
+    or code.is_tilde_underline(comment, line + 1)
   if is_rule { titled(line, :underlined, title, rule.end()) } else { none }
 }
 

@@ -104,12 +104,13 @@ pub fn read_targets(blank: Entry, text: Fragment, needs_separator: Bool) -> Entr
       continue
     }
 
-    is_set_off = syntax.is_at_line_end(rest) or syntax.after_separator(rest) is not none
+    beyond = rest.strip_prefix(",") else rest
+    is_set_off = syntax.is_at_line_end(beyond) or syntax.after_separator(rest) is not none
     if needs_separator and not is_set_off and link.whole.start == link.target.start { return none }
 
     // A link's label describes it, and stays in the text if there's more.
     description = if not is_labeled {
-      syntax.without_separator(rest.strip_prefix(",") else rest)
+      syntax.without_separator(beyond)
     } else if rest.is_empty() {
       link.label
     } else {

@@ -10,7 +10,7 @@ pub const nesting_indent = 4
 
 // Whether a line may hold a marker, given the line of the marker before it.
 pub fn may_hold_marker(comment: Comment, code_map: CodeMap, index: Int, previous: Int?) -> Bool {
-  margin = previous.map(head => comment.lines[head].indent) else 0
+  margin = previous.map(head => comment.lines[head].indent) else comment.first_indent
   not code_map.is_code[index]
     and not code_map.is_under_example[index]
     and comment.lines[index].indent < margin + nesting_indent

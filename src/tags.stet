@@ -94,6 +94,12 @@ fn tag_at(comment: Comment, index: Int) -> Tag? {
   if not (try rest.text.get(0)).is_letter() { return none }
   size = rest.text.bytes.skip(0, name_bytes)
 
+  // Doxygen's commands for a word in a sentence may be wrapped to the start of a line.
+  if rest.text[..size] is "a" | "b" | "c" | "e" | "em" | "p" | "ref"
+      and rest.text.get(size) != ':' {
+    return none
+  }
+
   // That leaves out `@route("/")` and `@scope/package`.
   if rest.text.get(size) is some(next) and not (next.is_space() or next is '{' | '[' | ':') {
     return none

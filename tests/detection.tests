@@ -12,7 +12,7 @@ test "the convention that documents the parameters wins, and the others' markers
 }
 
 test "a known marker outweighs unknown ones" {
-  expect parse("@a\n@b\n\n:returns: it").convention == :fields
+  expect parse("@one\n@two\n\n:returns: it").convention == :fields
 }
 
 test "a tie goes to tags, unless the caller chooses" {

@@ -64,3 +64,8 @@ test "Epydoc writes the same fields as tags" {
   expect parameters(doc) == ["x|int|a size"] and results(doc) == ["|str|its name"]
   expect errors(doc) == ["Oops|never"]
 }
+
+test "an error's type may follow the closing colon" {
+  doc = parse(":raises: KeyError if absent\n:raises: if it's late")
+  expect errors(doc) == ["KeyError|if absent", "|if it's late"]
+}

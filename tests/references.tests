@@ -44,3 +44,7 @@ test "code has no links" {
   )
   expect references(parse(raw)) == []
 }
+
+test "a list of targets may run over lines" {
+  expect references(parse("See Also\n---\na, b,\nc")) == ["a|", "b|", "c|"]
+}

@@ -103,3 +103,14 @@ test "a parameter tag without a name is kept as unknown" {
   doc = parse("@param {content}")
   expect parameters(doc) == [] and unknown(doc) == ["param|{content}"]
 }
+
+test "a command for a word doesn't end a parameter" {
+  sigil = each("@", "\\")
+  doc = parse("{sigil}param low no more than\n{sigil}p high")
+  expect parameters(doc) == ["low||no more than\n{sigil}p high"]
+}
+
+test "one line that's outdented doesn't make the others code" {
+  expect parameters(parse("/**\n        Adds.\n        @param x one\n    @since 2\n*/"))
+    == ["x||one"]
+}
