@@ -35,8 +35,16 @@ pub fn attach_types(take entries: List<Entry>) -> List<Entry> {
   var is_attached = List.filled(entries.size, false)
   for at in 0..entries.size {
     if entries[at].role is not :parameter_type | :returned_type | :yielded_type { continue }
-    edit waiting = untyped.get(subject(entries[at]) else continue) else continue
-    owner = waiting.pop_front() else continue
+    about = subject(entries[at]) else continue
+    edit waiting = untyped.get(about) else continue
+    while waiting.first() is some(first) and entries[first].type_name is not none {
+      _ = waiting.pop_front()
+    }
+
+    // If a name is repeated, the entry just above has the better claim.
+    follows_owner =
+      at > 0 and entries[at - 1].type_name is none and subject(entries[at - 1]) == about
+    owner = if follows_owner { at - 1 } else { waiting.first() else continue }
     entries[owner].type_name = entries[at].type_name
     is_attached[at] = true
   }

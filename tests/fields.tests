@@ -69,3 +69,7 @@ test "an error's type may follow the closing colon" {
   doc = parse(":raises: KeyError if absent\n:raises: if it's late")
   expect errors(doc) == ["KeyError|if absent", "|if it's late"]
 }
+
+test "a repeated parameter keeps its own type" {
+  expect parameters(parse(":param x: a\n:param x: b\n:type x: int")) == ["x||a", "x|int|b"]
+}
