@@ -28,6 +28,8 @@ pub type Report = signature.Report
 
 // Reads one comment, with or without its delimiters. Any text can be read, so this never fails.
 pub fn parse(raw: Str) -> Doc {
+  claim terminates
+
   comment = Comment(raw)
   code_map = code.find(comment)
   reading = detect.best_reading(comment, code_map)
@@ -36,6 +38,8 @@ pub fn parse(raw: Str) -> Doc {
 
 // Reads a comment in a convention that the caller has chosen.
 pub fn parse_as(raw: Str, convention: Convention) -> Doc {
+  claim terminates
+
   comment = Comment(raw)
   code_map = code.find(comment)
   reading = detect.read_as(comment, code_map, convention)
@@ -45,5 +49,7 @@ pub fn parse_as(raw: Str, convention: Convention) -> Doc {
 // Compares a Doc's parameters with the real ones, which are given in the signature's order. Names
 // may have marks such as `**kwargs`. Leave out a receiver such as `self` if it isn't documented.
 pub fn check(parsed: Doc, parameter_names: [Text]) -> Report {
+  claim terminates
+
   signature.check(parsed, parameter_names)
 }

@@ -1,0 +1,59 @@
+// Parses large and hostile comments. Work that grew with the square of their size would take
+// minutes on any of these.
+
+import doccomment
+
+const size = 1_000_000
+const time_limit = 20s
+
+// Each is an opening, a part that's repeated to fill the comment, and a closing.
+const shapes: List<(Text, Text, Text)> = [
+  ("/**\n", " * @param \{int} x one\n", " */"),
+  ("", ":type x: int\n:param x: one\n", ""),
+  ("Args:\n", "  x (int): one\n", ""),
+  ("Parameters\n---\n", "x : (int\n", ""),
+  ("Returns:\n  ", "a or ", "b: c"),
+  ("", "Args:\n\n", ""),
+  ("", "# Examples\n@example\n:example:\n", ""),
+  ("Example:\n", " Example:\n", ""),
+  ("@example\n", "@a1\n", ""),
+  ("a", "\n", "b"),
+  ("", "<pre>\n<pre a>\n<code>\n@code\n", ""),
+  ("", "\{@code\n", "}"),
+  ("", "a::\n", ""),
+  ("", "```\n", ""),
+  ("", `{@link `, ""),
+  ("", "[a](", ""),
+  ("", ":func", ""),
+  ("", "` ", ""),
+  ("@param ", "\{", ""),
+  ("@see ", `<a href="a">, `, "</a>"),
+  ("@see ", "a, ", ""),
+]
+
+data TooSlow { beginning: Text }
+
+fn run(raw: Str, names: [Text]) -> doccomment.Report {
+  start = Clock.monotonic()
+  report = doccomment.check(doccomment.parse(raw), names)
+  elapsed = Clock.monotonic() - start
+  beginning = raw.first_bytes(30).replace("\n", " ")
+  Console.print("{elapsed}: {beginning}")
+  if elapsed > time_limit { fail TooSlow { beginning } }
+  report
+}
+
+data WrongReport {}
+
+fn main() {
+  for (open, part, close) in shapes { _ = run(open + part.repeat(size / part.size) + close, ["x"]) }
+
+  // Many names share one long description.
+  for tag in ["@param", "@see"] {
+    _ = run("{tag} {"x,".repeat(size / 4)}x - {"a".repeat(size / 2)}", [])
+  }
+
+  names = List.filled_by(100_000, at => "x{at}")
+  report = run(names.reversed().map(name => "@param {name}").join("\n"), names)
+  if report.out_of_order.size != names.size - 1 { fail WrongReport {} }
+}
