@@ -57,7 +57,14 @@ fn summary_size(comment: Comment, code_map: CodeMap, prose: Fragment) -> Int {
 }
 
 fn parameters(comment: Comment, item: Entry) -> List<Parameter> {
-  declared = syntax.read_type(item.type_name else item.content.before(0))
+  written_type = item.type_name else item.content.before(0)
+  var declared = syntax.read_type(written_type)
+
+  // There's room for one default, so a second one stays in the type.
+  if declared.default is not none and item.names.any(name => name.default is not none) {
+    declared = syntax.Type { bare: written_type }
+  }
+
   type_name = comment.shared(declared.bare)
   default = comment.shared(declared.default)
   description = comment.shared(item.description)

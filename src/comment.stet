@@ -21,7 +21,7 @@ pub type Comment {
 pub fn Comment.new(raw: Str) -> Comment {
   var text = "", lines = List<Line>()
   for line in decoration.strip(raw) {
-    content = if line.text.is_blank() { line.before(0) } else { line.trim() }
+    content = if line.is_blank() { line.before(0) } else { line.trim() }
     if not lines.is_empty() { text.push('\n') }
     for _ in text.size..line.start { text.push(' ') }
     text.add(line.text.trim_end())

@@ -20,7 +20,7 @@ pub fn strip(raw: Str) -> List<Fragment> {
 
   lines = whole.lines()
   for marker in line_markers {
-    if lines.all(line => line.text.is_blank() or line.trim().text.starts_with(marker)) {
+    if lines.all(line => line.is_blank() or line.trim().text.starts_with(marker)) {
       return without_markers(lines, marker)
     }
   }
@@ -79,7 +79,7 @@ fn without_markers(lines: [Fragment], marker: Str) -> List<Fragment> {
 // Stars are a gutter, and not bullets, if they start at once, stand to the left of the text above,
 // or come before a tag.
 fn gutter_column(lines: [Fragment]) -> Int? {
-  filled = lines[1..].filter(line => not line.text.is_blank())
+  filled = lines[1..].filter(line => not line.is_blank())
   starred = filled.filter(line => line.trim().text.starts_with("*"))
   first = try starred.first()
   column = indent_of(first.text)
@@ -126,7 +126,7 @@ fn without_hanging_margin(lines: [Fragment]) -> List<Fragment> {
   // Under an opening such as `Args:`, the other lines may all be indented on purpose.
   is_label = opening.text.ends_with("::")
     or (opening.text.ends_with(":") and not opening.text.has(' ') and opening.text[0].is_letter())
-  if is_label and lines[1..].first_where(line => not line.text.is_blank()) is some(second) {
+  if is_label and lines[1..].first_where(line => not line.is_blank()) is some(second) {
     if indent_of(second.text) == margin { margin = 0 }
   }
 
@@ -136,7 +136,7 @@ fn without_hanging_margin(lines: [Fragment]) -> List<Fragment> {
 }
 
 fn margin_of(lines: [Fragment]) -> Int {
-  lines.filter(line => not line.text.is_blank()).map(line => indent_of(line.text)).min() else 0
+  lines.filter(line => not line.is_blank()).map(line => indent_of(line.text)).min() else 0
 }
 
 fn dedent(line: Fragment, margin: Int) -> Fragment {

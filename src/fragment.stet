@@ -6,6 +6,9 @@ pub fn Fragment.end(self) -> Int { @start + @text.size }
 
 pub fn Fragment.is_empty(self) -> Bool { @text.is_empty() }
 
+// Unlike `Str.is_blank`, this agrees with `trim`, which only knows ASCII's white space.
+pub fn Fragment.is_blank(self) -> Bool { @text.trim_start().is_empty() }
+
 pub fn Fragment.before(self, at: Int) -> Fragment { Fragment { text: @text[..at], start: @start } }
 
 pub fn Fragment.skip(self, size: Int) -> Fragment {

@@ -98,7 +98,7 @@ pub fn read_targets(blank: Entry, text: Fragment, needs_separator: Bool) -> Entr
     names.push(Name { bare: link.target })
     end = start + link.whole.text.size
     rest = text.skip(end)
-    is_labeled = link.label is some(label) and not label.text.is_blank()
+    is_labeled = link.label is some(label) and not label.is_blank()
     if not is_labeled and rest.text.starts_with(",") and is_another_target(rest.skip(1)) {
       start = text.text.bytes.skip(end + 1, spaces)
       continue
@@ -139,7 +139,7 @@ fn target_at(text: Fragment) -> Link? {
   if (text.strip_prefix(`<a href="`) else text.strip_prefix(`"`)) is some(rest) {
     target = rest.before(try rest.text.find('"'))
     end = target.end() + 1 - text.start
-    if target.text.is_blank() { return none }
+    if target.is_blank() { return none }
     if text.text[0] == '"' {
       return Link { whole: text.before(end), target: target.trim() }
     }

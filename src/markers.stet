@@ -35,6 +35,9 @@ pub fn attach_types(take entries: List<Entry>) -> List<Entry> {
   var is_attached = List.filled(entries.size, false)
   for at in 0..entries.size {
     if entries[at].role is not :parameter_type | :returned_type | :yielded_type { continue }
+
+    // Only the type would move, so a default beside the name would be lost.
+    if entries[at].names.any(name => name.default is not none) { continue }
     about = subject(entries[at]) else continue
     edit waiting = untyped.get(about) else continue
     while waiting.first() is some(first) and entries[first].type_name is not none {

@@ -166,10 +166,10 @@ fn cut_type_line(text: Fragment) -> (Fragment, Fragment) {
 // Reads `type: text` or `name (type): text`, or NumPy's `type` or `name : type`.
 fn read_result(blank: Entry, text: Fragment, is_numpy: Bool) -> Entry? {
   if read_named(blank, text, is_numpy) is some(named) and named.type_name is not none {
-    // Several names, as in `x, y : int`, stand for one tuple.
-    first = named.names[0].bare.start - text.start
-    end = named.names[named.names.size - 1].bare.end() - text.start
-    return Entry { ..named, names: [syntax.Name { bare: text.before(end).skip(first) }] }
+    // A result has one name, so `x, y` or `x=1` is kept as it's written.
+    if named.names is [name] and name.default is none { return named }
+    (_, rest) = try syntax.cut_names(text, allows_spaces: true)
+    return Entry { ..named, names: [syntax.Name { bare: text.before(rest.start - text.start) }] }
   }
 
   (line, below) = cut_type_line(text)
