@@ -85,7 +85,7 @@ fn doctest(comment: Comment, first: Int) -> CodeBlock? {
 // As in Markdown, a fence that's never closed takes the rest of the comment.
 fn fenced(comment: Comment, first: Int) -> CodeBlock? {
   line = comment.line(first)
-  opening = (line.strip_prefix("@example ") else line).trim()
+  opening = fence_after_text(comment, first) else line
   if not (opening.text.starts_with("```") or opening.text.starts_with("~~~")) { return none }
   mark = opening.text[0]
   size = opening.text.bytes.find_where(byte => byte != mark) else opening.text.size
@@ -102,6 +102,20 @@ fn fenced(comment: Comment, first: Int) -> CodeBlock? {
 
   code = comment.between(line.end(), lines[closing - 1].end)
   CodeBlock { first, end: min(closing + 1, lines.size), code, language: info.cut_word().0 }
+}
+
+// Markdown has no fence after other text, but people write one, after `@example` or `Like so:`. It
+// counts if the next fence closes it, and if it doesn't just end a sentence that's about fences.
+fn fence_after_text(comment: Comment, first: Int) -> Fragment? {
+  line = comment.line(first)
+  at = try line.text.find_bytes(" ```")
+  lead_in = line.text[..at].trim()
+  opening = line.skip(at + 1)
+  is_introduced = lead_in.ends_with(":") or not lead_in.has(' ') or not opening.text.ends_with("`")
+  if opening.text.has(' ') or not is_introduced { return none }
+  next = find_line(first + 1, comment.lines.size, index => comment.line(index).text.contains("```"))
+  is_closed = next < comment.lines.size and comment.line(next).text.trim_chars("`").is_empty()
+  if is_closed { opening } else { none }
 }
 
 // Tildes that are as long as the title above them underline it.

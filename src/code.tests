@@ -9,6 +9,8 @@ test "every way of marking code is found, and ends where it should" {
     ("````js", "`````"),
     ("~~~", "~~~"),
     ("@example ```", "```"),
+    ("Like so: ```", "```"),
+    ("As in ```js", "```"),
     ("<pre>", "</pre>"),
     (`Like so: <PRE class="code">`, "</PRE>"),
     ("<pre><code>", "</code></pre>"),
@@ -48,6 +50,7 @@ test "talk of code isn't code" {
     "Wraps it in <pre> tags.\n@param x",
     "Opens with `<pre>`,\nand closes with `</pre>`.",
     "```f()``` is inline.\nSo is this.",
+    ":param fence: ```\n:param x:",
     "Notes\n~~~~~\nText.",
     "\n.. note::\n  Text.",
     "Returns \{@code\nnull}.",

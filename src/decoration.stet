@@ -95,10 +95,11 @@ fn gutter_column(lines: [Fragment]) -> Int? {
 fn without_stars(lines: [Fragment]) -> List<Fragment> {
   gutter = gutter_column(lines) else return without_hanging_margin(lines)
 
-  // Text on the opening line stands two columns past the gutter, as `/** a` does over ` *  b`.
+  // Text on the opening line stands two columns past the gutter, as `/** a` does over ` *  b`. So
+  // if all the other lines stand further in, they're indented from the usual margin.
   opening = lines[0].trim()
   var margin = margin_of(lines[1..].filter_map(line => after_star(line, gutter)))
-  if not opening.is_empty() { margin = min(margin, 2) }
+  if not opening.is_empty() and margin > 2 { margin = 1 }
 
   var bare: List<Fragment> = [opening]
   for line in lines[1..] {

@@ -43,3 +43,7 @@ test "a line that lacks its star doesn't turn the gutter into bullets" {
   expect stripped("/** One\n    two\n *  three */") == "One\ntwo\nthree"
   expect stripped("/** One\n two\n *  @param x */") == "One\ntwo\n@param x"
 }
+
+test "code under the opening line's text stays indented" {
+  expect stripped("/** One\n *\n *     two\n */") == "One\n\n    two"
+}

@@ -20,6 +20,7 @@ const shapes: List<(Text, Text, Text)> = [
   ("a", "\n", "b"),
   ("", "<pre>\n<pre a>\n<code>\n@code\n", ""),
   ("", "\{@code\n", "}"),
+  ("", "a: ```\n", ""),
   ("", "a::\n", ""),
   ("", "```\n", ""),
   ("", `{@link `, ""),
