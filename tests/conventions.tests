@@ -86,3 +86,36 @@ test "the same documentation reads the same in every convention" (items: List<Do
     }
   }
 }
+
+test "an optional parameter reads the same in every convention" {
+  doc = parse(
+    each(
+      `@param {int} [x=5] one`,
+      ":param x: one\n:type x: int, default 5",
+      "Args:\n  x (int, default=5): one",
+      "Other Parameters\n---\nx : int, default: 5\n  one",
+    )
+  )
+
+  expect parameters(doc) == ["x|int|one"]
+  expect doc.parameters[0].is_optional and doc.parameters[0].default?.text == "5"
+}
+
+test "a parameter can be optional without a type" {
+  doc = parse(each("@param [x] one", "@param x? one", "Args:\n  x (optional): one"))
+  expect parameters(doc) == ["x||one"] and doc.parameters[0].is_optional
+}
+
+test "a labeled summary, a yield and an error read the same in every convention" {
+  doc = parse(
+    each(
+      "@description More.\n@summary Adds.\n@yields \{int} it\n@throws Error if late",
+      ":description: More.\n:summary: Adds.\n:yields int: it\n:raises Error: if late",
+      "Description:\n  More.\nSummary: Adds.\nYields:\n  int: it\nRaises:\n  Error: if late",
+    )
+  )
+
+  expect doc.summary?.text == "Adds." and helpers.description(doc) == ["More."]
+  expect results(doc) == ["|int|it"] and doc.results[0].is_yielded
+  expect errors(doc) == ["Error|if late"]
+}
