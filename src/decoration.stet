@@ -126,7 +126,8 @@ fn without_hanging_margin(lines: [Fragment]) -> List<Fragment> {
 
   // Under an opening such as `Args:`, the other lines may all be indented on purpose.
   is_label = opening.text.ends_with("::")
-    or (opening.text.ends_with(":") and not opening.text.has(' ') and opening.text[0].is_letter())
+    or opening.text == "@example"
+    or (opening.text.ends_with(":") and opening.text.words().all(word => word[0] is 'A'..='Z'))
   if is_label and lines[1..].first_where(line => not line.is_blank()) is some(second) {
     if indent_of(second.text) == margin { margin = 0 }
   }

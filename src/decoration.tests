@@ -24,6 +24,7 @@ test "docstrings lose their quotes and margin" {
   (open, close) = each((`"""`, `"""`), ("r'''", "'''"), ("", ""), (`"""`, ""))
   expect stripped("{open}One\n\n    Two\n      three\n    {close}") == "One\n\nTwo\n  three"
   expect stripped("{open}Args:\n    x: one\n{close}") == "Args:\n    x: one"
+  expect stripped("{open}Keyword Args:\n  x{close}") == "Keyword Args:\n  x"
 }
 
 test "an empty comment has no text" {

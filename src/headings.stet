@@ -104,7 +104,7 @@ fn with_colon(comment: Comment, line: Int, is_set_off: Bool) -> Heading? {
   colon = try text.text.find(':')
   rest = text.skip(colon + 1).strip_prefix("**") else text.skip(colon + 1)
   heading = try titled(line, :colon, text.before(colon), rest.start)
-  is_capitalized = heading.title.text[0] is 'A'..='Z'
+  is_capitalized = heading.is_capitalized()
   is_heading = if heading.role is none {
     rest.is_empty() and is_capitalized and is_set_off and is_custom_heading(comment, heading)
   } else if rest.is_empty() {
@@ -151,7 +151,7 @@ fn end_of_colon_section(comment: Comment, code_map: CodeMap, heading: Heading) -
   find_line(heading.line + 1, comment.lines.size, index => {
     line = comment.lines[index]
     if line.is_blank() or line.indent > head.indent or code_map.is_code[index] { return false }
-    if is_indented or heading_at(comment, code_map, index) is not none { return true }
+    if is_indented or heading_within(comment, code_map, heading, index) is not none { return true }
     if heading.role == :example and first > heading.line { return false }
     index > first
       and comment.starts_paragraph(index)
@@ -161,15 +161,39 @@ fn end_of_colon_section(comment: Comment, code_map: CodeMap, heading: Heading) -
 
 fn end_of_open_section(comment: Comment, code_map: CodeMap, heading: Heading) -> Int {
   find_line(comment.line_at(heading.content_start) + 1, comment.lines.size, index => {
-    next = heading_at(comment, code_map, index) else return false
+    next = heading_within(comment, code_map, heading, index) else return false
     match (heading.form, next.form) {
       (:underlined, :underlined) => true
       (:hashed(level), :hashed(next_level)) => next_level <= level or next.role is not none
 
-      // In a known section, `args :` is an entry and not a heading of another form.
-      else => heading.role is none | some(:unknown | :prose | :summary)
-        and next.role is some(role)
-        and role is not :unknown
+      // Only a known heading of another form ends a section, and none ends an example.
+      else => match heading.role {
+        _ if next.role is none | some(:unknown) => false
+        none | some(:unknown | :prose | :summary) => true
+        some(:example) => false
+        else => is_apart_from_entries(comment, next)
+      }
     }
   })
+}
+
+// Tells the heading `Returns:` from an entry such as `args :`.
+fn is_apart_from_entries(comment: Comment, next: Heading) -> Bool {
+  next.is_capitalized()
+    and comment.starts_paragraph(next.line)
+    and next.content_start >= comment.lines[next.line].end
+}
+
+fn Heading.is_capitalized(self) -> Bool { @title.text[0] is 'A'..='Z' }
+
+// In an example, `# add them up` is a remark in the code, and an underlined `x  y` is its output.
+fn heading_within(comment: Comment, code_map: CodeMap, outer: Heading, index: Int) -> Heading? {
+  from comment
+
+  next = try heading_at(comment, code_map, index)
+  if outer.role == :example and next.role is none and not next.is_capitalized() {
+    none
+  } else {
+    next
+  }
 }

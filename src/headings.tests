@@ -30,9 +30,9 @@ test "a section that isn't indented is one paragraph or list" {
     == ["Args|- a\n\n- b", "Raises|", "Returns|c\nd"]
 }
 
-test "an underlined section runs to the next one" {
+test "an underlined section runs to the next heading" {
   expect outline("Parameters\n---\nargs :\n  a\n\nArgs:\n  b\nOdds\n---\nc")
-    == ["Parameters|args :\n  a\n\nArgs:\n  b", "Odds|c"]
+    == ["Parameters|args :\n  a", "Args|b", "Odds|c"]
 }
 
 test "a Markdown section holds its unknown subsections" {
@@ -56,4 +56,10 @@ test "prose and code have no headings" {
   )
 
   expect outline(raw) == []
+}
+
+test "remarks and output in an example aren't headings" {
+  heading = each("Examples\n---", "# Examples", "Examples:")
+  body = "# add them up\nshow()\n\nx  y\n----\n1  2"
+  expect outline("{heading}\n{body}") == ["Examples|{body}"]
 }
