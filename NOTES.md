@@ -3,6 +3,7 @@
 ## Open questions
 - SPEC.md names three conventions and no dialects. They're taken to be Javadoc, JSDoc and Doxygen (tags), Google, NumPy and Markdown (headed sections), and reStructuredText (field lists).
 - SPEC.md doesn't say which parameters are "out of order" when one has moved. The fewest that explain the difference are reported.
+- SPEC.md doesn't cover a comment that mixes conventions. One is chosen, and the others' markers stay in the text around them.
 
 ## Rules that must always hold
 1. Whatever looks like a tag inside my code example stays in the example.
@@ -11,3 +12,18 @@
 4. Every position points at the very text that it's given for.
 5. I'm told of every parameter that's missing, repeated, out of order or no longer there, and a correct comment gets no complaint.
 6. No comment, however broken, crashes or hangs my editor.
+
+## Other rules
+- The convention with the most parameter entries wins, then the one with the most known entries, then the most entries of any kind. A tie goes to tags, then fields. Plain prose has none.
+- A tag, field or heading starts its line. One that's indented four columns past the comment's first line, or past the tag or field before it, is text. Tab stops are four columns apart.
+- As in Python, the margin of a docstring or of bare text comes from the lines after the first.
+- Text comes back with LF line ends, and with no white space at the ends of its lines.
+- The summary is the first paragraph of `@brief` or its like, or else of the prose.
+- A tag runs to the next tag. A field or an indented section ends where a paragraph is no longer indented under it, and what follows is more description.
+- A doctest ends at a blank line. A fence that's never closed takes the rest of the comment, while an unclosed `<pre>` or `@code` isn't code.
+- An `@example` that isn't marked or indented ends at the next standard tag. An unknown tag ends it too, unless it looks like a decorator: it's capitalized, comes first, stands alone above more code, or is on a line that has ` = ` or ends in `;` or `{`.
+- An example's section that isn't marked or indented ends at the next heading that's known or capitalized, and such an `:example:` at the next field.
+- Marked code in the description stays there, and is also listed as an example. A link in any prose stays there, and is also listed as a cross-reference.
+- Javadoc's `@param <T>`, a `:type:` that has no parameter, and `None` under a heading for parameters or errors go into `unknown`.
+- Names are compared exactly, apart from marks such as `*`, `**`, `&` and `...`. A `$` is part of the name, and `self` is a name like any other. A name that the signature has twice, such as `_`, needs documenting once.
+- `options.limit` isn't stale while `options` is in the signature, but doesn't document it. A listed keyword argument isn't stale while the signature has `**kwargs`. Neither then has an order.
