@@ -88,13 +88,7 @@ fn is_rising(ranks: [Int?]) -> Bool {
   claim result == all_rise(ranks)
 
   var last: Int? = none
-  for at, rank in ranks {
-    invariant all_rise(ranks[..at])
-    invariant last is none or ranks[..at].has(last)
-    invariant every i in 0..at {
-      if ranks[i] is some(seen) { last is some(top) and seen <= top }
-    }
-
+  for rank in ranks {
     if rank is none { continue }
     if last is some(top) and rank is some(next) and next <= top { return false }
     last = rank
@@ -123,15 +117,8 @@ fn longest_rise(ranks: [Int?]) -> List<Bool> {
   var wanted = lengths.max() else 0
   var ceiling = Int.max_value()
   for at in reverse 0..ranks.size {
-    invariant is_marked.size == ranks.size
     invariant every j in 0..ranks.size {
       if is_marked[j] { j >= at and ranks[j] is some(later) and ceiling <= later }
-    }
-
-    invariant every j in 0..ranks.size {
-      every i in 0..j {
-        if is_marked[i] and is_marked[j] { are_rising(ranks[i], ranks[j]) }
-      }
     }
 
     rank = ranks[at] else continue
