@@ -1,6 +1,7 @@
 // Writes generated documentation in every convention and decoration, and reads it back.
 
-import doccomment { Convention, check, parse }
+import doccomment { Convention, Excerpt, check, parse }
+import random
 import ./helpers { code, errors, parameters, results, unknown }
 
 // Several of these are also the names of headings or tags.
@@ -42,18 +43,16 @@ table Dialect | convention: Convention | heading: Str        | ending: Str {
   markdown    | :sections              | "# Arguments\n"     | "# Returns\nint: It.\n# Errors\n* Oops - Rarely.\n# History\nOld.\n# Examples"
 }
 
-fn write_parameter(dialect: Dialect, item: Documented) -> Text {
-  name = item.name.written
-  words = item.words.written.replace("\n", "\n    ")
-  braced = item.type_name.map(it => " \{{it.written}}") else ""
-  bracketed = item.type_name.map(it => " ({it.written})") else ""
+fn write_parameter(dialect: Dialect, name: Str, type_name: Str?, description: Str) -> Text {
+  words = description.replace("\n", "\n    ")
+  braced = type_name.map(it => " \{{it}}") else ""
+  bracketed = type_name.map(it => " ({it})") else ""
   match dialect {
     :jsdoc => "@param{braced} {name} - {words}"
     :doxygen => "\\param{braced} {name} {words}"
-    :sphinx =>
-      ":param {name}: {words}" + (item.type_name.map(it => "\n:type {name}: {it.written}") else "")
+    :sphinx => ":param {name}: {words}" + (type_name.map(it => "\n:type {name}: {it}") else "")
     :google => "  {name}{bracketed}: {words}"
-    :numpy => name + (item.type_name.map(it => " : {it.written}") else "") + "\n    {words}"
+    :numpy => name + (type_name.map(it => " : {it}") else "") + "\n    {words}"
     :markdown => "* `{name}`{bracketed} - {words}"
   }
 }
@@ -67,15 +66,22 @@ table Decoration | open: Str  | newline: Str | close: Str {
   bare           | ""         | "\n"         | ""
 }
 
+fn Decoration.around(self, text: Str) -> Text { @open + text.replace("\n", @newline) + @close }
+
 const example = "@param fake\n:param fake:\nArgs:\n  fake: no\n\n# Errors\nReturns\n-------"
 
 test "the same documentation reads the same in every convention" (items: List<Documented>) {
   for dialect in Dialect.all {
     heading = if items.is_empty() { "" } else { dialect.heading }
-    listed = items.map(item => write_parameter(dialect, item)).join("\n")
+    listed = items
+      .map(item => {
+        write_parameter(dialect, item.name.written, item.type_name?.written, item.words.written)
+      })
+      .join("\n")
+
     text = "Adds.\n\n{heading}{listed}\n\n{dialect.ending}\n```\n{example}\n```"
     for style in Decoration.all {
-      doc = parse(style.open + text.replace("\n", style.newline) + style.close)
+      doc = parse(style.around(text))
       expect parameters(doc) == items.map(item => {
         "{item.name.written}|{item.type_name?.written else ""}|{item.words.written}"
       })
@@ -83,6 +89,103 @@ test "the same documentation reads the same in every convention" (items: List<Do
       expect doc.convention == dialect.convention and doc.summary?.text == "Adds."
       expect results(doc) == ["|int|It."] and errors(doc) == ["Oops|Rarely."]
       expect unknown(doc) == ["History|Old."] and code(doc) == [example]
+    }
+  }
+}
+
+const bare_types: List<Text> = [
+  "int",
+  "größe",
+  "list of int or None",
+  "tuple (x, y)",
+  "Optional[int]",
+  "optional<int>",
+  "str or None (default)",
+  "int (optionally signed)",
+  "dict, defaultdict",
+  "Map<K, default V>",
+  `{'a', default 'b'}`,
+  "user's choice",
+  "Ref<'a, 'b>",
+]
+
+const values: List<Text> = [
+  "3",
+  "-1.",
+  "None",
+  "optional",
+  "1, 2",
+  "(0, 1)",
+  "[]",
+  `{"a": 1}`,
+  "dict(default=3)",
+  "3 (or so)",
+  `", optional"`,
+  "'(optional)'",
+  "''",
+  "'é'",
+  ":auto",
+  "n // 2",
+]
+
+const optional_words: List<Text> = ["optional", "Optional", "OPTIONAL"]
+
+const default_words: List<Text> = [
+  "default ", "default=", "default = ", "default: ", "Default:", "DEFAULT ", "default is ",
+  "Default Is ", "defaults to ", "Defaults To ",
+]
+
+const commas: List<Text> = [", ", ","]
+const brackets: List<Text> = [" (", "(", ", ("]
+
+// What the writer means by a type, and one way to write that.
+type Declaration { bare: Text, is_optional: Bool, default: Text?, written: Text }
+
+fn pick(edit rng: random.Rng, choices: [Text]) -> Text { choices[rng.below(choices.size)] }
+
+fn declaration(edit rng: random.Rng) -> Declaration {
+  bare = pick(edit rng, bare_types)
+  default: Text? = if rng.below(3) > 0 { pick(edit rng, values) } else { none }
+  var notes = List<Text>()
+  if rng.below(3) > 0 { notes.push(pick(edit rng, optional_words)) }
+  if default is some(value) { notes.push(pick(edit rng, default_words) + value) }
+  rng.shuffle(edit notes)
+  if rng.below(3) == 0 and notes.size == 2 { notes = [notes.join(pick(edit rng, commas))] }
+
+  var written = bare, may_stop = false
+  for note in notes {
+    is_bracketed = rng.below(2) == 0
+    written.add(
+      if is_bracketed { "{pick(edit rng, brackets)}{note})" } else { pick(edit rng, commas) + note }
+    )
+    may_stop = is_bracketed or optional_words.has(note)
+  }
+
+  if may_stop and rng.below(3) == 0 { written.push('.') }
+  Declaration { bare, is_optional: not notes.is_empty(), default, written }
+}
+
+fn expect_declared(raw: Str, meant: Declaration, description: Str) {
+  doc = parse(raw)
+  expect parameters(doc) == ["x|{meant.bare}|{description}"]
+  item = doc.parameters[0]
+  expect item.is_optional == meant.is_optional and item.default?.text == meant.default
+
+  parts: List<Excerpt?> = [item.type_name?.value, item.default?.value]
+  for part in parts.filter_map(it => it) {
+    expect raw[part.span.start.offset..part.span.end.offset] == part.text
+  }
+}
+
+test "a type, its optionality and its default come back as they were meant" (seed: u64) {
+  var rng = random.new(seed)
+  for _ in 0..40 {
+    meant = declaration(edit rng)
+    words = Words.all[rng.below(Words.all.size)].written
+    style = Decoration.all[rng.below(Decoration.all.size)]
+    for dialect in Dialect.all {
+      text = "Adds.\n\n{dialect.heading}{write_parameter(dialect, "x", meant.written, words)}"
+      expect_declared(style.around(text), meant, words)
     }
   }
 }
