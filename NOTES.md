@@ -7,8 +7,8 @@
 
 ## Rules that must always hold
 1. Whatever looks like a tag inside my code example stays in the example.
-2. Nothing that I wrote is lost: a tag or a section that isn't understood is kept with its text.
-3. I get the same parameters in the same order, whichever convention I write in.
+2. Nothing that I wrote is lost: a tag or a section that isn't understood is kept with its text, and so is every word of my type and my default.
+3. I get the same parameters in the same order, whichever convention I write in, each with the same type, optionality and default.
 4. Every position points at the very text that it's given for.
 5. I'm told of every parameter that's missing, repeated, out of order or no longer there, and a correct comment gets no complaint.
 6. No comment, however broken, crashes or hangs my editor.
@@ -25,5 +25,8 @@
 - An example's section that isn't marked or indented ends at the next heading that's known or capitalized, and such an `:example:` at the next field.
 - Marked code in the description stays there, and is also listed as an example. A link in any prose stays there, and is also listed as a cross-reference.
 - Javadoc's `@param <T>`, a `:type:` that has no parameter, and `None` under a heading for parameters or errors go into `unknown`.
+- Notes may be all there is of a type, as in `x (default=3)` or `x (optional)`. There `default dict` is still a type: after just a space, the value has to begin as a number, a string or a collection does, or be a constant such as `None`.
+- A bracket that holds more than notes, such as `(optional, by name)`, stays in the type and doesn't make the parameter optional. After a comma, `default:` with no value does, and gives no default.
+- A default that isn't in brackets runs to the end of the type, less a final `optional`. If a type has two defaults, the one that isn't read stays in the type or in the value. If the name has a different default, as in `[x=4]`, that one is read and the type stays whole.
 - Names are compared exactly, apart from marks such as `*`, `**`, `&` and `...`. A `$` is part of the name, and `self` is a name like any other. A name that the signature has twice, such as `_`, needs documenting once.
 - `options.limit` isn't stale while `options` is in the signature, but doesn't document it. A listed keyword argument isn't stale while the signature has `**kwargs`. Neither then has an order.

@@ -42,6 +42,24 @@ The comment may be a block (`/** */`, `/*! */`), a run of line comments (`//`, `
 
 Nothing is read as a tag, heading or field in a fence, a doctest, `<pre>`, `{@code}`, `@code`, a `::` block or a code directive, or when it's indented under an example's label. Where an example is neither marked nor indented, its end has to be guessed, and NOTES.md says how. A tag, section or field that isn't known, or can't be read, goes into `unknown` with its text.
 
+### Optional parameters and defaults
+
+In every convention, a parameter's type may end in notes. Either one makes the parameter optional, and neither stays in the type:
+- `optional`
+- a default: `default 3`, `default=3`, `default: 3`, `default is 3` or `defaults to 3`
+
+They come in either order and any case. Each follows a comma or stands in round brackets, alone or with the other, and the space after the comma or before the bracket may be left out. A full stop after a final `optional` or bracket of notes is ignored. The default is the value as it's written, with its own position.
+
+| Written | Type | Optional | Default |
+|-|-|-|-|
+| `int, optional (default=3)`, `int (optional, default 3)` or `int, default 3, optional` | `int` | yes | `3` |
+| `dict(optional)` or `dict, optional.` | `dict` | yes | |
+| `tuple (x, y), default (0, 1)` | `tuple (x, y)` | yes | `(0, 1)` |
+| `float, default 1.` | `float` | yes | `1.` |
+| `Optional[int]`, `Optional` or `str or None (default)` | all of it | no | |
+
+JSDoc's `[x]`, `[x=3]` and `{int=}` make a parameter optional too, as does `x?`. Descriptions aren't searched for defaults, and the types of results and errors stay as written.
+
 ## What's proved
 
 Given the list of documented names and the list of real ones:
@@ -54,7 +72,7 @@ Given the list of documented names and the list of real ones:
 
 ## What's only tested
 
-- All of the parsing. Generated documentation gives the same parameters in six dialects and six decorations. Jumbles of markers lose no word, and have the right positions. Code keeps the markers that are in it.
+- All of the parsing. Generated documentation gives the same parameters in six dialects and six decorations, and generated types with notes give back their type, optionality and default. Jumbles of markers lose no word, and have the right positions. Code keeps the markers that are in it.
 - The rest of `check`: taking the names from a `Doc`, dropping marks such as `**`, letting off members and keyword arguments, filling in the `Report`, and blaming as few names as possible for the order.
 - That no input causes a panic. Indexes are checked at run time.
 - That large and hostile comments don't stall it. Each of the one-megabyte comments in test/large.stet was measured at under half a second.

@@ -60,8 +60,9 @@ fn parameters(comment: Comment, item: Entry) -> List<Parameter> {
   written_type = item.type_name else item.content.before(0)
   var declared = syntax.read_type(written_type)
 
-  // There's room for one default, so a second one stays in the type.
-  if declared.default is not none and item.names.any(name => name.default is not none) {
+  // There's room for one default, so a different one stays in the type.
+  if declared.default is some(value)
+      and item.names.any(name => { name.default is some(own) and own.trim().text != value.text }) {
     declared = syntax.Type { bare: written_type }
   }
 

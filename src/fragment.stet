@@ -15,6 +15,8 @@ pub fn Fragment.skip(self, size: Int) -> Fragment {
   Fragment { text: @text[size..], start: @start + size }
 }
 
+pub fn Fragment.trim_start(self) -> Fragment { @skip(@text.size - @text.trim_start().size) }
+
 pub fn Fragment.trim(self) -> Fragment {
   rest = @text.trim_start()
   Fragment { text: rest.trim_end(), start: @end() - rest.size }

@@ -2,6 +2,7 @@
 
 import ./doc { ParameterKind }
 import ./fragment { Fragment }
+import ./notes
 
 pub const blanks = ascii_set(" \t")
 const name_ends = ascii_set(" \t\n,:(")
@@ -150,32 +151,15 @@ pub data Type {
   default: Fragment? = none,
 }
 
-// Reads a type such as `int, optional`, `int, default 5`, `number=` or `...number`.
+// Reads a type such as `int, optional`, `int (default 5)`, `number=` or `...number`.
 pub fn read_type(written: Fragment) -> Type {
-  var read = Type { bare: written.trim() }
-  text = read.bare.text
-  if find_unbracketed(text, at => text.bytes[at..].starts_with(", default")) is some(at) {
-    rest = read.bare.skip(at + ", default".size)
-    value = rest.strip_prefix("s to") else rest.strip_prefix(" is ") else rest
-    if value.start > rest.start or rest.text.get(0) is some(' ' | '=' | ':') {
-      default = value.skip(value.text.bytes.skip(0, before_default))
-      read = Type { bare: read.bare.before(at), is_optional: true, default }
-    }
-  }
-
-  if read.bare.text == "optional" {
-    return Type { ..read, bare: read.bare.before(0), is_optional: true }
-  }
-
-  if (read.bare.strip_suffix(", optional") else read.bare.strip_suffix("=")) is some(bare) {
-    read = Type { ..read, bare, is_optional: true }
-  }
-
+  whole = written.trim()
+  (unnoted, default) = notes.cut(whole)
+  var read = Type { bare: unnoted, is_optional: unnoted.text.size < whole.text.size, default }
+  if read.bare.strip_suffix("=") is some(bare) { read = Type { ..read, bare, is_optional: true } }
   if read.bare.strip_prefix("...") is some(bare) { read = Type { ..read, bare, is_variadic: true } }
   read
 }
-
-const before_default = ascii_set(" =:")
 
 // Splits `NotFound if it's absent` into its type and its description. `If it's absent` has no type.
 pub fn cut_error_type(content: Fragment) -> (Fragment?, Fragment) {

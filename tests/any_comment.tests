@@ -79,6 +79,10 @@ const tails: List<Text> = [
   "\u{a0}",
   ", optional",
   ", default ",
+  " (optional",
+  "(Default=",
+  "'",
+  ".",
   `{@link `,
   ":func:`",
   "](",

@@ -67,3 +67,51 @@ test "the types of results and errors stay as written" {
 test "a description isn't searched for notes" {
   expect declared(parse("Args:\n  x (int): a size, optional (default=3)")) == "int|required|"
 }
+
+test numpy {
+  // Notes without a type.
+  "optional."                          => "|optional|"
+  "(Optional)"                         => "|optional|"
+  "default=auto"                       => "|optional|auto"
+  "default None, optional"             => "|optional|None"
+  "optional, default 3"                => "|optional|3"
+  "Optional, default 3"                => "Optional|optional|3"
+  "default dict"                       => "default dict|required|"
+  "Default::Value"                     => "Default::Value|required|"
+
+  // What only looks like a note.
+  "int (default=)"                     => "int (default=)|required|"
+  "int (optional, by name)"            => "int (optional, by name)|required|"
+  "int (optional) or str"              => "int (optional) or str|required|"
+  "int, defaults tomorrow"             => "int, defaults tomorrow|required|"
+  "`int, optional`"                    => "`int, optional`|required|"
+
+  // Where a value begins and ends.
+  "int (optional (default=3))"         => "int|optional|3"
+  "int (default=f(optional))"          => "int|optional|f(optional)"
+  "int, optional, default f(optional)" => "int|optional|f(optional)"
+  "int, optional, default 3, optional" => "int|optional|3"
+  "int (default 3), default 4"         => "int (default 3)|optional|4"
+  "str, default ,, optional"           => "str|optional|,"
+  "str, default: ="                    => "str|optional|="
+  "bool, default :True"                => "bool|optional|True"
+  "Mode, default :data:`FAST`"         => "Mode|optional|:data:`FAST`"
+  "Symbol (Default::auto)"             => "Symbol|optional|:auto"
+  "int, default:"                      => "int|optional|"
+
+  // Brackets and quotes that aren't closed.
+  "float < 1, default 0"               => "float < 1|optional|0"
+  "float in ]0, 1[ (optional)"         => "float in ]0, 1[|optional|"
+  "int (or so, optional"               => "int (or so|optional|"
+  "`int, optional"                     => "`int|optional|"
+}
+
+test "notes may be wrapped" {
+  doc = parse("Args:\n  x (int,\n    optional, defaults\n    to 3): one")
+  expect declared(doc) == "int|optional|3"
+}
+
+test "a default beside the name is the one that counts" {
+  expect declared(parse(`@param {int (default=3)} [x=3]`)) == "int|optional|3"
+  expect declared(parse(`@param {int (default=3)} [x=4]`)) == "int (default=3)|optional|4"
+}

@@ -1,0 +1,80 @@
+// Tells the punctuation of a type from what's inside its brackets and quotes. A type may hold a
+// default's value or a range, so a bracket or a quote that's never closed is an ordinary character.
+
+// `found_before` is how many offsets had been found when it opened.
+type Bracket { is_angled: Bool, found_before: Int }
+
+// The offsets that match, leaving out those in brackets or quotes. An opening bracket is outside
+// itself, and a closing one is outside only if it closes nothing. The search may end once it has
+// found `enough`.
+pub fn outer_offsets(text: Str, enough: Int, matches: fn(Int) -> Bool) -> List<Int> {
+  var found = List<Int>(), open = List<Bracket>(), quoted_until = 0
+  for at, byte in text.bytes {
+    if at < quoted_until { continue }
+    if close_bracket(edit open, byte) is some(bracket) {
+      found.truncate(bracket.found_before)
+      continue
+    }
+
+    if matches(at) { found.push(at) }
+    if open.is_empty() and found.size >= enough { break }
+    if byte is '(' | '[' | '{' or (byte == '<' and not is_comparison(text, at)) {
+      open.push(Bracket { is_angled: byte == '<', found_before: found.size })
+    } else if byte is '"' | '\'' | '`' and quotation_end(text, at) is some(end) {
+      quoted_until = end
+    }
+  }
+
+  found
+}
+
+// The two brackets needn't be of one kind, as `[0, 1)` shows, unless they're angled.
+fn close_bracket(edit open: List<Bracket>, byte: u8) -> Bracket? {
+  if byte == '>' and open.last()?.is_angled == true { return open.pop() }
+  if byte is not ')' | ']' | '}' { return none }
+  while open.last()?.is_angled == true { _ = open.pop() }
+  open.pop()
+}
+
+fn is_comparison(text: Str, at: Int) -> Bool { text.get(at + 1) is some(' ' | '=' | '0'..='9') }
+
+const before_string = ascii_set(" \t\n,=:|([\{`")
+const after_string = ascii_set(" \t\n,.:;|)]}>`")
+
+// If a string or a stretch in backticks opens here, returns the offset just past it.
+fn quotation_end(text: Str, start: Int) -> Int? {
+  quote = text[start]
+  if quote == '`' {
+    if text.get(start - 1) == '`' { return none }
+    inside = text.bytes.skip(start, "`")
+    return text.bytes.skip(inside + (try text.bytes[inside..].find('`')), "`")
+  }
+
+  if not may_open_string(text, start) { return none }
+  var is_escaped = false
+  for at in start + 1..text.size {
+    if text[at] == '\n' { break }
+    if text[at] == quote and not is_escaped {
+      return if text.get(at + 1) is some(next) and not after_string.has(next) {
+        none
+      } else {
+        at + 1
+      }
+    }
+
+    is_escaped = text[at] == '\\' and not is_escaped
+  }
+
+  none
+}
+
+// Tells `'a'` and Python's `r'a'` from the apostrophes in `user's` and `&'a str`.
+fn may_open_string(text: Str, quote_at: Int) -> Bool {
+  start = if text.get(quote_at - 1) is some('b' | 'f' | 'r' | 'u') {
+    quote_at - 1
+  } else {
+    quote_at
+  }
+
+  start == 0 or before_string.has(text[start - 1])
+}
