@@ -115,3 +115,18 @@ test "a default beside the name is the one that counts" {
   expect declared(parse(`@param {int (default=3)} [x=3]`)) == "int|optional|3"
   expect declared(parse(`@param {int (default=3)} [x=4]`)) == "int (default=3)|optional|4"
 }
+
+test "a bracket in a string or a range doesn't end a type" {
+  expect declared(parse("Args:\n  x (str, default ':)'): one")) == "str|optional|':)'"
+  expect declared(parse(`@param {str, default '}}'} x one`)) == "str|optional|'}}'"
+  expect declared(parse("Args:\n  x (float in [0, 1), optional): one"))
+    == "float in [0, 1)|optional|"
+}
+
+test "a type ends with its line, unless it's wrapped in a bracket" {
+  heading = "Parameters\n---\nx : "
+  expect declared(parse("{heading}float < 1, optional\n  Is > 0.\n  More."))
+    == "float < 1|optional|"
+  expect declared(parse("{heading}str, default '('\n  Or a) b.\n  More.")) == "str|optional|'('"
+  expect declared(parse("{heading}\{1,\n  2}, optional")) == "\{1,\n2}|optional|"
+}
