@@ -27,6 +27,7 @@ table Words  | written: Str {
   plain      | "How many."
   negative   | "-1 if none"
   colon      | "One of: a, b"
+  unbalanced | "Is > 0, or 1) the users'\nown"
   wrapped    | "The first\nand y: the second"
   paragraphs | "Größe.\n\nNote:\n  more"
   fenced     | "Like so:\n```\n@param y\n:param y:\n```"
@@ -107,6 +108,9 @@ const bare_types: List<Text> = [
   `{'a', default 'b'}`,
   "user's choice",
   "Ref<'a, 'b>",
+  "float < 1",
+  "float in [0, 1)",
+  "float in (0, 1]",
 ]
 
 const values: List<Text> = [
@@ -126,6 +130,12 @@ const values: List<Text> = [
   "'é'",
   ":auto",
   "n // 2",
+  "':)'",
+  `"}}"`,
+  "'<'",
+  "'`'",
+  `r"\(a"`,
+  `"a\"]: b"`,
 ]
 
 const optional_words: List<Text> = ["optional", "Optional", "OPTIONAL"]
