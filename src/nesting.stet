@@ -4,6 +4,11 @@
 // `found_before` is how many offsets had been found when it opened.
 type Bracket { is_angled: Bool, found_before: Int }
 
+// The first of `outer_offsets`.
+pub fn find_outer(text: Str, matches: fn(Int) -> Bool) -> Int? {
+  outer_offsets(text, 1, matches).first()
+}
+
 // The offsets that match, leaving out those in brackets or quotes. An opening bracket is outside
 // itself, and a closing one is outside only if it closes nothing. The search may end once it has
 // found `enough`.
@@ -20,8 +25,8 @@ pub fn outer_offsets(text: Str, enough: Int, matches: fn(Int) -> Bool) -> List<I
     if open.is_empty() and found.size >= enough { break }
     if byte is '(' | '[' | '{' or (byte == '<' and not is_comparison(text, at)) {
       open.push(Bracket { is_angled: byte == '<', found_before: found.size })
-    } else if byte is '"' | '\'' | '`' and quotation_end(text, at) is some(end) {
-      quoted_until = end
+    } else if byte is '"' | '\'' | '`' and not is_lifetime(text, at, open) {
+      quoted_until = quotation_end(text, at) else continue
     }
   }
 
@@ -38,43 +43,38 @@ fn close_bracket(edit open: List<Bracket>, byte: u8) -> Bracket? {
 
 fn is_comparison(text: Str, at: Int) -> Bool { text.get(at + 1) is some(' ' | '=' | '0'..='9') }
 
+// Rust's `Ref<'a, 'b>` has no string in it.
+fn is_lifetime(text: Str, at: Int, open: [Bracket]) -> Bool {
+  open.last()?.is_angled == true and text.bytes[at..] is ['\'', 'a'..='z', ..]
+}
+
 const before_string = ascii_set(" \t\n,=:|([\{`")
-const after_string = ascii_set(" \t\n,.:;|)]}>`")
+const after_quotation = ascii_set(" \t\n,.:;|()]}>`")
 
-// If a string or a stretch in backticks opens here, returns the offset just past it.
+// If a string or a stretch in backticks opens here, returns the offset just past it. A quote that
+// has more text right after it is more likely to open the next one.
 fn quotation_end(text: Str, start: Int) -> Int? {
-  quote = text[start]
-  if quote == '`' {
-    if text.get(start - 1) == '`' { return none }
-    inside = text.bytes.skip(start, "`")
-    return text.bytes.skip(inside + (try text.bytes[inside..].find('`')), "`")
-  }
+  end = try (if text[start] == '`' { code_end(text, start) } else { string_end(text, start) })
+  if end == text.size or after_quotation.has(text[end]) { end } else { none }
+}
 
-  if not may_open_string(text, start) { return none }
+fn code_end(text: Str, start: Int) -> Int? {
+  if text.get(start - 1) == '`' { return none }
+  inside = text.bytes.skip(start, "`")
+  text.bytes.skip(inside + (try text.bytes[inside..].find('`')), "`")
+}
+
+fn string_end(text: Str, start: Int) -> Int? {
+  // Python's `r'a'` is a string, while `user's` and `&'a str` only have apostrophes.
+  prefix = if text.get(start - 1) is some('b' | 'f' | 'r' | 'u') { start - 1 } else { start }
+  if prefix > 0 and not before_string.has(text[prefix - 1]) { return none }
+
   var is_escaped = false
   for at in start + 1..text.size {
     if text[at] == '\n' { break }
-    if text[at] == quote and not is_escaped {
-      return if text.get(at + 1) is some(next) and not after_string.has(next) {
-        none
-      } else {
-        at + 1
-      }
-    }
-
+    if text[at] == text[start] and not is_escaped { return at + 1 }
     is_escaped = text[at] == '\\' and not is_escaped
   }
 
   none
-}
-
-// Tells `'a'` and Python's `r'a'` from the apostrophes in `user's` and `&'a str`.
-fn may_open_string(text: Str, quote_at: Int) -> Bool {
-  start = if text.get(quote_at - 1) is some('b' | 'f' | 'r' | 'u') {
-    quote_at - 1
-  } else {
-    quote_at
-  }
-
-  start == 0 or before_string.has(text[start - 1])
 }

@@ -83,7 +83,7 @@ fn without_comma(note: Fragment) -> Fragment { (note.strip_prefix(",") else note
 // Returns none unless the note is one pair of round brackets, and perhaps a full stop.
 fn inside_brackets(note: Fragment) -> Fragment? {
   rest = try note.strip_prefix("(")
-  close = try nesting.outer_offsets(rest.text, 1, at => rest.text[at] == ')').first()
+  close = try nesting.find_outer(rest.text, at => rest.text[at] == ')')
   if rest.text[close..] is ")" | ")." { rest.before(close).trim() } else { none }
 }
 

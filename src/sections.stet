@@ -6,6 +6,7 @@ import ./entry { Entry }
 import ./fragment { Fragment }
 import ./headings { Heading, Section }
 import ./links
+import ./nesting
 import ./syntax { after_bullet, after_separator, is_at_line_end, skip_blanks }
 
 pub fn read(comment: Comment, code_map: CodeMap) -> List<Entry> {
@@ -143,7 +144,7 @@ fn read_prose(heading: Heading, item: Fragment) -> Entry {
 // Reads `name (type): text`, or NumPy's `name : type` with the text below it.
 fn read_named(blank: Entry, text: Fragment, is_numpy: Bool) -> Entry? {
   (names, after_names) = try syntax.cut_names(text, allows_spaces: true)
-  bracketed = syntax.cut_bracketed(skip_blanks(after_names), '(', ')')
+  bracketed = syntax.cut_declaration(skip_blanks(after_names), '(', ')')
   rest = bracketed?.1 else after_names
   if is_numpy and bracketed is none and skip_blanks(rest).strip_prefix(":") is some(typed) {
     (type_name, description) = cut_type_line(typed)
@@ -158,8 +159,7 @@ fn read_named(blank: Entry, text: Fragment, is_numpy: Bool) -> Entry? {
 
 // A type ends with its line, unless a bracket is still open and is closed further on.
 fn cut_type_line(text: Fragment) -> (Fragment, Fragment) {
-  size =
-    syntax.find_unbracketed(text.text, at => text.text[at] == '\n') else text.text.find_or_end('\n')
+  size = nesting.find_outer(text.text, at => text.text[at] == '\n') else text.text.size
   (text.before(size), text.skip(size))
 }
 

@@ -2,6 +2,7 @@
 
 import ./doc { ParameterKind }
 import ./fragment { Fragment }
+import ./nesting
 import ./notes
 
 pub const blanks = ascii_set(" \t")
@@ -22,6 +23,16 @@ pub fn cut_bracketed(part: Fragment, open: u8, close: u8) -> (Fragment, Fragment
   }
 
   none
+}
+
+// Like `cut_bracketed`, for brackets around a type or a default, which may hold strings and ranges.
+// If those seem to leave it open, then only its own kind of bracket is counted.
+pub fn cut_declaration(part: Fragment, open: u8, close: u8) -> (Fragment, Fragment)? {
+  if part.text.get(0) != open { return none }
+  rest = part.skip(1)
+  size = nesting.find_outer(rest.text, at => rest.text[at] == close)
+    else return cut_bracketed(part, open, close)
+  (rest.before(size).trim(), rest.skip(size + 1))
 }
 
 // The first position that matches, leaving out those in brackets or backticks.

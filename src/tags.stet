@@ -6,7 +6,7 @@ import ./entry { Entry, Role }
 import ./fragment { Fragment }
 import ./links
 import ./markers
-import ./syntax { Name, cut_bracketed, cut_term, without_separator }
+import ./syntax { Name, cut_bracketed, cut_declaration, cut_term, without_separator }
 
 const name_bytes = ascii_set_where(c => c is 'a'..='z' | 'A'..='Z' | '0'..='9' | '_' | '-')
 
@@ -137,7 +137,7 @@ fn cut_direction(content: Fragment) -> (Fragment?, Fragment) {
 
 // An inline tag, such as `{@code null}`, isn't a type.
 fn cut_type(content: Fragment) -> (Fragment?, Fragment) {
-  (inside, rest) = cut_bracketed(content, '{', '}') else return (none, content)
+  (inside, rest) = cut_declaration(content, '{', '}') else return (none, content)
   if inside.text.starts_with("@") { (none, content) } else { (inside, rest) }
 }
 
@@ -152,7 +152,7 @@ fn cut_php_type(content: Fragment) -> (Fragment?, Fragment)? {
 // JSDoc puts brackets around a name that's optional: `[count=1]`.
 fn cut_optional_name(content: Fragment) -> (List<Name>, Fragment)? {
   (inside, rest) =
-    cut_bracketed(content, '[', ']') else return syntax.cut_names(content, allows_spaces: false)
+    cut_declaration(content, '[', ']') else return syntax.cut_names(content, allows_spaces: false)
   name = try syntax.read_name(inside)
   ([Name { ..name, is_optional: true }], rest)
 }

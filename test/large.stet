@@ -28,6 +28,13 @@ const shapes: List<(Text, Text, Text)> = [
   ("", ":func", ""),
   ("", "` ", ""),
   ("@param ", "\{", ""),
+  ("@param \{int", ", optional", "} x"),
+  ("@param \{int", " (optional", "} x"),
+  ("@param \{int", " (default 1)", "} x"),
+  ("@param \{int, default", " ", "1} x"),
+  ("@param \{int", ", default", "} x"),
+  ("@param \{int", `, 'a\' <b`, "} x"),
+  ("@param \{int ", "`", "} x"),
   ("@see ", `<a href="a">, `, "</a>"),
   ("@see ", "a, ", ""),
 ]

@@ -103,6 +103,7 @@ test numpy {
   "float < 1, default 0"               => "float < 1|optional|0"
   "float in ]0, 1[ (optional)"         => "float in ]0, 1[|optional|"
   "int (or so, optional"               => "int (or so|optional|"
+  "Ref<'a, 'b> (default '`')"          => "Ref<'a, 'b>|optional|'`'"
   "`int, optional"                     => "`int|optional|"
 }
 
@@ -119,6 +120,10 @@ test "a default beside the name is the one that counts" {
 test "a bracket in a string or a range doesn't end a type" {
   expect declared(parse("Args:\n  x (str, default ':)'): one")) == "str|optional|':)'"
   expect declared(parse(`@param {str, default '}}'} x one`)) == "str|optional|'}}'"
+  expect declared(parse(`@param {str} [x='a]b'] one`)) == "str|optional|'a]b'"
+  expect declared(parse(`@param {str, default "}}"(optional)} x`)) == `str|optional|"}}"`
+  expect declared(parse("Args:\n  x (float in ]0, 1[, optional): one"))
+    == "float in ]0, 1[|optional|"
   expect declared(parse("Args:\n  x (float in [0, 1), optional): one"))
     == "float in [0, 1)|optional|"
 }
@@ -127,6 +132,7 @@ test "a type ends with its line, unless it's wrapped in a bracket" {
   heading = "Parameters\n---\nx : "
   expect declared(parse("{heading}float < 1, optional\n  Is > 0.\n  More."))
     == "float < 1|optional|"
+  expect declared(parse("{heading}`int, optional\n  See `y`.")) == "`int|optional|"
   expect declared(parse("{heading}str, default '('\n  Or a) b.\n  More.")) == "str|optional|'('"
   expect declared(parse("{heading}\{1,\n  2}, optional")) == "\{1,\n2}|optional|"
 }
