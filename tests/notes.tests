@@ -136,3 +136,25 @@ test "a type ends with its line, unless it's wrapped in a bracket" {
   expect declared(parse("{heading}str, default '('\n  Or a) b.\n  More.")) == "str|optional|'('"
   expect declared(parse("{heading}\{1,\n  2}, optional")) == "\{1,\n2}|optional|"
 }
+
+test "notes are read in a type that stands before the name" {
+  doc = parse(
+    each(
+      "@param int (optional, default 3) $x one",
+      "@param int, default 3 $x one",
+      `@param {int, default 3} $x one`,
+      ":param int, default: 3 x: one",
+    )
+  )
+
+  expect declared(doc) == "int|optional|3" and doc.parameters[0].description?.text == "one"
+  expect declared(parse(":param str, default ':' x: one")) == "str|optional|':'"
+}
+
+test "a description isn't taken for notes before a name" {
+  expect parameters(parse("@param dir, defaults to $HOME")) == ["dir||defaults to $HOME"]
+  expect parameters(parse("@param dir, defaults to the one in $HOME"))
+    == ["dir||defaults to the one in $HOME"]
+  expect parameters(parse(":param key, default: One of: a"))
+    == ["key||One of: a", "default||One of: a"]
+}
