@@ -175,9 +175,9 @@ fn declaration(edit rng: random.Rng) -> Declaration {
   Declaration { bare, is_optional: not notes.is_empty(), default, written }
 }
 
-fn expect_declared(raw: Str, meant: Declaration, description: Str) {
+fn expect_declared(raw: Str, name: Str, meant: Declaration, description: Str) {
   doc = parse(raw)
-  expect parameters(doc) == ["x|{meant.bare}|{description}"]
+  expect parameters(doc) == ["{name}|{meant.bare}|{description}"]
   item = doc.parameters[0]
   expect item.is_optional == meant.is_optional and item.default?.text == meant.default
 
@@ -193,9 +193,22 @@ test "a type, its optionality and its default come back as they were meant" (see
     meant = declaration(edit rng)
     words = Words.all[rng.below(Words.all.size)].written
     style = Decoration.all[rng.below(Decoration.all.size)]
-    for dialect in Dialect.all {
-      text = "Adds.\n\n{dialect.heading}{write_parameter(dialect, "x", meant.written, words)}"
-      expect_declared(style.around(text), meant, words)
+    name = pick(edit rng, ["x", "$x"])
+    var entries = Dialect.all.map(
+      dialect => dialect.heading + write_parameter(dialect, name, meant.written, words)
+    )
+
+    // Two forms have nothing around the type. NOTES.md says what they can't tell from prose.
+    if meant.default is not some("optional" | "dict(default=3)" | "n // 2") {
+      indented = words.replace("\n", "\n    ")
+      entries.push(":param {meant.written} {name}: {indented}")
+      if name == "$x" and not meant.bare.has(' ') {
+        entries.push("@param {meant.written} {name} {indented}")
+      }
+    }
+
+    for entry in entries {
+      expect_declared(style.around("Adds.\n\n{entry}"), name, meant, words)
     }
   }
 }
