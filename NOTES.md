@@ -29,5 +29,6 @@
 - A bracket that holds more than notes, such as `(optional, by name)`, stays in the type and doesn't make the parameter optional. After a comma, `default:` with no value does, and gives no default.
 - A default that isn't in brackets runs to the end of the type, less a final `optional`. If a type has two defaults, the one that isn't read stays in the type or in the value. If the name has a different default, as in `[x=4]`, that one is read and the type stays whole.
 - In a type, a bracket may be closed by another kind, as in `[0, 1)`. A bracket or a quote that's never closed is an ordinary character, and a string ends on its own line.
+- Where nothing encloses a type, a default after a comma has to be told from prose. In `:param int, default: 3 x:`, a value that follows a colon has to begin as a literal does, or that colon closes the field. In PHPDoc's `@param int, default 3 $x`, it may also be any one word.
 - Names are compared exactly, apart from marks such as `*`, `**`, `&` and `...`. A `$` is part of the name, and `self` is a name like any other. A name that the signature has twice, such as `_`, needs documenting once.
 - `options.limit` isn't stale while `options` is in the signature, but doesn't document it. A listed keyword argument isn't stale while the signature has `**kwargs`. Neither then has an order.

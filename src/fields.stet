@@ -6,6 +6,8 @@ import ./entry { Entry, Role }
 import ./fragment { Fragment }
 import ./links
 import ./markers
+import ./nesting
+import ./notes
 import ./syntax
 
 const name_ends = ascii_set(" \t:")
@@ -62,7 +64,7 @@ fn field_at(comment: Comment, line: Int) -> Field? {
     if is_see_also { "see also".size } else { rest.text.bytes.find_in_or_end(name_ends) }
   )
   role = role_of(name.text)
-  close = closing_colon(rest.text) else {
+  var close = closing_colon(rest.text) else {
     // A known field that lacks its colon mustn't pass for a part of the field above it.
     return if role is :unknown {
       none
@@ -70,6 +72,8 @@ fn field_at(comment: Comment, line: Int) -> Field? {
       Field { line, role: :unknown, name, argument: name }
     }
   }
+
+  if role is :parameter | :keyword { close = colon_after_default(rest, name, close) else close }
 
   // That leaves out a role at the start of a line, such as :class:`Path` or :keyword:`with`.
   if rest.text.get(close + 1) is some(next) and not next.is_space() {
@@ -82,13 +86,25 @@ fn field_at(comment: Comment, line: Int) -> Field? {
 // This passes over the colons in a type, such as `std::string` or :py:class:`Path`.
 fn closing_colon(text: Str) -> Int? {
   var is_in_role = false
-  syntax.find_unbracketed(text, at => {
+  nesting.find_outer(text, at => {
     if text[at] == ' ' {
       is_in_role = text.get(at + 1) == ':' and text.get(at + 2) is some(next) and next.is_letter()
     }
 
     text[at] == ':' and not is_in_role and text.get(at - 1) != ':' and text.get(at + 1) != ':'
   })
+}
+
+// In `:param int, default: 3 x:`, it's the second colon that closes the field. The value has to be
+// a literal, since `:param key, default: One of: a` is about two parameters.
+fn colon_after_default(field: Fragment, name: Fragment, first: Int) -> Int? {
+  if not field.text[..first].has(',') { return none }
+  second = first + 1 + (try closing_colon(field.text[first + 1..]))
+  (type_name, _) = try typed_names(field.before(second).skip(name.text.size).trim())
+  (bare, default) = notes.cut((try type_name).trim())
+  value = try default
+  is_in_note = bare.end() < field.start + first <= value.start
+  if is_in_note and notes.is_literal(value.text) { second } else { none }
 }
 
 // A field ends where a paragraph begins that isn't indented under it, or else at the next field.

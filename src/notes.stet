@@ -117,8 +117,9 @@ fn after_sign(text: Fragment) -> Fragment {
   rest.skip(rest.text.bytes.skip(0, "=")).trim_start()
 }
 
-// Tells a number, a string, a collection or a well-known constant from a word of prose.
-fn is_literal(value: Str) -> Bool {
-  value.get(0) is some('0'..='9' | '-' | '+' | '.' | '"' | '\'' | '`' | '(' | '[' | '{')
+// Tells a number, a string, a symbol, a collection or a well-known constant from a word of prose.
+pub fn is_literal(value: Str) -> Bool {
+  value.get(0) is some('0'..='9' | '-' | '+' | '.' | ':' | '"' | '\'' | '`' | '(' | '[' | '{')
+    or value.bytes is ['b' | 'f' | 'r' | 'u', '"' | '\'', ..]
     or value.lower_ascii() is "none" | "null" | "nil" | "true" | "false"
 }

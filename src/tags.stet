@@ -6,6 +6,8 @@ import ./entry { Entry, Role }
 import ./fragment { Fragment }
 import ./links
 import ./markers
+import ./nesting
+import ./notes
 import ./syntax { Name, cut_bracketed, cut_declaration, cut_term, without_separator }
 
 const name_bytes = ascii_set_where(c => c is 'a'..='z' | 'A'..='Z' | '0'..='9' | '_' | '-')
@@ -143,11 +145,37 @@ fn cut_type(content: Fragment) -> (Fragment?, Fragment) {
 
 // PHPDoc has no braces, but its names begin with a dollar sign: `int $count`.
 fn cut_php_type(content: Fragment) -> (Fragment?, Fragment)? {
-  (term, rest) = cut_term(content)
-  name = try syntax.read_name(rest.trim().cut_word().0)
-  is_variable = name.bare.text.bytes is ['$', second, ..] and not second.is_digit()
-  if is_variable and not term.text.has('$') { (term, rest) } else { none }
+  if not content.text.has('$') { return none }
+  (braced, after_braces) = cut_type(content)
+  if braced is not none and starts_with_variable(after_braces.trim()) { return none }
+  (term, rest) = cut_noted_term(content) else cut_term(content)
+  is_type = not syntax.read_type(term).bare.text.has('$')
+  if is_type and starts_with_variable(rest.trim()) { (term, rest) } else { none }
 }
+
+fn starts_with_variable(text: Fragment) -> Bool {
+  name = syntax.read_name(text.cut_word().0) else return false
+  name.bare.text.bytes is ['$', second, ..] and not second.is_digit()
+}
+
+// Splits `int, default 3 $count` before its name, but not `dir, defaults to the one in $HOME`.
+fn cut_noted_term(content: Fragment) -> (Fragment, Fragment)? {
+  line = content.before(content.text.find_or_end('\n'))
+  size = try nesting.find_outer(line.text, at => {
+    line.text.bytes[at..] is [' ', '$' | '&' | '.', ..] and starts_with_variable(line.skip(at + 1))
+  })
+
+  term = line.before(size).trim()
+  (bare, default) = notes.cut(term)
+  if bare.end() == term.end() or not is_one_term(bare) { return none }
+  if default is some(value) and value.end() == term.end() {
+    if not notes.is_literal(value.text) and not is_one_term(value) { return none }
+  }
+
+  (term, content.skip(size))
+}
+
+fn is_one_term(text: Fragment) -> Bool { not text.is_empty() and cut_term(text).1.is_empty() }
 
 // JSDoc puts brackets around a name that's optional: `[count=1]`.
 fn cut_optional_name(content: Fragment) -> (List<Name>, Fragment)? {

@@ -35,6 +35,8 @@ const shapes: List<(Text, Text, Text)> = [
   ("@param \{int", ", default", "} x"),
   ("@param \{int", `, 'a\' <b`, "} x"),
   ("@param \{int ", "`", "} x"),
+  ("@param int", " $ &", ""),
+  (":param int, default: ", "1, ", "x: one"),
   ("@see ", `<a href="a">, `, "</a>"),
   ("@see ", "a, ", ""),
 ]

@@ -148,10 +148,12 @@ test "notes are read in a type that stands before the name" {
   )
 
   expect declared(doc) == "int|optional|3" and doc.parameters[0].description?.text == "one"
+  expect declared(parse(":param str, default: r'a' x: one")) == "str|optional|r'a'"
   expect declared(parse(":param str, default ':' x: one")) == "str|optional|':'"
 }
 
 test "a description isn't taken for notes before a name" {
+  expect parameters(parse("@param dir, $HOME if none")) == ["dir||$HOME if none"]
   expect parameters(parse("@param dir, defaults to $HOME")) == ["dir||defaults to $HOME"]
   expect parameters(parse("@param dir, defaults to the one in $HOME"))
     == ["dir||defaults to the one in $HOME"]
