@@ -1,9 +1,7 @@
 # Notes
 
 ## Open questions
-- SPEC.md names three conventions and no dialects. They're taken to be Javadoc, JSDoc and Doxygen (tags), Google, NumPy and Markdown (headed sections), and reStructuredText (field lists).
-- SPEC.md doesn't say which parameters are "out of order" when one has moved. The fewest that explain the difference are reported.
-- SPEC.md doesn't cover a comment that mixes conventions. One is chosen, and the others' markers stay in the text around them.
+- Is a default a note when no type comes before it, as in Google's `x (default=3)`? It's taken to be one, in every convention, as a lone `optional` is. But `default dict` is a type: after just a space, the value has to begin as a literal does.
 
 ## Rules that must always hold
 1. Whatever looks like a tag inside my code example stays in the example.
@@ -14,7 +12,7 @@
 6. No comment, however broken, crashes or hangs my editor.
 
 ## Other rules
-- The convention with the most parameter entries wins, then the one with the most known entries, then the most entries of any kind. A tie goes to tags, then fields. Plain prose has none.
+- The convention with the most parameter entries wins, then the one with the most known entries, then the most entries of any kind. A tie goes to tags, then fields. Plain prose has none. In a comment that mixes conventions, the others' markers stay in the text around them.
 - A tag, field or heading starts its line. One that's indented four columns past the comment's first line, or past the tag or field before it, is text. Tab stops are four columns apart.
 - As in Python, the margin of a docstring or of bare text comes from the lines after the first.
 - Text comes back with LF line ends, and with no white space at the ends of its lines.
@@ -25,10 +23,11 @@
 - An example's section that isn't marked or indented ends at the next heading that's known or capitalized, and such an `:example:` at the next field.
 - Marked code in the description stays there, and is also listed as an example. A link in any prose stays there, and is also listed as a cross-reference.
 - Javadoc's `@param <T>`, a `:type:` that has no parameter, and `None` under a heading for parameters or errors go into `unknown`.
-- Notes may be all there is of a type, as in `x (default=3)` or `x (optional)`. There `default dict` is still a type: after just a space, the value has to begin as a number, a string or a collection does, or be a constant such as `None`.
 - A bracket that holds more than notes, such as `(optional, by name)`, stays in the type and doesn't make the parameter optional. After a comma, `default:` with no value does, and gives no default.
 - A default that isn't in brackets runs to the end of the type, less a final `optional`. If a type has two defaults, the one that isn't read stays in the type or in the value. If the name has a different default, as in `[x=4]`, that one is read and the type stays whole.
 - In a type, a bracket may be closed by another kind, as in `[0, 1)`. A bracket or a quote that's never closed is an ordinary character, and a string ends on its own line.
 - Where nothing encloses a type, a default after a comma has to be told from prose. In `:param int, default: 3 x:`, a value that follows a colon has to begin as a literal does, or that colon closes the field. In PHPDoc's `@param int, default 3 $x`, it may also be any one word.
+- A literal is a number, a string, a symbol, a collection, or a constant such as `None` or `true`.
+- When parameters have moved, the fewest that explain the difference are reported as out of order.
 - Names are compared exactly, apart from marks such as `*`, `**`, `&` and `...`. A `$` is part of the name, and `self` is a name like any other. A name that the signature has twice, such as `_`, needs documenting once.
 - `options.limit` isn't stale while `options` is in the signature, but doesn't document it. A listed keyword argument isn't stale while the signature has `**kwargs`. Neither then has an order.
