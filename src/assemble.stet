@@ -7,6 +7,7 @@ import ./entry { Entry }
 import ./examples
 import ./fragment { Fragment }
 import ./references
+import ./source { span_with_parts }
 import ./syntax
 
 pub fn assemble(
@@ -90,27 +91,27 @@ fn parameters(comment: Comment, item: Entry) -> List<Parameter> {
 }
 
 fn output(comment: Comment, item: Entry) -> Output {
+  type_name = comment.optional(item.type_name)
+  description = comment.optional(item.description)
+  span = span_with_parts(comment.span(item.whole), [type_name?.span, description?.span])
   Output {
     name: comment.optional(item.names.first()?.bare),
     is_yielded: item.role is :yielded | :yielded_type,
-    type_name: comment.optional(item.type_name),
-    description: comment.optional(item.description),
-    span: comment.span(item.whole),
+    type_name,
+    description,
+    span,
   }
 }
 
 fn failure(comment: Comment, item: Entry) -> Failure {
-  Failure {
-    type_name: comment.optional(item.type_name),
-    description: comment.optional(item.description),
-    span: comment.span(item.whole),
-  }
+  type_name = comment.optional(item.type_name)
+  description = comment.optional(item.description)
+  span = span_with_parts(comment.span(item.whole), [type_name?.span, description?.span])
+  Failure { type_name, description, span }
 }
 
 fn unknown(comment: Comment, item: Entry) -> Unknown {
-  Unknown {
-    name: comment.excerpt(item.label),
-    body: comment.optional(item.content),
-    span: comment.span(item.whole),
-  }
+  body = comment.optional(item.content)
+  span = span_with_parts(comment.span(item.whole), [body?.span])
+  Unknown { name: comment.excerpt(item.label), body, span }
 }

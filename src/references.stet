@@ -6,6 +6,7 @@ import ./doc { Example, Reference }
 import ./entry { Entry }
 import ./fragment { Fragment }
 import ./links
+import ./source { span_with_parts }
 
 pub fn find(
   comment: Comment,
@@ -17,14 +18,10 @@ pub fn find(
   for item in entries {
     if item.role is not :reference { continue }
     description = comment.shared(item.description)
-    for name in item.names {
-      target = comment.excerpt(name.bare)
-      references.push(Reference {
-        target,
-        description,
-        is_inline: false,
-        span: comment.span(item.whole),
-      })
+    targets = item.names.map(name => comment.excerpt(name.bare))
+    span = span_with_parts(comment.span(item.whole), [targets.first()?.span, description?.span])
+    for target in take targets {
+      references.push(Reference { target, description, is_inline: false, span })
     }
   }
 

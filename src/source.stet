@@ -12,3 +12,16 @@ pub data Span { start: Position, end: Position }
 
 // What's written in a span, without the decoration and the indentation that its lines share.
 pub data Excerpt { text: Text, span: Span }
+
+// An entry in a section has no marker, so it may begin with the indentation that one of its parts
+// has kept.
+pub fn span_with_parts(entry: Span, parts: [Span?]) -> Span {
+  var span = entry
+  for part in parts {
+    if part is some(it) and it.start.offset < span.start.offset < it.end.offset {
+      span.start = it.start
+    }
+  }
+
+  span
+}

@@ -2,122 +2,7 @@
 
 import doccomment { Convention, Doc, Excerpt, Position, Span, check, parse, parse_as }
 import random
-
-const heads: List<Text> = [
-  "",
-  "",
-  "",
-  "@param ",
-  "\\param[in] ",
-  "@type ",
-  "@return ",
-  "@retval ",
-  "@throws ",
-  "@see ",
-  "@example",
-  "@brief ",
-  "@",
-  ":param ",
-  ":type ",
-  ":rtype:",
-  ":returns",
-  ":raises ",
-  ":see also:",
-  ":example:",
-  ":",
-  "Args:",
-  "Returns:",
-  "Raises:",
-  "See Also:",
-  "Example:",
-  "Odd:",
-  "Parameters\n---\n",
-  "Returns\n---\n",
-  "Examples\n---",
-  "# ",
-  "# Arguments\n",
-  "* ",
-  "```",
-  "~~~",
-  ">>> ",
-  "<pre>",
-  "</pre>",
-  "@code",
-  "@endcode",
-  `{@code`,
-  ".. code:: ",
-]
-
-const tails: List<Text> = [
-  " ",
-  " ",
-  " ",
-  "\t",
-  ":",
-  ": ",
-  "::",
-  ",",
-  ", ",
-  " - ",
-  "(",
-  ")",
-  "[",
-  "]",
-  `{`,
-  "}",
-  "<",
-  ">",
-  "`",
-  "\"",
-  "*",
-  "...",
-  "=",
-  "$",
-  "é",
-  "—",
-  "\u{c}",
-  "\u{a0}",
-  ", optional",
-  ", default ",
-  " (optional",
-  "(Default=",
-  "'",
-  ".",
-  `{@link `,
-  ":func:`",
-  "](",
-  "</pre>",
-]
-
-// Each is an opening, a line break with its gutter, and a closing.
-const decorations: List<(Text, Text, Text)> = [
-  ("", "\n", ""),
-  ("/** ", "\r\n * ", " */"),
-  ("/// ", "\n/// ", ""),
-  ("'''", "\r    ", "'''"),
-]
-
-type Jumble { raw: Text, newline: Text, words: List<Text> }
-
-fn jumble(edit rng: random.Rng) -> Jumble {
-  var text = "", words = List<Text>()
-  for _ in 0..rng.below(9) {
-    text.add(" ".repeat(rng.below(2) * rng.below(6)) + heads[rng.below(heads.size)])
-    for _ in 0..rng.below(2) * rng.below(8) {
-      if rng.below(3) == 0 {
-        words.push("w{words.size}w")
-        text.add(words[words.size - 1])
-      } else {
-        text.add(tails[rng.below(tails.size)])
-      }
-    }
-
-    text.push('\n')
-  }
-
-  (open, newline, close) = decorations[rng.below(decorations.size)]
-  Jumble { raw: open + text.trim_suffix("\n").replace("\n", newline) + close, newline, words }
-}
+import ./jumbles { Jumble, jumble }
 
 fn excerpts(doc: Doc) -> List<Excerpt> {
   var all: List<Excerpt?> = [doc.summary]
