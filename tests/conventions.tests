@@ -1,7 +1,8 @@
 // Writes generated documentation in every convention and decoration, and reads it back.
 
-import doccomment { Convention, Excerpt, check, parse }
+import doccomment { Excerpt, parse }
 import random
+import ./dialects { Decoration, Dialect, pick, write_parameter }
 import ./helpers { code, errors, parameters, results, unknown }
 
 // Several of these are also the names of headings or tags.
@@ -34,40 +35,6 @@ table Words  | written: Str {
 }
 
 type Documented { name: Name, type_name: TypeName?, words: Words }
-
-table Dialect | convention: Convention | heading: Str        | ending: Str {
-  jsdoc       | :tags                  | ""                  | "@returns \{int} It.\n@throws \{Oops} Rarely.\n@History Old.\n@example"
-  doxygen     | :tags                  | ""                  | "\\return \{int} It.\n\\throws \{Oops} Rarely.\n\\History Old.\n\\example"
-  sphinx      | :fields                | ""                  | ":returns: It.\n:rtype: int\n:raises Oops: Rarely.\n:History: Old.\n:example:"
-  google      | :sections              | "Args:\n"           | "Returns:\n  int: It.\nRaises:\n  Oops: Rarely.\nHistory:\n  Old.\nExample:"
-  numpy       | :sections              | "Parameters\n---\n" | "Returns\n---\nint\n  It.\nRaises\n---\nOops\n  Rarely.\nHistory\n---\nOld.\nExamples\n---"
-  markdown    | :sections              | "# Arguments\n"     | "# Returns\nint: It.\n# Errors\n* Oops - Rarely.\n# History\nOld.\n# Examples"
-}
-
-fn write_parameter(dialect: Dialect, name: Str, type_name: Str?, description: Str) -> Text {
-  words = description.replace("\n", "\n    ")
-  braced = type_name.map(it => " \{{it}}") else ""
-  bracketed = type_name.map(it => " ({it})") else ""
-  match dialect {
-    :jsdoc => "@param{braced} {name} - {words}"
-    :doxygen => "\\param{braced} {name} {words}"
-    :sphinx => ":param {name}: {words}" + (type_name.map(it => "\n:type {name}: {it}") else "")
-    :google => "  {name}{bracketed}: {words}"
-    :numpy => name + (type_name.map(it => " : {it}") else "") + "\n    {words}"
-    :markdown => "* `{name}`{bracketed} - {words}"
-  }
-}
-
-table Decoration | open: Str  | newline: Str | close: Str {
-  stars          | "/**\n * " | "\n * "      | "\n */"
-  windows        | "\t/** "   | "\r\n\t *  " | " */"
-  slashes        | "/// "     | "\n  /// "   | "\n"
-  hashes         | "# "       | "\n# "       | ""
-  quotes         | "'''"      | "\n    "     | "\n    '''"
-  bare           | ""         | "\n"         | ""
-}
-
-fn Decoration.around(self, text: Str) -> Text { @open + text.replace("\n", @newline) + @close }
 
 const example = "@param fake\n:param fake:\nArgs:\n  fake: no\n\n# Errors\nReturns\n-------"
 
@@ -150,8 +117,6 @@ const brackets: List<Text> = [" (", "(", ", ("]
 
 // What the writer means by a type, and one way to write that.
 type Declaration { bare: Text, is_optional: Bool, default: Text?, written: Text }
-
-fn pick(edit rng: random.Rng, choices: [Text]) -> Text { choices[rng.below(choices.size)] }
 
 fn declaration(edit rng: random.Rng) -> Declaration {
   bare = pick(edit rng, bare_types)

@@ -1,4 +1,4 @@
-// What each entry's span covers, in any text at all.
+// What each entry's span covers, and which entry each word is filed under, in any text at all.
 
 import doccomment { Convention, Doc, Excerpt, Span, parse, parse_as }
 import random
@@ -158,4 +158,38 @@ test "an entry's span covers the indentation that its text keeps" {
   text = each("  the sum\nof both", "  `the sum\nof both`", "  \{@link a the} sum\nof both")
   input = Jumble { raw: "{heading}\n{text}", newline: "\n", words: [] }
   expect items_of(parse(input.raw)).map(item => written_in(input, item.span)) == [text]
+}
+
+fn has_word(parts: [Excerpt?], word: Str) -> Bool {
+  present(parts).any(part => part.text.contains(word))
+}
+
+fn is_filed_right(input: Jumble, items: [Item], word: Str) -> Bool {
+  at = input.raw.find_bytes(word) else return false
+  holders = items.filter(item => has_word(item.parts + item.typing, word))
+  if items.first_where(item => item.span.start.offset <= at < item.span.end.offset) is some(owner) {
+    return not holders.is_empty() and holders.all(holder => holder.span == owner.span)
+  }
+
+  // Only a separate type stands outside every span, and its marker says whose it is.
+  [holder] = holders else return false
+  gap_start = items.map(item => item.span.end.offset).filter(end => end <= at).max() else 0
+  gap = input.raw[gap_start..at]
+  has_word(holder.typing, word) and match holder.kind {
+    :parameter => gap.contains("type") and holder.parts[0] is some(name) and gap.contains(name.text)
+    :output => gap.contains("rtype") or gap.contains("ytype")
+    else => false
+  }
+}
+
+test "a word is filed under the entry that it stands in, and under no other" (seed: u64) {
+  var rng = random.new(seed)
+  for _ in 0..100 {
+    input = jumble(edit rng)
+    for convention in Convention.all {
+      items = items_of(parse_as(input.raw, convention))
+      misfiled = input.words.filter(word => not is_filed_right(input, items, word))
+      expect misfiled.map(word => "{word} of {input.raw}") == []
+    }
+  }
 }
