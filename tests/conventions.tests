@@ -140,42 +140,86 @@ fn declaration(edit rng: random.Rng) -> Declaration {
   Declaration { bare, is_optional: not notes.is_empty(), default, written }
 }
 
-fn expect_declared(raw: Str, name: Str, meant: Declaration, description: Str) {
-  doc = parse(raw)
-  expect parameters(doc) == ["{name}|{meant.bare}|{description}"]
-  item = doc.parameters[0]
-  expect item.is_optional == meant.is_optional and item.default?.text == meant.default
+const untyped = Declaration { bare: "", is_optional: false, default: none, written: "" }
 
-  parts: List<Excerpt?> = [item.type_name?.value, item.default?.value]
-  for part in parts.filter_map(it => it) {
-    expect raw[part.span.start.offset..part.span.end.offset] == part.text
+type Declared { name: Text, meant: Declaration, words: Text }
+
+// Each name begins with the one before it. One that has no type could pick up a neighbor's.
+fn draw_parameters(edit rng: random.Rng) -> List<Declared> {
+  var items = List<Declared>(), name = pick(edit rng, ["", "$"])
+  for _ in 0..1 + rng.below(4) {
+    name.push('x')
+    meant = if rng.below(4) > 0 { declaration(edit rng) } else { untyped }
+    items.push(Declared { name, meant, words: Words.all[rng.below(Words.all.size)].written })
+  }
+
+  rng.shuffle(edit items)
+  items
+}
+
+// A type stands in its dialect's usual place, bare before the name, or in an entry of its own.
+type TypePlace = usual | before_name | apart
+
+fn write_parameters(edit rng: random.Rng, dialect: Dialect, items: [Declared]) -> Text {
+  var entries = List<Text>(), types_apart = List<Text>()
+  for item in items {
+    Declared { name, meant, words } = item
+    indented = words.replace("\n", "\n    ")
+
+    // With nothing around the type, NOTES.md says what can't be told from prose.
+    may_be_bare = meant.default is not some("optional" | "dict(default=3)" | "n // 2")
+    is_php = name.starts_with("$") and not meant.bare.has(' ')
+    entries.push(match (TypePlace.all[rng.below(TypePlace.all.size)], dialect.convention) {
+      _ if meant == untyped => write_parameter(dialect, name, none, words)
+      (:before_name, :fields) if may_be_bare => ":param {meant.written} {name}: {indented}"
+      (:before_name, :tags) if may_be_bare and is_php => "@param {meant.written} {name} {indented}"
+      (:apart, :tags | :fields) => {
+        sigil = if dialect is :sphinx { ":" } else { "@" }
+        types_apart.push("{sigil}type {name}: {meant.written}")
+        write_parameter(dialect, name, none, words)
+      }
+      else => write_parameter(dialect, name, meant.written, words)
+    })
+  }
+
+  for entry in take types_apart { entries.insert(rng.below(entries.size + 1), entry) }
+  dialect.heading + entries.join("\n")
+}
+
+fn expect_declared(raw: Str, items: [Declared]) {
+  doc = parse(raw)
+  expect parameters(doc) == items.map(item => "{item.name}|{item.meant.bare}|{item.words}")
+  expect doc.parameters.map(item => item.is_optional) == items.map(item => item.meant.is_optional)
+  expect unknown(doc) == []
+
+  for at, item in doc.parameters {
+    expect item.default?.text == items[at].meant.default
+    parts: List<Excerpt?> = [item.type_name?.value, item.default?.value]
+    for part in parts.filter_map(it => it) {
+      expect raw[part.span.start.offset..part.span.end.offset] == part.text
+    }
   }
 }
 
-test "a type, its optionality and its default come back as they were meant" (seed: u64) {
+test "each parameter's type, optionality and default come back as they were meant" (seed: u64) {
   var rng = random.new(seed)
   for _ in 0..40 {
-    meant = declaration(edit rng)
-    words = Words.all[rng.below(Words.all.size)].written
+    items = draw_parameters(edit rng)
     style = Decoration.all[rng.below(Decoration.all.size)]
-    name = pick(edit rng, ["x", "$x"])
-    var entries = Dialect.all.map(
-      dialect => dialect.heading + write_parameter(dialect, name, meant.written, words)
-    )
-
-    // Two forms have nothing around the type. NOTES.md says what they can't tell from prose.
-    if meant.default is not some("optional" | "dict(default=3)" | "n // 2") {
-      indented = words.replace("\n", "\n    ")
-      entries.push(":param {meant.written} {name}: {indented}")
-      if name == "$x" and not meant.bare.has(' ') {
-        entries.push("@param {meant.written} {name} {indented}")
-      }
-    }
-
-    for entry in entries {
-      expect_declared(style.around("Adds.\n\n{entry}"), name, meant, words)
+    for dialect in Dialect.all {
+      listed = write_parameters(edit rng, dialect, items)
+      expect_declared(style.around("Adds.\n\n{listed}"), items)
     }
   }
+}
+
+test "the names of one entry share its type's notes, and not each other's marks" {
+  doc = parse(each(`@param {int} a,b=1,c?,d`, "Parameters\n---\na, b=1, c?, d : int"))
+  expect doc.parameters.map(item => item.is_optional) == [false, true, true, false]
+  expect doc.parameters.map(item => item.default?.text else "") == ["", "1", "", ""]
+
+  noted = parse("Args:\n  a, b (int, default 1): one\n  c (int): two")
+  expect noted.parameters.map(item => item.default?.text else "") == ["1", "1", ""]
 }
 
 test "an optional parameter reads the same in every convention" {
