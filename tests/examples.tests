@@ -1,5 +1,8 @@
 import doccomment { parse }
+import random
+import ./dialects { Decoration, Dialect, write_parameter }
 import ./helpers { code, description, parameters, unknown }
+import ./jumbles { bare_jumble }
 
 const lookalikes =
   "@param fake a\n@param fake b\n:param fake: c\n:param fake: d\nArgs:\n  fake: e\n@odd"
@@ -18,6 +21,35 @@ test "markers in marked code stay in it, in every convention" {
   doc = parse("Adds.\n\n{block}\n\n{real}")
   expect parameters(doc) == ["x||one"] and unknown(doc) == [] and code(doc) == [lookalikes]
   expect description(doc) == [block] and doc.examples[0].is_in_description
+}
+
+// The code mustn't hold `delimiter`, which would end it or begin it again.
+table Marking | open: Str     | close: Str        | indent: Str | delimiter: Str? {
+  fence       | "````"        | "\n````"          | ""          | "````"
+  tildes      | "~~~~"        | "\n~~~~"          | ""          | "~~~~"
+  html        | "<pre>"       | "\n</pre>"        | ""          | "pre>"
+  doxygen     | "\\verbatim"  | "\n\\endverbatim" | ""          | "verbatim"
+  literal     | "Like so::\n" | ""                | " "         | none
+  directive   | ".. code::\n" | ""                | "   "       | none
+}
+
+fn with_lines_trimmed(text: Str) -> Text { text.lines().map(line => line.trim_end()).join("\n") }
+
+test "any jumble of markers stays in the code that holds it" (seed: u64) {
+  var rng = random.new(seed)
+  for _ in 0..20 {
+    source = "begin\n{bare_jumble(edit rng).raw}\nend"
+    for marking in Marking.all {
+      if marking.delimiter is some(delimiter) and source.contains(delimiter) { continue }
+      dialect = Dialect.all[rng.below(Dialect.all.size)]
+      style = Decoration.all[rng.below(Decoration.all.size)]
+      block = "{marking.open}\n{indented(source, marking.indent)}{marking.close}"
+      real = dialect.heading + write_parameter(dialect, "x", "int", "one")
+      doc = parse(style.around("Adds.\n\n{block}\n\n{real}"))
+      expect code(doc) == [with_lines_trimmed(source)] and parameters(doc) == ["x|int|one"]
+      expect doc.results == [] and doc.errors == [] and doc.references == [] and doc.unknown == []
+    }
+  }
 }
 
 test "markers that are indented under an example's label stay in it" {
@@ -51,6 +83,7 @@ test "decorators stay in an example that isn't indented" {
     "f()\n@Override void g()",
     "f()\n@cached\n@property\ndef g(): pass",
     "f()\n@observable count = 0",
+    "f()\n@inject service;",
     "@sealed class A",
   )
 

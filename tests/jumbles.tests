@@ -11,6 +11,7 @@ const heads: List<Text> = [
   "@type ",
   "@return ",
   "@retval ",
+  "@rtype: ",
   "@throws ",
   "@see ",
   "@example",
@@ -18,7 +19,11 @@ const heads: List<Text> = [
   "@",
   ":param ",
   ":type ",
+  ":param x: ",
+  ":keyword x: ",
+  ":type x: ",
   ":rtype:",
+  ":yields: ",
   ":returns",
   ":raises ",
   ":see also:",
@@ -33,6 +38,8 @@ const heads: List<Text> = [
   "Parameters\n---\n",
   "Returns\n---\n",
   "Examples\n---",
+  "See Also\n~~~~~~~~\n",
+  "**Yields:** ",
   "# ",
   "# Arguments\n",
   "* ",
@@ -44,6 +51,8 @@ const heads: List<Text> = [
   "@code",
   "@endcode",
   `{@code`,
+  `{@snippet `,
+  "<code>",
   ".. code:: ",
 ]
 
@@ -72,6 +81,8 @@ const tails: List<Text> = [
   "...",
   "=",
   "$",
+  "?",
+  "|",
   "é",
   "—",
   "\u{c}",
@@ -98,7 +109,7 @@ const decorations: List<(Text, Text, Text)> = [
 
 pub data Jumble { raw: Text, newline: Text, words: List<Text> }
 
-pub fn jumble(edit rng: random.Rng) -> Jumble {
+pub fn bare_jumble(edit rng: random.Rng) -> Jumble {
   var text = "", words = List<Text>()
   for _ in 0..rng.below(9) {
     text.add(" ".repeat(rng.below(2) * rng.below(6)) + heads[rng.below(heads.size)])
@@ -114,6 +125,11 @@ pub fn jumble(edit rng: random.Rng) -> Jumble {
     text.push('\n')
   }
 
+  Jumble { raw: text.trim_suffix("\n"), newline: "\n", words }
+}
+
+pub fn jumble(edit rng: random.Rng) -> Jumble {
+  bare = bare_jumble(edit rng)
   (open, newline, close) = decorations[rng.below(decorations.size)]
-  Jumble { raw: open + text.trim_suffix("\n").replace("\n", newline) + close, newline, words }
+  Jumble { raw: open + bare.raw.replace("\n", newline) + close, newline, words: bare.words }
 }
