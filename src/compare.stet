@@ -20,6 +20,17 @@ spec fn precedes(real: [Text], first: Text, second: Text) -> Bool {
   real.find(first) is some(a) and real.find(second) is some(b) and a < b
 }
 
+// Whether the names that aren't marked as moved are in the signature's order.
+pub spec fn explains_order(documented: [Text], real: [Text], is_moved: [Bool]) -> Bool {
+  is_moved.size == documented.size and every j in 0..documented.size {
+    every i in 0..j {
+      if has_order(documented, real, i) and has_order(documented, real, j) {
+        is_moved[i] or is_moved[j] or precedes(real, documented[i], documented[j])
+      }
+    }
+  }
+}
+
 // Returns a verdict on each documented name.
 pub fn judge(documented: [Text], real: [Text]) -> List<Verdict> {
   claim result.size == documented.size
@@ -48,17 +59,32 @@ pub fn judge(documented: [Text], real: [Text]) -> List<Verdict> {
     every verdict in result { verdict is not :out_of_order }
   }
 
+  // No fewer names would explain the difference.
+  claim every other: List<Bool> {
+    if explains_order(documented, real, other) {
+      result.count_of(:out_of_order) <= other.count_of(true)
+    }
+  }
+
   first_mentions = first_places(documented)
   real_places = first_places(real)
   ranks = List.filled_by(documented.size, at => {
     if first_mentions.get(documented[at]) == at { real_places.get(documented[at]) } else { none }
   })
 
-  is_in_place = longest_rise(ranks)
-  List.filled_by(documented.size, at => {
+  prove every other: List<Bool> {
+    if explains_order(documented, real, other) { others_rise(ranks, other) }
+  }
+
+  is_moved = fewest_to_move(ranks)
+  verdicts = List.filled_by(documented.size, at => {
     if first_mentions.get(documented[at]) != at { return Verdict.repeated }
-    if ranks[at] is none { :stale } else if is_in_place[at] { :fine } else { :out_of_order }
+    if ranks[at] is none { :stale } else if is_moved[at] { :out_of_order } else { :fine }
   })
+
+  prove every at, verdict in verdicts { (verdict is :out_of_order) == is_moved[at] }
+  prove verdicts.count_of(:out_of_order) == is_moved.count_of(true)
+  verdicts
 }
 
 fn first_places(names: [Text]) -> Map<Text, Int> {
@@ -97,50 +123,128 @@ fn is_rising(ranks: [Int?]) -> Bool {
   true
 }
 
-// Marks a longest increasing subsequence, so that one name that has moved doesn't put the blame on
-// all those that it passed. The mark of an absent rank means nothing.
-fn longest_rise(ranks: [Int?]) -> List<Bool> {
-  claim result.size == ranks.size
-  claim every j in 0..ranks.size {
-    every i in 0..j {
-      if result[i] and result[j] { are_rising(ranks[i], ranks[j]) }
-    }
+spec fn others_rise(ranks: [Int?], is_moved: [Bool]) -> Bool {
+  is_moved.size == ranks.size and every j in 0..ranks.size {
+    every i in 0..j { is_moved[i] or is_moved[j] or are_rising(ranks[i], ranks[j]) }
+  }
+}
+
+// Marks the ranks that a longest increasing subsequence leaves out, so that one name that has moved
+// doesn't put the blame on all those that it passed.
+fn fewest_to_move(ranks: [Int?]) -> List<Bool> {
+  claim others_rise(ranks, result)
+  claim every at, rank in ranks { rank is not none or not result[at] }
+  claim every other: List<Bool> {
+    if others_rise(ranks, other) { result.count_of(true) <= other.count_of(true) }
   }
 
   claim if all_rise(ranks) {
-    every is_marked in result { is_marked }
+    every is_moved in result { not is_moved }
   }
 
-  if is_rising(ranks) { return List.filled(ranks.size, true) }
+  if is_rising(ranks) { return List.filled(ranks.size, false) }
   lengths = rise_lengths(ranks)
-  var is_marked = List.filled(ranks.size, false)
-  var wanted = lengths.max() else 0
-  var ceiling = Int.max_value()
+  longest = lengths.max() else 0
+  spec least = ranks.count(rank => rank is not none) - longest
+  prove every other: List<Bool> {
+    if others_rise(ranks, other) { least <= other.count_of(true) }
+  } by {
+    no_rise_is_longer(ranks, lengths, other, ranks.size, longest)
+  }
+
+  var is_moved = ranks.map(rank => rank is not none), wanted = longest, ceiling: Int? = none
   for at in reverse 0..ranks.size {
-    invariant every j in 0..ranks.size {
-      if is_marked[j] { j >= at and ranks[j] is some(later) and ceiling <= later }
+    invariant is_moved.size == ranks.size
+    invariant wanted >= 0 and is_moved.count_of(true) == least + wanted
+    invariant others_rise(ranks, is_moved)
+    invariant every j, rank in ranks {
+      if rank is none {
+        not is_moved[j]
+      } else {
+        is_moved[j] or (j >= at and (ceiling == rank or is_below(ceiling, rank)))
+      }
     }
+
+    // The subsequence can still be finished.
+    invariant wanted == 0
+      or any i in 0..at { lengths[i] == wanted and are_rising(ranks[i], ceiling) }
 
     rank = ranks[at] else continue
-    if lengths[at] == wanted and rank < ceiling {
-      is_marked[at] = true
-      ceiling = rank
-      wanted -= 1
-    }
+    if lengths[at] != wanted or (ceiling is some(later) and later <= rank) { continue }
+    is_moved[at] = false
+    ceiling = rank
+    wanted -= 1
   }
 
-  is_marked
+  is_moved
+}
+
+spec fn is_below(first: Int?, second: Int?) -> Bool {
+  first is some(a) and second is some(b) and a < b
+}
+
+// Whether the length at each rank is more than that at any lower rank before it.
+spec fn grow_with(lengths: [Int], ranks: [Int?]) -> Bool {
+  lengths.size <= ranks.size and every j, length in lengths {
+    length >= 0 and (length == 0) == (ranks[j] is none) and every i in 0..j {
+      if is_below(ranks[i], ranks[j]) { lengths[i] < length }
+    }
+  }
 }
 
 // The length of the longest increasing subsequence that ends at each rank, by patience sorting.
 fn rise_lengths(ranks: [Int?]) -> List<Int> {
-  var lowest_ends = List<Int>()
-  ranks.map(item => {
-    rank = item else return 0
+  claim result.size == ranks.size and grow_with(result, ranks)
+  claim every j, length in result {
+    length <= 1 or any i in 0..j { result[i] == length - 1 and is_below(ranks[i], ranks[j]) }
+  }
+
+  var lengths = List<Int>(), lowest_ends = List<Int>()
+  for at, item in ranks {
+    invariant lengths.size == at and grow_with(lengths, ranks)
+    invariant every j in 0..lowest_ends.size {
+      every i in 0..j { lowest_ends[i] < lowest_ends[j] }
+    }
+
+    invariant every i, length in lengths {
+      if ranks[i] is some(rank) { lowest_ends.get(length - 1) is some(end) and end <= rank }
+    }
+
+    invariant every shorter, end in lowest_ends {
+      any i in 0..at { lengths[i] == shorter + 1 and ranks[i] == end }
+    }
+
+    invariant every j, length in lengths {
+      length <= 1 or any i in 0..j { lengths[i] == length - 1 and is_below(ranks[i], ranks[j]) }
+    }
+
+    rank = item else {
+      lengths.push(0)
+      continue
+    }
+
     shorter = lowest_ends.partition_point(end => end < rank)
     if shorter == lowest_ends.size { lowest_ends.push(rank) } else { lowest_ends[shorter] = rank }
-    shorter + 1
-  })
+    lengths.push(shorter + 1)
+  }
+
+  lengths
+}
+
+// The lengths grow along the ranks that stay, so no more of those can stay than the greatest
+// length.
+proof fn no_rise_is_longer(ranks: [Int?], lengths: [Int], is_moved: [Bool], end: Int, limit: Int) {
+  require lengths.size == ranks.size, grow_with(lengths, ranks), others_rise(ranks, is_moved)
+  require 0 <= end <= ranks.size, limit >= 0
+  require every i in 0..end { is_moved[i] or lengths[i] <= limit }
+  decreases end
+
+  claim ranks[..end].count(rank => rank is not none) - limit <= is_moved[..end].count_of(true)
+
+  if end > 0 {
+    stays = ranks[end - 1] is not none and not is_moved[end - 1]
+    no_rise_is_longer(ranks, lengths, is_moved, end - 1, if stays { limit - 1 } else { limit })
+  }
 }
 
 // A comment that lists just the signature's parameters, in its order, gets no complaint.
