@@ -6,6 +6,7 @@ pub module
 import ./src/assemble { assemble }
 import ./src/code
 import ./src/comment { Comment }
+import ./src/complaints
 import ./src/detect
 import ./src/doc
 import ./src/signature
@@ -49,7 +50,14 @@ pub fn parse_as(raw: Str, convention: Convention) -> Doc {
 // Compares a Doc's parameters with the real ones, which are given in the signature's order. Names
 // may have marks such as `**kwargs`. Leave out a receiver such as `self` if it isn't documented.
 pub fn check(parsed: Doc, parameter_names: [Text]) -> Report {
+  spec real = signature.read(parameter_names)
+
+  claim complaints.tells_missing(result, parsed, real)
+  claim complaints.tells_repeated(result, parsed)
+  claim complaints.tells_stale(result, parsed, real)
+  claim complaints.tells_out_of_order(result, parsed, real)
+  claim complaints.blames_fewest(result, parsed, real)
   claim terminates
 
-  signature.check(parsed, parameter_names)
+  signature.check(parsed, signature.read(parameter_names))
 }

@@ -10,7 +10,7 @@ pub fn missing(documented: [Text], real: [Text]) -> List<Text> {
 }
 
 // Whether this is the first mention of a real parameter. Only those have an order to keep.
-spec fn has_order(documented: [Text], real: [Text], at: Int) -> Bool {
+pub spec fn has_order(documented: [Text], real: [Text], at: Int) -> Bool {
   0 <= at < documented.size
     and real.has(documented[at])
     and not documented[..at].has(documented[at])

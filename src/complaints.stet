@@ -1,0 +1,67 @@
+// What a Report has to say, for `check` to claim. None of this runs.
+
+import ./compare { explains_order }
+import ./doc { Doc }
+import ./signature { Real, Report }
+import ./source { Excerpt }
+
+pub spec fn tells_missing(report: Report, doc: Doc, real: [Real]) -> Bool {
+  report.missing == real_names(real).filter(name => not documented(doc).has(name))
+}
+
+pub spec fn tells_repeated(report: Report, doc: Doc) -> Bool {
+  report.repeated == names_at(doc, mentions(doc).filter(at => is_repeated(doc, at)))
+}
+
+pub spec fn tells_stale(report: Report, doc: Doc, real: [Real]) -> Bool {
+  report.stale == names_at(doc, mentions(doc).filter(at => is_stale(doc, real, at)))
+}
+
+// Only first mentions of real names are blamed, and the rest of those are in the signature's order.
+pub spec fn tells_out_of_order(report: Report, doc: Doc, real: [Real]) -> Bool {
+  any is_moved: List<Bool> {
+    explains_order(documented(doc), real_names(real), is_moved)
+      and report.out_of_order == names_at(doc, mentions(doc).filter(at => is_moved[at]))
+      and every at, is_blamed in is_moved {
+        if is_blamed { compare.has_order(documented(doc), real_names(real), at) }
+      }
+  }
+}
+
+pub spec fn blames_fewest(report: Report, doc: Doc, real: [Real]) -> Bool {
+  every is_moved: List<Bool> {
+    if explains_order(documented(doc), real_names(real), is_moved) {
+      report.out_of_order.size <= is_moved.count_of(true)
+    }
+  }
+}
+
+pub spec fn is_repeated(doc: Doc, at: Int) -> Bool {
+  documented(doc).get(at) is some(name) and documented(doc)[..at].has(name)
+}
+
+pub spec fn is_stale(doc: Doc, real: [Real], at: Int) -> Bool {
+  doc.parameters.get(at) is some(mention)
+    and not is_repeated(doc, at)
+    and not real_names(real).has(mention.name.text)
+    and not real_names(real).any(name => name.bytes == owner_of(mention.name.text))
+    and not (mention.kind is :keyword and real.any(parameter => parameter.takes_any_keyword))
+}
+
+// This is `options` for `options.limit` or `options[0]`.
+spec fn owner_of(name: [u8]) -> [u8] {
+  name[..name.find_where(byte => byte is '.' | '[') else name.size]
+}
+
+spec fn real_names(real: [Real]) -> [Text] { real.map(parameter => parameter.name) }
+
+spec fn documented(doc: Doc) -> [Text] { doc.parameters.map(parameter => parameter.name.text) }
+
+// A mention is an index into a Doc's parameters.
+spec fn mentions(doc: Doc) -> [Int] { range_list(0, doc.parameters.size) }
+
+pub spec fn names_at(doc: Doc, places: [Int]) -> [Excerpt] {
+  require every at in places { 0 <= at < doc.parameters.size }
+
+  places.map(at => doc.parameters[at].name)
+}
