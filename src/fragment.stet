@@ -1,21 +1,40 @@
 // A borrowed part of a comment, which keeps its offset however it's cut up.
 
-pub data Fragment { text: Str, start: Int }
+pub data Fragment { text: Str, start: Size } where start + text.size <= 1 << 56
 
-pub fn Fragment.end(self) -> Int { @start + @text.size }
+pub fn Fragment.end(self) -> Size { @start + @text.size }
+
+// Whether an offset is in the fragment or at its end, and not inside a character.
+pub spec fn Fragment.can_cut_at(self, offset: Int) -> Bool {
+  @text.bytes.is_boundary(offset - @start)
+}
+
+pub spec fn Fragment.is_part_of(self, whole: Fragment) -> Bool {
+  whole.can_cut_at(@start)
+    and whole.can_cut_at(@end())
+    and @text.bytes == whole.text.bytes[@start - whole.start..@end() - whole.start]
+}
 
 pub fn Fragment.is_empty(self) -> Bool { @text.is_empty() }
 
 // Unlike `Str.is_blank`, this agrees with `trim`, which only knows ASCII's white space.
 pub fn Fragment.is_blank(self) -> Bool { @text.trim_start().is_empty() }
 
-pub fn Fragment.before(self, at: Int) -> Fragment { Fragment { text: @text[..at], start: @start } }
+pub fn Fragment.before(self, at: Int) -> Fragment {
+  require @text.is_boundary(at)
+
+  Fragment { text: @text[..at], start: @start }
+}
 
 pub fn Fragment.skip(self, size: Int) -> Fragment {
+  require @text.is_boundary(size)
+
   Fragment { text: @text[size..], start: @start + size }
 }
 
 pub fn Fragment.trim_start(self) -> Fragment { @skip(@text.size - @text.trim_start().size) }
+
+pub fn Fragment.trim_end(self) -> Fragment { @before(@text.trim_end().size) }
 
 pub fn Fragment.trim(self) -> Fragment {
   rest = @text.trim_start()

@@ -41,10 +41,16 @@ fn close_bracket(edit open: List<Bracket>, byte: u8) -> Bracket? {
   open.pop()
 }
 
-fn is_comparison(text: Str, at: Int) -> Bool { text.get(at + 1) is some(' ' | '=' | '0'..='9') }
+fn is_comparison(text: Str, at: Int) -> Bool {
+  require 0 <= at < text.size
+
+  text.get(at + 1) is some(' ' | '=' | '0'..='9')
+}
 
 // Rust's `Ref<'a, 'b>` has no string in it.
 fn is_lifetime(text: Str, at: Int, open: [Bracket]) -> Bool {
+  require 0 <= at < text.size
+
   open.last()?.is_angled == true and text.bytes[at..] is ['\'', 'a'..='z', ..]
 }
 
@@ -54,17 +60,23 @@ const after_quotation = ascii_set(" \t\n,.:;|()]}>`")
 // If a string or a stretch in backticks opens here, returns the offset just past it. A quote that
 // has more text right after it is more likely to open the next one.
 fn quotation_end(text: Str, start: Int) -> Int? {
+  require 0 <= start < text.size
+
   end = try (if text[start] == '`' { code_end(text, start) } else { string_end(text, start) })
   if end == text.size or after_quotation.has(text[end]) { end } else { none }
 }
 
 fn code_end(text: Str, start: Int) -> Int? {
+  require 0 <= start < text.size
+
   if text.get(start - 1) == '`' { return none }
   inside = text.bytes.skip(start, "`")
   text.bytes.skip(inside + (try text.bytes[inside..].find('`')), "`")
 }
 
 fn string_end(text: Str, start: Int) -> Int? {
+  require 0 <= start < text.size
+
   // Python's `r'a'` is a string, while `user's` and `&'a str` only have apostrophes.
   prefix = if text.get(start - 1) is some('b' | 'f' | 'r' | 'u') { start - 1 } else { start }
   if prefix > 0 and not before_string.has(text[prefix - 1]) { return none }

@@ -53,8 +53,12 @@ fn cut_bracketed_default(written: Fragment) -> (Fragment, Fragment?)? {
 
 // Drops each final `, optional` or `(optional)`. With `keeps_arguments`, `f(optional)` is a call.
 fn without_optional(written: Fragment, keeps_arguments: Bool = false) -> Fragment {
+  claim result.start == written.start
+
   var rest = written
   for _, start in reverse note_starts(written) {
+    invariant rest.start == written.start and rest.is_part_of(written)
+
     // That comma went with the bracket after it.
     if start >= rest.text.size { continue }
     note = rest.skip(start)
@@ -69,13 +73,17 @@ fn without_optional(written: Fragment, keeps_arguments: Bool = false) -> Fragmen
 
 // The commas and the round brackets that a note could begin at.
 fn note_starts(written: Fragment) -> List<Int> {
+  claim every start in result { written.text.get(start) is some(',' | '(') }
+
   nesting.outer_offsets(written.text, written.text.size, at => written.text[at] is ',' | '(')
 }
 
 // A bracket may have a comma before it too, as in `int, (optional)`.
 fn before_note(written: Fragment, start: Int) -> Fragment {
-  head = written.before(start).trim()
-  if written.text[start] == '(' { (head.strip_suffix(",") else head).trim() } else { head }
+  require written.text.is_boundary(start) and start < written.text.size
+
+  head = written.before(start).trim_end()
+  if written.text[start] == '(' { (head.strip_suffix(",") else head).trim_end() } else { head }
 }
 
 fn without_comma(note: Fragment) -> Fragment { (note.strip_prefix(",") else note).trim() }
@@ -101,6 +109,7 @@ fn default_value(note: Fragment) -> Fragment? {
 // The word has to end there, so `default_factory` doesn't begin with `default`.
 fn after_word(text: Fragment, word: Str) -> Fragment? {
   from text
+  require word.is_ascii()
 
   start = text.trim_start()
   if not start.text.bytes.starts_with_no_case_ascii(word) { return none }

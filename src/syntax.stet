@@ -10,7 +10,9 @@ const name_ends = ascii_set(" \t\n,:(")
 const dashes: List<Text> = ["--", "-", "–", "—"]
 
 // If the text starts with `open`, returns what's inside the brackets and what follows them.
-pub fn cut_bracketed(part: Fragment, open: u8, close: u8) -> (Fragment, Fragment)? {
+pub fn cut_bracketed(part: Fragment, open: Ascii, close: Ascii) -> (Fragment, Fragment)? {
+  require open != close
+
   text = part.text
   if text.get(0) != open { return none }
   var depth = 0
@@ -27,7 +29,9 @@ pub fn cut_bracketed(part: Fragment, open: u8, close: u8) -> (Fragment, Fragment
 
 // Like `cut_bracketed`, for brackets around a type or a default, which may hold strings and ranges.
 // If those seem to leave it open, then only its own kind of bracket is counted.
-pub fn cut_declaration(part: Fragment, open: u8, close: u8) -> (Fragment, Fragment)? {
+pub fn cut_declaration(part: Fragment, open: Ascii, close: Ascii) -> (Fragment, Fragment)? {
+  require open != close
+
   if part.text.get(0) != open { return none }
   rest = part.skip(1)
   size = nesting.find_outer(rest.text, at => rest.text[at] == close)
