@@ -1,6 +1,8 @@
 // Finds what's left of each line without the comment's delimiters, gutter and margin.
 
-import ./fragment { Fragment }
+must not panic
+
+import ./fragment { Fragment, are_lines }
 
 const tab_width = 4
 const blanks = ascii_set(" \t")
@@ -13,6 +15,8 @@ const line_markers: List<Text> = [
 
 // Returns one fragment for each line, from the opening delimiter's line to the closing one's.
 pub fn strip(raw: Str) -> List<Fragment> {
+  claim are_lines(result)
+
   file = Fragment { text: raw, start: 0 }
   whole = file.strip_prefix("\u{feff}") else file
   if inside_block(whole.trim()) is some(inside) { return without_stars(inside.lines()) }
@@ -28,14 +32,22 @@ pub fn strip(raw: Str) -> List<Fragment> {
   without_hanging_margin(lines)
 }
 
+// There's room for the longest possible line, even if it's all tabs.
+pub type Indent = Int where 0 <= it <= tab_width << 56
+
 // Counts the columns of a line's indentation.
-pub fn indent_of(line: Str) -> Int {
+pub fn indent_of(line: Str) -> Indent {
   var columns = 0
-  for byte in line.bytes.span(blanks) { columns = column_after(columns, byte) }
+  for at, byte in line.bytes.span(blanks) {
+    invariant 0 <= columns <= at * tab_width
+
+    columns = column_after(columns, byte)
+  }
+
   columns
 }
 
-fn column_after(column: Int, blank: u8) -> Int {
+fn column_after(column: Indent, blank: u8) -> Int {
   if blank == '\t' { (column + 1).round_up(tab_width) } else { column + 1 }
 }
 
@@ -65,6 +77,9 @@ fn inside_quotes(whole: Fragment) -> Fragment? {
 
 fn without_markers(lines: [Fragment], marker: Str) -> List<Fragment> {
   from lines
+  require not marker.is_empty() and marker.is_ascii()
+  proved require are_lines(lines)
+  claim are_lines(result)
 
   // Repeats of the marker's character are decoration too, as in `##` or a ruler of slashes.
   bare = lines.map(line => {
@@ -78,7 +93,9 @@ fn without_markers(lines: [Fragment], marker: Str) -> List<Fragment> {
 
 // Stars are a gutter, and not bullets, if they start at once, stand to the left of the text above,
 // or come before a tag.
-fn gutter_column(lines: [Fragment]) -> Int? {
+fn gutter_column(lines: [Fragment]) -> Indent? {
+  require not lines.is_empty()
+
   filled = lines[1..].filter(line => not line.is_blank())
   starred = filled.filter(line => line.trim().text.starts_with("*"))
   first = try starred.first()
@@ -93,6 +110,9 @@ fn gutter_column(lines: [Fragment]) -> Int? {
 }
 
 fn without_stars(lines: [Fragment]) -> List<Fragment> {
+  proved require are_lines(lines)
+  claim are_lines(result)
+
   gutter = gutter_column(lines) else return without_hanging_margin(lines)
 
   // Text on the opening line stands two columns past the gutter, as `/** a` does over ` *  b`. So
@@ -102,7 +122,9 @@ fn without_stars(lines: [Fragment]) -> List<Fragment> {
   if not opening.is_empty() and margin > 2 { margin = 1 }
 
   var bare: List<Fragment> = [opening]
-  for line in lines[1..] {
+  for at, line in lines[1..] {
+    invariant bare.size == at + 1 and are_lines(bare) and bare[at].end() <= lines[at].end()
+
     bare.push(match after_star(line, gutter) {
       some(rest) => dedent(rest, margin)
       none => dedent(line, gutter + 1 + margin)
@@ -121,6 +143,9 @@ fn after_star(line: Fragment, gutter: Int) -> Fragment? {
 
 // The first line follows the opening delimiter, so only the others show where the margin is.
 fn without_hanging_margin(lines: [Fragment]) -> List<Fragment> {
+  proved require are_lines(lines)
+  claim are_lines(result)
+
   opening = lines[0].trim()
   var margin = margin_of(lines[1..])
 
@@ -137,11 +162,13 @@ fn without_hanging_margin(lines: [Fragment]) -> List<Fragment> {
   bare
 }
 
-fn margin_of(lines: [Fragment]) -> Int {
+fn margin_of(lines: [Fragment]) -> Indent {
   lines.filter(line => not line.is_blank()).map(line => indent_of(line.text)).min() else 0
 }
 
 fn dedent(line: Fragment, margin: Int) -> Fragment {
+  claim result.start >= line.start and result.end() == line.end()
+
   var column = 0, size = 0
   for byte in line.text.bytes.span(blanks) {
     column = column_after(column, byte)

@@ -53,10 +53,24 @@ pub fn Fragment.strip_suffix(self, suffix: Str) -> Fragment? {
   if @text.ends_with(suffix) { @before(@text.size - suffix.size) } else { none }
 }
 
+// Whether there's a line, and room for a line break between each two.
+pub spec fn are_lines(lines: [Fragment]) -> Bool {
+  lines.size > 0 and every at in 1..lines.size { lines[at - 1].end() < lines[at].start }
+}
+
 // Splits at LF, CR LF or CR. There's always one more line than there are line breaks.
 pub fn Fragment.lines(self) -> List<Fragment> {
+  claim are_lines(result) and result[0].start == @start
+
   var lines = List<Fragment>(), start = 0
   for at, byte in @text.bytes {
+    invariant start <= at and @text.is_boundary(start)
+    invariant if lines.last() is some(last) {
+      are_lines(lines) and lines[0].start == @start and last.end() < @start + start
+    } else {
+      start == 0
+    }
+
     if byte == '\n' or (byte == '\r' and @text.get(at + 1) != '\n') {
       lines.push(@before(at).skip(start))
       start = at + 1
