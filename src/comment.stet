@@ -1,26 +1,60 @@
 // A comment without its decoration, from which excerpts are taken.
 
-import ./decoration
+import ./decoration { Indent }
 import ./fragment { Fragment }
 import ./source { Excerpt, Position, Span }
 
 // The offsets at which a line's indentation starts, and at which its text starts and ends.
-pub data Line { margin: Int, start: Int, end: Int, indent: Int }
+pub data Line { margin: Size, start: Size, end: Size, indent: Indent } where margin <= start <= end
 
 pub fn Line.is_blank(self) -> Bool { @start == @end }
+
+// A line is cut between characters, and its text has no white space at either end.
+spec fn Line.is_in(self, text: [u8]) -> Bool {
+  text.is_boundary(@margin)
+    and text.is_boundary(@start)
+    and text.is_boundary(@end)
+    and text[@margin..@start].all(byte => byte.is_space())
+    and (@is_blank() or not (text[@start].is_space() or text[@end - 1].is_space()))
+}
 
 pub type Comment {
   // The decoration is overwritten with spaces and not removed. So an offset here is also one in
   // the raw comment, and a reader can cross from one line to the next as if there were no gutter.
   text: Text,
-  raw_line_starts: List<Int>,
+  raw_line_starts: List<Size>,
   pub readonly lines: List<Line>,
-  pub readonly first_indent: Int,  // That of the first line with text.
+  pub readonly first_indent: Indent,  // That of the first line with text.
+}
+  claim @raw_line_starts.first() == 0
+  claim not @lines.is_empty()
+  claim every line in @lines { line.is_in(@text) }
+  claim every j in 0..@lines.size {
+    every i in 0..j { @lines[i].end < @lines[j].margin }
+  }
+
+pub spec fn Comment.can_cut_at(self, offset: Int) -> Bool { @text.bytes.is_boundary(offset) }
+
+pub spec fn Comment.holds(self, part: Fragment) -> Bool {
+  @can_cut_at(part.start)
+    and @can_cut_at(part.end())
+    and part.text.bytes == @text.bytes[part.start..part.end()]
+}
+
+pub spec fn Comment.has_text_on(self, index: Int) -> Bool {
+  0 <= index < @lines.size and not @lines[index].is_blank()
 }
 
 pub fn Comment.new(raw: Str) -> Comment {
   var text = "", lines = List<Line>()
-  for line in decoration.strip(raw) {
+  stripped = decoration.strip(raw)
+  for at, line in stripped {
+    invariant lines.size == at and text.size <= (stripped.get(at - 1)?.end() else 0)
+    invariant every done in lines { done.is_in(text) }
+    invariant every j in 0..lines.size {
+      every i in 0..j { lines[i].end < lines[j].margin }
+    }
+
     content = if line.is_blank() { line.before(0) } else { line.trim() }
     if not lines.is_empty() { text.push('\n') }
     for _ in text.size..line.start { text.push(' ') }
@@ -35,27 +69,42 @@ pub fn Comment.new(raw: Str) -> Comment {
 }
 
 pub fn Comment.between(self, start: Int, end: Int) -> Fragment {
+  require start <= end and @text.is_boundary(start) and @text.is_boundary(end)
+  claim @holds(result) and start <= result.start and result.end() <= end
+  claim every line in @lines {
+    if not line.is_blank() and start <= line.start and line.end <= end {
+      result.start <= line.start and line.end <= result.end()
+    }
+  }
+
   Fragment { text: @text[start..end], start }.trim()
 }
 
 pub fn Comment.line(self, index: Int) -> Fragment {
+  require 0 <= index < @lines.size
+  claim @holds(result) and result.start == @lines[index].start and result.end() == @lines[index].end
+
   @between(@lines[index].start, @lines[index].end)
 }
 
 // The text of the lines `first..end`.
 pub fn Comment.passage(self, first: Int, end: Int) -> Fragment {
-  require first < end
+  require 0 <= first < end <= @lines.size
 
   @between(@lines[first].start, @lines[end - 1].end)
 }
 
-// The index of the line that holds an offset.
+// The index of the line that holds an offset. The last one holds all that the others don't.
 pub fn Comment.line_at(self, offset: Int) -> Int {
-  @lines.partition_point(line => line.end < offset)
+  claim 0 <= result < @lines.size
+  claim result == 0 or @lines[result - 1].end < offset
+  claim result == @lines.size - 1 or offset <= @lines[result].end
+
+  @lines[..@lines.size - 1].partition_point(line => line.end < offset)
 }
 
 // The first of the lines `first..end` that matches, or else `end`.
-pub fn find_line(first: Int, end: Int, matches: fn(Int) -> Bool) -> Int {
+pub inline fn find_line(first: Int, end: Int, matches: fn(Int) -> Bool) -> Int {
   require first <= end
   claim first <= result <= end
 
@@ -68,21 +117,27 @@ pub fn find_line(first: Int, end: Int, matches: fn(Int) -> Bool) -> Int {
 
 // The first line from `first` on that has text, or else the number of lines.
 pub fn Comment.skip_blanks(self, first: Int) -> Int {
+  require 0 <= first <= @lines.size
+
   find_line(first, @lines.size, index => not @lines[index].is_blank())
 }
 
 // The first line after `head` that has text and isn't indented under it.
 pub fn Comment.end_of_indented(self, head: Int) -> Int {
+  require 0 <= head < @lines.size
+
   find_line(head + 1, @lines.size, index => {
     not @lines[index].is_blank() and @lines[index].indent <= @lines[head].indent
   })
 }
 
 pub fn Comment.starts_paragraph(self, index: Int) -> Bool {
+  require 0 <= index < @lines.size
+
   index == 0 or @lines[index - 1].is_blank()
 }
 
-fn Comment.position(self, offset: Int) -> Position {
+fn Comment.position(self, offset: Size) -> Position {
   line = @raw_line_starts.partition_point(start => start <= offset)
   Position { offset, line, column: offset - @raw_line_starts[line - 1] + 1 }
 }
@@ -105,23 +160,32 @@ pub fn Comment.shared(self, fragment: Fragment?) -> Frozen<Excerpt>? {
 pub fn Comment.excerpt(self, content: Fragment) -> Excerpt {
   if not content.text.has('\n') { return Excerpt { text: content.text, span: @span(content) } }
 
-  lines = @lines[@line_at(content.start)..@line_at(content.end()) + 1]
-  is_first_whole = content.start == lines[0].start
-  whole_lines = if is_first_whole { lines[..] } else { lines[1..] }
-  shared = whole_lines
-      .filter(line => not line.is_blank())
-      .map(line => line.start - line.margin)
-      .min()
-    else panic("the last line of an excerpt has text")
+  parts = content.lines().map(line => line.trim())
+  indents = parts.map(part => @indentation_before(part))
+  shared = indents.filter_map(indent => indent?.text.size).min() else 0
 
-  start = if is_first_whole { lines[0].margin + shared } else { content.start }
-  var text: Text = @text[start..lines[0].end]
-  for line in lines[1..] {
-    text.push('\n')
-    if not line.is_blank() {
-      text.add(@text[line.margin + shared..min(line.end, content.end())])
+  var text = "", start = content.start
+  for at, part in parts {
+    if at > 0 { text.push('\n') }
+    if indents[at] is some(indent) {
+      kept = indent.skip(shared)
+      if at == 0 { start = kept.start }
+      text.add(kept.text)
     }
+
+    text.add(part.text)
   }
 
   Excerpt { text, span: Span { start: @position(start), end: @position(content.end()) } }
+}
+
+// Returns none unless the part begins the text of its line.
+fn Comment.indentation_before(self, part: Fragment) -> Fragment? {
+  from self
+  claim if result is some(indent) { indent.text.is_ascii() }
+
+  if part.is_empty() { return none }
+  line = @lines[@line_at(part.start)]
+  if part.start != line.start { return none }
+  Fragment { text: @text[line.margin..line.start], start: line.margin }
 }
