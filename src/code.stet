@@ -21,10 +21,24 @@ pub data CodeMap {
   is_under_example: List<Bool>,
 }
 
+spec fn CodeBlock.is_in(self, comment: Comment) -> Bool {
+  comment.has_text_on(@first) and comment.holds(@code)
+}
+
+pub spec fn CodeMap.fits(self, comment: Comment) -> Bool {
+  @is_code.size == comment.lines.size
+    and @is_under_example.size == comment.lines.size
+    and every block in @blocks { block.is_in(comment) }
+}
+
 pub fn find(comment: Comment) -> CodeMap {
+  claim result.fits(comment)
+
   var blocks = List<CodeBlock>(), is_code = List.filled(comment.lines.size, false), end = 0
   inline_tags = inline_code_tags(comment)
   for index, line in comment.lines {
+    invariant every block in blocks { block.is_in(comment) }
+
     if index < end {
       is_code[index] = true
       continue
@@ -60,11 +74,14 @@ fn lines_under_examples(comment: Comment) -> List<Bool> {
 pub fn CodeMap.blocks_in(self, part: Fragment) -> [CodeBlock] {
   from self
 
-  first = @blocks.partition_point(block => block.code.start < part.start)
-  @blocks[first..@blocks.partition_point(block => block.code.start < part.end())]
+  rest = @blocks[@blocks.partition_point(block => block.code.start < part.start)..]
+  rest[..rest.partition_point(block => block.code.start < part.end())]
 }
 
 fn block_at(comment: Comment, index: Int) -> CodeBlock? {
+  proved require comment.has_text_on(index)
+  claim if result is some(block) { block.is_in(comment) }
+
   doctest(comment, index)
     else fenced(comment, index)
     else doxygen(comment, index)
@@ -73,6 +90,9 @@ fn block_at(comment: Comment, index: Int) -> CodeBlock? {
 }
 
 fn doctest(comment: Comment, first: Int) -> CodeBlock? {
+  proved require comment.has_text_on(first)
+  claim if result is some(block) { block.is_in(comment) }
+
   if comment.line(first).cut_word().0.text != ">>>" { return none }
   lines = comment.lines
   end = find_line(first + 1, lines.size, index => {
@@ -84,6 +104,9 @@ fn doctest(comment: Comment, first: Int) -> CodeBlock? {
 
 // As in Markdown, a fence that's never closed takes the rest of the comment.
 fn fenced(comment: Comment, first: Int) -> CodeBlock? {
+  proved require comment.has_text_on(first)
+  claim if result is some(block) { block.is_in(comment) }
+
   line = comment.line(first)
   opening = fence_after_text(comment, first) else line
   if not (opening.text.starts_with("```") or opening.text.starts_with("~~~")) { return none }
@@ -107,6 +130,8 @@ fn fenced(comment: Comment, first: Int) -> CodeBlock? {
 // Markdown has no fence after other text, but people write one, after `@example` or `Like so:`. It
 // counts if the next fence closes it, and if it doesn't just end a sentence that's about fences.
 fn fence_after_text(comment: Comment, first: Int) -> Fragment? {
+  proved require comment.has_text_on(first)
+
   line = comment.line(first)
   at = try line.text.find_bytes(" ```")
   lead_in = line.text[..at].trim()
@@ -120,6 +145,8 @@ fn fence_after_text(comment: Comment, first: Int) -> Fragment? {
 
 // Tildes that are as long as the title above them underline it.
 pub fn is_tilde_underline(comment: Comment, index: Int) -> Bool {
+  require 0 <= index < comment.lines.size
+
   tildes = comment.line(index).text
   if comment.starts_paragraph(index) or tildes.bytes.any(byte => byte != '~') { return false }
   title = comment.line(index - 1).text
@@ -135,6 +162,9 @@ fn doxygen_command(line: Fragment) -> (Str, Fragment)? {
 }
 
 fn doxygen(comment: Comment, first: Int) -> CodeBlock? {
+  proved require comment.has_text_on(first)
+  claim if result is some(block) { block.is_in(comment) }
+
   line = comment.line(first)
   (name, rest) = try doxygen_command(line)
   var start = rest.start, language: Fragment? = none
@@ -149,6 +179,9 @@ fn doxygen(comment: Comment, first: Int) -> CodeBlock? {
 }
 
 fn html(comment: Comment, first: Int) -> CodeBlock? {
+  proved require comment.has_text_on(first)
+  claim if result is some(block) { block.is_in(comment) }
+
   line = comment.line(first)
   if not line.text.has('<') { return none }
   lowered = line.text.lower_ascii()
@@ -168,6 +201,7 @@ fn html(comment: Comment, first: Int) -> CodeBlock? {
 
 fn between_marks(code: Fragment, open: Str, close: Str) -> Fragment? {
   from code
+  claim if result is some(inside) { inside.is_part_of(code) }
 
   (try (try code.strip_prefix(open)).strip_suffix(close)).trim()
 }
@@ -176,6 +210,8 @@ fn between_marks(code: Fragment, open: Str, close: Str) -> Fragment? {
 // opening delimiter was only being talked about.
 fn delimited(comment: Comment, first: Int, start: Int, open: Str, close: Str) -> CodeBlock? {
   from comment
+  proved require comment.can_cut_line(first, start)
+  claim if result is some(block) { block.is_in(comment) }
 
   for index in first..comment.lines.size {
     line = comment.between(max(start, comment.lines[index].start), comment.lines[index].end)
@@ -196,6 +232,9 @@ fn delimited(comment: Comment, first: Int, start: Int, open: Str, close: Str) ->
 
 // Reads what's indented under reStructuredText's `::` or one of its directives for code.
 fn literal(comment: Comment, head: Int) -> CodeBlock? {
+  proved require comment.has_text_on(head)
+  claim if result is some(block) { block.is_in(comment) }
+
   line = comment.line(head)
   var language: Fragment? = none, first = head + 1
   if line.strip_prefix(".. ") is some(directive) {
@@ -216,8 +255,17 @@ fn literal(comment: Comment, head: Int) -> CodeBlock? {
   CodeBlock { first: head, end, code, language }
 }
 
+// Whether the tag's closing brace comes after the end of a line.
+spec fn runs_past_line(comment: Comment, tag: Fragment, index: Int) -> Bool {
+  comment.lines.get(index) is some(line)
+    and line.end < tag.end()
+    and comment.can_cut_at(tag.end() - 1)
+}
+
 // Finds each `{@code …}` and `{@snippet …}` that runs over a line break, by the line it opens on.
 fn inline_code_tags(comment: Comment) -> Map<Int, Fragment> {
+  claim every first, tag in result { runs_past_line(comment, tag, first) }
+
   whole = comment.passage(0, comment.lines.size)
   var tags = Map<Int, Fragment>(), open_braces = List<Int>()
   for at, byte in whole.text.bytes {
@@ -235,6 +283,9 @@ fn inline_code_tags(comment: Comment) -> Map<Int, Fragment> {
 // An inline tag is an example if it opens on a line of its own, and not within a sentence.
 fn snippet(comment: Comment, first: Int, inline_tag: Fragment?) -> CodeBlock? {
   from comment
+  proved require comment.has_text_on(first)
+  proved require if inline_tag is some(tag) { runs_past_line(comment, tag, first) }
+  claim if result is some(block) { block.is_in(comment) }
 
   tag = try inline_tag
   line = comment.line(first)

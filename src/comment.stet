@@ -45,6 +45,11 @@ pub spec fn Comment.has_text_on(self, index: Int) -> Bool {
   0 <= index < @lines.size and not @lines[index].is_blank()
 }
 
+// Whether the text of a line can be cut at an offset.
+pub spec fn Comment.can_cut_line(self, index: Int, offset: Int) -> Bool {
+  @has_text_on(index) and @lines[index].start <= offset <= @lines[index].end and @can_cut_at(offset)
+}
+
 pub fn Comment.new(raw: Str) -> Comment {
   var text = "", lines = List<Line>()
   stripped = decoration.strip(raw)
@@ -125,6 +130,7 @@ pub fn Comment.skip_blanks(self, first: Int) -> Int {
 // The first line after `head` that has text and isn't indented under it.
 pub fn Comment.end_of_indented(self, head: Int) -> Int {
   require 0 <= head < @lines.size
+  claim head < result <= @lines.size
 
   find_line(head + 1, @lines.size, index => {
     not @lines[index].is_blank() and @lines[index].indent <= @lines[head].indent
