@@ -16,6 +16,7 @@ const preference: [Convention; 3] = [:tags, :fields, :sections]
 
 pub fn read_as(comment: Comment, code_map: CodeMap, convention: Convention) -> Reading {
   from comment
+  proved require code_map.fits(comment)
 
   entries = match convention {
     :tags => tags.read(comment, code_map)
@@ -29,6 +30,7 @@ pub fn read_as(comment: Comment, code_map: CodeMap, convention: Convention) -> R
 
 pub fn best_reading(comment: Comment, code_map: CodeMap) -> Reading {
   from comment
+  proved require code_map.fits(comment)
 
   var readings = preference.map(convention => read_as(comment, code_map, convention))
   var is_example = List.filled(comment.lines.size, false)
@@ -57,6 +59,8 @@ fn examples_in(entries: [Entry]) -> List<Fragment> {
 // Parameters count first, then anything else that was understood, and then any marker at all. What
 // stands in an example doesn't count.
 fn evidence(comment: Comment, entries: [Entry], is_example: [Bool]) -> (Int, Int, Int) {
+  require is_example.size == comment.lines.size
+
   roles = entries.filter_map(item => {
     if item.label.is_empty() or is_example[comment.line_at(item.label.start)] {
       none

@@ -33,15 +33,18 @@ fn role_of(name: Str) -> Role {
 // `argument` is what stands between the name and the closing colon.
 type Field { line: Int, role: Role, name: Fragment, argument: Fragment }
 
+// Only an unknown field may lack its closing colon.
+spec fn Field.is_in(self, comment: Comment) -> Bool {
+  comment.can_cut_line(@line, @name.end())
+    and (@role is :unknown or comment.can_cut_line(@line, @argument.end() + 1))
+}
+
 pub fn read(comment: Comment, code_map: CodeMap) -> List<Entry> {
   from comment
+  proved require code_map.fits(comment)
+  claim every item in result { comment.holds(item.content) }
 
-  var fields = List<Field>()
-  for index in 0..comment.lines.size {
-    if not markers.may_hold_marker(comment, code_map, index, fields.last()?.line) { continue }
-    fields.push(field_at(comment, index) else continue)
-  }
-
+  fields = find_fields(comment, code_map)
   var entries = List<Entry>(), done = 0
   for at, field in fields {
     if done < field.line { entries.push(Entry.prose(comment.passage(done, field.line))) }
@@ -56,7 +59,25 @@ pub fn read(comment: Comment, code_map: CodeMap) -> List<Entry> {
   markers.attach_types(entries)
 }
 
+fn find_fields(comment: Comment, code_map: CodeMap) -> List<Field> {
+  from comment
+  proved require code_map.fits(comment)
+  claim every field in result { field.is_in(comment) }
+  claim every at in 1..result.size { result[at - 1].line < result[at].line }
+
+  var fields = List<Field>()
+  for index in 0..comment.lines.size {
+    if not markers.may_hold_marker(comment, code_map, index, fields.last()?.line) { continue }
+    fields.push(field_at(comment, index) else continue)
+  }
+
+  fields
+}
+
 fn field_at(comment: Comment, line: Int) -> Field? {
+  require 0 <= line < comment.lines.size
+  claim if result is some(field) { field.line == line and field.is_in(comment) }
+
   rest = try comment.line(line).strip_prefix(":")
   if not (try rest.text.get(0)).is_letter() { return none }
   is_see_also = rest.text.bytes.starts_with_no_case_ascii("see also:")
@@ -85,6 +106,8 @@ fn field_at(comment: Comment, line: Int) -> Field? {
 
 // This passes over the colons in a type, such as `std::string` or :py:class:`Path`.
 fn closing_colon(text: Str) -> Int? {
+  claim if result is some(at) { text.get(at) == ':' }
+
   var is_in_role = false
   nesting.find_outer(text, at => {
     if text[at] == ' ' {
@@ -98,6 +121,10 @@ fn closing_colon(text: Str) -> Int? {
 // In `:param int, default: 3 x:`, it's the second colon that closes the field. The value has to be
 // a literal, since `:param key, default: One of: a` is about two parameters.
 fn colon_after_default(field: Fragment, name: Fragment, first: Int) -> Int? {
+  require field.text.get(first) == ':'
+  require name.text.size <= first and field.text.is_boundary(name.text.size)
+  claim if result is some(at) { at > first and field.text.get(at) == ':' }
+
   if not field.text[..first].has(',') { return none }
   second = first + 1 + (try closing_colon(field.text[first + 1..]))
   (type_name, _) = try typed_names(field.before(second).skip(name.text.size).trim())
@@ -109,6 +136,10 @@ fn colon_after_default(field: Fragment, name: Fragment, first: Int) -> Int? {
 
 // A field ends where a paragraph begins that isn't indented under it, or else at the next field.
 fn end_of(comment: Comment, code_map: CodeMap, field: Field, next_field: Int) -> Int {
+  require 0 <= field.line < next_field <= comment.lines.size
+  require code_map.is_code.size == comment.lines.size
+  claim field.line < result <= next_field
+
   // An example is often written below its field without being indented.
   is_bare = field.argument.end() + 1 == comment.lines[field.line].end
   if field.role is :example
@@ -125,6 +156,10 @@ fn end_of(comment: Comment, code_map: CodeMap, field: Field, next_field: Int) ->
 }
 
 fn read_parts(field: Field, whole: Fragment) -> Entry {
+  proved require whole.can_cut_at(field.name.end())
+  proved require field.role is :unknown or whole.can_cut_at(field.argument.end() + 1)
+  claim result.content.is_part_of(whole)
+
   item = markers.labeled(field.role, whole, field.name)
   if field.role is :unknown { return item }
   argument = field.argument.trim()

@@ -10,6 +10,9 @@ pub const nesting_indent = 4
 
 // Whether a line may hold a marker, given the line of the marker before it.
 pub fn may_hold_marker(comment: Comment, code_map: CodeMap, index: Int, previous: Int?) -> Bool {
+  proved require code_map.fits(comment) and 0 <= index < comment.lines.size
+  proved require if previous is some(head) { comment.has_text_on(head) }
+
   margin = previous.map(head => comment.lines[head].indent) else comment.first_indent
   not code_map.is_code[index]
     and not code_map.is_under_example[index]
@@ -18,6 +21,9 @@ pub fn may_hold_marker(comment: Comment, code_map: CodeMap, index: Int, previous
 
 // Makes the entry for a marker, before its parts are read.
 pub fn labeled(role: Role, whole: Fragment, label: Fragment) -> Entry {
+  proved require whole.can_cut_at(label.end())
+  claim result.content.is_part_of(whole)
+
   rest = whole.skip(label.end() - whole.start)
   Entry { role, whole, label, content: (rest.strip_prefix(":") else rest).trim() }
 }
@@ -25,8 +31,12 @@ pub fn labeled(role: Role, whole: Fragment, label: Fragment) -> Entry {
 // Moves each type that has an entry of its own into the entry that it's for, which may come before
 // or after it. A type that's for none of them stays as it is.
 pub fn attach_types(take entries: List<Entry>) -> List<Entry> {
+  claim every item in result { (old entries).any(given => given.content == item.content) }
+
   var untyped = Map<Text, Deque<Int>>()
   for at, item in entries {
+    invariant are_below(untyped, entries.size)
+
     if item.type_name is none {
       untyped.get_or_insert(subject(item) else continue, Deque()).push_back(at)
     }
@@ -34,6 +44,9 @@ pub fn attach_types(take entries: List<Entry>) -> List<Entry> {
 
   var is_attached = List.filled(entries.size, false)
   for at in 0..entries.size {
+    invariant are_below(untyped, entries.size) and entries.size == old entries.size
+    invariant every i, item in entries { item.content == (old entries)[i].content }
+
     if entries[at].role is not :parameter_type | :returned_type | :yielded_type { continue }
 
     // Only the type would move, so a default beside the name would be lost.
@@ -58,6 +71,12 @@ pub fn attach_types(take entries: List<Entry>) -> List<Entry> {
   }
 
   kept
+}
+
+spec fn are_below(places: Map<Text, Deque<Int>>, end: Int) -> Bool {
+  every _, waiting in places {
+    every at in waiting { 0 <= at < end }
+  }
 }
 
 // What an entry is about. No parameter's name has angle brackets.

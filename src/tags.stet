@@ -36,8 +36,14 @@ fn standard_role(name: Str) -> Role? {
 
 type Tag { line: Int, name: Fragment, has_backslash: Bool }
 
+spec fn Tag.is_in(self, comment: Comment) -> Bool {
+  not @name.is_empty() and comment.can_cut_line(@line, @name.end())
+}
+
 pub fn read(comment: Comment, code_map: CodeMap) -> List<Entry> {
   from comment
+  proved require code_map.fits(comment)
+  claim every item in result { comment.holds(item.content) }
 
   tags = find_tags(comment, code_map)
   var entries = List<Entry>()
@@ -54,6 +60,9 @@ pub fn read(comment: Comment, code_map: CodeMap) -> List<Entry> {
 
 fn find_tags(comment: Comment, code_map: CodeMap) -> List<Tag> {
   from comment
+  proved require code_map.fits(comment)
+  claim every tag in result { tag.is_in(comment) }
+  claim every at in 1..result.size { result[at - 1].line < result[at].line }
 
   var tags = List<Tag>()
   for index in 0..comment.lines.size {
@@ -76,6 +85,8 @@ fn find_tags(comment: Comment, code_map: CodeMap) -> List<Tag> {
 // Nothing but the next tag ends an `@example`, so one that's unknown has to be told from code such
 // as `@Input() name`, `@observable count = 0`, or `@property` above a function.
 fn is_decorator(comment: Comment, example: Tag, tag: Tag) -> Bool {
+  proved require example.is_in(comment) and tag.is_in(comment)
+
   line = comment.line(tag.line)
   if tag.name.text[0] is 'A'..='Z' or line.text.contains(" = ") { return true }
   if line.text.ends_with(";") or line.text.ends_with("\{") { return true }
@@ -91,6 +102,9 @@ fn is_decorator(comment: Comment, example: Tag, tag: Tag) -> Bool {
 }
 
 fn tag_at(comment: Comment, index: Int) -> Tag? {
+  require 0 <= index < comment.lines.size
+  claim if result is some(tag) { tag.line == index and tag.is_in(comment) }
+
   line = comment.line(index)
   rest = try (line.strip_prefix("@") else line.strip_prefix("\\"))
   if not (try rest.text.get(0)).is_letter() { return none }
@@ -111,6 +125,8 @@ fn tag_at(comment: Comment, index: Int) -> Tag? {
 }
 
 fn read_parts(tag: Entry) -> Entry {
+  claim result.content == tag.content
+
   match tag.role {
     :parameter | :keyword => read_parameter(tag) else tag.unread()
     :returned | :yielded => read_result(tag)
