@@ -27,7 +27,7 @@ pub type Comment {
   pub readonly first_indent: Indent,  // That of the first line with text.
 }
   claim @raw_line_starts.first() == 0
-  claim not @lines.is_empty()
+  claim @lines.last()?.end == @text.size
   claim every line in @lines { line.is_in(@text) }
   claim every j in 0..@lines.size {
     every i in 0..j { @lines[i].end < @lines[j].margin }
@@ -55,6 +55,7 @@ pub fn Comment.new(raw: Str) -> Comment {
   stripped = decoration.strip(raw)
   for at, line in stripped {
     invariant lines.size == at and text.size <= (stripped.get(at - 1)?.end() else 0)
+    invariant text.size == (lines.last()?.end else 0)
     invariant every done in lines { done.is_in(text) }
     invariant every j in 0..lines.size {
       every i in 0..j { lines[i].end < lines[j].margin }
@@ -111,7 +112,6 @@ pub fn Comment.line_at(self, offset: Int) -> Int {
 // The first of the lines `first..end` that matches, or else `end`.
 pub inline fn find_line(first: Int, end: Int, matches: fn(Int) -> Bool) -> Int {
   require first <= end
-  claim first <= result <= end
 
   for index in first..end {
     if matches(index) { return index }

@@ -19,6 +19,20 @@ pub data Heading { line: Int, form: Form, title: Fragment, role: Role?, content_
 // `end` is the index of the line after the section.
 pub data Section { heading: Heading, end: Int }
 
+spec fn Heading.last_line(self) -> Int {
+  if @form is :underlined { @line + 1 } else { @line }
+}
+
+spec fn Heading.is_in(self, comment: Comment) -> Bool {
+  not @title.is_empty()
+    and comment.has_text_on(@line)
+    and comment.can_cut_line(@last_line(), @content_start)
+}
+
+pub spec fn Section.is_in(self, comment: Comment) -> Bool {
+  @heading.is_in(comment) and @heading.last_line() < @end <= comment.lines.size
+}
+
 // Titles that have no place in a Doc are listed too, if they're common, to tell them from prose.
 fn standard_role(title: Str) -> Role? {
   match title.lower_ascii() {
@@ -39,6 +53,8 @@ fn standard_role(title: Str) -> Role? {
 
 pub fn find_sections(comment: Comment, code_map: CodeMap) -> List<Section> {
   from comment
+  proved require code_map.fits(comment)
+  claim every section in result { section.is_in(comment) }
 
   var sections = List<Section>(), end = 0
   for index in 0..comment.lines.size {
@@ -64,6 +80,8 @@ fn heading_at(
   is_set_off: Bool = false,
 ) -> Heading? {
   from comment
+  proved require code_map.fits(comment) and 0 <= index < comment.lines.size
+  claim if result is some(heading) { heading.line == index and heading.is_in(comment) }
 
   line = comment.lines[index]
   if line.is_blank()
@@ -79,6 +97,9 @@ fn heading_at(
 }
 
 fn hashed(comment: Comment, line: Int) -> Heading? {
+  proved require comment.has_text_on(line)
+  claim if result is some(heading) { heading.line == line and heading.is_in(comment) }
+
   (hashes, rest) = comment.line(line).cut_word()
   if rest.is_empty()
       or hashes.text.bytes.any(byte => byte != '#')
@@ -90,6 +111,9 @@ fn hashed(comment: Comment, line: Int) -> Heading? {
 }
 
 fn underlined(comment: Comment, line: Int) -> Heading? {
+  proved require comment.has_text_on(line)
+  claim if result is some(heading) { heading.line == line and heading.is_in(comment) }
+
   if line + 1 == comment.lines.size { return none }
   title = comment.line(line)
   rule = comment.line(line + 1)
@@ -100,6 +124,9 @@ fn underlined(comment: Comment, line: Int) -> Heading? {
 }
 
 fn with_colon(comment: Comment, line: Int, is_set_off: Bool) -> Heading? {
+  proved require comment.has_text_on(line)
+  claim if result is some(heading) { heading.line == line and heading.is_in(comment) }
+
   text = comment.line(line)
   colon = try text.text.find(':')
   rest = text.skip(colon + 1).strip_prefix("**") else text.skip(colon + 1)
@@ -118,6 +145,8 @@ fn with_colon(comment: Comment, line: Int, is_set_off: Bool) -> Heading? {
 
 // Tells `Side effects:` from the likes of `For example:`, which a blank line usually follows.
 fn is_custom_heading(comment: Comment, heading: Heading) -> Bool {
+  proved require comment.has_text_on(heading.line)
+
   words = heading.title.text.words().list()
   if words.size > max_title_words or not has_indented_body(comment, heading) { return false }
   not comment.lines[heading.line + 1].is_blank() or words.all(word => word[0] is 'A'..='Z')
@@ -133,6 +162,8 @@ fn titled(line: Int, form: Form, written: Fragment, content_start: Int) -> Headi
 }
 
 fn has_indented_body(comment: Comment, heading: Heading) -> Bool {
+  proved require comment.has_text_on(heading.line)
+
   head = comment.lines[heading.line]
   body = comment.lines.get(comment.skip_blanks(heading.line + 1)) else return false
   heading.content_start == head.end and body.indent > head.indent
@@ -140,6 +171,10 @@ fn has_indented_body(comment: Comment, heading: Heading) -> Bool {
 
 // A body that isn't indented is one paragraph or one list, unless it's an example.
 fn end_of_colon_section(comment: Comment, code_map: CodeMap, heading: Heading) -> Int {
+  require code_map.is_code.size == comment.lines.size
+  proved require code_map.fits(comment) and heading.is_in(comment)
+  claim heading.line < result <= comment.lines.size
+
   head = comment.lines[heading.line]
   is_indented = has_indented_body(comment, heading)
   first = if heading.content_start < head.end {
@@ -160,6 +195,9 @@ fn end_of_colon_section(comment: Comment, code_map: CodeMap, heading: Heading) -
 }
 
 fn end_of_open_section(comment: Comment, code_map: CodeMap, heading: Heading) -> Int {
+  proved require code_map.fits(comment) and heading.is_in(comment)
+  claim heading.last_line() < result <= comment.lines.size
+
   find_line(comment.line_at(heading.content_start) + 1, comment.lines.size, index => {
     next = heading_within(comment, code_map, heading, index) else return false
     match (heading.form, next.form) {
@@ -179,16 +217,23 @@ fn end_of_open_section(comment: Comment, code_map: CodeMap, heading: Heading) ->
 
 // Tells the heading `Returns:` from an entry such as `args :`.
 fn is_apart_from_entries(comment: Comment, next: Heading) -> Bool {
+  proved require next.is_in(comment)
+
   next.is_capitalized()
     and comment.starts_paragraph(next.line)
     and next.content_start >= comment.lines[next.line].end
 }
 
-fn Heading.is_capitalized(self) -> Bool { @title.text[0] is 'A'..='Z' }
+fn Heading.is_capitalized(self) -> Bool {
+  require not @title.is_empty()
+
+  @title.text[0] is 'A'..='Z'
+}
 
 // In an example, `# add them up` is a remark in the code, and an underlined `x  y` is its output.
 fn heading_within(comment: Comment, code_map: CodeMap, outer: Heading, index: Int) -> Heading? {
   from comment
+  proved require code_map.fits(comment) and 0 <= index < comment.lines.size
 
   next = try heading_at(comment, code_map, index)
   if outer.role == :example and next.role is none and not next.is_capitalized() {

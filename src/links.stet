@@ -90,6 +90,8 @@ fn markdown(text: Fragment) -> Link? {
 
 // Reads `a, b : text`. With `needs_separator`, a sentence isn't taken for a target and its text.
 pub fn read_targets(blank: Entry, text: Fragment, needs_separator: Bool) -> Entry? {
+  claim if result is some(read) { read.content == blank.content }
+
   var names = List<Name>(), start = 0
   loop {
     decreases text.text.size - start

@@ -11,6 +11,8 @@ import ./syntax { after_bullet, after_separator, is_at_line_end, skip_blanks }
 
 pub fn read(comment: Comment, code_map: CodeMap) -> List<Entry> {
   from comment
+  proved require code_map.fits(comment)
+  claim every item in result { comment.holds(item.content) }
 
   var entries = List<Entry>(), done = 0
   for section in headings.find_sections(comment, code_map) {
@@ -29,6 +31,8 @@ pub fn read(comment: Comment, code_map: CodeMap) -> List<Entry> {
 
 fn read_section(comment: Comment, code_map: CodeMap, section: Section) -> List<Entry> {
   from comment, section
+  proved require code_map.fits(comment) and section.is_in(comment)
+  claim every item in result { comment.holds(item.content) }
 
   heading = section.heading
   whole = comment.passage(heading.line, section.end)
@@ -65,6 +69,8 @@ fn bare_code(
   content: Fragment,
 ) -> Fragment? {
   from comment
+  require 0 < section.end <= comment.lines.size
+  proved require content.end() <= comment.lines[section.end - 1].end
 
   if section.heading.form is :colon or content.is_empty() { return none }
   if not code_map.blocks_in(content).is_empty() { return none }
@@ -83,6 +89,8 @@ fn split_items(
   content: Fragment,
 ) -> List<Fragment> {
   from comment
+  proved require code_map.fits(comment) and comment.holds(content)
+  claim every item in result { comment.holds(item) }
 
   first = comment.line_at(content.start)
   end = comment.line_at(content.end()) + 1
@@ -91,6 +99,9 @@ fn split_items(
   indent = comment.lines[first].indent + content.start - comment.lines[first].start
   var items = List<Fragment>(), start = content.start
   for index in first + 1..end {
+    invariant comment.can_cut_at(start) and start <= comment.lines[index - 1].end
+    invariant every item in items { comment.holds(item) }
+
     line = comment.lines[index]
     if line.is_blank() or line.indent > indent or code_map.is_code[index] { continue }
     text = comment.line(index)
@@ -105,7 +116,7 @@ fn split_items(
     start = line.start
   }
 
-  items.push(comment.between(start, content.end()))
+  items.push(comment.between(start, comment.lines[end - 1].end))
   items
 }
 
@@ -115,6 +126,8 @@ fn blank_entry(heading: Heading, item: Fragment) -> Entry {
 
 // Returns none if the item doesn't begin with a name or a type.
 fn read_item(heading: Heading, item: Fragment) -> Entry? {
+  claim if result is some(read) { read.content == item }
+
   blank = blank_entry(heading, item)
   bulleted = after_bullet(item)
   text = bulleted else item
@@ -177,6 +190,7 @@ fn read_result(blank: Entry, text: Fragment, is_numpy: Bool) -> Entry? {
     line.text[at] == ':' and line.text.get(at + 1) is none | some(' ')
   })
 
+  prove if size is some(at) { line.text.get(at) == ':' and text.text.get(at) == ':' }
   if size is none and not is_numpy { return none }
   type_name = line.before(size else line.text.size)
   if not is_type(type_name.trim().text) { return none }
