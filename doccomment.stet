@@ -3,6 +3,9 @@
 
 pub module
 
+// An editor parses every half-typed comment.
+must not panic
+
 import ./src/assemble { assemble }
 import ./src/code
 import ./src/comment { Comment }

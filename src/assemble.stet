@@ -16,6 +16,9 @@ pub fn assemble(
   convention: Convention?,
   entries: [Entry],
 ) -> Doc {
+  proved require code_map.fits(comment)
+  proved require every item in entries { comment.holds(item.content) }
+
   var built = Doc { convention }
   summary_at = entries.find_where(item => item.role is :summary and not item.content.is_empty())
     else entries.find_where(item => item.role is :prose and not item.content.is_empty())
@@ -38,12 +41,15 @@ pub fn assemble(
     }
   }
 
-  built.references = references.find(comment, code_map, entries, built.examples)
+  built.references = references.find(comment, code_map, entries)
   built
 }
 
 // The summary is the first paragraph, up to any code.
 fn summary_size(comment: Comment, code_map: CodeMap, prose: Fragment) -> Int {
+  proved require code_map.fits(comment) and comment.holds(prose)
+  claim prose.text.is_boundary(result)
+
   first = comment.line_at(prose.start)
   var end =
     find_line(first, comment.line_at(prose.end()) + 1, index => comment.lines[index].is_blank())
@@ -54,7 +60,7 @@ fn summary_size(comment: Comment, code_map: CodeMap, prose: Fragment) -> Int {
     end = min(end, if has_lead_in { block.first + 1 } else { block.first })
   }
 
-  if end <= first { 0 } else { comment.lines[end - 1].end - prose.start }
+  if end <= first { 0 } else { min(comment.lines[end - 1].end, prose.end()) - prose.start }
 }
 
 fn parameters(comment: Comment, item: Entry) -> List<Parameter> {

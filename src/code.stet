@@ -73,6 +73,7 @@ fn lines_under_examples(comment: Comment) -> List<Bool> {
 // The blocks whose code starts in a fragment.
 pub fn CodeMap.blocks_in(self, part: Fragment) -> [CodeBlock] {
   from self
+  claim every block in result { @blocks.has(block) }
 
   rest = @blocks[@blocks.partition_point(block => block.code.start < part.start)..]
   rest[..rest.partition_point(block => block.code.start < part.end())]

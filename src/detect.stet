@@ -17,6 +17,7 @@ const preference: [Convention; 3] = [:tags, :fields, :sections]
 pub fn read_as(comment: Comment, code_map: CodeMap, convention: Convention) -> Reading {
   from comment
   proved require code_map.fits(comment)
+  claim every item in result.entries { comment.holds(item.content) }
 
   entries = match convention {
     :tags => tags.read(comment, code_map)
@@ -31,6 +32,7 @@ pub fn read_as(comment: Comment, code_map: CodeMap, convention: Convention) -> R
 pub fn best_reading(comment: Comment, code_map: CodeMap) -> Reading {
   from comment
   proved require code_map.fits(comment)
+  claim every item in result.entries { comment.holds(item.content) }
 
   var readings = preference.map(convention => read_as(comment, code_map, convention))
   var is_example = List.filled(comment.lines.size, false)

@@ -6,10 +6,9 @@ import ./doc { Code, Example }
 import ./entry { Entry }
 import ./fragment { Fragment }
 
-// If nothing in the entry is marked as code, then all of it is, apart from JSDoc's caption.
 pub fn of_entry(comment: Comment, code_map: CodeMap, item: Entry) -> Example {
   var code = code_map.blocks_in(item.content).filter_map(block => code_of(comment, block))
-  if code.is_empty() and comment.optional(without_caption(item.content)) is some(source) {
+  if comment.optional(unmarked_code(code_map, item)) is some(source) {
     code.push(Code { source, language: none })
   }
 
@@ -19,6 +18,16 @@ pub fn of_entry(comment: Comment, code_map: CodeMap, item: Entry) -> Example {
     is_in_description: false,
     span: comment.span(item.whole),
   }
+}
+
+// If nothing in an example is marked as code, then all of it is, apart from JSDoc's caption.
+pub fn unmarked_code(code_map: CodeMap, example: Entry) -> Fragment? {
+  from example
+  claim if result is some(code) { code.is_part_of(example.content) }
+
+  if code_map.blocks_in(example.content).any(block => not block.code.is_blank()) { return none }
+  code = without_caption(example.content).trim()
+  if code.is_empty() { none } else { code }
 }
 
 pub fn in_prose(comment: Comment, code_map: CodeMap, prose: Fragment) -> List<Example> {

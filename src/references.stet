@@ -2,18 +2,17 @@
 
 import ./code { CodeMap }
 import ./comment { Comment }
-import ./doc { Example, Reference }
+import ./doc { Reference }
 import ./entry { Entry }
+import ./examples
 import ./fragment { Fragment }
 import ./links
 import ./source { span_with_parts }
 
-pub fn find(
-  comment: Comment,
-  code_map: CodeMap,
-  entries: [Entry],
-  examples: [Example],
-) -> List<Reference> {
+pub fn find(comment: Comment, code_map: CodeMap, entries: [Entry]) -> List<Reference> {
+  proved require code_map.fits(comment)
+  proved require every item in entries { comment.holds(item.content) }
+
   var references = List<Reference>()
   for item in entries {
     if item.role is not :reference { continue }
@@ -26,7 +25,7 @@ pub fn find(
   }
 
   listed = Set.of(references.map(reference => reference.target.span.end.offset))
-  for prose in outside_code(comment, code_map, examples) {
+  for prose in outside_code(comment, code_map, entries) {
     for link in links.find_all(prose) {
       if listed.has(link.target.end()) { continue }
       references.push(Reference {
@@ -42,21 +41,27 @@ pub fn find(
   references
 }
 
-fn outside_code(comment: Comment, code_map: CodeMap, examples: [Example]) -> List<Fragment> {
+fn outside_code(comment: Comment, code_map: CodeMap, entries: [Entry]) -> List<Fragment> {
   from comment
+  proved require code_map.fits(comment)
+  proved require every item in entries { comment.holds(item.content) }
 
-  var ranges = code_map.blocks.map(block => (block.code.start, block.code.end()))
-  for example in examples {
-    for code in example.code {
-      ranges.push((code.source.span.start.offset, code.source.span.end.offset))
+  var all_code = code_map.blocks.map(block => block.code)
+  for item in entries {
+    invariant every code in all_code { comment.holds(code) }
+
+    if item.role is :example {
+      all_code.push(examples.unmarked_code(code_map, item) else continue)
     }
   }
 
-  ranges.sort()
+  all_code.sort_by_int(code => code.start)
   var prose = List<Fragment>(), done = 0
-  for (start, end) in ranges {
-    if done < start { prose.push(comment.between(done, start)) }
-    done = max(done, end)
+  for code in all_code {
+    invariant comment.can_cut_at(done)
+
+    if done < code.start { prose.push(comment.between(done, code.start)) }
+    done = max(done, code.end())
   }
 
   prose.push(comment.between(done, comment.lines[comment.lines.size - 1].end))
