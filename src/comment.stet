@@ -166,32 +166,26 @@ pub fn Comment.shared(self, fragment: Fragment?) -> Frozen<Excerpt>? {
 pub fn Comment.excerpt(self, content: Fragment) -> Excerpt {
   if not content.text.has('\n') { return Excerpt { text: content.text, span: @span(content) } }
 
-  parts = content.lines().map(line => line.trim())
-  indents = parts.map(part => @indentation_before(part))
-  shared = indents.filter_map(indent => indent?.text.size).min() else 0
-
-  var text = "", start = content.start
-  for at, part in parts {
-    if at > 0 { text.push('\n') }
-    if indents[at] is some(indent) {
-      kept = indent.skip(shared)
-      if at == 0 { start = kept.start }
-      text.add(kept.text)
+  lines = @lines[@line_at(content.start)..@line_at(content.end()) + 1]
+  is_first_whole = content.start == lines[0].start and not lines[0].is_blank()
+  shared = shared_indentation(if is_first_whole { lines[..] } else { lines[1..] })
+  var text: Text = if is_first_whole { @text[lines[0].margin + shared..lines[0].start] } else { "" }
+  start = content.start - text.size
+  for at, part in content.text.split('\n') {
+    if at > 0 and lines.get(at) is some(line) {
+      text.push('\n')
+      if not line.is_blank() { text.add(@text[line.margin + shared..line.start]) }
     }
 
-    text.add(part.text)
+    text.add(part.trim_start())
   }
 
   Excerpt { text, span: Span { start: @position(start), end: @position(content.end()) } }
 }
 
-// Returns none unless the part begins the text of its line.
-fn Comment.indentation_before(self, part: Fragment) -> Fragment? {
-  from self
-  claim if result is some(indent) { indent.text.is_ascii() }
+// This counts bytes, and not columns.
+fn shared_indentation(lines: [Line]) -> Size {
+  claim every line in lines { line.is_blank() or line.margin + result <= line.start }
 
-  if part.is_empty() { return none }
-  line = @lines[@line_at(part.start)]
-  if part.start != line.start { return none }
-  Fragment { text: @text[line.margin..line.start], start: line.margin }
+  lines.filter(line => not line.is_blank()).map(line => line.start - line.margin).min() else 0
 }
