@@ -45,6 +45,15 @@ test "only a fence that's as long closes one" {
   expect code_in("```\nf()\n@param x") == ["f()\n@param x"]
 }
 
+test "a fence that's indented four columns doesn't close one" {
+  expect code_in("\n```\na\n    ```\n@param x\n   ```\nAfter.") == ["a\n    ```\n@param x"]
+}
+
+test "a sentence about fences doesn't open one" {
+  sentence = each("It opens with ```", "So: ``` opens it.")
+  expect code_in("{sentence}\n@param x\n```\nf()\n```") == ["f()"]
+}
+
 test "talk of code isn't code" {
   raw = each(
     "Wraps it in <pre> tags.\n@param x",
@@ -54,6 +63,8 @@ test "talk of code isn't code" {
     "Notes\n~~~~~\nText.",
     "\n.. note::\n  Text.",
     "Returns \{@code\nnull}.",
+    "\{@code a or\nb} is returned.",
+    "Use \{@snippet\nf()} here.",
   )
 
   expect code_in(raw) == []
@@ -63,4 +74,8 @@ test "talk of code isn't code" {
 test "inline code hides a tag that's wrapped onto the next line" {
   comment = Comment("Write \{@code\n@Override} here.\n@param x")
   expect find(comment).is_code == [false, true, false]
+}
+
+test "other braces hide nothing" {
+  expect find(Comment("Opens with \{\n@param x ends with }")).is_code == [false, false]
 }

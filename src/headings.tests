@@ -63,3 +63,20 @@ test "remarks and output in an example aren't headings" {
   body = "# add them up\nshow()\n\nx  y\n----\n1  2"
   expect outline("{heading}\n{body}") == ["Examples|{body}"]
 }
+
+test "an unknown title has up to three words" {
+  expect outline("Known side effects:\n  a") == ["Known side effects|a"]
+  expect outline("Its known side effects:\n  a") == []
+}
+
+test "an unknown heading of another form doesn't end a section" {
+  expect outline("Usage\n-----\na\n\nNote:\n  b") == ["Usage|a\n\nNote:\n  b"]
+}
+
+test "an example on its heading's line ends with its paragraph" {
+  expect outline("Example: f()\n\nProse.") == ["Example|f()"]
+}
+
+test "a heading that's indented under an example's label is code" {
+  expect outline("@example\n  Args:\n    x: one") == []
+}

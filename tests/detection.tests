@@ -20,3 +20,21 @@ test "a tie goes to tags, unless the caller chooses" {
   expect parameters(parse(raw)) == ["request||what came"]
   expect parameters(parse_as(raw, :sections)) == ["page||in the query"]
 }
+
+test "in a tie, fields come between tags and sections" {
+  expect parse(":param x: one\n\n@param y two").convention == :tags
+  expect parse("Args:\n  x: one\n\n:param y: two").convention == :fields
+}
+
+test "a marker is text once it's indented four columns past the first line" {
+  marker = each("@param x one", ":param x: one", "Args: x: one")
+  (indent, is_marker) = each(("   ", true), ("    ", false), ("\t", false), ("  \t", false))
+  expect parse("\nAdds.\n\n{indent}{marker}").parameters.size == if is_marker { 1 } else { 0 }
+}
+
+test "a marker is text once it's indented four columns past the one before it" {
+  sigil = each("@", ":")
+  above = "\nAdds.\n  {sigil}param x: one"
+  expect parameters(parse("{above}\n     {sigil}param y: two")) == ["x||one", "y||two"]
+  expect parameters(parse("{above}\n      {sigil}param y: two")) == ["x||one\n{sigil}param y: two"]
+}

@@ -91,6 +91,16 @@ test "decorators stay in an example that isn't indented" {
   expect code(doc) == [source] and unknown(doc) == ["owner|Ann", "deprecated|Soon."]
 }
 
+test "an unknown tag with no code under it ends an example" {
+  doc = parse("@example\nf()\n@frozen{each("", "\n\n")}")
+  expect code(doc) == ["f()"] and unknown(doc) == ["frozen|"]
+  expect unknown(parse("@example\nf()\n@owner Ann\nand Bo")) == ["owner|Ann\nand Bo"]
+}
+
+test "a caption's closing tag is code unless a caption opens the example" {
+  expect code(parse("@example f('</caption>')")) == ["f('</caption>')"]
+}
+
 test "an example's code is picked out from its prose" {
   body = "Like so:\n\n>>> f()\n1\n\nOr:\n\n```py\ng()\n```"
   doc = parse("Adds.\n\n{each("Examples\n---", "Example:", ":Example:\n", "@example")}\n{body}")

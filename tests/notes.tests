@@ -74,6 +74,8 @@ test numpy {
   "(Optional)"                         => "|optional|"
   "default=auto"                       => "|optional|auto"
   "default None, optional"             => "|optional|None"
+  "default true"                       => "|optional|true"
+  "default False"                      => "|optional|False"
   "optional, default 3"                => "|optional|3"
   "Optional, default 3"                => "Optional|optional|3"
   "default dict"                       => "default dict|required|"
@@ -134,6 +136,7 @@ test "a type ends with its line, unless it's wrapped in a bracket" {
     == "float < 1|optional|"
   expect declared(parse("{heading}`int, optional\n  See `y`.")) == "`int|optional|"
   expect declared(parse("{heading}str, default '('\n  Or a) b.\n  More.")) == "str|optional|'('"
+  expect declared(parse("{heading}'a, optional\n  Not b' c.")) == "'a|optional|"
   expect declared(parse("{heading}\{1,\n  2}, optional")) == "\{1,\n2}|optional|"
 }
 

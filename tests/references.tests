@@ -48,3 +48,11 @@ test "code has no links" {
 test "a list of targets may run over lines" {
   expect references(parse("See Also\n---\na, b,\nc")) == ["a|", "b|", "c|"]
 }
+
+test "a target in backticks may hold spaces" {
+  expect references(parse("@see `a b` for more")) == ["`a b`|for more"]
+}
+
+test "a bracket that closes nothing doesn't stretch a target" {
+  expect references(parse("@see list->size for more")) == ["list->size|for more"]
+}

@@ -109,3 +109,20 @@ test "prose among the parameters is kept, and isn't one" {
   doc = parse("Adds.\n\nArgs:\n  {prose.replace("\n", "\n  ")}")
   expect parameters(doc) == [] and unknown(doc) == ["Args|{prose}"]
 }
+
+test "an item that can't be read isn't filed under the parameter above it" {
+  (above, item) = each(("one\n", "Any other."), ("one", "- 2 more"), ("one", "y int: two"))
+  doc = parse("Args:\n  x: {above}\n  {item}")
+  expect parameters(doc) == ["x||one"] and unknown(doc) == ["Args|{item}"]
+  expect unknown(parse("Args:\n  x:\n    one\n  Any other.")) == ["Args|Any other."]
+}
+
+test "a wrapped line of an error's prose isn't another error" {
+  expect errors(parse("# Errors\nFails if\n`path` is absent.")) == ["|Fails if\n`path` is absent."]
+  expect errors(parse("# Errors\n`Absent` - if so\n`Late`")) == ["`Absent`|if so", "`Late`|"]
+}
+
+test "only NumPy takes a result's one word for its type" {
+  expect results(parse("Returns:\n  nothing")) == ["||nothing"]
+  expect results(parse("Returns\n---\nint")) == ["|int|"]
+}

@@ -22,7 +22,16 @@ test "each kind of mistake is reported at its place" {
 }
 
 test "the marks on a name don't matter" {
-  expect checked(each("args", "*args", "...args"), each("args", "*args", "args...")).is_clean()
+  expect checked(each("args", "*args", "...args"), each("args", "*args", "&args", "args..."))
+    .is_clean()
+}
+
+test "a name that the signature has twice needs documenting once" {
+  expect checked("_ a", "_ a _").is_clean()
+}
+
+test "a real name that can't be read is still found missing" {
+  expect checked("a", "a (b,c)").missing == ["(b,c)"]
 }
 
 test "a member goes with the parameter that it's a part of" {
