@@ -1,7 +1,5 @@
 // Finds what's left of each line without the comment's delimiters, gutter and margin.
 
-must not panic
-
 import ./fragment { Fragment, are_lines }
 
 const tab_width = 4

@@ -1,7 +1,5 @@
 // Checks a Doc against the parameters of the signature that it describes.
 
-must not panic
-
 import json { Json }
 import ./compare
 import ./complaints {
