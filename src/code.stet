@@ -37,8 +37,6 @@ pub fn find(comment: Comment) -> CodeMap {
   var blocks = List<CodeBlock>(), is_code = List.filled(comment.lines.size, false), end = 0
   inline_tags = inline_code_tags(comment)
   for index, line in comment.lines {
-    invariant every block in blocks { block.is_in(comment) }
-
     if index < end {
       is_code[index] = true
       continue

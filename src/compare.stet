@@ -154,9 +154,7 @@ fn fewest_to_move(ranks: [Int?]) -> List<Bool> {
 
   var is_moved = ranks.map(rank => rank is not none), wanted = longest, ceiling: Int? = none
   for at in reverse 0..ranks.size {
-    invariant is_moved.size == ranks.size
     invariant wanted >= 0 and is_moved.count_of(true) == least + wanted
-    invariant others_rise(ranks, is_moved)
     invariant every j, rank in ranks {
       if rank is none {
         not is_moved[j]
@@ -164,6 +162,9 @@ fn fewest_to_move(ranks: [Int?]) -> List<Bool> {
         is_moved[j] or (j >= at and (ceiling == rank or is_below(ceiling, rank)))
       }
     }
+
+    // Each rank that stays is below those that stayed before it was reached.
+    invariant others_rise(ranks, is_moved)
 
     // The subsequence can still be finished.
     invariant wanted == 0
@@ -210,12 +211,9 @@ fn rise_lengths(ranks: [Int?]) -> List<Int> {
       if ranks[i] is some(rank) { lowest_ends.get(length - 1) is some(end) and end <= rank }
     }
 
+    // Each of these really ends a subsequence of its length.
     invariant every shorter, end in lowest_ends {
       any i in 0..at { lengths[i] == shorter + 1 and ranks[i] == end }
-    }
-
-    invariant every j, length in lengths {
-      length <= 1 or any i in 0..j { lengths[i] == length - 1 and is_below(ranks[i], ranks[j]) }
     }
 
     rank = item else {

@@ -36,12 +36,7 @@ pub type Indent = Int where 0 <= it <= tab_width << 56
 // Counts the columns of a line's indentation.
 pub fn indent_of(line: Str) -> Indent {
   var columns = 0
-  for at, byte in line.bytes.span(blanks) {
-    invariant 0 <= columns <= at * tab_width
-
-    columns = column_after(columns, byte)
-  }
-
+  for byte in line.bytes.span(blanks) { columns = column_after(columns, byte) }
   columns
 }
 

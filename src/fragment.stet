@@ -64,13 +64,6 @@ pub fn Fragment.lines(self) -> List<Fragment> {
 
   var lines = List<Fragment>(), start = 0
   for at, byte in @text.bytes {
-    invariant start <= at and @text.is_boundary(start)
-    invariant if lines.last() is some(last) {
-      are_lines(lines) and lines[0].start == @start and last.end() < @start + start
-    } else {
-      start == 0
-    }
-
     if byte == '\n' or (byte == '\r' and @text.get(at + 1) != '\n') {
       lines.push(@before(at).skip(start))
       start = at + 1

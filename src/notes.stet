@@ -57,8 +57,6 @@ fn without_optional(written: Fragment, keeps_arguments: Bool = false) -> Fragmen
 
   var rest = written
   for _, start in reverse note_starts(written) {
-    invariant rest.start == written.start and rest.is_part_of(written)
-
     // That comma went with the bracket after it.
     if start >= rest.text.size { continue }
     note = rest.skip(start)

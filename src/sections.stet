@@ -99,9 +99,6 @@ fn split_items(
   indent = comment.lines[first].indent + content.start - comment.lines[first].start
   var items = List<Fragment>(), start = content.start
   for index in first + 1..end {
-    invariant comment.can_cut_at(start) and start <= comment.lines[index - 1].end
-    invariant every item in items { comment.holds(item) }
-
     line = comment.lines[index]
     if line.is_blank() or line.indent > indent or code_map.is_code[index] { continue }
     text = comment.line(index)
@@ -190,6 +187,7 @@ fn read_result(blank: Entry, text: Fragment, is_numpy: Bool) -> Entry? {
     line.text[at] == ':' and line.text.get(at + 1) is none | some(' ')
   })
 
+  // A colon is one byte, so the text can be cut just after it.
   prove if size is some(at) { line.text.get(at) == ':' and text.text.get(at) == ':' }
   if size is none and not is_numpy { return none }
   type_name = line.before(size else line.text.size)

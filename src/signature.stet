@@ -106,7 +106,6 @@ pub proof fn a_correct_comment_is_clean(doc: Doc, real: [Real]) {
   prove doc.parameters.map(parameter => parameter.name.text) == names
   prove every at in 0..real.size { not is_repeated(doc, at) and not is_stale(doc, real, at) }
   prove range_list(0, real.size).filter(at => is_repeated(doc, at)).is_empty()
-  prove range_list(0, real.size).filter(at => is_stale(doc, real, at)).is_empty()
   none_moved = real.map(_ => false)
   prove compare.explains_order(names, names, none_moved)
   prove none_moved.count_of(true) == 0
