@@ -5,7 +5,7 @@
 
 ## Rules that must always hold
 1. Whatever looks like a tag inside my code example stays in the example.
-2. Nothing that I wrote is lost: a tag or a section that isn't understood is kept with its text, and so is every word of my type and my default.
+2. Nothing that I wrote is lost: a tag or a section that isn't understood is kept with its text, and so is every word of my type and my default. Each word stays with the entry that I wrote it for.
 3. I get the same parameters in the same order, whichever convention I write in, each with the same type, optionality and default.
 4. Every position points at the very text that it's given for.
 5. I'm told of every parameter that's missing, repeated, out of order or no longer there, and a correct comment gets no complaint.
@@ -16,7 +16,7 @@
 - A tag, field or heading starts its line. One that's indented four columns past the comment's first line, or past the tag or field before it, is text. Tab stops are four columns apart.
 - As in Python, the margin of a docstring or of bare text comes from the lines after the first.
 - Text comes back with LF line ends, and with no white space at the ends of its lines.
-- An entry's span runs from its marker, or from the start of its item in a section, to the end of its text. It covers all of the entry's parts, apart from what a separate `:type:` or `:rtype:` gave it, and the heading that names an unread item of a section.
+- An entry's span runs from its marker, or from the start of its item in a section, to the end of its text. It covers all of the entry's parts, with any indentation that they keep, apart from what a separate `:type:` or `:rtype:` gave it, and the heading that names an unread item of a section.
 - The summary is the first paragraph of `@brief` or its like, or else of the prose.
 - A tag runs to the next tag. A field or an indented section ends where a paragraph is no longer indented under it, and what follows is more description.
 - A doctest ends at a blank line. A fence that's never closed takes the rest of the comment, while an unclosed `<pre>` or `@code` isn't code.

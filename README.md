@@ -62,17 +62,28 @@ JSDoc's `[x]`, `[x=3]` and `{int=}` make a parameter optional too, as does `x?`.
 
 ## What's proved
 
-Given the list of documented names and the list of real ones:
-- A real name is found missing exactly when it isn't documented.
-- A mention is found repeated exactly when its name came earlier, and a first mention is found stale exactly when it isn't a real name.
-- The names that pass are in the signature's order, and none is found out of order unless two really are the wrong way round.
-- Distinct names that match the signature get no complaint.
+**No comment crashes it.** `parse`, `parse_as` and `check` never panic and never loop forever, whatever they're given. That doesn't cover running out of memory, or say how long a call takes.
 
-`parse`, `parse_as` and `check` are also proved never to loop forever.
+**The `Report` that `check` returns is right,** for any `Doc` and any names. src/complaints.stet has the exact terms.
+- `missing` is just the real names that aren't documented, in the signature's order.
+- `repeated` is just the mentions whose name came earlier.
+- `stale` is just the first mentions that aren't a real name, a member of one, or a keyword argument while the signature takes any keyword.
+- `out_of_order` has only first mentions of real names. Without them the other such mentions are in the signature's order, and no fewer would do.
+- Those three lists have the `Doc`'s own excerpts, in its order.
+- A `Doc` that lists just the signature's names, each once and in order, gets a clean report.
+
+That proof starts from the `Doc`, so it doesn't say that parsing found the right parameters. Each real name that has only ASCII letters, digits, `_` and `$` is proved to be compared as it's given. Reading any other, as in dropping the stars from `**kwargs` and seeing that it takes any keyword, is only tested.
 
 ## What's only tested
 
-- All of the parsing. Generated documentation gives the same parameters in six dialects and six decorations, and generated types with notes give back their type, optionality and default. Jumbles of markers lose no word, and have the right positions. Code keeps the markers that are in it.
-- The rest of `check`: taking the names from a `Doc`, dropping marks such as `**`, letting off members and keyword arguments, filling in the `Report`, and blaming as few names as possible for the order.
-- That no input causes a panic. Indexes are checked at run time.
-- That large and hostile comments don't stall it. Each of the one-megabyte comments in test/large.stet was measured at under half a second.
+All that parsing returns is only tested, by examples and on generated comments:
+
+| Rule | What it's tried on | In tests/ |
+|-|-|-|
+| Code keeps the markers that are in it | Jumbles of markers, in six kinds of marked code | examples.tests |
+| No word is lost, and each position points at its text | Jumbles | any_comment.tests |
+| A span covers its entry and no other, and a word is filed under the entry that it stands in | Jumbles | entry_spans.tests |
+| Each entry comes back with just its own words and span | Entries of every kind in any order, in six dialects and six decorations | filing.tests |
+| Every convention gives the same parameters, each with its own type, optionality and default | Lists of parameters, in those dialects and decorations | conventions.tests |
+
+That large and hostile comments don't stall it is only tested too. Each of the one-megabyte comments in test/large.stet was measured at under half a second.

@@ -43,7 +43,7 @@ test "a member goes with the parameter that it's a part of" {
 test "a keyword argument isn't stale while the signature takes any keyword" {
   doc = parse("\nArgs:\n  gone: a\n  **kwargs: b\nKeyword Args:\n  color: c")
   expect places(check(doc, ["**kwargs"]).stale) == ["gone@3"]
-  expect places(check(doc, ["kwargs"]).stale) == ["gone@3", "color@6"]
+  expect places(check(doc, [each("kwargs", "*kwargs")]).stale) == ["gone@3", "color@6"]
 }
 
 type Letter = a | b | c | d | e | f | g
