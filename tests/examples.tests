@@ -23,6 +23,22 @@ test "markers in marked code stay in it, in every convention" {
   expect description(doc) == [block] and doc.examples[0].is_in_description
 }
 
+test "code that opens after other text, or closes in another spelling, keeps its markers" {
+  (open, close) = each(
+    ("For example: @code", "@endcode"),
+    ("@code", `\endcode`),
+    ("@code\n// see @codec", "@endcode"),
+    ("<pre>\na\n</pre><pre>", "</pre>"),
+    ("<pre>\nf(\"<pre>a</pre>\")", "</pre>"),
+    ("@example ```js title=a", "```"),
+    ("@example ~~~", "~~~"),
+  )
+
+  doc = parse("Adds.\n\n{open}\n@param fake a\n{close}\n@param x one")
+  expect parameters(doc) == ["x||one"] and unknown(doc) == []
+  expect code(doc).any(source => source.ends_with("@param fake a"))
+}
+
 // The code mustn't hold `delimiter`, which would end it or begin it again.
 table Marking | open: Str     | close: Str        | indent: Str | delimiter: Str? {
   fence       | "````"        | "\n````"          | ""          | "````"
