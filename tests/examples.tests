@@ -68,6 +68,44 @@ test "any jumble of markers stays in the code that holds it" (seed: u64) {
   }
 }
 
+// Each is an opening, a closing, and a line of code that resembles them.
+const spellings: List<(Text, Text, Text)> = [
+  ("````", "````", "```"),
+  ("````js title=a", "````", "a ```` b"),
+  ("~~~~", "~~~~", "~~~"),
+  ("<pre>", "</pre>", "<prefix>"),
+  ("<PRE\n  class=\"a\">", "</PRE>", "<pre-a>"),
+  (`<pre>{@code`, "}</pre>", "a"),
+  ("@code", "@endcode", "@codec @endcodec"),
+  (`@code{.c}`, `\endcode`, "a@code"),
+  (`\verbatim`, "@endverbatim", "@endcode"),
+]
+
+const lead_ins: List<Text> = [
+  "",
+  "Like so: ",
+  "- ",
+  "@example ",
+  "Not <pre>a</pre> but: ",
+  "@code\na\n@endcode Or: ",
+]
+
+test "code keeps its markers however it's opened and closed" (seed: u64) {
+  var rng = random.new(seed)
+  for (open, close, resemblance) in spellings {
+    for lead_in in lead_ins {
+      // Only one that opens a line of its own may hold another of its kind.
+      inner = if lead_in == "" and not open.has(' ') { "\nf(' {open} a {close} ')" } else { "" }
+      source = "begin\n{resemblance}{inner}\n{lookalikes}\nend"
+      dialect = Dialect.all[rng.below(Dialect.all.size)]
+      style = Decoration.all[rng.below(Decoration.all.size)]
+      real = dialect.heading + write_parameter(dialect, "x", "int", "one")
+      doc = parse(style.around("Adds.\n\n{lead_in}{open}\n{source}\n{close}\n\n{real}"))
+      expect parameters(doc) == ["x|int|one"] and unknown(doc) == [] and code(doc).has(source)
+    }
+  }
+}
+
 test "markers that are indented under an example's label stay in it" {
   (label, real) = each(
     ("@example", "@param x one"),
