@@ -19,7 +19,8 @@
 - An entry's span runs from its marker, or from the start of its item in a section, to the end of its text. It covers all of the entry's parts, with any indentation that they keep, apart from what a separate `:type:` or `:rtype:` gave it, and the heading that names an unread item of a section.
 - The summary is the first paragraph of `@brief` or its like, or else of the prose.
 - A tag runs to the next tag. A field or an indented section ends where a paragraph is no longer indented under it, and what follows is more description.
-- A doctest ends at a blank line. A fence that's never closed takes the rest of the comment, while an unclosed `<pre>` or `@code` isn't code.
+- A doctest ends at a blank line. A fence that's never closed takes the rest of the comment, while an unclosed `<pre>` or `@code` isn't code. Nor is one that opens again before it's closed, unless it's alone on its line and the second is in the middle of one.
+- A fence may follow other text, such as `@example` or `Like so:`, if the next fence closes it. `@code` may follow a colon or end its line. Either of `@endcode` and `\endcode` closes it.
 - An `@example` that isn't marked or indented ends at the next standard tag. An unknown tag ends it too, unless it looks like a decorator: it's capitalized, comes first, stands alone above more code, or is on a line that has ` = ` or ends in `;` or `{`.
 - An example's section that isn't marked or indented ends at the next heading that's known or capitalized, and such an `:example:` at the next field.
 - Marked code in the description stays there, and is also listed as an example. A link in any prose stays there, and is also listed as a cross-reference.

@@ -2,6 +2,7 @@
 // the same for every convention, so that code can't even sway which convention is chosen.
 
 import ./comment { Comment, find_line }
+import ./delimiters { Delimiter }
 import ./fragment { Fragment }
 
 const code_directives: List<Text> = ["code", "code-block", "sourcecode", "doctest", "testcode"]
@@ -10,8 +11,9 @@ const example_labels: List<Text> = [
   "example:", "examples:", ":example:", ":examples:", "@example", "@examples",
 ]
 
-// The block takes the lines `first..end`, and `code` leaves out its delimiters.
-pub data CodeBlock { first: Int, end: Int, code: Fragment, language: Fragment? = none }
+// `whole` runs from the opening mark, on the line `first`, to the closing one. `code` leaves them
+// out.
+pub data CodeBlock { first: Int, whole: Fragment, code: Fragment, language: Fragment? = none }
 
 pub data CodeMap {
   blocks: List<CodeBlock>,
@@ -34,24 +36,44 @@ pub spec fn CodeMap.fits(self, comment: Comment) -> Bool {
 pub fn find(comment: Comment) -> CodeMap {
   claim result.fits(comment)
 
-  var blocks = List<CodeBlock>(), is_code = List.filled(comment.lines.size, false), end = 0
   inline_tags = inline_code_tags(comment)
+  marks = delimiters.find_all(comment.passage(0, comment.lines.size))
+
+  // `done` is the offset at which the latest code ends. More may open on the rest of that line.
+  var blocks = List<CodeBlock>(), is_code = List.filled(comment.lines.size, false), done = 0
   for index, line in comment.lines {
-    if index < end {
-      is_code[index] = true
-      continue
+    is_code[index] = line.start < done
+    if line.is_blank() or line.end <= done { continue }
+    unread = done
+    session = if is_code[index] { none } else { doctest(comment, index) }
+    if (session else fenced(comment, index, done)) is some(block) {
+      done = block.whole.end()
+      blocks.push(block)
     }
 
-    if line.is_blank() { continue }
+    for at in marks_before(marks, line.start)..marks_before(marks, line.end) {
+      if marks[at].mark.start < done { continue }
+      block = delimited(comment, index, marks[at..]) else continue
+      if marks[at].is_command() and block.whole.start == line.start { is_code[index] = true }
+      done = block.whole.end()
+      blocks.push(block)
+    }
+
     inline_tag = inline_tags.get(index)
-    if inline_tag is some(tag) { end = comment.line_at(tag.end()) + 1 }
-    block = block_at(comment, index) else snippet(comment, index, inline_tag) else continue
-    is_code[index] = doxygen_command(comment.line(index)) is not none
-    end = max(end, block.end)
-    blocks.push(block)
+    if (literal(comment, index) else snippet(comment, index, inline_tag)) is some(block)
+        and block.whole.start >= done {
+      done = block.whole.end()
+      blocks.push(block)
+    }
+
+    if inline_tag is some(tag) and tag.start >= unread { done = max(done, tag.end()) }
   }
 
   CodeMap { blocks, is_code, is_under_example: lines_under_examples(comment) }
+}
+
+fn marks_before(marks: [Delimiter], offset: Int) -> Int {
+  marks.partition_point(found => found.mark.start < offset)
 }
 
 fn lines_under_examples(comment: Comment) -> List<Bool> {
@@ -77,17 +99,6 @@ pub fn CodeMap.blocks_in(self, part: Fragment) -> [CodeBlock] {
   rest[..rest.partition_point(block => block.code.start < part.end())]
 }
 
-fn block_at(comment: Comment, index: Int) -> CodeBlock? {
-  proved require comment.has_text_on(index)
-  claim if result is some(block) { block.is_in(comment) }
-
-  doctest(comment, index)
-    else fenced(comment, index)
-    else doxygen(comment, index)
-    else html(comment, index)
-    else literal(comment, index)
-}
-
 fn doctest(comment: Comment, first: Int) -> CodeBlock? {
   proved require comment.has_text_on(first)
   claim if result is some(block) { block.is_in(comment) }
@@ -98,16 +109,19 @@ fn doctest(comment: Comment, first: Int) -> CodeBlock? {
     lines[index].is_blank() or lines[index].indent < lines[first].indent
   })
 
-  CodeBlock { first, end, code: comment.passage(first, end) }
+  code = comment.passage(first, end)
+  CodeBlock { first, whole: code, code }
 }
 
-// As in Markdown, a fence that's never closed takes the rest of the comment.
-fn fenced(comment: Comment, first: Int) -> CodeBlock? {
+// As in Markdown, a fence that's never closed takes the rest of the comment. One that's before the
+// offset `done` is part of other code.
+fn fenced(comment: Comment, first: Int, done: Int) -> CodeBlock? {
   proved require comment.has_text_on(first)
   claim if result is some(block) { block.is_in(comment) }
 
   line = comment.line(first)
   opening = fence_after_text(comment, first) else line
+  if opening.start < done { return none }
   if not (opening.text.starts_with("```") or opening.text.starts_with("~~~")) { return none }
   mark = opening.text[0]
   size = opening.text.bytes.find_where(byte => byte != mark) else opening.text.size
@@ -123,23 +137,49 @@ fn fenced(comment: Comment, first: Int) -> CodeBlock? {
   })
 
   code = comment.between(line.end(), lines[closing - 1].end)
-  CodeBlock { first, end: min(closing + 1, lines.size), code, language: info.cut_word().0 }
+  whole = comment.between(opening.start, lines[min(closing, lines.size - 1)].end)
+  CodeBlock { first, whole, code, language: info.cut_word().0 }
 }
 
 // Markdown has no fence after other text, but people write one, after `@example` or `Like so:`. It
-// counts if the next fence closes it, and if it doesn't just end a sentence that's about fences.
+// counts if the next fence closes it.
 fn fence_after_text(comment: Comment, first: Int) -> Fragment? {
   proved require comment.has_text_on(first)
 
-  line = comment.line(first)
-  at = try line.text.find_bytes(" ```")
+  opening = try introduced_fence(comment.line(first))
+  fence = fence_of(opening)
+  next = find_line(first + 1, comment.lines.size, index => {
+    line = comment.line(index)
+    line.text.starts_with(fence) or introduced_fence(line)?.text.starts_with(fence) == true
+  })
+
+  is_closed =
+    next < comment.lines.size and comment.line(next).text.bytes.all(byte => byte == fence[0])
+  if is_closed { opening } else { none }
+}
+
+fn fence_of(opening: Fragment) -> Text {
+  if opening.text.starts_with("`") { "```" } else { "~~~" }
+}
+
+// The rest of a line from a fence that follows other text, unless the sentence is about fences.
+fn introduced_fence(line: Fragment) -> Fragment? {
+  at = try (line.text.find_bytes(" ```") else line.text.find_bytes(" ~~~"))
   lead_in = line.text[..at].trim()
   opening = line.skip(at + 1)
-  is_introduced = lead_in.ends_with(":") or not lead_in.has(' ') or not opening.text.ends_with("`")
-  if opening.text.has(' ') or not is_introduced { return none }
-  next = find_line(first + 1, comment.lines.size, index => comment.line(index).text.contains("```"))
-  is_closed = next < comment.lines.size and comment.line(next).text.trim_chars("`").is_empty()
-  if is_closed { opening } else { none }
+  (word, options) = opening.cut_word()
+  has_language = not word.text.ends_with(fence_of(opening))
+
+  // A colon, a tag or a bullet leads straight into code.
+  is_one_word = not lead_in.has(' ')
+  is_announced = lead_in.ends_with(":") or (is_one_word and not line.text[0].is_letter())
+  is_opening = if options.is_empty() {
+    is_announced or is_one_word or has_language
+  } else {
+    is_announced and has_language
+  }
+
+  if is_opening { opening } else { none }
 }
 
 // Tildes that are as long as the title above them underline it.
@@ -152,50 +192,66 @@ pub fn is_tilde_underline(comment: Comment, index: Int) -> Bool {
   title.char_count() <= tildes.size and title[0].is_letter() and not title.ends_with(":")
 }
 
-// Returns the name and the argument of `@code{.c}`, `\verbatim` and the like.
-fn doxygen_command(line: Fragment) -> (Str, Fragment)? {
-  command = try (line.strip_prefix("@") else line.strip_prefix("\\"))
-  size = command.text.bytes.find_where(byte => not byte.is_letter()) else command.text.size
-  name = command.text[..size]
-  if name == "code" or name == "verbatim" { (name, command.skip(size)) } else { none }
-}
-
-fn doxygen(comment: Comment, first: Int) -> CodeBlock? {
+// Reads the code that the first of the marks opens, if it's closed and isn't only being talked
+// about.
+fn delimited(comment: Comment, first: Int, marks: [Delimiter]) -> CodeBlock? {
+  from comment, marks
+  require not marks.is_empty()
   proved require comment.has_text_on(first)
+  proved require every found in marks { comment.holds(found.mark) }
   claim if result is some(block) { block.is_in(comment) }
 
-  line = comment.line(first)
-  (name, rest) = try doxygen_command(line)
-  var start = rest.start, language: Fragment? = none
-  if rest.text.starts_with("\{.") and rest.text.find('}') is some(close) {
-    language = rest.before(close).skip(2)
-    start += close + 1
+  open = marks[0]
+  if not open.opens { return none }
+  (before, after) = around(comment, open.mark)
+  is_alone = before == "" and (after is "" | "\{@code" | "<code>")
+  if open.kind is :code_element and not is_alone { return none }
+  is_in_sentence = before != "" and not before.ends_with(":") and after != ""
+  if open.is_command() and is_in_sentence { return none }
+
+  close = try closing_mark(comment, marks, is_alone)
+  if close.start < open.mark.end() { return none }
+  inside = comment.between(open.mark.end(), close.start)
+  code = if open.kind is :pre_element {
+    between_marks(inside, "\{@code", "}")
+      else between_marks(inside, "<code>", "</code>")
+      else inside
+  } else {
+    inside
   }
 
-  sigil = line.text[..1]
-  block = try delimited(comment, first, start, "{sigil}{name}", "{sigil}end{name}")
-  CodeBlock { ..block, language }
+  whole = comment.between(open.mark.start, close.end())
+  CodeBlock { first, whole, code, language: open.language }
 }
 
-fn html(comment: Comment, first: Int) -> CodeBlock? {
-  proved require comment.has_text_on(first)
-  claim if result is some(block) { block.is_in(comment) }
+// If the same mark opens again before it's closed, then the first was only being talked about. But
+// under one that's alone on its line, another in the middle of a line is part of the code.
+fn closing_mark(comment: Comment, marks: [Delimiter], is_alone: Bool) -> Fragment? {
+  from marks
+  require not marks.is_empty()
+  proved require every found in marks { comment.holds(found.mark) }
+  claim if result is some(close) { comment.holds(close) }
 
-  line = comment.line(first)
-  if not line.text.has('<') { return none }
-  lowered = line.text.lower_ascii()
-  if lowered == "<code>" {
-    return delimited(comment, first, line.end(), "<code>", "</code>")
+  var skipped_until = 0
+  for next in marks[1..] {
+    if next.kind != marks[0].kind or next.mark.start < skipped_until { continue }
+    if not next.opens { return next.mark }
+    (before, after) = around(comment, next.mark)
+    if not is_alone or before == "" or after == "" { return none }
+    skipped_until = comment.lines[comment.line_at(next.mark.end())].end
   }
 
-  open = try (lowered.find_bytes("<pre>") else lowered.find_bytes("<pre "))
-  if lowered.get(open - 1) == '`' { return none }
-  start = line.start + open + (try lowered[open..].find('>')) + 1
-  block = try delimited(comment, first, start, lowered[open..open + 5], "</pre>")
-  code = between_marks(block.code, "\{@code", "}")
-    else between_marks(block.code, "<code>", "</code>")
-    else block.code
-  CodeBlock { ..block, code }
+  none
+}
+
+// The text before a mark on its line, and the text after it.
+fn around(comment: Comment, mark: Fragment) -> (Str, Str) {
+  from comment
+  proved require comment.holds(mark)
+
+  start = min(comment.lines[comment.line_at(mark.start)].start, mark.start)
+  end = max(comment.lines[comment.line_at(mark.end())].end, mark.end())
+  (comment.between(start, mark.start).text, comment.between(mark.end(), end).text)
 }
 
 fn between_marks(code: Fragment, open: Str, close: Str) -> Fragment? {
@@ -205,41 +261,18 @@ fn between_marks(code: Fragment, open: Str, close: Str) -> Fragment? {
   (try (try code.strip_prefix(open)).strip_suffix(close)).trim()
 }
 
-// Reads from the offset `start` to `close`. If `open` comes again first, or nothing does, then the
-// opening delimiter was only being talked about.
-fn delimited(comment: Comment, first: Int, start: Int, open: Str, close: Str) -> CodeBlock? {
-  from comment
-  proved require comment.can_cut_line(first, start)
-  claim if result is some(block) { block.is_in(comment) }
-
-  for index in first..comment.lines.size {
-    line = comment.between(max(start, comment.lines[index].start), comment.lines[index].end)
-    lowered = line.text.lower_ascii()
-    (before, after) = lowered.cut_text(close)
-    if before.contains(open) { return none }
-    if after is not none {
-      return CodeBlock {
-        first,
-        end: index + 1,
-        code: comment.between(start, line.start + before.size),
-      }
-    }
-  }
-
-  none
-}
-
 // Reads what's indented under reStructuredText's `::` or one of its directives for code.
 fn literal(comment: Comment, head: Int) -> CodeBlock? {
   proved require comment.has_text_on(head)
   claim if result is some(block) { block.is_in(comment) }
 
   line = comment.line(head)
-  var language: Fragment? = none, first = head + 1
+  var language: Fragment? = none, first = head + 1, start = line.end()
   if line.strip_prefix(".. ") is some(directive) {
     colons = try directive.text.find_bytes("::")
     if not code_directives.any(name => name == directive.text[..colons].trim()) { return none }
     language = directive.skip(colons + 2).trim()
+    start = line.start
   } else if not line.text.ends_with("::") {
     return none
   }
@@ -251,7 +284,12 @@ fn literal(comment: Comment, head: Int) -> CodeBlock? {
   }
 
   code = comment.between(comment.lines[first - 1].end, comment.lines[end - 1].end)
-  CodeBlock { first: head, end, code, language }
+  CodeBlock {
+    first: head,
+    whole: comment.between(start, comment.lines[end - 1].end),
+    code,
+    language,
+  }
 }
 
 // Whether the tag's closing brace comes after the end of a line.
@@ -281,7 +319,7 @@ fn inline_code_tags(comment: Comment) -> Map<Int, Fragment> {
 
 // An inline tag is an example if it opens on a line of its own, and not within a sentence.
 fn snippet(comment: Comment, first: Int, inline_tag: Fragment?) -> CodeBlock? {
-  from comment
+  from comment, inline_tag
   proved require comment.has_text_on(first)
   proved require if inline_tag is some(tag) { runs_past_line(comment, tag, first) }
   claim if result is some(block) { block.is_in(comment) }
@@ -290,9 +328,5 @@ fn snippet(comment: Comment, first: Int, inline_tag: Fragment?) -> CodeBlock? {
   line = comment.line(first)
   if tag.start != line.start { return none }
   if line.text != "\{@code" and not line.text.starts_with("\{@snippet") { return none }
-  CodeBlock {
-    first,
-    end: comment.line_at(tag.end()) + 1,
-    code: comment.between(line.end(), tag.end() - 1),
-  }
+  CodeBlock { first, whole: tag, code: comment.between(line.end(), tag.end() - 1) }
 }

@@ -19,6 +19,11 @@ const shapes: List<(Text, Text, Text)> = [
   ("@example\n", "@a1\n", ""),
   ("a", "\n", "b"),
   ("", "<pre>\n<pre a>\n<code>\n@code\n", ""),
+  ("", "<pre>a</pre>", ""),
+  ("<pre>\n", ">>> </pre><pre>\n```a </pre><pre>\n", ""),
+  ("<pre>\n", "a <pre> @code\{. <pre ", ""),
+  ("", "<pre>\na <pre> b\n", ""),
+  ("", "a: ~~~ a: ```\n", ""),
   ("", "\{@code\n", "}"),
   ("", "a: ```\n", ""),
   ("", "a::\n", ""),

@@ -78,6 +78,7 @@ const spellings: List<(Text, Text, Text)> = [
   (`<pre>{@code`, "}</pre>", "a"),
   ("@code", "@endcode", "@codec @endcodec"),
   (`@code{.c}`, `\endcode`, "a@code"),
+  (`\code {.c}`, `\endcode`, "a"),
   (`\verbatim`, "@endverbatim", "@endcode"),
 ]
 
@@ -97,7 +98,10 @@ test "code keeps its markers however it's opened and closed" (seed: u64) {
       // Only one that opens a line of its own may hold another of its kind.
       inner = if lead_in == "" and not open.has(' ') { "\nf(' {open} a {close} ')" } else { "" }
       source = "begin\n{resemblance}{inner}\n{lookalikes}\nend"
-      dialect = Dialect.all[rng.below(Dialect.all.size)]
+
+      // An `@example` runs to the next tag, so it would take in another convention's parameter.
+      dialects = Dialect.all.filter(it => it.convention is :tags or lead_in != "@example ")
+      dialect = dialects[rng.below(dialects.size)]
       style = Decoration.all[rng.below(Decoration.all.size)]
       real = dialect.heading + write_parameter(dialect, "x", "int", "one")
       doc = parse(style.around("Adds.\n\n{lead_in}{open}\n{source}\n{close}\n\n{real}"))

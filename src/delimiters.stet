@@ -1,0 +1,74 @@
+// Finds what could open or close code in HTML or Doxygen, such as `<pre>` and `@endcode`.
+
+import ./fragment { Fragment }
+import ./syntax { skip_blanks }
+
+const name_bytes = ascii_set_where(c => c is 'a'..='z' | 'A'..='Z' | '0'..='9' | '_')
+const angles = ascii_set("<>")
+const language_ends = ascii_set("\{}\n")
+
+pub type Kind = pre_element | code_element | code_command | verbatim_command
+
+pub data Delimiter { kind: Kind, opens: Bool, mark: Fragment, language: Fragment? = none }
+
+pub fn Delimiter.is_command(self) -> Bool { @kind is :code_command | :verbatim_command }
+
+pub fn find_all(text: Fragment) -> List<Delimiter> {
+  claim every found in result { not found.mark.is_empty() and found.mark.is_part_of(text) }
+
+  var all = List<Delimiter>()
+  for at, byte in text.text.bytes {
+    before = text.text.get(at - 1) else ' '
+    if byte == '<' and before != '`' {
+      all.push(element(text.skip(at)) else continue)
+    } else if byte is '@' | '\\' {
+      // A closing command may touch the code, as in `f();@endcode`.
+      found = command(text.skip(at)) else continue
+      if before.is_space() or not found.opens { all.push(found) }
+    }
+  }
+
+  all
+}
+
+fn element(text: Fragment) -> Delimiter? {
+  claim if result is some(found) { not found.mark.is_empty() and found.mark.is_part_of(text) }
+
+  closing = text.strip_prefix("</")
+  rest = closing else try text.strip_prefix("<")
+  size = rest.text.bytes.skip(0, name_bytes)
+  kind: Kind = match rest.text[..size].lower_ascii() {
+    "pre" => :pre_element
+    "code" => :code_element
+    else => return none
+  }
+
+  end = size + (try rest.text.bytes[size..].find_in(angles))
+  if rest.text[end] != '>' or (end > size and not rest.text[size].is_space()) { return none }
+  Delimiter { kind, opens: closing is none, mark: text.before(rest.start - text.start + end + 1) }
+}
+
+// Either sigil closes what the other opened. `@code{.c}` names a language.
+fn command(text: Fragment) -> Delimiter? {
+  claim if result is some(found) { not found.mark.is_empty() and found.mark.is_part_of(text) }
+
+  rest = try (text.strip_prefix("@") else text.strip_prefix("\\"))
+  size = rest.text.bytes.skip(0, name_bytes)
+  name = rest.text[..size]
+  kind: Kind = match name {
+    "code" | "endcode" => :code_command
+    "verbatim" | "endverbatim" => :verbatim_command
+    else => return none
+  }
+
+  opens = not name.starts_with("end")
+  if opens
+      and skip_blanks(rest.skip(size)).strip_prefix("\{.") is some(braced)
+      and braced.text.find_in(language_ends) is some(close)
+      and braced.text[close] == '}' {
+    mark = text.before(braced.start - text.start + close + 1)
+    return Delimiter { kind, opens, mark, language: braced.before(close) }
+  }
+
+  Delimiter { kind, opens, mark: text.before(size + 1) }
+}
