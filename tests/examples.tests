@@ -166,3 +166,15 @@ test "an example's code is picked out from its prose" {
   expect code(doc) == [">>> f()\n1", "g()"] and doc.examples[0].code[1].language?.text == "py"
   expect code(parse("@example <caption>Basic</caption>\nf()")) == ["f()"]
 }
+
+test "Javadoc that quotes a delimiter keeps its parameters" {
+  doc = parse("""
+    /**
+     * Wraps it in \{@code <pre>} tags.
+     * @param x one
+     * @return text that ends in \{@code </pre>}
+     */
+    """)
+
+  expect parameters(doc) == ["x||one"] and code(doc) == []
+}
