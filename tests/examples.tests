@@ -178,3 +178,25 @@ test "Javadoc that quotes a delimiter keeps its parameters" {
 
   expect parameters(doc) == ["x||one"] and code(doc) == []
 }
+
+test "a delimiter that's quoted in a sentence opens nothing" {
+  (open, close) = each(("<pre>", "</pre>"), (`\code`, `\endcode`))
+  quoting = each(
+    "`#`",
+    "``a: # b``",
+    `{@code #}`,
+    `{@code {a}: # b}`,
+    `{@literal #}`,
+    "<code>#</code>",
+    "<tt>#</tt>",
+    `"#"`,
+    "'#'",
+  )
+
+  summary = "It adds {quoting.replace("#", open)} first."
+  words = "up to {quoting.replace("#", close)}"
+  for dialect in Dialect.all {
+    doc = parse("{summary}\n\n{dialect.heading}{write_parameter(dialect, "x", none, words)}")
+    expect doc.summary?.text == summary and parameters(doc) == ["x||{words}"] and code(doc) == []
+  }
+}
