@@ -20,6 +20,7 @@
 - The summary is the first paragraph of `@brief` or its like, or else of the prose.
 - A tag runs to the next tag. A field or an indented section ends where a paragraph is no longer indented under it, and what follows is more description.
 - A doctest ends at a blank line. A fence that's never closed takes the rest of the comment, while an unclosed `<pre>` or `@code` isn't code. Nor is one that opens again before it's closed, unless it's alone on its line and the second is in the middle of one.
+- A `<pre>` or `@code` opens nothing if it's in backticks or `{@code}`, or if quotes, `<code>` or `<tt>` hold just it.
 - A fence may follow other text, such as `@example` or `Like so:`, if the next fence closes it. `@code` may follow a colon or end its line. Either of `@endcode` and `\endcode` closes it.
 - An `@example` that isn't marked or indented ends at the next standard tag. An unknown tag ends it too, unless it looks like a decorator: it's capitalized, comes first, stands alone above more code, or is on a line that has ` = ` or ends in `;` or `{`.
 - An example's section that isn't marked or indented ends at the next heading that's known or capitalized, and such an `:example:` at the next field.

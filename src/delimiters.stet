@@ -1,11 +1,19 @@
 // Finds what could open or close code in HTML or Doxygen, such as `<pre>` and `@endcode`.
 
 import ./fragment { Fragment }
+import ./inline_code
 import ./syntax { skip_blanks }
 
 const name_bytes = ascii_set_where(c => c is 'a'..='z' | 'A'..='Z' | '0'..='9' | '_')
 const angles = ascii_set("<>")
 const language_ends = ascii_set("\{}\n")
+
+const quotes: List<(Text, Text)> = [
+  ("<code>", "</code>"),
+  ("<tt>", "</tt>"),
+  (`"`, `"`),
+  ("'", "'"),
+]
 
 pub type Kind = pre_element | code_element | code_command | verbatim_command
 
@@ -13,19 +21,24 @@ pub data Delimiter { kind: Kind, opens: Bool, mark: Fragment, language: Fragment
 
 pub fn Delimiter.is_command(self) -> Bool { @kind is :code_command | :verbatim_command }
 
+// This leaves out those that are quoted.
 pub fn find_all(text: Fragment) -> List<Delimiter> {
   claim every found in result { not found.mark.is_empty() and found.mark.is_part_of(text) }
 
+  is_inline_code = inline_code.find(text.text)
   var all = List<Delimiter>()
   for at, byte in text.text.bytes {
-    before = text.text.get(at - 1) else ' '
-    if byte == '<' and before != '`' {
-      all.push(element(text.skip(at)) else continue)
-    } else if byte is '@' | '\\' {
-      // A closing command may touch the code, as in `f();@endcode`.
-      found = command(text.skip(at)) else continue
-      if before.is_space() or not found.opens { all.push(found) }
+    if byte is not '<' | '@' | '\\' or is_inline_code[at] { continue }
+    found = element(text.skip(at)) else command(text.skip(at)) else continue
+    before = text.text[..at]
+    after = text.text[at + found.mark.text.size..]
+    if quotes.any(((open, close)) => before.ends_with(open) and after.starts_with(close)) {
+      continue
     }
+
+    // A closing command may touch the code, as in `f();@endcode`.
+    touches_word = before.bytes.last() is some(last) and not last.is_space()
+    if not (found.is_command() and found.opens and touches_word) { all.push(found) }
   }
 
   all

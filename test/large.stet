@@ -25,6 +25,7 @@ const shapes: List<(Text, Text, Text)> = [
   ("", "<pre>\na <pre> b\n", ""),
   ("", "a: ~~~ a: ```\n", ""),
   ("", "\{@code\n", "}"),
+  ("\{@code ".repeat(size / 8), "}", ""),
   ("", "a: ```\n", ""),
   ("", "a::\n", ""),
   ("", "```\n", ""),

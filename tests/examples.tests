@@ -200,3 +200,7 @@ test "a delimiter that's quoted in a sentence opens nothing" {
     expect doc.summary?.text == summary and parameters(doc) == ["x||{words}"] and code(doc) == []
   }
 }
+
+test "code may end in a backtick" {
+  expect code(parse("<pre>echo `date`</pre>")) == ["echo `date`"]
+}
