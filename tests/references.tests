@@ -56,3 +56,8 @@ test "a target in backticks may hold spaces" {
 test "a bracket that closes nothing doesn't stretch a target" {
   expect references(parse("@see list->size for more")) == ["list->size|for more"]
 }
+
+test "only what's outside code in a sentence is a link" {
+  expect references(parse(`Write {@code {@link A}} or {@code hooks[0](event)}.`)) == []
+  expect references(parse("Use ``a\nb`` or :func:`c`.")) == ["c|"]
+}
