@@ -1,4 +1,6 @@
 import doccomment { parse }
+import random
+import ./dialects { pick }
 import ./helpers { references, unknown }
 
 test "a listed reference reads the same in every convention" {
@@ -60,4 +62,45 @@ test "a bracket that closes nothing doesn't stretch a target" {
 test "only what's outside code in a sentence is a link" {
   expect references(parse(`Write {@code {@link A}} or {@code hooks[0](event)}.`)) == []
   expect references(parse("Use ``a\nb`` or :func:`c`.")) == ["c|"]
+}
+
+const links: List<(Text, Text)> = [
+  (`{@link #}`, "#|"),
+  (":func:`#`", "#|"),
+  ("[a](#)", "#|a"),
+  ("[`#`]", "#|"),
+]
+
+const codes: List<Text> = [
+  "`\{@link Fake}`",
+  "``f[0](fake)``",
+  "``a ` b``",
+  "`f[0](fake) +\ng[0](fake)`",
+  "``a\nb``",
+  ":math:`f[0](fake)`",
+  `{@code {@link Fake}}`,
+  "\{@code f[0](fake) +\n\{g[0](fake)}}",
+  `{@literal [a](fake)}`,
+
+  // A backtick that's never closed hides nothing on the next line.
+  "`old style'\nquotes",
+]
+
+test "a sentence's references are just its links, whatever code is between them" (seed: u64) {
+  var rng = random.new(seed)
+  for _ in 0..40 {
+    var sentence = "See", wanted = List<Text>()
+    for number in 0..1 + rng.below(6) {
+      sentence.add(pick(edit rng, [" ", ", ", " and\n"]))
+      if rng.below(2) == 0 {
+        sentence.add(pick(edit rng, codes))
+      } else {
+        (written, meant) = links[rng.below(links.size)]
+        sentence.add(written.replace("#", "to{number}"))
+        wanted.push(meant.replace("#", "to{number}"))
+      }
+    }
+
+    expect (sentence, references(parse(sentence))) == (sentence, wanted)
+  }
 }
