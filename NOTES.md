@@ -24,7 +24,7 @@
 - A fence may follow other text, such as `@example` or `Like so:`, if the next fence closes it. `@code` may follow a colon or end its line. Either of `@endcode` and `\endcode` closes it.
 - An `@example` that isn't marked or indented ends at the next standard tag. An unknown tag ends it too, unless it looks like a decorator: it's capitalized, comes first, stands alone above more code, or is on a line that has ` = ` or ends in `;` or `{`.
 - An example's section that isn't marked or indented ends at the next heading that's known or capitalized, and such an `:example:` at the next field.
-- Marked code in the description stays there, and is also listed as an example. A link in any prose stays there, and is also listed as a cross-reference.
+- Marked code in the description stays there, and is also listed as an example. A link in any prose stays there, and is also listed as a cross-reference, unless it's in backticks, `{@code}` or `{@literal}`.
 - Javadoc's `@param <T>`, a `:type:` that has no parameter, and `None` under a heading for parameters or errors go into `unknown`.
 - A bracket that holds more than notes, such as `(optional, by name)`, stays in the type and doesn't make the parameter optional. After a comma, `default:` with no value does, and gives no default.
 - A default that isn't in brackets runs to the end of the type, less a final `optional`. If a type has two defaults, the one that isn't read stays in the type or in the value. If the name has a different default, as in `[x=4]`, that one is read and the type stays whole.

@@ -1,6 +1,6 @@
 // Finds the code within a sentence, which is in backticks, `{@code …}` or `{@literal …}`.
 
-const code_ends = ascii_set("`\n")
+const before_opening = ascii_set(" \t\n:([")
 
 // Whether each byte is in such code.
 pub fn find(text: [u8]) -> List<Bool> {
@@ -36,6 +36,15 @@ fn end_of_backticks(text: [u8], start: Int) -> Int {
   require 0 <= start < text.size
 
   inside = text.skip(start, "`")
-  close = inside + text[inside..].find_in_or_end(code_ends)
-  if text.get(close) == '`' { text.skip(close, "`") } else { inside }
+
+  // Between double backticks, a single one is part of the code.
+  close = inside
+    + (text[inside..].find_bytes(if inside - start > 1 { "``" } else { "`" }) else return inside)
+  end = text.skip(close, "`")
+  if end - close != inside - start { return inside }
+
+  // A backtick that looks like an opening one leaves the first unclosed.
+  starts_word = text.get(end) is some(next) and next.is_letter()
+  opens = before_opening.has(text[close - 1]) and (starts_word or text[inside..close].has('\n'))
+  if opens { inside } else { end }
 }

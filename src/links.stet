@@ -2,27 +2,24 @@
 
 import ./entry { Entry }
 import ./fragment { Fragment }
+import ./inline_code
 import ./syntax { Name }
 
 const braces = ascii_set("\{}")
 const brackets = ascii_set("[]")
 const address_ends = ascii_set(" \t\n[")
-const code_ends = ascii_set("`\n")
 const role_bytes = ascii_set_where(c => c is 'a'..='z' | ':')
 
 pub data Link { whole: Fragment, target: Fragment, label: Fragment? = none }
 
-// Finds the links in some prose, apart from those in backticks.
+// Finds the links in some prose, apart from those in its code.
 pub fn find_all(prose: Fragment) -> List<Link> {
   var links = List<Link>(), done = 0
   text = prose.text.bytes
+  is_inline_code = inline_code.find(text)
   for at, byte in text {
-    if at < done { continue }
-    if byte == '`' {
-      done = text.skip(at, "`")
-      close = done + text[done..].find_in_or_end(code_ends)
-      if text.get(close) == '`' { done = text.skip(close, "`") }
-    } else if byte is '{' | '[' or (byte == ':' and (at == 0 or not role_bytes.has(text[at - 1]))) {
+    if at < done or is_inline_code[at] { continue }
+    if byte is '{' | '[' or (byte == ':' and (at == 0 or not role_bytes.has(text[at - 1]))) {
       link = link_at(prose.skip(at)) else continue
       done = at + link.whole.text.size
       links.push(link)

@@ -33,6 +33,7 @@ const shapes: List<(Text, Text, Text)> = [
   ("", "[a](", ""),
   ("", ":func", ""),
   ("", "` ", ""),
+  ("", "`` a ```\n", ""),
   ("@param ", "\{", ""),
   ("@param \{int", ", optional", "} x"),
   ("@param \{int", " (optional", "} x"),

@@ -104,3 +104,7 @@ test "a sentence's references are just its links, whatever code is between them"
     expect (sentence, references(parse(sentence))) == (sentence, wanted)
   }
 }
+
+test "a backtick that's left out doesn't hide the next link" {
+  expect references(parse("If ``name` is absent, see :class:`copy`.")) == ["copy|"]
+}
