@@ -114,3 +114,7 @@ test "one line that's outdented doesn't make the others code" {
   expect parameters(parse("/**\n        Adds.\n        @param x one\n    @since 2\n*/"))
     == ["x||one"]
 }
+
+test "a brief that leads into code is still the summary" {
+  expect parse("@brief Adds, like so: <pre>\nf()\n</pre>").summary?.text == "Adds, like so:"
+}
