@@ -118,3 +118,25 @@ test "one line that's outdented doesn't make the others code" {
 test "a brief that leads into code is still the summary" {
   expect parse("@brief Adds, like so: <pre>\nf()\n</pre>").summary?.text == "Adds, like so:"
 }
+
+test "the summary is all the words before the code, and none of the code" {
+  words = each(
+    "Adds:",
+    "<p>Adds:",
+    `{@link A} adds:`,
+    "`a` adds:",
+    ".NET adds:",
+    "Adds.\n<b>So:</b> thus:",
+  )
+  (kept, block) = each(
+    (":", "\n\n  f()"),
+    ("", " <pre>f()\n</pre>"),
+    ("", "\n<pre>f()</pre>"),
+    ("", " ```js\nf()\n```"),
+    ("", " @code\nf()\n@endcode"),
+    ("", "\n.. code::\n\n  f()"),
+  )
+
+  doc = parse("\n{each("", "@brief ")}{words}{kept}{block}")
+  expect doc.summary?.text == "{words}{kept}" and helpers.code(doc) == ["f()"]
+}
