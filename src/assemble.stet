@@ -51,16 +51,11 @@ fn summary_size(comment: Comment, code_map: CodeMap, prose: Fragment) -> Int {
   claim prose.text.is_boundary(result)
 
   first = comment.line_at(prose.start)
-  var end =
+  blank =
     find_line(first, comment.line_at(prose.end()) + 1, index => comment.lines[index].is_blank())
-  if code_map.blocks_in(prose).first() is some(block) {
-    // Words that lead into the code, as in `Call it like this::`, are still prose.
-    has_lead_in =
-      comment.line(block.first).text[0] is not '`' | '~' | '>' | '<' | '{' | '@' | '\\' | '.'
-    end = min(end, if has_lead_in { block.first + 1 } else { block.first })
-  }
-
-  if end <= first { 0 } else { min(comment.lines[end - 1].end, prose.end()) - prose.start }
+  if blank == first { return 0 }
+  code_start = code_map.blocks_in(prose).first()?.whole.start else prose.end()
+  max(min(min(comment.lines[blank - 1].end, prose.end()), code_start) - prose.start, 0)
 }
 
 fn parameters(comment: Comment, item: Entry) -> List<Parameter> {

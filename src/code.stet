@@ -11,9 +11,9 @@ const example_labels: List<Text> = [
   "example:", "examples:", ":example:", ":examples:", "@example", "@examples",
 ]
 
-// `whole` runs from the opening mark, on the line `first`, to the closing one. `code` leaves them
-// out.
-pub data CodeBlock { first: Int, whole: Fragment, code: Fragment, language: Fragment? = none }
+// `whole` runs from the opening mark to the closing one, and `code` leaves them out. A `::` belongs
+// to the sentence that it ends.
+pub data CodeBlock { whole: Fragment, code: Fragment, language: Fragment? = none }
 
 pub data CodeMap {
   blocks: List<CodeBlock>,
@@ -24,7 +24,7 @@ pub data CodeMap {
 }
 
 spec fn CodeBlock.is_in(self, comment: Comment) -> Bool {
-  comment.has_text_on(@first) and comment.holds(@code)
+  comment.can_cut_at(@whole.start) and comment.holds(@code)
 }
 
 pub spec fn CodeMap.fits(self, comment: Comment) -> Bool {
@@ -53,7 +53,7 @@ pub fn find(comment: Comment) -> CodeMap {
 
     for at in marks_before(marks, line.start)..marks_before(marks, line.end) {
       if marks[at].mark.start < done { continue }
-      block = delimited(comment, index, marks[at..]) else continue
+      block = delimited(comment, marks[at..]) else continue
       if marks[at].is_command() and block.whole.start == line.start { is_code[index] = true }
       done = block.whole.end()
       blocks.push(block)
@@ -110,7 +110,7 @@ fn doctest(comment: Comment, first: Int) -> CodeBlock? {
   })
 
   code = comment.passage(first, end)
-  CodeBlock { first, whole: code, code }
+  CodeBlock { whole: code, code }
 }
 
 // As in Markdown, a fence that's never closed takes the rest of the comment. One that's before the
@@ -138,7 +138,7 @@ fn fenced(comment: Comment, first: Int, done: Int) -> CodeBlock? {
 
   code = comment.between(line.end(), lines[closing - 1].end)
   whole = comment.between(opening.start, lines[min(closing, lines.size - 1)].end)
-  CodeBlock { first, whole, code, language: info.cut_word().0 }
+  CodeBlock { whole, code, language: info.cut_word().0 }
 }
 
 // Markdown has no fence after other text, but people write one, after `@example` or `Like so:`. It
@@ -194,10 +194,9 @@ pub fn is_tilde_underline(comment: Comment, index: Int) -> Bool {
 
 // Reads the code that the first of the marks opens, if it's closed and isn't only being talked
 // about.
-fn delimited(comment: Comment, first: Int, marks: [Delimiter]) -> CodeBlock? {
+fn delimited(comment: Comment, marks: [Delimiter]) -> CodeBlock? {
   from comment, marks
   require not marks.is_empty()
-  proved require comment.has_text_on(first)
   proved require every found in marks { comment.holds(found.mark) }
   claim if result is some(block) { block.is_in(comment) }
 
@@ -221,7 +220,7 @@ fn delimited(comment: Comment, first: Int, marks: [Delimiter]) -> CodeBlock? {
   }
 
   whole = comment.between(open.mark.start, close.end())
-  CodeBlock { first, whole, code, language: open.language }
+  CodeBlock { whole, code, language: open.language }
 }
 
 // If the same mark opens again before it's closed, then the first was only being talked about. But
@@ -284,12 +283,7 @@ fn literal(comment: Comment, head: Int) -> CodeBlock? {
   }
 
   code = comment.between(comment.lines[first - 1].end, comment.lines[end - 1].end)
-  CodeBlock {
-    first: head,
-    whole: comment.between(start, comment.lines[end - 1].end),
-    code,
-    language,
-  }
+  CodeBlock { whole: comment.between(start, comment.lines[end - 1].end), code, language }
 }
 
 // Whether the tag's closing brace comes after the end of a line.
@@ -328,5 +322,5 @@ fn snippet(comment: Comment, first: Int, inline_tag: Fragment?) -> CodeBlock? {
   line = comment.line(first)
   if tag.start != line.start { return none }
   if line.text != "\{@code" and not line.text.starts_with("\{@snippet") { return none }
-  CodeBlock { first, whole: tag, code: comment.between(line.end(), tag.end() - 1) }
+  CodeBlock { whole: tag, code: comment.between(line.end(), tag.end() - 1) }
 }
