@@ -204,3 +204,8 @@ test "a delimiter that's quoted in a sentence opens nothing" {
 test "code may end in a backtick" {
   expect code(parse("<pre>echo `date`</pre>")) == ["echo `date`"]
 }
+
+test "a tag stays under Doxygen's label for an example, and under a bold one" {
+  doc = parse("Adds.\n\n{each(`\example`, "**Example:**")}\n  @param fake a\n\n@param x one")
+  expect parameters(doc) == ["x||one"]
+}
