@@ -1,4 +1,4 @@
-import doccomment { parse }
+import doccomment { Convention, parse, parse_as }
 import random
 import ./dialects { Decoration, Dialect, write_parameter }
 import ./helpers { code, description, parameters, unknown }
@@ -208,4 +208,38 @@ test "code may end in a backtick" {
 test "a tag stays under Doxygen's label for an example, and under a bold one" {
   doc = parse("Adds.\n\n{each(`\example`, "**Example:**")}\n  @param fake a\n\n@param x one")
   expect parameters(doc) == ["x||one"]
+}
+
+// Each # becomes the word for an example.
+const labels: List<Text> = [
+  "@#",
+  "@#:",
+  `\#`,
+  "@par #",
+  `\par #:`,
+  ":#:",
+  ":# :",
+  "#:",
+  "# :",
+  "**#:**",
+  "**#**:",
+  "#\n--------",
+]
+
+test "markers stay under an example's label, however it's spelled and wherever it stands" {
+  label = labels[each(0..labels.size)].replace("#", each("example", "Examples"))
+  example = "{label}\n{indented("f()\n\n{lookalikes}", "  ")}"
+  for style in Decoration.all {
+    for above in ["", "Adds.\n\n"] {
+      for convention in Convention.all {
+        expect parameters(parse_as(style.around(above + example), convention)) == []
+      }
+    }
+
+    for dialect in Dialect.all {
+      real = dialect.heading + write_parameter(dialect, "x", none, "one")
+      doc = parse_as(style.around("Adds.\n\n{example}\n\n{real}"), dialect.convention)
+      expect doc.parameters.map(item => item.name.text) == ["x"]
+    }
+  }
 }
