@@ -4,12 +4,9 @@
 import ./comment { Comment, find_line }
 import ./delimiters { Delimiter }
 import ./fragment { Fragment }
+import ./syntax { after_example_label, after_example_word, is_rule }
 
 const code_directives: List<Text> = ["code", "code-block", "sourcecode", "doctest", "testcode"]
-
-const example_labels: List<Text> = [
-  "example:", "examples:", ":example:", ":examples:", "@example", "@examples",
-]
 
 // `whole` runs from the opening mark to the closing one, and `code` leaves them out. A `::` belongs
 // to the sentence that it ends.
@@ -81,13 +78,19 @@ fn lines_under_examples(comment: Comment) -> List<Bool> {
   for index in 0..comment.lines.size {
     is_under_example.push(index < end)
     if index < end { continue }
-    label = comment.line(index).cut_word().0.text
-    if example_labels.any(known => label.equals_no_case_ascii(known)) {
-      end = comment.end_of_indented(index)
-    }
+    if labels_example(comment, index) { end = comment.end_of_indented(index) }
   }
 
   is_under_example
+}
+
+// An underlined title's label ends with its underline.
+fn labels_example(comment: Comment, index: Int) -> Bool {
+  require 0 <= index < comment.lines.size
+
+  line = comment.line(index).text
+  if after_example_label(line) is not none { return true }
+  index > 0 and is_rule(line) and after_example_word(comment.line(index - 1).text) == ""
 }
 
 // The blocks whose code starts in a fragment.

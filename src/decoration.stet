@@ -1,6 +1,7 @@
 // Finds what's left of each line without the comment's delimiters, gutter and margin.
 
 import ./fragment { Fragment, are_lines }
+import ./syntax
 
 const tab_width = 4
 const blanks = ascii_set(" \t")
@@ -144,7 +145,7 @@ fn without_hanging_margin(lines: [Fragment]) -> List<Fragment> {
 
   // Under an opening such as `Args:`, the other lines may all be indented on purpose.
   is_label = opening.text.ends_with("::")
-    or opening.text == "@example"
+    or syntax.after_example_label(opening.text) == ""
     or (opening.text.ends_with(":") and opening.text.words().all(word => word[0] is 'A'..='Z'))
   if is_label and lines[1..].first_where(line => not line.is_blank()) is some(second) {
     if indent_of(second.text) == margin { margin = 0 }

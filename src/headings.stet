@@ -118,8 +118,7 @@ fn underlined(comment: Comment, line: Int) -> Heading? {
   title = comment.line(line)
   rule = comment.line(line + 1)
   if rule.text.size < 3 or title.text.ends_with(".") or title.text[0] is '@' | ':' { return none }
-  is_rule = rule.text.bytes.all(byte => byte is '-' | '=' | '_')
-    or code.is_tilde_underline(comment, line + 1)
+  is_rule = syntax.is_rule(rule.text) or code.is_tilde_underline(comment, line + 1)
   if is_rule { titled(line, :underlined, title, rule.end()) } else { none }
 }
 

@@ -237,6 +237,8 @@ test "markers stay under an example's label, however it's spelled and wherever i
     }
 
     for dialect in Dialect.all {
+      // Only a heading of its own form ends an underlined example.
+      if label.ends_with("-") and dialect is :google | :markdown { continue }
       real = dialect.heading + write_parameter(dialect, "x", none, "one")
       doc = parse_as(style.around("Adds.\n\n{example}\n\n{real}"), dialect.convention)
       expect doc.parameters.map(item => item.name.text) == ["x"]
