@@ -73,3 +73,7 @@ test "an error's type may follow the closing colon" {
 test "a repeated parameter keeps its own type" {
   expect parameters(parse(":param x: a\n:param x: b\n:type x: int")) == ["x||a", "x|int|b"]
 }
+
+test "a docstring whose first line ends in a colon keeps its parameters" {
+  expect parameters(parse("'''Get URL:\n\n    :param x: one\n    '''")) == ["x||one"]
+}
