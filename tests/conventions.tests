@@ -254,3 +254,18 @@ test "a labeled summary, a yield and an error read the same in every convention"
   expect results(doc) == ["|int|it"] and doc.results[0].is_yielded
   expect errors(doc) == ["Error|if late"]
 }
+
+test "no opening line, decoration or depth in the source changes the parameters" {
+  opening =
+    each("Adds.", "Get URL:", "TODO:", "Note:\n  Slow.", "Returns:\nIt.", "Example:\n>>> f()")
+  for dialect in Dialect.all {
+    text = "{opening}\n\n{dialect.heading}{write_parameter(dialect, "x", "int", "one")}"
+    for style in Decoration.all {
+      for depth in ["", "    ", "\t\t"] {
+        // The last line break shows where the margin is, as a closing delimiter would.
+        raw = style.around("{text}\n").replace("\n", "\n{depth}")
+        expect (raw, parameters(parse(raw))) == (raw, ["x|int|one"])
+      }
+    }
+  }
+}
