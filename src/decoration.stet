@@ -143,12 +143,16 @@ fn without_hanging_margin(lines: [Fragment]) -> List<Fragment> {
   opening = lines[0].trim()
   var margin = margin_of(lines[1..])
 
-  // Under an opening such as `Args:`, the other lines may all be indented on purpose.
+  // Under an opening such as `Args:`, the other lines may all be indented on purpose. Then only a
+  // closing delimiter on a line of its own shows where the margin is.
   is_label = opening.text.ends_with("::")
     or syntax.after_example_label(opening.text) == ""
     or (opening.text.ends_with(":") and opening.text.words().all(word => word[0] is 'A'..='Z'))
   if is_label and lines[1..].first_where(line => not line.is_blank()) is some(second) {
-    if indent_of(second.text) == margin { margin = 0 }
+    closing = lines[lines.size - 1]
+    if indent_of(second.text) == margin {
+      margin = if closing.is_blank() { min(margin, indent_of(closing.text)) } else { 0 }
+    }
   }
 
   var bare: List<Fragment> = [opening]
