@@ -140,3 +140,14 @@ test "the summary is all the words before the code, and none of the code" {
   doc = parse("\n{each("", "@brief ")}{words}{kept}{block}")
   expect doc.summary?.text == "{words}{kept}" and helpers.code(doc) == ["f()"]
 }
+
+test "a gutter of two stars, or of mixed markers, doesn't hide the tags" {
+  doc = parse(
+    each(
+      "/*\n** Adds.\n** @param x one\n*/",
+      "/// Adds.\n//! @param x one",
+      "##' Adds.\n##' @param x one",
+    )
+  )
+  expect parameters(doc) == ["x||one"] and doc.summary?.text == "Adds."
+}
