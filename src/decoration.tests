@@ -48,3 +48,27 @@ test "a line that lacks its star doesn't turn the gutter into bullets" {
 test "code under the opening line's text stays indented" {
   expect stripped("/** One\n *\n *     two\n */") == "One\n\n    two"
 }
+
+// Each is an opening, the gutters that its lines may have, and a closing.
+const families: List<(Text, List<Text>, Text)> = [
+  ("/**\n", [" *", " **", " ***"], " */"),
+  ("/*\n", ["*", "**"], "*/"),
+  ("", ["//", "///", "////", "//!", "///<", "//!<"], ""),
+  ("", ["#", "##", "#'", "##'", "#:"], ""),
+  ("", ["--", "---"], ""),
+  ("", [";;", ";;;"], ""),
+  ("", ["%", "%%"], ""),
+]
+
+test "any mix of a comment's gutters leaves just its text" {
+  text = each("* a\n\n  @b", "**a**\n\n! b", "'a'\n\n: b", "<a>\n\n!b")
+  lines = text.lines()
+  for (open, gutters, close) in families {
+    for first in gutters {
+      for last in gutters {
+        raw = "{open}{first} {lines[0]}\n{last}\n{last} {lines[2]}\n{close}"
+        expect stripped(raw) == text
+      }
+    }
+  }
+}
