@@ -32,7 +32,7 @@ Each piece of text is an `Excerpt`: its `text` without decoration, and its `span
 
 ## What it reads
 
-The comment may be a block (`/** */`, `/*! */`), a run of line comments (`//`, `///`, `//!`, `#`, `#'`, `--`, `;;`, `%`), a docstring in triple quotes, or bare text.
+The comment may be a block (`/** */`, `/*! */`), a run of line comments (`//`, `///`, `//!`, `#`, `#'`, `--`, `;;`, `%`), a docstring in triple quotes, or bare text. A gutter may be several stars wide, and a run may mix its markers, as in `///` and `//!`.
 
 | Convention | Dialects | A parameter |
 |-|-|-|

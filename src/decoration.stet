@@ -78,11 +78,28 @@ fn without_markers(lines: [Fragment], marker: Str) -> List<Fragment> {
   // Repeats of the marker's character are decoration too, as in `##` or a ruler of slashes.
   bare = lines.map(line => {
     rest = line.trim().strip_prefix(marker) else return line
-    rest.skip(rest.text.bytes.find_where(byte => byte != marker[0]) else rest.text.size)
+    without_doc_mark(
+      rest.skip(rest.text.bytes.find_where(byte => byte != marker[0]) else rest.text.size),
+      marker[0],
+    )
   })
 
   margin = margin_of(bare)
   bare.map(line => dedent(line, margin))
+}
+
+// The lines of one comment may mix its markers, as in `///` above `//!`.
+fn without_doc_mark(rest: Fragment, marker: u8) -> Fragment {
+  claim result.start >= rest.start and result.end() == rest.end()
+
+  mark = rest.text.bytes[..rest.text.bytes.find_where(byte => byte.is_space()) else rest.text.size]
+  is_doc_mark = match marker {
+    '/' => mark is ['!'] | ['<'] | ['!', '<']
+    '#' => mark is ['\''] | [':']
+    else => false
+  }
+
+  if is_doc_mark { rest.skip(mark.size) } else { rest }
 }
 
 // Stars are a gutter, and not bullets, if they start at once, stand to the left of the text above,
@@ -96,7 +113,7 @@ fn gutter_column(lines: [Fragment]) -> Indent? {
   column = indent_of(first.text)
   if first.start == filled[0].start
       or column < indent_of(filled[0].text)
-      or starred.any(line => line.trim().skip(1).trim().text.starts_with("@")) {
+      or starred.any(line => line.text.trim().trim_start_chars("*").trim().starts_with("@")) {
     column
   } else {
     none
@@ -128,11 +145,13 @@ fn without_stars(lines: [Fragment]) -> List<Fragment> {
   bare
 }
 
-// A star that's out of line and touches a word, as in `*next = 0`, belongs to the text.
+// A star that's out of line and touches a word, as in `*next = 0`, belongs to the text. The gutter
+// may be several stars wide, if they touch no word.
 fn after_star(line: Fragment, gutter: Int) -> Fragment? {
   rest = try line.trim().strip_prefix("*")
-  if rest.text.bytes.all(byte => byte == '*') { return rest.skip(rest.text.size) }
-  if indent_of(line.text) == gutter or rest.text[0].is_space() { rest } else { none }
+  beyond = rest.skip(rest.text.bytes.skip(0, "*"))
+  if beyond.is_empty() or beyond.text[0].is_space() { return beyond }
+  if indent_of(line.text) == gutter { rest } else { none }
 }
 
 // The first line follows the opening delimiter, so only the others show where the margin is.
