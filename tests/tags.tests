@@ -151,3 +151,9 @@ test "a gutter of two stars, or of mixed markers, doesn't hide the tags" {
   )
   expect parameters(doc) == ["x||one"] and doc.summary?.text == "Adds."
 }
+
+test "neither a PHP type nor a direction is taken for the parameter's name" {
+  written =
+    each("int $x, one", "int $x: one", "int | string $x one", "[out, in] $x one", "[IN] $x one")
+  expect parse("@param {written}").parameters.map(item => item.name.text) == ["$x"]
+}
