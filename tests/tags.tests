@@ -157,3 +157,34 @@ test "neither a PHP type nor a direction is taken for the parameter's name" {
     each("int $x, one", "int $x: one", "int | string $x one", "[out, in] $x one", "[IN] $x one")
   expect parse("@param {written}").parameters.map(item => item.name.text) == ["$x"]
 }
+
+test "a PHP parameter is its variable, whatever type is before it and separator after it" {
+  type_name = each(
+    "int",
+    `?\App\User`,
+    "int|null",
+    "int | string | null",
+    "array<int, string> | false",
+    `array{a: int}`,
+    "callable(int, string): void",
+    "Closure(): int | null",
+  )
+
+  for note in ["", ", optional"] {
+    for marks in ["", "&", "..."] {
+      for separator in [" ", ", ", ": ", " - ", "\n  "] {
+        expect parameters(parse("@param {type_name}{note} {marks}$x{separator}one"))
+          == ["$x|{type_name}|one"]
+      }
+    }
+  }
+}
+
+test "a direction is read in either order, with any separator and in any case" {
+  (first, second) = each(("in", "out"), ("out", "in"), ("IN", "OUT"))
+  for direction in [first]
+      + ["", " ", ",", ", ", " , ", "/"].map(between => "{first}{between}{second}") {
+    doc = parse("\\param[{direction}] x one")
+    expect parameters(doc) == ["x||one"] and doc.parameters[0].direction?.text == direction
+  }
+}
