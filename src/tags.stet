@@ -11,6 +11,7 @@ import ./notes
 import ./syntax { Name, cut_bracketed, cut_declaration, cut_term, without_separator }
 
 const name_bytes = ascii_set_where(c => c is 'a'..='z' | 'A'..='Z' | '0'..='9' | '_' | '-')
+const direction_marks = ascii_set(" ,/")
 
 // Tags that have no place in a Doc are listed too, if they're common, to tell them from code.
 fn standard_role(name: Str) -> Role? {
@@ -149,7 +150,8 @@ fn read_parameter(tag: Entry) -> Entry? {
 
 fn cut_direction(content: Fragment) -> (Fragment?, Fragment) {
   (inside, rest) = cut_bracketed(content, '[', ']') else return (none, content)
-  is_direction = inside.text is "in" | "out" | "inout" | "in,out" | "in, out" | "out,in" | "in/out"
+  is_direction =
+    inside.text.lower_ascii().split_in(direction_marks).join("") is "in" | "out" | "inout" | "outin"
   if is_direction { (inside, rest.trim()) } else { (none, content) }
 }
 
@@ -164,13 +166,28 @@ fn cut_php_type(content: Fragment) -> (Fragment?, Fragment)? {
   if not content.text.has('$') { return none }
   (braced, after_braces) = cut_type(content)
   if braced is not none and starts_with_variable(after_braces.trim()) { return none }
-  (term, rest) = cut_noted_term(content) else cut_term(content)
+  (term, rest) = cut_noted_term(content) else cut_php_term(content)
   is_type = not syntax.read_type(term).bare.text.has('$')
   if is_type and starts_with_variable(rest.trim()) { (term, rest) } else { none }
 }
 
+// Like `cut_term`, but `int | null` and `callable(int): void` are each one term.
+fn cut_php_term(content: Fragment) -> (Fragment, Fragment) {
+  text = content.text.bytes
+  size = syntax.find_unbracketed(content.text, at => {
+    is_joined = text[..at] is [.., ',' | '|'] | [.., ')', ':'] or text.get(at + 1) == '|'
+    text[at].is_space() and not is_joined
+  }) else text.size
+
+  word = content.before(size)
+  term = word.strip_suffix(":") else word
+  (term, content.skip(term.text.size))
+}
+
 fn starts_with_variable(text: Fragment) -> Bool {
-  name = syntax.read_name(text.cut_word().0) else return false
+  word = text.cut_word().0
+  name =
+    syntax.read_name(word.strip_suffix(",") else word.strip_suffix(":") else word) else return false
   name.bare.text.bytes is ['$', second, ..] and not second.is_digit()
 }
 
@@ -191,7 +208,7 @@ fn cut_noted_term(content: Fragment) -> (Fragment, Fragment)? {
   (term, content.skip(size))
 }
 
-fn is_one_term(text: Fragment) -> Bool { not text.is_empty() and cut_term(text).1.is_empty() }
+fn is_one_term(text: Fragment) -> Bool { not text.is_empty() and cut_php_term(text).1.is_empty() }
 
 // JSDoc puts brackets around a name that's optional: `[count=1]`.
 fn cut_optional_name(content: Fragment) -> (List<Name>, Fragment)? {
