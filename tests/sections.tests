@@ -126,3 +126,7 @@ test "only NumPy takes a result's one word for its type" {
   expect results(parse("Returns:\n  nothing")) == ["||nothing"]
   expect results(parse("Returns\n---\nint")) == ["|int|"]
 }
+
+test "a result's type may have round brackets" {
+  expect results(parse("Returns:\n  tuple(int, str): both")) == ["|tuple(int, str)|both"]
+}
