@@ -269,3 +269,30 @@ test "no opening line, decoration or depth in the source changes the parameters"
     }
   }
 }
+
+test "a result has the same type in every convention" {
+  type_name = each(
+    "int",
+    "set()",
+    "tuple(int, str)",
+    "list(tuple(int, str))",
+    "dict(str, int) or None",
+    "Dict[str, int]",
+    "Map<K, V>",
+    "(int, str)",
+    "a.B",
+  )
+  for raw in [
+    "@returns \{{type_name}} It.",
+    ":returns: It.\n:rtype: {type_name}",
+    "Returns:\n  {type_name}: It.",
+    "Returns\n---\n{type_name}\n  It.",
+    "# Returns\n* {type_name}: It.",
+  ] {
+    expect results(parse("Adds.\n\n{raw}")) == ["|{type_name}|It."]
+  }
+
+  for raw in ["Returns:\n  out ({type_name}): It.", "Returns\n---\nout : {type_name}\n  It."] {
+    expect results(parse("Adds.\n\n{raw}")) == ["out|{type_name}|It."]
+  }
+}
