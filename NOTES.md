@@ -26,6 +26,7 @@
 - An `@example` that isn't marked or indented ends at the next standard tag. An unknown tag ends it too, unless it looks like a decorator: it's capitalized, comes first, stands alone above more code, or is on a line that has ` = ` or ends in `;` or `{`.
 - An example's section that isn't marked or indented ends at the next heading that's known or capitalized, and such an `:example:` at the next field. An underlined or `#` example ends only at a heading of its own form.
 - Marked code in the description stays there, and is also listed as an example. A link in any prose stays there, and is also listed as a cross-reference, unless it's in backticks, `{@code}` or `{@literal}`.
+- In a section, `out (int): text` is a result with a name, while `list(int): text`, with no space, has only a type.
 - Javadoc's `@param <T>`, a `:type:` that has no parameter, and `None` under a heading for parameters or errors go into `unknown`.
 - A bracket that holds more than notes, such as `(optional, by name)`, stays in the type and doesn't make the parameter optional. After a comma, `default:` with no value does, and gives no default.
 - A default that isn't in brackets runs to the end of the type, less a final `optional`. If a type has two defaults, the one that isn't read stays in the type or in the value. If the name has a different default, as in `[x=4]`, that one is read and the type stays whole.

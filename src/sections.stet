@@ -175,10 +175,13 @@ fn cut_type_line(text: Fragment) -> (Fragment, Fragment) {
 
 // Reads `type: text` or `name (type): text`, or NumPy's `type` or `name : type`.
 fn read_result(blank: Entry, text: Fragment, is_numpy: Bool) -> Entry? {
-  if read_named(blank, text, is_numpy) is some(named) and named.type_name is not none {
+  // A bracket that touches the first word, as in `tuple(int, str)`, is part of a type.
+  if syntax.cut_names(text, allows_spaces: true) is some((_, rest))
+      and not rest.text.starts_with("(")
+      and read_named(blank, text, is_numpy) is some(named)
+      and named.type_name is not none {
     // A result has one name, so `x, y` or `x=1` is kept as it's written.
     if named.names is [name] and name.default is none { return named }
-    (_, rest) = try syntax.cut_names(text, allows_spaces: true)
     return Entry { ..named, names: [syntax.Name { bare: text.before(rest.start - text.start) }] }
   }
 
