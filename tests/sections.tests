@@ -130,3 +130,8 @@ test "only NumPy takes a result's one word for its type" {
 test "a result's type may have round brackets" {
   expect results(parse("Returns:\n  tuple(int, str): both")) == ["|tuple(int, str)|both"]
 }
+
+test "a wrapped line of a description isn't another parameter" {
+  expect parameters(parse("Args:\n  x: see\n  http://a.org/b")) == ["x||see\nhttp://a.org/b"]
+  expect parameters(parse("# Arguments\n* `x` - the first\nvalue")) == ["x||the first\nvalue"]
+}
