@@ -296,3 +296,44 @@ test "a result has the same type in every convention" {
     expect results(parse("Adds.\n\n{raw}")) == ["out|{type_name}|It."]
   }
 }
+
+test "a description that's wrapped without indentation stays with its entry" {
+  // Only a bullet shows that a lone word, or a word and a colon, isn't the next item.
+  (rest, needs_bullet) = each(
+    ("more or less", false),
+    ("https://example.org/a", false),
+    ("file:///a or so", false),
+    ("std::string is used", false),
+    ("value", true),
+    ("red, green", true),
+    ("these: a or b", true),
+  )
+
+  for dialect in Dialect.all {
+    if needs_bullet and dialect is :google | :numpy { continue }
+    margin = if dialect is :google { "  " } else { "" }
+    first = if dialect is :numpy {
+      "x : int\nsee this"
+    } else {
+      write_parameter(dialect, "x", none, "see this")
+    }
+
+    doc = parse(
+      "Adds.\n\n{dialect.heading}{first}\n{margin}{rest}\n{write_parameter(dialect, "y", none, "two")}"
+    )
+    expect doc.parameters.map(item => "{item.name.text}|{item.description?.text else ""}")
+      == ["x|see this\n{rest}", "y|two"]
+  }
+}
+
+test "a web address that's wrapped isn't an error's type" {
+  words = "if it's down, see\nhttps://example.org/a"
+  for raw in [
+    "@throws NotFound ",
+    ":raises NotFound: ",
+    "Raises:\nNotFound: ",
+    "# Errors\n* NotFound - ",
+  ] {
+    expect errors(parse("Adds.\n\n{raw}{words}")) == ["NotFound|{words}"]
+  }
+}
