@@ -81,7 +81,7 @@ fn bare_code(
 }
 
 // An item begins at each line that's indented no further than the first, unless that line only
-// continues a sentence.
+// continues a sentence. As in Markdown, a bullet runs to the next one or to a blank line.
 fn split_items(
   comment: Comment,
   code_map: CodeMap,
@@ -97,16 +97,18 @@ fn split_items(
 
   // An item that shares the heading's line has its column, and not that line's indentation.
   indent = comment.lines[first].indent + content.start - comment.lines[first].start
+  is_bulleted = after_bullet(content) is not none
   var items = List<Fragment>(), start = content.start
   for index in first + 1..end {
     line = comment.lines[index]
     if line.is_blank() or line.indent > indent or code_map.is_code[index] { continue }
     text = comment.line(index)
     starts_item = comment.starts_paragraph(index)
-      or comment.lines[index - 1].indent > indent
       or after_bullet(text) is not none
-      or text.text.contains(": ")
-      or read_item(heading, text) is not none
+      or (not is_bulleted
+        and (comment.lines[index - 1].indent > indent
+          or text.text.contains(": ")
+          or read_item(heading, text) is not none))
 
     if not starts_item { continue }
     items.push(comment.between(start, line.start))

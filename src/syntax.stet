@@ -152,6 +152,12 @@ pub fn cut_names(part: Fragment, allows_spaces: Bool) -> (List<Name>, Fragment)?
 
     end = start + part.text.bytes[start..].find_in_or_end(name_ends)
     names.push(try read_name(part.before(end).skip(start)))
+
+    // That colon is inside a word, such as `http://a` or `std::string`.
+    if part.text.bytes[end..] is [':', '/', '/', ..] | [':', ':', 'a'..='z' | 'A'..='Z', ..] {
+      return none
+    }
+
     if part.text.get(end) != ',' { return (names, part.skip(end)) }
     if not allows_spaces and is_at_break(part.skip(end + 1)) { return (names, part.skip(end + 1)) }
     start = part.text.bytes.skip(end + 1, blanks)
@@ -180,6 +186,7 @@ pub fn read_type(written: Fragment) -> Type {
 pub fn cut_error_type(content: Fragment) -> (Fragment?, Fragment) {
   (term, rest) = cut_term(content)
   initial = term.text.get(0) else return (none, content)
+  if initial.is_letter() and term.text.contains("://") { return (none, content) }
   stands_alone = is_at_line_end(rest) and initial is not 'a'..='z' and not term.text.ends_with(".")
   is_type = stands_alone or after_separator(rest) is not none or is_error_type(term.text)
   if is_type { (term, without_separator(rest)) } else { (none, content) }
