@@ -135,3 +135,8 @@ test "a wrapped line of a description isn't another parameter" {
   expect parameters(parse("Args:\n  x: see\n  http://a.org/b")) == ["x||see\nhttp://a.org/b"]
   expect parameters(parse("# Arguments\n* `x` - the first\nvalue")) == ["x||the first\nvalue"]
 }
+
+test "a bold name with its colon inside isn't a catch-all for keywords" {
+  doc = parse("# Arguments\n* **x:** one")
+  expect parameters(doc) == ["x||one"] and doc.parameters[0].kind == :plain
+}
