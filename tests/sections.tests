@@ -1,4 +1,4 @@
-import doccomment { parse }
+import doccomment { ParameterKind, parse }
 import ./helpers { description, errors, parameters, results, unknown }
 
 test "Google style" {
@@ -139,4 +139,16 @@ test "a wrapped line of a description isn't another parameter" {
 test "a bold name with its colon inside isn't a catch-all for keywords" {
   doc = parse("# Arguments\n* **x:** one")
   expect parameters(doc) == ["x||one"] and doc.parameters[0].kind == :plain
+}
+
+test "however a name is styled, only its own stars say what kind it is" {
+  (name, kind): (Str, ParameterKind) =
+    each(("x", :plain), ("*x", :variadic), ("**x", :variadic_keywords))
+  (bracket, type_name) = each(("", ""), (" (int)", "int"))
+  styled = each("#@:", "`#`@:", "**`#`**@:", "**`#`@:**", "**#@:**", "**#**@ -")
+  item = styled.replace("#", name).replace("@", bracket)
+  for heading in ["# Arguments\n* ", "Args:\n  ", "Parameters\n---\n- "] {
+    doc = parse("Adds.\n\n{heading}{item} one, **not:** two")
+    expect parameters(doc) == ["x|{type_name}|one, **not:** two"] and doc.parameters[0].kind == kind
+  }
 }
