@@ -132,7 +132,7 @@ fn read_item(heading: Heading, item: Fragment) -> Entry? {
   text = bulleted else item
   is_numpy = heading.form is :underlined and bulleted is none
   match blank.role {
-    :parameter | :keyword => read_named(blank, text, is_numpy)
+    :parameter | :keyword => read_bold(blank, text) else read_named(blank, text, is_numpy)
     :returned | :yielded => read_result(blank, text, is_numpy)
     :error => read_error(blank, text)
     :reference => links.read_targets(blank, text, needs_separator: true)
@@ -167,6 +167,15 @@ fn read_named(blank: Entry, text: Fragment, is_numpy: Bool) -> Entry? {
   is_set_off = is_at_line_end(rest) or (text.text[0] == '`' and text.start > blank.whole.start)
   if not is_set_off and after_separator(rest) is none { return none }
   Entry { ..blank, names, type_name: bracketed?.0, description: syntax.without_separator(rest) }
+}
+
+// Reads `**name (type):** text`, whose stars aren't those of `**kwargs`.
+fn read_bold(blank: Entry, text: Fragment) -> Entry? {
+  bold = try text.strip_prefix("**")
+  colon = try bold.text.find_bytes(":**")
+  named = try read_named(blank, bold.before(colon), is_numpy: false)
+  if named.description?.is_empty() != true { return none }
+  Entry { ..named, description: bold.skip(colon + ":**".size).trim() }
 }
 
 // A type ends with its line, unless a bracket is still open and is closed further on.
