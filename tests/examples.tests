@@ -110,6 +110,19 @@ test "code keeps its markers however it's opened and closed" (seed: u64) {
   }
 }
 
+test "code may show a comment that has code of its own" {
+  (open, close) = each(("@code", "@endcode"), (`\code`, `\endcode`), ("<pre>", "</pre>"))
+  for (inner_open, inner_close) in [
+    ("@code", "@endcode"),
+    (`\code`, `\endcode`),
+    ("<pre>", "</pre>"),
+  ] {
+    source = "/// {inner_open}\n/// f()\n/// {inner_close}\n{lookalikes}"
+    doc = parse("Adds.\n\n{open}\n{source}\n{close}\n@param x one")
+    expect parameters(doc) == ["x||one"] and code(doc) == [source]
+  }
+}
+
 test "markers that are indented under an example's label stay in it" {
   (label, real) = each(
     ("@example", "@param x one"),
