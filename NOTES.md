@@ -20,7 +20,7 @@
 - The summary is the first paragraph of `@brief` or its like, or else of the prose, up to any code.
 - A tag runs to the next tag. A field or an indented section ends where a paragraph is no longer indented under it, and what follows is more description.
 - In a section that opens with a bullet, an item runs to the next bullet or paragraph. In any other, a line that's not indented further is a new item if it reads as one.
-- A doctest ends at a blank line. A fence that's never closed takes the rest of the comment, while an unclosed `<pre>` or `@code` isn't code. Nor is one that opens again before it's closed, unless it's alone on its line and the second is in the middle of one.
+- A doctest ends at a blank line. A fence that's never closed takes the rest of the comment, while an unclosed `<pre>` or `@code` isn't code. Nor is one that opens again before it's closed, unless it's alone on its line and the second follows text that doesn't end in a colon.
 - A `<pre>` or `@code` opens nothing if it's in backticks or `{@code}`, or if quotes, `<code>` or `<tt>` hold just it.
 - A fence may follow other text, such as `@example` or `Like so:`, if the next fence closes it. `@code` may follow a colon or end its line. Either of `@endcode` and `\endcode` closes it.
 - An example's label is `Example` or `Examples`, in any case, as a tag, a field, Doxygen's `@par`, or a title with a colon or an underline. Under other words, such as `Usage:`, bare code needs four columns of indentation.

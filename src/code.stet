@@ -227,20 +227,20 @@ fn delimited(comment: Comment, marks: [Delimiter]) -> CodeBlock? {
 }
 
 // If the same mark opens again before it's closed, then the first was only being talked about. But
-// under one that's alone on its line, another in the middle of a line is part of the code.
+// under one that's alone on its line, a pair that follows other text is part of the code.
 fn closing_mark(comment: Comment, marks: [Delimiter], is_alone: Bool) -> Fragment? {
   from marks
   require not marks.is_empty()
   proved require every found in marks { comment.holds(found.mark) }
   claim if result is some(close) { comment.holds(close) }
 
-  var skipped_until = 0
+  var is_nested = false
   for next in marks[1..] {
-    if next.kind != marks[0].kind or next.mark.start < skipped_until { continue }
-    if not next.opens { return next.mark }
-    (before, after) = around(comment, next.mark)
-    if not is_alone or before == "" or after == "" { return none }
-    skipped_until = comment.lines[comment.line_at(next.mark.end())].end
+    if next.kind != marks[0].kind { continue }
+    (before, _) = around(comment, next.mark)
+    if next.opens and (not is_alone or before == "" or before.ends_with(":")) { return none }
+    if not next.opens and (not is_nested or before == "") { return next.mark }
+    is_nested = next.opens
   }
 
   none
