@@ -258,3 +258,8 @@ test "markers stay under an example's label, however it's spelled and wherever i
     }
   }
 }
+
+test "a stray backtick in code doesn't hide its closing delimiter" {
+  doc = parse("<pre>\n@param fake '`'\n</pre>\n@param x **`one`**")
+  expect parameters(doc) == ["x||**`one`**"] and code(doc) == ["@param fake '`'"]
+}
