@@ -26,7 +26,7 @@
 - An example's label is `Example` or `Examples`, in any case, as a tag, a field, Doxygen's `@par`, or a title with a colon or an underline. Under other words, such as `Usage:`, bare code needs four columns of indentation.
 - An `@example` that isn't marked or indented ends at the next standard tag. An unknown tag ends it too, unless it looks like a decorator: it's capitalized, comes first, stands alone above more code, or is on a line that has ` = ` or ends in `;` or `{`.
 - An example's section that isn't marked or indented ends at the next heading that's known or capitalized, and such an `:example:` at the next field. An underlined or `#` example ends only at a heading of its own form.
-- Marked code in the description stays there, and is also listed as an example. A link in any prose stays there, and is also listed as a cross-reference, unless it's in backticks, `{@code}` or `{@literal}`.
+- Marked code in the description stays there, and is also listed as an example. A link in any prose stays there, and is also listed as a cross-reference, unless it's in backticks, `{@code}` or `{@literal}`. Backticks close on their own line or the next.
 - In a section, `out (int): text` is a result with a name, while `list(int): text`, with no space, has only a type.
 - Javadoc's `@param <T>`, a `:type:` that has no parameter, and `None` under a heading for parameters or errors go into `unknown`.
 - A bracket that holds more than notes, such as `(optional, by name)`, stays in the type and doesn't make the parameter optional. After a comma, `default:` with no value does, and gives no default.

@@ -41,10 +41,13 @@ fn end_of_backticks(text: [u8], start: Int) -> Int {
   close = inside
     + (text[inside..].find_bytes(if inside - start > 1 { "``" } else { "`" }) else return inside)
   end = text.skip(close, "`")
-  if end - close != inside - start { return inside }
+  breaks = text[inside..close].count(byte => byte == '\n')
+
+  // Code in a sentence may be wrapped once. Over more lines, the first backtick is a stray.
+  if end - close != inside - start or breaks > 1 { return inside }
 
   // A backtick that looks like an opening one leaves the first unclosed.
   starts_word = text.get(end) is some(next) and next.is_letter()
-  opens = before_opening.has(text[close - 1]) and (starts_word or text[inside..close].has('\n'))
+  opens = before_opening.has(text[close - 1]) and (starts_word or breaks > 0)
   if opens { inside } else { end }
 }
