@@ -54,8 +54,11 @@ fn summary_size(comment: Comment, code_map: CodeMap, prose: Fragment) -> Int {
   blank =
     find_line(first, comment.line_at(prose.end()) + 1, index => comment.lines[index].is_blank())
   if blank == first { return 0 }
-  code_start = code_map.blocks_in(prose).first()?.whole.start else prose.end()
-  max(min(min(comment.lines[blank - 1].end, prose.end()), code_start) - prose.start, 0)
+  paragraph_end = min(comment.lines[blank - 1].end, prose.end())
+  code_start = code_map.blocks_in(prose).first()?.whole.start else paragraph_end
+
+  // The mark that opens the code may stand before this prose.
+  max(min(paragraph_end, code_start) - prose.start, 0)
 }
 
 fn parameters(comment: Comment, item: Entry) -> List<Parameter> {

@@ -42,8 +42,8 @@ pub fn find(comment: Comment) -> CodeMap {
     is_code[index] = line.start < done
     if line.is_blank() or line.end <= done { continue }
     unread = done
-    session = if is_code[index] { none } else { doctest(comment, index) }
-    if (session else fenced(comment, index, done)) is some(block) {
+    doctest_block = if is_code[index] { none } else { doctest(comment, index) }
+    if (doctest_block else fenced(comment, index, done)) is some(block) {
       done = block.whole.end()
       blocks.push(block)
     }
@@ -51,6 +51,8 @@ pub fn find(comment: Comment) -> CodeMap {
     for at in marks_before(marks, line.start)..marks_before(marks, line.end) {
       if marks[at].mark.start < done { continue }
       block = delimited(comment, marks[at..]) else continue
+
+      // Otherwise `@code` itself would be read as a tag.
       if marks[at].is_command() and block.whole.start == line.start { is_code[index] = true }
       done = block.whole.end()
       blocks.push(block)

@@ -78,10 +78,8 @@ fn without_markers(lines: [Fragment], marker: Str) -> List<Fragment> {
   // Repeats of the marker's character are decoration too, as in `##` or a ruler of slashes.
   bare = lines.map(line => {
     rest = line.trim().strip_prefix(marker) else return line
-    without_doc_mark(
-      rest.skip(rest.text.bytes.find_where(byte => byte != marker[0]) else rest.text.size),
-      marker[0],
-    )
+    repeats = rest.text.bytes.find_where(byte => byte != marker[0]) else rest.text.size
+    without_doc_mark(rest.skip(repeats), marker[0])
   })
 
   margin = margin_of(bare)

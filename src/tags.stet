@@ -186,8 +186,8 @@ fn cut_php_term(content: Fragment) -> (Fragment, Fragment) {
 
 fn starts_with_variable(text: Fragment) -> Bool {
   word = text.cut_word().0
-  name =
-    syntax.read_name(word.strip_suffix(",") else word.strip_suffix(":") else word) else return false
+  written = word.strip_suffix(",") else word.strip_suffix(":") else word
+  name = syntax.read_name(written) else return false
   name.bare.text.bytes is ['$', second, ..] and not second.is_digit()
 }
 
