@@ -2,6 +2,14 @@
 
 ## Open questions
 - Is a default a note when no type comes before it, as in Google's `x (default=3)`? It's taken to be one, in every convention, as a lone `optional` is. But `default dict` is a type: after just a space, the value has to begin as a literal does.
+- Should a tab after a gutter count from the gutter? Today ` *<tab>@param x` under ` * Adds.` is four columns in, so it's text and the parameter is missing. Counting less would read tags in code that's indented by a tab, as Go's is.
+- Should a line in a list of parameters be able to pass for one? Today a lone word that's wrapped without indentation does, outside bullets, and so does a `Note: text` paragraph under NumPy's `Parameters`. Each is then reported stale. Refusing them would lose a parameter that has no description, or one called `Note`.
+- Is `@param dir $HOME by default` about `dir`? Today it's PHPDoc's `$HOME`, of type `dir`. And `@param int $x.`, with a full stop, is about `int`. Likewise `@param [out] text` has a direction, and isn't JSDoc's optional `out`.
+- Which names should be readable? Today `.data`, `r#type`, `@class` and `x'` aren't, and `argv[]` is a member of `argv`. So those parameters are reported missing though they're documented.
+- May a name that the signature has twice be documented twice? Today the second `_` for `f(_, a, _)` is repeated, only the first counts for the order, and an undocumented one is listed as missing twice.
+- Should a type run on after a backslash at the end of its line, as NumPy docstrings in Python source do? Today the rest, with any default, is description.
+- When are tildes an underline? Today only under a title that begins with a letter, doesn't end in a colon and is no longer than they are. Others open a fence, which hides the parameters below it if it's never closed.
+- Should JSON write a shared description once? Today each name of `@param a,b,c text` gets a copy, so a hostile comment of 16 KB makes 33 MB of JSON.
 
 ## Rules that must always hold
 1. Whatever looks like a tag inside my code example stays in the example.

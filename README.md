@@ -28,7 +28,7 @@ demo/main.stet is a longer program.
 | `parse_as(raw, convention)` | The same, read as `:tags`, `:sections` or `:fields`. |
 | `check(doc, names)` | A `Report` of the parameters that are `missing`, `repeated`, `out_of_order` or `stale` (no longer there). `is_clean()` says that there are none. |
 
-Each piece of text is an `Excerpt`: its `text` without decoration, and its `span` in the raw comment. Offsets count UTF-8 bytes from 0. Lines and columns count from 1, and columns are in bytes too. src/doc.stet has the types. A `Doc` and a `Report` can be written as JSON.
+Each piece of text is an `Excerpt`: its `text` without decoration, and its `span` in the raw comment. Offsets count UTF-8 bytes from 0. Lines and columns count from 1, and columns are in bytes too. src/doc.stet has the types. A `Doc` and a `Report` can be written as JSON, which repeats a description for each name that shares it.
 
 ## What it reads
 
@@ -81,9 +81,11 @@ All that parsing returns is only tested, by examples and on generated comments:
 | Rule | What it's tried on | In tests/ |
 |-|-|-|
 | Code keeps the markers that are in it | Jumbles of markers, in six kinds of marked code | examples.tests |
+| The same, however the code is opened, closed or labeled | A list of spellings, after several kinds of text | examples.tests |
+| A sentence's cross-references are just its links | Links mixed with code | references.tests |
 | No word is lost, and each position points at its text | Jumbles | any_comment.tests |
 | A span covers its entry and no other, and a word is filed under the entry that it stands in | Jumbles | entry_spans.tests |
 | Each entry comes back with just its own words and span | Entries of every kind in any order, in six dialects and six decorations | filing.tests |
 | Every convention gives the same parameters, each with its own type, optionality and default | Lists of parameters, in those dialects and decorations | conventions.tests |
 
-That large and hostile comments don't stall it is only tested too. Each of the one-megabyte comments in test/large.stet was measured at under half a second.
+That large and hostile comments don't stall it is only tested too. Each of the one-megabyte comments in test/large.stet was measured at under half a second. Such a comment can take some 300 MB of memory.
