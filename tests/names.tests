@@ -1,6 +1,8 @@
 // Which names can be documented, and what they're compared as.
 
 import doccomment { check, parse }
+import random
+import ./dialects { Decoration, Dialect, pick, write_parameter }
 import ./helpers { parameters, unknown }
 
 test "a name may begin with a dot or r#, or end in an apostrophe" {
@@ -30,4 +32,86 @@ test "empty square brackets make a member of a name that's documented too" {
   doc = parse("@param a all\n@param a[] each\n@param a[].name its name")
   expect parameters(doc) == ["a||all", "a[]||each", "a[].name||its name"]
   expect check(doc, ["a"]).is_clean()
+}
+
+// In Python, `f'` or `b'` would open a string.
+fn draw_name(edit rng: random.Rng) -> Text {
+  pick(edit rng, ["", "", ".", "r#"])
+    + pick(edit rng, ["x", "f", "b", "größe", "élan", "a_1"])
+    + pick(edit rng, ["", "'", "''"])
+}
+
+const descriptions: List<Text> = ["one", "the users' own", "like g': see [g']", "'a' or ' '"]
+
+test "any name is read the same in every convention, and documents just itself" (seed: u64) {
+  var rng = random.new(seed)
+  for _ in 0..20 {
+    name = draw_name(edit rng)
+    other = draw_name(edit rng)
+    written = pick(edit rng, ["", "", "*", "..."]) + name + pick(edit rng, ["", "[]", "[][]"])
+    words = pick(edit rng, descriptions)
+    style = Decoration.all[rng.below(Decoration.all.size)]
+    for dialect in Dialect.all {
+      listed = write_parameter(dialect, written, "int", words)
+      doc = parse(style.around("Adds.\n\n{dialect.heading}{listed}"))
+      expect parameters(doc) == ["{name}|int|{words}"]
+      expect check(doc, [name]).is_clean() and check(doc, [written]).is_clean()
+      if other == name { continue }
+      report = check(doc, [other])
+      expect report.missing == [other] and report.stale.map(it => it.text) == [name]
+    }
+  }
+}
+
+test "any name keeps its members, whichever is documented first" (seed: u64) {
+  var rng = random.new(seed)
+  name = draw_name(edit rng)
+  var paths = ["", "[]", "[][]", "[0]", ".id", ".ids[]", "[].id"].map(member => "{name}{member}")
+  rng.shuffle(edit paths)
+  for dialect in Dialect.all {
+    listed = paths.map(path => write_parameter(dialect, path, "T{path.size}", "one"))
+    doc = parse("Adds.\n\n{dialect.heading}{listed.join("\n")}")
+    expect parameters(doc) == paths.map(path => "{path}|T{path.size}|one")
+    expect check(doc, [name]).is_clean()
+
+    // C's parameters needn't have names.
+    expect check(doc, [""]).stale.map(it => it.text) == paths
+  }
+}
+
+test "an apostrophe that ends a name opens no string" {
+  entry = each(
+    ":param int %:",
+    ":param % :",
+    ":param %, y:",
+    ":param int, default: 3 %:",
+    "@param [%]",
+    "@param [% = 1]",
+  )
+  for name in ["x'", "f'", "b'", "r''"] {
+    for words in descriptions {
+      doc = parse("{entry.replace("%", name)} {words}")
+      first = doc.parameters.first()
+      expect first?.name.text == name and first?.description?.text == words
+    }
+  }
+}
+
+test "a string with a prefix is no name" {
+  value = each("b': '", "r':'", "f', '")
+  doc = parse(
+    ":param str, {each("default ", "default: ", "default = ", "Defaults To ", "default is ")}{value} x: one"
+  )
+  expect parameters(doc) == ["x|str|one"] and doc.parameters[0].default?.text == value
+  expect parameters(parse(":param b':' or b';' x: one")) == ["x|b':' or b';'|one"]
+}
+
+test "a separate type finds a name that has the mark of an array" {
+  doc = parse(each(":param a[]: one\n:type a: list", "@type a: list\n@param a[]: one"))
+  expect parameters(doc) == ["a|list|one"] and unknown(doc) == []
+}
+
+test "the mention with the fewest brackets documents the array" {
+  expect parameters(parse("@param a[][] cell\n@param a[] row")) == ["a[][]||cell", "a||row"]
+  expect check(parse("@param a[]\n@param a[]"), ["a"]).repeated.map(it => it.text) == ["a"]
 }
