@@ -5,7 +5,6 @@
 - Should a tab after a gutter count from the gutter? Today ` *<tab>@param x` under ` * Adds.` is four columns in, so it's text and the parameter is missing. Counting less would read tags in code that's indented by a tab, as Go's is.
 - Should a line in a list of parameters be able to pass for one? Today a lone word that's wrapped without indentation does, outside bullets, and so does a `Note: text` paragraph under NumPy's `Parameters`. Each is then reported stale. Refusing them would lose a parameter that has no description, or one called `Note`.
 - Is `@param dir $HOME by default` about `dir`? Today it's PHPDoc's `$HOME`, of type `dir`. And `@param int $x.`, with a full stop, is about `int`. Likewise `@param [out] text` has a direction, and isn't JSDoc's optional `out`.
-- Which names should be readable? Today `.data`, `r#type`, `@class` and `x'` aren't, and `argv[]` is a member of `argv`. So those parameters are reported missing though they're documented.
 - May a name that the signature has twice be documented twice? Today the second `_` for `f(_, a, _)` is repeated, only the first counts for the order, and an undocumented one is listed as missing twice.
 - Should a type run on after a backslash at the end of its line, as NumPy docstrings in Python source do? Today the rest, with any default, is description.
 - When are tildes an underline? Today only under a title that begins with a letter, doesn't end in a colon and is no longer than they are. Others open a fence, which hides the parameters below it if it's never closed.
@@ -44,4 +43,6 @@
 - A literal is a number, a string, a symbol, a collection, or a constant such as `None` or `true`.
 - When parameters have moved, the fewest that explain the difference are reported as out of order.
 - Names are compared exactly, apart from marks such as `*`, `**`, `&` and `...`. A `$` is part of the name, and `self` is a name like any other. A name that the signature has twice, such as `_`, needs documenting once.
+- Several pairs of empty brackets are a mark too, as in `grid[][]`, unless the comment also documents that name with fewer.
+- In a field, `f':` is a name and its closing colon. It opens a Python string only where a default's value is due, or in `f':'`.
 - `options.limit` isn't stale while `options` is in the signature, but doesn't document it. A listed keyword argument isn't stale while the signature has `**kwargs`. Neither then has an order.

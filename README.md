@@ -42,6 +42,12 @@ The comment may be a block (`/** */`, `/*! */`), a run of line comments (`//`, `
 
 Nothing is read as a tag, heading or field in a fence, a doctest, `<pre>`, `{@code}`, `@code`, a `::` block or a code directive, or when it's indented under an example's label. Where an example is neither marked nor indented, its end has to be guessed, and NOTES.md says how. A tag, section or field that isn't known, or can't be read, goes into `unknown` with its text.
 
+### Names
+
+A name may begin with one `.` before a letter, or with `r#`, and may end in apostrophes, as `.data`, `r#type` and `x'` do. These are part of the name, and `.data` is no member of anything.
+
+Empty square brackets that end an otherwise plain name, as in `argv[]`, are a mark, which is dropped in the comment and in the signature. But where the comment also documents `argv`, `argv[]` stays a member of it.
+
 ### Optional parameters and defaults
 
 In every convention, a parameter's type may end in notes. Either one makes the parameter optional, and neither stays in the type:

@@ -48,9 +48,11 @@ pub spec fn is_stale(doc: Doc, real: [Real], at: Int) -> Bool {
     and not (mention.kind is :keyword and real.any(parameter => parameter.takes_any_keyword))
 }
 
-// This is `options` for `options.limit` or `options[0]`.
+// This is `options` for `options.limit` or `options[0]`, and `.data` for `.data`.
 spec fn owner_of(name: [u8]) -> [u8] {
-  name[..name.find_where(byte => byte is '.' | '[') else name.size]
+  dots = name.find_where(byte => byte != '.') else name.size
+  size = name[dots..].find_where(byte => byte is '.' | '[') else return name
+  name[..dots + size]
 }
 
 spec fn real_names(real: [Real]) -> [Text] { real.map(parameter => parameter.name) }

@@ -1,5 +1,6 @@
 // Reads a field list, as reStructuredText and Sphinx write it: `:param type name: text`.
 
+import ./array_names
 import ./code { CodeMap }
 import ./comment { Comment, find_line }
 import ./entry { Entry, Role }
@@ -56,7 +57,7 @@ pub fn read(comment: Comment, code_map: CodeMap) -> List<Entry> {
     entries.push(Entry.prose(comment.passage(done, comment.lines.size)))
   }
 
-  markers.attach_types(entries)
+  markers.attach_types(array_names.drop_marks(entries))
 }
 
 fn find_fields(comment: Comment, code_map: CodeMap) -> List<Field> {
@@ -109,13 +110,33 @@ fn closing_colon(text: Str) -> Int? {
   claim if result is some(at) { text.get(at) == ':' }
 
   var is_in_role = false
-  nesting.find_outer(text, at => {
+  close = nesting.find_outer(text, at => {
     if text[at] == ' ' {
       is_in_role = text.get(at + 1) == ':' and text.get(at + 2) is some(next) and next.is_letter()
     }
 
     text[at] == ':' and not is_in_role and text.get(at - 1) != ':' and text.get(at + 1) != ':'
   })
+
+  colon_after_prime(text[..close else text.size]) else close
+}
+
+// In `:param f': like g'`, what looks like a Python string is a name and its closing colon.
+fn colon_after_prime(text: Str) -> Int? {
+  claim if result is some(at) { text.get(at) == ':' }
+
+  if not text.has('\'') { return none }
+  start = try nesting.find_outer(text, at => {
+    if text.bytes[at..] is not [' ' | '\t' | ',', 'b' | 'f' | 'r' | 'u', '\'', ..] { return false }
+
+    // Nothing comes before it if the text is what follows `default:`.
+    before = text[..at].trim_end()
+    not before.is_empty() and not notes.awaits_value(before)
+  })
+
+  (_, rest) = try syntax.cut_names(Fragment { text, start: 0 }.skip(start + 1), allows_spaces: true)
+  at = syntax.skip_blanks(rest).start
+  if text.get(at) == ':' and text.get(at + 1) is not some('\'' | ':') { at } else { none }
 }
 
 // In `:param int, default: 3 x:`, it's the second colon that closes the field. The value has to be

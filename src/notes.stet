@@ -104,6 +104,13 @@ fn default_value(note: Fragment) -> Fragment? {
   if rest.is_empty() { none } else { after_sign(after_word(rest, "is") else rest) }
 }
 
+// Whether the text ends as a default's note does before its value.
+pub fn awaits_value(text: Str) -> Bool {
+  ["default", " is", " to", ":", "="].any(end => {
+    text.last_bytes(end.size).equals_no_case_ascii(end)
+  })
+}
+
 // The word has to end there, so `default_factory` doesn't begin with `default`.
 fn after_word(text: Fragment, word: Str) -> Fragment? {
   from text

@@ -1,5 +1,6 @@
 // Reads the entries of headed sections, as Google, NumPy and Markdown styles write them.
 
+import ./array_names
 import ./code { CodeMap }
 import ./comment { Comment, find_line }
 import ./entry { Entry }
@@ -26,7 +27,7 @@ pub fn read(comment: Comment, code_map: CodeMap) -> List<Entry> {
     entries.push(Entry.prose(comment.passage(done, comment.lines.size)))
   }
 
-  entries
+  array_names.drop_marks(entries)
 }
 
 fn read_section(comment: Comment, code_map: CodeMap, section: Section) -> List<Entry> {

@@ -1,6 +1,7 @@
 // Checks a Doc against the parameters of the signature that it describes.
 
 import json { Json }
+import ./array_names
 import ./compare
 import ./complaints {
   blames_fewest, is_repeated, is_stale, names_at, tells_missing, tells_out_of_order, tells_repeated,
@@ -9,7 +10,7 @@ import ./complaints {
 import ./doc { Doc, Parameter }
 import ./fragment { Fragment }
 import ./source { Excerpt }
-import ./syntax { Name }
+import ./syntax
 
 const member_starts = ascii_set(".[")
 
@@ -32,7 +33,7 @@ pub fn Report.is_clean(self) -> Bool {
 // A parameter of the signature.
 pub data Real { name: Text, takes_any_keyword: Bool }
 
-// Drops the marks from names such as `**kwargs`.
+// Drops the marks from names such as `**kwargs` and `argv[]`.
 pub fn read(parameter_names: [Text]) -> List<Real> {
   claim result.size == parameter_names.size
   claim every at, written in parameter_names {
@@ -43,8 +44,9 @@ pub fn read(parameter_names: [Text]) -> List<Real> {
 
   parameter_names.map(written => {
     whole = Fragment { text: written, start: 0 }
-    name = syntax.read_name(whole) else Name { bare: whole }
-    Real { name: name.bare.text, takes_any_keyword: name.kind is :variadic_keywords }
+    name = syntax.read_name(whole) else return Real { name: written, takes_any_keyword: false }
+    bare = array_names.without_mark(name.bare)
+    Real { name: bare.text, takes_any_keyword: name.kind is :variadic_keywords }
   })
 }
 
@@ -88,7 +90,11 @@ pub fn check(doc: Doc, real: [Real]) -> Report {
 
 // `options.limit` is a part of `options`, and a keyword argument is a part of `**kwargs`.
 fn is_part_of_another(parameter: Parameter, owners: Set<Text>, takes_any_keyword: Bool) -> Bool {
-  (owner, _) = parameter.name.text.cut_in(member_starts)
+  name = parameter.name.text
+
+  // The dot that begins `.data` is part of its name.
+  dots = name.bytes.skip(0, ".")
+  owner = name[..dots + name.bytes[dots..].find_in_or_end(member_starts)]
   owners.has(owner) or (takes_any_keyword and parameter.kind is :keyword)
 }
 

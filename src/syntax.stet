@@ -7,6 +7,7 @@ import ./notes
 
 pub const blanks = ascii_set(" \t")
 const name_ends = ascii_set(" \t\n,:(")
+const primed_name_bytes = ascii_set_where(c => c is ' ' | 'a'..='z' | '\'')
 const dashes: List<Text> = ["--", "-", "–", "—"]
 
 // If the text starts with `open`, returns what's inside the brackets and what follows them.
@@ -28,15 +29,23 @@ pub fn cut_bracketed(part: Fragment, open: Ascii, close: Ascii) -> (Fragment, Fr
 }
 
 // Like `cut_bracketed`, for brackets around a type or a default, which may hold strings and ranges.
-// If those seem to leave it open, then only its own kind of bracket is counted.
-pub fn cut_declaration(part: Fragment, open: Ascii, close: Ascii) -> (Fragment, Fragment)? {
+// If those seem to leave it open, then only its own kind of bracket is counted. With
+// `begins_with_name`, the apostrophe of `[f']` opens no string.
+pub fn cut_declaration(
+  part: Fragment,
+  open: Ascii,
+  close: Ascii,
+  begins_with_name: Bool = false,
+) -> (Fragment, Fragment)? {
   require open != close
 
   if part.text.get(0) != open { return none }
-  rest = part.skip(1)
+  inside = part.skip(1)
+  name_size = if begins_with_name { inside.text.bytes.skip(0, primed_name_bytes) } else { 0 }
+  rest = inside.skip(name_size)
   size = nesting.find_outer(rest.text, at => rest.text[at] == close)
     else return cut_bracketed(part, open, close)
-  (rest.before(size).trim(), rest.skip(size + 1))
+  (inside.before(name_size + size).trim(), rest.skip(size + 1))
 }
 
 // The first position that matches, leaving out those in brackets or backticks.
@@ -134,12 +143,22 @@ fn unquote(written: Fragment) -> Fragment {
   name
 }
 
-// This allows a path to a member, such as `items[].id`.
+// This allows R's `.data`, Rust's `r#type`, Haskell's `x'`, and a path to a member, such as
+// `items[].id`.
 fn is_identifier(name: Str) -> Bool {
-  first = name.get(0) else return false
-  is_initial(first) and not name.ends_with(".") and name.bytes.all(byte => {
-    is_initial(byte) or byte.is_digit() or byte is '.' | '-' | '[' | ']'
-  })
+  if name.bytes is ['.', '_' | '$', ..] | [.., '.'] { return false }
+  path = (name.strip_prefix(".") else name.trim_prefix("r#")).bytes
+  for at, byte in path {
+    is_allowed = if byte == '\'' {
+      path.get(at + 1) is none | some('\'' | '.' | '[')
+    } else {
+      is_initial(byte) or byte.is_digit() or byte is '.' | '-' | '[' | ']'
+    }
+
+    if not is_allowed { return false }
+  }
+
+  path.first() is some(first) and is_initial(first)
 }
 
 fn is_initial(byte: u8) -> Bool { byte.is_letter() or byte is '_' | '$' or byte >= 0x80 }

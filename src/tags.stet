@@ -1,5 +1,6 @@
 // Reads tags, as Javadoc, JSDoc and Doxygen write them: `@param name text` or `\param name text`.
 
+import ./array_names
 import ./code { CodeMap }
 import ./comment { Comment }
 import ./entry { Entry, Role }
@@ -56,7 +57,7 @@ pub fn read(comment: Comment, code_map: CodeMap) -> List<Entry> {
     entries.push(read_parts(markers.labeled(role, whole, tag.name)))
   }
 
-  markers.attach_types(entries)
+  markers.attach_types(array_names.drop_marks(entries))
 }
 
 fn find_tags(comment: Comment, code_map: CodeMap) -> List<Tag> {
@@ -212,8 +213,8 @@ fn is_one_term(text: Fragment) -> Bool { not text.is_empty() and cut_php_term(te
 
 // JSDoc puts brackets around a name that's optional: `[count=1]`.
 fn cut_optional_name(content: Fragment) -> (List<Name>, Fragment)? {
-  (inside, rest) =
-    cut_declaration(content, '[', ']') else return syntax.cut_names(content, allows_spaces: false)
+  (inside, rest) = cut_declaration(content, '[', ']', begins_with_name: true)
+    else return syntax.cut_names(content, allows_spaces: false)
   name = try syntax.read_name(inside)
   ([Name { ..name, is_optional: true }], rest)
 }

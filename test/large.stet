@@ -45,6 +45,10 @@ const shapes: List<(Text, Text, Text)> = [
   ("@param int", " $ &", ""),
   ("@param int", " | a", " $x"),
   (":param int, default: ", "1, ", "x: one"),
+  ("", ":param a[]: one\n", ""),
+  ("@param a", "[]", ""),
+  (":param ", "f', ", "x"),
+  (":param str", ", default b''", " x: one"),
   ("@see ", `<a href="a">, `, "</a>"),
   ("@see ", "a, ", ""),
 ]

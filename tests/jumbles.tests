@@ -71,6 +71,8 @@ const tails: List<Text> = [
   ")",
   "[",
   "]",
+  "[]",
+  "r#",
   `{`,
   "}",
   "<",
