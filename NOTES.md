@@ -21,7 +21,7 @@
 ## Other rules
 - The convention with the most parameter entries wins, then the one with the most known entries, then the most entries of any kind. A tie goes to tags, then fields. Plain prose has none. In a comment that mixes conventions, the others' markers stay in the text around them.
 - A tag, field or heading starts its line. One that's indented four columns past the comment's first line, or past the tag or field before it, is text. Tab stops are four columns apart.
-- As in Python, the margin of a docstring or of bare text comes from the lines after the first. If the first is a label, such as `Args:`, the others may all be indented under it. They are if they stand further in than the closing delimiter, or if that has no line of its own.
+- As in Python, the margin of a docstring or of bare text comes from the lines after the first. If the first is a label, such as `Args:`, the others may all be indented under it. They are if they stand further in than the closing delimiter, or if that has no line of its own. In a docstring whose closing quotes have none, only a known heading, an example's label or a line that ends in `::` is such a label. Elsewhere, capitalized words and a colon make one too.
 - Text comes back with LF line ends, and with no white space at the ends of its lines.
 - An entry's span runs from its marker, or from the start of its item in a section, to the end of its text. It covers all of the entry's parts, with any indentation that they keep, apart from what a separate `:type:` or `:rtype:` gave it, and the heading that names an unread item of a section.
 - The summary is the first paragraph of `@brief` or its like, or else of the prose, up to any code.

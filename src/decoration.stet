@@ -1,6 +1,7 @@
 // Finds what's left of each line without the comment's delimiters, gutter and margin.
 
 import ./fragment { Fragment, are_lines }
+import ./headings
 import ./syntax
 
 const tab_width = 4
@@ -19,7 +20,9 @@ pub fn strip(raw: Str) -> List<Fragment> {
   file = Fragment { text: raw, start: 0 }
   whole = file.strip_prefix("\u{feff}") else file
   if inside_block(whole.trim()) is some(inside) { return without_stars(inside.lines()) }
-  if inside_quotes(whole.trim()) is some(inside) { return without_hanging_margin(inside.lines()) }
+  if inside_quotes(whole.trim()) is some(inside) {
+    return without_hanging_margin(inside.lines(), is_docstring: true)
+  }
 
   lines = whole.lines()
   for marker in line_markers {
@@ -153,20 +156,26 @@ fn after_star(line: Fragment, gutter: Int) -> Fragment? {
 }
 
 // The first line follows the opening delimiter, so only the others show where the margin is.
-fn without_hanging_margin(lines: [Fragment]) -> List<Fragment> {
+fn without_hanging_margin(lines: [Fragment], is_docstring: Bool = false) -> List<Fragment> {
   proved require are_lines(lines)
   claim are_lines(result)
 
   opening = lines[0].trim()
+  closing = lines[lines.size - 1]
   var margin = margin_of(lines[1..])
 
   // Under an opening such as `Args:`, the other lines may all be indented on purpose. Then only a
-  // closing delimiter on a line of its own shows where the margin is.
-  is_label = opening.text.ends_with("::")
-    or syntax.after_example_label(opening.text) == ""
-    or (opening.text.ends_with(":") and opening.text.words().all(word => word[0] is 'A'..='Z'))
+  // closing delimiter on a line of its own shows where the margin is. Without one, a docstring's
+  // `Get URL:` is more likely its summary.
+  is_title = if is_docstring and not closing.is_blank() {
+    headings.is_known(opening.text)
+  } else {
+    opening.text.ends_with(":") and opening.text.words().all(word => word[0] is 'A'..='Z')
+  }
+
+  is_label =
+    is_title or opening.text.ends_with("::") or syntax.after_example_label(opening.text) == ""
   if is_label and lines[1..].first_where(line => not line.is_blank()) is some(second) {
-    closing = lines[lines.size - 1]
     if indent_of(second.text) == margin {
       margin = if closing.is_blank() { min(margin, indent_of(closing.text)) } else { 0 }
     }

@@ -160,6 +160,11 @@ fn titled(line: Int, form: Form, written: Fragment, content_start: Int) -> Headi
   Heading { line, form, title, role: standard_role(title.text), content_start }
 }
 
+// Whether a line is just a standard title and its colon, as `Args:` and `**See also:**` are.
+pub fn is_known(line: Str) -> Bool {
+  line.trim_suffix("**").ends_with(":") and standard_role(line.trim_chars(title_marks)) is not none
+}
+
 fn has_indented_body(comment: Comment, heading: Heading) -> Bool {
   proved require comment.has_text_on(heading.line)
 
