@@ -188,3 +188,17 @@ test "a direction is read in either order, with any separator and in any case" {
     expect parameters(doc) == ["x||one"] and doc.parameters[0].direction?.text == direction
   }
 }
+
+test "a full stop after a PHP variable is a separator" {
+  expect parameters(parse("@param int $x. The count")) == ["$x|int|The count"]
+  expect parameters(parse("@param int $x.")) == ["$x|int|"]
+}
+
+test "other dots after a name keep their meaning" {
+  doc = parse("@param int $x... The count")
+  expect parameters(doc) == ["$x|int|The count"] and doc.parameters[0].kind == :variadic
+  expect parameters(parse("@param int $o.limit The count")) == ["$o.limit|int|The count"]
+  expect parse("@param float $x=1. The count").parameters[0].default?.text == "1."
+  expect parameters(parse(each("@param $x.. The count", "@param x. The count"))) == []
+  expect parameters(parse("Args:\n  dir: as in\n  $HOME.")) == ["dir||as in\n$HOME."]
+}
