@@ -172,7 +172,7 @@ test "a PHP parameter is its variable, whatever type is before it and separator 
 
   for note in ["", ", optional"] {
     for marks in ["", "&", "..."] {
-      for separator in [" ", ", ", ": ", " - ", "\n  "] {
+      for separator in [" ", ", ", ". ", ": ", " - ", "\n  "] {
         expect parameters(parse("@param {type_name}{note} {marks}$x{separator}one"))
           == ["$x|{type_name}|one"]
       }
@@ -201,4 +201,14 @@ test "other dots after a name keep their meaning" {
   expect parse("@param float $x=1. The count").parameters[0].default?.text == "1."
   expect parameters(parse(each("@param $x.. The count", "@param x. The count"))) == []
   expect parameters(parse("Args:\n  dir: as in\n  $HOME.")) == ["dir||as in\n$HOME."]
+}
+
+test "after any variable, a full stop reads just as a comma does" {
+  head = each("", "int ", `{int} `, "[in] int ", "int (optional) ", "int, default 3 ")
+  variable = each("$x", "&$x", "...$x", "$x...", "$x?", "$x[]", "$o.limit", "`$x`", "$größe")
+  for rest in ["", " one", "\tone", "\n  one", " - one", " In $HOME.", "\n@param $y"] {
+    doc = parse("@param {head}{variable}.{rest}")
+    expect doc.parameters.first()?.name.text.starts_with("$") == true
+    expect doc == parse("@param {head}{variable},{rest}")
+  }
 }
