@@ -4,7 +4,7 @@
 - Is a default a note when no type comes before it, as in Google's `x (default=3)`? It's taken to be one, in every convention, as a lone `optional` is. But `default dict` is a type: after just a space, the value has to begin as a literal does.
 - Should a tab after a gutter count from the gutter? Today ` *<tab>@param x` under ` * Adds.` is four columns in, so it's text and the parameter is missing. Counting less would read tags in code that's indented by a tab, as Go's is.
 - Should a line in a list of parameters be able to pass for one? Today a lone word that's wrapped without indentation does, outside bullets, and so does a `Note: text` paragraph under NumPy's `Parameters`. Each is then reported stale. Refusing them would lose a parameter that has no description, or one called `Note`.
-- Is `@param dir $HOME by default` about `dir`? Today it's PHPDoc's `$HOME`, of type `dir`. And `@param int $x.`, with a full stop, is about `int`. Likewise `@param [out] text` has a direction, and isn't JSDoc's optional `out`.
+- Is `@param dir $HOME by default` about `dir`? Today it's PHPDoc's `$HOME`, of type `dir`. Likewise `@param [out] text` has a direction, and isn't JSDoc's optional `out`.
 - May a name that the signature has twice be documented twice? Today the second `_` for `f(_, a, _)` is repeated, only the first counts for the order, and an undocumented one is listed as missing twice.
 - Should a type run on after a backslash at the end of its line, as NumPy docstrings in Python source do? Today the rest, with any default, is description.
 - When are tildes an underline? Today only under a title that begins with a letter, doesn't end in a colon and is no longer than they are. Others open a fence, which hides the parameters below it if it's never closed.
@@ -35,6 +35,7 @@
 - An example's section that isn't marked or indented ends at the next heading that's known or capitalized, and such an `:example:` at the next field. An underlined or `#` example ends only at a heading of its own form.
 - Marked code in the description stays there, and is also listed as an example. A link in any prose stays there, and is also listed as a cross-reference, unless it's in backticks, `{@code}` or `{@literal}`. Backticks close on their own line or the next.
 - In a section, `out (int): text` is a result with a name, while `list(int): text`, with no space, has only a type.
+- After a tag's `$variable`, one full stop before white space or the end is a separator, as a comma is. In `$x=1.` it's part of the default.
 - Javadoc's `@param <T>`, a `:type:` that has no parameter, and `None` under a heading for parameters or errors go into `unknown`.
 - A bracket that holds more than notes, such as `(optional, by name)`, stays in the type and doesn't make the parameter optional. After a comma, `default:` with no value does, and gives no default.
 - A default that isn't in brackets runs to the end of the type, less a final `optional`. If a type has two defaults, the one that isn't read stays in the type or in the value. If the name has a different default, as in `[x=4]`, that one is read and the type stays whole.

@@ -188,8 +188,20 @@ fn cut_php_term(content: Fragment) -> (Fragment, Fragment) {
 fn starts_with_variable(text: Fragment) -> Bool {
   word = text.cut_word().0
   written = word.strip_suffix(",") else word.strip_suffix(":") else word
-  name = syntax.read_name(written) else return false
+  name = syntax.read_name(written) else return cut_at_full_stop(text) is not none
+  is_variable(name)
+}
+
+fn is_variable(name: Name) -> Bool {
   name.bare.text.bytes is ['$', second, ..] and not second.is_digit()
+}
+
+// Splits `$count. How many` after its full stop. This is for a word that isn't a name as it stands,
+// since the dots of `$rest...` and `$x=1.` are no separators.
+fn cut_at_full_stop(text: Fragment) -> (List<Name>, Fragment)? {
+  word = text.cut_word().0
+  (names, rest) = try syntax.cut_names(try word.strip_suffix("."), allows_spaces: false)
+  if rest.is_empty() and names.all(is_variable) { (names, text.skip(word.text.size)) } else { none }
 }
 
 // Splits `int, default 3 $count` before its name, but not `dir, defaults to the one in $HOME`.
@@ -213,8 +225,10 @@ fn is_one_term(text: Fragment) -> Bool { not text.is_empty() and cut_php_term(te
 
 // JSDoc puts brackets around a name that's optional: `[count=1]`.
 fn cut_optional_name(content: Fragment) -> (List<Name>, Fragment)? {
-  (inside, rest) = cut_declaration(content, '[', ']', begins_with_name: true)
-    else return syntax.cut_names(content, allows_spaces: false)
+  (inside, rest) = cut_declaration(content, '[', ']', begins_with_name: true) else {
+    return syntax.cut_names(content, allows_spaces: false) else cut_at_full_stop(content)
+  }
+
   name = try syntax.read_name(inside)
   ([Name { ..name, is_optional: true }], rest)
 }

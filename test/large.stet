@@ -43,6 +43,7 @@ const shapes: List<(Text, Text, Text)> = [
   ("@param \{int", `, 'a\' <b`, "} x"),
   ("@param \{int ", "`", "} x"),
   ("@param int", " $ &", ""),
+  ("@param int", " $x..", ""),
   ("@param int", " | a", " $x"),
   (":param int, default: ", "1, ", "x: one"),
   ("", ":param a[]: one\n", ""),

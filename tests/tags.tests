@@ -192,6 +192,7 @@ test "a direction is read in either order, with any separator and in any case" {
 test "a full stop after a PHP variable is a separator" {
   expect parameters(parse("@param int $x. The count")) == ["$x|int|The count"]
   expect parameters(parse("@param int $x.")) == ["$x|int|"]
+  expect parameters(parse("@param $x,$y. Both")) == ["$x||Both", "$y||Both"]
 }
 
 test "other dots after a name keep their meaning" {
@@ -206,6 +207,14 @@ test "other dots after a name keep their meaning" {
 test "after any variable, a full stop reads just as a comma does" {
   head = each("", "int ", `{int} `, "[in] int ", "int (optional) ", "int, default 3 ")
   variable = each("$x", "&$x", "...$x", "$x...", "$x?", "$x[]", "$o.limit", "`$x`", "$größe")
+
+  // After notes, a variable in backticks is prose, as in "dir (optional) `$HOME` by default".
+  if variable.starts_with("`") and head is "int (optional) " | "int, default 3 " {
+    expect parse("@param {head}{variable}{each(".", ",")}").parameters.map(it => it.name.text)
+      == ["int"]
+    return
+  }
+
   for rest in ["", " one", "\tone", "\n  one", " - one", " In $HOME.", "\n@param $y"] {
     doc = parse("@param {head}{variable}.{rest}")
     expect doc.parameters.first()?.name.text.starts_with("$") == true
