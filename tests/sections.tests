@@ -1,4 +1,4 @@
-import doccomment { ParameterKind, parse }
+import doccomment { ParameterKind, check, parse }
 import ./helpers { description, errors, parameters, results, unknown }
 
 test "Google style" {
@@ -151,4 +151,12 @@ test "however a name is styled, only its own stars say what kind it is" {
     doc = parse("Adds.\n\n{heading}{item} one, **not:** two")
     expect parameters(doc) == ["x|{type_name}|one, **not:** two"] and doc.parameters[0].kind == kind
   }
+}
+
+test "a remark among NumPy's parameters isn't one" {
+  doc = parse(
+    "Parameters\n----------\nx : int\n    one\n\nNote: it is slow.\n\nNote : str\n    two"
+  )
+  expect parameters(doc) == ["x|int|one", "Note|str|two"]
+  expect unknown(doc) == ["Parameters|Note: it is slow."] and check(doc, ["x", "Note"]).is_clean()
 }
