@@ -1,4 +1,5 @@
 import doccomment { ParameterKind, check, parse }
+import ./dialects { Decoration }
 import ./helpers { description, errors, parameters, results, unknown }
 
 test "Google style" {
@@ -159,4 +160,37 @@ test "a remark among NumPy's parameters isn't one" {
   )
   expect parameters(doc) == ["x|int|one", "Note|str|two"]
   expect unknown(doc) == ["Parameters|Note: it is slow."] and check(doc, ["x", "Note"]).is_clean()
+}
+
+test "a remark is kept whole, and changes no parameter, wherever it stands among them" {
+  remark = each("Note:", "Notes:", "NOTE:", "Warning:", "TODO:")
+    + each("", "slow", " it is slow.", " it is\nvery slow.", "\n    It is slow.\n\n    Very.")
+  for title in ["Parameters", "Other Parameters", "Keyword Arguments"] {
+    for place in 0..=2 {
+      var items: List<Text> = ["x : int\n    one", "y"]
+      items.insert(place, remark)
+      for style in Decoration.all {
+        doc = parse(style.around("Adds.\n\n{title}\n---\n\n{items.join("\n\n")}"))
+        expect parameters(doc) == ["x|int|one", "y||"] and unknown(doc) == ["{title}|{remark}"]
+      }
+    }
+  }
+}
+
+test "what's only like a remark is still a parameter" {
+  (raw, name) = each(
+    ("Parameters\n---\nNote: str", "Note"),
+    ("Parameters\n---\nx\n  one\nNote: str", "Note"),
+    ("Parameters\n---\nx\n\nWarning : str", "Warning"),
+    ("Parameters\n---\nx\n\nnote: str", "note"),
+    ("Parameters\n---\nx\n\nWarnings: str", "Warnings"),
+    ("Parameters\n---\n* x\n\n* Note: one", "Note"),
+    ("Parameters\n---\nx\n\n  Note: one", "x"),
+    ("Parameters\n---\n\nNote: one\ny : int", "y"),
+    ("Args:\n  x: one\n\n  Note: two", "Note"),
+  )
+
+  expect parse("Adds.\n\n{raw}").parameters.last()?.name.text == name
+  expect results(parse("Returns\n---\n\nNote: str")) == ["Note|str|"]
+  expect errors(parse("Raises\n---\n\nWarning: if late")) == ["Warning|if late"]
 }
