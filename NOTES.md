@@ -3,7 +3,7 @@
 ## Open questions
 - Is a default a note when no type comes before it, as in Google's `x (default=3)`? It's taken to be one, in every convention, as a lone `optional` is. But `default dict` is a type: after just a space, the value has to begin as a literal does.
 - Should a tab after a gutter count from the gutter? Today ` *<tab>@param x` under ` * Adds.` is four columns in, so it's text and the parameter is missing. Counting less would read tags in code that's indented by a tab, as Go's is.
-- Should a line in a list of parameters be able to pass for one? Today a lone word that's wrapped without indentation does, outside bullets, and so does a `Note: text` paragraph under NumPy's `Parameters`. Each is then reported stale. Refusing them would lose a parameter that has no description, or one called `Note`.
+- Should a line in a list of parameters be able to pass for one? Today a lone word that's wrapped without indentation does, outside bullets. It's then reported stale. Refusing it would lose a parameter that has no description.
 - Is `@param dir $HOME by default` about `dir`? Today it's PHPDoc's `$HOME`, of type `dir`. Likewise `@param [out] text` has a direction, and isn't JSDoc's optional `out`.
 - May a name that the signature has twice be documented twice? Today the second `_` for `f(_, a, _)` is repeated, only the first counts for the order, and an undocumented one is listed as missing twice.
 - Should a type run on after a backslash at the end of its line, as NumPy docstrings in Python source do? Today the rest, with any default, is description.
@@ -27,6 +27,7 @@
 - The summary is the first paragraph of `@brief` or its like, or else of the prose, up to any code.
 - A tag runs to the next tag. A field or an indented section ends where a paragraph is no longer indented under it, and what follows is more description.
 - In a section that opens with a bullet, an item runs to the next bullet or paragraph. In any other, a line that's not indented further is a new item if it reads as one.
+- Under an underlined heading for parameters or keyword arguments, an item that follows a blank line and opens with exactly `Note:`, `Notes:`, `NOTE:`, `Warning:` or `TODO:` goes into `unknown`. It ends as any other item does.
 - A doctest ends at a blank line. A fence that's never closed takes the rest of the comment, while an unclosed `<pre>` or `@code` isn't code. Nor is one that opens again before it's closed, unless it's alone on its line and the second follows text that doesn't end in a colon.
 - A `<pre>` or `@code` opens nothing if it's in backticks or `{@code}`, or if quotes, `<code>` or `<tt>` hold just it.
 - A fence may follow other text, such as `@example` or `Like so:`, if the next fence closes it. `@code` may follow a colon or end its line. Either of `@endcode` and `\endcode` closes it.

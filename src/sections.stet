@@ -10,6 +10,8 @@ import ./links
 import ./nesting
 import ./syntax { after_bullet, after_separator, is_at_line_end, skip_blanks }
 
+const remark_labels: List<Text> = ["Note:", "Notes:", "NOTE:", "Warning:", "TODO:"]
+
 pub fn read(comment: Comment, code_map: CodeMap) -> List<Entry> {
   from comment
   proved require code_map.fits(comment)
@@ -58,7 +60,18 @@ fn read_section(comment: Comment, code_map: CodeMap, section: Section) -> List<E
     return [read_item(heading, content) else read_prose(heading, content)]
   }
 
-  items.map(item => read_item(heading, item) else read_prose(heading, item))
+  items.map(item => {
+    if is_remark(comment, heading, item) { return read_prose(heading, item) }
+    read_item(heading, item) else read_prose(heading, item)
+  })
+}
+
+// Tells a paragraph such as `Note: it is slow.` from NumPy's parameter `Note : str`.
+fn is_remark(comment: Comment, heading: Heading, item: Fragment) -> Bool {
+  heading.form is :underlined
+    and heading.role is some(:parameter | :keyword)
+    and remark_labels.any(label => item.text.starts_with(label))
+    and comment.starts_paragraph(comment.line_at(item.start))
 }
 
 // An example's heading also turns up in prose that tags or fields follow. So only its first
