@@ -6,7 +6,6 @@
 - Should a line in a list of parameters be able to pass for one? Today a lone word that's wrapped without indentation does, outside bullets. It's then reported stale. Refusing it would lose a parameter that has no description.
 - Is `@param dir $HOME by default` about `dir`? Today it's PHPDoc's `$HOME`, of type `dir`. Likewise `@param [out] text` has a direction, and isn't JSDoc's optional `out`.
 - May a name that the signature has twice be documented twice? Today the second `_` for `f(_, a, _)` is repeated, only the first counts for the order, and an undocumented one is listed as missing twice.
-- Should a type run on after a backslash at the end of its line, as NumPy docstrings in Python source do? Today the rest, with any default, is description.
 - When are tildes an underline? Today only under a title that begins with a letter, doesn't end in a colon and is no longer than they are. Others open a fence, which hides the parameters below it if it's never closed.
 - Should JSON write a shared description once? Today each name of `@param a,b,c text` gets a copy, so a hostile comment of 16 KB makes 33 MB of JSON.
 

@@ -64,6 +64,8 @@ They come in either order and any case. Each follows a comma or stands in round 
 | `float, default 1.` | `float` | yes | `1.` |
 | `Optional[int]`, `Optional` or `str or None (default)` | all of it | no | |
 
+Under an underlined heading, a parameter's type whose line ends in a backslash runs on to the next line, if that's indented under the parameter. In every convention, a backslash and line break just before a note count as a space. Elsewhere in a type or a default they stay as written.
+
 JSDoc's `[x]`, `[x=3]` and `{int=}` make a parameter optional too, as does `x?`. Descriptions aren't searched for defaults, and the types of results and errors stay as written.
 
 ## What's proved

@@ -10,6 +10,7 @@ import ./markers
 import ./nesting
 import ./notes
 import ./syntax
+import ./wraps
 
 const name_ends = ascii_set(" \t:")
 
@@ -35,6 +36,10 @@ fn role_of(name: Str) -> Role {
 type Field { line: Int, role: Role, name: Fragment, argument: Fragment }
 
 // Only an unknown field may lack its closing colon.
+spec fn Field.opens(self, text: Fragment) -> Bool {
+  text.can_cut_at(@name.end()) and (@role is :unknown or text.can_cut_at(@argument.end() + 1))
+}
+
 spec fn Field.is_in(self, comment: Comment) -> Bool {
   comment.can_cut_line(@line, @name.end())
     and (@role is :unknown or comment.can_cut_line(@line, @argument.end() + 1))
@@ -50,7 +55,8 @@ pub fn read(comment: Comment, code_map: CodeMap) -> List<Entry> {
   for at, field in fields {
     if done < field.line { entries.push(Entry.prose(comment.passage(done, field.line))) }
     done = end_of(comment, code_map, field, fields.get(at + 1)?.line else comment.lines.size)
-    entries.push(read_parts(field, comment.passage(field.line, done)))
+    whole = comment.passage(field.line, done)
+    entries.push(read_parts(with_wrapped_notes(whole, field.line) else field, whole))
   }
 
   if done < comment.lines.size {
@@ -79,7 +85,27 @@ fn field_at(comment: Comment, line: Int) -> Field? {
   require 0 <= line < comment.lines.size
   claim if result is some(field) { field.line == line and field.is_in(comment) }
 
-  rest = try comment.line(line).strip_prefix(":")
+  read_marker(comment.line(line), line)
+}
+
+// The closing colon is on a later line if a type's notes are wrapped before the parameter's name.
+fn with_wrapped_notes(whole: Fragment, line: Int) -> Field? {
+  claim if result is some(field) { field.opens(whole) }
+
+  joined = wraps.first_line(whole)
+  if not joined.text.has('\n') { return none }
+  field = try read_marker(joined, line)
+  if field.role is not :parameter | :keyword { return none }
+  (type_name, _) = try typed_names(field.argument.trim())
+  written = (try type_name).trim()
+  (bare, _) = notes.cut(written)
+  if bare.text.count("\n") < written.text.count("\n") { field } else { none }
+}
+
+fn read_marker(text: Fragment, line: Int) -> Field? {
+  claim if result is some(field) { field.line == line and field.opens(text) }
+
+  rest = try text.strip_prefix(":")
   if not (try rest.text.get(0)).is_letter() { return none }
   is_see_also = rest.text.bytes.starts_with_no_case_ascii("see also:")
   name = rest.before(
@@ -177,8 +203,7 @@ fn end_of(comment: Comment, code_map: CodeMap, field: Field, next_field: Int) ->
 }
 
 fn read_parts(field: Field, whole: Fragment) -> Entry {
-  proved require whole.can_cut_at(field.name.end())
-  proved require field.role is :unknown or whole.can_cut_at(field.argument.end() + 1)
+  proved require field.opens(whole)
   claim result.content.is_part_of(whole)
 
   item = markers.labeled(field.role, whole, field.name)

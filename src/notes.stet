@@ -2,17 +2,19 @@
 
 import ./fragment { Fragment }
 import ./nesting
+import ./wraps
 
 // Returns the type without its notes, and the value of its default. It has to be trimmed already.
 pub fn cut(written: Fragment) -> (Fragment, Fragment?) {
-  (rest, default) = cut_lone_default(written)
+  (rest, default) = cut_lone_default(wraps.trim_start(written))
     else cut_open_default(written)
     else cut_bracketed_default(without_optional(written))
     else (written, none)
 
   // With nothing before it, a capitalized `Optional` is the type.
   bare = without_optional(rest)
-  is_note = is_optional_word(bare) and not bare.text.starts_with("Optional")
+  word = wraps.trim_start(bare)
+  is_note = is_optional_word(word) and not word.text.starts_with("Optional")
   (if is_note { bare.before(0) } else { bare }, default)
 }
 
@@ -28,8 +30,8 @@ fn cut_lone_default(written: Fragment) -> (Fragment, Fragment?)? {
 fn cut_open_default(written: Fragment) -> (Fragment, Fragment?)? {
   for start in note_starts(written) {
     note = written.skip(start).strip_prefix(",") else continue
-    value = default_value(note) else continue
-    head = written.before(start).trim()
+    value = default_value(wraps.trim_start(note)) else continue
+    head = wraps.trim_end(written.before(start))
     is_said = without_optional(head).text.size < head.text.size
     return (head, without_optional(value, keeps_arguments: is_said))
   }
@@ -42,7 +44,8 @@ fn cut_open_default(written: Fragment) -> (Fragment, Fragment?)? {
 fn cut_bracketed_default(written: Fragment) -> (Fragment, Fragment?)? {
   start = try note_starts(written).last()
   var note = try inside_brackets(written.skip(start))
-  if note_starts(note).first() is some(second) and is_optional_word(note.before(second).trim()) {
+  if note_starts(note).first() is some(second)
+      and is_optional_word(wraps.trim_end(note.before(second))) {
     rest = without_comma(note.skip(second))
     note = inside_brackets(rest) else rest
   }
@@ -61,7 +64,7 @@ fn without_optional(written: Fragment, keeps_arguments: Bool = false) -> Fragmen
     if start >= rest.text.size { continue }
     note = rest.skip(start)
     if not is_optional_word(inside_brackets(note) else without_comma(note)) { break }
-    is_call = note.text[0] == '(' and rest.text.get(start - 1) is not some(' ' | '\n' | ',')
+    is_call = note.text[0] == '(' and rest.text.get(start - 1) is not some(' ' | '\t' | '\n' | ',')
     if is_call and keeps_arguments { break }
     rest = before_note(rest, start)
   }
@@ -80,17 +83,23 @@ fn note_starts(written: Fragment) -> List<Int> {
 fn before_note(written: Fragment, start: Int) -> Fragment {
   require written.text.is_boundary(start) and start < written.text.size
 
-  head = written.before(start).trim_end()
-  if written.text[start] == '(' { (head.strip_suffix(",") else head).trim_end() } else { head }
+  head = wraps.trim_end(written.before(start))
+  if written.text[start] == '(' { wraps.trim_end(head.strip_suffix(",") else head) } else { head }
 }
 
-fn without_comma(note: Fragment) -> Fragment { (note.strip_prefix(",") else note).trim() }
+fn without_comma(note: Fragment) -> Fragment {
+  wraps.trim_start(note.strip_prefix(",") else note).trim_end()
+}
 
 // Returns none unless the note is one pair of round brackets, and perhaps a full stop.
 fn inside_brackets(note: Fragment) -> Fragment? {
   rest = try note.strip_prefix("(")
   close = try nesting.find_outer(rest.text, at => rest.text[at] == ')')
-  if rest.text[close..] is ")" | ")." { rest.before(close).trim() } else { none }
+  if rest.text[close..] is ")" | ")." {
+    wraps.trim_start(rest.before(close)).trim_end()
+  } else {
+    none
+  }
 }
 
 fn is_optional_word(note: Fragment) -> Bool {

@@ -55,14 +55,14 @@ fn read_section(comment: Comment, code_map: CodeMap, section: Section) -> List<E
   // Only NumPy indents a result's further paragraphs.
   is_one_result = is_result
     and heading.form is not :underlined
-    and items.any(item => read_item(heading, item) is none)
+    and items.any(item => read_item(comment, heading, item) is none)
   if is_one_result {
-    return [read_item(heading, content) else read_prose(heading, content)]
+    return [read_item(comment, heading, content) else read_prose(heading, content)]
   }
 
   items.map(item => {
     if is_remark(comment, heading, item) { return read_prose(heading, item) }
-    read_item(heading, item) else read_prose(heading, item)
+    read_item(comment, heading, item) else read_prose(heading, item)
   })
 }
 
@@ -122,7 +122,7 @@ fn split_items(
       or (not is_bulleted
         and (comment.lines[index - 1].indent > indent
           or text.text.contains(": ")
-          or read_item(heading, text) is not none))
+          or read_item(comment, heading, text) is not none))
 
     if not starts_item { continue }
     items.push(comment.between(start, line.start))
@@ -138,7 +138,7 @@ fn blank_entry(heading: Heading, item: Fragment) -> Entry {
 }
 
 // Returns none if the item doesn't begin with a name or a type.
-fn read_item(heading: Heading, item: Fragment) -> Entry? {
+fn read_item(comment: Comment, heading: Heading, item: Fragment) -> Entry? {
   claim if result is some(read) { read.content == item }
 
   blank = blank_entry(heading, item)
@@ -146,8 +146,9 @@ fn read_item(heading: Heading, item: Fragment) -> Entry? {
   text = bulleted else item
   is_numpy = heading.form is :underlined and bulleted is none
   match blank.role {
-    :parameter | :keyword => read_bold(blank, text) else read_named(blank, text, is_numpy)
-    :returned | :yielded => read_result(blank, text, is_numpy)
+    :parameter | :keyword =>
+      read_bold(comment, blank, text) else read_named(comment, blank, text, is_numpy)
+    :returned | :yielded => read_result(comment, blank, text, is_numpy)
     :error => read_error(blank, text)
     :reference => links.read_targets(blank, text, needs_separator: true)
     else => none
@@ -168,12 +169,12 @@ fn read_prose(heading: Heading, item: Fragment) -> Entry {
 }
 
 // Reads `name (type): text`, or NumPy's `name : type` with the text below it.
-fn read_named(blank: Entry, text: Fragment, is_numpy: Bool) -> Entry? {
+fn read_named(comment: Comment, blank: Entry, text: Fragment, is_numpy: Bool) -> Entry? {
   (names, after_names) = try syntax.cut_names(text, allows_spaces: true)
   bracketed = syntax.cut_declaration(skip_blanks(after_names), '(', ')')
   rest = bracketed?.1 else after_names
   if is_numpy and bracketed is none and skip_blanks(rest).strip_prefix(":") is some(typed) {
-    (type_name, description) = cut_type_line(typed)
+    (type_name, description) = cut_type_line(comment, blank, typed)
     return Entry { ..blank, names, type_name, description }
   }
 
@@ -184,33 +185,49 @@ fn read_named(blank: Entry, text: Fragment, is_numpy: Bool) -> Entry? {
 }
 
 // Reads `**name (type):** text`, whose stars aren't those of `**kwargs`.
-fn read_bold(blank: Entry, text: Fragment) -> Entry? {
+fn read_bold(comment: Comment, blank: Entry, text: Fragment) -> Entry? {
   bold = try text.strip_prefix("**")
   colon = try bold.text.find_bytes(":**")
-  named = try read_named(blank, bold.before(colon), is_numpy: false)
+  named = try read_named(comment, blank, bold.before(colon), is_numpy: false)
   if named.description?.is_empty() != true { return none }
   Entry { ..named, description: bold.skip(colon + ":**".size).trim() }
 }
 
-// A type ends with its line, unless a bracket is still open and is closed further on.
-fn cut_type_line(text: Fragment) -> (Fragment, Fragment) {
-  size = nesting.find_outer(text.text, at => text.text[at] == '\n') else text.text.size
+// A type ends with its line, unless a bracket is still open and is closed further on. After a
+// backslash, a parameter's also runs on to a line that's indented under its item.
+fn cut_type_line(comment: Comment, item: Entry, text: Fragment) -> (Fragment, Fragment) {
+  from text
+
+  size = nesting.find_outer(text.text, at => {
+    if text.text[at] != '\n' { return false }
+    runs_on = item.role is :parameter | :keyword
+      and text.text.get(at - 1) == '\\'
+      and is_indented_under(comment, item, text.start + at + 1)
+    not runs_on
+  }) else text.text.size
+
   (text.before(size), text.skip(size))
 }
 
+// Whether the line that holds an offset has text, further in than the item's first line.
+fn is_indented_under(comment: Comment, item: Entry, offset: Int) -> Bool {
+  line = comment.lines[comment.line_at(offset)]
+  not line.is_blank() and line.indent > comment.lines[comment.line_at(item.whole.start)].indent
+}
+
 // Reads `type: text` or `name (type): text`, or NumPy's `type` or `name : type`.
-fn read_result(blank: Entry, text: Fragment, is_numpy: Bool) -> Entry? {
+fn read_result(comment: Comment, blank: Entry, text: Fragment, is_numpy: Bool) -> Entry? {
   // A bracket that touches the first word, as in `tuple(int, str)`, is part of a type.
   if syntax.cut_names(text, allows_spaces: true) is some((_, rest))
       and not rest.text.starts_with("(")
-      and read_named(blank, text, is_numpy) is some(named)
+      and read_named(comment, blank, text, is_numpy) is some(named)
       and named.type_name is not none {
     // A result has one name, so `x, y` or `x=1` is kept as it's written.
     if named.names is [name] and name.default is none { return named }
     return Entry { ..named, names: [syntax.Name { bare: text.before(rest.start - text.start) }] }
   }
 
-  (line, below) = cut_type_line(text)
+  (line, below) = cut_type_line(comment, blank, text)
   size = syntax.find_unbracketed(line.text, at => {
     line.text[at] == ':' and line.text.get(at + 1) is none | some(' ')
   })

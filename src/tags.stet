@@ -10,6 +10,7 @@ import ./markers
 import ./nesting
 import ./notes
 import ./syntax { Name, cut_bracketed, cut_declaration, cut_term, without_separator }
+import ./wraps
 
 const name_bytes = ascii_set_where(c => c is 'a'..='z' | 'A'..='Z' | '0'..='9' | '_' | '-')
 const direction_marks = ascii_set(" ,/")
@@ -206,12 +207,14 @@ fn cut_at_full_stop(text: Fragment) -> (List<Name>, Fragment)? {
 
 // Splits `int, default 3 $count` before its name, but not `dir, defaults to the one in $HOME`.
 fn cut_noted_term(content: Fragment) -> (Fragment, Fragment)? {
-  line = content.before(content.text.find_or_end('\n'))
+  line = wraps.first_line(content)
   size = try nesting.find_outer(line.text, at => {
     line.text.bytes[at..] is [' ', '$' | '&' | '.', ..] and starts_with_variable(line.skip(at + 1))
   })
 
+  // A wrap counts as a space before a note, but not before the name.
   term = line.before(size).trim()
+  if wraps.trim_end(line.before(size)).end() < term.end() { return none }
   (bare, default) = notes.cut(term)
   if bare.end() == term.end() or not is_one_term(bare) { return none }
   if default is some(value) and value.end() == term.end() {

@@ -50,6 +50,11 @@ const shapes: List<(Text, Text, Text)> = [
   ("@param a", "[]", ""),
   (":param ", "f', ", "x"),
   (":param str", ", default b''", " x: one"),
+  ("Parameters\n---\nx : int", ", \\\n  optional", ""),
+  ("Parameters\n---\nx : int,", " \\\n", " (optional)"),
+  (":param int", ", \\\n optional", " x: one"),
+  ("", ":param int, \\\n", ""),
+  ("@param int", " \\\n (optional)", " $x"),
   ("@see ", `<a href="a">, `, "</a>"),
   ("@see ", "a, ", ""),
 ]
