@@ -30,6 +30,20 @@ test "a name that the signature has twice needs documenting once" {
   expect checked("_ a", "_ a _").is_clean()
 }
 
+test "a name may be documented as often as the signature has it" {
+  expect checked(each("_ a _", "a _"), "_ a _").is_clean()
+  expect checked("a", "_ a _") == Report { missing: ["_"] }
+
+  report = checked("_ a _ _", "_ a _")
+  expect places(report.repeated) == ["_@4"] and report == Report { repeated: report.repeated }
+}
+
+test "a name that the signature has twice has no order" {
+  report = checked("_ b a _", "_ a b _")
+  expect places(report.out_of_order) is ["b@2"] | ["a@3"]
+  expect report == Report { out_of_order: report.out_of_order }
+}
+
 test "a real name that can't be read is still found missing" {
   expect checked("a", "a (b,c)").missing == ["(b,c)"]
 }
