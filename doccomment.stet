@@ -56,7 +56,7 @@ pub fn check(parsed: Doc, parameter_names: [Text]) -> Report {
   spec real = signature.read(parameter_names)
 
   claim complaints.tells_missing(result, parsed, real)
-  claim complaints.tells_repeated(result, parsed)
+  claim complaints.tells_repeated(result, parsed, real)
   claim complaints.tells_stale(result, parsed, real)
   claim complaints.tells_out_of_order(result, parsed, real)
   claim complaints.blames_fewest(result, parsed, real)

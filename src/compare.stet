@@ -9,10 +9,11 @@ pub fn missing(documented: [Text], real: [Text]) -> List<Text> {
   real.filter(name => not known.has(name))
 }
 
-// Whether this is the first mention of a real parameter. Only those have an order to keep.
+// Whether this is the first mention of a name that the signature has just once. Only those have an
+// order to keep.
 pub spec fn has_order(documented: [Text], real: [Text], at: Int) -> Bool {
   0 <= at < documented.size
-    and real.has(documented[at])
+    and real.count_of(documented[at]) == 1
     and not documented[..at].has(documented[at])
 }
 
@@ -247,8 +248,6 @@ proof fn no_rise_is_longer(ranks: [Int?], lengths: [Int], is_moved: [Bool], end:
 
 // A comment that lists just the signature's parameters, in its order, gets no complaint.
 pub proof fn a_correct_comment_passes(names: [Text]) {
-  require every at, name in names { not names[..at].has(name) }
-
   claim missing(names, names).is_empty()
   claim every verdict in judge(names, names) { verdict is :fine }
 }

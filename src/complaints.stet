@@ -5,19 +5,25 @@ import ./doc { Doc }
 import ./signature { Real, Report }
 import ./source { Excerpt }
 
+// Each name that isn't documented is listed once, at its first place in the signature.
 pub spec fn tells_missing(report: Report, doc: Doc, real: [Real]) -> Bool {
-  report.missing == real_names(real).filter(name => not documented(doc).has(name))
+  names = real_names(real)
+  places = range_list(0, names.size).filter(at => {
+    not documented(doc).has(names[at]) and not names[..at].has(names[at])
+  })
+
+  report.missing == places.map(at => names[at])
 }
 
-pub spec fn tells_repeated(report: Report, doc: Doc) -> Bool {
-  report.repeated == names_at(doc, mentions(doc).filter(at => is_repeated(doc, at)))
+pub spec fn tells_repeated(report: Report, doc: Doc, real: [Real]) -> Bool {
+  report.repeated == names_at(doc, mentions(doc).filter(at => is_repeated(doc, real, at)))
 }
 
 pub spec fn tells_stale(report: Report, doc: Doc, real: [Real]) -> Bool {
   report.stale == names_at(doc, mentions(doc).filter(at => is_stale(doc, real, at)))
 }
 
-// Only first mentions of real names are blamed, and the rest of those are in the signature's order.
+// Only mentions that have an order are blamed, and the rest of those are in the signature's order.
 pub spec fn tells_out_of_order(report: Report, doc: Doc, real: [Real]) -> Bool {
   any is_moved: List<Bool> {
     explains_order(documented(doc), real_names(real), is_moved)
@@ -36,13 +42,16 @@ pub spec fn blames_fewest(report: Report, doc: Doc, real: [Real]) -> Bool {
   }
 }
 
-pub spec fn is_repeated(doc: Doc, at: Int) -> Bool {
-  documented(doc).get(at) is some(name) and documented(doc)[..at].has(name)
+// The name came earlier, and at least as many times as the signature has it.
+pub spec fn is_repeated(doc: Doc, real: [Real], at: Int) -> Bool {
+  documented(doc).get(at) is some(name)
+    and documented(doc)[..at].has(name)
+    and documented(doc)[..at].count_of(name) >= real_names(real).count_of(name)
 }
 
 pub spec fn is_stale(doc: Doc, real: [Real], at: Int) -> Bool {
   doc.parameters.get(at) is some(mention)
-    and not is_repeated(doc, at)
+    and not documented(doc)[..at].has(mention.name.text)
     and not real_names(real).has(mention.name.text)
     and not real_names(real).any(name => name.bytes == owner_of(mention.name.text))
     and not (mention.kind is :keyword and real.any(parameter => parameter.takes_any_keyword))

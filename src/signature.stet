@@ -52,7 +52,7 @@ pub fn read(parameter_names: [Text]) -> List<Real> {
 
 pub fn check(doc: Doc, real: [Real]) -> Report {
   claim tells_missing(result, doc, real)
-  claim tells_repeated(result, doc)
+  claim tells_repeated(result, doc, real)
   claim tells_stale(result, doc, real)
   claim tells_out_of_order(result, doc, real)
   claim blames_fewest(result, doc, real)
@@ -68,7 +68,7 @@ pub fn check(doc: Doc, real: [Real]) -> Report {
   for at, verdict in verdicts {
     spec done = range_list(0, at)
 
-    invariant report.repeated == names_at(doc, done.filter(i => is_repeated(doc, i)))
+    invariant report.repeated == names_at(doc, done.filter(i => is_repeated(doc, real, i)))
     invariant report.stale == names_at(doc, done.filter(i => is_stale(doc, real, i)))
     invariant report.out_of_order == names_at(doc, done.filter(i => is_moved[i]))
     invariant report.out_of_order.size == verdicts[..at].count_of(:out_of_order)
@@ -102,16 +102,16 @@ fn is_part_of_another(parameter: Parameter, owners: Set<Text>, takes_any_keyword
 pub proof fn a_correct_comment_is_clean(doc: Doc, real: [Real]) {
   require doc.parameters.size == real.size
   require every at, parameter in real { doc.parameters[at].name.text == parameter.name }
-  require every j in 0..real.size {
-    every i in 0..j { real[i].name != real[j].name }
-  }
 
   claim check(doc, real).is_clean()
 
   names = real.map(parameter => parameter.name)
   prove doc.parameters.map(parameter => parameter.name.text) == names
-  prove every at in 0..real.size { not is_repeated(doc, at) and not is_stale(doc, real, at) }
-  prove range_list(0, real.size).filter(at => is_repeated(doc, at)).is_empty()
+  prove every at in 0..real.size {
+    not is_repeated(doc, real, at) and not is_stale(doc, real, at)
+  }
+
+  prove range_list(0, real.size).filter(at => is_repeated(doc, real, at)).is_empty()
   none_moved = real.map(_ => false)
   prove compare.explains_order(names, names, none_moved)
   prove none_moved.count_of(true) == 0

@@ -80,14 +80,32 @@ test "a report matches a plain model, and blames as few as it can" (
   signature: List<Letter>,
 ) {
   documented: List<Text> = written.map(letter => copy letter.name)
-  real = distinct(signature.map(letter => copy letter.name))
+  real: List<Text> = signature.map(letter => copy letter.name)
+  expect_as_modeled(documented, real)
+  expect_as_modeled(documented, distinct(real))
+  expect checked(real.join(" "), real.join(" ")).is_clean()
+}
+
+fn expect_as_modeled(documented: [Text], real: [Text]) {
   report = checked(documented.join(" "), real.join(" "))
-  expect report.missing == real.filter(name => not documented.has(name))
+  expect report.missing == distinct(real).filter(name => not documented.has(name))
   expect report.stale.map(name => name.text)
     == distinct(documented).filter(name => not real.has(name))
-  expect report.repeated.size == documented.size - distinct(documented).size
 
-  shared = distinct(documented).filter(name => real.has(name))
+  // Each mention uses up one place in the signature, and a stale name has one place too.
+  var unused = copy real, repeated = List<Text>()
+  for name in documented { unused.push_unique(name) }
+  for at, name in documented {
+    if unused.find(name) is some(place) {
+      _ = unused.remove(place)
+    } else {
+      repeated.push("{name}@{at + 1}")
+    }
+  }
+
+  expect places(report.repeated) == repeated
+
+  shared = distinct(documented).filter(name => real.count(it => it == name) == 1)
   in_place = shared.filter(name => not report.out_of_order.any(moved => moved.text == name))
   expect in_place == real.filter(name => in_place.has(name))
   expect report.out_of_order.size == shared.size - common_length(shared, real)
