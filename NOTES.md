@@ -5,7 +5,6 @@
 - Should a tab after a gutter count from the gutter? Today ` *<tab>@param x` under ` * Adds.` is four columns in, so it's text and the parameter is missing. Counting less would read tags in code that's indented by a tab, as Go's is.
 - Should a line in a list of parameters be able to pass for one? Today a lone word that's wrapped without indentation does, outside bullets. It's then reported stale. Refusing it would lose a parameter that has no description.
 - Is `@param dir $HOME by default` about `dir`? Today it's PHPDoc's `$HOME`, of type `dir`. Likewise `@param [out] text` has a direction, and isn't JSDoc's optional `out`.
-- May a name that the signature has twice be documented twice? Today the second `_` for `f(_, a, _)` is repeated, only the first counts for the order, and an undocumented one is listed as missing twice.
 - When are tildes an underline? Today only under a title that begins with a letter, doesn't end in a colon and is no longer than they are. Others open a fence, which hides the parameters below it if it's never closed.
 - Should JSON write a shared description once? Today each name of `@param a,b,c text` gets a copy, so a hostile comment of 16 KB makes 33 MB of JSON.
 
@@ -43,7 +42,7 @@
 - Where nothing encloses a type, a default after a comma has to be told from prose. In `:param int, default: 3 x:`, a value that follows a colon has to begin as a literal does, or that colon closes the field. In PHPDoc's `@param int, default 3 $x`, it may also be any one word.
 - A literal is a number, a string, a symbol, a collection, or a constant such as `None` or `true`.
 - When parameters have moved, the fewest that explain the difference are reported as out of order.
-- Names are compared exactly, apart from marks such as `*`, `**`, `&` and `...`. A `$` is part of the name, and `self` is a name like any other. A name that the signature has twice, such as `_`, needs documenting once.
+- Names are compared exactly, apart from marks such as `*`, `**`, `&` and `...`. A `$` is part of the name, and `self` is a name like any other.
 - Several pairs of empty brackets are a mark too, as in `grid[][]`, unless the comment also documents that name with fewer.
 - In a field, `f':` is a name and its closing colon. It opens a Python string only where a default's value is due, or in `f':'`.
 - `options.limit` isn't stale while `options` is in the signature, but doesn't document it. A listed keyword argument isn't stale while the signature has `**kwargs`. Neither then has an order.

@@ -73,12 +73,12 @@ JSDoc's `[x]`, `[x=3]` and `{int=}` make a parameter optional too, as does `x?`.
 **No comment crashes it.** `parse`, `parse_as` and `check` never panic and never loop forever, whatever they're given. That doesn't cover running out of memory, or say how long a call takes.
 
 **The `Report` that `check` returns is right,** for any `Doc` and any names. src/complaints.stet has the exact terms.
-- `missing` is just the real names that aren't documented, in the signature's order.
-- `repeated` is just the mentions whose name came earlier.
+- `missing` is just the real names that aren't documented at all, each once, in the order of their first places in the signature.
+- `repeated` is just the mentions whose name came earlier, and at least as many times as the signature has it. So for `_, a, _`, `_` may be documented once or twice.
 - `stale` is just the first mentions that aren't a real name, a member of one, or a keyword argument while the signature takes any keyword.
-- `out_of_order` has only first mentions of real names. Without them the other such mentions are in the signature's order, and no fewer would do.
+- `out_of_order` has only first mentions of names that the signature has just once. Without them the other such mentions are in the signature's order, and no fewer would do.
 - Those three lists have the `Doc`'s own excerpts, in its order.
-- A `Doc` that lists just the signature's names, each once and in order, gets a clean report.
+- A `Doc` that lists just the signature's names, in order, gets a clean report, even if some of them are the same.
 
 That proof starts from the `Doc`, so it doesn't say that parsing found the right parameters. Each real name that has only ASCII letters, digits, `_` and `$` is proved to be compared as it's given. Reading any other, as in dropping the stars from `**kwargs` and seeing that it takes any keyword, is only tested.
 

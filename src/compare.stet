@@ -3,10 +3,30 @@
 pub type Verdict = fine | repeated | stale | out_of_order
 
 pub fn missing(documented: [Text], real: [Text]) -> List<Text> {
-  claim result == real.filter(name => not documented.has(name))
+  claim result == missing_before(documented, real, real.size)
 
-  known = Set.of(documented)
-  real.filter(name => not known.has(name))
+  var known = Set.of(documented), names = List<Text>()
+  for at, name in real {
+    invariant names == missing_before(documented, real, at)
+    invariant every other: Text {
+      known.has(other) == (documented.has(other) or real[..at].has(other))
+    }
+
+    if known.has(name) { continue }
+    known.add(name)
+    names.push(name)
+  }
+
+  names
+}
+
+// Each name in `real[..end]` that isn't documented, once and at its first place.
+pub spec fn missing_before(documented: [Text], real: [Text], end: Int) -> [Text] {
+  require 0 <= end <= real.size
+
+  range_list(0, end)
+    .filter(at => not documented.has(real[at]) and not real[..at].has(real[at]))
+    .map(at => real[at])
 }
 
 // Whether this is the first mention of a name that the signature has just once. Only those have an
@@ -35,15 +55,27 @@ pub spec fn explains_order(documented: [Text], real: [Text], is_moved: [Bool]) -
 // Returns a verdict on each documented name.
 pub fn judge(documented: [Text], real: [Text]) -> List<Verdict> {
   claim result.size == documented.size
-  claim every at, name in documented { (result[at] is :repeated) == documented[..at].has(name) }
+  claim every at, name in documented {
+    (result[at] is :repeated)
+      == (documented[..at].has(name) and documented[..at].count_of(name) >= real.count_of(name))
+  }
+
   claim every at, name in documented {
     (result[at] is :stale) == (not real.has(name) and not documented[..at].has(name))
   }
 
-  // The names that pass are in the signature's order.
+  // Only names that have an order can break it, and those that pass are in the signature's order.
+  claim every at, verdict in result {
+    verdict is not :out_of_order or has_order(documented, real, at)
+  }
+
   claim every j in 0..documented.size {
     every i in 0..j {
-      if result[i] is :fine and result[j] is :fine { precedes(real, documented[i], documented[j]) }
+      if has_order(documented, real, i) and has_order(documented, real, j) {
+        result[i] is :out_of_order
+          or result[j] is :out_of_order
+          or precedes(real, documented[i], documented[j])
+      }
     }
   }
 
@@ -67,10 +99,12 @@ pub fn judge(documented: [Text], real: [Text]) -> List<Verdict> {
     }
   }
 
-  first_mentions = first_places(documented)
+  earlier = earlier_counts(documented)
+  real_counts = counts(real)
+  times_real = documented.map(name => real_counts.get(name) else 0)
   real_places = first_places(real)
   ranks = List.filled_by(documented.size, at => {
-    if first_mentions.get(documented[at]) == at { real_places.get(documented[at]) } else { none }
+    if earlier[at] == 0 and times_real[at] == 1 { real_places.get(documented[at]) } else { none }
   })
 
   prove every other: List<Bool> {
@@ -79,13 +113,42 @@ pub fn judge(documented: [Text], real: [Text]) -> List<Verdict> {
 
   is_moved = fewest_to_move(ranks)
   verdicts = List.filled_by(documented.size, at => {
-    if first_mentions.get(documented[at]) != at { return Verdict.repeated }
-    if ranks[at] is none { :stale } else if is_moved[at] { :out_of_order } else { :fine }
+    if earlier[at] >= max(times_real[at], 1) { return Verdict.repeated }
+    if times_real[at] == 0 { :stale } else if is_moved[at] { :out_of_order } else { :fine }
   })
 
   prove every at, verdict in verdicts { (verdict is :out_of_order) == is_moved[at] }
   prove verdicts.count_of(:out_of_order) == is_moved.count_of(true)
   verdicts
+}
+
+fn counts(names: [Text]) -> Map<Text, Int> {
+  claim every name: Text { (result.get(name) else 0) == names.count_of(name) }
+
+  var seen = Map<Text, Int>()
+  for at, name in names {
+    invariant every other: Text { (seen.get(other) else 0) == names[..at].count_of(other) }
+
+    seen.increment(name)
+  }
+
+  seen
+}
+
+// How many times each name has come before.
+fn earlier_counts(names: [Text]) -> List<Int> {
+  claim result.size == names.size
+  claim every at, name in names { result[at] == names[..at].count_of(name) }
+
+  var seen = Map<Text, Int>(), earlier = List<Int>()
+  for at, name in names {
+    invariant every other: Text { (seen.get(other) else 0) == names[..at].count_of(other) }
+
+    earlier.push(seen.get(name) else 0)
+    seen.increment(name)
+  }
+
+  earlier
 }
 
 fn first_places(names: [Text]) -> Map<Text, Int> {

@@ -5,14 +5,8 @@ import ./doc { Doc }
 import ./signature { Real, Report }
 import ./source { Excerpt }
 
-// Each name that isn't documented is listed once, at its first place in the signature.
 pub spec fn tells_missing(report: Report, doc: Doc, real: [Real]) -> Bool {
-  names = real_names(real)
-  places = range_list(0, names.size).filter(at => {
-    not documented(doc).has(names[at]) and not names[..at].has(names[at])
-  })
-
-  report.missing == places.map(at => names[at])
+  report.missing == compare.missing_before(documented(doc), real_names(real), real.size)
 }
 
 pub spec fn tells_repeated(report: Report, doc: Doc, real: [Real]) -> Bool {

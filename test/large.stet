@@ -84,4 +84,7 @@ fn main() {
   names = List.filled_by(100_000, at => "x{at}")
   report = run(names.reversed().map(name => "@param {name}").join("\n"), names)
   if report.out_of_order.size != names.size - 1 { fail WrongReport {} }
+
+  unnamed = names.map(_ => copy "_")
+  if not run("@param _\n".repeat(unnamed.size), unnamed).is_clean() { fail WrongReport {} }
 }
