@@ -107,6 +107,10 @@ pub fn judge(documented: [Text], real: [Text]) -> List<Verdict> {
     if earlier[at] == 0 and times_real[at] == 1 { real_places.get(documented[at]) } else { none }
   })
 
+  prove every at, rank in ranks {
+    rank == if has_order(documented, real, at) { real.find(documented[at]) } else { none }
+  }
+
   prove every other: List<Bool> {
     if explains_order(documented, real, other) { others_rise(ranks, other) }
   }

@@ -52,7 +52,7 @@ pub spec fn is_stale(doc: Doc, real: [Real], at: Int) -> Bool {
 }
 
 // This is `options` for `options.limit` or `options[0]`, and `.data` for `.data`.
-spec fn owner_of(name: [u8]) -> [u8] {
+pub spec fn owner_of(name: [u8]) -> [u8] {
   dots = name.find_where(byte => byte != '.') else name.size
   size = name[dots..].find_where(byte => byte is '.' | '[') else return name
   name[..dots + size]

@@ -82,6 +82,7 @@ fn note_starts(written: Fragment) -> List<Int> {
 // A bracket may have a comma before it too, as in `int, (optional)`.
 fn before_note(written: Fragment, start: Int) -> Fragment {
   require written.text.is_boundary(start) and start < written.text.size
+  claim result.start == written.start and result.is_part_of(written)
 
   head = wraps.trim_end(written.before(start))
   if written.text[start] == '(' { wraps.trim_end(head.strip_suffix(",") else head) } else { head }

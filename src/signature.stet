@@ -90,12 +90,15 @@ pub fn check(doc: Doc, real: [Real]) -> Report {
 
 // `options.limit` is a part of `options`, and a keyword argument is a part of `**kwargs`.
 fn is_part_of_another(parameter: Parameter, owners: Set<Text>, takes_any_keyword: Bool) -> Bool {
-  name = parameter.name.text
+  owners.has(owner(parameter.name.text)) or (takes_any_keyword and parameter.kind is :keyword)
+}
 
-  // The dot that begins `.data` is part of its name.
+// The dot that begins `.data` is part of its name.
+fn owner(name: Str) -> Str {
+  claim result.bytes == complaints.owner_of(name)
+
   dots = name.bytes.skip(0, ".")
-  owner = name[..dots + name.bytes[dots..].find_in_or_end(member_starts)]
-  owners.has(owner) or (takes_any_keyword and parameter.kind is :keyword)
+  name[..dots + name.bytes[dots..].find_in_or_end(member_starts)]
 }
 
 // A comment that lists just the signature's parameters, in its order, gets a clean report.

@@ -18,6 +18,8 @@ pub fn trim_start(part: Fragment) -> Fragment {
 
 // Like `Fragment.trim_end`, but wraps count as white space.
 pub fn trim_end(part: Fragment) -> Fragment {
+  claim result.start == part.start and result.is_part_of(part)
+
   var rest = part.trim_end()
   while rest.strip_suffix("\\") is some(before) and part.text.get(rest.text.size) == '\n' {
     decreases rest.text.size
