@@ -1,31 +1,25 @@
 # Notes
 
 ## Open questions
-- Is a default a note when no type comes before it, as in Google's `x (default=3)`? It's taken to be one, in every convention, as a lone `optional` is. But `default dict` is a type: after just a space, the value has to begin as a literal does.
-- Should a tab after a gutter count from the gutter? Today ` *<tab>@param x` under ` * Adds.` is four columns in, so it's text and the parameter is missing. Counting less would read tags in code that's indented by a tab, as Go's is.
-- Should a line in a list of parameters be able to pass for one? Today a lone word that's wrapped without indentation does, outside bullets. It's then reported stale. Refusing it would lose a parameter that has no description.
-- Is `@param dir $HOME by default` about `dir`? Today it's PHPDoc's `$HOME`, of type `dir`. Likewise `@param [out] text` has a direction, and isn't JSDoc's optional `out`.
-- When are tildes an underline? Today only under a title that begins with a letter, doesn't end in a colon and is no longer than they are. Others open a fence, which hides the parameters below it if it's never closed.
-- Should JSON write a shared description once? Today each name of `@param a,b,c text` gets a copy, so a hostile comment of 16 KB makes 33 MB of JSON.
+None.
 
 ## Rules that must always hold
 1. Whatever looks like a tag inside my code example stays in the example.
 2. Nothing that I wrote is lost: a tag or a section that isn't understood is kept with its text, and so is every word of my type and my default. Each word stays with the entry that I wrote it for.
-3. I get the same parameters in the same order, whichever convention I write in, each with the same type, optionality and default.
+3. I get the same parameters in the same order, whichever convention I write in, each with the same type, optionality and default. A name that's read in one convention is read the same in all three.
 4. Every position points at the very text that it's given for.
-5. I'm told of every parameter that's missing, repeated, out of order or no longer there, and a correct comment gets no complaint.
+5. I'm told of every parameter that's missing, repeated, out of order or no longer there, and within README.md's limits a correct comment gets no complaint.
 6. No comment, however broken, crashes or hangs my editor.
 
 ## Other rules
 - The convention with the most parameter entries wins, then the one with the most known entries, then the most entries of any kind. A tie goes to tags, then fields. Plain prose has none. In a comment that mixes conventions, the others' markers stay in the text around them.
 - A tag, field or heading starts its line. One that's indented four columns past the comment's first line, or past the tag or field before it, is text. Tab stops are four columns apart.
-- As in Python, the margin of a docstring or of bare text comes from the lines after the first. If the first is a label, such as `Args:`, the others may all be indented under it. They are if they stand further in than the closing delimiter, or if that has no line of its own. In a docstring whose closing quotes have none, only a known heading, an example's label or a line that ends in `::` is such a label. Elsewhere, capitalized words and a colon make one too.
+- As in Python, the margin of a docstring or of bare text comes from the lines after the first. If the first is a label, such as `Args:`, the others may all be indented under it. They are if they stand further in than the closing delimiter, or if that has no line of its own. README.md's limits say what's a label where it has none. Where it has one, capitalized words and a colon make a label, as do an example's label and a final `::`.
 - Text comes back with LF line ends, and with no white space at the ends of its lines.
 - An entry's span runs from its marker, or from the start of its item in a section, to the end of its text. It covers all of the entry's parts, with any indentation that they keep, apart from what a separate `:type:` or `:rtype:` gave it, and the heading that names an unread item of a section.
 - The summary is the first paragraph of `@brief` or its like, or else of the prose, up to any code.
 - A tag runs to the next tag. A field or an indented section ends where a paragraph is no longer indented under it, and what follows is more description.
 - In a section that opens with a bullet, an item runs to the next bullet or paragraph. In any other, a line that's not indented further is a new item if it reads as one.
-- Under an underlined heading for parameters or keyword arguments, an item that follows a blank line and opens with exactly `Note:`, `Notes:`, `NOTE:`, `Warning:` or `TODO:` goes into `unknown`. It ends as any other item does.
 - A doctest ends at a blank line. A fence that's never closed takes the rest of the comment, while an unclosed `<pre>` or `@code` isn't code. Nor is one that opens again before it's closed, unless it's alone on its line and the second follows text that doesn't end in a colon.
 - A `<pre>` or `@code` opens nothing if it's in backticks or `{@code}`, or if quotes, `<code>` or `<tt>` hold just it.
 - A fence may follow other text, such as `@example` or `Like so:`, if the next fence closes it. `@code` may follow a colon or end its line. Either of `@endcode` and `\endcode` closes it.
@@ -36,6 +30,8 @@
 - In a section, `out (int): text` is a result with a name, while `list(int): text`, with no space, has only a type.
 - After a tag's `$variable`, one full stop before white space or the end is a separator, as a comma is. In `$x=1.` it's part of the default.
 - Javadoc's `@param <T>`, a `:type:` that has no parameter, and `None` under a heading for parameters or errors go into `unknown`.
+- With no type before it, a default's value that follows just a space has to begin as a literal does, so `default dict` is a type.
+- A type that stands bare before its name, as in `:param int x:` or `@param int $x`, may be wrapped with a backslash before a note. The name has to be on the type's last line.
 - A bracket that holds more than notes, such as `(optional, by name)`, stays in the type and doesn't make the parameter optional. After a comma, `default:` with no value does, and gives no default.
 - A default that isn't in brackets runs to the end of the type, less a final `optional`. If a type has two defaults, the one that isn't read stays in the type or in the value. If the name has a different default, as in `[x=4]`, that one is read and the type stays whole.
 - In a type, a bracket may be closed by another kind, as in `[0, 1)`. A bracket or a quote that's never closed is an ordinary character, and a string ends on its own line.

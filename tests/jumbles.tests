@@ -91,6 +91,8 @@ const tails: List<Text> = [
   "\u{a0}",
   ", optional",
   ", default ",
+  ", \\\n  optional",
+  " \\\n  ",
   " (optional",
   "(Default=",
   "'",
