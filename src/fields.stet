@@ -74,6 +74,8 @@ fn find_fields(comment: Comment, code_map: CodeMap) -> List<Field> {
 
   var fields = List<Field>()
   for index in 0..comment.lines.size {
+    invariant every field in fields { field.line < index }
+
     if not markers.may_hold_marker(comment, code_map, index, fields.last()?.line) { continue }
     fields.push(field_at(comment, index) else continue)
   }
@@ -203,7 +205,8 @@ fn end_of(comment: Comment, code_map: CodeMap, field: Field, next_field: Int) ->
 }
 
 fn read_parts(field: Field, whole: Fragment) -> Entry {
-  proved require field.opens(whole)
+  proved require whole.can_cut_at(field.name.end())
+  proved require field.role is :unknown or whole.can_cut_at(field.argument.end() + 1)
   claim result.content.is_part_of(whole)
 
   item = markers.labeled(field.role, whole, field.name)
