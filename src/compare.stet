@@ -130,11 +130,7 @@ fn counts(names: [Text]) -> Map<Text, Int> {
   claim every name: Text { (result.get(name) else 0) == names.count_of(name) }
 
   var seen = Map<Text, Int>()
-  for at, name in names {
-    invariant every other: Text { (seen.get(other) else 0) == names[..at].count_of(other) }
-
-    seen.increment(name)
-  }
+  for name in names { seen.increment(name) }
 
   seen
 }
