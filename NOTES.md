@@ -1,7 +1,8 @@
 # Notes
 
 ## Open questions
-None.
+- **May a repair give a stray `:type x:` its parameter?** With no `:param x:`, that field is in `unknown`. Once `x` is added or renamed into place, it reads as the type of `x`, which isn't quite "as before". Refusing would turn away an ordinary comment, so the repair goes ahead. For the same reason it fills an `Args:` that has nothing under it.
+- **Does an entry with no order follow one in another section?** Here it doesn't. Otherwise, sorting `Args:` would pull the entries out of a `Keyword Args:` below it, and be refused.
 
 ## Rules that must always hold
 1. Whatever looks like a tag inside my code example stays in the example.
@@ -9,7 +10,11 @@ None.
 3. I get the same parameters in the same order, whichever convention I write in, each with the same type, optionality and default. A name that's read in one convention is read the same in all three.
 4. Every position points at the very text that it's given for.
 5. I'm told of every parameter that's missing, repeated, out of order or no longer there, and within README.md's limits a correct comment gets no complaint.
-6. No comment, however broken, crashes or hangs my editor.
+6. No comment, however broken, crashes or hangs my editor, whether it's parsed, checked or repaired.
+7. My repaired comment draws no complaint, apart from stale names while the signature takes any keyword, and repairing it again changes nothing. A clean comment comes back byte for byte.
+8. A repair loses nothing. Apart from renamed names and emptied headings, every entry, example and stretch of prose reads as before, or is handed back as removed.
+9. A repair's edits make its text. They're in order, never overlap, and touch no line that needn't change.
+10. A repair is refused only if an entry would be split or change section, a name wouldn't read back, or rule 7 or 8 would be broken. An ordinary comment never meets the last.
 
 ## Other rules
 - The convention with the most parameter entries wins, then the one with the most known entries, then the most entries of any kind. A tie goes to tags, then fields. Plain prose has none. In a comment that mixes conventions, the others' markers stay in the text around them.
@@ -42,3 +47,9 @@ None.
 - Several pairs of empty brackets are a mark too, as in `grid[][]`, unless the comment also documents that name with fewer.
 - In a field, `f':` is a name and its closing colon. It opens a Python string only where a default's value is due, or in `f':'`.
 - `options.limit` isn't stale while `options` is in the signature, but doesn't document it. A listed keyword argument isn't stale while the signature has `**kwargs`. Neither then has an order.
+- A rename's names may have marks, as the signature's do, and those are dropped. A name that the signature has, such as R's `x.min`, isn't renamed as a member of `x`.
+- For a repair, a `:type x:` is a separate type of the entry for `x` even if that has a type already, or several names. It's next to the entry if only blank lines and removed entries are between them.
+- An entry's names are never reordered, so `y, x : int` against `x, y` would have to be split.
+- A missing name that the signature has twice gets one entry. New entries that go to the same place are in the signature's order.
+- A new entry has to read back as just its name, so a name is refused if part of it would become a type or a description, or if it holds the comment's closing delimiter.
+- Two stretches of prose still read as before if removing what stood between them makes them paragraphs of one.
