@@ -195,7 +195,7 @@ spec fn others_rise(ranks: [Int?], is_moved: [Bool]) -> Bool {
 
 // Marks the ranks that a longest increasing subsequence leaves out, so that one name that has moved
 // doesn't put the blame on all those that it passed.
-fn fewest_to_move(ranks: [Int?]) -> List<Bool> {
+pub fn fewest_to_move(ranks: [Int?]) -> List<Bool> {
   claim others_rise(ranks, result)
   claim every at, rank in ranks { rank is not none or not result[at] }
   claim every other: List<Bool> {

@@ -32,6 +32,13 @@ pub fn Fragment.skip(self, size: Int) -> Fragment {
   Fragment { text: @text[size..], start: @start + size }
 }
 
+// Returns what's before an offset in the comment, and the rest. The offset needn't be in the
+// fragment, as one of the two may be empty.
+pub fn Fragment.cut_at(self, offset: Int) -> (Fragment, Fragment) {
+  size = if offset < @start { 0 } else { @text.first_bytes(offset - @start).size }
+  (@before(size), @skip(size))
+}
+
 pub fn Fragment.trim_start(self) -> Fragment { @skip(@text.size - @text.trim_start().size) }
 
 pub fn Fragment.trim_end(self) -> Fragment { @before(@text.trim_end().size) }
