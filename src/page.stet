@@ -1,0 +1,185 @@
+// A comment as rows that can be rearranged, and then written back between its delimiters.
+
+import ./comment { Comment, Line }
+import ./decoration { Indent }
+import ./edits { NewLine }
+import ./fragment { Fragment }
+import ./syntax { blanks }
+
+// A line without the comment's delimiters. `lead` is its gutter and indentation, and `origin` is
+// the index of the comment's line that it came from.
+pub data Row {
+  lead: Text,
+  text: Text,
+  trail: Text = "",
+  origin: Int? = none,
+  is_fixed: Bool = false,
+}
+
+pub fn Row.is_blank(self) -> Bool { @text.is_empty() }
+
+pub fn Row.blank(lead: Str) -> Row { Row { lead: lead.trim_end(), text: "" } }
+
+// Line comments and bare text are `open`, as they have no delimiters.
+type Frame = block | quotes | open
+
+pub type Page {
+  pub readonly lines: List<Fragment>,  // As they're written, without their line ends.
+  pub readonly rows: List<Row>,
+  pub readonly line_end: Text,
+  pub readonly margin: Text,  // The lead of a line that isn't indented.
+  frame: Frame,
+  opening: Text,      // What stands before the first line's text.
+  closing: Text,      // The closing delimiter, unless it has a row of its own.
+  indentation: Text,  // That of the comment itself.
+}
+
+// `indentation` is only used if no line shows it.
+pub fn Page.new(raw: Str, comment: Comment, indentation: Str) -> Page {
+  from raw
+
+  file = Fragment { text: raw, start: 0 }
+  raw_lines = (file.strip_prefix("\u{feff}") else file).lines()
+  first = raw_lines.partition_point(line => line.end() < comment.lines[0].margin)
+  lines = raw_lines[first..].first_items(comment.lines.size)
+    .map(line => { line.strip_suffix("\r") else line })
+
+  var rows = List.filled_by(lines.size, index => row_of(lines[index], comment.lines[index], index))
+  opening = copy rows[0].lead
+  frame = frame_of(opening)
+
+  // A raw comment often begins at its delimiter, so a first line at the left edge shows nothing.
+  is_shown = first > 0 or not leading_blanks(opening).is_empty()
+  outer = leading_blanks(if is_shown { opening } else { indentation })
+  margin = margin_of(comment, lines, frame, outer)
+  (_, past_margin) = lines[0].cut_at(comment.lines[0].margin)
+  rows[0].lead = margin + past_margin.cut_at(comment.lines[0].start).0.text
+
+  var closing = ""
+  edit last = rows[rows.size - 1]
+  if not last.trail.trim().is_empty() and (lines.size == 1 or not last.is_blank()) {
+    closing = replace(edit last.trail, "")
+  }
+
+  Page {
+    lines,
+    rows,
+    line_end: line_end_of(raw),
+    margin,
+    frame,
+    opening,
+    closing,
+    indentation: outer,
+  }
+}
+
+fn row_of(written: Fragment, line: Line, index: Int) -> Row {
+  (lead, rest) = written.cut_at(line.start)
+  (text, trail) = rest.cut_at(line.end)
+  Row { lead: lead.text, text: text.text, trail: trail.text, origin: index, is_fixed: true }
+}
+
+fn frame_of(opening: Str) -> Frame {
+  if opening.contains("/*") { return :block }
+  if opening.contains(`"""`) or opening.contains("'''") { :quotes } else { :open }
+}
+
+fn line_end_of(raw: Str) -> Text {
+  at = raw.bytes.find_where(byte => byte is '\r' | '\n') else return "\n"
+  if raw[at] == '\n' { "\n" } else if raw.get(at + 1) == '\n' { "\r\n" } else { "\r" }
+}
+
+fn leading_blanks(text: Str) -> Str { text[..text.bytes.skip(0, blanks)] }
+
+fn margin_of(comment: Comment, lines: [Fragment], frame: Frame, outer: Str) -> Text {
+  // A later line with no text may still have a gutter or the closing delimiter.
+  shown = lines[1..].first_where(line => not line.is_blank()).map(line => leading_blanks(line.text))
+  if least_indented(comment, lines) is some((lead, indent)) {
+    // Under an opening such as `Args:`, no line need be at the margin.
+    is_hidden = lead.is_empty() and indent > decoration.indent_of(outer)
+    return if is_hidden and not comment.lines[lines.size - 1].is_blank() { outer } else { lead }
+  }
+
+  match frame {
+    :block => "{shown else "{outer} "}* "
+    :quotes => shown else outer
+    :open => "{shown else outer}{marker_of(comment, lines)}"
+  }
+}
+
+// The margin and the indentation of the later line that best shows where the margin is.
+fn least_indented(comment: Comment, lines: [Fragment]) -> (Str, Indent)? {
+  from lines
+
+  var margins = List<(Str, Indent)>()
+  for index in 1..lines.size {
+    line = comment.lines[index]
+    if not line.is_blank() {
+      margins.push((lines[index].cut_at(line.margin).0.text, line.indent))
+    }
+  }
+
+  margins.min_by(((lead, indent)) => (lead.trim().is_empty(), indent))
+}
+
+// A line comment's marker with the space after it, or nothing for bare text.
+fn marker_of(comment: Comment, lines: [Fragment]) -> Text {
+  first = comment.lines[0]
+  if not first.is_blank() { return lines[0].cut_at(first.margin).0.text.trim_start() }
+  marked = lines.first_where(line => not line.is_blank()) else return ""
+  "{marked.text.trim()} "
+}
+
+// Puts the delimiters around some rows.
+pub fn Page.write(self, rows: [Row]) -> List<NewLine> {
+  var lines = rows.map(row => {
+    NewLine { text: row.lead + row.text + row.trail, origin: row.origin, is_fixed: row.is_fixed }
+  })
+
+  // The opening delimiter stays on its line, even if the text that followed it is gone.
+  if rows.first() is some(first)
+      and (@frame is :open or first.origin is none or has_line(rows, 0)) {
+    lines[0].text = @first_lead(first) + first.text + first.trail
+  } else if @frame is not :open {
+    lines.insert(0, NewLine { text: @opening.trim_end(), origin: 0, is_fixed: false })
+  }
+
+  if @closing.is_empty() { return lines }
+  if rows.is_empty() and @lines.size == 1 {
+    lines[0].text = @opening + @closing.trim_start()
+  } else if rows.last() is some(last) and @ends_beside_closing(rows, last) {
+    edit text = lines[lines.size - 1].text
+    text.truncate(text.size - last.trail.size)
+    text.add(@closing)
+  } else {
+    text = @closing_lead() + @closing.trim_start()
+    lines.push(NewLine { text, origin: none, is_fixed: false })
+  }
+
+  lines
+}
+
+fn has_line(rows: [Row], index: Int) -> Bool { rows.any(row => row.origin == index) }
+
+fn Page.first_lead(self, first: Row) -> Str {
+  if first.is_blank() and @lines.size == 1 { return @opening.trim_end() }
+  if @frame is not :open or first.origin == 0 { return @opening }
+  if leading_blanks(@opening).is_empty() { first.lead.trim_start() } else { first.lead }
+}
+
+// The closing delimiter stays beside the last line, or beside an entry that has taken its place.
+fn Page.ends_beside_closing(self, rows: [Row], last: Row) -> Bool {
+  if last.origin == @lines.size - 1 { return true }
+
+  // Python would take either of these together with the closing quotes.
+  is_unsafe = last.text.ends_with(@closing.first_bytes(1)) or last.text.ends_with("\\")
+  last.origin is not none
+    and has_line(rows, @lines.size - 1)
+    and not (@frame is :quotes and is_unsafe)
+}
+
+// The star of `*/` lines up with the gutter, or else with that of `/*`.
+fn Page.closing_lead(self) -> Text {
+  if @frame is :quotes { return @margin }
+  if @margin.has('*') { leading_blanks(@margin) } else { "{@indentation} " }
+}
