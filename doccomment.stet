@@ -1,17 +1,17 @@
-// Parses a documentation comment that's written with tags, headed sections or a field list, and
-// checks it against the signature that it describes.
+// Parses a documentation comment that's written with tags, headed sections or a field list,
+// checks it against the signature that it describes, and repairs it to fit.
 
 pub module
 
 // An editor parses every half-typed comment.
 must not panic
 
-import ./src/assemble { assemble }
-import ./src/code
-import ./src/comment { Comment }
 import ./src/complaints
-import ./src/detect
 import ./src/doc
+import ./src/edits
+import ./src/parser
+import ./src/renaming
+import ./src/repairs
 import ./src/signature
 import ./src/source
 
@@ -29,25 +29,23 @@ pub type Code = doc.Code
 pub type Reference = doc.Reference
 pub type Unknown = doc.Unknown
 pub type Report = signature.Report
+pub type Rename = renaming.Rename
+pub type Edit = edits.Edit
+pub type Repair = repairs.Repair
+pub type Refusal = repairs.Refusal
 
 // Reads one comment, with or without its delimiters. Any text can be read, so this never fails.
 pub fn parse(raw: Str) -> Doc {
   claim terminates
 
-  comment = Comment(raw)
-  code_map = code.find(comment)
-  reading = detect.best_reading(comment, code_map)
-  assemble(comment, code_map, reading.convention, reading.entries)
+  parser.parse(raw)
 }
 
 // Reads a comment in a convention that the caller has chosen.
 pub fn parse_as(raw: Str, convention: Convention) -> Doc {
   claim terminates
 
-  comment = Comment(raw)
-  code_map = code.find(comment)
-  reading = detect.read_as(comment, code_map, convention)
-  assemble(comment, code_map, reading.convention, reading.entries)
+  parser.parse_as(raw, convention)
 }
 
 // Compares a Doc's parameters with the real ones, which are given in the signature's order. Names
@@ -63,4 +61,9 @@ pub fn check(parsed: Doc, parameter_names: [Text]) -> Report {
   claim terminates
 
   signature.check(parsed, signature.read(parameter_names))
+}
+
+// Mends a comment so that `check` has no complaint about it.
+pub fn repair(raw: Str, parameter_names: [Text], renames: [Rename] = []) -> Repair fails Refusal {
+  repairs.repair(raw, parameter_names, renames)
 }

@@ -31,7 +31,11 @@ pub data Entry {
 
   // The part of an example that can't be another convention's entries.
   surely_example: Fragment? = none,
+  separate_type: SeparateType? = none,
 }
+
+// Where an entry's type came from, if it had an entry of its own. `:rtype:` has no name.
+pub data SeparateType { whole: Fragment, name: Fragment? }
 
 pub fn Entry.prose(text: Fragment) -> Entry {
   Entry { role: :prose, whole: text, label: text.before(0), content: text }

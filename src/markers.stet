@@ -2,7 +2,7 @@
 
 import ./code { CodeMap }
 import ./comment { Comment }
-import ./entry { Entry, Role }
+import ./entry { Entry, Role, SeparateType }
 import ./fragment { Fragment }
 
 // As in Markdown, text that's indented this far is code or a continuation.
@@ -62,6 +62,8 @@ pub fn attach_types(take entries: List<Entry>) -> List<Entry> {
       at > 0 and entries[at - 1].type_name is none and subject(entries[at - 1]) == about
     owner = if follows_owner { at - 1 } else { waiting.first() else continue }
     entries[owner].type_name = entries[at].type_name
+    name = entries[at].names.first()?.bare
+    entries[owner].separate_type = SeparateType { whole: entries[at].whole, name }
     is_attached[at] = true
   }
 

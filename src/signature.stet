@@ -42,12 +42,14 @@ pub fn read(parameter_names: [Text]) -> List<Real> {
     }
   }
 
-  parameter_names.map(written => {
-    whole = Fragment { text: written, start: 0 }
-    name = syntax.read_name(whole) else return Real { name: written, takes_any_keyword: false }
-    bare = array_names.without_mark(name.bare)
-    Real { name: bare.text, takes_any_keyword: name.kind is :variadic_keywords }
-  })
+  parameter_names.map(written => read_one(written))
+}
+
+pub fn read_one(written: Str) -> Real {
+  whole = Fragment { text: written, start: 0 }
+  name = syntax.read_name(whole) else return Real { name: written, takes_any_keyword: false }
+  bare = array_names.without_mark(name.bare)
+  Real { name: bare.text, takes_any_keyword: name.kind is :variadic_keywords }
 }
 
 pub fn check(doc: Doc, real: [Real]) -> Report {
@@ -94,7 +96,7 @@ fn is_part_of_another(parameter: Parameter, owners: Set<Text>, takes_any_keyword
 }
 
 // The dot that begins `.data` is part of its name.
-fn owner(name: Str) -> Str {
+pub fn owner(name: Str) -> Str {
   claim result.bytes == complaints.owner_of(name)
 
   dots = name.bytes.skip(0, ".")
