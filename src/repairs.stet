@@ -2,14 +2,16 @@
 // checked before it's returned.
 
 import json { Json }
+import ./audit { Allowance }
 import ./code
 import ./comment { Comment }
 import ./detect
 import ./doc { Doc }
 import ./edits { Edit }
+import ./entry { Entry }
 import ./page { Page }
 import ./parser { parse }
-import ./renaming { Rename }
+import ./renaming { Rename, Spellings }
 import ./signature { Real }
 import ./source { Excerpt }
 
@@ -48,7 +50,8 @@ pub fn repair(raw: Str, names: [Text], renames: [Rename]) -> Repair fails Refusa
   comment = Comment(raw)
   reading = detect.best_reading(comment, code.find(comment))
   page = Page(raw, comment, "")
-  spellings = renaming.resolve(renames, doc, real, signature.check(doc, real))
+  report = signature.check(doc, real)
+  spellings = renaming.resolve(renames, doc, real, report)
   renamed = renaming.in_doc(spellings, doc)
   rows = renaming.in_rows(spellings, comment, reading.entries, page.rows)
 
@@ -56,8 +59,29 @@ pub fn repair(raw: Str, names: [Text], renames: [Rename]) -> Repair fails Refusa
   (text, made) = edits.apply(raw, comment, changes)
   after = parse(text)
   if names_in(after) != names_in(renamed) { fail :unwritable_name }
-  if not fits(after, real) { fail :breaks_rule }
+  allowance = allowance_for(reading.entries, spellings, Set.of(report.missing))
+  if not fits(after, real) or not audit.loses_nothing(renamed, after, allowance) {
+    fail :breaks_rule
+  }
+
   Repair { text, edits: made }
+}
+
+// A separate type that's in `unknown` is renamed too, and goes to its parameter once that's there.
+fn allowance_for(entries: [Entry], spellings: Spellings, missing: Set<Text>) -> Allowance {
+  var allowance = Allowance {}
+  for item in entries {
+    if item.role is not :parameter_type { continue }
+    for name in item.names {
+      is_missing = missing.has(name.bare.text)
+      if is_missing { allowance.newly_typed.add(name.bare.text) }
+      if is_missing or spellings.has(name.bare.text) {
+        allowance.changed_types.add(item.whole.start)
+      }
+    }
+  }
+
+  allowance
 }
 
 fn names_in(doc: Doc) -> List<Text> { doc.parameters.map(parameter => parameter.name.text) }

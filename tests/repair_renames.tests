@@ -41,3 +41,12 @@ test "a repair and a refusal can be written as JSON" {
     == `{"text":"@param b one","edits":[{"span":` + span + `,"replacement":"b"}],"removed":[]}`
   expect json.encode(doccomment.Refusal.unwritable_name) == `"unwritable_name"`
 }
+
+test "a stray type goes to the entry that gets its name" {
+  expect outcome(":param a: one\n:type b: int", "b", "a>b") == ":param b: one\n:type b: int"
+}
+
+test "a rename is refused if a stray type would displace the entry's own" {
+  raw = ":type b: str\n:returns: it\n:param a: one\n:since: 2\n:type a: int"
+  expect outcome(raw, "b", "a>b") == "!breaks_rule"
+}
