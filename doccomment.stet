@@ -10,6 +10,7 @@ import ./src/complaints
 import ./src/doc
 import ./src/edits
 import ./src/parser
+import ./src/refusal
 import ./src/renaming
 import ./src/repairs
 import ./src/signature
@@ -32,7 +33,7 @@ pub type Report = signature.Report
 pub type Rename = renaming.Rename
 pub type Edit = edits.Edit
 pub type Repair = repairs.Repair
-pub type Refusal = repairs.Refusal
+pub type Refusal = refusal.Refusal
 
 // Reads one comment, with or without its delimiters. Any text can be read, so this never fails.
 pub fn parse(raw: Str) -> Doc {

@@ -130,6 +130,12 @@ fn marker_of(comment: Comment, lines: [Fragment]) -> Text {
   "{marked.text.trim()} "
 }
 
+// Whether a line is blank, and isn't a delimiter or a ruler.
+pub fn Page.is_spacer(self, index: Int) -> Bool {
+  if index <= 0 or index >= @lines.size - 1 { return false }
+  @lines[index].is_blank() or @lines[index].text.trim() == @margin.trim()
+}
+
 // Puts the delimiters around some rows.
 pub fn Page.write(self, rows: [Row]) -> List<NewLine> {
   var lines = rows.map(row => {

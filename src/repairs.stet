@@ -9,8 +9,12 @@ import ./detect
 import ./doc { Doc }
 import ./edits { Edit }
 import ./entry { Entry }
-import ./page { Page }
+import ./headings
+import ./outline
+import ./page { Page, Row }
 import ./parser { parse }
+import ./refusal { Refusal }
+import ./removal
 import ./renaming { Rename, Spellings }
 import ./signature { Real }
 import ./source { Excerpt }
@@ -20,27 +24,16 @@ pub data Repair { text: Text, edits: List<Edit> = [], removed: List<Excerpt> = [
 
 pub Repair is Json
 
-pub type Refusal = unwritable_name | breaks_rule
-
-pub Refusal is Json
-
-Refusal is Shown {
-  fn text(self) -> Text {
-    match self {
-      :unwritable_name => "a name can't be written so that it reads back"
-      :breaks_rule => "the repaired comment would be misread"
-    }
-  }
-}
-
 // Whether a repair has nothing to do. While any keyword is taken, a stale name may well be one.
 pub fn fits(doc: Doc, real: [Real]) -> Bool {
   report = signature.check(doc, real)
   report.missing.is_empty()
     and report.repeated.is_empty()
     and report.out_of_order.is_empty()
-    and (report.stale.is_empty() or real.any(parameter => parameter.takes_any_keyword))
+    and (report.stale.is_empty() or takes_any_keyword(real))
 }
+
+fn takes_any_keyword(real: [Real]) -> Bool { real.any(parameter => parameter.takes_any_keyword) }
 
 pub fn repair(raw: Str, names: [Text], renames: [Rename]) -> Repair fails Refusal {
   real = signature.read(names)
@@ -48,22 +41,47 @@ pub fn repair(raw: Str, names: [Text], renames: [Rename]) -> Repair fails Refusa
   if fits(doc, real) { return Repair { text: raw } }
 
   comment = Comment(raw)
-  reading = detect.best_reading(comment, code.find(comment))
+  code_map = code.find(comment)
+  reading = detect.best_reading(comment, code_map)
   page = Page(raw, comment, "")
+
   report = signature.check(doc, real)
   spellings = renaming.resolve(renames, doc, real, report)
   renamed = renaming.in_doc(spellings, doc)
   rows = renaming.in_rows(spellings, comment, reading.entries, page.rows)
+  if not spellings.is_empty() {
+    if names_in(parse(rewrite(raw, comment, page, rows).text)) != names_in(renamed) {
+      fail :unwritable_name
+    }
+  }
 
-  changes = edits.compare_lines(page.lines, page.write(rows), page.line_end)
-  (text, made) = edits.apply(raw, comment, changes)
-  after = parse(text)
-  if names_in(after) != names_in(renamed) { fail :unwritable_name }
-  allowance = allowance_for(reading.entries, spellings, Set.of(report.missing))
+  sections = if reading.convention == :sections {
+    headings.find_sections(comment, code_map)
+  } else {
+    []
+  }
+
+  var blocks = outline.cut(comment, reading.entries, sections, spellings, rows)
+  left = signature.check(renamed, real)
+  unwanted = if takes_any_keyword(real) { left.repeated } else { left.repeated + left.stale }
+  removed = removal.remove(edit blocks, comment, unwanted)
+  allowance = Allowance {
+    ..allowance_for(reading.entries, spellings, Set.of(report.missing)),
+    removed,
+  }
+
+  made = rewrite(raw, comment, page, outline.join(blocks, removal.emptied_lines(blocks, page)))
+  after = parse(made.text)
   if not fits(after, real) or not audit.loses_nothing(renamed, after, allowance) {
     fail :breaks_rule
   }
 
+  Repair { ..made, removed }
+}
+
+fn rewrite(raw: Str, comment: Comment, page: Page, rows: [Row]) -> Repair {
+  changes = edits.compare_lines(page.lines, page.write(rows), page.line_end)
+  (text, made) = edits.apply(raw, comment, changes)
   Repair { text, edits: made }
 }
 

@@ -1,0 +1,17 @@
+// Why a comment can't be repaired.
+
+import json { Json }
+
+pub type Refusal = splits_entry | unwritable_name | breaks_rule
+
+pub Refusal is Json
+
+Refusal is Shown {
+  fn text(self) -> Text {
+    match self {
+      :splits_entry => "an entry with several names would have to be split"
+      :unwritable_name => "a name can't be written so that it reads back"
+      :breaks_rule => "the repaired comment would be misread"
+    }
+  }
+}
