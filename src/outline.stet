@@ -25,7 +25,13 @@ pub data Block {
   mentions: List<Mention> = [],
   whole: Fragment? = none,
   is_removed: Bool = false,
+  leader: Int? = none,  // Its rank in the signature, or that of the entry that it follows.
 }
+
+// Whether this is a parameter's entry that stays.
+pub fn Block.is_entry(self) -> Bool { @kind is :parameter and not @is_removed }
+
+pub fn Block.is_blank(self) -> Bool { @rows.all(row => row.is_blank()) }
 
 // `sections` is empty unless the entries were read from sections.
 pub fn cut(

@@ -2,7 +2,7 @@
 
 import json { Json }
 
-pub type Refusal = splits_entry | unwritable_name | breaks_rule
+pub type Refusal = splits_entry | changes_section | unwritable_name | breaks_rule
 
 pub Refusal is Json
 
@@ -10,6 +10,7 @@ Refusal is Shown {
   fn text(self) -> Text {
     match self {
       :splits_entry => "an entry with several names would have to be split"
+      :changes_section => "an entry would have to change section"
       :unwritable_name => "a name can't be written so that it reads back"
       :breaks_rule => "the repaired comment would be misread"
     }

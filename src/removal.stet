@@ -46,5 +46,5 @@ pub fn emptied_lines(blocks: [Block], page: Page) -> Set<Int> {
 }
 
 fn has_content(block: Block) -> Bool {
-  block.kind is not :heading and not block.is_removed and block.rows.any(row => not row.is_blank())
+  block.kind is not :heading and not block.is_removed and not block.is_blank()
 }

@@ -10,6 +10,7 @@ import ./doc { Doc }
 import ./edits { Edit }
 import ./entry { Entry }
 import ./headings
+import ./ordering
 import ./outline
 import ./page { Page, Row }
 import ./parser { parse }
@@ -65,6 +66,7 @@ pub fn repair(raw: Str, names: [Text], renames: [Rename]) -> Repair fails Refusa
   left = signature.check(renamed, real)
   unwanted = if takes_any_keyword(real) { left.repeated } else { left.repeated + left.stale }
   removed = removal.remove(edit blocks, comment, unwanted)
+  blocks = ordering.reorder(blocks, ordering.ranks_of(real))
   allowance = Allowance {
     ..allowance_for(reading.entries, spellings, Set.of(report.missing)),
     removed,
