@@ -3,9 +3,10 @@
 import ./comment { Comment }
 import ./entry { Entry, Role }
 import ./fragment { Fragment }
-import ./headings { Section }
+import ./headings { Form, Section }
 import ./page { Row }
 import ./renaming { Spellings }
+import ./source { Excerpt }
 
 // A `marker` is any other tag or field, and `text` is whatever stands between the other blocks.
 pub type Kind = parameter | separate_type | marker | heading | text
@@ -21,9 +22,10 @@ pub data Block {
   rows: List<Row> = [],
   section: Int? = none,  // The line of its heading.
   role: Role? = none,
+  form: Form? = none,  // That of a heading.
   owner: Int? = none,  // The line of the parameter's entry that it is, or is the type of.
   mentions: List<Mention> = [],
-  whole: Fragment? = none,
+  whole: Excerpt? = none,
   is_removed: Bool = false,
   leader: Int? = none,  // Its rank in the signature, or that of the entry that it follows.
 }
@@ -41,8 +43,6 @@ pub fn cut(
   spellings: Spellings,
   take rows: List<Row>,
 ) -> List<Block> {
-  from comment, entries, sections
-
   var openers = entry_blocks(comment, entries, spellings, has_markers: sections.is_empty())
   var blocks = List<Block>(), section: Int? = none, section_end = 0, end = 0
   headed = Map.of(sections, it => (it.heading.line, it))
@@ -53,7 +53,9 @@ pub fn cut(
       (section, section_end) = (index, opened.end)
       var heading = heading_block(comment, opened)
       if openers.get(index)?.whole is some(item) {
-        heading.rows.push(cut_heading(edit row, item.start - comment.lines[index].start))
+        heading.rows.push(
+          cut_heading(edit row, item.span.start.offset - comment.lines[index].start)
+        )
       }
 
       end = heading.end
@@ -94,7 +96,14 @@ fn heading_block(comment: Comment, section: Section) -> Block {
   body = comment.skip_blanks(last + 1)
   has_body_below = body < section.end and heading.content_start == comment.lines[last].end
   end = if has_body_below { body } else { last + 1 }
-  Block { kind: :heading, line: heading.line, end, section: heading.line, role: heading.role }
+  Block {
+    kind: :heading,
+    line: heading.line,
+    end,
+    section: heading.line,
+    role: heading.role,
+    form: heading.form,
+  }
 }
 
 // The blocks of the entries, by their first lines and without their rows.
@@ -104,8 +113,6 @@ fn entry_blocks(
   spellings: Spellings,
   has_markers: Bool,
 ) -> Map<Int, Block> {
-  from entries
-
   var blocks = List<Block>()
   for item in entries {
     is_parameter = item.role is :parameter | :keyword
@@ -140,10 +147,13 @@ fn entry_blocks(
 }
 
 fn marker_block(comment: Comment, whole: Fragment) -> Block {
-  from whole
-
   line = comment.line_at(whole.start)
-  Block { kind: :marker, line, end: comment.line_at(whole.end()) + 1, whole }
+  Block {
+    kind: :marker,
+    line,
+    end: comment.line_at(whole.end()) + 1,
+    whole: comment.excerpt(whole),
+  }
 }
 
 // A separate type isn't read if its entry has a type already, or several names. It still belongs to

@@ -130,6 +130,15 @@ fn marker_of(comment: Comment, lines: [Fragment]) -> Text {
   "{marked.text.trim()} "
 }
 
+// Whether some new text would leave the comment open for its language's own parser.
+pub fn Page.can_hold(self, text: Str) -> Bool {
+  match @frame {
+    :block => not text.contains("*/")
+    :quotes => not text.contains(if @opening.has('"') { `"""` } else { "'''" })
+    :open => true
+  }
+}
+
 // Whether a line is blank, and isn't a delimiter or a ruler.
 pub fn Page.is_spacer(self, index: Int) -> Bool {
   if index <= 0 or index >= @lines.size - 1 { return false }

@@ -1,13 +1,12 @@
 // The second step of a repair, which removes stale and repeated entries.
 
-import ./comment { Comment }
 import ./outline { Block }
 import ./page { Page }
 import ./refusal { Refusal }
 import ./source { Excerpt }
 
 // Marks the entries of some mentions as removed, with their separate types, and returns them all.
-pub fn remove(edit blocks: List<Block>, comment: Comment, unwanted: [Excerpt]) -> List<Excerpt> {
+pub fn remove(edit blocks: List<Block>, unwanted: [Excerpt]) -> List<Excerpt> {
   offsets = Set.of(unwanted.map(name => name.span.start.offset))
   var owners = Set<Int>()
   for block in blocks {
@@ -21,7 +20,7 @@ pub fn remove(edit blocks: List<Block>, comment: Comment, unwanted: [Excerpt]) -
   var removed = List<Excerpt>()
   for edit block in blocks {
     block.is_removed = block.owner is some(line) and owners.has(line)
-    if block.is_removed and block.whole is some(whole) { removed.push(comment.excerpt(whole)) }
+    if block.is_removed and block.whole is some(whole) { removed.push(whole) }
   }
 
   removed

@@ -2,6 +2,7 @@
 // checked before it's returned.
 
 import json { Json }
+import ./additions
 import ./audit { Allowance }
 import ./code
 import ./comment { Comment }
@@ -65,12 +66,18 @@ pub fn repair(raw: Str, names: [Text], renames: [Rename]) -> Repair fails Refusa
   var blocks = outline.cut(comment, reading.entries, sections, spellings, rows)
   left = signature.check(renamed, real)
   unwanted = if takes_any_keyword(real) { left.repeated } else { left.repeated + left.stale }
-  removed = removal.remove(edit blocks, comment, unwanted)
-  blocks = ordering.reorder(blocks, ordering.ranks_of(real))
-  allowance = Allowance {
-    ..allowance_for(reading.entries, spellings, Set.of(report.missing)),
-    removed,
+  removed = removal.remove(edit blocks, unwanted)
+  ranks = ordering.ranks_of(real)
+  blocks = ordering.reorder(blocks, ranks)
+  missing = Set.of(report.missing)
+  if names.any(name => missing.has(signature.read_one(name).name) and not page.can_hold(name)) {
+    fail :unwritable_name
   }
+
+  wanted = additions.plan(blocks, names, left.missing, ranks)
+  blocks = additions.add_first(additions.add_below(blocks, wanted.below), wanted.first)
+    else fail :breaks_rule
+  allowance = Allowance { ..allowance_for(reading.entries, spellings, missing), removed }
 
   made = rewrite(raw, comment, page, outline.join(blocks, removal.emptied_lines(blocks, page)))
   after = parse(made.text)

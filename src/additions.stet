@@ -1,0 +1,95 @@
+// The last step of a repair, which adds an entry for each missing name.
+
+import ./outline { Block }
+import ./signature
+import ./styles { Style }
+
+// The missing names, as the caller wrote them. Those in `below` go under the entry with that
+// `leader` and the entries that follow it.
+pub data Additions { first: List<Text> = [], below: Map<Int, List<Text>> = Map() }
+
+pub fn plan(blocks: [Block], names: [Text], missing: [Text], ranks: Map<Text, Int>) -> Additions {
+  var leaders = Map<Text, Int>()
+  for block in blocks {
+    leader = block.leader else continue
+    for mention in block.mentions {
+      if ranks.has(mention.name) { leaders[mention.name] = leader }
+    }
+  }
+
+  var additions = Additions {}, wanted = Set.of(missing), above: Int? = none
+  for written in names {
+    name = signature.read_one(written).name
+    above = leaders.get(name) else above
+    if not wanted.swap_remove(name) { continue }
+    match above {
+      some(leader) => additions.below.get_or_insert(leader, []).push(written)
+      none => additions.first.push(written)
+    }
+  }
+
+  additions
+}
+
+// Adds the names that go below another entry.
+pub fn add_below(blocks: [Block], below: Map<Int, List<Text>>) -> List<Block> {
+  var last_places = Map<Int, Int>(), leaders = Map<Int, Int>()
+  for at, block in blocks {
+    leader = block.leader else continue
+    last_places[leader] = at
+    _ = leaders.get_or_insert(leader, at)
+  }
+
+  section_styles = styles_of_sections(blocks)
+  var added = List<Block>()
+  for at, block in blocks {
+    added.push(block)
+    leader = block.leader else continue
+    names = below.get(leader) else continue
+    if last_places.get(leader) != at { continue }
+    added.push(like(blocks[leaders[leader]], names, section_styles))
+  }
+
+  added
+}
+
+// Adds names above the first entry. If its section has lost them all, they take the first's place.
+pub fn add_first(take blocks: List<Block>, names: [Text]) -> List<Block>? {
+  if names.is_empty() { return blocks }
+  first = try blocks.find_where(block => block.kind is :parameter)
+  at = blocks.find_where(block => block.is_entry() and block.section == blocks[first].section)
+    else first
+  added = like(blocks[at], names, styles_of_sections(blocks))
+  blocks.insert(at, added)
+  blocks
+}
+
+fn like(neighbor: Block, names: [Text], section_styles: Map<Int, Style>) -> Block {
+  written = neighbor.rows[0].text
+  style = match neighbor.section {
+    some(line) => styles.bullet_of(written) else section_styles[line]
+    none => styles.like_marker(written)
+  }
+
+  rows = style.rows(neighbor.rows[0].lead, names, has_neighbor: not neighbor.is_removed)
+  Block {
+    kind: :parameter,
+    line: neighbor.line,
+    end: neighbor.line,
+    rows,
+    section: neighbor.section,
+  }
+}
+
+// In a section that opens with a bullet, a line without one would run on from the item above.
+fn styles_of_sections(blocks: [Block]) -> Map<Int, Style> {
+  var found = Map<Int, Style>()
+  for section in blocks.chunks_by(block => block.section) {
+    heading = section.first() else continue
+    form = heading.form else continue
+    item = section[1..].first_where(block => not block.is_removed and not block.is_blank())
+    found[heading.line] = styles.bullet_of(item?.rows.first()?.text else "") else styles.under(form)
+  }
+
+  found
+}
