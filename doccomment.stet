@@ -9,6 +9,7 @@ must not panic
 import ./src/complaints
 import ./src/doc
 import ./src/edits
+import ./src/lists
 import ./src/parser
 import ./src/refusal
 import ./src/renaming
@@ -31,6 +32,7 @@ pub type Reference = doc.Reference
 pub type Unknown = doc.Unknown
 pub type Report = signature.Report
 pub type Rename = renaming.Rename
+pub type Dialect = lists.Dialect
 pub type Edit = edits.Edit
 pub type Repair = repairs.Repair
 pub type Refusal = refusal.Refusal
@@ -64,7 +66,14 @@ pub fn check(parsed: Doc, parameter_names: [Text]) -> Report {
   signature.check(parsed, signature.read(parameter_names))
 }
 
-// Mends a comment so that `check` has no complaint about it.
-pub fn repair(raw: Str, parameter_names: [Text], renames: [Rename] = []) -> Repair fails Refusal {
-  repairs.repair(raw, parameter_names, renames)
+// Mends a comment so that `check` has no complaint about it. `dialect` is for a comment that's only
+// prose, and `indentation` is the white space before the comment, in case no line of it shows that.
+pub fn repair(
+  raw: Str,
+  parameter_names: [Text],
+  renames: [Rename] = [],
+  dialect: Dialect = :tags,
+  indentation: Str = "",
+) -> Repair fails Refusal {
+  repairs.repair(raw, parameter_names, renames, dialect, indentation)
 }

@@ -145,6 +145,11 @@ pub fn Page.is_spacer(self, index: Int) -> Bool {
   @lines[index].is_blank() or @lines[index].text.trim() == @margin.trim()
 }
 
+// The rows of a comment that had no text, once it has some.
+pub fn Page.filled(self, text: [Row]) -> List<Row> {
+  (if @frame is :open { copy text } else { @rows[..1] + text }) + @rows[1..]
+}
+
 // Puts the delimiters around some rows.
 pub fn Page.write(self, rows: [Row]) -> List<NewLine> {
   var lines = rows.map(row => {

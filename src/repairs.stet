@@ -11,8 +11,9 @@ import ./doc { Doc }
 import ./edits { Edit }
 import ./entry { Entry }
 import ./headings
+import ./lists { Dialect }
 import ./ordering
-import ./outline
+import ./outline { Block }
 import ./page { Page, Row }
 import ./parser { parse }
 import ./refusal { Refusal }
@@ -37,7 +38,13 @@ pub fn fits(doc: Doc, real: [Real]) -> Bool {
 
 fn takes_any_keyword(real: [Real]) -> Bool { real.any(parameter => parameter.takes_any_keyword) }
 
-pub fn repair(raw: Str, names: [Text], renames: [Rename]) -> Repair fails Refusal {
+pub fn repair(
+  raw: Str,
+  names: [Text],
+  renames: [Rename],
+  dialect: Dialect,
+  indentation: Str,
+) -> Repair fails Refusal {
   real = signature.read(names)
   doc = parse(raw)
   if fits(doc, real) { return Repair { text: raw } }
@@ -45,7 +52,7 @@ pub fn repair(raw: Str, names: [Text], renames: [Rename]) -> Repair fails Refusa
   comment = Comment(raw)
   code_map = code.find(comment)
   reading = detect.best_reading(comment, code_map)
-  page = Page(raw, comment, "")
+  page = Page(raw, comment, indentation)
 
   report = signature.check(doc, real)
   spellings = renaming.resolve(renames, doc, real, report)
@@ -75,17 +82,29 @@ pub fn repair(raw: Str, names: [Text], renames: [Rename]) -> Repair fails Refusa
   }
 
   wanted = additions.plan(blocks, names, left.missing, ranks)
-  blocks = additions.add_first(additions.add_below(blocks, wanted.below), wanted.first)
-    else fail :breaks_rule
+  blocks = additions.add_below(blocks, wanted.below)
   allowance = Allowance { ..allowance_for(reading.entries, spellings, missing), removed }
 
-  made = rewrite(raw, comment, page, outline.join(blocks, removal.emptied_lines(blocks, page)))
-  after = parse(made.text)
-  if not fits(after, real) or not audit.loses_nothing(renamed, after, allowance) {
-    fail :breaks_rule
+  var drafts = List<List<Row>>()
+  if lists.fill_heading(blocks, wanted.first) is some(filled) { drafts.push(joined(filled, page)) }
+  drafts.push(match additions.add_first(blocks, wanted.first) {
+    some(added) => joined(added, page)
+    none => lists.start(blocks, page, wanted.first, dialect)
+  })
+
+  for draft in drafts {
+    made = rewrite(raw, comment, page, draft)
+    after = parse(made.text)
+    if fits(after, real) and audit.loses_nothing(renamed, after, allowance) {
+      return Repair { ..made, removed }
+    }
   }
 
-  Repair { ..made, removed }
+  fail :breaks_rule
+}
+
+fn joined(blocks: [Block], page: Page) -> List<Row> {
+  outline.join(blocks, removal.emptied_lines(blocks, page))
 }
 
 fn rewrite(raw: Str, comment: Comment, page: Page, rows: [Row]) -> Repair {
