@@ -54,9 +54,9 @@ pub fn add_below(blocks: [Block], below: Map<Int, List<Text>>) -> List<Block> {
 }
 
 // Adds names above the first entry. If its section has lost them all, they take the first's place.
-pub fn add_first(take blocks: List<Block>, names: [Text]) -> List<Block>? {
+pub fn add_first(take blocks: List<Block>, names: [Text]) -> List<Block> {
   if names.is_empty() { return blocks }
-  first = try blocks.find_where(block => block.kind is :parameter)
+  first = blocks.find_where(block => block.kind is :parameter) else return blocks
   at = blocks.find_where(block => block.is_entry() and block.section == blocks[first].section)
     else first
   added = like(blocks[at], names, styles_of_sections(blocks))

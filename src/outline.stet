@@ -177,31 +177,3 @@ fn claim_stray_types(edit blocks: List<Block>) {
     above = block.owner
   }
 }
-
-// Puts the rows together again, apart from those that were removed.
-pub fn join(blocks: [Block], dropped_lines: Set<Int>) -> List<Row> {
-  var rows = List<Row>(), shared_line: Int? = none
-  for block in blocks {
-    if block.is_removed { continue }
-    var kept = block.rows.filter(row => not (row.origin is some(line) and dropped_lines.has(line)))
-    if kept.is_empty() { continue }
-
-    // An entry that was beside its heading stays there, and so does one that takes its place.
-    if shared_line is not none and edit rows.last() is some(heading) {
-      if kept[0].origin == shared_line or not kept[0].is_fixed {
-        first = kept.remove(0)
-        heading.text.add(first.text)
-        heading.trail = first.trail
-      } else {
-        heading.text = copy heading.text.trim_end()
-      }
-    }
-
-    is_shared =
-      block.kind is :heading and kept.last() is some(title) and title.text != title.text.trim_end()
-    shared_line = if is_shared { block.line } else { none }
-    rows.append(kept)
-  }
-
-  rows
-}

@@ -182,8 +182,11 @@ pub fn Page.write(self, rows: [Row]) -> List<NewLine> {
 fn has_line(rows: [Row], index: Int) -> Bool { rows.any(row => row.origin == index) }
 
 fn Page.first_lead(self, first: Row) -> Str {
-  if first.is_blank() and @lines.size == 1 { return @opening.trim_end() }
-  if @frame is not :open or first.origin == 0 { return @opening }
+  if @frame is not :open or first.origin == 0 {
+    is_alone = first.is_blank() and (@lines.size == 1 or first.origin != 0)
+    return if is_alone { @opening.trim_end() } else { @opening }
+  }
+
   if leading_blanks(@opening).is_empty() { first.lead.trim_start() } else { first.lead }
 }
 

@@ -11,6 +11,7 @@ import ./doc { Doc }
 import ./edits { Edit }
 import ./entry { Entry }
 import ./headings
+import ./layout { Spacing }
 import ./lists { Dialect }
 import ./ordering
 import ./outline { Block }
@@ -85,26 +86,48 @@ pub fn repair(
   blocks = additions.add_below(blocks, wanted.below)
   allowance = Allowance { ..allowance_for(reading.entries, spellings, missing), removed }
 
-  var drafts = List<List<Row>>()
-  if lists.fill_heading(blocks, wanted.first) is some(filled) { drafts.push(joined(filled, page)) }
-  drafts.push(match additions.add_first(blocks, wanted.first) {
-    some(added) => joined(added, page)
-    none => lists.start(blocks, page, wanted.first, dialect)
-  })
+  // The plainest layout comes first, and nearly always passes.
+  var tried = Set<Text>()
+  for draft in drafts(blocks, page, wanted.first, dialect) {
+    emptied = removal.emptied_lines(draft, page)
+    for spacing in Spacing.all {
+      joined = layout.join(draft, emptied, spacing)
+      for is_lowered in [false, true] {
+        made = if is_lowered {
+          rewrite(raw, comment, page, layout.below_opening(joined))
+        } else {
+          rewrite(raw, comment, page, joined)
+        }
 
-  for draft in drafts {
-    made = rewrite(raw, comment, page, draft)
-    after = parse(made.text)
-    if fits(after, real) and audit.loses_nothing(renamed, after, allowance) {
-      return Repair { ..made, removed }
+        if not tried.add(made.text) { continue }
+        after = parse(made.text)
+        if fits(after, real) and audit.loses_nothing(renamed, after, allowance) {
+          return Repair { ..made, removed }
+        }
+      }
     }
   }
 
   fail :breaks_rule
 }
 
-fn joined(blocks: [Block], page: Page) -> List<Row> {
-  outline.join(blocks, removal.emptied_lines(blocks, page))
+// The ways to add the names that go first, from the best.
+fn drafts(
+  take blocks: List<Block>,
+  page: Page,
+  first: [Text],
+  dialect: Dialect,
+) -> List<List<Block>> {
+  var all = List<List<Block>>()
+  if lists.fill_heading(blocks, first) is some(filled) { all.push(filled) }
+  if first.is_empty() or blocks.any(block => block.kind is :parameter) {
+    all.push(additions.add_first(blocks, first))
+  } else {
+    rows = lists.start(blocks, page, first, dialect)
+    all.push([Block { kind: :text, line: 0, end: page.rows.size, rows }])
+  }
+
+  all
 }
 
 fn rewrite(raw: Str, comment: Comment, page: Page, rows: [Row]) -> Repair {

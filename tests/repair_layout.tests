@@ -1,0 +1,25 @@
+// Comments whose plainest repair would be misread.
+
+import ./repairing { outcome }
+
+// Each is repaired against `a, b`.
+fn parted(raw: Str) -> Text { outcome(raw, "a b") }
+
+test parted {
+  "Args:\n  a: one\n    more\n  so it is"           => "Args:\n  a: one\n    more\n  b:\n\n  so it is"
+  "Args:\n  b: two\n  a: one\n    more\n  so it is" => "Args:\n  a: one\n    more\n  b: two\n\n  so it is"
+  "A.\n\nArgs:\n  the first"                        => "A.\n\nArgs:\n  a:\n  b:\n\n  the first"
+  "@param a one\n>>> f()\n\n@return it"             => "@param a one\n>>> f()\n\n@param b\n\n@return it"
+}
+
+// Each is repaired against no names.
+fn emptied(raw: Str) -> Text { outcome(raw, "") }
+
+test emptied {
+  "A.\n\nArgs:\n  z: x\nB."                  => "A.\n\nB."
+  "A.\nArgs:\n  z: x\n\nB."                  => "A.\n\nB."
+  "A.\nArgs:\n  z: x\nB."                    => "A.\n\nB."
+  "A.\nArgs:\n  z: x\nSide Effects:\n  some" => "A.\n\nSide Effects:\n  some"
+  "'''A,\n      B.\n  :param z: x\n  '''"    => "'''\n  A,\n      B.\n  '''"
+  ":param z: x\n:returns: it\n\n  So."       => "\n:returns: it\n\n  So."
+}
