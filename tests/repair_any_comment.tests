@@ -1,0 +1,74 @@
+// Rules that hold for the repair of any text at all, tried on jumbles.
+
+import doccomment { Dialect, Doc, Rename, Repair, parse, repair }
+import random
+import ./dialects { pick }
+import ./helpers
+import ./jumbles { Jumble, jumble }
+import ./repairing { expect_sound }
+
+// Most of the names are the comment's own, in another order.
+fn draw_signature(edit rng: random.Rng, doc: Doc) -> List<Text> {
+  var names = doc.parameters.map(item => item.name.text) + ["x", "new", "*rest", "**kwargs"]
+  rng.shuffle(edit names)
+  names.truncate(rng.below(names.size + 1))
+  names
+}
+
+// Where each word is filed, in a way that doesn't depend on the order of the entries.
+fn filed(doc: Doc, word: Str) -> List<List<Text>> {
+  prose = helpers.description(doc).flat_map(part => part.lines().map(line => copy line))
+  [
+    [doc.summary?.text else ""],
+    prose,
+    helpers.parameters(doc),
+    helpers.results(doc),
+    helpers.errors(doc),
+    helpers.code(doc),
+    helpers.references(doc),
+    helpers.unknown(doc),
+  ].map(texts => texts.filter(text => text.contains(word)).sorted())
+}
+
+fn expect_nothing_lost(input: Jumble, made: Repair) {
+  (before, after) = (parse(input.raw), parse(made.text))
+  for word in input.words {
+    is_removed = made.removed.any(excerpt => excerpt.text.contains(word))
+    expect is_removed != made.text.contains(word)
+
+    // A stray type may have gone to its new entry.
+    is_stray =
+      before.unknown.any(it => it.name.text == "type" and it.body?.text.contains(word) == true)
+    if not is_removed and not is_stray { expect filed(after, word) == filed(before, word) }
+  }
+}
+
+test "a repaired jumble is clean, and each word is filed as before or handed back" (seed: u64) {
+  var rng = random.new(seed), repairs = 0
+  for _ in 0..40 {
+    input = jumble(edit rng)
+    names = draw_signature(edit rng, parse(input.raw))
+    dialect = Dialect.all[rng.below(Dialect.all.size)]
+    made = repair(input.raw, names, [], dialect, pick(edit rng, ["", "  ", "\t"])) catch _ {
+      continue
+    }
+
+    expect_sound(input.raw, names, [], made)
+    expect_nothing_lost(input, made)
+    repairs += 1
+  }
+
+  expect repairs >= 20
+}
+
+test "any text can be given for anything" (
+  raw: Text,
+  names: List<Text>,
+  renames: List<Rename>,
+  dialect: Dialect,
+  indentation: Text,
+) {
+  comment = each(raw, "@param a\n{raw}", "'''Args:\n  a: {raw}'''")
+  made = repair(comment, names, renames, dialect, indentation) catch _ { return }
+  expect repair(made.text, names, renames, dialect, indentation) == Repair { text: made.text }
+}
