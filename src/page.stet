@@ -161,7 +161,7 @@ pub fn Page.write(self, rows: [Row]) -> List<NewLine> {
       and (@frame is :open or first.origin is none or has_line(rows, 0)) {
     lines[0].text = @first_lead(first) + first.text + first.trail
   } else if @frame is not :open {
-    lines.insert(0, NewLine { text: @opening.trim_end(), origin: 0, is_fixed: false })
+    lines.insert(0, NewLine { text: @opening_alone(), origin: 0, is_fixed: false })
   }
 
   if @closing.is_empty() { return lines }
@@ -181,10 +181,16 @@ pub fn Page.write(self, rows: [Row]) -> List<NewLine> {
 
 fn has_line(rows: [Row], index: Int) -> Bool { rows.any(row => row.origin == index) }
 
+// Without its space, the `<` of Doxygen's `/**< ` would be text.
+fn Page.opening_alone(self) -> Str {
+  delimiter = @opening.trim_end()
+  if delimiter.ends_with("<") { @opening.first_bytes(delimiter.size + 1) } else { delimiter }
+}
+
 fn Page.first_lead(self, first: Row) -> Str {
   if @frame is not :open or first.origin == 0 {
     is_alone = first.is_blank() and (@lines.size == 1 or first.origin != 0)
-    return if is_alone { @opening.trim_end() } else { @opening }
+    return if is_alone { @opening_alone() } else { @opening }
   }
 
   if leading_blanks(@opening).is_empty() { first.lead.trim_start() } else { first.lead }
