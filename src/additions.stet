@@ -87,9 +87,13 @@ fn styles_of_sections(blocks: [Block]) -> Map<Int, Style> {
   for section in blocks.chunks_by(block => block.section) {
     heading = section.first() else continue
     form = heading.form else continue
-    item = section[1..].first_where(block => not block.is_removed and not block.is_blank())
-    found[heading.line] = styles.bullet_of(item?.rows.first()?.text else "") else styles.under(form)
+    found[heading.line] = opening_bullet(section[1..]) else styles.under(form)
   }
 
   found
+}
+
+fn opening_bullet(body: [Block]) -> Style? {
+  item = try body.first_where(block => not block.is_removed and not block.is_blank())
+  styles.bullet_of((try item.rows.first()).text)
 }

@@ -1,7 +1,7 @@
-// Parses large and hostile comments. Work that grew with the square of their size would take
-// minutes on any of these.
+// Parses and repairs large and hostile comments. Work that grew with the square of their size would
+// take minutes on any of these.
 
-import doccomment
+import doccomment { Rename }
 
 const size = 1_000_000
 const time_limit = 20s
@@ -57,6 +57,11 @@ const shapes: List<(Text, Text, Text)> = [
   ("@param int", " \\\n (optional)", " $x"),
   ("@see ", `<a href="a">, `, "</a>"),
   ("@see ", "a, ", ""),
+  ("", "Args:\n  z: one\n\n", ""),
+  ("Args:\n  y: one\n", "\n", "  z: two"),
+  (":param int y:\n", ":type y: int\n", ""),
+  ("Args:\n  None\n\n", "a\n\n", "~~~"),
+  ("//\n{" ".repeat(size / 2)}// a\n", "//\n//  Args:\n//   z: one\n", ""),
 ]
 
 data TooSlow { beginning: Text }
@@ -71,20 +76,51 @@ fn run(raw: Str, names: [Text]) -> doccomment.Report {
   report
 }
 
+// Returns none if the repair is refused.
+fn mend(raw: Str, names: [Text], renames: [Rename] = []) -> doccomment.Repair? {
+  start = Clock.monotonic()
+  made = some(doccomment.repair(raw, names, renames)) catch _ { none }
+  elapsed = Clock.monotonic() - start
+  beginning = raw.first_bytes(30).replace("\n", " ")
+  Console.print("{elapsed} to {if made is none { "refuse" } else { "repair" }}: {beginning}")
+  if elapsed > time_limit { fail TooSlow { beginning } }
+  made
+}
+
 data WrongReport {}
+data WrongRepair {}
+
+fn tags_for(names: [Text]) -> Text { names.map(name => "@param {name}").join("\n") }
 
 fn main() {
-  for (open, part, close) in shapes { _ = run(open + part.repeat(size / part.size) + close, ["x"]) }
+  for (open, part, close) in shapes {
+    raw = open + part.repeat(size / part.size) + close
+    _ = run(raw, ["x"])
+    _ = mend(raw, ["w", "x"], [Rename { old_name: "y", new_name: "w" }])
+  }
 
   // Many names share one long description.
   for tag in ["@param", "@see"] {
-    _ = run("{tag} {"x,".repeat(size / 4)}x - {"a".repeat(size / 2)}", [])
+    raw = "{tag} {"x,".repeat(size / 4)}x - {"a".repeat(size / 2)}"
+    _ = run(raw, [])
+    if mend(raw, List.filled(size / 4 + 1, "x") + ["y"]) is none { fail WrongRepair {} }
   }
 
   names = List.filled_by(100_000, at => "x{at}")
-  report = run(names.reversed().map(name => "@param {name}").join("\n"), names)
+  report = run(tags_for(names.reversed()), names)
   if report.out_of_order.size != names.size - 1 { fail WrongReport {} }
 
   unnamed = names.map(_ => copy "_")
   if not run("@param _\n".repeat(unnamed.size), unnamed).is_clean() { fail WrongReport {} }
+
+  // Every name is moved, added, removed or renamed.
+  if mend(tags_for(names.reversed()), names)?.text != tags_for(names) { fail WrongRepair {} }
+  if mend("", names)?.text != tags_for(names) { fail WrongRepair {} }
+  halved = names.chunks(2).map(pair => pair[0])
+  if mend(tags_for(halved), names)?.text != tags_for(names) { fail WrongRepair {} }
+  if mend(tags_for(names), halved)?.text != tags_for(halved) { fail WrongRepair {} }
+  renames = names.map(name => Rename { old_name: "old_{name}", new_name: name })
+  if mend(tags_for(renames.map(it => it.old_name)), names, renames)?.text != tags_for(names) {
+    fail WrongRepair {}
+  }
 }
