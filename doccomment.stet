@@ -75,5 +75,19 @@ pub fn repair(
   dialect: Dialect = :tags,
   indentation: Str = "",
 ) -> Repair fails Refusal {
+  claim if check(parse(raw), parameter_names).is_clean() {
+    succeeds and result == Repair { text: raw }
+  }
+
+  claim if succeeds {
+    complaints.has_none_to_mend(
+      check(parse(result.text), parameter_names),
+      signature.read(parameter_names),
+    )
+  }
+
+  claim if succeeds { edits.make(raw, result.edits, result.text) }
+  claim terminates
+
   repairs.repair(raw, parameter_names, renames, dialect, indentation)
 }

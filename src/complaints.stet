@@ -70,3 +70,9 @@ pub spec fn names_at(doc: Doc, places: [Int]) -> [Excerpt] {
 
   places.map(at => doc.parameters[at].name)
 }
+
+// What a repair leaves: no complaint, apart from stale names while any keyword is taken.
+pub spec fn has_none_to_mend(report: Report, real: [Real]) -> Bool {
+  report.missing.size + report.repeated.size + report.out_of_order.size == 0
+    and (report.stale.is_empty() or real.any(parameter => parameter.takes_any_keyword))
+}

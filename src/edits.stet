@@ -76,10 +76,40 @@ fn untouched(old_lines: [Fragment], new_lines: [NewLine]) -> List<Int?> {
   origins
 }
 
+// Whether some edits are in order, don't overlap, and turn the raw comment into a text.
+pub spec fn make(raw: Str, edits: [Edit], text: Str) -> Bool {
+  are_in_order(edits)
+    and end_of(edits) <= raw.size
+    and text.bytes == made_by(raw, edits) + raw.bytes[end_of(edits)..]
+}
+
+spec fn are_in_order(edits: [Edit]) -> Bool {
+  end_of(edits) >= 0 and every at, it in edits {
+    0 <= end_of(edits[..at]) <= it.span.start.offset <= it.span.end.offset
+  }
+}
+
+spec fn end_of(edits: [Edit]) -> Int { edits.last()?.span.end.offset else 0 }
+
+// The text up to the end of the last edit.
+spec fn made_by(raw: [u8], edits: [Edit]) -> [u8] {
+  last = edits.last() else return []
+  earlier = edits[..edits.size - 1]
+  kept = raw.slice(end_of(earlier), last.span.start.offset) else []
+  made_by(raw, earlier) + kept + last.replacement.bytes
+}
+
 // Makes the changes, which are in order. Each edit leaves out the words that stay at its ends.
 pub fn apply(raw: Str, comment: Comment, changes: [Change]) -> (Text, List<Edit>) {
+  claim make(raw, result.1, result.0)
+
   var text = "", edits = List<Edit>(), rest = Fragment { text: raw, start: 0 }
   for change in changes {
+    invariant rest.start == end_of(edits)
+      and rest.start <= raw.size
+      and rest.text.bytes == raw.bytes[rest.start..]
+    invariant are_in_order(edits) and text.bytes == made_by(raw, edits)
+
     lines = rest.cut_at(change.end).0.cut_at(change.start).1
     (replaced, replacement) = without_shared_words(lines, change.replacement)
     if replaced.text == replacement { continue }
@@ -95,6 +125,8 @@ pub fn apply(raw: Str, comment: Comment, changes: [Change]) -> (Text, List<Edit>
 
 // This never cuts between CR and LF.
 fn without_shared_words(before: Fragment, after: Str) -> (Fragment, Str) {
+  claim result.0.is_part_of(before)
+
   head = shared_head(before.text, after).trim_suffix("\r")
   replaced = before.skip(head.size)
   replacement = after[head.size..]

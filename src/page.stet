@@ -28,6 +28,7 @@ pub type Page {
   pub readonly rows: List<Row>,
   pub readonly line_end: Text,
   pub readonly margin: Text,  // The lead of a line that isn't indented.
+  gutter: Text,               // The margin without its white space.
   frame: Frame,
   opening: Text,      // What stands before the first line's text.
   closing: Text,      // The closing delimiter, unless it has a row of its own.
@@ -65,6 +66,7 @@ pub fn Page.new(raw: Str, comment: Comment, indentation: Str) -> Page {
     lines,
     rows,
     line_end: line_end_of(raw),
+    gutter: margin.trim(),
     margin,
     frame,
     opening,
@@ -142,7 +144,7 @@ pub fn Page.can_hold(self, text: Str) -> Bool {
 // Whether a line is blank, and isn't a delimiter or a ruler.
 pub fn Page.is_spacer(self, index: Int) -> Bool {
   if index <= 0 or index >= @lines.size - 1 { return false }
-  @lines[index].is_blank() or @lines[index].text.trim() == @margin.trim()
+  @lines[index].is_blank() or @lines[index].text.trim() == @gutter
 }
 
 // The rows of a comment that had no text, once it has some.

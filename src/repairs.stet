@@ -46,6 +46,10 @@ pub fn repair(
   dialect: Dialect,
   indentation: Str,
 ) -> Repair fails Refusal {
+  claim if fits(parse(raw), signature.read(names)) { succeeds and result == Repair { text: raw } }
+  claim if succeeds { fits(parse(result.text), signature.read(names)) }
+  claim if succeeds { edits.make(raw, result.edits, result.text) }
+
   real = signature.read(names)
   doc = parse(raw)
   if fits(doc, real) { return Repair { text: raw } }
@@ -131,6 +135,8 @@ fn drafts(
 }
 
 fn rewrite(raw: Str, comment: Comment, page: Page, rows: [Row]) -> Repair {
+  claim edits.make(raw, result.edits, result.text)
+
   changes = edits.compare_lines(page.lines, page.write(rows), page.line_end)
   (text, made) = edits.apply(raw, comment, changes)
   Repair { text, edits: made }
@@ -154,3 +160,18 @@ fn allowance_for(entries: [Entry], spellings: Spellings, missing: Set<Text>) -> 
 }
 
 fn names_in(doc: Doc) -> List<Text> { doc.parameters.map(parameter => parameter.name.text) }
+
+// A repaired comment is left as it is. Nothing calls this, as it's only here to be proved.
+pub fn a_second_repair_changes_nothing(
+  raw: Str,
+  names: [Text],
+  renames: [Rename],
+  dialect: Dialect,
+  indentation: Str,
+) -> Bool {
+  claim result
+
+  once = repair(raw, names, renames, dialect, indentation) catch _ { return true }
+  twice = repair(once.text, names, renames, dialect, indentation) catch _ { return false }
+  twice == Repair { text: once.text }
+}
