@@ -33,21 +33,21 @@ pub fn plan(blocks: [Block], names: [Text], missing: [Text], ranks: Map<Text, In
 
 // Adds the names that go below another entry.
 pub fn add_below(blocks: [Block], below: Map<Int, List<Text>>) -> List<Block> {
-  var last_places = Map<Int, Int>(), leaders = Map<Int, Int>()
-  for at, block in blocks {
-    leader = block.leader else continue
-    last_places[leader] = at
-    _ = leaders.get_or_insert(leader, at)
-  }
+  var last_places = Map<Int, Int>()
+  for at, block in blocks { last_places[block.leader else continue] = at }
 
   section_styles = styles_of_sections(blocks)
-  var added = List<Block>()
+  var added = List<Block>(), leader_place = 0
   for at, block in blocks {
+    invariant leader_place <= at
+
     added.push(block)
     leader = block.leader else continue
+    if blocks[leader_place].leader != leader { leader_place = at }
     names = below.get(leader) else continue
-    if last_places.get(leader) != at { continue }
-    added.push(like(blocks[leaders[leader]], names, section_styles))
+    if last_places.get(leader) == at and not names.is_empty() {
+      added.push(like(blocks[leader_place], names, section_styles))
+    }
   }
 
   added
@@ -65,10 +65,13 @@ pub fn add_first(take blocks: List<Block>, names: [Text]) -> List<Block> {
 }
 
 fn like(neighbor: Block, names: [Text], section_styles: Map<Int, Style>) -> Block {
+  require not names.is_empty()
+
   written = neighbor.rows[0].text
-  style = match neighbor.section {
-    some(line) => styles.bullet_of(written) else section_styles[line]
-    none => styles.like_marker(written)
+  style = if neighbor.section is some(line) and section_styles.get(line) is some(usual) {
+    styles.bullet_of(written) else usual
+  } else {
+    styles.like_marker(written)
   }
 
   rows = style.rows(neighbor.rows[0].lead, names, has_neighbor: not neighbor.is_removed)
@@ -95,5 +98,5 @@ fn styles_of_sections(blocks: [Block]) -> Map<Int, Style> {
 
 fn opening_bullet(body: [Block]) -> Style? {
   item = try body.first_where(block => not block.is_removed and not block.is_blank())
-  styles.bullet_of((try item.rows.first()).text)
+  styles.bullet_of(item.rows[0].text)
 }

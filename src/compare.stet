@@ -168,7 +168,7 @@ spec fn are_rising(first: Int?, second: Int?) -> Bool {
   if first is some(a) and second is some(b) { a < b } else { true }
 }
 
-spec fn all_rise(ranks: [Int?]) -> Bool {
+pub spec fn all_rise(ranks: [Int?]) -> Bool {
   every j in 0..ranks.size {
     every i in 0..j { are_rising(ranks[i], ranks[j]) }
   }

@@ -19,7 +19,13 @@ pub fn compare_lines(old_lines: [Fragment], new_lines: [NewLine], line_end: Str)
   require not old_lines.is_empty()
 
   var changes = List<Change>(), pending = List<Str>(), done = 0
-  for at, origin in untouched(old_lines, new_lines) {
+  origins = untouched(old_lines, new_lines)
+  for at, origin in origins {
+    invariant 0 <= done <= old_lines.size
+    invariant every later in at..origins.size {
+      if origins[later] is some(index) { done <= index }
+    }
+
     index = origin else {
       pending.push(new_lines[at].text)
       continue
@@ -53,27 +59,32 @@ pub fn compare_lines(old_lines: [Fragment], new_lines: [NewLine], line_end: Str)
 // For each new line that needs no edit, the old line that it is. Of the lines that have moved
 // between two fixed ones, as many as possible are left alone.
 fn untouched(old_lines: [Fragment], new_lines: [NewLine]) -> List<Int?> {
-  var origins = new_lines.map(line => {
-    index = try line.origin
-    if old_lines.get(index)?.text == line.text { some(index) } else { none }
-  })
+  claim result.size == new_lines.size
+  claim every origin in result {
+    if origin is some(index) { 0 <= index < old_lines.size }
+  }
 
-  var above = 0, below = old_lines.size
+  claim compare.all_rise(result)
+
+  var has_crossed = List.filled(new_lines.size, false), above = 0, below = old_lines.size
   for at, line in new_lines {
     index = line.origin else continue
-    if line.is_fixed { above = index } else if index < above { origins[at] = none }
+    if line.is_fixed { above = index } else if index < above { has_crossed[at] = true }
   }
 
   for at, line in reverse new_lines {
     index = line.origin else continue
-    if line.is_fixed { below = index } else if index > below { origins[at] = none }
+    if line.is_fixed { below = index } else if index > below { has_crossed[at] = true }
   }
 
-  for at, is_moved in compare.fewest_to_move(origins) {
-    if is_moved { origins[at] = none }
-  }
+  origins = List.filled_by(new_lines.size, at => {
+    index = try new_lines[at].origin
+    is_same = old_lines.get(index)?.text == new_lines[at].text
+    if is_same and not has_crossed[at] { some(index) } else { none }
+  })
 
-  origins
+  is_moved = compare.fewest_to_move(origins)
+  List.filled_by(origins.size, at => if is_moved[at] { none } else { origins[at] })
 }
 
 // Whether some edits are in order, don't overlap, and turn the raw comment into a text.

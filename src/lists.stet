@@ -13,6 +13,9 @@ const item_indentation = "    "
 
 // Puts a list above the first result, error or example, or else at the end.
 pub fn start(blocks: [Block], page: Page, names: [Text], dialect: Dialect) -> List<Row> {
+  require not names.is_empty()
+  claim if succeeds { result.size > 0 }
+
   outcome = blocks.find_where(block => {
     block.role is some(:returned | :yielded | :returned_type | :yielded_type | :error | :example)
   })
@@ -25,12 +28,17 @@ pub fn start(blocks: [Block], page: Page, names: [Text], dialect: Dialect) -> Li
 
   last_text = page.rows.find_last_where(row => not row.is_blank()) else return page.filled(list)
   line = outcome.map(at => blocks[at].line) else last_text + 1
-  var rows = copy page.rows
-  var below = rows.split_off(line)
+  var rows = page.rows.first_items(line).list()
+  var below = page.rows[rows.size..]
   is_section = model.map(at => blocks[at].kind is :heading) else (dialect is not :tags | :fields)
   blank = Row.blank(list[0].lead)
   if rows.last()?.is_blank() == false and (is_section or ends_in_prose(blocks, rows)) {
-    rows.push(if page.is_spacer(line) { below.remove(0) } else { blank })
+    if page.is_spacer(rows.size) {
+      rows.push(below[0])
+      below = below[1..]
+    } else {
+      rows.push(blank)
+    }
   }
 
   rows.extend(list)
@@ -46,6 +54,8 @@ fn ends_in_prose(blocks: [Block], rows: [Row]) -> Bool {
 
 // The first row of the text under a heading.
 fn body_of(blocks: [Block], heading: Int) -> Row? {
+  require 0 <= heading < blocks.size
+
   body = try blocks.get(heading + 1)
   if body.section == blocks[heading].section and not body.is_blank() {
     body.rows.first()
@@ -55,6 +65,8 @@ fn body_of(blocks: [Block], heading: Int) -> Row? {
 }
 
 fn in_dialect(dialect: Dialect, lead: Str, names: [Text]) -> List<Row> {
+  claim if succeeds { result.size >= names.size }
+
   match dialect {
     :tags => Style.tag.rows(lead, names, has_neighbor: false)
     :fields => Style.field.rows(lead, names, has_neighbor: false)
@@ -65,12 +77,14 @@ fn in_dialect(dialect: Dialect, lead: Str, names: [Text]) -> List<Row> {
 }
 
 fn like(model: Block, body: Row?, names: [Text]) -> List<Row> {
+  claim if succeeds { result.size >= names.size }
+
   first = model.rows[0]
   form = model.form
     else return styles.like_marker(first.text).rows(first.lead, names, has_neighbor: false)
   var rows = section(form, first.lead, names)
-  if form is :underlined {
-    rows[1].text = model.rows[1].text.first_bytes(1).repeat(rows[0].text.size)
+  if form is :underlined and model.rows.get(1) is some(rule) {
+    rows[1].text = rule.text.first_bytes(1).repeat(rows[0].text.size)
   } else if form is :colon and first.text.ends_with(":") and body is some(item) {
     if item.lead.size > first.lead.size and item.lead.starts_with(first.lead) {
       for edit row in rows[1..] { row.lead = item.lead }

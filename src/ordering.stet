@@ -34,10 +34,7 @@ pub fn reorder(take blocks: List<Block>, ranks: Map<Text, Int>) -> List<Block> {
     for edit row in block.rows { row.is_fixed = false }
 
     // It's their indentation that tells a section's items apart, so that stays with the place.
-    if place.section is not none and edit block.rows.first() is some(first) {
-      first.lead = place.rows.first()?.lead else first.lead
-    }
-
+    if place.section is not none { block.rows[0].lead = place.rows[0].lead }
     place = block
   }
 
@@ -58,7 +55,7 @@ fn with_types_joined(take blocks: List<Block>) -> List<Block> {
       }
 
       above.rows.extend(block.rows)
-      if block.kind is :parameter { above = Block { ..block, rows: above.rows.take() } }
+      if block.kind is :parameter { above = Block { ..block, rows: above.rows } }
     } else {
       joined.append(between.take())
       joined.push(block)
@@ -76,7 +73,7 @@ fn find_leaders(edit blocks: List<Block>, ranks: Map<Text, Int>) {
     if not block.is_entry() { continue }
     own = block.mentions.filter_map(mention => ranks.get(mention.name))
     for at in 1..own.size {
-      if own[at] - 1 != own[at - 1] { fail Refusal.splits_entry }
+      if own[at - 1].checked_add(1) != own[at] { fail Refusal.splits_entry }
     }
 
     leader = own.first() else leader

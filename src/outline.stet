@@ -17,10 +17,10 @@ pub data Mention { name: Text, offset: Int }
 // Lines are given by their indexes in the original comment.
 pub data Block {
   kind: Kind,
-  line: Int,
-  end: Int,
-  rows: List<Row> = [],
-  section: Int? = none,  // The line of its heading.
+  line: Size,
+  end: Size,
+  rows: List<Row>,
+  section: Size? = none,  // The line of its heading.
   role: Role? = none,
   form: Form? = none,  // That of a heading.
   owner: Int? = none,  // The line of the parameter's entry that it is, or is the type of.
@@ -28,7 +28,7 @@ pub data Block {
   whole: Excerpt? = none,
   is_removed: Bool = false,
   leader: Int? = none,  // Its rank in the signature, or that of the entry that it follows.
-}
+} where rows.size > 0
 
 // Whether this is a parameter's entry that stays.
 pub fn Block.is_entry(self) -> Bool { @kind is :parameter and not @is_removed }
@@ -41,58 +41,55 @@ pub fn cut(
   entries: [Entry],
   sections: [Section],
   spellings: Spellings,
-  take rows: List<Row>,
+  rows: [Row],
 ) -> List<Block> {
-  var openers = entry_blocks(comment, entries, spellings, has_markers: sections.is_empty())
-  var blocks = List<Block>(), section: Int? = none, section_end = 0, end = 0
-  headed = Map.of(sections, it => (it.heading.line, it))
-  for index, whole_row in take rows {
-    var row = whole_row
+  require rows.size == comment.lines.size
+  proved require every it in sections { it.is_in(comment) }
+
+  var openers = entry_blocks(comment, entries, spellings, rows, has_markers: sections.is_empty())
+  var blocks = List<Block>(), section: Size? = none, section_end = 0
+  var later = sections
+  for index, row in rows {
     if index == section_end { section = none }
-    if headed.get(index) is some(opened) {
+    if later.first() is some(opened) and opened.heading.line == index {
       (section, section_end) = (index, opened.end)
-      var heading = heading_block(comment, opened)
-      if openers.get(index)?.whole is some(item) {
-        heading.rows.push(
-          cut_heading(edit row, item.span.start.offset - comment.lines[index].start)
-        )
+      var heading = heading_block(comment, opened, rows)
+      if edit openers.get(index) is some(item) and item.whole?.span.start.offset is some(start) {
+        heading.rows = [cut_heading(edit item.rows[0], comment.line(index), start)]
       }
 
-      end = heading.end
       blocks.push(heading)
+      later = later[1..]
     }
 
     if openers.swap_remove(index) is some(block) {
-      end = block.end
       blocks.push(Block { ..block, section })
-    } else if index >= end and not continues_text(blocks, section) {
-      blocks.push(Block { kind: :text, line: index, end: index, section })
+    } else if edit blocks.last() is some(last) and last.kind is :text and last.section == section {
+      last.rows.push(row)
+      last.end = index + 1
+    } else if (blocks.last()?.end else 0) <= index {
+      blocks.push(Block { kind: :text, line: index, end: index + 1, rows: [row], section })
     }
-
-    edit last = blocks[blocks.size - 1]
-    last.rows.push(row)
-    last.end = index + 1
   }
 
   blocks
 }
 
-fn continues_text(blocks: [Block], section: Int?) -> Bool {
-  blocks.last() is some(last) and last.kind is :text and last.section == section
-}
-
 // Takes the heading off a row such as `Args: x: one`. The entry keeps its column.
-fn cut_heading(edit row: Row, size: Int) -> Row {
-  (title, item) = Fragment { text: row.text, start: 0 }.cut_at(size)
+fn cut_heading(edit row: Row, line: Fragment, entry_start: Int) -> Row {
+  (title, item) = Fragment { text: row.text, start: 0 }.cut_at(line.cut_at(entry_start).0.text.size)
   heading = Row { ..row, text: title.text, trail: "" }
   row = Row { ..row, lead: row.lead + " ".repeat(title.text.size), text: item.text }
   heading
 }
 
 // A heading has the blank lines above its first item.
-fn heading_block(comment: Comment, section: Section) -> Block {
+fn heading_block(comment: Comment, section: Section, rows: [Row]) -> Block {
+  require rows.size == comment.lines.size
+  proved require section.is_in(comment)
+
   heading = section.heading
-  last = comment.line_at(heading.content_start)
+  last = if heading.form is :underlined { heading.line + 1 } else { heading.line }
   body = comment.skip_blanks(last + 1)
   has_body_below = body < section.end and heading.content_start == comment.lines[last].end
   end = if has_body_below { body } else { last + 1 }
@@ -100,24 +97,28 @@ fn heading_block(comment: Comment, section: Section) -> Block {
     kind: :heading,
     line: heading.line,
     end,
+    rows: rows[heading.line..end],
     section: heading.line,
     role: heading.role,
     form: heading.form,
   }
 }
 
-// The blocks of the entries, by their first lines and without their rows.
+// The blocks of the entries, by their first lines.
 fn entry_blocks(
   comment: Comment,
   entries: [Entry],
   spellings: Spellings,
+  rows: [Row],
   has_markers: Bool,
 ) -> Map<Int, Block> {
+  require rows.size == comment.lines.size
+
   var blocks = List<Block>()
   for item in entries {
     is_parameter = item.role is :parameter | :keyword
     if not is_parameter and (item.label.is_empty() or not has_markers) { continue }
-    var block = Block { ..marker_block(comment, item.whole), role: item.role }
+    var block = Block { ..marker_block(comment, item.whole, rows), role: item.role }
     if is_parameter {
       block = Block { ..block, kind: :parameter, owner: block.line }
     }
@@ -131,7 +132,7 @@ fn entry_blocks(
     if item.separate_type is some(typed) {
       kind: Kind = if is_parameter { :separate_type } else { :marker }
       blocks.push(Block {
-        ..marker_block(comment, typed.whole),
+        ..marker_block(comment, typed.whole, rows),
         kind,
         role: item.role,
         owner: block.owner,
@@ -143,17 +144,15 @@ fn entry_blocks(
 
   blocks.sort_by_int(block => block.line)
   claim_stray_types(edit blocks)
-  Map.of(blocks, block => (block.line, block))
+  Map.of(blocks, block => (Int(block.line), block))
 }
 
-fn marker_block(comment: Comment, whole: Fragment) -> Block {
+fn marker_block(comment: Comment, whole: Fragment, rows: [Row]) -> Block {
+  require rows.size == comment.lines.size
+
   line = comment.line_at(whole.start)
-  Block {
-    kind: :marker,
-    line,
-    end: comment.line_at(whole.end()) + 1,
-    whole: comment.excerpt(whole),
-  }
+  end = comment.line_at(whole.end()) + 1
+  Block { kind: :marker, line, end, rows: rows[line..end], whole: comment.excerpt(whole) }
 }
 
 // A separate type isn't read if its entry has a type already, or several names. It still belongs to

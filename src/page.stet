@@ -34,23 +34,27 @@ pub type Page {
   closing: Text,      // The closing delimiter, unless it has a row of its own.
   indentation: Text,  // That of the comment itself.
 }
+  claim @rows.size == @lines.size > 0
 
 // `indentation` is only used if no line shows it.
 pub fn Page.new(raw: Str, comment: Comment, indentation: Str) -> Page {
   from raw
+  claim result.rows.size == comment.lines.size
 
   file = Fragment { text: raw, start: 0 }
   raw_lines = (file.strip_prefix("\u{feff}") else file).lines()
-  first = raw_lines.partition_point(line => line.end() < comment.lines[0].margin)
-  lines = raw_lines[first..].first_items(comment.lines.size)
-    .map(line => { line.strip_suffix("\r") else line })
+  lines = comment.lines.map(line => {
+    written =
+      raw_lines[raw_lines[..raw_lines.size - 1].partition_point(it => it.end() < line.margin)]
+    written.strip_suffix("\r") else written
+  })
 
   var rows = List.filled_by(lines.size, index => row_of(lines[index], comment.lines[index], index))
   opening = copy rows[0].lead
   frame = frame_of(opening)
 
   // A raw comment often begins at its delimiter, so a first line at the left edge shows nothing.
-  is_shown = first > 0 or not leading_blanks(opening).is_empty()
+  is_shown = lines[0].start > raw_lines[0].start or not leading_blanks(opening).is_empty()
   outer = leading_blanks(if is_shown { opening } else { indentation })
   margin = margin_of(comment, lines, frame, outer)
   (_, past_margin) = lines[0].cut_at(comment.lines[0].margin)
@@ -94,6 +98,8 @@ fn line_end_of(raw: Str) -> Text {
 fn leading_blanks(text: Str) -> Str { text[..text.bytes.skip(0, blanks)] }
 
 fn margin_of(comment: Comment, lines: [Fragment], frame: Frame, outer: Str) -> Text {
+  require lines.size == comment.lines.size > 0
+
   // A later line with no text may still have a gutter or the closing delimiter.
   shown = lines[1..].first_where(line => not line.is_blank()).map(line => leading_blanks(line.text))
   if least_indented(comment, lines) is some((lead, indent)) {
@@ -112,6 +118,7 @@ fn margin_of(comment: Comment, lines: [Fragment], frame: Frame, outer: Str) -> T
 // The margin and the indentation of the later line that best shows where the margin is.
 fn least_indented(comment: Comment, lines: [Fragment]) -> (Str, Indent)? {
   from lines
+  require lines.size == comment.lines.size
 
   var margins = List<(Str, Indent)>()
   for index in 1..lines.size {
@@ -126,6 +133,8 @@ fn least_indented(comment: Comment, lines: [Fragment]) -> (Str, Indent)? {
 
 // A line comment's marker with the space after it, or nothing for bare text.
 fn marker_of(comment: Comment, lines: [Fragment]) -> Text {
+  require lines.size == comment.lines.size > 0
+
   first = comment.lines[0]
   if not first.is_blank() { return lines[0].cut_at(first.margin).0.text.trim_start() }
   marked = lines.first_where(line => not line.is_blank()) else return ""
@@ -168,13 +177,15 @@ pub fn Page.write(self, rows: [Row]) -> List<NewLine> {
 
   if @closing.is_empty() { return lines }
   if rows.is_empty() and @lines.size == 1 {
-    lines[0].text = @opening + @closing.trim_start()
-  } else if rows.last() is some(last) and @ends_beside_closing(rows, last) {
+    return [NewLine { text: @opening + @closing.trim_start(), origin: 0, is_fixed: false }]
+  }
+
+  if rows.last() is some(last) and @ends_beside_closing(rows, last) {
     edit text = lines[lines.size - 1].text
     text.truncate(text.size - last.trail.size)
     text.add(@closing)
   } else {
-    text = @closing_lead() + @closing.trim_start()
+    text = @closing_lead() + @closing.trim()
     lines.push(NewLine { text, origin: none, is_fixed: false })
   }
 

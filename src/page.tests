@@ -36,6 +36,7 @@ fn with_new_row(raw: Str) -> Text {
 }
 
 test with_new_row {
+  "/** a */ "      => "/** a\n   * x\n   */"
   "/**<  */"       => "/**< \n   * x\n   */"
   "/** a */"       => "/** a\n   * x\n   */"
   "/** */"         => "/**\n   * x\n   */"

@@ -43,6 +43,8 @@ pub fn in_doc(spellings: Spellings, take doc: Doc) -> Doc {
 }
 
 pub fn in_rows(spellings: Spellings, comment: Comment, entries: [Entry], rows: [Row]) -> List<Row> {
+  claim result.size == rows.size
+
   names = entries.flat_map(written_names).group_by(name => comment.line_at(name.start))
   rows.map(row => {
     index = row.origin else return row

@@ -41,6 +41,8 @@ pub fn bullet_of(item: Str) -> Style? {
 
 // `has_neighbor` says that their list has other entries, since `None` alone is no parameter.
 pub fn Style.rows(self, lead: Str, names: [Text], has_neighbor: Bool) -> List<Row> {
+  claim if succeeds { result.size == names.size }
+
   if not @reads_back(if has_neighbor { [copy "x"] + names } else { copy names }) {
     fail Refusal.unwritable_name
   }
