@@ -1,5 +1,6 @@
 // Finds the edits that turn a comment's lines into new ones.
 
+import json { Json }
 import ./comment { Comment }
 import ./compare
 import ./fragment { Fragment }
@@ -7,6 +8,8 @@ import ./source { Span }
 
 // `span` is in the original comment, whatever edits come before it.
 pub data Edit { span: Span, replacement: Text }
+
+pub Edit is Json
 
 // `origin` is the index of the line that it was. A fixed one hasn't moved, and others move past it.
 pub data NewLine { text: Text, origin: Int?, is_fixed: Bool }

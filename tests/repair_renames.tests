@@ -39,6 +39,9 @@ test "a repair and a refusal can be written as JSON" {
   span = `{"start":{"offset":7,"line":1,"column":8},"end":{"offset":8,"line":1,"column":9}}`
   expect json.encode(made)
     == `{"text":"@param b one","edits":[{"span":` + span + `,"replacement":"b"}],"removed":[]}`
+  expect json.decode<List<doccomment.Edit>>(json.encode(made.edits)) == made.edits
+  expect json.decode<List<doccomment.Excerpt>>(json.encode(made.removed)) == made.removed
+  expect "{doccomment.Refusal.changes_section}" == "an entry would have to change section"
   expect json.encode(doccomment.Refusal.unwritable_name) == `"unwritable_name"`
 }
 
