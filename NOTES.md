@@ -3,6 +3,8 @@
 ## Open questions
 - **May a repair give a stray `:type x:` its parameter?** With no `:param x:`, that field is in `unknown`. Once `x` is added or renamed into place, it reads as the type of `x`, which isn't quite "as before". Refusing would turn away an ordinary comment, so the repair goes ahead. For the same reason it fills an `Args:` that has nothing under it.
 - **Does an entry with no order follow one in another section?** Here it doesn't. Otherwise, sorting `Args:` would pull the entries out of a `Keyword Args:` below it, and be refused.
+- **Should a repair go ahead if it only changes which convention wins?** Without its last tag or field, a comment's `Note: text` is read as a section and not as prose. That breaks rule 8, so it's refused, though such a comment is ordinary enough.
+- **May `Parameter.direction` become `Frozen`, as the other shared parts are?** Each name of an entry has its own copy, so a hostile comment can fill the memory, against rule 6. README.md's limits have the size. Mending it changes a public type, and the repair's ticket says that parsing stays as it is.
 
 ## Rules that must always hold
 1. Whatever looks like a tag inside my code example stays in the example.

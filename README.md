@@ -1,6 +1,6 @@
 # doccomment
 
-A Stet package that parses a documentation comment into one structure, whether it's written with tags, headed sections or a field list, and checks it against the signature that it describes.
+A Stet package that parses a documentation comment into one structure, whether it's written with tags, headed sections or a field list, checks it against the signature that it describes, and repairs it to fit.
 
 Add it with `stet add DIR local/doccomment`, where DIR is this folder. It needs no permissions.
 
@@ -27,8 +27,9 @@ demo/main.stet is a longer program.
 | `parse(raw)` | A `Doc`, with its `convention`, `summary`, `description`, `parameters`, `results`, `errors`, `examples`, `references` and `unknown`. It accepts any text. |
 | `parse_as(raw, convention)` | The same, read as `:tags`, `:sections` or `:fields`. |
 | `check(doc, names)` | A `Report` of the parameters that are `missing`, `repeated`, `out_of_order` or `stale` (no longer there). `is_clean()` says that there are none. |
+| `repair(raw, names, renames, dialect, indentation)` | A `Repair`, with the new `text`, the `edits` that make it, and what was `removed`. It fails with a `Refusal`. The last three arguments may be left out. |
 
-Each piece of text is an `Excerpt`: its `text` without decoration, and its `span` in the raw comment. Offsets count UTF-8 bytes from 0. Lines and columns count from 1, and columns are in bytes too. src/doc.stet has the types. A `Doc` and a `Report` can be written as JSON.
+Each piece of text is an `Excerpt`: its `text` without decoration, and its `span` in the raw comment. Offsets count UTF-8 bytes from 0. Lines and columns count from 1, and columns are in bytes too. src/doc.stet has the types. A `Doc`, a `Report`, a `Repair` and a `Refusal` can be written as JSON.
 
 ## What it reads
 
@@ -68,6 +69,61 @@ Under an underlined heading, a parameter's type whose line ends in a backslash r
 
 JSDoc's `[x]`, `[x=3]` and `{int=}` make a parameter optional too, as does `x?`. Descriptions aren't searched for defaults, and the types of results and errors stay as written.
 
+## Repairing
+
+```stet
+renames = [doccomment.Rename { old_name: "by", new_name: "factor" }]
+made = doccomment.repair("/** @param by how much */", ["shape", "factor"], renames) catch refusal {
+  Log.line("can't repair it: {refusal}")
+  return
+}
+
+Console.print(made.text)  // "/** @param shape\n * @param factor how much */"
+```
+
+A clean comment comes back byte for byte, with no edits. Any other goes through four steps:
+
+1. **Rename.** Each rename, in turn, applies if its old name is stale and its new one missing. The name changes in its entries, their separate types and its members. Marks and prose stay.
+2. **Remove** the entries of stale names and repeated mentions, with their separate types. While the signature takes any keyword, a stale name keeps its first entry. A section that ends up empty goes, with one blank line beside it.
+3. **Reorder** the entries among the places that they had. An entry moves whole, with a separate type that's next to it. One that has no order, such as a member, follows the parameter's entry above it in its section.
+4. **Add** each missing name as you wrote it, in the style of its neighbors. It goes below the nearest earlier name that has an order and the entries that follow that one, or else first.
+
+A comment with no list of parameters gets one in its own convention, above its first result, error or example, or else at its end. Plain prose gets your `dialect`: `:tags` (the default), `:fields`, `:google` (`Args:`), `:numpy` (an underlined `Parameters`) or `:markdown` (`# Arguments`).
+
+`indentation` is the white space before the comment in its file, and is used only if no line of the comment shows it. Anything after its leading spaces and tabs is ignored, so you can pass the comment's whole first line.
+
+Each `Edit` has a `span` of the original and its `replacement`. The edits are in order and never overlap, so apply them from the last to the first. `removed` has excerpts of the original, in its order and with its names.
+
+### Layout
+
+New lines have the comment's gutter, margin and line ends, and no trailing white space. A one-line block gains a gutter of stars. Beyond that:
+- The comment's first line break gives the line end of new and moved lines. If it has none, that's LF.
+- A closing delimiter that shares its line with text gets a line of its own if lines are added at the end, or if that text is removed. It also does if closing quotes would touch a moved quote or backslash.
+- An entry that comes to be first takes the place of one beside the opening delimiter or the heading. If that one is only removed, they're left alone on their line. A line comment that loses all of its lines becomes empty text.
+- A tag or a field moves with its indentation. A section's item gets that of its new place.
+- Blank lines between entries stay, even beside one that's removed, and a new entry gets none. An emptied section takes the blank line above it, or else the one below.
+- A name that goes first is put above the first entry that stays in the first section for parameters, or else where the first one was.
+- A new list copies the tag, field or heading that it goes above, or else the last one: its `@` or `\`, its indentation and that of its text, its underline's character, or its number of `#`. Under `#` it has `*` bullets.
+- A heading for parameters that has no entry is used, unless that would change how its text reads. So `Args:` over `None` stays, and the comment gets a second list.
+- If the result would be misread, blank lines are put between lines that have newly come together, first above loose text and then everywhere. That keeps the blank line of an emptied section between two paragraphs. If the margin would be lost, the opening line's text moves down a line.
+
+### Refusals
+
+| `Refusal` | When |
+|-|-|
+| `:splits_entry` | An entry with several names would have to be split. |
+| `:changes_section` | An entry would have to change section. |
+| `:unwritable_name` | A new or renamed name wouldn't read back, as `@class` wouldn't. |
+| `:breaks_rule` | The result would draw a complaint, or something in it would read differently. |
+
+These are the known ways to get `:breaks_rule`:
+- New lines or other entries would fall in a fence that's never closed.
+- The comment mixes conventions, and the other one would win. So `Note: text` in the prose would become a section if the only tags or fields were removed.
+- An unknown Doxygen command, such as `\custom`, would become text without the `\param` above it.
+- Prose would run on from an example that's neither marked nor indented, once the section between them is gone.
+- A stray `:type x:` would displace the type of an entry that's renamed to `x`.
+- A gutter with no space after it would swallow the start of a new line, as in `#Text` with `# Arguments`.
+
 ## Limits
 
 A correct comment can still be misread in these ways, and may then draw a complaint.
@@ -84,11 +140,11 @@ A correct comment can still be misread in these ways, and may then draw a compla
 | In bare text, and in a block with no gutter whose `*/` has no line of its own, an opening of any capitalized words and a colon, such as `Get URL:`, has the indented lines under it. | Begin with a line break, and indent the opening like the rest |
 | Under an underlined heading for parameters, a line at the items' indentation begins an unread item if it follows a blank line and opens with exactly `Note:`, `Notes:`, `NOTE:`, `Warning:` or `TODO:`. With another word, no blank line or a space before the colon, it's a parameter. | One of those, after a blank line. For a parameter, `Note : str` |
 
-JSON repeats a shared description for each name, as in `@param a,b,c text`, so a hostile comment of 16 KB can make 33 MB. If you don't trust a comment, look at its parameters' sizes before you encode its `Doc`.
+JSON repeats a shared description for each name, as in `@param a,b,c text`, so a hostile comment of 16 KB can make 33 MB. If you don't trust a comment, look at its parameters' sizes before you encode its `Doc`. Each of those names also gets its own copy of the direction, so a hostile comment of 40 KB that pads `[in,out]` with spaces takes 800 MB to repair, and a larger one can exhaust the memory.
 
 ## What's proved
 
-**No comment crashes it.** `parse`, `parse_as` and `check` never panic and never loop forever, whatever they're given. That doesn't cover running out of memory, or say how long a call takes.
+**No comment crashes it.** `parse`, `parse_as`, `check` and `repair` never panic and never loop forever, whatever they're given. That doesn't cover running out of memory, or say how long a call takes.
 
 **The `Report` that `check` returns is right,** for any `Doc` and any names. src/complaints.stet has the exact terms.
 - `missing` is just the real names that aren't documented at all, each once, in the order of their first places in the signature.
@@ -99,6 +155,12 @@ JSON repeats a shared description for each name, as in `@param a,b,c text`, so a
 - A `Doc` that lists just the signature's names, in order, gets a clean report, even if some of them are the same.
 
 That proof starts from the `Doc`, so it doesn't say that parsing found the right parameters. Each real name that has only ASCII letters, digits, `_` and `$` is proved to be compared as it's given. Reading any other, as in keeping the dot of `.data`, dropping the brackets from `argv[]`, or dropping the stars from `**kwargs` and seeing that it takes any keyword, is only tested.
+
+**A repair leaves a clean comment alone, and its edits make its text.** If `check` has no complaint about a comment, `repair` returns it byte for byte, with no edits and nothing removed. The edits of any repair are in order, don't overlap, and turn the original into `text`. That's about their offsets, and their lines and columns are only tested.
+
+**A repaired comment draws no complaint,** apart from stale names while the signature takes any keyword, **and repairing it again changes nothing.** This is checked on every call: `repair` parses its own result, and refuses if that fails the check. The proof only shows that the check can't be skipped, and not that any repair succeeds.
+
+That a repair loses nothing is checked on every call too, by comparing the two `Doc`s. That comparison is only tested.
 
 ## What's only tested
 
@@ -116,4 +178,11 @@ All that parsing returns is only tested, by examples and on generated comments:
 | A name is the same in every convention, and keeps its members | Names with each kind of mark, in those dialects | names.tests |
 | A backslash and line break before a note are a space | Each kind of note, wherever a type can be written | wrapped_types.tests |
 
-That large and hostile comments don't stall it is only tested too. Each of the one-megabyte comments in test/large.stet was measured at under half a second. Such a comment can take some 300 MB of memory.
+So are a repair's four steps, its layout, that its edits touch no other lines, and that an ordinary comment isn't refused:
+
+| Rule | What it's tried on | In tests/ |
+|-|-|-|
+| The text and what's removed are just what a plain model of the steps gives, and no edit is outside the list | Lists of entries, signatures and renames, in six dialects and six decorations | repair_model.tests |
+| Each word is filed as before, or handed back | Jumbles | repair_any_comment.tests |
+
+That large and hostile comments don't stall it is only tested too. Each of the one-megabyte comments in test/large.stet was measured at under half a second to parse and check, and up to three seconds to repair. Such a comment can take some 300 MB of memory to parse, and 550 MB to repair.

@@ -1,4 +1,5 @@
-// Prints what a comment says about each parameter, and where it disagrees with the signature.
+// Prints what a comment says about each parameter, and where it disagrees with the signature, and
+// then repairs it.
 
 import doccomment
 
@@ -21,11 +22,16 @@ fn main() {
     Console.print("  {parameter.name.text}: {parameter.description?.text else ""}")
   }
 
-  report = doccomment.check(doc, ["sender", "recipient", "body", "timeout"])
+  names: List<Text> = ["sender", "recipient", "body", "timeout"]
+  report = doccomment.check(doc, names)
   for name in report.missing { Console.print("{name} isn't documented") }
   complain(report.repeated, "is documented again")
   complain(report.out_of_order, "is out of order")
   complain(report.stale, "is no longer a parameter")
+
+  repaired = doccomment.repair(comment, names)
+  Console.print(repaired.text)
+  for entry in repaired.removed { Console.print("Removed: {entry.text}") }
 }
 
 fn complain(names: [doccomment.Excerpt], problem: Str) {

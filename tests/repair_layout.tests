@@ -1,5 +1,6 @@
 // Comments whose plainest repair would be misread.
 
+import doccomment { repair }
 import ./repairing { outcome }
 
 // Each is repaired against `a, b`.
@@ -22,4 +23,19 @@ test emptied {
   "A.\nArgs:\n  z: x\nSide Effects:\n  some" => "A.\n\nSide Effects:\n  some"
   "'''A,\n      B.\n  :param z: x\n  '''"    => "'''\n  A,\n      B.\n  '''"
   ":param z: x\n:returns: it\n\n  So."       => "\n:returns: it\n\n  So."
+}
+
+// README.md's known ways to be refused for the fourth reason.
+fn refusal(raw: Str, names: Str) -> Text { outcome(raw, names) }
+
+test refusal {
+  "A.\n\n```\nf(1)", "a"                            => "!breaks_rule"
+  "@param b\n@param a\n```\nf(1)", "a b"            => "!breaks_rule"
+  "A.\n\nNote: so\n\n@param z", ""                  => "!breaks_rule"
+  "\\param z\n\\custom so", ""                      => "!breaks_rule"
+  "A.\n\nExample:\nf(1)\n\nArgs:\n  z: x\n\nB.", "" => "!breaks_rule"
+}
+
+test "a gutter with no space after it can swallow a new line's first character" {
+  expect repair("#A.", ["a"], dialect: :markdown) fails :breaks_rule
 }
