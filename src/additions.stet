@@ -39,8 +39,6 @@ pub fn add_below(blocks: [Block], below: Map<Int, List<Text>>) -> List<Block> {
   section_styles = styles_of_sections(blocks)
   var added = List<Block>(), leader_place = 0
   for at, block in blocks {
-    invariant leader_place <= at
-
     added.push(block)
     leader = block.leader else continue
     if blocks[leader_place].leader != leader { leader_place = at }

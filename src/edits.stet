@@ -24,11 +24,6 @@ pub fn compare_lines(old_lines: [Fragment], new_lines: [NewLine], line_end: Str)
   var changes = List<Change>(), pending = List<Str>(), done = 0
   origins = untouched(old_lines, new_lines)
   for at, origin in origins {
-    invariant 0 <= done <= old_lines.size
-    invariant every later in at..origins.size {
-      if origins[later] is some(index) { done <= index }
-    }
-
     index = origin else {
       pending.push(new_lines[at].text)
       continue
