@@ -185,4 +185,4 @@ So are a repair's four steps, its layout, that its edits touch no other lines, a
 | The text and what's removed are just what a plain model of the steps gives, and no edit is outside the list | Lists of entries, signatures and renames, in six dialects and six decorations | repair_model.tests |
 | Each word is filed as before, or handed back | Jumbles | repair_any_comment.tests |
 
-That large and hostile comments don't stall it is only tested too. Each of the one-megabyte comments in test/large.stet was measured at under half a second to parse and check, and up to three seconds to repair. Such a comment can take some 300 MB of memory to parse, and 550 MB to repair.
+That large and hostile comments don't stall it is only tested too. Each of the one-megabyte comments in test/large.stet was measured at under half a second to parse and check, and up to about three seconds to repair. Such a comment can take some 300 MB of memory to parse, and 550 MB to repair.

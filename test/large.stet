@@ -64,7 +64,11 @@ const shapes: List<(Text, Text, Text)> = [
   ("//\n{" ".repeat(size / 2)}// a\n", "//\n//  Args:\n//   z: one\n", ""),
 ]
 
-data TooSlow { beginning: Text }
+pub fn hostile_comments() -> List<Text> {
+  shapes.map(((open, part, close)) => open + part.repeat(size / part.size) + close)
+}
+
+pub data TooSlow { beginning: Text }
 
 fn run(raw: Str, names: [Text]) -> doccomment.Report {
   start = Clock.monotonic()
@@ -77,7 +81,7 @@ fn run(raw: Str, names: [Text]) -> doccomment.Report {
 }
 
 // Returns none if the repair is refused.
-fn mend(raw: Str, names: [Text], renames: [Rename] = []) -> doccomment.Repair? {
+pub fn mend(raw: Str, names: [Text], renames: [Rename] = []) -> doccomment.Repair? {
   start = Clock.monotonic()
   made = some(doccomment.repair(raw, names, renames)) catch _ { none }
   elapsed = Clock.monotonic() - start
@@ -93,11 +97,7 @@ data WrongRepair {}
 fn tags_for(names: [Text]) -> Text { names.map(name => "@param {name}").join("\n") }
 
 fn main() {
-  for (open, part, close) in shapes {
-    raw = open + part.repeat(size / part.size) + close
-    _ = run(raw, ["x"])
-    _ = mend(raw, ["w", "x"], [Rename { old_name: "y", new_name: "w" }])
-  }
+  for raw in hostile_comments() { _ = run(raw, ["x"]) }
 
   // Many names share one long description.
   for tag in ["@param", "@see"] {
