@@ -1,10 +1,8 @@
 # Notes
 
 ## Open questions
-- **May a repair give a stray `:type x:` its parameter?** With no `:param x:`, that field is in `unknown`. Once `x` is added or renamed into place, it reads as the type of `x`, which isn't quite "as before". Refusing would turn away an ordinary comment, so the repair goes ahead. For the same reason it fills an `Args:` that has nothing under it.
-- **Does an entry with no order follow one in another section?** Here it doesn't. Otherwise, sorting `Args:` would pull the entries out of a `Keyword Args:` below it, and be refused.
-- **Should a repair go ahead if it only changes which convention wins?** Without its last tag or field, a comment's `Note: text` is read as a section and not as prose. That breaks rule 8, so it's refused, though such a comment is ordinary enough.
-- **May `Parameter.direction` become `Frozen`, as the other shared parts are?** Each name of an entry has its own copy, so a hostile comment can fill the memory, against rule 6. README.md's limits have the size. Mending it changes a public type, and the repair's ticket says that parsing stays as it is.
+- **Should a rename reach into an example's code?** Here it doesn't, even if the code has `` `by` `` or `@p by`, since rules 1 and 8 keep an example as it is. The prose around marked code is renamed.
+- **Should a mention that opens an error's entry be renamed, even if it passes for the error's type?** In `` * `max_len` is zero `` under `# Errors`, the parser takes `` `max_len` `` for a type, and types stay. With `len` there it reads only text, so renaming `len` to `max_len` would break rule 8, and refusing would break rule 10. So that one mention stays too, against rule 11.
 
 ## Rules that must always hold
 1. Whatever looks like a tag inside my code example stays in the example.
@@ -12,11 +10,12 @@
 3. I get the same parameters in the same order, whichever convention I write in, each with the same type, optionality and default. A name that's read in one convention is read the same in all three.
 4. Every position points at the very text that it's given for.
 5. I'm told of every parameter that's missing, repeated, out of order or no longer there, and within README.md's limits a correct comment gets no complaint.
-6. No comment, however broken, crashes or hangs my editor, whether it's parsed, checked or repaired.
+6. No comment, however broken, crashes or hangs my editor, whether it's parsed, checked or repaired. One of 40 KB doesn't take hundreds of megabytes.
 7. My repaired comment draws no complaint, apart from stale names while the signature takes any keyword, and repairing it again changes nothing. A clean comment comes back byte for byte.
-8. A repair loses nothing. Apart from renamed names and emptied headings, every entry, example and stretch of prose reads as before, or is handed back as removed.
+8. A repair loses nothing. Apart from renamed names and their mentions, emptied or filled headings, and a stray type that gets its parameter, every entry, example and stretch of prose reads as before, or is handed back as it was written.
 9. A repair's edits make its text. They're in order, never overlap, and touch no line that needn't change.
-10. A repair is refused only if an entry would be split or change section, a name wouldn't read back, or rule 7 or 8 would be broken. An ordinary comment never meets the last.
+10. A repair is refused only if an entry would be split or change section, a name wouldn't read back, or rule 7 or 8 would be broken. An ordinary comment never meets the last, unless another convention would win.
+11. After a rename, my prose has no mention of the old name, and no other word of it has changed. Where no rename applies, no word of it changes.
 
 ## Other rules
 - The convention with the most parameter entries wins, then the one with the most known entries, then the most entries of any kind. A tie goes to tags, then fields. Plain prose has none. In a comment that mixes conventions, the others' markers stay in the text around them.
@@ -50,6 +49,11 @@
 - In a field, `f':` is a name and its closing colon. It opens a Python string only where a default's value is due, or in `f':'`.
 - `options.limit` isn't stale while `options` is in the signature, but doesn't document it. A listed keyword argument isn't stale while the signature has `**kwargs`. Neither then has an order.
 - A rename's names may have marks, as the signature's do, and those are dropped. A name that the signature has, such as R's `x.min`, isn't renamed as a member of `x`.
+- A mentioned member needn't be documented, and may have an index, as `opts[0].id` does. It goes with the longest name that it begins with and that's renamed or in the signature. `opts.get()`, `opts..end` and `opts.size-1` are longer expressions.
+- A mention may have spaces around it, and `<code>` may be in any case and have attributes. Nothing within longer code in a sentence is a mention. A backslash is a mark only before a star, so `` `\alpha` `` doesn't mention `alpha`.
+- The word after `@p` is on the same line. `_` and `$` aren't punctuation, nor is a final `'` or `]` of a name that's renamed or in the signature.
+- A link keeps its label too, and so does the target of a `@see`. For a rename, HTML's `<a>` and reStructuredText's `` `name`_ `` are links as well, while an interval such as `` [`low`, `high`] `` isn't one.
+- The title of an unknown section is prose, and the name of a result isn't. If nothing under an example's label is marked as code, all of it is code, apart from a caption.
 - For a repair, a `:type x:` is a separate type of the entry for `x` even if that has a type already, or several names. It's next to the entry if only blank lines and removed entries are between them.
 - An entry's names are never reordered, so `y, x : int` against `x, y` would have to be split.
 - A missing name that the signature has twice gets one entry. New entries that go to the same place are in the signature's order.
