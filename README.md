@@ -85,8 +85,10 @@ A clean comment comes back byte for byte, with no edits. Any other goes through 
 
 1. **Rename.** Each rename, in turn, applies if its old name is stale and its new one missing. The name changes in its entries, their separate types and its members. Marks and prose stay.
 2. **Remove** the entries of stale names and repeated mentions, with their separate types. While the signature takes any keyword, a stale name keeps its first entry. A section that ends up empty goes, with one blank line beside it.
-3. **Reorder** the entries among the places that they had. An entry moves whole, with a separate type that's next to it. One that has no order, such as a member, follows the parameter's entry above it in its section.
+3. **Reorder** the entries among the places that they had. An entry moves whole, with a separate type that's next to it. One that has no order, such as a member, follows the parameter's entry above it, but only in its own section.
 4. **Add** each missing name as you wrote it, in the style of its neighbors. It goes below the nearest earlier name that has an order and the entries that follow that one, or else first.
+
+A stray separate type, such as a `:type x:` with no `:param x:`, goes to `x` once that's added or renamed into place.
 
 A comment with no list of parameters gets one in its own convention, above its first result, error or example, or else at its end. Plain prose gets your `dialect`: `:tags` (the default), `:fields`, `:google` (`Args:`), `:numpy` (an underlined `Parameters`) or `:markdown` (`# Arguments`).
 
@@ -104,7 +106,7 @@ New lines have the comment's gutter, margin and line ends, and no trailing white
 - Blank lines between entries stay, even beside one that's removed, and a new entry gets none. An emptied section takes the blank line above it, or else the one below.
 - A name that goes first is put above the first entry that stays in the first section for parameters, or else where the first one was.
 - A new list copies the tag, field or heading that it goes above, or else the last one: its `@` or `\`, its indentation and that of its text, its underline's character, or its number of `#`. Under `#` it has `*` bullets.
-- A heading for parameters that has no entry is used, unless that would change how its text reads. So `Args:` over `None` stays, and the comment gets a second list.
+- A heading for parameters that has no entry is filled, unless that would change how its text reads. So `Args:` over `None` stays, and the comment gets a second list.
 - If the result would be misread, blank lines are put between lines that have newly come together, first above loose text and then everywhere. That keeps the blank line of an emptied section between two paragraphs. If the margin would be lost, the opening line's text moves down a line.
 
 ### Refusals
@@ -118,7 +120,7 @@ New lines have the comment's gutter, margin and line ends, and no trailing white
 
 These are the known ways to get `:breaks_rule`:
 - New lines or other entries would fall in a fence that's never closed.
-- The comment mixes conventions, and the other one would win. So `Note: text` in the prose would become a section if the only tags or fields were removed.
+- The comment mixes conventions, and the other one would win. That's refused however ordinary the comment is. So `Note: text` in the prose would become a section if the only tags or fields were removed.
 - An unknown Doxygen command, such as `\custom`, would become text without the `\param` above it.
 - Prose would run on from an example that's neither marked nor indented, once the section between them is gone.
 - A stray `:type x:` would displace the type of an entry that's renamed to `x`.
