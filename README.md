@@ -142,7 +142,7 @@ A correct comment can still be misread in these ways, and may then draw a compla
 | In bare text, and in a block with no gutter whose `*/` has no line of its own, an opening of any capitalized words and a colon, such as `Get URL:`, has the indented lines under it. | Begin with a line break, and indent the opening like the rest |
 | Under an underlined heading for parameters, a line at the items' indentation begins an unread item if it follows a blank line and opens with exactly `Note:`, `Notes:`, `NOTE:`, `Warning:` or `TODO:`. With another word, no blank line or a space before the colon, it's a parameter. | One of those, after a blank line. For a parameter, `Note : str` |
 
-JSON repeats a shared description for each name, as in `@param a,b,c text`, so a hostile comment of 16 KB can make 33 MB. If you don't trust a comment, look at its parameters' sizes before you encode its `Doc`. Each of those names also gets its own copy of the direction, so a hostile comment of 40 KB that pads `[in,out]` with spaces takes 800 MB to repair, and a larger one can exhaust the memory.
+The names of one entry share its type, default, direction and description, which are `Frozen`. JSON repeats them for each name, as in `@param a,b,c text`, so a hostile comment of 16 KB can make 33 MB. If you don't trust a comment, look at its parameters' sizes before you encode its `Doc`.
 
 ## What's proved
 

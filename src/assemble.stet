@@ -73,6 +73,7 @@ fn parameters(comment: Comment, item: Entry) -> List<Parameter> {
 
   type_name = comment.shared(declared.bare)
   default = comment.shared(declared.default)
+  direction = comment.shared(item.direction)
   description = comment.shared(item.description)
   kind: ParameterKind = if declared.is_variadic {
     :variadic
@@ -88,7 +89,7 @@ fn parameters(comment: Comment, item: Entry) -> List<Parameter> {
     type_name,
     is_optional: name.is_optional or declared.is_optional,
     default: comment.shared(name.default) else default,
-    direction: comment.optional(item.direction),
+    direction,
     description,
     span: comment.span(item.whole),
   })

@@ -130,7 +130,7 @@ fn facts_of(doc: Doc, newly_typed: Set<Text>, edit numbers: Numbers) -> List<Fac
 fn parameter_fact(item: Parameter, newly_typed: Set<Text>, edit numbers: Numbers) -> Fact {
   var texts: List<Int?> = [
     numbers.of(item.name),
-    numbers.of(item.direction),
+    numbers.of_shared(item.direction),
     numbers.of_shared(item.description),
   ]
   if newly_typed.has(item.name.text) { return Fact { subject: :parameter, texts } }

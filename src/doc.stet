@@ -35,7 +35,7 @@ pub data Parameter {
   type_name: Frozen<Excerpt>?,
   is_optional: Bool,
   default: Frozen<Excerpt>?,
-  direction: Excerpt?,  // Doxygen's `in`, `out` or `in,out`.
+  direction: Frozen<Excerpt>?,  // Doxygen's `in`, `out` or `in,out`.
   description: Frozen<Excerpt>?,
   span: Span,
 }

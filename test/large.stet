@@ -106,6 +106,11 @@ fn main() {
     if mend(raw, List.filled(size / 4 + 1, "x") + ["y"]) is none { fail WrongRepair {} }
   }
 
+  // They share one long direction too.
+  padded = "@param[in{" ".repeat(size / 2)},out] {"x,".repeat(size / 4)}x"
+  if mend(padded, [])?.text != "" { fail WrongRepair {} }
+  if mend(padded, List.filled(size / 4 + 1, "x") + ["y"]) is none { fail WrongRepair {} }
+
   names = List.filled_by(100_000, at => "x{at}")
   report = run(tags_for(names.reversed()), names)
   if report.out_of_order.size != names.size - 1 { fail WrongReport {} }

@@ -12,7 +12,7 @@ fn excerpts(doc: Doc) -> List<Excerpt> {
       item.name,
       item.type_name?.value,
       item.default?.value,
-      item.direction,
+      item.direction?.value,
       item.description?.value,
     ])
   }

@@ -30,7 +30,7 @@ fn items_of(doc: Doc) -> List<Item> {
     items.push(Item {
       kind: :parameter,
       span: it.span,
-      parts: [it.name, it.direction, it.description?.value],
+      parts: [it.name, it.direction?.value, it.description?.value],
       typing: [it.type_name?.value, it.default?.value],
     })
   }

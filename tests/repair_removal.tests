@@ -56,3 +56,9 @@ test "an entry beside its heading goes without it" {
   expect outcome("Args: z: x\n      a: one", "a") == "Args:\n      a: one"
   expect outcome("Args: a: one\n      z: x", "a") == "Args: a: one"
 }
+
+test "an entry whose many names share a long direction is removed" {
+  raw = "@param[in{" ".repeat(20_000)},out] {"x,".repeat(9_999)}x"
+  made = repaired(raw, "")
+  expect made.text == "" and made.removed.map(it => it.text) == [raw]
+}
