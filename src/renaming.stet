@@ -2,6 +2,7 @@
 
 import ./comment { Comment }
 import ./doc { Doc }
+import ./edits { Change }
 import ./entry { Entry }
 import ./fragment { Fragment }
 import ./page { Row }
@@ -42,15 +43,13 @@ pub fn in_doc(spellings: Spellings, take doc: Doc) -> Doc {
   doc
 }
 
-pub fn in_rows(spellings: Spellings, comment: Comment, entries: [Entry], rows: [Row]) -> List<Row> {
-  claim result.size == rows.size
-
-  names = entries.flat_map(written_names).group_by(name => comment.line_at(name.start))
-  rows.map(row => {
-    index = row.origin else return row
-    on_line = names.get(index) else return row
-    Row { ..row, text: in_line(spellings, comment.line(index), on_line) }
+// The changes to the names of entries and their separate types, in order.
+pub fn of_names(spellings: Spellings, entries: [Entry]) -> List<Change> {
+  changes = entries.flat_map(written_names).filter_map(name => {
+    Change { start: name.start, end: name.end(), replacement: try spellings.get(name.text) }
   })
+
+  changes.sorted_by(change => change.start)
 }
 
 fn written_names(item: Entry) -> List<Fragment> {
@@ -60,13 +59,23 @@ fn written_names(item: Entry) -> List<Fragment> {
   names
 }
 
-fn in_line(spellings: Spellings, line: Fragment, names: [Fragment]) -> Text {
-  var text = "", rest = line
-  for name in names {
-    spelling = spellings.get(name.text) else continue
-    text.add(rest.cut_at(name.start).0.text)
-    text.add(spelling)
-    rest = rest.cut_at(name.end()).1
+// `changes` are in order, and each is within a line.
+pub fn in_rows(changes: [Change], comment: Comment, rows: [Row]) -> List<Row> {
+  claim result.size == rows.size
+
+  rows.map(row => {
+    index = row.origin else return row
+    Row { ..row, text: in_fragment(changes, comment.line(index)) }
+  })
+}
+
+fn in_fragment(changes: [Change], part: Fragment) -> Text {
+  var text = "", rest = part
+  for change in changes[changes.partition_point(it => it.start < part.start)..] {
+    if change.end > part.end() { break }
+    text.add(rest.cut_at(change.start).0.text)
+    text.add(change.replacement)
+    rest = rest.cut_at(change.end).1
   }
 
   text + rest.text

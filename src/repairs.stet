@@ -62,7 +62,8 @@ pub fn repair(
   report = signature.check(doc, real)
   spellings = renaming.resolve(renames, doc, real, report)
   renamed = renaming.in_doc(spellings, doc)
-  rows = renaming.in_rows(spellings, comment, reading.entries, page.rows)
+  name_changes = renaming.of_names(spellings, reading.entries)
+  rows = renaming.in_rows(name_changes, comment, page.rows)
   if not spellings.is_empty() {
     if names_in(parse(rewrite(raw, comment, page, rows).text)) != names_in(renamed) {
       fail :unwritable_name
