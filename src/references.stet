@@ -41,7 +41,7 @@ pub fn find(comment: Comment, code_map: CodeMap, entries: [Entry]) -> List<Refer
   references
 }
 
-fn outside_code(comment: Comment, code_map: CodeMap, entries: [Entry]) -> List<Fragment> {
+pub fn outside_code(comment: Comment, code_map: CodeMap, entries: [Entry]) -> List<Fragment> {
   from comment
   proved require code_map.fits(comment)
   proved require every item in entries { comment.holds(item.content) }
