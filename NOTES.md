@@ -50,7 +50,7 @@
 - `options.limit` isn't stale while `options` is in the signature, but doesn't document it. A listed keyword argument isn't stale while the signature has `**kwargs`. Neither then has an order.
 - A rename's names may have marks, as the signature's do, and those are dropped. A name that the signature has, such as R's `x.min`, isn't renamed as a member of `x`.
 - A mentioned member needn't be documented, and may have an index, as `opts[0].id` does. It goes with the longest name that it begins with and that's renamed or in the signature. `opts.get()`, `opts..end` and `opts.size-1` are longer expressions.
-- A mention may have spaces around it, and `<code>` may be in any case and have attributes. Nothing within longer code in a sentence is a mention. A backslash is a mark only before a star, so `` `\alpha` `` doesn't mention `alpha`.
+- A mention may have spaces around it, and `<code>` may be in any case and have attributes. Backticks pair as they do for links, and nothing within longer code in a sentence is a mention. A backslash is a mark only before a star, so `` `\alpha` `` doesn't mention `alpha`.
 - The word after `@p` is on the same line. `_` and `$` aren't punctuation, nor is a final `'` or `]` of a name that's renamed or in the signature.
 - A link keeps its label too, and so does the target of a `@see`. For a rename, HTML's `<a>` and reStructuredText's `` `name`_ `` are links as well, while an interval such as `` [`low`, `high`] `` isn't one.
 - The title of an unknown section is prose, and the name of a result isn't. If nothing under an example's label is marked as code, all of it is code, apart from a caption.

@@ -26,7 +26,7 @@ type Subject =
 // Something that a Doc says, wherever it says it. Each of its texts is given by a number.
 type Fact { subject: Subject, texts: List<Int?>, traits: Text = "" }
 
-// `before` has the new names already.
+// `before` has the new names already, in its mentions too.
 pub fn loses_nothing(before: Doc, after: Doc, allowance: Allowance) -> Bool {
   var kept = without_removed(before, allowance.removed), found = copy after
   unknown_count = kept.unknown.size

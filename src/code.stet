@@ -217,9 +217,7 @@ fn delimited(comment: Comment, marks: [Delimiter]) -> CodeBlock? {
   if close.start < open.mark.end() { return none }
   inside = comment.between(open.mark.end(), close.start)
   code = if open.kind is :pre_element {
-    between_marks(inside, "\{@code", "}")
-      else between_marks(inside, "<code>", "</code>")
-      else inside
+    inside.between_marks("\{@code", "}") else inside.between_marks("<code>", "</code>") else inside
   } else {
     inside
   }
@@ -256,13 +254,6 @@ fn around(comment: Comment, mark: Fragment) -> (Str, Str) {
   start = min(comment.lines[comment.line_at(mark.start)].start, mark.start)
   end = max(comment.lines[comment.line_at(mark.end())].end, mark.end())
   (comment.between(start, mark.start).text, comment.between(mark.end(), end).text)
-}
-
-fn between_marks(code: Fragment, open: Str, close: Str) -> Fragment? {
-  from code
-  claim if result is some(inside) { inside.is_part_of(code) }
-
-  (try (try code.strip_prefix(open)).strip_suffix(close)).trim()
 }
 
 // Reads what's indented under reStructuredText's `::` or one of its directives for code.

@@ -60,6 +60,13 @@ pub fn Fragment.strip_suffix(self, suffix: Str) -> Fragment? {
   if @text.ends_with(suffix) { @before(@text.size - suffix.size) } else { none }
 }
 
+pub fn Fragment.between_marks(self, open: Str, close: Str) -> Fragment? {
+  from self
+  claim if result is some(inside) { inside.is_part_of(self) }
+
+  (try (try @strip_prefix(open)).strip_suffix(close)).trim()
+}
+
 // Whether there's a line, and room for a line break between each two.
 pub spec fn are_lines(lines: [Fragment]) -> Bool {
   lines.size > 0 and every at in 1..lines.size { lines[at - 1].end() < lines[at].start }

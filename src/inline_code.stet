@@ -6,29 +6,37 @@ const before_opening = ascii_set(" \t\n:([")
 pub fn find(text: [u8]) -> List<Bool> {
   claim result.size == text.size
 
-  var spans = List<(Int, Int)>(), open_braces = List<Int>(), done = 0
+  var is_code = List.filled(text.size, false)
+  for (start, end) in spans(text) {
+    for at in start..end { is_code[at] = true }
+  }
+
+  is_code
+}
+
+// Where each piece of such code starts and ends, in order. Backticks that nothing closes are one
+// too.
+pub fn spans(text: [u8]) -> List<(Int, Int)> {
+  claim every span in result { 0 <= span.0 < text.size and span.1 <= text.size }
+
+  var found = List<(Int, Int)>(), open_braces = List<Int>(), done = 0
   for at, byte in text {
     if at < done { continue }
     if byte == '`' {
       done = end_of_backticks(text, at)
-      spans.push((at, done))
+      found.push((at, done))
     } else if byte == '{' {
       open_braces.push(at)
     } else if byte == '}' {
       start = open_braces.pop() else continue
       if text[start..].starts_with("\{@code") or text[start..].starts_with("\{@literal") {
-        while spans.last() is some((inner, _)) and inner > start { _ = spans.pop() }
-        spans.push((start, at + 1))
+        while found.last() is some((inner, _)) and inner > start { _ = found.pop() }
+        found.push((start, at + 1))
       }
     }
   }
 
-  var is_code = List.filled(text.size, false)
-  for (start, end) in spans {
-    for at in start..end { is_code[at] = true }
-  }
-
-  is_code
+  found
 }
 
 // The offset past the closing backticks, or past the opening ones if nothing closes them.

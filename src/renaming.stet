@@ -1,12 +1,16 @@
-// The first step of a repair, which gives stale names their new spellings.
+// The first step of a repair, which gives stale names and their mentions their new spellings.
 
+import ./code { CodeMap }
 import ./comment { Comment }
 import ./doc { Doc }
 import ./edits { Change }
 import ./entry { Entry }
 import ./fragment { Fragment }
+import ./mentions { Names }
 import ./page { Row }
+import ./prose
 import ./signature { Real, Report }
+import ./source { Excerpt }
 
 pub data Rename { old_name: Text, new_name: Text }
 
@@ -34,15 +38,6 @@ pub fn resolve(renames: [Rename], doc: Doc, real: [Real], report: Report) -> Spe
   spellings
 }
 
-// The Doc with its new names, which keep the spans of the old ones.
-pub fn in_doc(spellings: Spellings, take doc: Doc) -> Doc {
-  for edit parameter in doc.parameters {
-    parameter.name.text = spellings.get(parameter.name.text) else continue
-  }
-
-  doc
-}
-
 // The changes to the names of entries and their separate types, in order.
 pub fn of_names(spellings: Spellings, entries: [Entry]) -> List<Change> {
   changes = entries.flat_map(written_names).filter_map(name => {
@@ -57,6 +52,87 @@ fn written_names(item: Entry) -> List<Fragment> {
   var names = item.names.map(name => name.bare)
   if item.separate_type?.name is some(name) { names.push(name) }
   names
+}
+
+// The changes to the mentions in a comment's prose, in order.
+pub fn of_mentions(
+  spellings: Spellings,
+  real: [Real],
+  comment: Comment,
+  code_map: CodeMap,
+  entries: [Entry],
+) -> List<Change> {
+  proved require code_map.fits(comment)
+  proved require every item in entries { comment.holds(item.content) }
+  claim if spellings.is_empty() { result.is_empty() }
+
+  if spellings.is_empty() { return [] }
+  names = Names(spellings, Set.of(real.map(parameter => parameter.name)))
+  prose.find(comment, code_map, entries).flat_map(stretch => mentions.changes_in(stretch, names))
+}
+
+// The Doc as it has to read after the renames, with the spans that it had. Its types, defaults and
+// code are left as they were, so a repair that changed one would be refused.
+pub fn in_doc(spellings: Spellings, mentioned: [Change], comment: Comment, take doc: Doc) -> Doc {
+  for edit item in doc.parameters { item.name.text = spellings.get(item.name.text) else continue }
+
+  if mentioned.is_empty() { return doc }
+  var done = Map<(Int, Int), Frozen<Excerpt>>()
+  doc.summary = doc.summary.map(it => in_excerpt(mentioned, comment, it))
+  for edit stretch in doc.description { stretch = in_excerpt(mentioned, comment, stretch) }
+  for edit item in doc.parameters {
+    item.description = in_shared(mentioned, comment, item.description, edit done)
+  }
+
+  for edit item in doc.results {
+    item.description = item.description.map(it => in_excerpt(mentioned, comment, it))
+  }
+
+  for edit item in doc.errors {
+    item.description = item.description.map(it => in_excerpt(mentioned, comment, it))
+  }
+
+  for edit item in doc.examples {
+    if not item.is_in_description { item.body = in_excerpt(mentioned, comment, item.body) }
+  }
+
+  for edit item in doc.references {
+    item.target = in_excerpt(mentioned, comment, item.target)
+    item.description = in_shared(mentioned, comment, item.description, edit done)
+  }
+
+  for edit item in doc.unknown {
+    item.name = in_excerpt(mentioned, comment, item.name)
+    item.body = item.body.map(it => in_excerpt(mentioned, comment, it))
+  }
+
+  doc
+}
+
+// A part that many names share stays shared. `done` has those so far, by their offsets.
+fn in_shared(
+  changes: [Change],
+  comment: Comment,
+  shared: Frozen<Excerpt>?,
+  edit done: Map<(Int, Int), Frozen<Excerpt>>,
+) -> Frozen<Excerpt>? {
+  part = try shared
+  place = (part.span.start.offset, part.span.end.offset)
+  done.get_or_insert_by(place, () => Frozen.of(in_excerpt(changes, comment, part.value)))
+}
+
+// Each line of an excerpt is some indentation, and then what its span has of the comment's line.
+fn in_excerpt(changes: [Change], comment: Comment, excerpt: Excerpt) -> Excerpt {
+  (start, end) = (excerpt.span.start.offset, excerpt.span.end.offset)
+  var lines = List<Text>(), rest = excerpt.text[..]
+  for index in comment.line_at(start)..comment.line_at(end) + 1 {
+    part = comment.line(index).cut_at(end).0.cut_at(start).1
+    (line, later) = rest.cut('\n')
+    lines.push(line.trim_suffix(part.text) + in_fragment(changes, part))
+    rest = later else break
+  }
+
+  Excerpt { text: lines.join("\n"), span: excerpt.span }
 }
 
 // `changes` are in order, and each is within a line.

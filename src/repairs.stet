@@ -61,15 +61,15 @@ pub fn repair(
 
   report = signature.check(doc, real)
   spellings = renaming.resolve(renames, doc, real, report)
-  renamed = renaming.in_doc(spellings, doc)
-  name_changes = renaming.of_names(spellings, reading.entries)
-  rows = renaming.in_rows(name_changes, comment, page.rows)
+  named = renaming.of_names(spellings, reading.entries)
+  mentioned = renaming.of_mentions(spellings, real, comment, code_map, reading.entries)
+  renamed = renaming.in_doc(spellings, mentioned, comment, doc)
   if not spellings.is_empty() {
-    if names_in(parse(rewrite(raw, comment, page, rows).text)) != names_in(renamed) {
-      fail :unwritable_name
-    }
+    with_names = rewrite(raw, comment, page, renaming.in_rows(named, comment, page.rows))
+    if names_in(parse(with_names.text)) != names_in(renamed) { fail :unwritable_name }
   }
 
+  rows = renaming.in_rows((named + mentioned).sorted_by(it => it.start), comment, page.rows)
   sections = if reading.convention == :sections {
     headings.find_sections(comment, code_map)
   } else {

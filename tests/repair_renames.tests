@@ -7,7 +7,7 @@ test "a clean comment comes back byte for byte" {
   expect repair(raw, ["a", "b"], renames_in("a>b")) == Repair { text: raw }
 }
 
-test "a name changes in its entry, its type and its members, but marks and prose stay" {
+test "a name changes in its entry, its type and its members, but marks and plain words stay" {
   expect outcome("@param \{T} [opts=1] all of opts\n@param opts.a one", "options", "opts>options")
     == "@param \{T} [options=1] all of opts\n@param options.a one"
   expect outcome(":type a: int\n:returns: a\n:param a: a", "b", "a>b")

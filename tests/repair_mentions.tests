@@ -1,0 +1,124 @@
+import doccomment { Repair, repair }
+import ./repairing { outcome, renames_in, repaired }
+
+test "a rename reaches the summary and the text of every entry" {
+  made = repaired(
+    "/**\n * Scales by \{@code by}.\n * @param by how much\n * @since 2\n * @throws Error if <code>by</code> is 0\n */",
+    "factor",
+    "by>factor",
+  )
+
+  expect made.text
+    == "/**\n * Scales by \{@code factor}.\n * @param factor how much\n * @since 2\n * @throws Error if <code>factor</code> is 0\n */"
+  expect made.edits.map(it => (it.span.start.line, it.span.end.line)) == [(2, 3), (5, 5)]
+  expect repair(made.text, ["factor"], renames_in("by>factor")) == Repair { text: made.text }
+}
+
+test "a member is renamed, even in an entry that moves" {
+  raw = "\"\"\"Reads ``opts.limit`` rows.\n\n    Args:\n        opts: unlike `opts2`\n        k: at most `opts.limit`\n    \"\"\""
+  expect outcome(raw, "k options", "opts>options")
+    == "\"\"\"Reads ``options.limit`` rows.\n\n    Args:\n        k: at most `options.limit`\n        options: unlike `opts2`\n    \"\"\""
+}
+
+test "links, plain words, other names and longer expressions stay" {
+  raw = "See :func:`size` and \{@link size}. The size is `size`, not `Size` or `size + 1`.\n\n:param size: how big"
+  expect outcome(raw, "k", "size>k")
+    == "See :func:`size` and \{@link size}. The size is `k`, not `Size` or `size + 1`.\n\n:param k: how big"
+}
+
+test "what's removed is as it was written, and an ignored rename changes no mention" {
+  raw = "Uses `a` and `b`.\n@param a one\n@param b like `a`"
+  made = repaired(raw, "x", "a>x")
+  expect made.text == "Uses `x` and `b`.\n@param x one"
+  expect made.removed.map(it => it.text) == ["@param b like `a`"]
+  expect outcome(raw, "a b x", "a>x") == raw + "\n@param x"
+}
+
+test "marks stay, and an unknown field's text is renamed" {
+  raw = "Passes `*args` on.\n\n:param *args: the others\n:custom: keeps `args`"
+  expect outcome(raw, "*rest", "*args>*rest")
+    == "Passes `*rest` on.\n\n:param *rest: the others\n:custom: keeps `rest`"
+}
+
+// Renames `by` to `scale`, which is what each ¤ stands for before and after.
+fn expect_renamed(template: Str) {
+  expect outcome(template.replace("¤", "by"), "scale", "by>scale") == template.replace("¤", "scale")
+}
+
+test "each way of writing a mention is renamed" {
+  name = each("¤", " ¤ ", "**¤", `\*¤`, "&¤", "...¤", "¤?", "¤[]", "¤.a.0", "¤[i].max-age")
+  quoting = each("`#`", "``#``", `{@code #}`, "<code>#</code>", `<CODE id="a">#</CODE>`, "_`#`_")
+  expect_renamed("Größe ({quoting.replace("#", name)}), by {quoting.replace("#", "¤")}s\n@param ¤")
+}
+
+test "other code in a sentence stays" {
+  name = each("by2", "by-1", "by'", "$by", ".by", "a.by", "by.", `\by`, "by=1", "by.f()", "by..n")
+  expect_renamed("A `{name}` \{@code {name}} <code>{name}</code> `¤`.\n@param ¤")
+}
+
+test "what only looks like a mention stays" {
+  text = each(
+    "`by.size-1`",
+    "```by```",
+    "`` `by` ``",
+    "`a`by`b`",
+    "`by\n`",
+    "\{@code\nby}",
+    "<code>by\n</code>",
+    `{@codeby}`,
+    `{@literal by}`,
+    "<tt>by</tt>",
+    "`\{@code by}`",
+    "\{@code f(`by`)}",
+    "<code>f(`by`)</code>",
+    "`<code>by</code>`",
+  )
+
+  expect_renamed("A {text} b. See `¤`.\n@param ¤")
+}
+
+test "a link stays whole, but an interval is no link" {
+  link = each(
+    "[`by`]",
+    "[the `by`](by)",
+    "\{@link f `by`}",
+    ":py:attr:`by`",
+    "`by`_",
+    `<a href="f"><code>by</code></a>`,
+  )
+
+  expect_renamed("See {link} and [`¤`, `¤.end`].\n@param ¤\n@see {link}")
+  expect_renamed("@param ¤\n@see `by` for `¤`\n@see \{@link f `by`} for `¤`")
+}
+
+test "types and defaults stay" {
+  expect_renamed("@param \{`by`} [¤=`by`] `¤`\n@return \{`by`} `¤`\n@throws \{`by`} `¤`")
+  expect_renamed(":param `¤`: `¤`\n:type `¤`: `by`\n:rtype: `by`\n:type z: `by`\n:raises `by`: `¤`")
+  expect_renamed("Parameters\n---\n¤ : `by`, default `by`\n  `¤`\nReturns\n---\n`by`\n  `¤`")
+}
+
+test "an example's code stays, and the prose around it is renamed" {
+  code = each("```\nf(`by`)\n```", ">>> f(`by`)", "<pre>\{@code by}</pre>", "So::\n\n  f(`by`)")
+  expect_renamed("Uses `¤`.\n\n{code}\n\nAnd `¤`.\n@param ¤\n@example With `¤`:\n{code}\n\n`¤`")
+  expect_renamed("@param ¤\n@example <caption>With `¤`</caption>\nf(`by`)")
+  expect_renamed("Example:\n  f(`by`)\nAnd `¤`.\n@param ¤")
+}
+
+test "unknown sections and unread items are renamed, with their titles" {
+  expect_renamed("# Arguments\n* `¤` - one\n\nA `¤` of 0.\n\n# On `¤`\n\n    Keep `¤`\n  low.")
+}
+
+test "a name that the signature has stays, with its members" {
+  expect outcome("`x` `x.max` `x.min` `x.min[1]`\n@param x\n@param x.min", "y x.min", "x>y")
+    == "`y` `y.max` `x.min` `x.min[1]`\n@param y\n@param x.min"
+}
+
+test "a mention follows the rename that applied to it" {
+  expect outcome("`a` `a.x` `a.x.z` `a.y` `c`\n@param a\n@param a.x", "b x", "a.x>x a>b a>x c>b")
+    == "`b` `x` `x.z` `b.y` `c`\n@param b\n@param x"
+}
+
+test "names that share a description share its mentions" {
+  expect outcome("@param a,b like `a`\n@see f, g : `b`", "x y", "a>x b>y")
+    == "@param x,y like `x`\n@see f, g : `y`"
+}
