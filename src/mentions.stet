@@ -1,5 +1,6 @@
 // Finds where some prose mentions a name that's renamed.
 
+import unicode
 import ./delimiters
 import ./edits { Change }
 import ./fragment { Fragment }
@@ -16,6 +17,8 @@ pub fn Names.new(take spellings: Map<Text, Text>, take real: Set<Text>) -> Names
   sizes = Set.of((spellings.keys() + real.keys()).map(name => Int(name.size)))
   Names { spellings, real, sizes }
 }
+
+fn Names.has(self, name: Str) -> Bool { @spellings.has(name) or @real.has(name) }
 
 // A member goes with the longest name that it begins with.
 fn Names.respell(self, name: Str) -> Text? {
@@ -49,10 +52,12 @@ pub fn changes_in(prose: Fragment, names: Names) -> List<Change> {
   var words = List<Fragment>(), rest = prose
   for quote in quotes_in(prose) {
     if quote.whole.start < rest.start { continue }
+    words.append(after_commands(rest.cut_at(quote.whole.start).0, names))
     if quote.inside is some(inside) and not quote.whole.text.has('\n') { words.push(inside.trim()) }
     rest = rest.cut_at(quote.whole.end()).1
   }
 
+  words.append(after_commands(rest, names))
   words.filter_map(word => {
     name = try bare_name(word)
     Change { start: name.start, end: name.end(), replacement: try names.respell(name.text) }
@@ -65,6 +70,40 @@ fn bare_name(word: Fragment) -> Fragment? {
   if word.text.has('`') or word.text.has('=') { return none }
   if word.text.count("\\") != word.text.count("\\*") { return none }
   (try syntax.read_name(word)).bare
+}
+
+// The word after each of Doxygen's `@p` or `\p`.
+fn after_commands(part: Fragment, names: Names) -> List<Fragment> {
+  from part
+
+  var words = List<Fragment>()
+  text = part.text.bytes
+  for at in 0..text.size {
+    if text[at..] is not ['@' | '\\', 'p', ' ', ..] { continue }
+    if text.get(at - 1) is some(last) and (last.is_letter() or last.is_digit()) { continue }
+    rest = syntax.skip_blanks(part.cut_at(part.start + at + 2).1)
+    size = rest.text.bytes.find_where(byte => byte.is_space()) else rest.text.size
+    words.push(without_punctuation(rest.before(size), names))
+  }
+
+  words
+}
+
+// The end of `x'` or `rows[0]` isn't punctuation if that's a name of its own.
+fn without_punctuation(word: Fragment, names: Names) -> Fragment {
+  from word
+
+  (kept, _) = unicode.split_suffix_where(word.text, is_punctuation)
+  for end in [word.text.bytes.skip(kept.size, "'"), word.text.bytes.skip(kept.size, "]")] {
+    longer = word.cut_at(word.start + end).0
+    if bare_name(longer) is some(name) and names.has(name.text) { return longer }
+  }
+
+  word.cut_at(word.start + kept.size).0
+}
+
+fn is_punctuation(char: Char) -> Bool {
+  char is not '_' | '$' and unicode.is_punctuation_or_symbol(char)
 }
 
 // Code in a sentence. `inside` is none unless it's of a kind that can be a mention.

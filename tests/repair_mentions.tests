@@ -122,3 +122,43 @@ test "names that share a description share its mentions" {
   expect outcome("@param a,b like `a`\n@see f, g : `b`", "x y", "a>x b>y")
     == "@param x,y like `x`\n@see f, g : `y`"
 }
+
+test "the word after Doxygen's command for a parameter is a mention" {
+  raw = "/// \\brief Adds \\p k, then @p k. Skips \\p kk.\n/// \\param k how many"
+  expect outcome(raw, "count", "k>count")
+    == "/// \\brief Adds \\p count, then @p count. Skips \\p kk.\n/// \\param count how many"
+}
+
+test "punctuation at the end of that word stays" {
+  name = each("¤", " ¤", "*¤", "¤.a", "¤[0]")
+  ending = each("", ".", ").", "...", "'", "]", "!?", "”", "…", "。", "\tis", " `¤`")
+  expect_renamed("@p {name}{ending}\n(\\p {name}{ending}\n@param ¤ @p {name}{ending}")
+}
+
+test "any other word stays" {
+  text = each(
+    "@p by_",
+    "@p by$",
+    "@p byé",
+    "@p by's",
+    "@p by+1",
+    "@p (by)",
+    "@p by,a",
+    "@p a by",
+    "@p\nby",
+    "@pby",
+    "@a by",
+    "me@p by",
+    "`@p by`",
+    "<pre>@p by </pre>",
+  )
+
+  expect_renamed("A {text} b. See @p ¤.\n@param ¤")
+}
+
+test "a name may end in what looks like punctuation" {
+  expect outcome("@p x, @p x'.\n@param x\n@param x'", "y x'", "x>y")
+    == "@p y, @p x'.\n@param y\n@param x'"
+  expect outcome("@p x', @p a[0].\n@param x'\n@param a[0]", "y z", "x'>y a[0]>z")
+    == "@p y, @p z.\n@param y\n@param z"
+}
