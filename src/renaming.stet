@@ -11,6 +11,7 @@ import ./page { Row }
 import ./prose
 import ./signature { Real, Report }
 import ./source { Excerpt }
+import ./syntax
 
 pub data Rename { old_name: Text, new_name: Text }
 
@@ -68,7 +69,20 @@ pub fn of_mentions(
 
   if spellings.is_empty() { return [] }
   names = Names(spellings, Set.of(real.map(parameter => parameter.name)))
-  prose.find(comment, code_map, entries).flat_map(stretch => mentions.changes_in(stretch, names))
+  stretches = prose.find(comment, code_map, entries)
+  changes = stretches.flat_map(stretch => mentions.changes_in(stretch, names))
+  withheld = Set.of(entries.flat_map(item => making_error_type(changes, item)))
+  changes.filter(change => not withheld.has(change.start))
+}
+
+// An error's first word passes for its type if it looks like one, as `max_size` does and `size`
+// doesn't. Returns the offsets of the changes that would turn that word into a type.
+fn making_error_type(changes: [Change], item: Entry) -> List<Int> {
+  if item.role is not :error or item.type_name is not none { return [] }
+  text = item.description else return []
+  renamed = in_fragment(changes, text)
+  if syntax.cut_error_type(Fragment { text: renamed, start: 0 }).0 is none { return [] }
+  within(changes, syntax.cut_term(text).0).map(change => change.start)
 }
 
 // The Doc as it has to read after the renames, with the spans that it had. Its types, defaults and
@@ -147,12 +161,18 @@ pub fn in_rows(changes: [Change], comment: Comment, rows: [Row]) -> List<Row> {
 
 fn in_fragment(changes: [Change], part: Fragment) -> Text {
   var text = "", rest = part
-  for change in changes[changes.partition_point(it => it.start < part.start)..] {
-    if change.end > part.end() { break }
+  for change in within(changes, part) {
     text.add(rest.cut_at(change.start).0.text)
     text.add(change.replacement)
     rest = rest.cut_at(change.end).1
   }
 
   text + rest.text
+}
+
+fn within(changes: [Change], part: Fragment) -> [Change] {
+  from changes
+
+  later = changes[changes.partition_point(it => it.start < part.start)..]
+  later[..later.partition_point(it => it.end <= part.end())]
 }

@@ -162,3 +162,19 @@ test "a name may end in what looks like punctuation" {
   expect outcome("@p x', @p a[0].\n@param x'\n@param a[0]", "y z", "x'>y a[0]>z")
     == "@p y, @p z.\n@param y\n@param z"
 }
+
+test "a mention that opens an error stays if either name would pass for its type" {
+  template = each("@param ¤\n@throws", ":param ¤:\n:raises:", "# Arguments\n* `¤`\n# Errors\n*")
+    + " `§` is 0, or `¤` is odd"
+  (before, after, first) =
+    each(("len", "size", "size"), ("len", "max_len", "len"), ("max_len", "len", "max_len"))
+
+  expect outcome(template.replace("§", before).replace("¤", before), after, "{before}>{after}")
+    == template.replace("§", first).replace("¤", after)
+}
+
+test "a rename is refused if a title would outgrow its tildes, which would open a fence" {
+  raw = "Parameters\n---\nby\n\nOn `by`\n~~~~~~~\nKeep it low."
+  expect outcome(raw, "k", "by>k") == raw.replace("by", "k")
+  expect outcome(raw, "factor", "by>factor") == "!breaks_rule"
+}
