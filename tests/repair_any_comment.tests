@@ -5,7 +5,7 @@ import random
 import ./dialects { pick }
 import ./helpers
 import ./jumbles { Jumble, jumble }
-import ./repairing { expect_sound }
+import ./repairing { expect_sound, outcome }
 
 // Most of the names are the comment's own, in another order.
 fn draw_signature(edit rng: random.Rng, doc: Doc) -> List<Text> {
@@ -59,6 +59,58 @@ test "a repaired jumble is clean, and each word is filed as before or handed bac
   }
 
   expect repairs >= 20
+}
+
+// Makes one of a jumble's parameters `old`, and most of its words mentions of that.
+fn with_mentions(edit rng: random.Rng) -> Text {
+  input = jumble(edit rng)
+  var raw = input.raw.replace(" x:", " old:")
+  name = parse(raw).parameters.first()?.name.text else ""
+  for word in input.words {
+    mention =
+      pick(edit rng, ["`old`", " `old` ", `{@code old}`, "<code>old</code>", " @p old", word])
+    raw = raw.replace(word, if word == name { "old" } else { mention })
+  }
+
+  raw
+}
+
+fn types_and_code(doc: Doc) -> List<Text> {
+  declared = doc.parameters.flat_map(item => copy [item.type_name?.value, item.default?.value][..])
+  others = doc.results.map(item => item.type_name) + doc.errors.map(item => item.type_name)
+  (declared + others).map(part => part?.text else "") + helpers.code(doc)
+}
+
+test "a rename changes no other word of a jumble, and none of its types or code" (seed: u64) {
+  var rng = random.new(seed)
+  renames: List<Rename> = [Rename { old_name: "old", new_name: "new_name" }]
+  for _ in 0..100 {
+    raw = with_mentions(edit rng)
+    names = parse(raw).parameters.map(item => item.name.text)
+    if not names.has("old") { continue }
+
+    // The rename is all that there is to mend.
+    real = names.map(name => if name == "old" { copy "new_name" } else { name })
+    made = repair(raw, real, renames) catch _ {
+      // An entry's own name may be inside a link that's left open, or outgrow the tildes below it.
+      has_open_link = parse(raw).references.any(it => it.span.start.line < it.span.end.line)
+      expect has_open_link or raw.contains("~~~")
+      continue
+    }
+
+    expect_sound(raw, real, renames, made)
+    expect made.text.replace("new_name", "old") == raw
+    expect types_and_code(parse(made.text)) == types_and_code(parse(raw))
+  }
+}
+
+test "a rename that's ignored makes no difference to a jumble" (seed: u64) {
+  var rng = random.new(seed)
+  for _ in 0..20 {
+    raw = with_mentions(edit rng)
+    (names, new_name) = if rng.below(2) == 0 { ("old new", "new") } else { ("new", "other") }
+    expect outcome(raw, names, "old>{new_name}") == outcome(raw, names)
+  }
 }
 
 test "any text can be given for anything" (

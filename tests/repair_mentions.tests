@@ -1,4 +1,6 @@
 import doccomment { Repair, repair }
+import random
+import ./dialects { Decoration, Dialect, pick, write_parameter }
 import ./repairing { outcome, renames_in, repaired }
 
 test "a rename reaches the summary and the text of every entry" {
@@ -177,4 +179,43 @@ test "a rename is refused if a title would outgrow its tildes, which would open 
   raw = "Parameters\n---\nby\n\nOn `by`\n~~~~~~~\nKeep it low."
   expect outcome(raw, "k", "by>k") == raw.replace("by", "k")
   expect outcome(raw, "factor", "by>factor") == "!breaks_rule"
+}
+
+const phrases: List<Text> = [
+  "`¤`",
+  "``*¤``,",
+  `{@code ¤.a}`,
+  "(<code>¤</code>)",
+  "@p ¤.",
+  `\p ¤[0]`,
+  "by",
+  "größe",
+  "`by + 1`",
+  "`By`",
+  "``by2``",
+  `{@code f(by)}`,
+  `{@link by}`,
+  ":meth:`by`",
+  "[`by`]",
+  "<pre>`by`</pre>",
+]
+
+fn draw_sentence(edit rng: random.Rng) -> Text {
+  "It is " + List.filled_by(rng.below(6), _ => pick(edit rng, phrases) + " ").join("") + "so."
+}
+
+test "every mention in an ordinary comment is renamed, and nothing else changes" (seed: u64) {
+  var rng = random.new(seed)
+  for dialect in Dialect.all {
+    var text = "{draw_sentence(edit rng)}\n\n{draw_sentence(edit rng)}\n{draw_sentence(edit rng)}"
+    words = "{draw_sentence(edit rng)}\n\n{draw_sentence(edit rng)}"
+    text.add("\n\n{dialect.heading}{write_parameter(dialect, "¤", "by", words)}\n")
+    var ending = copy dialect.ending
+    for sentence in ["It.", "Rarely.", "Old."] {
+      ending = ending.replace(sentence, draw_sentence(edit rng))
+    }
+
+    style = Decoration.all[rng.below(Decoration.all.size)]
+    expect_renamed(style.around("{text}{ending}\n    f(`by`)\n    @p by"))
+  }
 }

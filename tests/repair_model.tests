@@ -18,8 +18,17 @@ const texts: List<Text> = [
   "Like so#:\n```\n@param y#\n:param y#:\n\nReturns:\n```",
 ]
 
+// Each % becomes a name that's mentioned. The names that are spelled out have to stay.
+const asides: List<Text> = [
+  "",
+  "Not `%`, `old + 1` or `Old`. ",
+  `Like {@code %}, {@link old} and <code>*%</code>. `,
+  "Of ``%``, :func:`gone` and [`a`]. ",
+  `After \p %, (@p %) and @p older. `,
+]
+
 // A new entry has no text.
-type Entry { name: Text, type_name: Text? = none, text: Text? = none }
+type Entry { name: Text, type_name: Text? = none, text: Text? = none, mention: Text = "" }
 
 type Case { entries: List<Entry>, real: List<Text>, renames: List<Rename> }
 
@@ -27,7 +36,8 @@ fn draw_case(edit rng: random.Rng) -> Case {
   entries = List.filled_by(rng.below(7), number => Entry {
     name: pick(edit rng, documented_names),
     type_name: if rng.below(2) == 0 { "Type{number}" } else { none },
-    text: pick(edit rng, texts).replace("#", "{number}"),
+    text: pick(edit rng, asides) + pick(edit rng, texts).replace("#", "{number}"),
+    mention: pick(edit rng, documented_names + ["gone.y"]),
   })
 
   var real = List.filled_by(rng.below(6), _ => pick(edit rng, real_names))
@@ -54,6 +64,9 @@ fn modeled(case: Case) -> (List<Entry>, List<Entry>) {
     if has_name(renamed, new_name) or not real.has(new_name) { continue }
     for edit entry in renamed {
       if entry.name.cut('.').0 == old_name { entry.name = entry.name.replace(old_name, new_name) }
+      if entry.mention.cut('.').0 == old_name {
+        entry.mention = entry.mention.replace(old_name, new_name)
+      }
     }
   }
 
@@ -86,7 +99,8 @@ fn modeled(case: Case) -> (List<Entry>, List<Entry>) {
 
 fn write_entry(dialect: Dialect, entry: Entry) -> Text {
   if entry.text is some(text) {
-    return write_parameter(dialect, entry.name, entry.type_name.map(it => it[..]), text)
+    words = text.replace("%", entry.mention)
+    return write_parameter(dialect, entry.name, entry.type_name.map(it => it[..]), words)
   }
 
   match dialect {
