@@ -53,7 +53,7 @@
 - A mention may have spaces around it, and `<code>` may be in any case and have attributes. Backticks pair as they do for links, and nothing within longer code in a sentence is a mention. A backslash is a mark only before a star, so `` `\alpha` `` doesn't mention `alpha`.
 - The word after `@p` is on the same line. `_` and `$` aren't punctuation, nor is a final `'` or `]` of a name that's renamed or in the signature.
 - A link keeps its label too, and so does the target of a `@see`. For a rename, HTML's `<a>` and reStructuredText's `` `name`_ `` are links as well, while an interval such as `` [`low`, `high`] `` isn't one.
-- The title of an unknown section is prose, and the name of a result isn't. If nothing under an example's label is marked as code, all of it is code, apart from a caption.
+- The title of an unknown section may hold a mention, and so may the name of a result or the value of a `@retval`. If nothing under an example's label is marked as code, all of it is code, apart from a caption.
 - For a repair, a `:type x:` is a separate type of the entry for `x` even if that has a type already, or several names. It's next to the entry if only blank lines and removed entries are between them.
 - An entry's names are never reordered, so `y, x : int` against `x, y` would have to be split.
 - A missing name that the signature has twice gets one entry. New entries that go to the same place are in the signature's order.

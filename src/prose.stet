@@ -1,4 +1,4 @@
-// Finds a comment's prose, which is the text of its entries without their code blocks and links.
+// Finds a comment's prose, which is the text of its entries without types, code blocks or links.
 
 import ./code { CodeMap }
 import ./comment { Comment }
@@ -20,6 +20,7 @@ pub fn find(comment: Comment, code_map: CodeMap, entries: [Entry]) -> List<Fragm
   for item in entries {
     text = text_of(item) else continue
     texts.push(text)
+    if item.type_name is some(type_name) { gaps.push(type_name) }
     if item.role is :example {
       gaps.push(examples.unmarked_code(code_map, item) else continue)
     } else {
@@ -40,11 +41,12 @@ pub fn find(comment: Comment, code_map: CodeMap, entries: [Entry]) -> List<Fragm
   without(texts, gaps)
 }
 
-// This leaves out an entry's names, types, defaults and targets.
+// This leaves out a parameter's names and defaults, and a reference's targets. What stands for a
+// result's name, as in @retval `low`, may well be a parameter.
 fn text_of(item: Entry) -> Fragment? {
   match item.role {
-    :prose | :summary | :example => item.content
-    :parameter | :keyword | :returned | :yielded | :error | :reference => item.description
+    :prose | :summary | :example | :returned | :yielded => item.content
+    :parameter | :keyword | :error | :reference => item.description
     :parameter_type | :returned_type | :yielded_type => none
     :unknown => item.whole
   }

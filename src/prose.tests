@@ -7,12 +7,12 @@ fn prose_in(raw: Str) -> Text {
   find(comment, code_map, entries).map(stretch => copy stretch.text.trim()).join("|")
 }
 
-test "names, types, defaults and targets aren't prose" {
+test "parameters' names, types, defaults and targets aren't prose" {
   expect prose_in("A.\n@param \{T} [x=1] b\n@return \{T} c\n@throws Error d\n@see f e\n@since g")
-    == "A.|b|c|d|e|@since g"
+    == "A.|b|\{|} c|d|e|@since g"
   expect prose_in(":param x: a\n:type x: T\n:type y: T\n:rtype: T\n\nB.") == "a|B."
   expect prose_in("Parameters\n---\nx : T, default 1\n  a\nReturns\n---\ny : T\n  b\nOdd\n---\nC.")
-    == "a|b|Odd\n---\nC."
+    == "a|y :|b|Odd\n---\nC."
 }
 
 test "code blocks aren't prose, but what's around them is" {

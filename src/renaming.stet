@@ -99,6 +99,7 @@ pub fn in_doc(spellings: Spellings, mentioned: [Change], comment: Comment, take 
   }
 
   for edit item in doc.results {
+    item.name = item.name.map(it => in_excerpt(mentioned, comment, it))
     item.description = item.description.map(it => in_excerpt(mentioned, comment, it))
   }
 

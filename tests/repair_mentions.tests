@@ -110,6 +110,11 @@ test "unknown sections and unread items are renamed, with their titles" {
   expect_renamed("# Arguments\n* `¤` - one\n\nA `¤` of 0.\n\n# On `¤`\n\n    Keep `¤`\n  low.")
 }
 
+test "a mention may stand for a result's name" {
+  expect_renamed("@param ¤\n@retval `¤` if it's low\n@retval \{@code ¤.end} if `¤` is high")
+  expect_renamed("Args:\n  ¤: one\nReturns:\n  `¤` (`by`): the same `¤`")
+}
+
 test "a name that the signature has stays, with its members" {
   expect outcome("`x` `x.max` `x.min` `x.min[1]`\n@param x\n@param x.min", "y x.min", "x>y")
     == "`y` `y.max` `x.min` `x.min[1]`\n@param y\n@param x.min"
