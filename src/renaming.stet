@@ -150,14 +150,12 @@ fn in_excerpt(changes: [Change], comment: Comment, excerpt: Excerpt) -> Excerpt 
   Excerpt { text: lines.join("\n"), span: excerpt.span }
 }
 
-// `changes` are in order, and each is within a line.
+// `rows` are the comment's own. `changes` are in order, and each is within a line.
 pub fn in_rows(changes: [Change], comment: Comment, rows: [Row]) -> List<Row> {
+  require rows.size == comment.lines.size
   claim result.size == rows.size
 
-  rows.map(row => {
-    index = row.origin else return row
-    Row { ..row, text: in_fragment(changes, comment.line(index)) }
-  })
+  List.filled_by(rows.size, at => Row { ..rows[at], text: in_fragment(changes, comment.line(at)) })
 }
 
 fn in_fragment(changes: [Change], part: Fragment) -> Text {
