@@ -7,8 +7,6 @@ import ./fragment { Fragment }
 import ./inline_code
 import ./syntax
 
-const member_starts = ascii_set(".[")
-
 // `sizes` has those of the names. Looking up every beginning of a long word would stall the repair.
 pub type Names { spellings: Map<Text, Text>, real: Set<Text>, sizes: Set<Int> }
 
@@ -23,10 +21,7 @@ fn Names.has(self, name: Str) -> Bool { @spellings.has(name) or @real.has(name) 
 // A member goes with the longest name that it begins with.
 fn Names.respell(self, name: Str) -> Text? {
   for size in reverse 1..name.size + 1 {
-    if not @sizes.has(size) or name.get(size) is some(next) and not member_starts.has(next) {
-      continue
-    }
-
+    if not @sizes.has(size) or name.get(size) is not none | some('.' | '[') { continue }
     owner = name.first_bytes(size)
     if @real.has(owner) { return none }
     spelling = @spellings.get(owner) else continue
