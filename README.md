@@ -83,7 +83,7 @@ Console.print(made.text)  // "/** @param shape\n * @param factor how much */"
 
 A clean comment comes back byte for byte, with no edits. Any other goes through four steps:
 
-1. **Rename.** Each rename, in turn, applies if its old name is stale and its new one missing. The name changes in its entries, their separate types and its members. Marks and prose stay.
+1. **Rename.** Each rename, in turn, applies if its old name is stale and its new one missing. The name changes in its entries, their separate types, its members and its [mentions](#mentions). Marks stay.
 2. **Remove** the entries of stale names and repeated mentions, with their separate types. While the signature takes any keyword, a stale name keeps its first entry. A section that ends up empty goes, with one blank line beside it.
 3. **Reorder** the entries among the places that they had. An entry moves whole, with a separate type that's next to it. One that has no order, such as a member, follows the parameter's entry above it, but only in its own section.
 4. **Add** each missing name as you wrote it, in the style of its neighbors. It goes below the nearest earlier name that has an order and the entries that follow that one, or else first.
@@ -95,6 +95,16 @@ A comment with no list of parameters gets one in its own convention, above its f
 `indentation` is the white space before the comment in its file, and is used only if no line of the comment shows it. Anything after its leading spaces and tabs is ignored, so you can pass the comment's whole first line.
 
 Each `Edit` has a `span` of the original and its `replacement`. The edits are in order and never overlap, so apply them from the last to the first. `removed` has excerpts of the original, in its order and with its names.
+
+### Mentions
+
+A rename that applies also changes its mentions in the summary, the description and the text of every entry that stays, known or unknown. One that's ignored changes none. A mention is the old name, or a member such as `opts.limit`, that:
+- is all that stands in single or double backticks, `{@code }` or `<code></code>`, on one line; or
+- is the word after `@p ` or `\p `, less any punctuation at its end.
+
+Names match exactly, and marks such as the star of `*args` stay. So do plain words, longer expressions such as `by + 1`, links, types, defaults, and any name that the signature has. An example's code stays too, while the prose around it is renamed.
+
+The parser takes the first word of an error's entry for its type if it looks like one, as `` `max_len` `` does in `` * `max_len` is zero ``. So a mention there stays if either its old or its new name looks like a type, and you have to change it by hand. To avoid that, begin with another word, such as `If`.
 
 ### Layout
 
@@ -124,6 +134,8 @@ These are the known ways to get `:breaks_rule`:
 - An unknown Doxygen command, such as `\custom`, would become text without the `\param` above it.
 - Prose would run on from an example that's neither marked nor indented, once the section between them is gone.
 - A stray `:type x:` would displace the type of an entry that's renamed to `x`.
+- A renamed word would make a title longer than the tildes under it, which then open a fence.
+- A renamed entry's name is inside a link that an earlier line left open.
 - A gutter with no space after it would swallow the start of a new line, as in `#Text` with `# Arguments`.
 
 ## Limits
@@ -162,7 +174,7 @@ That proof starts from the `Doc`, so it doesn't say that parsing found the right
 
 **A repaired comment draws no complaint,** apart from stale names while the signature takes any keyword, **and repairing it again changes nothing.** This is checked on every call: `repair` parses its own result, and refuses if that fails the check. The proof only shows that the check can't be skipped, and not that any repair succeeds.
 
-That a repair loses nothing is checked on every call too, by comparing the two `Doc`s. That comparison is only tested.
+That a repair loses nothing is checked on every call too, by comparing the two `Doc`s, allowing for the renamed names and mentions. That comparison is only tested, and so is finding the mentions.
 
 ## What's only tested
 
@@ -186,5 +198,7 @@ So are a repair's four steps, its layout, that its edits touch no other lines, a
 |-|-|-|
 | The text and what's removed are just what a plain model of the steps gives, and no edit is outside the list | Lists of entries, signatures and renames, in six dialects and six decorations | repair_model.tests |
 | Each word is filed as before, or handed back | Jumbles | repair_any_comment.tests |
+| Every mention is renamed, and nothing else changes | Sentences of mentions and lookalikes, in every part of a comment, in those dialects and decorations | repair_mentions.tests |
+| A rename changes only the old name, and no type, default or code. One that's ignored makes no difference | Jumbles with mentions | repair_any_comment.tests |
 
-That large and hostile comments don't stall it is only tested too. Each of the one-megabyte comments in test/large.stet was measured at under half a second to parse and check, and up to about three seconds to repair. Such a comment can take some 300 MB of memory to parse, and 550 MB to repair.
+That large and hostile comments don't stall it is only tested too. Each of the one-megabyte comments in test/ was measured at under half a second to parse and check, and up to about four seconds to repair. Such a comment can take some 300 MB of memory to parse, and 600 MB to repair.
