@@ -160,21 +160,21 @@ The names of one entry share its type, default, direction and description, which
 
 **No comment crashes it.** `parse`, `parse_as`, `check` and `repair` never panic and never loop forever, whatever they're given. That doesn't cover running out of memory, or say how long a call takes.
 
-**The `Report` that `check` returns is right,** for any `Doc` and any names. src/complaints.stet has the exact terms.
-- `missing` is just the real names that aren't documented at all, each once, in the order of their first places in the signature.
-- `repeated` is just the mentions whose name came earlier, and at least as many times as the signature has it. So for `_, a, _`, `_` may be documented once or twice.
-- `stale` is just the first mentions that aren't a real name, a member of one, or a keyword argument while the signature takes any keyword.
-- `out_of_order` has only first mentions of names that the signature has just once. Without them the other such mentions are in the signature's order, and no fewer would do.
-- Those three lists have the `Doc`'s own excerpts, in its order.
+**`check` compares the documented names with the signature correctly,** for any `Doc` and any names. src/complaints.stet has the exact terms.
+- `missing` has just the signature's names that aren't documented, each once, in the signature's order.
+- `repeated` has just the extra times that a name is documented. A name may be documented once, or as often as the signature has it. So for `_, a, _`, only a third `_` is repeated.
+- `stale` has just the documented names that the signature doesn't have, each at its first place. It leaves out a member, such as `options.limit`, if the signature has `options`. It also leaves out a keyword argument while the signature takes any keyword.
+- `out_of_order` has the fewest names that would have to move for the rest to be in the signature's order. Only a name that the signature has just once counts, and only where it's first documented.
+- Those last three lists have the `Doc`'s own excerpts, in its order.
 - A `Doc` that lists just the signature's names, in order, gets a clean report, even if some of them are the same.
 
-That proof starts from the `Doc`, so it doesn't say that parsing found the right parameters. Each real name that has only ASCII letters, digits, `_` and `$` is proved to be compared as it's given. Reading any other, as in keeping the dot of `.data`, dropping the brackets from `argv[]`, or dropping the stars from `**kwargs` and seeing that it takes any keyword, is only tested.
+That proof starts from the `Doc`, so it doesn't say that parsing found the right parameters. It covers reading a name in the signature only if that has just ASCII letters, digits, `_` and `$`. Reading any other is only tested, such as `.data`, `argv[]` or `**kwargs`, and so is seeing that `**kwargs` takes any keyword.
 
-**A repair leaves a clean comment alone, and its edits make its text.** If `check` has no complaint about a comment, `repair` returns it byte for byte, with no edits and nothing removed. The edits of any repair are in order, don't overlap, and turn the original into `text`. That's about their offsets, and their lines and columns are only tested.
+**A repair leaves a clean comment alone, and its edits make its text.** If `check` has no complaint about a comment, `repair` returns it byte for byte, with no edits and nothing removed. The edits of any repair are in order, don't overlap, and turn the original into `text`. That's proved of their byte offsets. Their lines and columns are only tested.
 
 **A repaired comment draws no complaint,** apart from stale names while the signature takes any keyword, **and repairing it again changes nothing.** This is checked on every call: `repair` parses its own result, and refuses if that fails the check. The proof only shows that the check can't be skipped, and not that any repair succeeds.
 
-That a repair loses nothing is checked on every call too, by comparing the two `Doc`s, allowing for the renamed names and mentions. That comparison is only tested, and so is finding the mentions.
+That a repair loses nothing isn't proved, but is checked on every call too: what's parsed afterward has to say all that was parsed before, apart from what was renamed or removed. That check is only tested, and it doesn't ask whether the right things were renamed or removed. So a rename can change a word that's no mention, or miss one that is, and an entry that was misread can be removed as stale. Look over `edits` and `removed` before you apply a repair.
 
 ## What's only tested
 
