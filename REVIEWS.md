@@ -51,3 +51,64 @@ README.md or NOTES.md names or implies each of these, but each could hurt a user
 - **Some Markdown lists aren't read,** such as `` 1. `a`: text `` and `` * `a: u32` - text `` under `# Arguments`. Their parameters are `missing`, and a repair lists them a second time.
 - **R's dotted names pass for members.** With `x` in the signature, `@param x.min` is never stale.
 - **JSON still repeats what names share.** Encoding the `Doc` of a 40 KB comment with 10,000 names took 199 MB.
+
+## 2027-01-08, at 7f0ea54
+
+The review above looked mostly at renames, so this one looked at how entries, errors and links are read, and at where a comment ends. None of the findings above is repeated. I called the package from a program of my own, with:
+- about 300 comments written by hand
+- 34,000 real Python docstrings with their signatures, and had Python parse each repaired one
+- 6,500 real C, C++ and JavaScript comments, to see that each `@param` line is read
+- 5,500 generated hostile comments of 400 KB, and signatures of 100,000 names with as many renames
+
+Nothing crashed. No hostile comment took over 2.5 seconds, and no signature over 3.5. In the real comments, every `@param` that starts a line was read.
+
+The notation is as above, and `<U+3000>` stands for that one character.
+
+### Bugs, worst first
+
+In the first three, a correct comment draws a complaint, against rule 5, and a repair then moves correct text to `removed`. README.md's limits have none of them.
+
+1. **A paragraph under a bulleted list of parameters becomes a parameter.**
+   - Input: ``` /// # Arguments\n///\n/// * `a` - one\n///\n/// Note: it is slow. ```, against `a`.
+   - Right: a clean report, and the note is kept. The limits only warn of a word with a colon in a section without bullets, or under an underlined heading, where this very note is safe.
+   - Got: a stale parameter `Note`, and `repair` takes the note out. The same happens to `Returns: the sum`, and to the bullet `` * `fast` - skips checks `` under a subheading `## Modes`.
+2. **A space or a colon that isn't ASCII becomes part of the name.**
+   - Input: `/** @param name<U+3000>ユーザー名 */`, against `name`. That's the space that a Japanese keyboard types.
+   - Right: `name`, described as `ユーザー名`. No name holds white space.
+   - Got: one stale name, `name<U+3000>ユーザー名`, and `repair` leaves a bare `@param name`. The same happens with a no-break space, U+00A0, and with the Chinese colon in `Args:\n    name：用户名`.
+3. **The first word of a PHPDoc intersection type becomes the name.**
+   - Input: `/** @param Countable & Traversable $items the rows */`, against `$items`.
+   - Right: `$items`, of type `Countable & Traversable`. It's read that way with `|` for `&`, or without the spaces.
+   - Got: `Countable` is stale and `$items` is missing, and `repair` leaves a bare `@param $items`.
+4. **A Markdown link with a title or a reference is misread, and a rename changes its label.**
+   - Input: ``` See [the `size` guide](https://x.org "Guide").\n@param size how big ```, against `k`, with `size` renamed to `k`.
+   - Right: a cross-reference to `https://x.org`, and only the `@param` changes, as happens without the title. NOTES.md says that a link in any prose is listed, and keeps its label.
+   - Got: no cross-reference, and the label becomes `` the `k` guide ``. So it does in `` [the `size` guide][g] ``. A label that's all in backticks is given as the target: `` [`size`](https://x.org "Guide") `` leads to `size`, and `` [`Foo`][pkg.Bar] `` to `Foo`. Pydantic writes its links in that last way.
+5. **Fenced code under `# Errors` becomes an error's type.**
+   - Input: ```` /// # Errors\n///\n/// Fails if empty:\n///\n/// ```\n/// f("");\n/// ``` ````.
+   - Right: no error has a type, since the comment names none. The code is part of the text.
+   - Got: a second error, whose `type_name` is all three lines of the fence.
+6. **A ruler of dashes is read as text, and a repair moves it.**
+   - Input: `//--------\n// Adds.\n// @param b two\n// @param a one\n//--------`, against `a, b`.
+   - Right: the summary is `Adds.`, and the rulers stay at the ends, as those of slashes or stars do. The spec says that decoration is stripped.
+   - Got: the summary is `--------\n Adds.`, and `a` is described as `one\n--------`. After `repair`, the closing ruler stands between the two entries.
+7. **In a section, an error's type is cut at `or`.**
+   - Input: `Raises:\n    ValueError or TypeError: if bad`.
+   - Right: the type `ValueError or TypeError` and the text `if bad`, as `:raises ValueError or TypeError: if bad` gives.
+   - Got: the type `ValueError` and the text `or TypeError: if bad`. It's cut under NumPy's `Raises` too.
+8. **A field with a type and several names loses all but the last.**
+   - Input: `:param int a, b: one`, against `a, b`.
+   - Right: `a` and `b`, each an `int`, by rule 3. `Args:\n    a, b (int): one` gives that, and `:param a, b: one` gives both names.
+   - Got: only `b`, of type `int a,`. So `a` is missing, and `repair` adds it again.
+
+### For the owner to decide
+
+README.md or NOTES.md names or implies each of these, but each could hurt a user.
+
+- **A repair can write outside the comment, and break the source file.** A docstring in plain quotes counts as bare text, so `"Adds one."` against `x` becomes `"Adds one."\n\n@param x`. That made 800 of the real docstrings invalid Python, `random.uniform`'s among them. It also happens if anything follows the closing delimiter, as in `"""Adds."""  # noqa` or `/** Adds. */ // NOLINT`. None of these is refused.
+- **Doxygen's details move with the last `@param`.** Doxygen ends a tag at a blank line, and the C++ standard library's headers rely on that. Against `a, b`, `@param b two\n@param a one\n\nRuns in constant time.` ends up with that paragraph between the entries. A group's `@{` moves in the same way.
+- **A rename is ignored if only members are documented.** Against `options`, with `opts` renamed to `options`, `@param opts.host where` is removed, and a bare `@param options` is added. Renaming `opts.host` as well doesn't help.
+- **A keyword argument can't be renamed beside `**kwargs`,** since it's never stale. Against `new, **kwargs`, with `old` renamed to `new`, `:keyword old: text` stays, and an empty `:param new:` is added. The caller isn't told.
+- **C's `**out` takes any keyword.** Against that, `@param out one\n@param gone two` keeps its stale entry after a repair.
+- **Some dialects that aren't listed lose their entries.** YARD's `@param [String] name who` is about an optional `String`, and a repair removes it. In TypeScript's JSDoc, the parameters of a second `@overload` are removed as repeated.
+- **A mention of code can hide the tags below it.** In `@param open such as {@code "{"}\n@param close such as {@code "}"}`, `close` is missing. So is `a` in `Wraps it in a <pre> element.\n@param a one\n@return text ending in </pre>`.
