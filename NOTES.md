@@ -1,6 +1,7 @@
 # Notes
 
 ## Open questions
+- **Should a repair refuse a text that ends in a closing delimiter, but not in its own?** Here it refuses `/** Adds. */ /* NOLINT */`, since it would write in the second comment, against rule 12. A `*/` that closes an inner `/*`, as Rust allows, doesn't count, and nor do escaped quotes.
 - **Should a rename reach into an example's code?** Here it doesn't, even if the code has `` `by` `` or `@p by`, since rules 1 and 8 keep an example as it is. The prose around marked code is renamed.
 - **Should a mention that opens an error's entry be renamed, even if it passes for the error's type?** In `` * `max_len` is zero `` under `# Errors`, the parser takes `` `max_len` `` for a type, and types stay. With `len` there it reads only text, so renaming `len` to `max_len` would break rule 8, and refusing would break rule 10. So that one mention stays too, against rule 11. Rust's own library has such comments. The mend is for the parser to stop guessing that type, which would change what it returns.
 
@@ -14,8 +15,9 @@
 7. My repaired comment draws no complaint, apart from stale names while the signature takes any keyword, and repairing it again changes nothing. A clean comment comes back byte for byte.
 8. A repair loses nothing. Apart from renamed names and their mentions, emptied or filled headings, and a stray type that gets its parameter, every entry, example and stretch of prose reads as before, or is handed back as it was written.
 9. A repair's edits make its text. They're in order, never overlap, and touch no line that needn't change.
-10. A repair is refused only if an entry would be split or change section, a name wouldn't read back, or rule 7 or 8 would be broken. An ordinary comment never meets the last, unless another convention would win.
+10. A repair is refused only if an entry would be split or change section, a name wouldn't read back, it could break rule 12, or rule 7 or 8 would be broken. An ordinary comment never meets the last, unless another convention would win.
 11. After a rename, my prose has no mention of the old name, and no other word of it has changed. The one exception is a mention that would become an error's type. Where no rename applies, no word of it changes.
+12. A repair never writes outside my comment's delimiters.
 
 ## Other rules
 - The convention with the most parameter entries wins, then the one with the most known entries, then the most entries of any kind. A tie goes to tags, then fields. Plain prose has none. In a comment that mixes conventions, the others' markers stay in the text around them.

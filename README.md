@@ -110,7 +110,7 @@ The parser takes the first word of an error's entry for its type if it looks lik
 
 New lines have the comment's gutter, margin and line ends, and no trailing white space. A one-line block gains a gutter of stars. Beyond that:
 - The comment's first line break gives the line end of new and moved lines. If it has none, that's LF.
-- A closing delimiter that shares its line with text gets a line of its own if lines are added at the end, or if that text is removed. It also does if closing quotes would touch a moved quote or backslash.
+- A closing delimiter that shares its line with text gets a line of its own if lines are added at the end, or if that text is removed. It also does if closing quotes would come to touch a quote or a backslash.
 - An entry that comes to be first takes the place of one beside the opening delimiter or the heading. If that one is only removed, they're left alone on their line. A line comment that loses all of its lines becomes empty text.
 - A tag or a field moves with its indentation. A section's item gets that of its new place.
 - Blank lines between entries stay, even beside one that's removed, and a new entry gets none. An emptied section takes the blank line above it, or else the one below.
@@ -123,6 +123,7 @@ New lines have the comment's gutter, margin and line ends, and no trailing white
 
 | `Refusal` | When |
 |-|-|
+| `:outside_comment` | The text opens with a plain `"` or `'`, perhaps after `r` or `u`. Or it's a block or a docstring that has more than white space after its closing delimiter, as `/** Adds. */ // NOLINT` has. Pass just the comment, and put a docstring in triple quotes. |
 | `:splits_entry` | An entry with several names would have to be split. |
 | `:changes_section` | An entry would have to change section. |
 | `:unwritable_name` | A new or renamed name wouldn't read back, as `@class` wouldn't. |
@@ -135,6 +136,7 @@ These are the known ways to get `:breaks_rule`:
 - Prose would run on from an example that's neither marked nor indented, once the section between them is gone.
 - A stray `:type x:` would displace the type of an entry that's renamed to `x`.
 - A renamed word would make a title longer than the tildes under it, which then open a fence.
+- A renamed word's apostrophes would close the docstring.
 - A renamed entry's name is inside a link that an earlier line left open.
 - A gutter with no space after it would swallow the start of a new line, as in `#Text` with `# Arguments`.
 

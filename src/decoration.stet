@@ -17,8 +17,7 @@ const line_markers: List<Text> = [
 pub fn strip(raw: Str) -> List<Fragment> {
   claim are_lines(result)
 
-  file = Fragment { text: raw, start: 0 }
-  whole = file.strip_prefix("\u{feff}") else file
+  whole = without_byte_order_mark(raw)
   if inside_block(whole.trim()) is some(inside) { return without_stars(inside.lines()) }
   if inside_quotes(whole.trim()) is some(inside) {
     return without_hanging_margin(inside.lines(), is_docstring: true)
@@ -32,6 +31,38 @@ pub fn strip(raw: Str) -> List<Fragment> {
   }
 
   without_hanging_margin(lines)
+}
+
+pub fn without_byte_order_mark(raw: Str) -> Fragment {
+  file = Fragment { text: raw, start: 0 }
+  file.strip_prefix("\u{feff}") else file
+}
+
+// Whether `strip` leaves text that a compiler wouldn't take for a part of the comment. It reads
+// plain quotes as text, and knows a closing delimiter only at the very end.
+pub fn reads_past_comment(raw: Str) -> Bool {
+  whole = without_byte_order_mark(raw).trim()
+  if whole.text.strip_prefix("/*") is some(rest) {
+    return closes_block(rest.strip_suffix("*/") else return rest.contains("*/"))
+  }
+
+  (quotes, quoted) = cut_string_prefix(whole) else return false
+  rest = quoted.text.strip_prefix(quotes) else return true
+  inside = rest.strip_suffix(quotes) else return rest.contains(quotes)
+  inside.replace(`\\`, " ").replace("\\" + quotes.first_bytes(1), " ").contains(quotes)
+}
+
+// Some languages let one block stand within another.
+fn closes_block(inside: Str) -> Bool {
+  var depth = 0, done = 0
+  for at in 0..inside.size {
+    if at < done or inside.bytes[at..] is not ['/', '*', ..] | ['*', '/', ..] { continue }
+    depth += if inside[at] == '/' { 1 } else { -1 }
+    if depth < 0 { return true }
+    done = at + 2
+  }
+
+  false
 }
 
 // There's room for the longest possible line, even if it's all tabs.
@@ -66,10 +97,19 @@ fn inside_block(whole: Fragment) -> Fragment? {
 }
 
 fn inside_quotes(whole: Fragment) -> Fragment? {
-  quoted = if string_prefixes.has(try whole.text.get(0)) { whole.skip(1) } else { whole }
-  quotes = if quoted.text.starts_with("'") { "'''" } else { `"""` }
+  (quotes, quoted) = try cut_string_prefix(whole)
   inside = try quoted.strip_prefix(quotes)
   inside.strip_suffix(quotes) else inside
+}
+
+// If a text opens with a quote, returns three of that kind, and the text from the quote on.
+fn cut_string_prefix(whole: Fragment) -> (Str, Fragment)? {
+  quoted = if string_prefixes.has(try whole.text.get(0)) { whole.skip(1) } else { whole }
+  match try quoted.text.get(0) {
+    '\'' => ("'''", quoted)
+    '"' => (`"""`, quoted)
+    else => none
+  }
 }
 
 fn without_markers(lines: [Fragment], marker: Str) -> List<Fragment> {

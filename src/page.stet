@@ -41,8 +41,7 @@ pub fn Page.new(raw: Str, comment: Comment, indentation: Str) -> Page {
   from raw
   claim result.rows.size == comment.lines.size
 
-  file = Fragment { text: raw, start: 0 }
-  raw_lines = (file.strip_prefix("\u{feff}") else file).lines()
+  raw_lines = decoration.without_byte_order_mark(raw).lines()
   lines = comment.lines.map(line => {
     written =
       raw_lines[raw_lines[..raw_lines.size - 1].partition_point(it => it.end() < line.margin)]
@@ -211,13 +210,17 @@ fn Page.first_lead(self, first: Row) -> Str {
 
 // The closing delimiter stays beside the last line, or beside an entry that has taken its place.
 fn Page.ends_beside_closing(self, rows: [Row], last: Row) -> Bool {
-  if last.origin == @lines.size - 1 { return true }
+  // The last line keeps it, unless a rename has made that end in a quote.
+  if last.origin == @lines.size - 1 {
+    return not @runs_into_quotes(last) or @runs_into_quotes(@rows[@rows.size - 1])
+  }
 
-  // Python would take either of these together with the closing quotes.
-  is_unsafe = last.text.ends_with(@closing.first_bytes(1)) or last.text.ends_with("\\")
-  last.origin is not none
-    and has_line(rows, @lines.size - 1)
-    and not (@frame is :quotes and is_unsafe)
+  last.origin is not none and has_line(rows, @lines.size - 1) and not @runs_into_quotes(last)
+}
+
+// Python would take a final quote or backslash together with the closing quotes.
+fn Page.runs_into_quotes(self, row: Row) -> Bool {
+  @frame is :quotes and (row.text.ends_with(@closing.first_bytes(1)) or row.text.ends_with("\\"))
 }
 
 // The star of `*/` lines up with the gutter, or else with that of `/*`.

@@ -2,7 +2,7 @@
 
 import json { Json }
 
-pub type Refusal = splits_entry | changes_section | unwritable_name | breaks_rule
+pub type Refusal = splits_entry | changes_section | unwritable_name | breaks_rule | outside_comment
 
 pub Refusal is Json
 
@@ -13,6 +13,7 @@ Refusal is Shown {
       :changes_section => "an entry would have to change section"
       :unwritable_name => "a name can't be written so that it reads back"
       :breaks_rule => "the repaired comment would be misread"
+      :outside_comment => "the repair could write outside the comment"
     }
   }
 }

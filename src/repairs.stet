@@ -6,6 +6,7 @@ import ./additions
 import ./audit { Allowance }
 import ./code
 import ./comment { Comment }
+import ./decoration
 import ./detect
 import ./doc { Doc }
 import ./edits { Edit }
@@ -53,6 +54,7 @@ pub fn repair(
   real = signature.read(names)
   doc = parse(raw)
   if fits(doc, real) { return Repair { text: raw } }
+  if decoration.reads_past_comment(raw) { fail :outside_comment }
 
   comment = Comment(raw)
   code_map = code.find(comment)
@@ -104,7 +106,7 @@ pub fn repair(
           rewrite(raw, comment, page, joined)
         }
 
-        if not tried.add(made.text) { continue }
+        if not tried.add(made.text) or decoration.reads_past_comment(made.text) { continue }
         after = parse(made.text)
         if fits(after, real) and audit.loses_nothing(renamed, after, allowance) {
           return Repair { ..made, removed }

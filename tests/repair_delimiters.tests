@@ -15,6 +15,28 @@ test "white space may follow the closing delimiter" {
   expect outcome("\"\"\"Adds.\"\"\"\n", "x") == "\"\"\"Adds.\n\n@param x\n\"\"\"\n"
 }
 
+fn is_refused(raw: Str) -> Bool { outcome(raw, "x") == "!outside_comment" }
+
+test is_refused {
+  "/** Adds. */ /* NOLINT */"    => true
+  "/** Adds /* one. */ // So."   => true
+  "'''Adds.'''  # Or '''"        => true
+  `'''In C:\\''' '''and D:'''`   => true
+
+  "/** Adds."                    => false
+  "'''Adds."                     => false
+  "/** Adds /* one */ more. */"  => false
+  `'''Adds \'''one\''' more.'''` => false
+  `'''Adds """one""" more.'''`   => false
+  "/// Adds /* one */ more."     => false
+  "rather 'plain' text"          => false
+}
+
+test "a renamed name's apostrophes don't close a docstring" {
+  expect outcome("'''@param a'''", "a'", "a>a'") == "'''@param a'\n'''"
+  expect outcome("'''Like '@p a' is.\n@param a\n'''", "a''", "a>a''") == "!breaks_rule"
+}
+
 // Each is an opening, a line break with its gutter, and a closing.
 const frames: List<(Text, Text, Text)> = [
   ("/** ", "\n * ", "*/"),
