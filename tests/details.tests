@@ -1,6 +1,8 @@
 // The details below a parameter's tag are description, and stay where they are.
 
 import doccomment { parse }
+import random
+import ./dialects { Decoration, pick }
 import ./helpers { description, parameters }
 import ./repairing { outcome, repaired }
 
@@ -20,4 +22,55 @@ test "it stays when that parameter is moved or removed" {
   made = repaired(raw, "b")
   expect made.text == "/**\n * Adds.\n * @param b two\n *\n * Runs in constant time.\n */"
   expect made.removed.map(it => it.text) == ["@param a one"]
+}
+
+// Each # becomes the parameter's name.
+const entries: List<Text> = [
+  "@param # of #",
+  "\\param[in] # of #\nand more",
+  "@arg \{int} # - of #\n\n  And more.",
+  "@keyword # of #\n\n  ```\n  f(#)\n\n  ```",
+  "@param # of #\n```\nf(#)\n\ng(#)\n```",
+  "@param # of #\n@code\nf(#)\n\ng(#)\n@endcode",
+  "@param #: of #\n@type #: int",
+]
+
+// Each # becomes the number of its place.
+const details: List<Text> = [
+  "Runs in #.",
+  "Runs\nin #.\n\n  And more.",
+  "- one#\n- two#",
+  "@\{ #",
+  "Example:\n  f(#)",
+  "```\nf(#)\n\n@param z\n```",
+  ">>> f(#)",
+  "<pre>\nf(#)\n</pre>",
+  "@code\nf(#)\n@endcode",
+  "\\verbatim\nf(#)\n\\endverbatim",
+  "\{@code\nf(#)\n}",
+]
+
+// Each place has an entry or none, and then the text that's below it.
+fn write(listed: [Text], below: [Text]) -> Text {
+  places = List.filled_by(below.size, at => listed[at] + below[at])
+  "Adds.\n{places.join("")}@since 2"
+}
+
+test "whichever parameters are moved or removed, the details between them stay" (seed: u64) {
+  var rng = random.new(seed)
+  names: List<Text> = ["a", "b", "c", "d"]
+  listed = names.map(name => pick(edit rng, entries).replace("#", name) + "\n")
+  below = List.filled_by(names.size, at => {
+    if rng.below(3) == 0 { "" } else { "\n{pick(edit rng, details).replace("#", "{at}")}\n" }
+  })
+
+  var real = names.filter(_ => rng.below(3) > 0)
+  rng.shuffle(edit real)
+  var moved = real.reversed().map(name => listed[names.find(name) else panic("it's listed")])
+  wanted = names.map(name => if real.has(name) { moved.pop() else panic("it stays") } else { "" })
+
+  style = Decoration.all[rng.below(Decoration.all.size)]
+  written = style.around(write(listed, below))
+  expect description(parse(written)) == below.filter(it => it != "").map(it => copy it.trim())
+  expect outcome(written, real.join(" ")) == style.around(write(wanted, below))
 }
