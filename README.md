@@ -41,6 +41,8 @@ The comment may be a block (`/** */`, `/*! */`), a run of line comments (`//`, `
 | Sections | Google (`Args:`), NumPy (underlined), Markdown (`# Arguments`) | `x (int): text` |
 | Fields | reStructuredText, Sphinx | `:param int x: text` |
 
+A paragraph or marked code that follows a parameter's tag after a blank line is more description, unless it's indented under the tag. Other tags run on to the next.
+
 Nothing is read as a tag, heading or field in a fence, a doctest, `<pre>`, `{@code}`, `@code`, a `::` block or a code directive, or when it's indented under an example's label. Where an example is neither marked nor indented, its end has to be guessed, and NOTES.md says how. A tag, section or field that isn't known, or can't be read, goes into `unknown` with its text.
 
 ### Names
@@ -132,6 +134,7 @@ New lines have the comment's gutter, margin and line ends, and no trailing white
 These are the known ways to get `:breaks_rule`:
 - New lines or other entries would fall in a fence that's never closed.
 - The comment mixes conventions, and the other one would win. That's refused however ordinary the comment is. So `Note: text` in the prose would become a section if the only tags or fields were removed.
+- The details below a removed `@param` would become a part of another tag, such as a `@return` above it.
 - An unknown Doxygen command, such as `\custom`, would become text without the `\param` above it.
 - Prose would run on from an example that's neither marked nor indented, once the section between them is gone.
 - A stray `:type x:` would displace the type of an entry that's renamed to `x`.

@@ -104,6 +104,12 @@ pub fn CodeMap.blocks_in(self, part: Fragment) -> [CodeBlock] {
   rest[..rest.partition_point(block => block.code.start < part.end())]
 }
 
+// Whether the mark that opens some code, such as `@code`, starts at an offset.
+pub fn CodeMap.opens_at(self, offset: Int) -> Bool {
+  next = @blocks.get(@blocks.partition_point(block => block.whole.start < offset))
+  next is some(block) and block.whole.start == offset and block.code.start > offset
+}
+
 fn doctest(comment: Comment, first: Int) -> CodeBlock? {
   proved require comment.has_text_on(first)
   claim if result is some(block) { block.is_in(comment) }

@@ -198,9 +198,7 @@ fn end_of(comment: Comment, code_map: CodeMap, field: Field, next_field: Int) ->
   }
 
   find_line(field.line + 1, next_field, index => {
-    line = comment.lines[index]
-    is_outdented = not line.is_blank() and line.indent <= comment.lines[field.line].indent
-    is_outdented and comment.starts_paragraph(index) and not code_map.is_code[index]
+    markers.is_set_apart(comment, field.line, index) and not code_map.is_code[index]
   })
 }
 

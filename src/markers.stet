@@ -19,6 +19,16 @@ pub fn may_hold_marker(comment: Comment, code_map: CodeMap, index: Int, previous
     and comment.lines[index].indent < margin + nesting_indent
 }
 
+// Whether a line follows a blank one, and isn't indented under the marker on the line `head`.
+pub fn is_set_apart(comment: Comment, head: Int, index: Int) -> Bool {
+  require 0 <= head < index < comment.lines.size
+
+  line = comment.lines[index]
+  comment.starts_paragraph(index)
+    and not line.is_blank()
+    and line.indent <= comment.lines[head].indent
+}
+
 // Makes the entry for a marker, before its parts are read.
 pub fn labeled(role: Role, whole: Fragment, label: Fragment) -> Entry {
   proved require whole.can_cut_at(label.end())

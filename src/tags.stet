@@ -2,7 +2,7 @@
 
 import ./array_names
 import ./code { CodeMap }
-import ./comment { Comment }
+import ./comment { Comment, find_line }
 import ./entry { Entry, Role }
 import ./fragment { Fragment }
 import ./links
@@ -49,16 +49,48 @@ pub fn read(comment: Comment, code_map: CodeMap) -> List<Entry> {
   claim every item in result { comment.holds(item.content) }
 
   tags = find_tags(comment, code_map)
-  var entries = List<Entry>()
-  prose_end = tags.first()?.line else comment.lines.size
-  if prose_end > 0 { entries.push(Entry.prose(comment.passage(0, prose_end))) }
+  var entries = List<Entry>(), done = 0
   for at, tag in tags {
-    whole = comment.passage(tag.line, tags.get(at + 1)?.line else comment.lines.size)
-    role = standard_role(tag.name.text) else :unknown
-    entries.push(read_parts(markers.labeled(role, whole, tag.name)))
+    if done < tag.line { entries.push(Entry.prose(comment.passage(done, tag.line))) }
+    done = end_of(comment, code_map, tag, tags.get(at + 1)?.line else comment.lines.size)
+    entries.push(read_tag(tag, comment.passage(tag.line, done)))
+  }
+
+  if done < comment.lines.size {
+    entries.push(Entry.prose(comment.passage(done, comment.lines.size)))
   }
 
   markers.attach_types(array_names.drop_marks(entries))
+}
+
+// A parameter's tag ends as a field does, since a repair would move whatever it ran on into. Any
+// other ends at the next tag.
+fn end_of(comment: Comment, code_map: CodeMap, tag: Tag, next_tag: Int) -> Int {
+  require 0 <= tag.line < next_tag <= comment.lines.size
+  require code_map.is_code.size == comment.lines.size
+  proved require tag.is_in(comment)
+  claim tag.line < result <= next_tag
+
+  is_for_parameter = match standard_role(tag.name.text) {
+    some(:parameter | :keyword) => true
+
+    // JSDoc's `@type {int}` names none.
+    some(:parameter_type) => read_tag(tag, comment.line(tag.line)).role is :parameter_type
+    else => false
+  }
+
+  if not is_for_parameter { return next_tag }
+  find_line(tag.line + 1, next_tag, index => {
+    markers.is_set_apart(comment, tag.line, index)
+      and (not code_map.is_code[index] or code_map.opens_at(comment.lines[index].start))
+  })
+}
+
+fn read_tag(tag: Tag, whole: Fragment) -> Entry {
+  proved require whole.can_cut_at(tag.name.end())
+  claim result.content.is_part_of(whole)
+
+  read_parts(markers.labeled(standard_role(tag.name.text) else :unknown, whole, tag.name))
 }
 
 fn find_tags(comment: Comment, code_map: CodeMap) -> List<Tag> {

@@ -24,6 +24,13 @@ test "it stays when that parameter is moved or removed" {
   expect made.removed.map(it => it.text) == ["@param a one"]
 }
 
+test "other tags run on, so a repair that would hand them the details is refused" {
+  tag = each("@return it", "@throws Oops", "@since 2", `@type {int}`, "@example f()")
+  expect description(parse("Adds.\n{tag}\n\nMore.")) == []
+  expect outcome("Adds.\n{tag}\n@param a one\n\nMore.", "") == "!breaks_rule"
+  expect outcome("Adds.\n{tag}\n@param a one\n\nMore.", "b") == "Adds.\n{tag}\n@param b\n\nMore."
+}
+
 // Each # becomes the parameter's name.
 const entries: List<Text> = [
   "@param # of #",
@@ -43,7 +50,7 @@ const details: List<Text> = [
   "@\{ #",
   "Example:\n  f(#)",
   "```\nf(#)\n\n@param z\n```",
-  ">>> f(#)",
+  ">>> f(#)\n",  // Only a blank line ends a doctest.
   "<pre>\nf(#)\n</pre>",
   "@code\nf(#)\n@endcode",
   "\\verbatim\nf(#)\n\\endverbatim",
@@ -72,5 +79,9 @@ test "whichever parameters are moved or removed, the details between them stay" 
   style = Decoration.all[rng.below(Decoration.all.size)]
   written = style.around(write(listed, below))
   expect description(parse(written)) == below.filter(it => it != "").map(it => copy it.trim())
-  expect outcome(written, real.join(" ")) == style.around(write(wanted, below))
+
+  // With no parameter left, `Example:` would make it a comment with sections.
+  changes_convention = real.is_empty() and written.contains("Example:")
+  expect outcome(written, real.join(" "))
+    == if changes_convention { "!breaks_rule" } else { style.around(write(wanted, below)) }
 }
