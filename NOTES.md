@@ -15,7 +15,7 @@
 7. My repaired comment draws no complaint, apart from stale names while the signature takes any keyword, and repairing it again changes nothing. A clean comment comes back byte for byte.
 8. A repair loses nothing. Apart from renamed names and their mentions, emptied or filled headings, and a stray type that gets its parameter, every entry, example and stretch of prose reads as before, or is handed back as it was written.
 9. A repair's edits make its text. They're in order, never overlap, and touch no line that needn't change.
-10. A repair is refused only if an entry would be split or change section, a name wouldn't read back, it could break rule 12, or rule 7 or 8 would be broken. An ordinary comment never meets the last, unless another convention would win or another tag would run on into its details.
+10. A repair is refused only if an entry would be split or change section, a name wouldn't read back, it could break rule 12, or rule 7 or 8 would be broken. An ordinary comment never meets the last, unless another convention would win, another tag would run on into its details, or a note would pass for a parameter.
 11. After a rename, my prose has no mention of the old name, and no other word of it has changed. The one exception is a mention that would become an error's type. Where no rename applies, no word of it changes.
 12. A repair never writes outside my comment's delimiters.
 13. Moving or removing a `@param` leaves the details below it in place.
@@ -28,7 +28,7 @@
 - An entry's span runs from its marker, or from the start of its item in a section, to the end of its text. It covers all of the entry's parts, with any indentation that they keep, apart from what a separate `:type:` or `:rtype:` gave it, and the heading that names an unread item of a section.
 - The summary is the first paragraph of `@brief` or its like, or else of the prose, up to any code.
 - A parameter's tag, a field or an indented section ends where a paragraph is no longer indented under it, and what follows is more description, or the summary if there's none above. Marked code after a blank line ends such a tag too. A `@keyword`, Epydoc's `@type x:` and an unread `@param <T>` count as a parameter's tags. Any other tag runs to the next.
-- In a section that opens with a bullet, an item runs to the next bullet or paragraph. In any other, a line that's not indented further is a new item if it reads as one.
+- In a section that opens with a bullet, an item runs to the next bullet or paragraph. If it's for parameters, only a bullet begins one, and any other paragraph is an unread item. In any other section, a line that's not indented further is a new item if it reads as one.
 - A doctest ends at a blank line. A fence that's never closed takes the rest of the comment, while an unclosed `<pre>` or `@code` isn't code. Nor is one that opens again before it's closed, unless it's alone on its line and the second follows text that doesn't end in a colon.
 - A `<pre>` or `@code` opens nothing if it's in backticks or `{@code}`, or if quotes, `<code>` or `<tt>` hold just it.
 - A fence may follow other text, such as `@example` or `Like so:`, if the next fence closes it. `@code` may follow a colon or end its line. Either of `@endcode` and `\endcode` closes it.

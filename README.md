@@ -135,6 +135,7 @@ These are the known ways to get `:breaks_rule`:
 - New lines or other entries would fall in a fence that's never closed.
 - The comment mixes conventions, and the other one would win. That's refused however ordinary the comment is. So `Note: text` in the prose would become a section if the only tags or fields were removed.
 - The details below a removed `@param` would become a part of another tag, such as a `@return` above it.
+- A paragraph such as `Note: text` would pass for a parameter, once the bullets above it are gone.
 - An unknown Doxygen command, such as `\custom`, would become text without the `\param` above it.
 - Prose would run on from an example that's neither marked nor indented, once the section between them is gone.
 - A stray `:type x:` would displace the type of an entry that's renamed to `x`.
@@ -157,7 +158,7 @@ A correct comment can still be misread in these ways, and may then draw a compla
 | Tildes that are no underline open a fence, which hides all that's below it if it's never closed. They only underline a title that begins with a letter, doesn't end in a colon and is no longer than they are. | Dashes |
 | If a docstring's closing quotes have no line of their own, its later lines are under the first only if that's a known heading or an example's label, or ends in `::`. Otherwise they stand at the margin. So an opening `TODO:` hides the parameters below it, and an opening `Side Effects:` begins the summary. | Give the closing quotes a line of their own |
 | In bare text, and in a block with no gutter whose `*/` has no line of its own, an opening of any capitalized words and a colon, such as `Get URL:`, has the indented lines under it. | Begin with a line break, and indent the opening like the rest |
-| Under an underlined heading for parameters, a line at the items' indentation begins an unread item if it follows a blank line and opens with exactly `Note:`, `Notes:`, `NOTE:`, `Warning:` or `TODO:`. With another word, no blank line or a space before the colon, it's a parameter. | One of those, after a blank line. For a parameter, `Note : str` |
+| Under an underlined heading for parameters without bullets, a line at the items' indentation begins an unread item if it follows a blank line and opens with exactly `Note:`, `Notes:`, `NOTE:`, `Warning:` or `TODO:`. With another word, no blank line or a space before the colon, it's a parameter. | One of those, after a blank line. For a parameter, `Note : str` |
 
 The names of one entry share its type, default, direction and description, which are `Frozen`. JSON repeats them for each name, as in `@param a,b,c text`, so a hostile comment of 16 KB can make 33 MB. If you don't trust a comment, look at its parameters' sizes before you encode its `Doc`.
 

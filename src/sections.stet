@@ -61,15 +61,17 @@ fn read_section(comment: Comment, code_map: CodeMap, section: Section) -> List<E
   }
 
   items.map(item => {
-    if is_remark(comment, heading, item) { return read_prose(heading, item) }
+    if is_remark(comment, heading, content, item) { return read_prose(heading, item) }
     read_item(comment, heading, item) else read_prose(heading, item)
   })
 }
 
-// Tells a paragraph such as `Note: it is slow.` from NumPy's parameter `Note : str`.
-fn is_remark(comment: Comment, heading: Heading, item: Fragment) -> Bool {
+// Tells a paragraph such as `Note: it is slow.` from a parameter, which has a bullet if its list
+// opens with one. In NumPy's style, it would be `Note : str`.
+fn is_remark(comment: Comment, heading: Heading, list: Fragment, item: Fragment) -> Bool {
+  if heading.role is not some(:parameter | :keyword) { return false }
+  if after_bullet(list) is not none { return after_bullet(item) is none }
   heading.form is :underlined
-    and heading.role is some(:parameter | :keyword)
     and remark_labels.any(label => item.text.starts_with(label))
     and comment.starts_paragraph(comment.line_at(item.start))
 }

@@ -13,6 +13,12 @@ test "a note under the list is no parameter" {
   expect outcome(raw, "a b") == "/// # Arguments\n///\n/// * `a` - one\n/// * `b`\n///\n/// {note}"
 }
 
+test "a repair is refused if the note would open the list, and so pass for a parameter" {
+  raw = "# Arguments\n\n* `a` - one\n\nNote: it is slow."
+  expect outcome(raw, "") == "!breaks_rule"
+  expect outcome(raw, "b") == "# Arguments\n\n* `b`\n\nNote: it is slow."
+}
+
 // Each is a heading, its title, and the indentation of its items.
 const headings: List<(Text, Text, Text)> = [
   ("# Arguments\n", "Arguments", ""),
