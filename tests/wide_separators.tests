@@ -1,7 +1,9 @@
 // Unicode's spaces and the Chinese colon part a parameter's entry as ASCII's do.
 
 import doccomment { parse }
-import ./helpers { parameters }
+import random
+import ./dialects { Decoration, pick }
+import ./helpers { parameters, unknown }
 import ./repairing { outcome }
 
 fn parameters_in(raw: Str) -> Text { parameters(parse(raw)).join(", ") }
@@ -18,4 +20,62 @@ test parameters_in {
 test "a rename keeps the space after the name" {
   expect outcome("/** @param name\u{3000}ユーザー名 */", "user", "name>user")
     == "/** @param user\u{3000}ユーザー名 */"
+}
+
+// Each is a heading and an entry. `%` is the name, `#` the type and `¤` the text, while `_` is any
+// space and `;` is either colon.
+const forms: List<(Text, Text)> = [
+  ("", "@param_\{#}_%_¤"),
+  ("", "@arg_\{#}_[%]_-_¤"),
+  ("", "\\param[in]_\{#}_%;¤"),
+  ("", "@param_#_%_¤"),
+  ("", "@param_%;_¤\n@type_%;_#"),
+  ("", ":param_#_%;¤"),
+  ("", ":keyword_%_;_¤\n:type_%;#"),
+  ("Args:\n", "  %_(#);¤"),
+  ("Args:\n", "-_%(#)_-_¤\n"),
+  ("Keyword Args:\n", "  **%_(#);**_¤"),
+  ("Parameters\n---\n", "%_;_#\n  ¤"),
+  ("# Arguments\n", "*_`%`_(#)_¤"),
+]
+
+const texts: List<Text> = ["one", "ユーザー名", "甲：乙\u{3000}丙：", "a\u{a0}b: c\u{2003}"]
+
+// The plain space is one of these.
+fn all_spaces() -> List<Text> {
+  codes = List.filled_by(0x3001, code => u32(code)).filter(code => code >= 0x20)
+  codes.filter_map(code => Char.of(code)).filter(char => char.is_space()).map(char => "{char}")
+}
+
+const spaces = all_spaces()
+
+fn with_separators(edit rng: random.Rng, form: Str) -> Text {
+  var written = ""
+  for char in form.chars {
+    written.add(match char {
+      '_' => pick(edit rng, spaces) + pick(edit rng, ["", "", " ", "\u{3000}"])
+      ';' => pick(edit rng, [":", "："])
+      else => "{char}"
+    })
+  }
+
+  written
+}
+
+test "any space and either colon part an entry, and stay as written in its text" (seed: u64) {
+  var rng = random.new(seed)
+  for (heading, form) in forms {
+    text = pick(edit rng, texts)
+    type_name = pick(edit rng, ["int", "文字列", "Map<'：',\u{a0}V>"])
+    [first, second] = ["$a", "$名前"].map(name => {
+      with_separators(edit rng, form).replace("%", name).replace("#", type_name).replace("¤", text)
+    }) else panic("there are two")
+
+    style = Decoration.all[rng.below(Decoration.all.size)]
+    raw = style.around("Adds.\n\n{heading}{first}\n{second}")
+    expect parameters(parse(raw)) == ["$a|{type_name}|{text}", "$名前|{type_name}|{text}"]
+    expect unknown(parse(raw)) == []
+    expect outcome(raw, "$名前 $b", "$a>$b")
+      == style.around("Adds.\n\n{heading}{second}\n{first.replace("$a", "$b")}")
+  }
 }
