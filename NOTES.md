@@ -49,6 +49,7 @@
 - When parameters have moved, the fewest that explain the difference are reported as out of order.
 - Names are compared exactly, apart from marks such as `*`, `**`, `&` and `...`. A `$` is part of the name, and `self` is a name like any other.
 - Several pairs of empty brackets are a mark too, as in `grid[][]`, unless the comment also documents that name with fewer.
+- Unicode's spaces and `：` part only a parameter's entry and its separate type, where a bullet counts as a marker. They don't indent a line, and in a heading, a type's notes or any other entry they're ordinary characters. `：` needs no space after it, even if there's one before it. In `sep='：'`, it's the default.
 - In a field, `f':` is a name and its closing colon. It opens a Python string only where a default's value is due, or in `f':'`.
 - `options.limit` isn't stale while `options` is in the signature, but doesn't document it. A listed keyword argument isn't stale while the signature has `**kwargs`. Neither then has an order.
 - A rename's names may have marks, as the signature's do, and those are dropped. A name that the signature has, such as R's `x.min`, isn't renamed as a member of `x`.

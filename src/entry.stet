@@ -19,6 +19,8 @@ pub type Role =
   | reference
   | unknown
 
+pub fn Role.is_for_parameter(self) -> Bool { self is :parameter | :keyword | :parameter_type }
+
 pub data Entry {
   role: Role,
   whole: Fragment,

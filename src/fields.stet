@@ -10,6 +10,7 @@ import ./markers
 import ./nesting
 import ./notes
 import ./syntax
+import ./wide
 import ./wraps
 
 const name_ends = ascii_set(" \t:")
@@ -55,8 +56,7 @@ pub fn read(comment: Comment, code_map: CodeMap) -> List<Entry> {
   for at, field in fields {
     if done < field.line { entries.push(Entry.prose(comment.passage(done, field.line))) }
     done = end_of(comment, code_map, field, fields.get(at + 1)?.line else comment.lines.size)
-    whole = comment.passage(field.line, done)
-    entries.push(read_parts(with_wrapped_notes(whole, field.line) else field, whole))
+    entries.push(read_field(field, comment.passage(field.line, done)))
   }
 
   if done < comment.lines.size {
@@ -90,6 +90,25 @@ fn field_at(comment: Comment, line: Int) -> Field? {
   read_marker(comment.line(line), line)
 }
 
+fn read_field(field: Field, whole: Fragment) -> Entry {
+  proved require field.opens(whole)
+  claim result.content.is_part_of(whole)
+
+  role = role_of(field.name.text)
+  if not role.is_for_parameter() or not wide.has_separator(whole.text) {
+    return read_parts(with_wrapped_notes(whole, field.line) else field, whole)
+  }
+
+  // A wide separator may have hidden the closing colon, so the marker is read again.
+  item = markers.labeled(role, whole, field.name)
+  wide.read(item, whole, text => {
+    first_line = text.before(text.text.find_or_end('\n'))
+    marker = with_wrapped_notes(text, field.line) else try read_marker(first_line, field.line)
+    found = read_parts(marker, text)
+    if found.role is :unknown { none } else { some(found) }
+  }) else item.unread()
+}
+
 // The closing colon is on a later line if a type's notes are wrapped before the parameter's name.
 fn with_wrapped_notes(whole: Fragment, line: Int) -> Field? {
   claim if result is some(field) { field.opens(whole) }
@@ -109,10 +128,7 @@ fn read_marker(text: Fragment, line: Int) -> Field? {
 
   rest = try text.strip_prefix(":")
   if not (try rest.text.get(0)).is_letter() { return none }
-  is_see_also = rest.text.bytes.starts_with_no_case_ascii("see also:")
-  name = rest.before(
-    if is_see_also { "see also".size } else { rest.text.bytes.find_in_or_end(name_ends) }
-  )
+  name = name_of(rest)
   role = role_of(name.text)
   var close = closing_colon(rest.text) else {
     // A known field that lacks its colon mustn't pass for a part of the field above it.
@@ -131,6 +147,18 @@ fn read_marker(text: Fragment, line: Int) -> Field? {
   }
 
   Field { line, role, name, argument: rest.before(close).skip(name.text.size) }
+}
+
+fn name_of(field: Fragment) -> Fragment {
+  claim result.start == field.start and result.is_part_of(field)
+
+  if field.text.bytes.starts_with_no_case_ascii("see also:") {
+    return field.before("see also".size)
+  }
+
+  word = field.before(field.text.bytes.find_in_or_end(name_ends))
+  (head, rest) = word.cut_at(word.start + wide.before_space(word.text).size)
+  if not rest.is_empty() and role_of(head.text).is_for_parameter() { head } else { word }
 }
 
 // This passes over the colons in a type, such as `std::string` or :py:class:`Path`.
@@ -245,5 +273,5 @@ fn typed_names(argument: Fragment) -> (Fragment?, List<syntax.Name>)? {
   }
 
   space = try argument.text.find_last(' ')
-  (argument.before(space), [try syntax.read_name(argument.skip(space + 1))])
+  (argument.before(space).trim(), [try syntax.read_name(argument.skip(space + 1))])
 }

@@ -6,6 +6,7 @@ import ./entry { Role }
 import ./fragment { Fragment }
 import ./markers { nesting_indent }
 import ./syntax
+import ./wide
 
 // An unknown title that's longer than this, and ends in a colon, is taken for a sentence.
 const max_title_words = 3
@@ -31,6 +32,17 @@ spec fn Heading.is_in(self, comment: Comment) -> Bool {
 
 pub spec fn Section.is_in(self, comment: Comment) -> Bool {
   @heading.is_in(comment) and @heading.last_line() < @end <= comment.lines.size
+}
+
+pub fn Heading.lists_parameters(self) -> Bool { @role is some(:parameter | :keyword) }
+
+// Whether some text under the heading begins with a bullet.
+pub fn Heading.has_bullet(self, text: Fragment) -> Bool {
+  if @lists_parameters() {
+    wide.has_bullet(text.text)
+  } else {
+    syntax.after_bullet(text) is not none
+  }
 }
 
 // Titles that have no place in a Doc are listed too, if they're common, to tell them from prose.
@@ -194,7 +206,7 @@ fn end_of_colon_section(comment: Comment, code_map: CodeMap, heading: Heading) -
     if heading.role == :example and first > heading.line { return false }
     index > first
       and comment.starts_paragraph(index)
-      and syntax.after_bullet(comment.line(index)) is none
+      and not heading.has_bullet(comment.line(index))
   })
 }
 

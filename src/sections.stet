@@ -9,8 +9,9 @@ import ./headings { Heading, Section }
 import ./links
 import ./nesting
 import ./syntax { after_bullet, after_separator, is_at_line_end, skip_blanks }
+import ./wide
 
-const remark_labels: List<Text> = ["Note:", "Notes:", "NOTE:", "Warning:", "TODO:"]
+const remark_labels: List<Text> = ["Note", "Notes", "NOTE", "Warning", "TODO"]
 
 pub fn read(comment: Comment, code_map: CodeMap) -> List<Entry> {
   from comment
@@ -69,10 +70,13 @@ fn read_section(comment: Comment, code_map: CodeMap, section: Section) -> List<E
 // Tells a paragraph such as `Note: it is slow.` from a parameter, which has a bullet if its list
 // opens with one. In NumPy's style, it would be `Note : str`.
 fn is_remark(comment: Comment, heading: Heading, list: Fragment, item: Fragment) -> Bool {
-  if heading.role is not some(:parameter | :keyword) { return false }
-  if after_bullet(list) is not none { return after_bullet(item) is none }
+  if not heading.lists_parameters() { return false }
+  if heading.has_bullet(list) { return not heading.has_bullet(item) }
   heading.form is :underlined
-    and remark_labels.any(label => item.text.starts_with(label))
+    and remark_labels.any(label => {
+      rest = item.text.strip_prefix(label) else return false
+      rest.starts_with(":") or rest.starts_with(wide.colon)
+    })
     and comment.starts_paragraph(comment.line_at(item.start))
 }
 
@@ -113,14 +117,14 @@ fn split_items(
 
   // An item that shares the heading's line has its column, and not that line's indentation.
   indent = comment.lines[first].indent + content.start - comment.lines[first].start
-  is_bulleted = after_bullet(content) is not none
+  is_bulleted = heading.has_bullet(content)
   var items = List<Fragment>(), start = content.start
   for index in first + 1..end {
     line = comment.lines[index]
     if line.is_blank() or line.indent > indent or code_map.is_code[index] { continue }
     text = comment.line(index)
     starts_item = comment.starts_paragraph(index)
-      or after_bullet(text) is not none
+      or heading.has_bullet(text)
       or (not is_bulleted
         and (comment.lines[index - 1].indent > indent
           or text.text.contains(": ")
@@ -144,12 +148,10 @@ fn read_item(comment: Comment, heading: Heading, item: Fragment) -> Entry? {
   claim if result is some(read) { read.content == item }
 
   blank = blank_entry(heading, item)
-  bulleted = after_bullet(item)
-  text = bulleted else item
-  is_numpy = heading.form is :underlined and bulleted is none
+  text = after_bullet(item) else item
+  is_numpy = heading.form is :underlined and not heading.has_bullet(item)
   match blank.role {
-    :parameter | :keyword =>
-      read_bold(comment, blank, text) else read_named(comment, blank, text, is_numpy)
+    :parameter | :keyword => read_parameter(comment, blank, is_numpy)
     :returned | :yielded => read_result(comment, blank, text, is_numpy)
     :error => read_error(blank, text)
     :reference => links.read_targets(blank, text, needs_separator: true)
@@ -170,14 +172,25 @@ fn read_prose(heading: Heading, item: Fragment) -> Entry {
   }
 }
 
-// Reads `name (type): text`, or NumPy's `name : type` with the text below it.
-fn read_named(comment: Comment, blank: Entry, text: Fragment, is_numpy: Bool) -> Entry? {
+fn read_parameter(comment: Comment, blank: Entry, is_numpy: Bool) -> Entry? {
+  named = try wide.read(blank, blank.whole, item => {
+    text = after_bullet(item) else item
+    read_bold(blank, text) else read_named(blank, text, is_numpy)
+  })
+
+  if named.description is not none { return named }
+  (type_name, description) = cut_type_line(comment, blank, try named.type_name)
+  Entry { ..named, type_name: wide.trim(type_name), description: wide.trim_start(description) }
+}
+
+// Reads `name (type): text`, or NumPy's `name : type` with the text below it. That gets no
+// description, as its type has all that follows the colon, for `cut_type_line` to part.
+fn read_named(blank: Entry, text: Fragment, is_numpy: Bool) -> Entry? {
   (names, after_names) = try syntax.cut_names(text, allows_spaces: true)
   bracketed = syntax.cut_declaration(skip_blanks(after_names), '(', ')')
   rest = bracketed?.1 else after_names
   if is_numpy and bracketed is none and skip_blanks(rest).strip_prefix(":") is some(typed) {
-    (type_name, description) = cut_type_line(comment, blank, typed)
-    return Entry { ..blank, names, type_name, description }
+    return Entry { ..blank, names, type_name: typed }
   }
 
   // A name in backticks on a bullet needs nothing more to set it off.
@@ -187,10 +200,10 @@ fn read_named(comment: Comment, blank: Entry, text: Fragment, is_numpy: Bool) ->
 }
 
 // Reads `**name (type):** text`, whose stars aren't those of `**kwargs`.
-fn read_bold(comment: Comment, blank: Entry, text: Fragment) -> Entry? {
+fn read_bold(blank: Entry, text: Fragment) -> Entry? {
   bold = try text.strip_prefix("**")
   colon = try bold.text.find_bytes(":**")
-  named = try read_named(comment, blank, bold.before(colon), is_numpy: false)
+  named = try read_named(blank, bold.before(colon), is_numpy: false)
   if named.description?.is_empty() != true { return none }
   Entry { ..named, description: bold.skip(colon + ":**".size).trim() }
 }
@@ -222,8 +235,12 @@ fn read_result(comment: Comment, blank: Entry, text: Fragment, is_numpy: Bool) -
   // A bracket that touches the first word, as in `tuple(int, str)`, is part of a type.
   if syntax.cut_names(text, allows_spaces: true) is some((_, rest))
       and not rest.text.starts_with("(")
-      and read_named(comment, blank, text, is_numpy) is some(named)
-      and named.type_name is not none {
+      and read_named(blank, text, is_numpy) is some(found)
+      and found.type_name is some(typed) {
+    (type_name, description) =
+      found.description.map(it => (typed, it)) else cut_type_line(comment, blank, typed)
+    named = Entry { ..found, type_name, description }
+
     // A result has one name, so `x, y` or `x=1` is kept as it's written.
     if named.names is [name] and name.default is none { return named }
     return Entry { ..named, names: [syntax.Name { bare: text.before(rest.start - text.start) }] }

@@ -5,6 +5,7 @@ import ./page { Row }
 import ./parser { parse }
 import ./refusal { Refusal }
 import ./signature
+import ./wide
 
 pub type Style = tag | command | field | with_colon | name_alone | bulleted(Text)
 
@@ -36,7 +37,7 @@ pub fn under(form: Form) -> Style {
 }
 
 pub fn bullet_of(item: Str) -> Style? {
-  if item.bytes is ['-' | '*' | '+', ' ', ..] { :bulleted(item[..1]) } else { none }
+  if wide.has_bullet(item) { :bulleted(item[..1]) } else { none }
 }
 
 // `has_neighbor` says that their list has other entries, since `None` alone is no parameter.

@@ -10,6 +10,7 @@ import ./markers
 import ./nesting
 import ./notes
 import ./syntax { Name, cut_bracketed, cut_declaration, cut_term, without_separator }
+import ./wide
 import ./wraps
 
 const name_bytes = ascii_set_where(c => c is 'a'..='z' | 'A'..='Z' | '0'..='9' | '_' | '-')
@@ -153,7 +154,8 @@ fn tag_at(comment: Comment, index: Int) -> Tag? {
 
   // That leaves out `@route("/")` and `@scope/package`.
   if rest.text.get(size) is some(next) and not (next.is_space() or next is '{' | '[' | ':') {
-    return none
+    is_for_parameter = standard_role(rest.text[..size])?.is_for_parameter() == true
+    if not is_for_parameter or not wide.starts_with_space(rest.text[size..]) { return none }
   }
 
   Tag { line: index, name: rest.before(size), has_backslash: line.text[0] == '\\' }
@@ -163,9 +165,11 @@ fn read_parts(tag: Entry) -> Entry {
   claim result.content == tag.content
 
   match tag.role {
-    :parameter | :keyword => read_parameter(tag) else tag.unread()
+    :parameter | :keyword =>
+      wide.read(tag, tag.content, text => read_parameter(tag, text.trim())) else tag.unread()
     :returned | :yielded => read_result(tag)
-    :parameter_type => read_parameter_type(tag) else tag.unread()
+    :parameter_type =>
+      wide.read(tag, tag.content, text => read_parameter_type(tag, text.trim())) else tag.unread()
     :returned_type | :yielded_type => Entry { ..tag, type_name: tag.content }
     :error => read_error(tag)
     :example => Entry { ..tag, surely_example: tag.content }
@@ -175,8 +179,8 @@ fn read_parts(tag: Entry) -> Entry {
 }
 
 // Reads `[in] {type} name - text`, where only the name is required.
-fn read_parameter(tag: Entry) -> Entry? {
-  (direction, typed) = cut_direction(tag.content)
+fn read_parameter(tag: Entry, content: Fragment) -> Entry? {
+  (direction, typed) = cut_direction(content)
   (type_name, rest) = cut_php_type(typed) else cut_type(typed)
   (names, text) = try cut_optional_name(rest.trim())
   Entry { ..tag, names, type_name, direction, description: without_separator(text) }
@@ -269,9 +273,9 @@ fn cut_optional_name(content: Fragment) -> (List<Name>, Fragment)? {
 }
 
 // Reads Epydoc's `@type name: text`.
-fn read_parameter_type(tag: Entry) -> Entry? {
-  (names, rest) = try syntax.cut_names(tag.content, allows_spaces: false)
-  Entry { ..tag, names, type_name: try rest.strip_prefix(":") }
+fn read_parameter_type(tag: Entry, content: Fragment) -> Entry? {
+  (names, rest) = try syntax.cut_names(content, allows_spaces: false)
+  Entry { ..tag, names, type_name: (try rest.strip_prefix(":")).trim() }
 }
 
 fn read_result(tag: Entry) -> Entry {

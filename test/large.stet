@@ -57,6 +57,10 @@ const shapes: List<(Text, Text, Text)> = [
   ("@param int", " \\\n (optional)", " $x"),
   ("@see ", `<a href="a">, `, "</a>"),
   ("@see ", "a, ", ""),
+  ("@param x", "\u{3000}：", ""),
+  ("", ":param\u{3000}x：one\n", ""),
+  ("# Arguments\n", "*\u{a0}x：one\n\nNote：so\n", ""),
+  ("", "@param x\n\n@code\na\n@endcode\n", ""),
   ("", "Args:\n  z: one\n\n", ""),
   ("Args:\n  y: one\n", "\n", "  z: two"),
   (":param int y:\n", ":type y: int\n", ""),

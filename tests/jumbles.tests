@@ -89,6 +89,8 @@ const tails: List<Text> = [
   "—",
   "\u{c}",
   "\u{a0}",
+  "\u{3000}",
+  "：",
   ", optional",
   ", default ",
   ", \\\n  optional",

@@ -3,7 +3,7 @@
 import doccomment { parse }
 import random
 import ./dialects { Decoration, pick }
-import ./helpers { parameters, unknown }
+import ./helpers { parameters, results, unknown }
 import ./repairing { outcome }
 
 fn parameters_in(raw: Str) -> Text { parameters(parse(raw)).join(", ") }
@@ -15,6 +15,30 @@ test parameters_in {
   "Args:\n    name：ユーザー名"          => "name||ユーザー名"
   "Args:\n    name (str)：ユーザー名"    => "name|str|ユーザー名"
   "Args:\n    name：甲：乙\u{3000}丙"    => "name||甲：乙\u{3000}丙"
+}
+
+test "they stay as written in a type or a default" {
+  expect parameters_in("@param int |\u{a0}null\u{a0}$x one") == "$x|int |\u{a0}null|one"
+  expect parameters_in("Parameters\n---\n名前\u{3000}：文字列, \\\n  optional\n  one")
+    == "名前|文字列|one"
+
+  value = each("'：'", "\"\u{3000}\"")
+  doc = parse(each("@param sep=# one", "@param [sep=#]\u{3000}one").replace("#", value))
+  expect parameters(doc) == ["sep||one"] and doc.parameters[0].default?.text == value
+}
+
+test "a remark with a Chinese colon is no parameter" {
+  expect unknown(parse("Parameters\n---\nx : int\n\nNote：it is slow."))
+    == ["Parameters|Note：it is slow."]
+}
+
+test "other entries aren't parted by them" {
+  expect results(parse("Returns:\n  int：it")) == ["||int：it"]
+  expect parse("@return\u{3000}it").convention is none
+}
+
+test "a new entry takes a bullet that has a wide space after it" {
+  expect outcome("# Arguments\n-\u{3000}a：one", "a b") == "# Arguments\n-\u{3000}a：one\n- `b`"
 }
 
 test "a rename keeps the space after the name" {
