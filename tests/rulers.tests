@@ -1,7 +1,9 @@
 // A ruler of dashes or equals signs above or below a comment's text is decoration.
 
 import doccomment { parse }
-import ./helpers { parameters }
+import random
+import ./dialects { Dialect, pick, write_parameter }
+import ./helpers { description, parameters, unknown }
 import ./repairing { outcome }
 
 test "a ruler is in no text, and stays at its end of the comment" {
@@ -15,4 +17,43 @@ test "a ruler is in no text, and stays at its end of the comment" {
 test "the underline of a known heading is no ruler" {
   raw = "# Adds.\n#\n# Parameters\n# ----------"
   expect outcome(raw, "a") == raw + "\n# a"
+}
+
+// Each is an opening, a line break with its gutter, and a closing. Each ¤ is a ruler.
+const frames: List<(Text, Text, Text)> = [
+  ("//¤\n// ", "\n// ", "\n//¤"),
+  ("\n  /// ¤\n  /// ", "\n  /// ", "\n  /// ¤\n"),
+  ("#\n# ¤\n#\n# ", "\n# ", "\n#\n#¤ \n#"),
+  ("--¤\r\n-- ", "\r\n-- ", "\r\n-- ¤"),
+  (";; ", "\n;; ", "\n;;¤"),
+  ("% ¤\n% ", "\n% ", ""),
+  ("/**\n * ¤\n * ", "\n * ", "\n * ¤\n */"),
+  ("/*¤\n * ", "\n * ", "\n *¤*/"),
+  ("/** ¤\n   ", "\n   ", "\n¤ */"),
+  ("/*\n¤\n * ", "\n * ", "\n¤\n*/"),
+]
+
+fn lines_of(text: Str) -> List<Text> { text.lines().map(line => copy line.trim_end()) }
+
+test "between rulers, a text is read and repaired as it is without them" (seed: u64) {
+  var rng = random.new(seed)
+  for dialect in Dialect.all {
+    listed = ["b", "a"].map(name => write_parameter(dialect, name, "int", "one\ntwo"))
+    list = dialect.heading + listed.join("\n")
+    text = "Adds." + pick(edit rng, ["", "\n\n{list}", "\n\nMore\nso.\n\n{list}"])
+    names = pick(edit rng, ["", "a", "b", "a b", "c b a", "a b *args"])
+
+    // Above a ruler, NumPy's bare `*args` would be a known heading with its underline.
+    if dialect is :numpy and names.ends_with("args") { continue }
+
+    (open, newline, close) = frames[rng.below(frames.size)]
+    ruler = pick(edit rng, ["-", "="]).repeat(4 + rng.below(8))
+    (above, below) = (open.replace("¤", ruler), close.replace("¤", ruler))
+    raw = above + text.replace("\n", newline) + below
+    (doc, plain) = (parse(raw), parse(text))
+    expect doc.summary?.text == "Adds." and description(doc) == description(plain)
+    expect parameters(doc) == parameters(plain) and unknown(doc) == []
+    expect lines_of(outcome(raw, names, "b>c"))
+      == lines_of(above + outcome(text, names, "b>c").replace("\n", newline) + below)
+  }
 }
