@@ -33,7 +33,7 @@ Each piece of text is an `Excerpt`: its `text` without decoration, and its `span
 
 ## What it reads
 
-The comment may be a block (`/** */`, `/*! */`), a run of line comments (`//`, `///`, `//!`, `#`, `#'`, `--`, `;;`, `%`), a docstring in triple quotes, or bare text. A gutter may be several stars wide, and a run may mix its markers, as in `///` and `//!`.
+The comment may be a block (`/** */`, `/*! */`), a run of line comments (`//`, `///`, `//!`, `#`, `#'`, `--`, `;;`, `%`), a docstring in triple quotes, or bare text. A gutter may be several stars wide, and a run may mix its markers, as in `///` and `//!`. In a block or a run, a first or last line of just four or more dashes or equals signs is a ruler, and no part of the text, unless it underlines a known heading.
 
 | Convention | Dialects | A parameter |
 |-|-|-|
@@ -138,6 +138,7 @@ These are the known ways to get `:breaks_rule`:
 - The comment mixes conventions, and the other one would win. That's refused however ordinary the comment is. So `Note: text` in the prose would become a section if the only tags or fields were removed.
 - The details below a removed `@param` would become a part of another tag, such as a `@return` above it.
 - A paragraph such as `Note: text` would pass for a parameter, once the bullets above it are gone.
+- A line of dashes in the text would become the comment's first or last, and so a ruler. Or a ruler would come to underline a known title, as it would NumPy's bare `*args`.
 - An unknown Doxygen command, such as `\custom`, would become text without the `\param` above it.
 - Prose would run on from an example that's neither marked nor indented, once the section between them is gone.
 - A stray `:type x:` would displace the type of an entry that's renamed to `x`.

@@ -7,6 +7,7 @@ import ./syntax
 const tab_width = 4
 const blanks = ascii_set(" \t")
 const string_prefixes = ascii_set("rRuU")
+pub const ruler_marks = ascii_set("-=")
 
 // A marker comes before any that it begins with.
 const line_markers: List<Text> = [
@@ -18,7 +19,11 @@ pub fn strip(raw: Str) -> List<Fragment> {
   claim are_lines(result)
 
   whole = without_byte_order_mark(raw)
-  if inside_block(whole.trim()) is some(inside) { return without_stars(inside.lines()) }
+  if inside_block(whole.trim()) is some(inside) {
+    starred = inside.lines()
+    return without_stars(without_rulers(starred, starred.map(after_any_stars)))
+  }
+
   if inside_quotes(whole.trim()) is some(inside) {
     return without_hanging_margin(inside.lines(), is_docstring: true)
   }
@@ -119,14 +124,50 @@ fn without_markers(lines: [Fragment], marker: Str) -> List<Fragment> {
   claim are_lines(result)
 
   // Repeats of the marker's character are decoration too, as in `##` or a ruler of slashes.
-  bare = lines.map(line => {
+  unmarked = lines.map(line => {
     rest = line.trim().strip_prefix(marker) else return line
     repeats = rest.text.bytes.find_where(byte => byte != marker[0]) else rest.text.size
     without_doc_mark(rest.skip(repeats), marker[0])
   })
 
+  bare = without_rulers(unmarked, unmarked)
   margin = margin_of(bare)
   bare.map(line => dedent(line, margin))
+}
+
+pub fn is_ruler(text: Str) -> Bool { text.size >= 4 and text.trim_chars(ruler_marks).is_empty() }
+
+// Empties the first and the last line of text if they're rulers, so that they don't sway the gutter
+// or the margin either. `texts` has the lines without what may be a gutter, so an underline has to
+// be one both ways.
+fn without_rulers(lines: [Fragment], texts: [Fragment]) -> List<Fragment> {
+  from lines
+  require texts.size == lines.size
+  proved require are_lines(lines)
+  claim are_lines(result)
+
+  first = texts.find_where(text => not text.is_blank())
+  last = texts.find_last_where(text => not text.is_blank())
+  List.filled_by(lines.size, at => {
+    is_decoration = (at == first or at == last)
+      and is_ruler(texts[at].text.trim())
+      and not (at > 0
+        and underlines(texts[at], texts[at - 1])
+        and underlines(lines[at], lines[at - 1]))
+
+    line = lines[at].trim_end()
+    if is_decoration { line.skip(line.text.size) } else { lines[at] }
+  })
+}
+
+// A ruler may lack the space after the gutter. A title that's further in is an item, as `args:` is.
+fn underlines(ruler: Fragment, title: Fragment) -> Bool {
+  headings.is_known_title(title.text.trim()) and indent_of(title.text) <= indent_of(ruler.text) + 1
+}
+
+fn after_any_stars(line: Fragment) -> Fragment {
+  rest = line.trim().strip_prefix("*") else return line
+  rest.skip(rest.text.bytes.skip(0, "*"))
 }
 
 // The lines of one comment may mix its markers, as in `///` above `//!`.

@@ -174,8 +174,11 @@ fn titled(line: Int, form: Form, written: Fragment, content_start: Int) -> Headi
 
 // Whether a line is just a standard title and its colon, as `Args:` and `**See also:**` are.
 pub fn is_known(line: Str) -> Bool {
-  line.trim_suffix("**").ends_with(":") and standard_role(line.trim_chars(title_marks)) is not none
+  line.trim_suffix("**").ends_with(":") and is_known_title(line)
 }
+
+// The same, with or without the colon.
+pub fn is_known_title(line: Str) -> Bool { standard_role(line.trim_chars(title_marks)) is not none }
 
 fn has_indented_body(comment: Comment, heading: Heading) -> Bool {
   proved require comment.has_text_on(heading.line)

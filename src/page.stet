@@ -20,6 +20,8 @@ pub fn Row.is_blank(self) -> Bool { @text.is_empty() }
 
 pub fn Row.blank(lead: Str) -> Row { Row { lead: lead.trim_end(), text: "" } }
 
+const opening_marks = ascii_set("/*! \t")
+
 // Line comments and bare text are `open`, as they have no delimiters.
 type Frame = block | quotes | open
 
@@ -136,8 +138,11 @@ fn marker_of(comment: Comment, lines: [Fragment]) -> Text {
 
   first = comment.lines[0]
   if not first.is_blank() { return lines[0].cut_at(first.margin).0.text.trim_start() }
-  marked = lines.first_where(line => not line.is_blank()) else return ""
-  "{marked.text.trim()} "
+  marked = lines.first_where(line => not line.is_blank())?.text.trim() else return ""
+
+  // That may be a ruler's line, and a marker may be made of dashes too.
+  marker = marked.trim_end_chars(decoration.ruler_marks).trim()
+  "{if marker.is_empty() { marked.trim_end_chars("=") } else { marker }} "
 }
 
 // Whether some new text would leave the comment open for its language's own parser.
@@ -155,8 +160,13 @@ pub fn Page.is_spacer(self, index: Int) -> Bool {
   @lines[index].is_blank() or @lines[index].text.trim() == @gutter
 }
 
-// The rows of a comment that had no text, once it has some.
+// The rows of a comment that had no text, once it has some. That goes below any opening ruler.
 pub fn Page.filled(self, text: [Row]) -> List<Row> {
+  ruler = @lines.find_where(line => {
+    decoration.is_ruler(line.text.trim().trim_prefix(@gutter).trim_start_chars(opening_marks))
+  })
+
+  if ruler is some(at) { return @rows[..at + 1] + text + @rows[at + 1..] }
   (if @frame is :open { copy text } else { @rows[..1] + text }) + @rows[1..]
 }
 

@@ -14,16 +14,49 @@ test "a ruler is in no text, and stays at its end of the comment" {
   expect parse("// ========\n// Adds.\n// ========").summary?.text == "Adds."
 }
 
+test "a new list uses the blank line above a ruler" {
+  expect outcome("# Adds.\n#\n#====", "a") == "# Adds.\n#\n# @param a\n#===="
+}
+
 test "the underline of a known heading is no ruler" {
   raw = "# Adds.\n#\n# Parameters\n# ----------"
   expect outcome(raw, "a") == raw + "\n# a"
+}
+
+fn summary(raw: Str) -> Text { parse(raw).summary?.text else "" }
+
+test summary {
+  "// Adds\n// ===="                            => "Adds"
+  "// ---\n// Adds.\n// ==="                    => "---\nAdds.\n==="
+  "// ----\n// ----\n// Adds.\n// ----\n// So." => "----\nAdds.\n----\nSo."
+  "// ---- Adds. ----"                          => "---- Adds. ----"
+  "----\nAdds."                                 => "----\nAdds."
+  "'''\n----\nAdds.\n'''"                       => "----\nAdds."
+}
+
+// Each is repaired against `a`.
+fn filled(raw: Str) -> Text { outcome(raw, "a") }
+
+test filled {
+  "//----"                     => "//----\n// @param a"
+  "# ====\n#\n# ===="          => "# ====\n# @param a\n#\n# ===="
+  "--====\n--===="             => "--====\n-- @param a\n--===="
+  "-- ----"                    => "-- ----\n-- @param a"
+  "/* ---- */"                 => "/* ----\n * @param a\n */"
+  "/*\n ----*/"                => "/*\n * @param a\n ----*/"
+  "/**\n * ----\n * ----\n */" => "/**\n * ----\n * @param a\n * ----\n */"
+}
+
+test "a repair is refused if a ruler would become an underline, or text a ruler" {
+  expect outcome("# Parameters\n# ---\n# a\n# ----", "a *args") == "!breaks_rule"
+  expect outcome("# Adds.\n# ----\n# @param a", "") == "!breaks_rule"
 }
 
 // Each is an opening, a line break with its gutter, and a closing. Each ¤ is a ruler.
 const frames: List<(Text, Text, Text)> = [
   ("//¤\n// ", "\n// ", "\n//¤"),
   ("\n  /// ¤\n  /// ", "\n  /// ", "\n  /// ¤\n"),
-  ("#\n# ¤\n#\n# ", "\n# ", "\n#\n#¤ \n#"),
+  ("#\n# ¤\n#\n# ", "\n# ", "\n#¤ \n#"),
   ("--¤\r\n-- ", "\r\n-- ", "\r\n-- ¤"),
   (";; ", "\n;; ", "\n;;¤"),
   ("% ¤\n% ", "\n% ", ""),
