@@ -170,14 +170,16 @@ test "a name may end in what looks like punctuation" {
     == "@p y, @p z.\n@param y\n@param z"
 }
 
-test "a mention that opens an error stays if either name would pass for its type" {
-  template = each("@param ¤\n@throws", ":param ¤:\n:raises:", "# Arguments\n* `¤`\n# Errors\n*")
-    + " `§` is 0, or `¤` is odd"
-  (before, after, first) =
-    each(("len", "size", "size"), ("len", "max_len", "len"), ("max_len", "len", "max_len"))
+test "a mention that opens an error is renamed, even if either name passes for its type" {
+  template = each(
+    "@param ¤\n@throws `¤` is 0, or `¤` is odd",
+    ":param ¤:\n:raises: `¤` is 0, or `¤` is odd",
+    "# Arguments\n\n* `¤` - how long\n\n# Errors\n\n* `¤` is zero\n* `io::Error` if `¤` is odd",
+  )
 
-  expect outcome(template.replace("§", before).replace("¤", before), after, "{before}>{after}")
-    == template.replace("§", first).replace("¤", after)
+  (before, after) = each(("len", "size"), ("len", "max_len"), ("max_len", "len"))
+  expect outcome(template.replace("¤", before), after, "{before}>{after}")
+    == template.replace("¤", after)
 }
 
 test "a rename is refused if a title would outgrow its tildes, which would open a fence" {
