@@ -226,3 +226,29 @@ test "every mention in an ordinary comment is renamed, and nothing else changes"
     expect_renamed(style.around("{text}{ending}\n    f(`by`)\n    @p by"))
   }
 }
+
+// Each is a parameter's entry, and then what goes before an error's first word.
+const before_errors: List<Text> = [
+  "@param ¤\n@throws ",
+  ":param ¤:\n:raises: ",
+  "Args:\n  ¤:\nRaises:\n  Oops: if so\n\n  ",
+  "Parameters\n---\n¤\n\nRaises\n---\n",
+  "# Arguments\n* `¤`\n# Errors\n",
+  "# Arguments\n* `¤`\n# Errors\n* Oops - if so\n* ",
+]
+
+test "however an error opens with a mention, a rename between any two names changes it" (
+  seed: u64,
+) {
+  var rng = random.new(seed)
+  var names: List<Text> = ["len", "size", "max_len", "maxLen", "N", "x.min"]
+  for opening in before_errors {
+    mention = pick(edit rng, ["`¤`", "``¤``", "(`¤`)", "`¤`, `¤`", `{@code ¤}`, "<code>¤</code>"])
+    rest =
+      pick(edit rng, ["", " is 0", ": if `¤` is 0", " - if so", " is\n      0, or `¤`", "'s 0"])
+    template = opening + mention + rest
+    rng.shuffle(edit names)
+    expect outcome(template.replace("¤", names[0]), names[1], "{names[0]}>{names[1]}")
+      == template.replace("¤", names[1])
+  }
+}
