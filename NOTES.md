@@ -2,8 +2,6 @@
 
 ## Open questions
 - **Should a repair refuse a text that ends in a closing delimiter, but not in its own?** Here it refuses `/** Adds. */ /* NOLINT */`, since it would write in the second comment, against rule 12. A `*/` that closes an inner `/*`, as Rust allows, doesn't count, and nor do escaped quotes.
-- **Should a rename reach into an example's code?** Here it doesn't, even if the code has `` `by` `` or `@p by`, since rules 1 and 8 keep an example as it is. The prose around marked code is renamed.
-- **Should a mention that opens an error's entry be renamed, even if it passes for the error's type?** In `` * `max_len` is zero `` under `# Errors`, the parser takes `` `max_len` `` for a type, and types stay. With `len` there it reads only text, so renaming `len` to `max_len` would break rule 8, and refusing would break rule 10. So that one mention stays too, against rule 11. Rust's own library has such comments. The mend is for the parser to stop guessing that type, which would change what it returns.
 
 ## Rules that must always hold
 1. Whatever looks like a tag inside my code example stays in the example.
@@ -13,10 +11,10 @@
 5. I'm told of every parameter that's missing, repeated, out of order or no longer there, and within README.md's limits a correct comment gets no complaint.
 6. No comment, however broken, crashes or hangs my editor, whether it's parsed, checked or repaired. One of 40 KB doesn't take hundreds of megabytes.
 7. My repaired comment draws no complaint, apart from stale names while the signature takes any keyword, and repairing it again changes nothing. A clean comment comes back byte for byte.
-8. A repair loses nothing. Apart from renamed names and their mentions, emptied or filled headings, and a stray type that gets its parameter, every entry, example and stretch of prose reads as before, or is handed back as it was written.
+8. A repair loses nothing. Apart from renamed names and their mentions, whether such a mention passes for an error's type, emptied or filled headings, and a stray type that gets its parameter, every entry, example and stretch of prose reads as before, or is handed back as it was written.
 9. A repair's edits make its text. They're in order, never overlap, and touch no line that needn't change.
 10. A repair is refused only if an entry would be split or change section, a name wouldn't read back, it could break rule 12, or rule 7 or 8 would be broken. An ordinary comment never meets the last, unless another convention would win, another tag would run on into its details, or a note would pass for a parameter.
-11. After a rename, my prose has no mention of the old name, and no other word of it has changed. The one exception is a mention that would become an error's type. Where no rename applies, no word of it changes.
+11. After a rename, my prose has no mention of the old name, and no other word of it has changed. A rename never reaches an example's code. Where no rename applies, no word of it changes.
 12. A repair never writes outside my comment's delimiters.
 13. Moving or removing a `@param` leaves the details below it, and my rulers, in place.
 
@@ -33,7 +31,7 @@
 - A doctest ends at a blank line. A fence that's never closed takes the rest of the comment, while an unclosed `<pre>` or `@code` isn't code. Nor is one that opens again before it's closed, unless it's alone on its line and the second follows text that doesn't end in a colon.
 - A `<pre>` or `@code` opens nothing if it's in backticks or `{@code}`, or if quotes, `<code>` or `<tt>` hold just it.
 - A fence may follow other text, such as `@example` or `Like so:`, if the next fence closes it. `@code` may follow a colon or end its line. Either of `@endcode` and `\endcode` closes it.
-- An example's label is `Example` or `Examples`, in any case, as a tag, a field, Doxygen's `@par`, or a title with a colon or an underline. Under other words, such as `Usage:`, bare code needs four columns of indentation.
+- An example's label is `Example` or `Examples`, in any case, as a tag, a field, Doxygen's `@par`, or a title with a colon or an underline. Under other words, such as `Usage:`, four columns of indentation hide the markers in bare code, but it's still prose to a rename.
 - An `@example` that isn't marked or indented ends at the next standard tag. An unknown tag ends it too, unless it looks like a decorator: it's capitalized, comes first, stands alone above more code, or is on a line that has ` = ` or ends in `;` or `{`.
 - An example's section that isn't marked or indented ends at the next heading that's known or capitalized, and such an `:example:` at the next field. An underlined or `#` example ends only at a heading of its own form.
 - Marked code in the description stays there, and is also listed as an example. A link in any prose stays there, and is also listed as a cross-reference, unless it's in backticks, `{@code}` or `{@literal}`. Backticks close on their own line or the next.
@@ -58,6 +56,7 @@
 - A mention may have spaces around it, and `<code>` may be in any case and have attributes. Backticks pair as they do for links, and nothing within longer code in a sentence is a mention. A backslash is a mark only before a star, so `` `\alpha` `` doesn't mention `alpha`.
 - The word after `@p` is on the same line. `_` and `$` aren't punctuation, nor is a final `'` or `]` of a name that's renamed or in the signature.
 - A link keeps its label too, and so does the target of a `@see`. For a rename, HTML's `<a>` and reStructuredText's `` `name`_ `` are links as well, while an interval such as `` [`low`, `high`] `` isn't one.
+- What passes for an error's type holds no mention if it begins with a letter, as `` IoError<`T`> `` does.
 - The title of an unknown section may hold a mention, and so may the name of a result or the value of a `@retval`. If nothing under an example's label is marked as code, all of it is code, apart from a caption.
 - For a repair, a `:type x:` is a separate type of the entry for `x` even if that has a type already, or several names. It's next to the entry if only blank lines and removed entries are between them.
 - An entry's names are never reordered, so `y, x : int` against `x, y` would have to be split.

@@ -106,9 +106,9 @@ A rename that applies also changes its mentions in the summary, the description 
 - is all that stands in single or double backticks, `{@code }` or `<code></code>`, on one line; or
 - is the word after `@p ` or `\p `, less any punctuation at its end.
 
-Names match exactly, and marks such as the star of `*args` stay. So do plain words, longer expressions such as `by + 1`, links, types, defaults, and any name that the signature has. An example's code stays too, while the prose around it is renamed.
+Names match exactly, and marks such as the star of `*args` stay. So do plain words, longer expressions such as `by + 1`, links, types, defaults, and any name that the signature has. An example's code stays too, while the prose around it is renamed. A block that's only indented, with no example's label or mark of code, is prose.
 
-The parser takes the first word of an error's entry for its type if it looks like one, as `` `max_len` `` does in `` * `max_len` is zero ``. So a mention there stays if either its old or its new name looks like a type, and you have to change it by hand. To avoid that, begin with another word, such as `If`.
+The parser takes the first word of an error's entry for its type if it looks like one, as `` `max_len` `` does in `` * `max_len` is zero ``. A mention there is renamed like any other, so the error may gain or lose that type. A type in braces, or before a field's closing colon, stays.
 
 ### Layout
 

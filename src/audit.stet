@@ -1,6 +1,6 @@
 // Checks that a repair has lost nothing, by comparing what's read before and after it.
 
-import ./doc { Doc, Parameter }
+import ./doc { Doc, Failure, Parameter }
 import ./source { Excerpt, Span }
 
 // How a repair may change what's read, besides adding entries that are just a name.
@@ -10,6 +10,9 @@ pub data Allowance {
   // The offsets of the separate types in `unknown` that are renamed or may get their parameter.
   changed_types: Set<Int> = Set(),
   newly_typed: Set<Text> = Set(),  // The names that such a type may go to.
+
+  // The indexes of the errors whose first word is renamed, and so may become or stop being a type.
+  reworded_errors: Set<Int> = Set(),
 }
 
 type Subject =
@@ -44,6 +47,11 @@ pub fn loses_nothing(before: Doc, after: Doc, allowance: Allowance) -> Bool {
   old_names = Set.of(kept.parameters.map(item => item.name.text))
   found.parameters.retain(item => old_names.has(item.name.text) or not is_bare(item, newly_typed))
 
+  for at in allowance.reworded_errors {
+    if edit kept.errors.get(at) is some(item) { item = as_words(item) }
+    if edit found.errors.get(at) is some(item) { item = as_words(item) }
+  }
+
   var numbers = Numbers {}, unmatched = Map<Fact, List<Subject>>()
   for fact in facts_of(found, newly_typed, edit numbers) {
     unmatched.get_or_insert(fact, []).push(fact.subject)
@@ -68,6 +76,13 @@ fn without_removed(take doc: Doc, removed: [Excerpt]) -> Doc {
 fn is_in(excerpts: [Excerpt], span: Span) -> Bool {
   next = excerpts.partition_point(it => it.span.end.offset < span.end.offset)
   excerpts.get(next) is some(it) and it.span.start.offset <= span.start.offset
+}
+
+// Whether the first word is a type also changes how much indentation the later lines keep.
+fn as_words(item: Failure) -> Failure {
+  written = "{item.type_name?.text else ""} {item.description?.text else ""}"
+  text = written.words().map(word => copy word).join(" ")
+  Failure { type_name: none, description: Excerpt { text, span: item.span }, span: item.span }
 }
 
 fn is_bare(item: Parameter, newly_typed: Set<Text>) -> Bool {

@@ -36,3 +36,10 @@ test "what's gone has to be handed back" {
   expect loses_nothing(before, parse("@param b two"), Allowance { removed })
   expect not loses_nothing(before, parse("@param a one"), Allowance { removed })
 }
+
+test "a reworded error may gain or lose its type, but no word" {
+  (before, allowance) = (parse("@throws \{Oops} x y"), Allowance { reworded_errors: Set.of([0]) })
+  expect loses_nothing(before, parse("@throws Oops x y"), allowance)
+  expect not loses_nothing(before, parse("@throws Oops x y"), Allowance {})
+  expect not loses_nothing(before, parse(each("@throws x y", "@throws Oops x", "")), allowance)
+}

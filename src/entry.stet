@@ -34,6 +34,9 @@ pub data Entry {
   // The part of an example that can't be another convention's entries.
   surely_example: Fragment? = none,
   separate_type: SeparateType? = none,
+
+  // Nothing marks this error's type, so its first word is taken for one if it looks like one.
+  is_type_guessed: Bool = false,
 }
 
 // Where an entry's type came from, if it had an entry of its own. `:rtype:` has no name.
@@ -41,6 +44,11 @@ pub data SeparateType { whole: Fragment, name: Fragment? }
 
 pub fn Entry.prose(text: Fragment) -> Entry {
   Entry { role: :prose, whole: text, label: text.before(0), content: text }
+}
+
+pub fn Entry.with_guessed_type(self, text: Fragment) -> Entry {
+  (type_name, description) = syntax.cut_error_type(text)
+  Entry { ..self, type_name, description, is_type_guessed: true }
 }
 
 // An entry that can't be read is kept whole.

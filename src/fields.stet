@@ -248,10 +248,7 @@ fn read_parts(field: Field, whole: Fragment) -> Entry {
       name = syntax.read_name(argument) else return item.unread()
       Entry { ..item, names: [name], type_name: body }
     }
-    :error if argument.is_empty() => {
-      (type_name, description) = syntax.cut_error_type(body)
-      Entry { ..item, type_name, description }
-    }
+    :error if argument.is_empty() => item.with_guessed_type(body)
     :returned | :yielded | :error => {
       Entry {
         ..item,

@@ -19,8 +19,13 @@ pub fn find(comment: Comment, code_map: CodeMap, entries: [Entry]) -> List<Fragm
   var gaps = code_map.blocks.map(block => block.whole), texts = List<Fragment>()
   for item in entries {
     text = text_of(item) else continue
+    if item.type_name is some(type_name) {
+      // A mention such as `max_len` may pass for an error's type, while IoError<`T`> is one.
+      may_be_mention = item.is_type_guessed and type_name.text.get(0)?.is_letter() == false
+      if may_be_mention { texts.push(type_name) } else { gaps.push(type_name) }
+    }
+
     texts.push(text)
-    if item.type_name is some(type_name) { gaps.push(type_name) }
     if item.role is :example {
       gaps.push(examples.unmarked_code(code_map, item) else continue)
     } else {

@@ -70,24 +70,32 @@ pub fn of_mentions(
   if spellings.is_empty() { return [] }
   names = Names(spellings, Set.of(real.map(parameter => parameter.name)))
   stretches = prose.find(comment, code_map, entries)
-  changes = stretches.flat_map(stretch => mentions.changes_in(stretch, names))
-  withheld = Set.of(entries.flat_map(item => making_error_type(changes, item)))
-  changes.filter(change => not withheld.has(change.start))
+  stretches.flat_map(stretch => mentions.changes_in(stretch, names))
 }
 
 // An error's first word passes for its type if it looks like one, as `max_size` does and `size`
-// doesn't. Returns the offsets of the changes that would turn that word into a type.
-fn making_error_type(changes: [Change], item: Entry) -> List<Int> {
-  if item.role is not :error or item.type_name is not none { return [] }
-  text = item.description else return []
-  renamed = in_fragment(changes, text)
-  if syntax.cut_error_type(Fragment { text: renamed, start: 0 }).0 is none { return [] }
-  within(changes, syntax.cut_term(text).0).map(change => change.start)
+// doesn't. Returns the indexes, among the errors, of those in which that word is renamed.
+pub fn reworded_errors(mentioned: [Change], entries: [Entry]) -> Set<Int> {
+  var found = Set<Int>()
+  for at, item in entries.filter(it => it.role is :error) {
+    if not item.is_type_guessed { continue }
+    word = item.type_name else syntax.cut_term(item.description else continue).0
+    if not within(mentioned, word).is_empty() { found.add(at) }
+  }
+
+  found
 }
 
-// The Doc as it has to read after the renames, with the spans that it had. Its types, defaults and
-// code are left as they were, so a repair that changed one would be refused.
-pub fn in_doc(spellings: Spellings, mentioned: [Change], comment: Comment, take doc: Doc) -> Doc {
+// The Doc as it has to read after the renames, with the spans that it had. Its code, its defaults
+// and its types are left as they were, so a repair that changed one would be refused. That's apart
+// from what passes for the type of a reworded error.
+pub fn in_doc(
+  spellings: Spellings,
+  mentioned: [Change],
+  reworded: Set<Int>,
+  comment: Comment,
+  take doc: Doc,
+) -> Doc {
   for edit item in doc.parameters { item.name.text = spellings.get(item.name.text) else continue }
 
   if mentioned.is_empty() { return doc }
@@ -103,7 +111,11 @@ pub fn in_doc(spellings: Spellings, mentioned: [Change], comment: Comment, take 
     item.description = item.description.map(it => in_excerpt(mentioned, comment, it))
   }
 
-  for edit item in doc.errors {
+  for at, edit item in doc.errors {
+    if reworded.has(at) {
+      item.type_name = item.type_name.map(it => in_excerpt(mentioned, comment, it))
+    }
+
     item.description = item.description.map(it => in_excerpt(mentioned, comment, it))
   }
 

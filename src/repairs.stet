@@ -65,7 +65,8 @@ pub fn repair(
   spellings = renaming.resolve(renames, doc, real, report)
   named = renaming.of_names(spellings, reading.entries)
   mentioned = renaming.of_mentions(spellings, real, comment, code_map, reading.entries)
-  renamed = renaming.in_doc(spellings, mentioned, comment, doc)
+  reworded_errors = renaming.reworded_errors(mentioned, reading.entries)
+  renamed = renaming.in_doc(spellings, mentioned, reworded_errors, comment, doc)
   if not spellings.is_empty() {
     with_names = rewrite(raw, comment, page, renaming.in_rows(named, comment, page.rows))
     if names_in(parse(with_names.text)) != names_in(renamed) { fail :unwritable_name }
@@ -91,7 +92,11 @@ pub fn repair(
 
   wanted = additions.plan(blocks, names, left.missing, ranks)
   blocks = additions.add_below(blocks, wanted.below)
-  allowance = Allowance { ..allowance_for(reading.entries, spellings, missing), removed }
+  allowance = Allowance {
+    ..allowance_for(reading.entries, spellings, missing),
+    removed,
+    reworded_errors,
+  }
 
   // The plainest layout comes first, and nearly always passes.
   var tried = Set<Text>()

@@ -164,10 +164,7 @@ fn read_prose(heading: Heading, item: Fragment) -> Entry {
   blank = blank_entry(heading, item)
   match blank.role {
     :returned | :yielded => Entry { ..blank, description: item }
-    :error => {
-      (type_name, description) = syntax.cut_error_type(after_bullet(item) else item)
-      Entry { ..blank, type_name, description }
-    }
+    :error => blank.with_guessed_type(after_bullet(item) else item)
     else => blank.unread()
   }
 }
@@ -274,11 +271,10 @@ fn is_type(text: Str) -> Bool {
 }
 
 fn read_error(blank: Entry, text: Fragment) -> Entry? {
-  (type_name, description) = syntax.cut_error_type(text)
-  rest = text.skip((try type_name).text.size)
+  error = blank.with_guessed_type(text)
+  rest = text.skip((try error.type_name).text.size)
 
   // A line of prose may well begin with a word in backticks or a link.
   is_set_off = is_at_line_end(rest) or after_separator(rest) is not none
-  if not is_set_off and not text.text[0].is_letter() { return none }
-  Entry { ..blank, type_name, description }
+  if is_set_off or text.text[0].is_letter() { error } else { none }
 }

@@ -294,10 +294,6 @@ fn read_result(tag: Entry) -> Entry {
 
 fn read_error(tag: Entry) -> Entry {
   (braced, text) = cut_type(tag.content)
-  if braced is not none {
-    return Entry { ..tag, type_name: braced, description: without_separator(text) }
-  }
-
-  (type_name, description) = syntax.cut_error_type(tag.content)
-  Entry { ..tag, type_name, description }
+  if braced is none { return tag.with_guessed_type(tag.content) }
+  Entry { ..tag, type_name: braced, description: without_separator(text) }
 }

@@ -1,6 +1,6 @@
 // Rules that hold for the repair of any text at all, tried on jumbles.
 
-import doccomment { Dialect, Doc, Rename, Repair, parse, repair }
+import doccomment { Dialect, Doc, Excerpt, Failure, Rename, Repair, parse, repair }
 import random
 import ./dialects { pick }
 import ./helpers
@@ -75,9 +75,20 @@ fn with_mentions(edit rng: random.Rng) -> Text {
   raw
 }
 
-fn types_and_code(doc: Doc) -> List<Text> {
+// This leaves out a word with a mention that only passes for an error's type, as nothing marks it.
+fn error_type(raw: Str, item: Failure) -> Excerpt? {
+  word = try item.type_name
+  before = raw[..word.span.start.offset].trim_end_chars(gutters)
+  is_marked = before.ends_with("\{") or before.ends_with(":raises")
+  if is_marked or not word.text.replace("new_name", "old").contains("old") { word } else { none }
+}
+
+const gutters = ascii_set(" \t\r\n\u{c}*/")
+
+fn types_and_code(raw: Str) -> List<Text> {
+  doc = parse(raw)
   declared = doc.parameters.flat_map(item => copy [item.type_name?.value, item.default?.value][..])
-  others = doc.results.map(item => item.type_name) + doc.errors.map(item => item.type_name)
+  others = doc.results.map(item => item.type_name) + doc.errors.map(item => error_type(raw, item))
   (declared + others).map(part => part?.text else "") + helpers.code(doc)
 }
 
@@ -110,7 +121,7 @@ test "a rename changes no other word of a jumble, and none of its types or code"
 
     expect_sound(raw, real, renames, made)
     expect made.text.replace("new_name", "old") == raw
-    expect types_and_code(parse(made.text)) == types_and_code(parse(raw))
+    expect types_and_code(made.text) == types_and_code(raw)
   }
 }
 

@@ -94,6 +94,7 @@ test "a link stays whole, but an interval is no link" {
 }
 
 test "types and defaults stay" {
+  expect_renamed("@param ¤\n@throws IoError<`by`> if `¤` is 0")
   expect_renamed("@param \{`by`} [¤=`by`] `¤`\n@return \{`by`} `¤`\n@throws \{`by`} `¤`")
   expect_renamed(":param `¤`: `¤`\n:type `¤`: `by`\n:rtype: `by`\n:type z: `by`\n:raises `by`: `¤`")
   expect_renamed("Parameters\n---\n¤ : `by`, default `by`\n  `¤`\nReturns\n---\n`by`\n  `¤`")
