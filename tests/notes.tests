@@ -163,3 +163,9 @@ test "a description isn't taken for notes before a name" {
   expect parameters(parse(":param key, default: One of: a"))
     == ["key||One of: a", "default||One of: a"]
 }
+
+test "the default that follows `default to` is just its value" {
+  doc = parse("Args:\n    x (int, default to None): one")
+  expect parameters(doc) == ["x|int|one"]
+  expect doc.parameters[0].is_optional and doc.parameters[0].default?.text == "None"
+}
