@@ -109,7 +109,7 @@ const optional_words: List<Text> = ["optional", "Optional", "OPTIONAL"]
 
 const default_words: List<Text> = [
   "default ", "default=", "default = ", "default: ", "Default:", "DEFAULT ", "default is ",
-  "Default Is ", "defaults to ", "Defaults To ",
+  "Default Is ", "defaults to ", "Defaults To ", "default to ", "Default To: ",
 ]
 
 const commas: List<Text> = [", ", ","]
