@@ -57,7 +57,7 @@ Empty square brackets that end an otherwise plain name, as in `argv[]`, are a ma
 
 In every convention, a parameter's type may end in notes. Either one makes the parameter optional, and neither stays in the type:
 - `optional`
-- a default: `default 3`, `default=3`, `default: 3`, `default is 3` or `defaults to 3`
+- a default: `default 3`, `default=3`, `default: 3`, `default is 3`, `default to 3` or `defaults to 3`
 
 They come in either order and any case. Each follows a comma or stands in round brackets, alone or with the other, and the space after the comma or before the bracket may be left out. A full stop after a final `optional` or bracket of notes is ignored. The default is the value as it's written, with its own position. A default with no type before it, as in `x (default=3)`, is a note too.
 

@@ -107,11 +107,13 @@ fn is_optional_word(note: Fragment) -> Bool {
   note.text.trim_suffix(".").equals_no_case_ascii("optional")
 }
 
-// If the note begins with `default`, `default is` or `defaults to`, returns all from its value on.
+// If the note begins with `default`, `default is`, `default to` or `defaults to`, returns all from
+// its value on.
 fn default_value(note: Fragment) -> Fragment? {
   if after_word(note, "defaults") is some(rest) { return after_word(rest, "to").map(after_sign) }
   rest = try after_word(note, "default")
-  if rest.is_empty() { none } else { after_sign(after_word(rest, "is") else rest) }
+  if rest.is_empty() { return none }
+  after_sign(after_word(rest, "is") else after_word(rest, "to") else rest)
 }
 
 // Whether the text ends as a default's note does before its value.
