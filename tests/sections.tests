@@ -194,3 +194,8 @@ test "what's only like a remark is still a parameter" {
   expect results(parse("Returns\n---\n\nNote: str")) == ["Note|str|"]
   expect errors(parse("Raises\n---\n\nWarning: if late")) == ["Warning|if late"]
 }
+
+test "None with some text isn't an error's type, if it's the only item" {
+  doc = parse("Args:\n    x: one\n\nRaises:\n    None: It raises nothing.")
+  expect errors(doc) == [] and unknown(doc) == ["Raises|None: It raises nothing."]
+}
