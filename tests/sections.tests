@@ -199,3 +199,15 @@ test "None with some text isn't an error's type, if it's the only item" {
   doc = parse("Args:\n    x: one\n\nRaises:\n    None: It raises nothing.")
   expect errors(doc) == [] and unknown(doc) == ["Raises|None: It raises nothing."]
 }
+
+test "however a section says that there are no errors, it's kept whole and lists none" {
+  (heading, title) =
+    each(("Raises:", "Raises"), ("Raises\n---", "Raises"), ("# Errors\n", "Errors"))
+  item = each("", "* ") + each("None", "NONE") + each("", ": Never.", " - never", "\n  Never.")
+  indented = "\n{item}".replace("\n", "\n  ")
+  doc = parse("Adds.\n\n{heading}{indented}")
+  expect errors(doc) == [] and unknown(doc) == ["{title}|{item}"]
+
+  // Beside another item, it's read as any other word is.
+  expect parse("Adds.\n\n{heading}{indented}\n\n  Oops: if late").errors.size == 2
+}
