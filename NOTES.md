@@ -37,7 +37,7 @@
 - Marked code in the description stays there, and is also listed as an example. A link in any prose stays there, and is also listed as a cross-reference, unless it's in backticks, `{@code}` or `{@literal}`. Backticks close on their own line or the next.
 - In a section, `out (int): text` is a result with a name, while `list(int): text`, with no space, has only a type.
 - After a tag's `$variable`, one full stop before white space or the end is a separator, as a comma is. In `$x=1.` it's part of the default.
-- Javadoc's `@param <T>`, a `:type:` that has no parameter, and `None` under a heading for parameters or errors go into `unknown`.
+- Javadoc's `@param <T>`, a `:type:` that has no parameter, and `None` under a heading for parameters or errors go into `unknown`. So does a section of errors whose only item has the type `None`, in any case, with or without a bullet or text.
 - With no type before it, a default's value that follows just a space has to begin as a literal does, so `default dict` is a type.
 - A type that stands bare before its name, as in `:param int x:` or `@param int $x`, may be wrapped with a backslash before a note. The name has to be on the type's last line.
 - A bracket that holds more than notes, such as `(optional, by name)`, stays in the type and doesn't make the parameter optional. After a comma, `default:` with no value does, and gives no default.

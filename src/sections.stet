@@ -52,6 +52,11 @@ fn read_section(comment: Comment, code_map: CodeMap, section: Section) -> List<E
   if content.is_empty() or (says_none and not is_result) { return [as_one.unread()] }
 
   items = split_items(comment, code_map, heading, content)
+  if as_one.role is :error
+      and items is [only]
+      and read_error_type(only).equals_no_case_ascii("none") {
+    return [as_one.unread()]
+  }
 
   // Only NumPy indents a result's further paragraphs.
   is_one_result = is_result
@@ -268,6 +273,11 @@ fn is_type(text: Str) -> Bool {
   })
 
   gap is none and not text.is_empty() and not text.ends_with(".") and not text.ends_with(":")
+}
+
+// This is empty if the item has no type.
+fn read_error_type(item: Fragment) -> Str {
+  syntax.cut_error_type(after_bullet(item) else item).0?.text else ""
 }
 
 fn read_error(blank: Entry, text: Fragment) -> Entry? {
