@@ -1,4 +1,4 @@
-import doccomment { parse }
+import doccomment { check, parse }
 import ./helpers { description, errors, parameters, results, unknown }
 
 test "the first paragraph is the summary" {
@@ -220,4 +220,11 @@ test "after any variable, a full stop reads just as a comma does" {
     expect doc.parameters.first()?.name.text.starts_with("$") == true
     expect doc == parse("@param {head}{variable},{rest}")
   }
+}
+
+test "a comma and dots after a PHP variable make it variadic" {
+  doc = parse("@param int $x,... text")
+  expect parameters(doc) == ["$x|int|text"] and doc.parameters[0].kind is :variadic
+  expect check(doc, ["...$x"]).is_clean()
+  expect parameters(parse("@param x,... text")) == ["x||text", "...||text"]
 }
