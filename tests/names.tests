@@ -115,3 +115,28 @@ test "the mention with the fewest brackets documents the array" {
   expect parameters(parse("@param a[][] cell\n@param a[] row")) == ["a[][]||cell", "a||row"]
   expect check(parse("@param a[]\n@param a[]"), ["a"]).repeated.map(it => it.text) == ["a"]
 }
+
+fn variadics(raw: Str) -> List<Text> {
+  parse(raw).parameters.filter(item => item.kind is :variadic).map(item => item.name.text)
+}
+
+test "a comma and dots after a variable read as dots before it do, in any entry" {
+  entry = each(
+    "@param % one",
+    "@param int|null %: one",
+    "@param int, optional %. one",
+    `@param {int} [%] one`,
+    "@param $a,%,$b one",
+    ":param int %: one",
+    ":param %: one\n:type %: int",
+    "Args:\n  % (int): one",
+    "Parameters\n---\n$a, % : int",
+    "# Arguments\n* `%` - one",
+  )
+
+  name = each("$x", "$größe", "$x[]")
+  (before, after) = (entry.replace("%", "...{name}"), entry.replace("%", "{name},..."))
+  expect parameters(parse(after)) == parameters(parse(before)) and unknown(parse(after)) == []
+  expect variadics(after) == [name.trim_suffix("[]")]
+  expect check(parse(after), ["$a", "{name},...", "$b"]).stale == []
+}
