@@ -49,6 +49,8 @@ Nothing is read as a tag, heading or field in a fence, a doctest, `<pre>`, `{@co
 
 A name may begin with one `.` before a letter, or with `r#`, and may end in apostrophes, as `.data`, `r#type` and `x'` do. These are part of the name, and `.data` is no member of anything.
 
+After a name with `$`, `,...` is the same mark as `...` before it, so PHPDoc's `$rest,...` is one variadic parameter.
+
 Any of Unicode's spaces parts a parameter's marker, type, name and text as a plain one does, and `：` after its name or type does what `:` does. Within the text, both stay as written.
 
 Empty square brackets that end an otherwise plain name, as in `argv[]`, are a mark, which is dropped in the comment and in the signature. But where the comment also documents `argv`, `argv[]` stays a member of it.

@@ -103,7 +103,7 @@ pub data Name {
   default: Fragment? = none,
 }
 
-// Reads a name such as `x`, `**x**`, `*args`, `...rest`, `x?` or `x=1`.
+// Reads a name such as `x`, `**x**`, `*args`, `...rest`, `$rest,...`, `x?` or `x=1`.
 pub fn read_name(written: Fragment) -> Name? {
   var name = Name { bare: unquote(written) }
   if name.bare.text.find('=') is some(at) {
@@ -124,11 +124,15 @@ pub fn read_name(written: Fragment) -> Name? {
     name.kind = if stars == 1 { :variadic } else { :variadic_keywords }
   }
 
-  if (name.bare.strip_prefix("...") else name.bare.strip_suffix("...")) is some(bare) {
-    name = Name { ..name, bare, kind: :variadic }
-  }
-
+  if without_dots(name.bare) is some(bare) { name = Name { ..name, bare, kind: :variadic } }
   if is_identifier(name.bare.text) { name } else { none }
+}
+
+// PHPDoc puts a comma before the dots that follow a variable.
+fn without_dots(name: Fragment) -> Fragment? {
+  if name.strip_prefix("...") is some(bare) { return bare }
+  bare = try name.strip_suffix("...")
+  if bare.text.has('$') { bare.strip_suffix(",") else bare } else { bare }
 }
 
 // A backslash escapes a star in reStructuredText, and an ampersand marks a reference.
@@ -169,7 +173,7 @@ pub fn cut_names(part: Fragment, allows_spaces: Bool) -> (List<Name>, Fragment)?
   loop {
     decreases part.text.size - start
 
-    end = start + part.text.bytes[start..].find_in_or_end(name_ends)
+    end = start + size_of_name(part.skip(start))
     names.push(try read_name(part.before(end).skip(start)))
 
     // That colon is inside a word, such as `http://a` or `std::string`.
@@ -181,6 +185,16 @@ pub fn cut_names(part: Fragment, allows_spaces: Bool) -> (List<Name>, Fragment)?
     if not allows_spaces and is_at_break(part.skip(end + 1)) { return (names, part.skip(end + 1)) }
     start = part.text.bytes.skip(end + 1, blanks)
   }
+}
+
+// A comma ends a name, unless it's that of the mark in `$rest,...`.
+fn size_of_name(text: Fragment) -> Int {
+  claim text.text.is_boundary(result)
+
+  size = text.text.bytes.find_in_or_end(name_ends)
+  if not text.text[size..].starts_with(",...") or text.text[..size].has('=') { return size }
+  marked = size + 1 + text.text.bytes[size + 1..].find_in_or_end(name_ends)
+  if read_name(text.before(marked)) is none { size } else { marked }
 }
 
 // A parameter's type, and what the notes around it say.

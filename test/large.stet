@@ -44,6 +44,7 @@ const shapes: List<(Text, Text, Text)> = [
   ("@param \{int ", "`", "} x"),
   ("@param int", " $ &", ""),
   ("@param int", " $x..", ""),
+  ("@param ", "$x,...,", "y"),
   ("@param int", " | a", " $x"),
   (":param int, default: ", "1, ", "x: one"),
   ("", ":param a[]: one\n", ""),
