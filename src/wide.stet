@@ -59,7 +59,7 @@ pub fn read(item: Entry, text: Fragment, reader: fn(Fragment) -> Entry?) -> Entr
   if found.type_name is some(part) { written.type_name = plain.as_written(text, part) }
   if found.direction is some(part) { written.direction = plain.as_written(text, part) }
   if found.description is some(part) {
-    written.description = text.cut_at(plain.origin(text, part.trim().start)).1
+    written.description = trim_start(text.cut_at(plain.origin(text, part.start)).1)
   }
 
   written

@@ -17,6 +17,11 @@ test parameters_in {
   "Args:\n    name：甲：乙\u{3000}丙"    => "name||甲：乙\u{3000}丙"
 }
 
+test "a separator with nothing after it is no description" {
+  entry = each("@param name", ":param name:", "Args:\n  name", "Parameters\n---\nname")
+  expect parameters_in(entry + each("\u{3000}", " \u{a0}")) == "name||"
+}
+
 test "they stay as written in a type or a default" {
   expect parameters_in("@param int |\u{a0}null\u{a0}$x one") == "$x|int |\u{a0}null|one"
   expect parameters_in("Parameters\n---\n名前\u{3000}：文字列, \\\n  optional\n  one")
