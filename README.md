@@ -140,7 +140,7 @@ These are the known ways to get `:breaks_rule`:
 - The comment mixes conventions, and the other one would win. That's refused however ordinary the comment is. So `Note: text` in the prose would become a section if the only tags or fields were removed.
 - The details below a removed `@param` would become a part of another tag, such as a `@return` above it.
 - A paragraph such as `Note: text` would pass for a parameter, once the bullets above it are gone.
-- A line of dashes in the text would become the comment's first or last, and so a ruler. Or a ruler would come to underline a known title, as it would NumPy's bare `*args`.
+- A line of dashes in the text would become the comment's first or last, and so a ruler. Or a ruler would come to underline a known title.
 - An unknown Doxygen command, such as `\custom`, would become text without the `\param` above it.
 - Prose would run on from an example that's neither marked nor indented, once the section between them is gone.
 - A stray `:type x:` would displace the type of an entry that's renamed to `x`.

@@ -138,8 +138,7 @@ fn without_markers(lines: [Fragment], marker: Str) -> List<Fragment> {
 pub fn is_ruler(text: Str) -> Bool { text.size >= 4 and text.trim_chars(ruler_marks).is_empty() }
 
 // Empties the first and the last line of text if they're rulers, so that they don't sway the gutter
-// or the margin either. `texts` has the lines without what may be a gutter, so an underline has to
-// be one both ways.
+// or the margin either. `texts` has the lines without any gutter.
 fn without_rulers(lines: [Fragment], texts: [Fragment]) -> List<Fragment> {
   from lines
   require texts.size == lines.size
@@ -151,18 +150,19 @@ fn without_rulers(lines: [Fragment], texts: [Fragment]) -> List<Fragment> {
   List.filled_by(lines.size, at => {
     is_decoration = (at == first or at == last)
       and is_ruler(texts[at].text.trim())
-      and not (at > 0
-        and underlines(texts[at], texts[at - 1])
-        and underlines(lines[at], lines[at - 1]))
+      and not ends_in_heading(texts[..at])
 
     line = lines[at].trim_end()
     if is_decoration { line.skip(line.text.size) } else { lines[at] }
   })
 }
 
-// A ruler may lack the space after the gutter. A title that's further in is an item, as `args:` is.
-fn underlines(ruler: Fragment, title: Fragment) -> Bool {
-  headings.is_known_title(title.text.trim()) and indent_of(title.text) <= indent_of(ruler.text) + 1
+// In lower case and just below other text, a title is an item, as `*args` is, or a wrapped word.
+fn ends_in_heading(texts: [Fragment]) -> Bool {
+  title = (texts.last() else return false).text.trim()
+  above = texts.get(texts.size - 2)?.text.trim() else ""
+  is_set_off = above.is_empty() or (texts.size == 2 and is_ruler(above))
+  headings.is_known_title(title) and (is_set_off or title != title.lower_ascii())
 }
 
 fn after_any_stars(line: Fragment) -> Fragment {

@@ -19,8 +19,14 @@ test "a new list uses the blank line above a ruler" {
 }
 
 test "the underline of a known heading is no ruler" {
-  raw = "# Adds.\n#\n# Parameters\n# ----------"
+  raw = each("# Adds.\n#\n# Parameters", "# Adds.\n# Parameters", "# ----\n# parameters")
+    + "\n# ----------"
   expect outcome(raw, "a") == raw + "\n# a"
+}
+
+test "a wrapped word that's also a title doesn't take the ruler with it" {
+  expect outcome("// @param b two\n// @param a how many\n// arguments\n//----", "a b")
+    == "// @param a how many\n// arguments\n// @param b two\n//----"
 }
 
 fn summary(raw: Str) -> Text { parse(raw).summary?.text else "" }
@@ -48,7 +54,7 @@ test filled {
 }
 
 test "a repair is refused if a ruler would become an underline, or text a ruler" {
-  expect outcome("# Parameters\n# ---\n# a\n# ----", "a *args") == "!breaks_rule"
+  expect outcome("# Adds.\n#\n# Returns\n# @param a\n# ----", "") == "!breaks_rule"
   expect outcome("# Adds.\n# ----\n# @param a", "") == "!breaks_rule"
 }
 
@@ -75,9 +81,6 @@ test "between rulers, a text is read and repaired as it is without them" (seed: 
     list = dialect.heading + listed.join("\n")
     text = "Adds." + pick(edit rng, ["", "\n\n{list}", "\n\nMore\nso.\n\n{list}"])
     names = pick(edit rng, ["", "a", "b", "a b", "c b a", "a b *args"])
-
-    // Above a ruler, NumPy's bare `*args` would be a known heading with its underline.
-    if dialect is :numpy and names.ends_with("args") { continue }
 
     (open, newline, close) = frames[rng.below(frames.size)]
     ruler = pick(edit rng, ["-", "="]).repeat(4 + rng.below(8))
