@@ -2,6 +2,8 @@
 
 ## Open questions
 - **Should a repair refuse a text that ends in a closing delimiter, but not in its own?** Here it refuses `/** Adds. */ /* NOLINT */`, since it would write in the second comment, against rule 12. A `*/` that closes an inner `/*`, as Rust allows, doesn't count, and nor do escaped quotes.
+- **Should a repair be refused where it would change what a note or a line of dashes is?** Here it is, by rules 7 and 8, though the comment may be ordinary. Without the last bullet above it, `Note: text` would open the list and be a parameter. Without the last `@param` below it, a line of dashes in the text would be a ruler.
+- **Should Unicode's spaces and `：` part other entries too?** Here they only part a parameter's, so `@return` with a Japanese space after it is still text of the tag above.
 
 ## Rules that must always hold
 1. Whatever looks like a tag inside my code example stays in the example.
@@ -13,7 +15,7 @@
 7. My repaired comment draws no complaint, apart from stale names while the signature takes any keyword, and repairing it again changes nothing. A clean comment comes back byte for byte.
 8. A repair loses nothing. Apart from renamed names and their mentions, whether such a mention passes for an error's type, emptied or filled headings, and a stray type that gets its parameter, every entry, example and stretch of prose reads as before, or is handed back as it was written.
 9. A repair's edits make its text. They're in order, never overlap, and touch no line that needn't change.
-10. A repair is refused only if an entry would be split or change section, a name wouldn't read back, it could break rule 12, or rule 7 or 8 would be broken. An ordinary comment never meets the last, unless another convention would win, another tag would run on into its details, or a note would pass for a parameter.
+10. A repair is refused only if an entry would be split or change section, a name wouldn't read back, it could break rule 12, or rule 7 or 8 would be broken. An ordinary comment never meets the last, unless another convention would win, another tag would run on into its details, or a note or a line of dashes would become a parameter or a ruler.
 11. After a rename, my prose has no mention of the old name, and no other word of it has changed. A rename never reaches an example's code. Where no rename applies, no word of it changes.
 12. A repair never writes outside my comment's delimiters.
 13. Moving or removing a `@param` leaves the details below it, and my rulers, in place.

@@ -139,7 +139,7 @@ These are the known ways to get `:breaks_rule`:
 - New lines or other entries would fall in a fence that's never closed.
 - The comment mixes conventions, and the other one would win. That's refused however ordinary the comment is. So `Note: text` in the prose would become a section if the only tags or fields were removed.
 - The details below a removed `@param` would become a part of another tag, such as a `@return` above it.
-- A paragraph such as `Note: text` would pass for a parameter, once the bullets above it are gone.
+- A paragraph such as `Note: text` would pass for a parameter, once the bullets above it are gone. Or a bullet would come to open a list whose other entries have none.
 - A line of dashes in the text would become the comment's first or last, and so a ruler. Or a ruler would come to underline a known title.
 - An unknown Doxygen command, such as `\custom`, would become text without the `\param` above it.
 - Prose would run on from an example that's neither marked nor indented, once the section between them is gone.
@@ -151,7 +151,7 @@ These are the known ways to get `:breaks_rule`:
 
 ## Limits
 
-A correct comment can still be misread in these ways, and may then draw a complaint.
+A correct comment can still be misread in these ways, and may then draw a complaint. **A repair then takes out what passes for a stale entry, correct text included,** so show your user what's in `removed`.
 
 | Limit | What to write instead |
 |-|-|
@@ -164,6 +164,29 @@ A correct comment can still be misread in these ways, and may then draw a compla
 | If a docstring's closing quotes have no line of their own, its later lines are under the first only if that's a known heading or an example's label, or ends in `::`. Otherwise they stand at the margin. So an opening `TODO:` hides the parameters below it, and an opening `Side Effects:` begins the summary. | Give the closing quotes a line of their own |
 | In bare text, and in a block with no gutter whose `*/` has no line of its own, an opening of any capitalized words and a colon, such as `Get URL:`, has the indented lines under it. | Begin with a line break, and indent the opening like the rest |
 | Under an underlined heading for parameters without bullets, a line at the items' indentation begins an unread item if it follows a blank line and opens with exactly `Note:`, `Notes:`, `NOTE:`, `Warning:` or `TODO:`. With another word, no blank line or a space before the colon, it's a parameter. | One of those, after a blank line. For a parameter, `Note : str` |
+| A section that has no bullets or indentation, under a heading such as `Arguments:`, ends at its first blank line. | Indent its items |
+| A bullet under a subheading of `# Arguments`, such as `## Modes`, is a parameter. | A heading of the same level |
+| `` 1. `a`: text `` and `` * `a: u32` - text `` aren't read, so a repair lists `a` again. | `` * `a` (u32) - text `` |
+| `@param x, y text` and `` * `x` and `y` - text `` document only `x`, and `:param int x, y:` only `y`. | `@param x,y`, `` * `x`, `y` `` or `:param x, y:` |
+| PHPDoc's `@param A & B $x` is about `A`, and YARD's `@param [String] x` about `String`. | `A&B`, or `{String}` |
+| The parameters of a second `@overload` are repeated. | A comment for each |
+| A standard tag ends an `@example` that's neither marked nor indented, so a repair can cut it in two. | A fence |
+| With no blank line above it, an example or a group's `@{` is a part of the `@param` above, and is moved or removed with it. | A blank line |
+| If a tag or a field opens bare text or a docstring, and the only lines below are indented under it, they set the margin. So its later paragraphs aren't its own. | Begin with a line break |
+| `{@code "{"}`, or a `<pre>` in a sentence, hides the tags down to a later `}` or `</pre>`. | Backticks |
+| A Unicode space doesn't indent an item, or end a tag that isn't a parameter's. | A plain space |
+
+These draw no complaint:
+- The backslash of a docstring that opens with `"""\` is in its summary.
+- `@throws Timeout when late` has no type, as its first word doesn't look like one. In a section, `ValueError or TypeError: text` has only the type `ValueError`, and fenced code can pass for a type.
+- A Markdown link with a title or a reference, as in `[a](url "Title")` or `[a][b]`, is missed or gets its label for a target.
+- R's `x.min` passes for a member, so it's never stale while the signature has `x`. C's `**out` passes for `**kwargs`, so stale entries stay.
+
+A repair has these limits too:
+- A rename changes what looks like a mention in the label of such a link, in a reStructuredText target such as `` .. _`x`: ``, in Sphinx's `:option:` and `:c:var:`, and in code that's only indented. It misses the prose of an example that has no marked code.
+- A rename is ignored if only the old name's members are documented, or if it's a keyword argument beside `**kwargs`.
+- A rename to or from `...` is refused as `:breaks_rule`, and so is moving an entry that ends in a star up against `*/`.
+- A string with another prefix than `r` or `u`, such as `f"""`, passes for bare text, so new lines go after its quotes.
 
 The names of one entry share its type, default, direction and description, which are `Frozen`. JSON repeats them for each name, as in `@param a,b,c text`, so a hostile comment of 16 KB can make 33 MB. If you don't trust a comment, look at its parameters' sizes before you encode its `Doc`.
 
@@ -202,6 +225,8 @@ All that parsing returns is only tested, by examples and on generated comments:
 | Every convention gives the same parameters, each with its own type, optionality and default | Lists of parameters, in those dialects and decorations | conventions.tests |
 | A name is the same in every convention, and keeps its members | Names with each kind of mark, in those dialects | names.tests |
 | A backslash and line break before a note are a space | Each kind of note, wherever a type can be written | wrapped_types.tests |
+| Unicode's spaces and `：` part a parameter's entry | Each space and colon in each gap, in twelve forms of entry | wide_separators.tests |
+| In a bulleted list, only a bullet begins a parameter | Paragraphs that look like entries, under each form of heading | bulleted_lists.tests |
 
 So are a repair's four steps, its layout, that its edits touch no other lines, and that an ordinary comment isn't refused:
 
@@ -210,6 +235,9 @@ So are a repair's four steps, its layout, that its edits touch no other lines, a
 | The text and what's removed are just what a plain model of the steps gives, and no edit is outside the list | Lists of entries, signatures and renames, in six dialects and six decorations | repair_model.tests |
 | Each word is filed as before, or handed back | Jumbles | repair_any_comment.tests |
 | Every mention is renamed, and nothing else changes | Sentences of mentions and lookalikes, in every part of a comment, in those dialects and decorations | repair_mentions.tests |
-| A rename changes only the old name, and no type, default or code. One that's ignored makes no difference | Jumbles with mentions | repair_any_comment.tests |
+| A rename changes only the old name, and no default or code, nor any type but a mention that passes for an error's. One that's ignored makes no difference | Jumbles with mentions | repair_any_comment.tests |
+| Nothing is written outside the comment's delimiters | Blocks and docstrings with code or another comment after them | repair_delimiters.tests |
+| The details below a parameter's tag stay in place | Each kind of paragraph and marked code, between tags that move or go | details.tests |
+| Rulers stay in place, and change nothing that's read | Rulers in ten frames, in six dialects | rulers.tests |
 
 That large and hostile comments don't stall it is only tested too. Each of the one-megabyte comments in test/ was measured at under half a second to parse and check, and up to about four seconds to repair. Such a comment can take some 300 MB of memory to parse, and 600 MB to repair.

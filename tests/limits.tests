@@ -34,4 +34,44 @@ test names {
 
   "Parameters\n---\nx : int\n\nCaution: it is slow." => "x Caution"
   "Parameters\n---\nx : int\n\nWarning: it is slow." => "x"
+
+  "A.\nArguments:\nx: one\n\ny: two"                 => "x"
+  "A.\nArguments:\n  x: one\n\n  y: two"             => "x y"
+
+  "# Arguments\n* `x`\n## Modes\n* `fast`"           => "x fast"
+  "# Arguments\n* `x`\n# Modes\n* `fast`"            => "x"
+
+  "# Arguments\n1. `a`: text\n* `a: u32` - text"     => ""
+  "# Arguments\n* `a` (u32) - text"                  => "a"
+
+  "@param x, y text"                                 => "x"
+  "@param x,y text"                                  => "x y"
+  "# Arguments\n* `x` and `y` - text"                => "x"
+  "# Arguments\n* `x`, `y` - text"                   => "x y"
+  ":param int x, y: text"                            => "y"
+  ":param x, y: text"                                => "x y"
+
+  "@param A & B $x\n@param [String] x"               => "A String"
+  "@param A&B $x\n@param \{String} x"                => "$x x"
+
+  "@example\nf()\n@param x"                          => "x"
+  "@example\n```\nf()\n@param x\n```"                => ""
+
+  "@param x \{@code '\{'}\n@param y \{@code '}'}"    => "x"
+  "@param x `\{`\n@param y `}`"                      => "x y"
+  "In <pre> tags.\n@param x ends in </pre>"          => ""
+  "In `<pre>` tags.\n@param x ends in `</pre>`"      => "x"
+
+  "Args:\n\u{3000}x: one"                            => ""
+  "Args:\n x: one"                                   => "x"
+}
+
+fn described(raw: Str) -> Text { parse(raw).parameters.first()?.description?.text else "" }
+
+test described {
+  "@param x one\n@\{"         => "one\n@\{"
+  "@param x one\n\n@\{"       => "one"
+
+  "@param x one\n\n  More."   => "one"
+  "\n@param x one\n\n  More." => "one\n\nMore."
 }
