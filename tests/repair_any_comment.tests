@@ -92,8 +92,10 @@ fn types_and_code(raw: Str) -> List<Text> {
   (declared + others).map(part => part?.text else "") + helpers.code(doc)
 }
 
-fn opens_with_plain_quote(raw: Str) -> Bool {
-  raw.trim().get(0) is some('"' | '\'') and not raw.starts_with("'''")
+// Whether a jumble opens with a plain quote, or closes its docstring early.
+fn has_stray_quotes(raw: Str) -> Bool {
+  inside = raw.strip_prefix("'''") else return raw.trim().get(0) is some('"' | '\'')
+  inside.trim_suffix("'''").contains("'''")
 }
 
 test "a rename changes no other word of a jumble, and none of its types or code" (seed: u64) {
@@ -107,15 +109,10 @@ test "a rename changes no other word of a jumble, and none of its types or code"
     // The rename is all that there is to mend.
     real = names.map(name => if name == "old" { copy "new_name" } else { name })
     made = repair(raw, real, renames) catch refusal {
-      if refusal is :outside_comment {
-        expect opens_with_plain_quote(raw)
-          or raw.trim_prefix("'''").trim_suffix("'''").contains("'''")
-        continue
-      }
-
       // An entry's own name may be inside a link that's left open, or outgrow the tildes below it.
       has_open_link = parse(raw).references.any(it => it.span.start.line < it.span.end.line)
-      expect has_open_link or raw.contains("~~~")
+      may_break_rule = has_open_link or raw.contains("~~~")
+      expect if refusal is :outside_comment { has_stray_quotes(raw) } else { may_break_rule }
       continue
     }
 
