@@ -1,10 +1,5 @@
 # Notes
 
-## Open questions
-- **Should a repair refuse a text that ends in a closing delimiter, but not in its own?** Here it refuses `/** Adds. */ /* NOLINT */`, since it would write in the second comment, against rule 12. A `*/` that closes an inner `/*`, as Rust allows, doesn't count, and nor do escaped quotes.
-- **Should a repair be refused where it would change what a note or a line of dashes is?** Here it is, by rules 7 and 8, though the comment may be ordinary. Without the last bullet above it, `Note: text` would open the list and be a parameter. Without the last `@param` below it, a line of dashes in the text would be a ruler.
-- **Should Unicode's spaces and `：` part other entries too?** Here they only part a parameter's, so `@return` with a Japanese space after it is still text of the tag above.
-
 ## Rules that must always hold
 1. Whatever looks like a tag inside my code example stays in the example.
 2. Nothing that I wrote is lost: a tag or a section that isn't understood is kept with its text, and so is every word of my type and my default. Each word stays with the entry that I wrote it for.
@@ -60,6 +55,7 @@
 - A link keeps its label too, and so does the target of a `@see`. For a rename, HTML's `<a>` and reStructuredText's `` `name`_ `` are links as well, while an interval such as `` [`low`, `high`] `` isn't one.
 - What passes for an error's type holds no mention if it begins with a letter, as `` IoError<`T`> `` does.
 - The title of an unknown section may hold a mention, and so may the name of a result or the value of a `@retval`. If nothing under an example's label is marked as code, all of it is code, apart from a caption.
+- A comment ends at its own closing delimiter, so a repair refuses `/** Adds. */ /* NOLINT */`. A `*/` that closes an inner `/*`, as Rust allows, doesn't end it, and nor do escaped quotes.
 - For a repair, a `:type x:` is a separate type of the entry for `x` even if that has a type already, or several names. It's next to the entry if only blank lines and removed entries are between them.
 - An entry's names are never reordered, so `y, x : int` against `x, y` would have to be split.
 - A missing name that the signature has twice gets one entry. New entries that go to the same place are in the signature's order.
