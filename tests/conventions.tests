@@ -255,6 +255,18 @@ test "a labeled summary, a yield and an error read the same in every convention"
   expect errors(doc) == ["Error|if late"]
 }
 
+test "the rarer names of fields and tags read as the usual ones do" {
+  doc = parse(
+    each(
+      ":synopsis: Adds.\n:kwparam k: one\n:kwtype k: int\n:except IOError: never",
+      "@short Adds.\n@kwarg \{int} k one\n@exception IOError never",
+    )
+  )
+
+  expect doc.summary?.text == "Adds." and errors(doc) == ["IOError|never"]
+  expect parameters(doc) == ["k|int|one"] and doc.parameters[0].kind == :keyword
+}
+
 test "no opening line, decoration or depth in the source changes the parameters" {
   opening =
     each("Adds.", "Get URL:", "TODO:", "Note:\n  Slow.", "Returns:\nIt.", "Example:\n>>> f()")

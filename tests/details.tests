@@ -3,7 +3,7 @@
 import doccomment { parse }
 import random
 import ./dialects { Decoration, pick }
-import ./helpers { description, parameters }
+import ./helpers { description, parameters, results }
 import ./repairing { outcome, repaired }
 
 const raw = "/**\n * Adds.\n * @param b two\n * @param a one\n *\n * Runs in constant time.\n */"
@@ -29,6 +29,20 @@ test "other tags run on, so a repair that would hand them the details is refused
   expect description(parse("Adds.\n{tag}\n\nMore.")) == []
   expect outcome("Adds.\n{tag}\n@param a one\n\nMore.", "") == "!breaks_rule"
   expect outcome("Adds.\n{tag}\n@param a one\n\nMore.", "b") == "Adds.\n{tag}\n@param b\n\nMore."
+}
+
+test "marked code after a blank line ends a parameter's tag, but not its field" {
+  code = "@code\nf()\n@endcode"
+  expect parameters(parse("Adds.\n:param x: one\n\n{code}")) == ["x||one\n\n{code}"]
+
+  tagged = parse("Adds.\n@param x one\n\n{code}")
+  expect parameters(tagged) == ["x||one"] and description(tagged) == [code]
+}
+
+test "a paragraph ends a result's field, but not its tag" {
+  (field, tag) = (parse("Adds.\n:returns: it\n\nMore."), parse("Adds.\n@returns it\n\nMore."))
+  expect results(field) == ["||it"] and description(field) == ["More."]
+  expect results(tag) == ["||it\n\nMore."] and description(tag) == []
 }
 
 // Each # becomes the parameter's name.

@@ -1,6 +1,7 @@
 // README.md's limits, each with what it says to write instead.
 
 import doccomment { parse }
+import ./repairing { repaired }
 
 fn names(raw: Str) -> Text { parse(raw).parameters.map(item => item.name.text).join(" ") }
 
@@ -74,4 +75,14 @@ test described {
 
   "@param x one\n\n  More."   => "one"
   "\n@param x one\n\n  More." => "one\n\nMore."
+}
+
+test "a rename is ignored if only the old name's members are documented" {
+  made = repaired("@param opts.host where", "options", "opts>options")
+  expect made.text == "@param options"
+  expect made.removed.map(it => it.text) == ["@param opts.host where"]
+}
+
+test "C's pointer to a pointer takes any keyword, so a stale entry stays" {
+  expect repaired("@param out one\n@param gone two", "**out").edits == []
 }

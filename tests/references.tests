@@ -1,7 +1,7 @@
 import doccomment { parse }
 import random
 import ./dialects { pick }
-import ./helpers { references, unknown }
+import ./helpers { code, references, unknown }
 
 test "a listed reference reads the same in every convention" {
   label =
@@ -36,6 +36,12 @@ test "links in the text are references, in order" {
   expect references(doc)
     == ["A#f(int, int)|this", "B|that", "c.C|", "D|", "E|", "f.html|an F", "g|a G"]
   expect doc.summary?.text == summary and doc.references[0].is_inline
+}
+
+test "plain prose has its links and its code too" {
+  doc = parse("See :exc:`Oops` and \{@linkplain Path a path}.\n\n.. testcode::\n\n   f()")
+  expect doc.convention is none and references(doc) == ["Oops|", "Path|a path"]
+  expect doc.examples.size == 1 and code(doc) == ["f()"]
 }
 
 test "code has no links" {

@@ -32,6 +32,13 @@ test is_refused {
   "rather 'plain' text"          => false
 }
 
+test "a longer opening, or what looks like one in the text, is no reason to refuse" {
+  expect outcome("/*!< Adds. */", "x") == "/*!< Adds.\n *\n * @param x\n */"
+  expect outcome("/** Matches dir/*.txt files. */", "x")
+    == "/** Matches dir/*.txt files.\n *\n * @param x\n */"
+  expect outcome(`/// "Quoted" summary.`, "x") == "/// \"Quoted\" summary.\n///\n/// @param x"
+}
+
 test "a renamed name's apostrophes don't close a docstring" {
   expect outcome("'''@param a'''", "a'", "a>a'") == "'''@param a'\n'''"
   expect outcome("'''Like '@p a' is.\n@param a\n'''", "a''", "a>a''") == "!breaks_rule"

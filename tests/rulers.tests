@@ -51,6 +51,14 @@ test filled {
   "/* ---- */"                 => "/* ----\n * @param a\n */"
   "/*\n ----*/"                => "/*\n * @param a\n ----*/"
   "/**\n * ----\n * ----\n */" => "/**\n * ----\n * @param a\n * ----\n */"
+
+  // A ruler only counts here if it's behind the gutter that the new lines get.
+  "#\n##----"                  => "# @param a\n##----"
+  "/**< ----\n * ----\n */"    => "!breaks_rule"
+
+  // Where the marker is made of dashes, it runs together with a ruler.
+  "--\n------"                 => "--\n------\n-- @param a"
+  "--=-=="                     => "!breaks_rule"
 }
 
 test "a repair is refused if a ruler would become an underline, or text a ruler" {
