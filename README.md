@@ -90,7 +90,7 @@ Console.print(made.text)  // "/** @param shape\n * @param factor how much */"
 A clean comment comes back byte for byte, with no edits. Any other goes through four steps:
 
 1. **Rename.** Each rename, in turn, applies if its old name is stale and its new one missing. The name changes in its entries, their separate types, its members and its [mentions](#mentions). Marks stay.
-2. **Remove** the entries of stale names and repeated mentions, with their separate types. While the signature takes any keyword, a stale name keeps its first entry. A section that ends up empty goes, with one blank line beside it.
+2. **Remove** the entries of stale and repeated names, with their separate types. While the signature takes any keyword, a stale name keeps its first entry. A section that ends up empty goes, with one blank line beside it.
 3. **Reorder** the entries among the places that they had. An entry moves whole, with a separate type that's next to it. One that has no order, such as a member, follows the parameter's entry above it, but only in its own section.
 4. **Add** each missing name as you wrote it, in the style of its neighbors. It goes below the nearest earlier name that has an order and the entries that follow that one, or else first.
 

@@ -12,8 +12,8 @@ pub fn plan(blocks: [Block], names: [Text], missing: [Text], ranks: Map<Text, In
   var leaders = Map<Text, Int>()
   for block in blocks {
     leader = block.leader else continue
-    for mention in block.mentions {
-      if ranks.has(mention.name) { leaders[mention.name] = leader }
+    for name in block.names {
+      if ranks.has(name.spelling) { leaders[name.spelling] = leader }
     }
   }
 

@@ -29,8 +29,8 @@ pub spec fn missing_before(documented: [Text], real: [Text], end: Int) -> [Text]
     .map(at => real[at])
 }
 
-// Whether this is the first mention of a name that the signature has just once. Only those have an
-// order to keep.
+// Whether this is where a name is first documented, and the signature has it just once. Only those
+// have an order to keep.
 pub spec fn has_order(documented: [Text], real: [Text], at: Int) -> Bool {
   0 <= at < documented.size
     and real.count_of(documented[at]) == 1

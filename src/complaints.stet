@@ -10,18 +10,18 @@ pub spec fn tells_missing(report: Report, doc: Doc, real: [Real]) -> Bool {
 }
 
 pub spec fn tells_repeated(report: Report, doc: Doc, real: [Real]) -> Bool {
-  report.repeated == names_at(doc, mentions(doc).filter(at => is_repeated(doc, real, at)))
+  report.repeated == names_at(doc, places_in(doc).filter(at => is_repeated(doc, real, at)))
 }
 
 pub spec fn tells_stale(report: Report, doc: Doc, real: [Real]) -> Bool {
-  report.stale == names_at(doc, mentions(doc).filter(at => is_stale(doc, real, at)))
+  report.stale == names_at(doc, places_in(doc).filter(at => is_stale(doc, real, at)))
 }
 
-// Only mentions that have an order are blamed, and the rest of those are in the signature's order.
+// Only names that have an order are blamed, and the rest of those are in the signature's order.
 pub spec fn tells_out_of_order(report: Report, doc: Doc, real: [Real]) -> Bool {
   any is_moved: List<Bool> {
     explains_order(documented(doc), real_names(real), is_moved)
-      and report.out_of_order == names_at(doc, mentions(doc).filter(at => is_moved[at]))
+      and report.out_of_order == names_at(doc, places_in(doc).filter(at => is_moved[at]))
       and every at, is_blamed in is_moved {
         if is_blamed { compare.has_order(documented(doc), real_names(real), at) }
       }
@@ -44,11 +44,11 @@ pub spec fn is_repeated(doc: Doc, real: [Real], at: Int) -> Bool {
 }
 
 pub spec fn is_stale(doc: Doc, real: [Real], at: Int) -> Bool {
-  doc.parameters.get(at) is some(mention)
-    and not documented(doc)[..at].has(mention.name.text)
-    and not real_names(real).has(mention.name.text)
-    and not real_names(real).any(name => name.bytes == owner_of(mention.name.text))
-    and not (mention.kind is :keyword and real.any(parameter => parameter.takes_any_keyword))
+  doc.parameters.get(at) is some(item)
+    and not documented(doc)[..at].has(item.name.text)
+    and not real_names(real).has(item.name.text)
+    and not real_names(real).any(name => name.bytes == owner_of(item.name.text))
+    and not (item.kind is :keyword and real.any(parameter => parameter.takes_any_keyword))
 }
 
 // This is `options` for `options.limit` or `options[0]`, and `.data` for `.data`.
@@ -62,8 +62,8 @@ spec fn real_names(real: [Real]) -> [Text] { real.map(parameter => parameter.nam
 
 spec fn documented(doc: Doc) -> [Text] { doc.parameters.map(parameter => parameter.name.text) }
 
-// A mention is an index into a Doc's parameters.
-spec fn mentions(doc: Doc) -> [Int] { range_list(0, doc.parameters.size) }
+// A place is an index into a Doc's parameters.
+spec fn places_in(doc: Doc) -> [Int] { range_list(0, doc.parameters.size) }
 
 pub spec fn names_at(doc: Doc, places: [Int]) -> [Excerpt] {
   require every at in places { 0 <= at < doc.parameters.size }

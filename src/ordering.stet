@@ -71,7 +71,7 @@ fn find_leaders(edit blocks: List<Block>, ranks: Map<Text, Int>) {
   for edit block in blocks {
     if block.kind is :heading { leader = none }
     if not block.is_entry() { continue }
-    own = block.mentions.filter_map(mention => ranks.get(mention.name))
+    own = block.names.filter_map(name => ranks.get(name.spelling))
     for at in 1..own.size {
       if own[at - 1].checked_add(1) != own[at] { fail Refusal.splits_entry }
     }

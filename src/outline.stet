@@ -11,8 +11,8 @@ import ./source { Excerpt }
 // A `marker` is any other tag or field, and `text` is whatever stands between the other blocks.
 pub type Kind = parameter | separate_type | marker | heading | text
 
-// The name is as the repair spells it, and `offset` is that of the one in the raw comment.
-pub data Mention { name: Text, offset: Int }
+// `spelling` is the name after any rename, and `offset` is where it stands in the raw comment.
+pub data EntryName { spelling: Text, offset: Int }
 
 // Lines are given by their indexes in the original comment.
 pub data Block {
@@ -24,7 +24,7 @@ pub data Block {
   role: Role? = none,
   form: Form? = none,  // That of a heading.
   owner: Int? = none,  // The line of the parameter's entry that it is, or is the type of.
-  mentions: List<Mention> = [],
+  names: List<EntryName> = [],
   whole: Excerpt? = none,
   is_removed: Bool = false,
   leader: Int? = none,  // Its rank in the signature, or that of the entry that it follows.
@@ -124,8 +124,11 @@ fn entry_blocks(
     }
 
     if is_parameter or item.role is :parameter_type {
-      block.mentions = item.names.map(name => {
-        Mention { name: spellings.get(name.bare.text) else name.bare.text, offset: name.bare.start }
+      block.names = item.names.map(name => {
+        EntryName {
+          spelling: spellings.get(name.bare.text) else name.bare.text,
+          offset: name.bare.start,
+        }
       })
     }
 
@@ -161,15 +164,15 @@ fn claim_stray_types(edit blocks: List<Block>) {
   var first_lines = Map<Text, Int>()
   for block in reverse blocks {
     if block.kind is not :parameter { continue }
-    for mention in block.mentions { first_lines[mention.name] = block.line }
+    for name in block.names { first_lines[name.spelling] = block.line }
   }
 
   var latest_lines = Map<Text, Int>(), above: Int? = none
   for edit block in blocks {
     if block.kind is :parameter {
-      for mention in block.mentions { latest_lines[mention.name] = block.line }
-    } else if block.mentions is [mention] and first_lines.get(mention.name) is some(first) {
-      block.owner = if latest_lines.get(mention.name) == above { above else first } else { first }
+      for name in block.names { latest_lines[name.spelling] = block.line }
+    } else if block.names is [name] and first_lines.get(name.spelling) is some(first) {
+      block.owner = if latest_lines.get(name.spelling) == above { above else first } else { first }
       block.kind = :separate_type
     }
 

@@ -5,15 +5,15 @@ import ./page { Page }
 import ./refusal { Refusal }
 import ./source { Excerpt }
 
-// Marks the entries of some mentions as removed, with their separate types, and returns them all.
+// Marks the entries of some names as removed, with their separate types, and returns them all.
 pub fn remove(edit blocks: List<Block>, unwanted: [Excerpt]) -> List<Excerpt> {
   offsets = Set.of(unwanted.map(name => name.span.start.offset))
   var owners = Set<Int>()
   for block in blocks {
     if block.kind is not :parameter { continue }
-    count = block.mentions.count(mention => offsets.has(mention.offset))
+    count = block.names.count(name => offsets.has(name.offset))
     if count == 0 { continue }
-    if count < block.mentions.size { fail Refusal.splits_entry }
+    if count < block.names.size { fail Refusal.splits_entry }
     owners.add(block.line)
   }
 

@@ -17,7 +17,7 @@ const member_starts = ascii_set(".[")
 // Each Excerpt is a documented name, and is in at most one of the lists.
 pub data Report {
   missing: List<Text> = [],          // In the signature, but not documented.
-  repeated: List<Excerpt> = [],      // Each later mention that the signature has no place for.
+  repeated: List<Excerpt> = [],      // Documented again, more often than the signature has it.
   out_of_order: List<Excerpt> = [],  // The fewest that would have to move.
   stale: List<Excerpt> = [],         // Documented, but no longer in the signature.
 }

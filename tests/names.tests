@@ -111,7 +111,7 @@ test "a separate type finds a name that has the mark of an array" {
   expect parameters(doc) == ["a|list|one"] and unknown(doc) == []
 }
 
-test "the mention with the fewest brackets documents the array" {
+test "the name with the fewest brackets documents the array" {
   expect parameters(parse("@param a[][] cell\n@param a[] row")) == ["a[][]||cell", "a||row"]
   expect check(parse("@param a[]\n@param a[]"), ["a"]).repeated.map(it => it.text) == ["a"]
 }

@@ -92,7 +92,7 @@ fn expect_as_modeled(documented: [Text], real: [Text]) {
   expect report.stale.map(name => name.text)
     == distinct(documented).filter(name => not real.has(name))
 
-  // Each mention uses up one place in the signature, and a stale name has one place too.
+  // Each documented name uses up one place in the signature, and a stale name has one place too.
   var unused = copy real, repeated = List<Text>()
   for name in documented { unused.push_unique(name) }
   for at, name in documented {
