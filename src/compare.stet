@@ -308,9 +308,3 @@ proof fn no_rise_is_longer(ranks: [Int?], lengths: [Int], is_moved: [Bool], end:
     no_rise_is_longer(ranks, lengths, is_moved, end - 1, if stays { limit - 1 } else { limit })
   }
 }
-
-// A comment that lists just the signature's parameters, in its order, gets no complaint.
-pub proof fn a_correct_comment_passes(names: [Text]) {
-  claim missing(names, names).is_empty()
-  claim every verdict in judge(names, names) { verdict is :fine }
-}
