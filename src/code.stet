@@ -2,7 +2,7 @@
 // the same for every convention, so that code can't even sway which convention is chosen.
 
 import ./comment { Comment, find_line }
-import ./delimiters { Delimiter }
+import ./code_marks { CodeMark }
 import ./fragment { Fragment }
 import ./syntax { after_example_label, after_example_word, is_rule }
 
@@ -34,7 +34,7 @@ pub fn find(comment: Comment) -> CodeMap {
   claim result.fits(comment)
 
   inline_tags = inline_code_tags(comment)
-  marks = delimiters.find_all(comment.passage(0, comment.lines.size))
+  marks = code_marks.find_all(comment.passage(0, comment.lines.size))
 
   // `done` is the offset at which the latest code ends. More may open on the rest of that line.
   var blocks = List<CodeBlock>(), is_code = List.filled(comment.lines.size, false), done = 0
@@ -71,7 +71,7 @@ pub fn find(comment: Comment) -> CodeMap {
   CodeMap { blocks, is_code, is_under_example: lines_under_examples(comment) }
 }
 
-fn marks_before(marks: [Delimiter], offset: Int) -> Int {
+fn marks_before(marks: [CodeMark], offset: Int) -> Int {
   marks.partition_point(found => found.mark.start < offset)
 }
 
@@ -205,7 +205,7 @@ pub fn is_tilde_underline(comment: Comment, index: Int) -> Bool {
 
 // Reads the code that the first of the marks opens, if it's closed and isn't only being talked
 // about.
-fn delimited(comment: Comment, marks: [Delimiter]) -> CodeBlock? {
+fn delimited(comment: Comment, marks: [CodeMark]) -> CodeBlock? {
   from comment, marks
   require not marks.is_empty()
   proved require every found in marks { comment.holds(found.mark) }
@@ -234,7 +234,7 @@ fn delimited(comment: Comment, marks: [Delimiter]) -> CodeBlock? {
 
 // If the same mark opens again before it's closed, then the first was only being talked about. But
 // under one that's alone on its line, a pair that follows other text is part of the code.
-fn closing_mark(comment: Comment, marks: [Delimiter], is_alone: Bool) -> Fragment? {
+fn closing_mark(comment: Comment, marks: [CodeMark], is_alone: Bool) -> Fragment? {
   from marks
   require not marks.is_empty()
   proved require every found in marks { comment.holds(found.mark) }

@@ -1,7 +1,7 @@
 // Finds where some prose mentions a name that's renamed.
 
 import unicode
-import ./delimiters
+import ./code_marks
 import ./edits { Change }
 import ./fragment { Fragment }
 import ./inline_code
@@ -118,7 +118,7 @@ fn quotes_in(prose: Fragment) -> List<Quote> {
     quotes.push(Quote { whole, inside })
   }
 
-  marks = delimiters.find_all(prose).filter(found => found.kind is :code_element)
+  marks = code_marks.find_all(prose).filter(found => found.kind is :code_element)
   for at in 1..marks.size {
     if not marks[at - 1].opens or marks[at].opens { continue }
     (open, close) = (marks[at - 1].mark, marks[at].mark)

@@ -1,4 +1,4 @@
-// Finds what could open or close code in HTML or Doxygen, such as `<pre>` and `@endcode`.
+// Finds the marks that may open or close code in HTML or Doxygen, such as `<pre>` and `@endcode`.
 
 import ./fragment { Fragment }
 import ./inline_code
@@ -17,16 +17,16 @@ const quotes: List<(Text, Text)> = [
 
 pub type Kind = pre_element | code_element | code_command | verbatim_command
 
-pub data Delimiter { kind: Kind, opens: Bool, mark: Fragment, language: Fragment? = none }
+pub data CodeMark { kind: Kind, opens: Bool, mark: Fragment, language: Fragment? = none }
 
-pub fn Delimiter.is_command(self) -> Bool { @kind is :code_command | :verbatim_command }
+pub fn CodeMark.is_command(self) -> Bool { @kind is :code_command | :verbatim_command }
 
 // This leaves out those that are quoted.
-pub fn find_all(text: Fragment) -> List<Delimiter> {
+pub fn find_all(text: Fragment) -> List<CodeMark> {
   claim every found in result { not found.mark.is_empty() and found.mark.is_part_of(text) }
 
   is_inline_code = inline_code.find(text.text)
-  var all = List<Delimiter>()
+  var all = List<CodeMark>()
   for at, byte in text.text.bytes {
     if byte is not '<' | '@' | '\\' or is_inline_code[at] { continue }
     found = element(text.skip(at)) else command(text.skip(at)) else continue
@@ -44,7 +44,7 @@ pub fn find_all(text: Fragment) -> List<Delimiter> {
   all
 }
 
-fn element(text: Fragment) -> Delimiter? {
+fn element(text: Fragment) -> CodeMark? {
   claim if result is some(found) { not found.mark.is_empty() and found.mark.is_part_of(text) }
 
   closing = text.strip_prefix("</")
@@ -58,11 +58,11 @@ fn element(text: Fragment) -> Delimiter? {
 
   end = size + (try rest.text.bytes[size..].find_in(angles))
   if rest.text[end] != '>' or (end > size and not rest.text[size].is_space()) { return none }
-  Delimiter { kind, opens: closing is none, mark: text.before(rest.start - text.start + end + 1) }
+  CodeMark { kind, opens: closing is none, mark: text.before(rest.start - text.start + end + 1) }
 }
 
 // Either sigil closes what the other opened. `@code{.c}` names a language.
-fn command(text: Fragment) -> Delimiter? {
+fn command(text: Fragment) -> CodeMark? {
   claim if result is some(found) { not found.mark.is_empty() and found.mark.is_part_of(text) }
 
   rest = try (text.strip_prefix("@") else text.strip_prefix("\\"))
@@ -80,8 +80,8 @@ fn command(text: Fragment) -> Delimiter? {
       and braced.text.find_in(language_ends) is some(close)
       and braced.text[close] == '}' {
     mark = text.before(braced.start - text.start + close + 1)
-    return Delimiter { kind, opens, mark, language: braced.before(close) }
+    return CodeMark { kind, opens, mark, language: braced.before(close) }
   }
 
-  Delimiter { kind, opens, mark: text.before(size + 1) }
+  CodeMark { kind, opens, mark: text.before(size + 1) }
 }
