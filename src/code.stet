@@ -4,7 +4,7 @@
 import ./comment { Comment, find_line }
 import ./code_marks { CodeMark }
 import ./fragment { Fragment }
-import ./syntax { after_example_label, after_example_word, is_rule }
+import ./labels { after_example_label, after_example_word, is_underline }
 
 const code_directives: List<Text> = ["code", "code-block", "sourcecode", "doctest", "testcode"]
 
@@ -92,7 +92,7 @@ fn labels_example(comment: Comment, index: Int) -> Bool {
 
   line = comment.line(index).text
   if after_example_label(line) is not none { return true }
-  index > 0 and is_rule(line) and after_example_word(comment.line(index - 1).text) == ""
+  index > 0 and is_underline(line) and after_example_word(comment.line(index - 1).text) == ""
 }
 
 // The blocks whose code starts in a fragment.

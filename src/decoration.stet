@@ -2,7 +2,7 @@
 
 import ./fragment { Fragment, are_lines }
 import ./headings
-import ./syntax
+import ./labels
 
 const tab_width = 4
 const blanks = ascii_set(" \t")
@@ -255,7 +255,7 @@ fn without_hanging_margin(lines: [Fragment], is_docstring: Bool = false) -> List
   }
 
   is_label =
-    is_title or opening.text.ends_with("::") or syntax.after_example_label(opening.text) == ""
+    is_title or opening.text.ends_with("::") or labels.after_example_label(opening.text) == ""
   if is_label and lines[1..].first_where(line => not line.is_blank()) is some(second) {
     if indent_of(second.text) == margin {
       margin = if closing.is_blank() { min(margin, indent_of(closing.text)) } else { 0 }

@@ -4,6 +4,7 @@ import ./code { CodeMap }
 import ./comment { Comment, find_line }
 import ./entry { Role }
 import ./fragment { Fragment }
+import ./labels { title_marks }
 import ./markers { nesting_indent }
 import ./syntax
 import ./wide
@@ -128,10 +129,10 @@ fn underlined(comment: Comment, line: Int) -> Heading? {
 
   if line + 1 == comment.lines.size { return none }
   title = comment.line(line)
-  rule = comment.line(line + 1)
-  if rule.text.size < 3 or title.text.ends_with(".") or title.text[0] is '@' | ':' { return none }
-  is_rule = syntax.is_rule(rule.text) or code.is_tilde_underline(comment, line + 1)
-  if is_rule { titled(line, :underlined, title, rule.end()) } else { none }
+  below = comment.line(line + 1)
+  if below.text.size < 3 or title.text.ends_with(".") or title.text[0] is '@' | ':' { return none }
+  is_underlined = labels.is_underline(below.text) or code.is_tilde_underline(comment, line + 1)
+  if is_underlined { titled(line, :underlined, title, below.end()) } else { none }
 }
 
 fn with_colon(comment: Comment, line: Int, is_set_off: Bool) -> Heading? {
@@ -162,8 +163,6 @@ fn is_custom_heading(comment: Comment, heading: Heading) -> Bool {
   if words.size > max_title_words or not has_indented_body(comment, heading) { return false }
   not comment.lines[heading.line + 1].is_blank() or words.all(word => word[0] is 'A'..='Z')
 }
-
-const title_marks = ascii_set("*: \t")
 
 fn titled(line: Int, form: Form, written: Fragment, content_start: Int) -> Heading? {
   rest = written.skip(written.text.bytes.skip(0, title_marks))

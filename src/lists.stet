@@ -83,8 +83,8 @@ fn like(model: Block, body: Row?, names: [Text]) -> List<Row> {
   form = model.form
     else return styles.like_marker(first.text).rows(first.lead, names, has_neighbor: false)
   var rows = section(form, first.lead, names)
-  if form is :underlined and model.rows.get(1) is some(rule) {
-    rows[1].text = rule.text.first_bytes(1).repeat(rows[0].text.size)
+  if form is :underlined and model.rows.get(1) is some(underline) {
+    rows[1].text = underline.text.first_bytes(1).repeat(rows[0].text.size)
   } else if form is :colon and first.text.ends_with(":") and body is some(item) {
     if item.lead.size > first.lead.size and item.lead.starts_with(first.lead) {
       for edit row in rows[1..] { row.lead = item.lead }

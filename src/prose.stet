@@ -6,9 +6,9 @@ import ./entry { Entry }
 import ./examples
 import ./fragment { Fragment }
 import ./inline_code
+import ./labels
 import ./links
 import ./references
-import ./syntax
 
 // The stretches are in order.
 pub fn find(comment: Comment, code_map: CodeMap, entries: [Entry]) -> List<Fragment> {
@@ -65,7 +65,7 @@ fn indented_examples(comment: Comment, code_map: CodeMap, text: Fragment) -> Lis
   var found = List<Fragment>()
   for label in comment.line_at(text.start)..comment.line_at(text.end()) {
     if code_map.is_under_example[label] or not code_map.is_under_example[label + 1] { continue }
-    has_more = syntax.after_example_label(comment.line(label).text) is some(rest) and rest != ""
+    has_more = labels.after_example_label(comment.line(label).text) is some(rest) and rest != ""
     end = comment.end_of_indented(label)
     if has_more or end == label + 1 { continue }
     body = comment.passage(label + 1, end)
