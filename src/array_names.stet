@@ -3,8 +3,7 @@
 
 import ./entry { Entry }
 import ./fragment { Fragment }
-
-const member_starts = ascii_set(".[")
+import ./syntax { member_starts }
 
 // Drops the empty brackets that end a name, unless it's a path to a member, such as `a.rows[]`.
 pub fn without_mark(name: Fragment) -> Fragment {
@@ -29,7 +28,7 @@ pub fn drop_marks(take entries: List<Entry>) -> List<Entry> {
 
   shortest = shortest_spellings(entries)
   for edit item in entries {
-    if item.role is not :parameter | :keyword | :parameter_type { continue }
+    if not item.role.is_for_parameter() { continue }
     for edit name in item.names {
       bare = without_mark(name.bare)
       is_member = shortest.get(bare.text) is some(size) and size < name.bare.text.size

@@ -3,9 +3,9 @@
 import ./fragment { Fragment, are_lines }
 import ./headings
 import ./labels
+import ./syntax { blanks }
 
 const tab_width = 4
-const blanks = ascii_set(" \t")
 const string_prefixes = ascii_set("rRuU")
 pub const ruler_marks = ascii_set("-=")
 

@@ -19,6 +19,7 @@ pub type Role =
   | reference
   | unknown
 
+// Whether such an entry names a parameter, as its own entry and its separate type do.
 pub fn Role.is_for_parameter(self) -> Bool { self is :parameter | :keyword | :parameter_type }
 
 pub data Entry {

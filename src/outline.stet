@@ -123,7 +123,7 @@ fn entry_blocks(
       block = Block { ..block, kind: :parameter, owner: block.line }
     }
 
-    if is_parameter or item.role is :parameter_type {
+    if item.role.is_for_parameter() {
       block.names = item.names.map(name => {
         EntryName {
           spelling: spellings.get(name.bare.text) else name.bare.text,

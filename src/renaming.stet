@@ -49,7 +49,7 @@ pub fn of_names(spellings: Spellings, entries: [Entry]) -> List<Change> {
 }
 
 fn written_names(item: Entry) -> List<Fragment> {
-  if item.role is not :parameter | :keyword | :parameter_type { return [] }
+  if not item.role.is_for_parameter() { return [] }
   var names = item.names.map(name => name.bare)
   if item.separate_type?.name is some(name) { names.push(name) }
   names

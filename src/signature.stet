@@ -10,9 +10,7 @@ import ./complaints {
 import ./doc { Doc, Parameter }
 import ./fragment { Fragment }
 import ./source { Excerpt }
-import ./syntax
-
-const member_starts = ascii_set(".[")
+import ./syntax { member_starts }
 
 // Each Excerpt is a documented name, and is in at most one of the lists.
 pub data Report {

@@ -6,6 +6,7 @@ import ./nesting
 import ./notes
 
 pub const blanks = ascii_set(" \t")
+pub const member_starts = ascii_set(".[")  // As in `options.limit` and `rows[0]`.
 const name_ends = ascii_set(" \t\n,:(")
 const primed_name_bytes = ascii_set_where(c => c is ' ' | 'a'..='z' | '\'')
 const dashes: List<Text> = ["--", "-", "–", "—"]
