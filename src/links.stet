@@ -3,6 +3,7 @@
 import ./entry { Entry }
 import ./fragment { Fragment }
 import ./inline_code
+import ./nesting
 import ./syntax { Name }
 
 const braces = ascii_set("\{}")
@@ -40,7 +41,7 @@ fn inline_tag(text: Fragment) -> Link? {
   close = try rest.text.find_in(braces)
   (variant, inside) = rest.before(close).cut_word()
   if rest.text[close] != '}' or variant.text is not "" | "plain" | "code" { return none }
-  size = syntax.find_unbracketed(
+  size = nesting.find_unbracketed(
     inside.text,
     at => inside.text[at].is_space() or inside.text[at] == '|',
   ) else inside.text.size
@@ -149,7 +150,7 @@ fn target_at(text: Fragment) -> Link? {
     return Link { whole, target: target.trim(), label: label.before(close) }
   }
 
-  size = syntax.find_unbracketed(text.text, at => text.text[at].is_space() or text.text[at] == ',')
+  size = nesting.find_unbracketed(text.text, at => text.text[at].is_space() or text.text[at] == ',')
   word = text.before(size else text.text.size)
   term = word.strip_suffix(":") else word
   if term.is_empty() { none } else { Link { whole: term, target: term.trim() } }

@@ -1,5 +1,25 @@
-// Tells the punctuation of a type from what's inside its brackets and quotes. A type may hold a
-// default's value or a range, so a bracket or a quote that's never closed is an ordinary character.
+// Two ways to search a text outside its brackets. They differ on quotes, and on what's left open.
+//
+// Use `find_unbracketed` to part the words of running text, such as a link's target from its label.
+// It knows no strings, and a bracket or a backtick that's never closed hides all that follows it.
+//
+// Use `find_outer` or `outer_offsets` for the punctuation of a declaration, which may hold a
+// default's value or a range. They pass over strings too, and take a bracket or a quote that's
+// never closed for an ordinary character.
+
+// The first position that matches, leaving out those in brackets or backticks.
+pub fn find_unbracketed(text: Str, matches: fn(Int) -> Bool) -> Int? {
+  var depth = 0, is_in_code = false
+  for at, byte in text.bytes {
+    if byte == '`' and text.get(at - 1) != '`' { is_in_code = not is_in_code }
+    if is_in_code { continue }
+    if depth == 0 and matches(at) { return at }
+    if byte is '(' | '[' | '{' | '<' { depth += 1 }
+    if byte is ')' | ']' | '}' | '>' and depth > 0 { depth -= 1 }
+  }
+
+  none
+}
 
 // `found_before` is how many offsets had been found when it opened.
 type Bracket { is_angled: Bool, found_before: Int }

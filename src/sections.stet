@@ -249,7 +249,7 @@ fn read_result(comment: Comment, blank: Entry, text: Fragment, is_numpy: Bool) -
   }
 
   (line, below) = cut_type_line(comment, blank, text)
-  size = syntax.find_unbracketed(line.text, at => {
+  size = nesting.find_unbracketed(line.text, at => {
     line.text[at] == ':' and line.text.get(at + 1) is none | some(' ')
   })
 
@@ -263,7 +263,7 @@ fn read_result(comment: Comment, blank: Entry, text: Fragment, is_numpy: Bool) -
 
 // Tells `list of int or None` from a sentence: no two terms stand side by side.
 fn is_type(text: Str) -> Bool {
-  gap = syntax.find_unbracketed(text, at => {
+  gap = nesting.find_unbracketed(text, at => {
     if text[at] != ' ' { return false }
     is_joined = ["or", "of", "|", "->"].any(word => {
       text[..at].ends_with(" {word}") or text[at..].starts_with(" {word} ")

@@ -49,24 +49,10 @@ pub fn cut_declaration(
   (inside.before(name_size + size).trim(), rest.skip(size + 1))
 }
 
-// The first position that matches, leaving out those in brackets or backticks.
-pub fn find_unbracketed(text: Str, matches: fn(Int) -> Bool) -> Int? {
-  var depth = 0, is_in_code = false
-  for at, byte in text.bytes {
-    if byte == '`' and text.get(at - 1) != '`' { is_in_code = not is_in_code }
-    if is_in_code { continue }
-    if depth == 0 and matches(at) { return at }
-    if byte is '(' | '[' | '{' | '<' { depth += 1 }
-    if byte is ')' | ']' | '}' | '>' and depth > 0 { depth -= 1 }
-  }
-
-  none
-}
-
 // Splits off the first word, which may hold spaces in brackets or after commas, as `Map<K, V>` and
 // `KeyError, TypeError` do.
 pub fn cut_term(part: Fragment) -> (Fragment, Fragment) {
-  size = find_unbracketed(
+  size = nesting.find_unbracketed(
     part.text,
     at => part.text[at].is_space() and part.text.get(at - 1) != ',',
   ) else part.text.size

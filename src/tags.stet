@@ -212,7 +212,7 @@ fn cut_php_type(content: Fragment) -> (Fragment?, Fragment)? {
 // Like `cut_term`, but `int | null` and `callable(int): void` are each one term.
 fn cut_php_term(content: Fragment) -> (Fragment, Fragment) {
   text = content.text.bytes
-  size = syntax.find_unbracketed(content.text, at => {
+  size = nesting.find_unbracketed(content.text, at => {
     is_joined = text[..at] is [.., ',' | '|'] | [.., ')', ':'] or text.get(at + 1) == '|'
     text[at].is_space() and not is_joined
   }) else text.size
