@@ -49,13 +49,24 @@ pub fn cut_declaration(
   (inside.before(name_size + size).trim(), rest.skip(size + 1))
 }
 
+// Splits off a type in braces. An inline tag, such as `{@code null}`, isn't a type.
+pub fn cut_braced_type(content: Fragment) -> (Fragment?, Fragment) {
+  (inside, rest) = cut_declaration(content, '{', '}') else return (none, content)
+  if inside.text.starts_with("@") { (none, content) } else { (inside, rest) }
+}
+
 // Splits off the first word, which may hold spaces in brackets or after commas, as `Map<K, V>` and
 // `KeyError, TypeError` do.
-pub fn cut_term(part: Fragment) -> (Fragment, Fragment) {
-  size = nesting.find_unbracketed(
-    part.text,
-    at => part.text[at].is_space() and part.text.get(at - 1) != ',',
-  ) else part.text.size
+pub fn cut_term(part: Fragment) -> (Fragment, Fragment) { cut_joined_term(part, _ => false) }
+
+// The same, but the word also runs on over each space whose offset `is_joined` accepts.
+pub inline fn cut_joined_term(part: Fragment, is_joined: fn(Int) -> Bool) -> (Fragment, Fragment) {
+  from part
+
+  size = nesting.find_unbracketed(part.text, at => {
+    part.text[at].is_space() and part.text.get(at - 1) != ',' and not is_joined(at)
+  }) else part.text.size
+
   word = part.before(size)
   term = word.strip_suffix(":") else word
   (term, part.skip(term.text.size))

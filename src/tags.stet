@@ -7,11 +7,11 @@ import ./entry { Entry, Role }
 import ./fragment { Fragment }
 import ./links
 import ./markers
-import ./nesting
-import ./notes
-import ./syntax { Name, cut_bracketed, cut_declaration, cut_term, without_separator }
+import ./phpdoc
+import ./syntax {
+  Name, cut_braced_type, cut_bracketed, cut_declaration, cut_term, without_separator,
+}
 import ./wide
-import ./wraps
 
 const name_bytes = ascii_set_where(c => c is 'a'..='z' | 'A'..='Z' | '0'..='9' | '_' | '-')
 const direction_marks = ascii_set(" ,/")
@@ -181,7 +181,7 @@ fn read_parts(tag: Entry) -> Entry {
 // Reads `[in] {type} name - text`, where only the name is required.
 fn read_parameter(tag: Entry, content: Fragment) -> Entry? {
   (direction, typed) = cut_direction(content)
-  (type_name, rest) = cut_php_type(typed) else cut_type(typed)
+  (type_name, rest) = phpdoc.cut_type(typed) else cut_braced_type(typed)
   (names, text) = try cut_optional_name(rest.trim())
   Entry { ..tag, names, type_name, direction, description: without_separator(text) }
 }
@@ -193,79 +193,10 @@ fn cut_direction(content: Fragment) -> (Fragment?, Fragment) {
   if is_direction { (inside, rest.trim()) } else { (none, content) }
 }
 
-// An inline tag, such as `{@code null}`, isn't a type.
-fn cut_type(content: Fragment) -> (Fragment?, Fragment) {
-  (inside, rest) = cut_declaration(content, '{', '}') else return (none, content)
-  if inside.text.starts_with("@") { (none, content) } else { (inside, rest) }
-}
-
-// PHPDoc has no braces, but its names begin with a dollar sign: `int $count`.
-fn cut_php_type(content: Fragment) -> (Fragment?, Fragment)? {
-  if not content.text.has('$') { return none }
-  (braced, after_braces) = cut_type(content)
-  if braced is not none and starts_with_variable(after_braces.trim()) { return none }
-  (term, rest) = cut_noted_term(content) else cut_php_term(content)
-  is_type = not syntax.read_type(term).bare.text.has('$')
-  if is_type and starts_with_variable(rest.trim()) { (term, rest) } else { none }
-}
-
-// Like `cut_term`, but `int | null` and `callable(int): void` are each one term.
-fn cut_php_term(content: Fragment) -> (Fragment, Fragment) {
-  text = content.text.bytes
-  size = nesting.find_unbracketed(content.text, at => {
-    is_joined = text[..at] is [.., ',' | '|'] | [.., ')', ':'] or text.get(at + 1) == '|'
-    text[at].is_space() and not is_joined
-  }) else text.size
-
-  word = content.before(size)
-  term = word.strip_suffix(":") else word
-  (term, content.skip(term.text.size))
-}
-
-fn starts_with_variable(text: Fragment) -> Bool {
-  word = text.cut_word().0
-  written = word.strip_suffix(",") else word.strip_suffix(":") else word
-  name = syntax.read_name(written) else return cut_at_full_stop(text) is not none
-  is_variable(name)
-}
-
-fn is_variable(name: Name) -> Bool {
-  name.bare.text.bytes is ['$', second, ..] and not second.is_digit()
-}
-
-// Splits `$count. How many` after its full stop. This is for a word that isn't a name as it stands,
-// since the dots of `$rest...` and `$x=1.` are no separators.
-fn cut_at_full_stop(text: Fragment) -> (List<Name>, Fragment)? {
-  word = text.cut_word().0
-  (names, rest) = try syntax.cut_names(try word.strip_suffix("."), allows_spaces: false)
-  if rest.is_empty() and names.all(is_variable) { (names, text.skip(word.text.size)) } else { none }
-}
-
-// Splits `int, default 3 $count` before its name, but not `dir, defaults to the one in $HOME`.
-fn cut_noted_term(content: Fragment) -> (Fragment, Fragment)? {
-  line = wraps.first_line(content)
-  size = try nesting.find_outer(line.text, at => {
-    line.text.bytes[at..] is [' ', '$' | '&' | '.', ..] and starts_with_variable(line.skip(at + 1))
-  })
-
-  // A wrap counts as a space before a note, but not before the name.
-  term = line.before(size).trim()
-  if wraps.trim_end(line.before(size)).end() < term.end() { return none }
-  (bare, default) = notes.cut(term)
-  if bare.end() == term.end() or not is_one_term(bare) { return none }
-  if default is some(value) and value.end() == term.end() {
-    if not notes.is_literal(value.text) and not is_one_term(value) { return none }
-  }
-
-  (term, content.skip(size))
-}
-
-fn is_one_term(text: Fragment) -> Bool { not text.is_empty() and cut_php_term(text).1.is_empty() }
-
 // JSDoc puts brackets around a name that's optional: `[count=1]`.
 fn cut_optional_name(content: Fragment) -> (List<Name>, Fragment)? {
   (inside, rest) = cut_declaration(content, '[', ']', begins_with_name: true) else {
-    return syntax.cut_names(content, allows_spaces: false) else cut_at_full_stop(content)
+    return syntax.cut_names(content, allows_spaces: false) else phpdoc.cut_at_full_stop(content)
   }
 
   name = try syntax.read_name(inside)
@@ -284,7 +215,7 @@ fn read_result(tag: Entry) -> Entry {
     return Entry { ..tag, names: [Name { bare: value }], description: without_separator(text) }
   }
 
-  (type_name, rest) = cut_type(tag.content)
+  (type_name, rest) = cut_braced_type(tag.content)
   Entry {
     ..tag,
     type_name,
@@ -293,7 +224,7 @@ fn read_result(tag: Entry) -> Entry {
 }
 
 fn read_error(tag: Entry) -> Entry {
-  (braced, text) = cut_type(tag.content)
+  (braced, text) = cut_braced_type(tag.content)
   if braced is none { return tag.with_guessed_type(tag.content) }
   Entry { ..tag, type_name: braced, description: without_separator(text) }
 }
