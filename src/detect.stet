@@ -4,10 +4,11 @@ import ./code { CodeMap }
 import ./comment { Comment }
 import ./doc { Convention }
 import ./entry { Entry }
-import ./fields
+import ./fields { Field }
 import ./fragment { Fragment }
+import ./markers
 import ./sections
-import ./tags
+import ./tags { Tag }
 
 pub data Reading { convention: Convention?, entries: List<Entry> }
 
@@ -20,9 +21,9 @@ pub fn read_as(comment: Comment, code_map: CodeMap, convention: Convention) -> R
   claim every item in result.entries { comment.holds(item.content) }
 
   entries = match convention {
-    :tags => tags.read(comment, code_map)
+    :tags => markers.read<Tag>(comment, code_map)
     :sections => sections.read(comment, code_map)
-    :fields => fields.read(comment, code_map)
+    :fields => markers.read<Field>(comment, code_map)
   }
 
   is_plain_prose = entries.all(item => item.label.is_empty())

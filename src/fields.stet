@@ -1,12 +1,10 @@
 // Reads a field list, as reStructuredText and Sphinx write it: `:param type name: text`.
 
-import ./array_names
-import ./code { CodeMap }
-import ./comment { Comment, find_line }
+import ./comment { Comment }
 import ./entry { Entry, Role }
 import ./fragment { Fragment }
 import ./links
-import ./markers
+import ./markers { Ending, Marker }
 import ./nesting
 import ./notes
 import ./syntax
@@ -34,60 +32,37 @@ fn role_of(name: Str) -> Role {
 }
 
 // `argument` is what stands between the name and the closing colon.
-type Field { line: Int, role: Role, name: Fragment, argument: Fragment }
+pub type Field { line: Int, role: Role, name: Fragment, argument: Fragment }
 
 // Only an unknown field may lack its closing colon.
 spec fn Field.opens(self, text: Fragment) -> Bool {
   text.can_cut_at(@name.end()) and (@role is :unknown or text.can_cut_at(@argument.end() + 1))
 }
 
-spec fn Field.is_in(self, comment: Comment) -> Bool {
-  comment.can_cut_line(@line, @name.end())
-    and (@role is :unknown or comment.can_cut_line(@line, @argument.end() + 1))
-}
-
-pub fn read(comment: Comment, code_map: CodeMap) -> List<Entry> {
-  from comment
-  proved require code_map.fits(comment)
-  claim every item in result { comment.holds(item.content) }
-
-  fields = find_fields(comment, code_map)
-  var entries = List<Entry>(), done = 0
-  for at, field in fields {
-    if done < field.line { entries.push(Entry.prose(comment.passage(done, field.line))) }
-    done = end_of(comment, code_map, field, fields.get(at + 1)?.line else comment.lines.size)
-    entries.push(read_field(field, comment.passage(field.line, done)))
+pub Field is Marker {
+  spec fn is_in(self, comment: Comment) -> Bool {
+    comment.can_cut_line(@line, @name.end())
+      and (@role is :unknown or comment.can_cut_line(@line, @argument.end() + 1))
   }
 
-  if done < comment.lines.size {
-    entries.push(Entry.prose(comment.passage(done, comment.lines.size)))
+  fn on_line(comment: Comment, index: Int, _previous: Field?) -> Field? {
+    read_marker(comment.line(index), index)
   }
 
-  markers.attach_types(array_names.drop_marks(entries))
-}
+  fn line_index(self) -> Int { @line }
 
-fn find_fields(comment: Comment, code_map: CodeMap) -> List<Field> {
-  from comment
-  proved require code_map.fits(comment)
-  claim every field in result { field.is_in(comment) }
-  claim every at in 1..result.size { result[at - 1].line < result[at].line }
+  // An example is often written below its field without being indented.
+  fn ending(self, comment: Comment) -> Ending {
+    is_above_example = @role is :example
+      and @argument.end() + 1 == comment.lines[@line].end
+      and comment.skip_blanks(@line + 1) == comment.end_of_indented(@line)
 
-  var fields = List<Field>()
-  for index in 0..comment.lines.size {
-    invariant every field in fields { field.line < index }
-
-    if not markers.may_hold_marker(comment, code_map, index, fields.last()?.line) { continue }
-    fields.push(field_at(comment, index) else continue)
+    if is_above_example { :at_next_marker } else { :at_paragraph }
   }
 
-  fields
-}
-
-fn field_at(comment: Comment, line: Int) -> Field? {
-  require 0 <= line < comment.lines.size
-  claim if result is some(field) { field.line == line and field.is_in(comment) }
-
-  read_marker(comment.line(line), line)
+  fn entry(take self, comment: Comment, end: Int) -> Entry {
+    read_field(self, comment.passage(@line, end))
+  }
 }
 
 fn read_field(field: Field, whole: Fragment) -> Entry {
@@ -209,25 +184,6 @@ fn colon_after_default(field: Fragment, name: Fragment, first: Int) -> Int? {
   value = try default
   is_in_note = bare.end() < field.start + first <= value.start
   if is_in_note and notes.is_literal(value.text) { second } else { none }
-}
-
-// A field ends where a paragraph begins that isn't indented under it, or else at the next field.
-fn end_of(comment: Comment, code_map: CodeMap, field: Field, next_field: Int) -> Int {
-  require 0 <= field.line < next_field <= comment.lines.size
-  require code_map.is_code.size == comment.lines.size
-  claim field.line < result <= next_field
-
-  // An example is often written below its field without being indented.
-  is_bare = field.argument.end() + 1 == comment.lines[field.line].end
-  if field.role is :example
-      and is_bare
-      and comment.skip_blanks(field.line + 1) == comment.end_of_indented(field.line) {
-    return next_field
-  }
-
-  find_line(field.line + 1, next_field, index => {
-    markers.is_set_apart(comment, field.line, index) and not code_map.is_code[index]
-  })
 }
 
 fn read_parts(field: Field, whole: Fragment) -> Entry {

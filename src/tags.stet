@@ -1,12 +1,10 @@
 // Reads tags, as Javadoc, JSDoc and Doxygen write them: `@param name text` or `\param name text`.
 
-import ./array_names
-import ./code { CodeMap }
-import ./comment { Comment, find_line }
+import ./comment { Comment }
 import ./entry { Entry, Role }
 import ./fragment { Fragment }
 import ./links
-import ./markers
+import ./markers { Ending, Marker }
 import ./phpdoc
 import ./syntax {
   Name, cut_braced_type, cut_bracketed, cut_declaration, cut_term, without_separator,
@@ -38,53 +36,43 @@ fn standard_role(name: Str) -> Role? {
   }
 }
 
-type Tag { line: Int, name: Fragment, has_backslash: Bool }
+pub type Tag { line: Int, name: Fragment, has_backslash: Bool }
 
-spec fn Tag.is_in(self, comment: Comment) -> Bool {
-  not @name.is_empty() and comment.can_cut_line(@line, @name.end())
-}
-
-pub fn read(comment: Comment, code_map: CodeMap) -> List<Entry> {
-  from comment
-  proved require code_map.fits(comment)
-  claim every item in result { comment.holds(item.content) }
-
-  tags = find_tags(comment, code_map)
-  var entries = List<Entry>(), done = 0
-  for at, tag in tags {
-    if done < tag.line { entries.push(Entry.prose(comment.passage(done, tag.line))) }
-    done = end_of(comment, code_map, tag, tags.get(at + 1)?.line else comment.lines.size)
-    entries.push(read_tag(tag, comment.passage(tag.line, done)))
+pub Tag is Marker {
+  spec fn is_in(self, comment: Comment) -> Bool {
+    not @name.is_empty() and comment.can_cut_line(@line, @name.end())
   }
 
-  if done < comment.lines.size {
-    entries.push(Entry.prose(comment.passage(done, comment.lines.size)))
+  fn on_line(comment: Comment, index: Int, previous: Tag?) -> Tag? {
+    tag = try tag_at(comment, index)
+    if standard_role(tag.name.text) is not none { return tag }
+
+    // Outside a comment that's written with backslashes, `\alpha` is more likely TeX.
+    if tag.has_backslash and previous?.has_backslash != true { return none }
+    if previous is some(above) and standard_role(above.name.text) == :example {
+      if is_decorator(comment, above, tag) { return none }
+    }
+
+    tag
   }
 
-  markers.attach_types(array_names.drop_marks(entries))
-}
+  fn line_index(self) -> Int { @line }
 
-// A parameter's tag ends as a field does, since a repair would move whatever it ran on into. Any
-// other ends at the next tag.
-fn end_of(comment: Comment, code_map: CodeMap, tag: Tag, next_tag: Int) -> Int {
-  require 0 <= tag.line < next_tag <= comment.lines.size
-  require code_map.is_code.size == comment.lines.size
-  proved require tag.is_in(comment)
-  claim tag.line < result <= next_tag
+  // A parameter's tag doesn't run on, since a repair would move whatever it ran on into.
+  fn ending(self, comment: Comment) -> Ending {
+    match standard_role(@name.text) {
+      some(:parameter | :keyword) => :at_paragraph_or_code
 
-  is_for_parameter = match standard_role(tag.name.text) {
-    some(:parameter | :keyword) => true
-
-    // JSDoc's `@type {int}` names none.
-    some(:parameter_type) => read_tag(tag, comment.line(tag.line)).role is :parameter_type
-    else => false
+      // JSDoc's `@type {int}` names no parameter.
+      some(:parameter_type) if read_tag(self, comment.line(@line)).role is :parameter_type =>
+        :at_paragraph_or_code
+      else => :at_next_marker
+    }
   }
 
-  if not is_for_parameter { return next_tag }
-  find_line(tag.line + 1, next_tag, index => {
-    markers.is_set_apart(comment, tag.line, index)
-      and (not code_map.is_code[index] or code_map.opens_at(comment.lines[index].start))
-  })
+  fn entry(take self, comment: Comment, end: Int) -> Entry {
+    read_tag(self, comment.passage(@line, end))
+  }
 }
 
 fn read_tag(tag: Tag, whole: Fragment) -> Entry {
@@ -92,30 +80,6 @@ fn read_tag(tag: Tag, whole: Fragment) -> Entry {
   claim result.content.is_part_of(whole)
 
   read_parts(markers.labeled(standard_role(tag.name.text) else :unknown, whole, tag.name))
-}
-
-fn find_tags(comment: Comment, code_map: CodeMap) -> List<Tag> {
-  from comment
-  proved require code_map.fits(comment)
-  claim every tag in result { tag.is_in(comment) }
-  claim every at in 1..result.size { result[at - 1].line < result[at].line }
-
-  var tags = List<Tag>()
-  for index in 0..comment.lines.size {
-    if not markers.may_hold_marker(comment, code_map, index, tags.last()?.line) { continue }
-    tag = tag_at(comment, index) else continue
-
-    // Outside a comment that's written with backslashes, `\alpha` is more likely TeX.
-    is_standard = standard_role(tag.name.text) is not none
-    if tag.has_backslash and not is_standard and tags.last()?.has_backslash != true { continue }
-    if tags.last() is some(last) and standard_role(last.name.text) == :example {
-      if not is_standard and is_decorator(comment, last, tag) { continue }
-    }
-
-    tags.push(tag)
-  }
-
-  tags
 }
 
 // Nothing but the next tag ends an `@example`, so one that's unknown has to be told from code such
