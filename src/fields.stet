@@ -11,6 +11,7 @@ import ./syntax
 import ./wide
 import ./wraps
 
+const letters = ascii_set_where(c => c is 'a'..='z' | 'A'..='Z')
 const name_ends = ascii_set(" \t:")
 
 fn role_of(name: Str) -> Role {
@@ -70,11 +71,11 @@ fn read_field(field: Field, whole: Fragment) -> Entry {
   claim result.content.is_part_of(whole)
 
   role = role_of(field.name.text)
-  if not role.is_for_parameter() or not wide.has_separator(whole.text) {
+  if not wide.needs_copy(role, whole.text) {
     return read_parts(with_wrapped_notes(whole, field.line) else field, whole)
   }
 
-  // A wide separator may have hidden the closing colon, so the marker is read again.
+  // A wide separator may have hidden the closing colon, so the marker is read again in the copy.
   item = markers.labeled(role, whole, field.name)
   wide.read(item, whole, text => {
     first_line = text.before(text.text.find_or_end('\n'))
@@ -132,8 +133,10 @@ fn name_of(field: Fragment) -> Fragment {
   }
 
   word = field.before(field.text.bytes.find_in_or_end(name_ends))
-  (head, rest) = word.cut_at(word.start + wide.before_space(word.text).size)
-  if not rest.is_empty() and role_of(head.text).is_for_parameter() { head } else { word }
+  size = word.text.bytes.skip(0, letters)
+  is_cut_short =
+    size < word.text.size and wide.ends_marker(role_of(word.text[..size]), word.text[size..])
+  if is_cut_short { word.before(size) } else { word }
 }
 
 // This passes over the colons in a type, such as `std::string` or :py:class:`Path`.

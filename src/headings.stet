@@ -1,13 +1,12 @@
 // Divides a comment into headed sections.
 
+import ./bullets { has_bullet }
 import ./code { CodeMap }
 import ./comment { Comment, find_line }
 import ./entry { Role }
 import ./fragment { Fragment }
 import ./labels { title_marks }
 import ./markers { nesting_indent }
-import ./syntax
-import ./wide
 
 // An unknown title that's longer than this, and ends in a colon, is taken for a sentence.
 const max_title_words = 3
@@ -36,15 +35,6 @@ pub spec fn Section.is_in(self, comment: Comment) -> Bool {
 }
 
 pub fn Heading.lists_parameters(self) -> Bool { @role is some(:parameter | :keyword) }
-
-// Whether some text under the heading begins with a bullet.
-pub fn Heading.has_bullet(self, text: Fragment) -> Bool {
-  if @lists_parameters() {
-    wide.has_bullet(text.text)
-  } else {
-    syntax.after_bullet(text) is not none
-  }
-}
 
 // Titles that have no place in a Doc are listed too, if they're common, to tell them from prose.
 fn standard_role(title: Str) -> Role? {
@@ -208,7 +198,7 @@ fn end_of_colon_section(comment: Comment, code_map: CodeMap, heading: Heading) -
     if heading.role == :example and first > heading.line { return false }
     index > first
       and comment.starts_paragraph(index)
-      and not heading.has_bullet(comment.line(index))
+      and not has_bullet(heading.role, comment.line(index).text)
   })
 }
 

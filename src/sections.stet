@@ -1,6 +1,7 @@
 // Reads the entries of headed sections, as Google, NumPy and Markdown styles write them.
 
 import ./array_names
+import ./bullets { has_bullet, without_bullet }
 import ./code { CodeMap }
 import ./comment { Comment, find_line }
 import ./entry { Entry }
@@ -8,7 +9,7 @@ import ./fragment { Fragment }
 import ./headings { Heading, Section }
 import ./links
 import ./nesting
-import ./syntax { after_bullet, after_separator, is_at_line_end, skip_blanks }
+import ./syntax { after_separator, is_at_line_end, skip_blanks }
 import ./wide
 
 const remark_labels: List<Text> = ["Note", "Notes", "NOTE", "Warning", "TODO"]
@@ -76,11 +77,10 @@ fn read_section(comment: Comment, code_map: CodeMap, section: Section) -> List<E
 // opens with one. In NumPy's style, it would be `Note : str`.
 fn is_remark(comment: Comment, heading: Heading, list: Fragment, item: Fragment) -> Bool {
   if not heading.lists_parameters() { return false }
-  if heading.has_bullet(list) { return not heading.has_bullet(item) }
+  if has_bullet(heading.role, list.text) { return not has_bullet(heading.role, item.text) }
   heading.form is :underlined
     and remark_labels.any(label => {
-      rest = item.text.strip_prefix(label) else return false
-      rest.starts_with(":") or rest.starts_with(wide.colon)
+      item.text.strip_prefix(label) is some(rest) and wide.starts_with_colon(rest)
     })
     and comment.starts_paragraph(comment.line_at(item.start))
 }
@@ -122,14 +122,14 @@ fn split_items(
 
   // An item that shares the heading's line has its column, and not that line's indentation.
   indent = comment.lines[first].indent + content.start - comment.lines[first].start
-  is_bulleted = heading.has_bullet(content)
+  is_bulleted = has_bullet(heading.role, content.text)
   var items = List<Fragment>(), start = content.start
   for index in first + 1..end {
     line = comment.lines[index]
     if line.is_blank() or line.indent > indent or code_map.is_code[index] { continue }
     text = comment.line(index)
     starts_item = comment.starts_paragraph(index)
-      or heading.has_bullet(text)
+      or has_bullet(heading.role, text.text)
       or (not is_bulleted
         and (comment.lines[index - 1].indent > indent
           or text.text.contains(": ")
@@ -153,8 +153,8 @@ fn read_item(comment: Comment, heading: Heading, item: Fragment) -> Entry? {
   claim if result is some(read) { read.content == item }
 
   blank = blank_entry(heading, item)
-  text = after_bullet(item) else item
-  is_numpy = heading.form is :underlined and not heading.has_bullet(item)
+  text = without_bullet(blank.role, item)
+  is_numpy = heading.form is :underlined and not has_bullet(heading.role, item.text)
   match blank.role {
     :parameter | :keyword => read_parameter(comment, blank, is_numpy)
     :returned | :yielded => read_result(comment, blank, text, is_numpy)
@@ -169,14 +169,14 @@ fn read_prose(heading: Heading, item: Fragment) -> Entry {
   blank = blank_entry(heading, item)
   match blank.role {
     :returned | :yielded => Entry { ..blank, description: item }
-    :error => blank.with_guessed_type(after_bullet(item) else item)
+    :error => blank.with_guessed_type(without_bullet(blank.role, item))
     else => blank.unread()
   }
 }
 
 fn read_parameter(comment: Comment, blank: Entry, is_numpy: Bool) -> Entry? {
   named = try wide.read(blank, blank.whole, item => {
-    text = after_bullet(item) else item
+    text = without_bullet(blank.role, item)
     read_bold(blank, text) else read_named(blank, text, is_numpy)
   })
 
@@ -277,7 +277,7 @@ fn is_type(text: Str) -> Bool {
 
 // This is empty if the item has no type.
 fn read_error_type(item: Fragment) -> Str {
-  syntax.cut_error_type(after_bullet(item) else item).0?.text else ""
+  syntax.cut_error_type(without_bullet(:error, item)).0?.text else ""
 }
 
 fn read_error(blank: Entry, text: Fragment) -> Entry? {

@@ -1,11 +1,11 @@
 // Writes the entry for a name that was missing.
 
+import ./bullets { has_bullet }
 import ./headings { Form }
 import ./page { Row }
 import ./parser { parse }
 import ./refusal { Refusal }
 import ./signature
-import ./wide
 
 pub type Style = tag | command | field | with_colon | name_alone | bulleted(Text)
 
@@ -37,7 +37,7 @@ pub fn under(form: Form) -> Style {
 }
 
 pub fn bullet_of(item: Str) -> Style? {
-  if wide.has_bullet(item) { :bulleted(item[..1]) } else { none }
+  if has_bullet(:parameter, item) { :bulleted(item[..1]) } else { none }
 }
 
 // `has_neighbor` says that their list has other entries, since `None` alone is no parameter.

@@ -231,8 +231,4 @@ fn is_error_type(word: Str) -> Bool {
     and word.bytes[1..].any(byte => byte is 'A'..='Z' | '.' | ':' | '_')
 }
 
-pub fn after_bullet(item: Fragment) -> Fragment? {
-  if item.text.bytes is ['-' | '*' | '+', ' ', ..] { item.skip(2).trim() } else { none }
-}
-
 pub fn is_at_line_end(rest: Fragment) -> Bool { skip_blanks(rest).text.get(0) is none | some('\n') }

@@ -118,8 +118,7 @@ fn tag_at(comment: Comment, index: Int) -> Tag? {
 
   // That leaves out `@route("/")` and `@scope/package`.
   if rest.text.get(size) is some(next) and not (next.is_space() or next is '{' | '[' | ':') {
-    is_for_parameter = standard_role(rest.text[..size])?.is_for_parameter() == true
-    if not is_for_parameter or not wide.starts_with_space(rest.text[size..]) { return none }
+    if not wide.ends_marker(standard_role(rest.text[..size]), rest.text[size..]) { return none }
   }
 
   Tag { line: index, name: rest.before(size), has_backslash: line.text[0] == '\\' }

@@ -1,28 +1,34 @@
-// Lets wide separators part a parameter's entry. They're the Chinese colon, and Unicode's spaces
-// beyond ASCII. The readers only know ASCII's, so they're given a copy that has those instead.
+// Lets wide separators part a parameter's entry, and no other. They're the Chinese colon, and
+// Unicode's spaces beyond ASCII. An entry meets them at two stages:
+//
+// 1. It's found in the comment as that's written. Only its first word matters then, so
+//    `ends_marker` says where a tag, a field's name or a bullet ends, and `starts_with_colon` what
+//    follows a remark's label.
+// 2. Its parts are read by `read`. The readers only know ASCII's separators, so they're given a
+//    copy that has those instead, and what they find is traced back to the comment.
 
 import unicode
-import ./entry { Entry }
+import ./entry { Entry, Role }
 import ./fragment { Fragment }
 import ./syntax { Name }
 
-pub const colon = "："
+const colon = "："
 
 fn is_space(char: Char) -> Bool { char.utf8_size() > 1 and char.is_space() }
 
-pub fn has_separator(text: Str) -> Bool {
-  not text.is_ascii() and (text.contains(colon) or before_space(text).size < text.size)
+// Whether `rest`, which follows the marker of an entry, begins with a wide space that ends it.
+pub fn ends_marker(role: Role?, rest: [u8]) -> Bool {
+  role?.is_for_parameter() == true and rest.decode_char(0) is some((first, _)) and is_space(first)
 }
 
-pub fn before_space(text: Str) -> Str { unicode.split_prefix_where(text, it => not is_space(it)).0 }
+// Either colon will do.
+pub fn starts_with_colon(text: Str) -> Bool { text.starts_with(":") or text.starts_with(colon) }
 
-pub fn starts_with_space(text: [u8]) -> Bool {
-  text.decode_char(0) is some((first, _)) and is_space(first)
-}
-
-// Whether an item has a bullet, with a plain or a wide space after it.
-pub fn has_bullet(item: Str) -> Bool {
-  item.bytes is ['-' | '*' | '+', next, ..] and (next == ' ' or starts_with_space(item.bytes[1..]))
+// Whether an entry has to be read from a copy.
+pub fn needs_copy(role: Role, text: Str) -> Bool {
+  role.is_for_parameter()
+    and not text.is_ascii()
+    and (text.contains(colon) or text.chars.any(is_space))
 }
 
 // Unlike Fragment's own, these two know wide spaces.
@@ -41,7 +47,7 @@ pub fn trim(part: Fragment) -> Fragment {
 pub fn read(item: Entry, text: Fragment, reader: fn(Fragment) -> Entry?) -> Entry? {
   from item, text, reader
 
-  if not has_separator(text.text) { return reader(text) }
+  if not needs_copy(item.role, text.text) { return reader(text) }
   plain = Plain(text)
   found = try reader(Fragment { text: plain.text, start: text.start })
   var written = copy item
