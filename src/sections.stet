@@ -9,7 +9,7 @@ import ./fragment { Fragment }
 import ./headings { Heading, Section }
 import ./links
 import ./nesting
-import ./syntax { after_separator, is_at_line_end, skip_blanks }
+import ./syntax { Name, after_separator, is_at_line_end, skip_blanks }
 import ./wide
 
 const remark_labels: List<Text> = ["Note", "Notes", "NOTE", "Warning", "TODO"]
@@ -174,29 +174,42 @@ fn read_prose(heading: Heading, item: Fragment) -> Entry {
   }
 }
 
+// Reads `name (type): text`, or NumPy's `name : type` with the text below it.
 fn read_parameter(comment: Comment, blank: Entry, is_numpy: Bool) -> Entry? {
+  var has_type_line = false
   named = try wide.read(blank, blank.whole, item => {
     text = without_bullet(blank.role, item)
-    read_bold(blank, text) else read_named(blank, text, is_numpy)
+    if read_bold(blank, text) is some(bold) { return bold }
+    (names, rest) = try syntax.cut_names(text, allows_spaces: true)
+    typed = after_type_colon(rest, is_numpy) else return read_described(blank, text, names, rest)
+    has_type_line = true
+    Entry { ..blank, names, type_name: typed }
   })
 
-  if named.description is not none { return named }
+  // Where that line ends depends on indentation, so it can't be cut in `wide.read`'s copy.
+  if not has_type_line { return named }
   (type_name, description) = cut_type_line(comment, blank, try named.type_name)
   Entry { ..named, type_name: wide.trim(type_name), description: wide.trim_start(description) }
 }
 
-// Reads `name (type): text`, or NumPy's `name : type` with the text below it. That gets no
-// description, as its type has all that follows the colon, for `cut_type_line` to part.
-fn read_named(blank: Entry, text: Fragment, is_numpy: Bool) -> Entry? {
-  (names, after_names) = try syntax.cut_names(text, allows_spaces: true)
+// In NumPy's style, a colon after the names leads to their type's line, with the text below it.
+fn after_type_colon(after_names: Fragment, is_numpy: Bool) -> Fragment? {
+  if is_numpy { skip_blanks(after_names).strip_prefix(":") } else { none }
+}
+
+// Reads the `(type): text` that follows the names in `text`. Either part may be left out.
+fn read_described(
+  blank: Entry,
+  text: Fragment,
+  take names: List<Name>,
+  after_names: Fragment,
+) -> Entry? {
   bracketed = syntax.cut_declaration(skip_blanks(after_names), '(', ')')
   rest = bracketed?.1 else after_names
-  if is_numpy and bracketed is none and skip_blanks(rest).strip_prefix(":") is some(typed) {
-    return Entry { ..blank, names, type_name: typed }
-  }
 
   // A name in backticks on a bullet needs nothing more to set it off.
-  is_set_off = is_at_line_end(rest) or (text.text[0] == '`' and text.start > blank.whole.start)
+  is_set_off =
+    is_at_line_end(rest) or (text.text.starts_with("`") and text.start > blank.whole.start)
   if not is_set_off and after_separator(rest) is none { return none }
   Entry { ..blank, names, type_name: bracketed?.0, description: syntax.without_separator(rest) }
 }
@@ -205,7 +218,8 @@ fn read_named(blank: Entry, text: Fragment, is_numpy: Bool) -> Entry? {
 fn read_bold(blank: Entry, text: Fragment) -> Entry? {
   bold = try text.strip_prefix("**")
   colon = try bold.text.find_bytes(":**")
-  named = try read_named(blank, bold.before(colon), is_numpy: false)
+  (names, rest) = try syntax.cut_names(bold.before(colon), allows_spaces: true)
+  named = try read_described(blank, bold.before(colon), names, rest)
   if named.description?.is_empty() != true { return none }
   Entry { ..named, description: bold.skip(colon + ":**".size).trim() }
 }
@@ -234,20 +248,7 @@ fn is_indented_under(comment: Comment, item: Entry, offset: Int) -> Bool {
 
 // Reads `type: text` or `name (type): text`, or NumPy's `type` or `name : type`.
 fn read_result(comment: Comment, blank: Entry, text: Fragment, is_numpy: Bool) -> Entry? {
-  // A bracket that touches the first word, as in `tuple(int, str)`, is part of a type.
-  if syntax.cut_names(text, allows_spaces: true) is some((_, rest))
-      and not rest.text.starts_with("(")
-      and read_named(blank, text, is_numpy) is some(found)
-      and found.type_name is some(typed) {
-    (type_name, description) =
-      found.description.map(it => (typed, it)) else cut_type_line(comment, blank, typed)
-    named = Entry { ..found, type_name, description }
-
-    // A result has one name, so `x, y` or `x=1` is kept as it's written.
-    if named.names is [name] and name.default is none { return named }
-    return Entry { ..named, names: [syntax.Name { bare: text.before(rest.start - text.start) }] }
-  }
-
+  if read_named_result(comment, blank, text, is_numpy) is some(named) { return named }
   (line, below) = cut_type_line(comment, blank, text)
   size = nesting.find_unbracketed(line.text, at => {
     line.text[at] == ':' and line.text.get(at + 1) is none | some(' ')
@@ -259,6 +260,25 @@ fn read_result(comment: Comment, blank: Entry, text: Fragment, is_numpy: Bool) -
   type_name = line.before(size else line.text.size)
   if not is_type(type_name.trim().text) { return none }
   Entry { ..blank, type_name, description: size.map(at => text.skip(at + 1)) else below }
+}
+
+// A result only has a name if it has a type too.
+fn read_named_result(comment: Comment, blank: Entry, text: Fragment, is_numpy: Bool) -> Entry? {
+  (names, rest) = try syntax.cut_names(text, allows_spaces: true)
+
+  // A bracket that touches the first word, as in `tuple(int, str)`, is part of a type.
+  if rest.text.starts_with("(") { return none }
+
+  // A result has one name, so `x, y` or `x=1` is kept as it's written.
+  as_written = Name { bare: text.before(rest.start - text.start) }
+  name = if names is [only] and only.default is none { only } else { as_written }
+  if after_type_colon(rest, is_numpy) is some(typed) {
+    (type_name, description) = cut_type_line(comment, blank, typed)
+    return Entry { ..blank, names: [name], type_name, description }
+  }
+
+  named = try read_described(blank, text, [name], rest)
+  if named.type_name is none { none } else { named }
 }
 
 // Tells `list of int or None` from a sentence: no two terms stand side by side.
