@@ -4,7 +4,7 @@ import ./array_names
 import ./bullets { has_bullet, without_bullet }
 import ./code { CodeMap }
 import ./comment { Comment, find_line }
-import ./entry { Entry }
+import ./entry { Entry, Role }
 import ./fragment { Fragment }
 import ./headings { Heading, Section }
 import ./links
@@ -48,19 +48,12 @@ fn read_section(comment: Comment, code_map: CodeMap, section: Section) -> List<E
     return [Entry { ..as_one, surely_example: bare_code(comment, code_map, section, content) }]
   }
 
-  is_result = as_one.role is :returned | :yielded
-  says_none = content.text.trim_suffix(".").equals_no_case_ascii("none")
-  if content.is_empty() or (says_none and not is_result) { return [as_one.unread()] }
-
+  if content.is_empty() { return [as_one.unread()] }
   items = split_items(comment, code_map, heading, content)
-  if as_one.role is :error
-      and items is [only]
-      and read_error_type(only).equals_no_case_ascii("none") {
-    return [as_one.unread()]
-  }
+  if items is [only] and says_none(as_one.role, only) { return [as_one.unread()] }
 
   // Only NumPy indents a result's further paragraphs.
-  is_one_result = is_result
+  is_one_result = as_one.role is :returned | :yielded
     and heading.form is not :underlined
     and items.any(item => read_item(comment, heading, item) is none)
   if is_one_result {
@@ -71,6 +64,16 @@ fn read_section(comment: Comment, code_map: CodeMap, section: Section) -> List<E
     if is_remark(comment, heading, content, item) { return read_prose(heading, item) }
     read_item(comment, heading, item) else read_prose(heading, item)
   })
+}
+
+// Whether a section's only item says that there's nothing to list. For a result, `None` is a type.
+// For errors, it may have a bullet or text, as in `* None: it never fails`.
+fn says_none(role: Role, item: Fragment) -> Bool {
+  if role is :returned | :yielded { return false }
+  if item.text.trim_suffix(".").equals_no_case_ascii("none") { return true }
+  role is :error
+    and syntax.cut_error_type(without_bullet(role, item)).0 is some(type_name)
+    and type_name.text.equals_no_case_ascii("none")
 }
 
 // Tells a paragraph such as `Note: it is slow.` from a parameter, which has a bullet if its list
@@ -293,11 +296,6 @@ fn is_type(text: Str) -> Bool {
   })
 
   gap is none and not text.is_empty() and not text.ends_with(".") and not text.ends_with(":")
-}
-
-// This is empty if the item has no type.
-fn read_error_type(item: Fragment) -> Str {
-  syntax.cut_error_type(without_bullet(:error, item)).0?.text else ""
 }
 
 fn read_error(blank: Entry, text: Fragment) -> Entry? {
