@@ -2,6 +2,7 @@
 
 import ./decoration { Indent }
 import ./fragment { Fragment }
+import ./frame { Frame }
 import ./source { Excerpt, Position, Span }
 
 // The offsets at which a line's indentation starts, and at which its text starts and ends.
@@ -23,6 +24,7 @@ pub type Comment {
   // the raw comment, and a reader can cross from one line to the next as if there were no gutter.
   text: Text,
   raw_line_starts: List<Size>,
+  pub readonly frame: Frame,
   pub readonly lines: List<Line>,
   pub readonly first_indent: Indent,  // That of the first line with text.
 }
@@ -52,7 +54,8 @@ pub spec fn Comment.can_cut_line(self, index: Int, offset: Int) -> Bool {
 
 pub fn Comment.new(raw: Str) -> Comment {
   var text = "", lines = List<Line>()
-  stripped = decoration.strip(raw)
+  frame = Frame(raw)
+  stripped = decoration.strip(frame)
   for at, line in stripped {
     invariant lines.size == at and text.size <= (stripped.get(at - 1)?.end() else 0)
     invariant text.size == (lines.last()?.end else 0)
@@ -71,7 +74,7 @@ pub fn Comment.new(raw: Str) -> Comment {
 
   raw_lines = Fragment { text: raw, start: 0 }.lines()
   first_indent = lines.first_where(line => not line.is_blank())?.indent else 0
-  Comment { text, raw_line_starts: raw_lines.map(line => line.start), lines, first_indent }
+  Comment { text, raw_line_starts: raw_lines.map(line => line.start), frame, lines, first_indent }
 }
 
 pub fn Comment.between(self, start: Int, end: Int) -> Fragment {

@@ -1,12 +1,12 @@
 // Finds what's left of each line without the comment's delimiters, gutter and margin.
 
 import ./fragment { Fragment, are_lines }
+import ./frame { Frame }
 import ./headings
 import ./labels
 import ./syntax { blanks }
 
 const tab_width = 4
-const string_prefixes = ascii_set("rRuU")
 pub const ruler_marks = ascii_set("-=")
 
 // A marker comes before any that it begins with.
@@ -15,59 +15,17 @@ const line_markers: List<Text> = [
 ]
 
 // Returns one fragment for each line, from the opening delimiter's line to the closing one's.
-pub fn strip(raw: Str) -> List<Fragment> {
+pub fn strip(frame: Frame) -> List<Fragment> {
   claim are_lines(result)
 
-  whole = without_byte_order_mark(raw)
-  if inside_block(whole.trim()) is some(inside) {
-    starred = inside.lines()
-    return without_stars(without_rulers(starred, starred.map(after_any_stars)))
-  }
-
-  if inside_quotes(whole.trim()) is some(inside) {
-    return without_hanging_margin(inside.lines(), is_docstring: true)
-  }
-
-  lines = whole.lines()
-  for marker in line_markers {
-    if lines.all(line => line.is_blank() or line.trim().text.starts_with(marker)) {
-      return without_markers(lines, marker)
+  match frame.kind {
+    :block => {
+      starred = inside_block(frame).lines()
+      without_stars(without_rulers(starred, starred.map(after_any_stars)))
     }
+    :docstring => without_hanging_margin(frame.inside.lines(), is_docstring: true)
+    :open => without_any_markers(frame.inside.lines())
   }
-
-  without_hanging_margin(lines)
-}
-
-pub fn without_byte_order_mark(raw: Str) -> Fragment {
-  file = Fragment { text: raw, start: 0 }
-  file.strip_prefix("\u{feff}") else file
-}
-
-// Whether `strip` leaves text that a compiler wouldn't take for a part of the comment. It reads
-// plain quotes as text, and knows a closing delimiter only at the very end.
-pub fn reads_past_comment(raw: Str) -> Bool {
-  whole = without_byte_order_mark(raw).trim()
-  if whole.text.strip_prefix("/*") is some(rest) {
-    return closes_block(rest.strip_suffix("*/") else return rest.contains("*/"))
-  }
-
-  (quotes, quoted) = cut_string_prefix(whole) else return false
-  rest = quoted.text.strip_prefix(quotes) else return true
-  inside = rest.strip_suffix(quotes) else return rest.contains(quotes)
-  inside.replace(`\\`, " ").replace("\\" + quotes.first_bytes(1), " ").contains(quotes)
-}
-
-// Some languages let one block stand within another.
-fn closes_block(inside: Str) -> Bool {
-  var depth = 0, done = 0
-  for at in 0..inside.size {
-    if at < done or inside.bytes[at..] is not ['/', '*', ..] | ['*', '/', ..] { continue }
-    depth += if inside[at] == '/' { 1 } else { -1 }
-    if depth < 0 { return true }
-    done = at + 2
-  }
-
-  false
 }
 
 // There's room for the longest possible line, even if it's all tabs.
@@ -84,37 +42,30 @@ fn column_after(column: Indent, blank: u8) -> Int {
   if blank == '\t' { (column + 1).round_up(tab_width) } else { column + 1 }
 }
 
-// The closing delimiter is optional here and for quotes, since an editor sees unfinished comments.
-fn inside_block(whole: Fragment) -> Fragment? {
-  var inside = try whole.strip_prefix("/*")
-  if inside.strip_suffix("*/") is some(open) {
-    // More stars belong to the delimiter, unless they touch a word, as in `**bold***/`.
-    bare = open.text.trim_end_chars("*")
-    inside = if bare.bytes.last() is some(last) and not last.is_space() {
-      open
-    } else {
-      open.before(bare.size)
-    }
-  }
+// A block's delimiters may be longer than `/*` and `*/`, as `/**`, `/*!<` and `***/` are.
+fn inside_block(frame: Frame) -> Fragment {
+  // More stars belong to the closing one, unless they touch a word, as in `**bold***/`.
+  var inside = frame.inside
+  bare = inside.text.trim_end_chars("*")
+  touches_word = bare.bytes.last() is some(last) and not last.is_space()
+  if frame.is_closed and not touches_word { inside = inside.before(bare.size) }
 
   inside = inside.strip_prefix("!") else inside.skip(inside.text.bytes.skip(0, "*"))
   inside.strip_prefix("< ") else inside
 }
 
-fn inside_quotes(whole: Fragment) -> Fragment? {
-  (quotes, quoted) = try cut_string_prefix(whole)
-  inside = try quoted.strip_prefix(quotes)
-  inside.strip_suffix(quotes) else inside
-}
+// It's bare text, unless one marker begins each of its lines.
+fn without_any_markers(lines: [Fragment]) -> List<Fragment> {
+  proved require are_lines(lines)
+  claim are_lines(result)
 
-// If a text opens with a quote, returns three of that kind, and the text from the quote on.
-fn cut_string_prefix(whole: Fragment) -> (Str, Fragment)? {
-  quoted = if string_prefixes.has(try whole.text.get(0)) { whole.skip(1) } else { whole }
-  match try quoted.text.get(0) {
-    '\'' => ("'''", quoted)
-    '"' => (`"""`, quoted)
-    else => none
+  for marker in line_markers {
+    if lines.all(line => line.is_blank() or line.trim().text.starts_with(marker)) {
+      return without_markers(lines, marker)
+    }
   }
+
+  without_hanging_margin(lines)
 }
 
 fn without_markers(lines: [Fragment], marker: Str) -> List<Fragment> {

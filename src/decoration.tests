@@ -1,5 +1,5 @@
 fn stripped(raw: Str) -> Text {
-  strip(raw).map(line => line.text.trim_end()).join("\n").trim_chars("\n")
+  strip(Frame(raw)).map(line => line.text.trim_end()).join("\n").trim_chars("\n")
 }
 
 test "block comments lose their delimiters and stars" {

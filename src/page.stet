@@ -4,6 +4,7 @@ import ./comment { Comment, Line }
 import ./decoration { Indent }
 import ./edits { NewLine }
 import ./fragment { Fragment }
+import ./frame
 import ./syntax { blanks }
 
 // A line without the comment's delimiters. `lead` is its gutter and indentation, and `origin` is
@@ -22,16 +23,13 @@ pub fn Row.blank(lead: Str) -> Row { Row { lead: lead.trim_end(), text: "" } }
 
 const opening_marks = ascii_set("/*! \t")
 
-// Line comments and bare text are `open`, as they have no delimiters.
-type Frame = block | quotes | open
-
 pub type Page {
   pub readonly lines: List<Fragment>,  // As they're written, without their line ends.
   pub readonly rows: List<Row>,
   pub readonly line_end: Text,
   pub readonly margin: Text,  // The lead of a line that isn't indented.
   gutter: Text,               // The margin without its white space.
-  frame: Frame,
+  frame: frame.Kind,
   opening: Text,      // What stands before the first line's text.
   closing: Text,      // The closing delimiter, unless it has a row of its own.
   indentation: Text,  // That of the comment itself.
@@ -43,21 +41,20 @@ pub fn Page.new(raw: Str, comment: Comment, indentation: Str) -> Page {
   from raw
   claim result.rows.size == comment.lines.size
 
-  raw_lines = decoration.without_byte_order_mark(raw).lines()
-  lines = comment.lines.map(line => {
-    written =
-      raw_lines[raw_lines[..raw_lines.size - 1].partition_point(it => it.end() < line.margin)]
+  raw_lines = frame.without_byte_order_mark(raw).lines()
+  lines = List.filled_by(comment.lines.size, index => {
+    start = comment.lines[index].margin
+    written = raw_lines[raw_lines[..raw_lines.size - 1].partition_point(it => it.end() < start)]
     written.strip_suffix("\r") else written
   })
 
   var rows = List.filled_by(lines.size, index => row_of(lines[index], comment.lines[index], index))
   opening = copy rows[0].lead
-  frame = frame_of(opening)
 
   // A raw comment often begins at its delimiter, so a first line at the left edge shows nothing.
   is_shown = lines[0].start > raw_lines[0].start or not leading_blanks(opening).is_empty()
   outer = leading_blanks(if is_shown { opening } else { indentation })
-  margin = margin_of(comment, lines, frame, outer)
+  margin = margin_of(comment, lines, outer)
   (_, past_margin) = lines[0].cut_at(comment.lines[0].margin)
   rows[0].lead = margin + past_margin.cut_at(comment.lines[0].start).0.text
 
@@ -73,7 +70,7 @@ pub fn Page.new(raw: Str, comment: Comment, indentation: Str) -> Page {
     line_end: line_end_of(raw),
     gutter: margin.trim(),
     margin,
-    frame,
+    frame: comment.frame.kind,
     opening,
     closing,
     indentation: outer,
@@ -86,11 +83,6 @@ fn row_of(written: Fragment, line: Line, index: Int) -> Row {
   Row { lead: lead.text, text: text.text, trail: trail.text, origin: index, is_fixed: true }
 }
 
-fn frame_of(opening: Str) -> Frame {
-  if opening.contains("/*") { return :block }
-  if opening.contains(`"""`) or opening.contains("'''") { :quotes } else { :open }
-}
-
 fn line_end_of(raw: Str) -> Text {
   at = raw.bytes.find_where(byte => byte is '\r' | '\n') else return "\n"
   if raw[at] == '\n' { "\n" } else if raw.get(at + 1) == '\n' { "\r\n" } else { "\r" }
@@ -98,7 +90,7 @@ fn line_end_of(raw: Str) -> Text {
 
 fn leading_blanks(text: Str) -> Str { text[..text.bytes.skip(0, blanks)] }
 
-fn margin_of(comment: Comment, lines: [Fragment], frame: Frame, outer: Str) -> Text {
+fn margin_of(comment: Comment, lines: [Fragment], outer: Str) -> Text {
   require lines.size == comment.lines.size > 0
 
   // A later line with no text may still have a gutter or the closing delimiter.
@@ -109,9 +101,9 @@ fn margin_of(comment: Comment, lines: [Fragment], frame: Frame, outer: Str) -> T
     return if is_hidden and not comment.lines[lines.size - 1].is_blank() { outer } else { lead }
   }
 
-  match frame {
+  match comment.frame.kind {
     :block => "{shown else "{outer} "}* "
-    :quotes => shown else outer
+    :docstring => shown else outer
     :open => "{shown else outer}{marker_of(comment, lines)}"
   }
 }
@@ -143,15 +135,6 @@ fn marker_of(comment: Comment, lines: [Fragment]) -> Text {
   // That may be a ruler's line, and a marker may be made of dashes too.
   marker = marked.trim_end_chars(decoration.ruler_marks).trim()
   "{if marker.is_empty() { marked.trim_end_chars("=") } else { marker }} "
-}
-
-// Whether some new text would leave the comment open for its language's own parser.
-pub fn Page.can_hold(self, text: Str) -> Bool {
-  match @frame {
-    :block => not text.contains("*/")
-    :quotes => not text.contains(if @opening.has('"') { `"""` } else { "'''" })
-    :open => true
-  }
 }
 
 // Whether a line is blank, and isn't a delimiter or a ruler.
@@ -230,11 +213,11 @@ fn Page.ends_beside_closing(self, rows: [Row], last: Row) -> Bool {
 
 // Python would take a final quote or backslash together with the closing quotes.
 fn Page.runs_into_quotes(self, row: Row) -> Bool {
-  @frame is :quotes and (row.text.ends_with(@closing.first_bytes(1)) or row.text.ends_with("\\"))
+  @frame is :docstring and (row.text.ends_with(@closing.first_bytes(1)) or row.text.ends_with("\\"))
 }
 
 // The star of `*/` lines up with the gutter, or else with that of `/*`.
 fn Page.closing_lead(self) -> Text {
-  if @frame is :quotes { return @margin }
+  if @frame is :docstring { return @margin }
   if @margin.has('*') { leading_blanks(@margin) } else { "{@indentation} " }
 }

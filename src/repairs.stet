@@ -6,11 +6,11 @@ import ./additions
 import ./audit { Allowance }
 import ./code
 import ./comment { Comment }
-import ./decoration
 import ./detect
 import ./doc { Doc }
 import ./edits { Edit }
 import ./entry { Entry }
+import ./frame { Frame }
 import ./headings
 import ./layout { Spacing }
 import ./lists { Dialect }
@@ -54,9 +54,9 @@ pub fn repair(
   real = signature.read(names)
   doc = parse(raw)
   if fits(doc, real) { return Repair { text: raw } }
-  if decoration.reads_past_comment(raw) { fail :outside_comment }
 
   comment = Comment(raw)
+  if comment.frame.reads_past_comment() { fail :outside_comment }
   code_map = code.find(comment)
   reading = detect.best_reading(comment, code_map)
   page = Page(raw, comment, indentation)
@@ -86,7 +86,9 @@ pub fn repair(
   ranks = ordering.ranks_of(real)
   blocks = ordering.reorder(blocks, ranks)
   missing = Set.of(report.missing)
-  if names.any(name => missing.has(signature.read_one(name).name) and not page.can_hold(name)) {
+  if names.any(
+    name => missing.has(signature.read_one(name).name) and not comment.frame.can_hold(name)
+  ) {
     fail :unwritable_name
   }
 
@@ -111,7 +113,7 @@ pub fn repair(
           rewrite(raw, comment, page, joined)
         }
 
-        if not tried.add(made.text) or decoration.reads_past_comment(made.text) { continue }
+        if not tried.add(made.text) or Frame(made.text).reads_past_comment() { continue }
         after = parse(made.text)
         if fits(after, real) and audit.loses_nothing(renamed, after, allowance) {
           return Repair { ..made, removed }
