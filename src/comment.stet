@@ -3,6 +3,7 @@
 import ./decoration { Indent }
 import ./fragment { Fragment }
 import ./frame { Frame }
+import ./rulers { Vacancy }
 import ./source { Excerpt, Position, Span }
 
 // The offsets at which a line's indentation starts, and at which its text starts and ends.
@@ -27,6 +28,7 @@ pub type Comment {
   pub readonly frame: Frame,
   pub readonly lines: List<Line>,
   pub readonly first_indent: Indent,  // That of the first line with text.
+  pub readonly vacancy: Vacancy?,     // This is none if it has text.
 }
   claim @raw_line_starts.first() == 0
   claim @lines.last()?.end == @text.size
@@ -73,8 +75,17 @@ pub fn Comment.new(raw: Str) -> Comment {
   }
 
   raw_lines = Fragment { text: raw, start: 0 }.lines()
-  first_indent = lines.first_where(line => not line.is_blank())?.indent else 0
-  Comment { text, raw_line_starts: raw_lines.map(line => line.start), frame, lines, first_indent }
+  first = lines.first_where(line => not line.is_blank())
+  first_indent = first?.indent else 0
+  vacancy = if first is none { some(Vacancy(frame)) } else { none }
+  Comment {
+    text,
+    raw_line_starts: raw_lines.map(line => line.start),
+    frame,
+    lines,
+    first_indent,
+    vacancy,
+  }
 }
 
 pub fn Comment.between(self, start: Int, end: Int) -> Fragment {

@@ -4,10 +4,10 @@ import ./fragment { Fragment, are_lines }
 import ./frame { Frame }
 import ./headings
 import ./labels
+import ./rulers { without_rulers }
 import ./syntax { blanks }
 
 const tab_width = 4
-pub const ruler_marks = ascii_set("-=")
 
 // A marker comes before any that it begins with.
 const line_markers: List<Text> = [
@@ -84,36 +84,6 @@ fn without_markers(lines: [Fragment], marker: Str) -> List<Fragment> {
   bare = without_rulers(unmarked, unmarked)
   margin = margin_of(bare)
   bare.map(line => dedent(line, margin))
-}
-
-pub fn is_ruler(text: Str) -> Bool { text.size >= 4 and text.trim_chars(ruler_marks).is_empty() }
-
-// Empties the first and the last line of text if they're rulers, so that they don't sway the gutter
-// or the margin either. `texts` has the lines without any gutter.
-fn without_rulers(lines: [Fragment], texts: [Fragment]) -> List<Fragment> {
-  from lines
-  require texts.size == lines.size
-  proved require are_lines(lines)
-  claim are_lines(result)
-
-  first = texts.find_where(text => not text.is_blank())
-  last = texts.find_last_where(text => not text.is_blank())
-  List.filled_by(lines.size, at => {
-    is_decoration = (at == first or at == last)
-      and is_ruler(texts[at].text.trim())
-      and not ends_in_heading(texts[..at])
-
-    line = lines[at].trim_end()
-    if is_decoration { line.skip(line.text.size) } else { lines[at] }
-  })
-}
-
-// In lower case and just below other text, a title is an item, as `*args` is, or a wrapped word.
-fn ends_in_heading(texts: [Fragment]) -> Bool {
-  title = (texts.last() else return false).text.trim()
-  above = texts.get(texts.size - 2)?.text.trim() else ""
-  is_set_off = above.is_empty() or (texts.size == 2 and is_ruler(above))
-  headings.is_known_title(title) and (is_set_off or title != title.lower_ascii())
 }
 
 fn after_any_stars(line: Fragment) -> Fragment {

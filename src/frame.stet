@@ -1,5 +1,4 @@
-// Finds the delimiters that enclose a comment. They're kept, since a repair has to stay within
-// them.
+// Finds the delimiters that enclose a comment, which a repair has to stay within.
 
 import ./fragment { Fragment }
 
@@ -10,6 +9,7 @@ pub type Kind = block | docstring | open
 
 pub data Frame {
   kind: Kind,
+  whole: Fragment,  // With its delimiters.
   inside: Fragment,
   closing: Str = "",  // The delimiter that would close it.
 
@@ -21,7 +21,7 @@ pub data Frame {
 pub fn Frame.new(raw: Str) -> Frame {
   file = without_byte_order_mark(raw)
   whole = file.trim()
-  if whole.strip_prefix("/*") is some(rest) { return enclosing(:block, rest, "*/") }
+  if whole.strip_prefix("/*") is some(rest) { return enclosing(:block, whole, rest, "*/") }
 
   quoted = if whole.text.get(0) is some(first) and string_prefixes.has(first) {
     whole.skip(1)
@@ -30,15 +30,18 @@ pub fn Frame.new(raw: Str) -> Frame {
   }
 
   for quotes in [`"""`, "'''"] {
-    if quoted.strip_prefix(quotes) is some(rest) { return enclosing(:docstring, rest, quotes) }
+    if quoted.strip_prefix(quotes) is some(rest) {
+      return enclosing(:docstring, whole, rest, quotes)
+    }
   }
 
-  Frame { kind: :open, inside: file, has_plain_quote: quoted.text.get(0) is some('"' | '\'') }
+  has_plain_quote = quoted.text.get(0) is some('"' | '\'')
+  Frame { kind: :open, whole: file, inside: file, has_plain_quote }
 }
 
-fn enclosing(kind: Kind, after_opening: Fragment, closing: Str) -> Frame {
+fn enclosing(kind: Kind, whole: Fragment, after_opening: Fragment, closing: Str) -> Frame {
   inside = after_opening.strip_suffix(closing)
-  Frame { kind, inside: inside else after_opening, closing, is_closed: inside is not none }
+  Frame { kind, whole, inside: inside else after_opening, closing, is_closed: inside is not none }
 }
 
 pub fn without_byte_order_mark(raw: Str) -> Fragment {

@@ -21,8 +21,6 @@ pub fn Row.is_blank(self) -> Bool { @text.is_empty() }
 
 pub fn Row.blank(lead: Str) -> Row { Row { lead: lead.trim_end(), text: "" } }
 
-const opening_marks = ascii_set("/*! \t")
-
 pub type Page {
   pub readonly lines: List<Fragment>,  // As they're written, without their line ends.
   pub readonly rows: List<Row>,
@@ -30,6 +28,7 @@ pub type Page {
   pub readonly margin: Text,  // The lead of a line that isn't indented.
   gutter: Text,               // The margin without its white space.
   frame: frame.Kind,
+  top_ruler: Int?,    // The line that new text goes below, if the comment has none.
   opening: Text,      // What stands before the first line's text.
   closing: Text,      // The closing delimiter, unless it has a row of its own.
   indentation: Text,  // That of the comment itself.
@@ -71,6 +70,7 @@ pub fn Page.new(raw: Str, comment: Comment, indentation: Str) -> Page {
     gutter: margin.trim(),
     margin,
     frame: comment.frame.kind,
+    top_ruler: comment.vacancy?.below,
     opening,
     closing,
     indentation: outer,
@@ -128,13 +128,8 @@ fn least_indented(comment: Comment, lines: [Fragment]) -> (Str, Indent)? {
 fn marker_of(comment: Comment, lines: [Fragment]) -> Text {
   require lines.size == comment.lines.size > 0
 
-  first = comment.lines[0]
-  if not first.is_blank() { return lines[0].cut_at(first.margin).0.text.trim_start() }
-  marked = lines.first_where(line => not line.is_blank())?.text.trim() else return ""
-
-  // That may be a ruler's line, and a marker may be made of dashes too.
-  marker = marked.trim_end_chars(decoration.ruler_marks).trim()
-  "{if marker.is_empty() { marked.trim_end_chars("=") } else { marker }} "
+  vacancy = comment.vacancy else return lines[0].cut_at(comment.lines[0].margin).0.text.trim_start()
+  if vacancy.marker.is_empty() { "" } else { "{vacancy.marker} " }
 }
 
 // Whether a line is blank, and isn't a delimiter or a ruler.
@@ -145,11 +140,11 @@ pub fn Page.is_spacer(self, index: Int) -> Bool {
 
 // The rows of a comment that had no text, once it has some. That goes below any opening ruler.
 pub fn Page.filled(self, text: [Row]) -> List<Row> {
-  ruler = @lines.find_where(line => {
-    decoration.is_ruler(line.text.trim().trim_prefix(@gutter).trim_start_chars(opening_marks))
-  })
+  if @top_ruler is some(at) {
+    above = @rows.first_items(at + 1)
+    return above + text + @rows[above.size..]
+  }
 
-  if ruler is some(at) { return @rows[..at + 1] + text + @rows[at + 1..] }
   (if @frame is :open { copy text } else { @rows[..1] + text }) + @rows[1..]
 }
 
