@@ -48,7 +48,7 @@ pub fn parse(raw: Str) -> Doc {
 pub fn parse_as(raw: Str, convention: Convention) -> Doc {
   claim terminates
 
-  parser.parse_as(raw, convention)
+  parser.parse(raw, convention)
 }
 
 // Compares a Doc's parameters with the real ones, which are given in the signature's order. Names

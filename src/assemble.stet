@@ -2,23 +2,19 @@
 
 import ./code { CodeMap }
 import ./comment { Comment, find_line }
-import ./doc { Convention, Doc, Failure, Output, Parameter, ParameterKind, Unknown }
+import ./doc { Doc, Failure, Output, Parameter, ParameterKind, Unknown }
 import ./entry { Entry }
 import ./examples
 import ./fragment { Fragment }
+import ./reading { Reading }
 import ./references
 import ./source { span_with_parts }
 import ./syntax
 
-pub fn assemble(
-  comment: Comment,
-  code_map: CodeMap,
-  convention: Convention?,
-  entries: [Entry],
-) -> Doc {
-  proved require code_map.fits(comment)
-  proved require every item in entries { comment.holds(item.content) }
+pub fn assemble(comment: Comment, reading: Reading) -> Doc {
+  proved require reading.fits(comment)
 
+  Reading { code_map, convention, entries } = reading
   var built = Doc { convention }
   summary_at = entries.find_where(item => item.role is :summary and not item.content.is_empty())
     else entries.find_where(item => item.role is :prose and not item.content.is_empty())

@@ -10,12 +10,12 @@ import ./markers
 import ./sections
 import ./tags { Tag }
 
-pub data Reading { convention: Convention?, entries: List<Entry> }
+pub data Candidate { convention: Convention?, entries: List<Entry> }
 
 // A tie goes to the first, whose markers are the least likely to be written by accident.
 const preference: [Convention; 3] = [:tags, :fields, :sections]
 
-pub fn read_as(comment: Comment, code_map: CodeMap, convention: Convention) -> Reading {
+pub fn read_as(comment: Comment, code_map: CodeMap, convention: Convention) -> Candidate {
   from comment
   proved require code_map.fits(comment)
   claim every item in result.entries { comment.holds(item.content) }
@@ -27,31 +27,31 @@ pub fn read_as(comment: Comment, code_map: CodeMap, convention: Convention) -> R
   }
 
   is_plain_prose = entries.all(item => item.label.is_empty())
-  Reading { convention: if is_plain_prose { none } else { convention }, entries }
+  Candidate { convention: if is_plain_prose { none } else { convention }, entries }
 }
 
-pub fn best_reading(comment: Comment, code_map: CodeMap) -> Reading {
+pub fn best_candidate(comment: Comment, code_map: CodeMap) -> Candidate {
   from comment
   proved require code_map.fits(comment)
   claim every item in result.entries { comment.holds(item.content) }
 
-  var readings = preference.map(convention => read_as(comment, code_map, convention))
+  var candidates = preference.map(convention => read_as(comment, code_map, convention))
   var is_example = List.filled(comment.lines.size, false)
-  for reading in readings {
-    for example in examples_in(reading.entries) {
+  for candidate in candidates {
+    for example in examples_in(candidate.entries) {
       for index in comment.line_at(example.start)..=comment.line_at(example.end()) {
         if comment.lines[index].start >= example.start { is_example[index] = true }
       }
     }
   }
 
-  best = readings.find_max_by(reading => evidence(comment, reading.entries, is_example))
+  best = candidates.find_max_by(candidate => evidence(comment, candidate.entries, is_example))
     else panic("there are conventions")
 
-  readings.swap_remove(best)
+  candidates.swap_remove(best)
 }
 
-// A reading that has found parameters is trusted to know where its examples end.
+// A candidate that has found parameters is trusted to know where its examples end.
 fn examples_in(entries: [Entry]) -> List<Fragment> {
   has_parameters = entries.any(item => item.role is :parameter | :keyword)
   entries.filter_map(item => {

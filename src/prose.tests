@@ -1,10 +1,11 @@
-import ./detect
+import ./reading { Reading }
 
 fn prose_in(raw: Str) -> Text {
   comment = Comment(raw)
-  code_map = code.find(comment)
-  entries = detect.best_reading(comment, code_map).entries
-  find(comment, code_map, entries).map(stretch => copy stretch.text.trim()).join("|")
+  reading = Reading(comment)
+  find(comment, reading.code_map, reading.entries)
+    .map(stretch => copy stretch.text.trim())
+    .join("|")
 }
 
 test "parameters' names, types, defaults and targets aren't prose" {

@@ -3,10 +3,9 @@
 
 import json { Json }
 import ./additions
+import ./assemble { assemble }
 import ./audit { Allowance }
-import ./code
 import ./comment { Comment }
-import ./detect
 import ./doc { Doc }
 import ./edits { Edit }
 import ./entry { Entry }
@@ -18,6 +17,7 @@ import ./ordering
 import ./outline { Block }
 import ./page { Page, Row }
 import ./parser { parse }
+import ./reading { Reading }
 import ./refusal { Refusal }
 import ./removal
 import ./renaming { Rename, Spellings }
@@ -52,19 +52,18 @@ pub fn repair(
   claim if succeeds { edits.make(raw, result.edits, result.text) }
 
   real = signature.read(names)
-  doc = parse(raw)
-  if fits(doc, real) { return Repair { text: raw } }
-
   comment = Comment(raw)
+  reading = Reading(comment)
+  doc = assemble(comment, reading)
+  if fits(doc, real) { return Repair { text: raw } }
   if comment.frame.reads_past_comment() { fail :outside_comment }
-  code_map = code.find(comment)
-  reading = detect.best_reading(comment, code_map)
+
   page = Page(raw, comment, indentation)
 
   report = signature.check(doc, real)
   spellings = renaming.resolve(renames, doc, real, report)
   named = renaming.of_names(spellings, reading.entries)
-  mentioned = renaming.of_mentions(spellings, real, comment, code_map, reading.entries)
+  mentioned = renaming.of_mentions(spellings, real, comment, reading.code_map, reading.entries)
   reworded_errors = renaming.reworded_errors(mentioned, reading.entries)
   renamed = renaming.in_doc(spellings, mentioned, reworded_errors, comment, doc)
   if not spellings.is_empty() {
@@ -74,7 +73,7 @@ pub fn repair(
 
   rows = renaming.in_rows((named + mentioned).sorted_by(it => it.start), comment, page.rows)
   sections = if reading.convention == :sections {
-    headings.find_sections(comment, code_map)
+    headings.find_sections(comment, reading.code_map)
   } else {
     []
   }
