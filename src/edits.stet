@@ -17,6 +17,25 @@ pub data NewLine { text: Text, origin: Int?, is_fixed: Bool }
 // The offsets are in the raw comment.
 pub data Change { start: Int, end: Int, replacement: Text }
 
+// A part of a line, with the changes that are within it. They're in order.
+pub fn in_fragment(changes: [Change], part: Fragment) -> Text {
+  var text = "", rest = part
+  for change in within(changes, part) {
+    text.add(rest.cut_at(change.start).0.text)
+    text.add(change.replacement)
+    rest = rest.cut_at(change.end).1
+  }
+
+  text + rest.text
+}
+
+pub fn within(changes: [Change], part: Fragment) -> [Change] {
+  from changes
+
+  later = changes[changes.partition_point(it => it.start < part.start)..]
+  later[..later.partition_point(it => it.end <= part.end())]
+}
+
 // `old_lines` leave out their line ends.
 pub fn compare_lines(old_lines: [Fragment], new_lines: [NewLine], line_end: Str) -> List<Change> {
   require not old_lines.is_empty()

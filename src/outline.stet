@@ -5,7 +5,8 @@ import ./entry { Entry, Role }
 import ./fragment { Fragment }
 import ./headings { Form, Section }
 import ./page { Row }
-import ./renaming { Spellings }
+import ./reading { Reading }
+import ./renaming { Renaming, Spellings, in_rows }
 import ./source { Excerpt }
 
 // A `marker` is any other tag or field, and `text` is whatever stands between the other blocks.
@@ -35,8 +36,23 @@ pub fn Block.is_entry(self) -> Bool { @kind is :parameter and not @is_removed }
 
 pub fn Block.is_blank(self) -> Bool { @rows.all(row => row.is_blank()) }
 
+// `rows` are the comment's own, and the blocks have them as they are after the renaming.
+pub fn cut(comment: Comment, reading: Reading, renaming: Renaming, rows: [Row]) -> List<Block> {
+  require rows.size == comment.lines.size
+  proved require reading.fits(comment)
+
+  sections = if reading.convention == :sections {
+    headings.find_sections(comment, reading.code_map)
+  } else {
+    []
+  }
+
+  renamed = in_rows(renaming.changes(), comment, rows)
+  blocks_of(comment, reading.entries, sections, renaming.spellings, renamed)
+}
+
 // `sections` is empty unless the entries were read from sections.
-pub fn cut(
+fn blocks_of(
   comment: Comment,
   entries: [Entry],
   sections: [Section],

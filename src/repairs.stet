@@ -4,13 +4,12 @@
 import json { Json }
 import ./additions
 import ./assemble { assemble }
-import ./audit { Allowance }
+import ./audit
 import ./comment { Comment }
 import ./doc { Doc }
 import ./edits { Edit }
-import ./entry { Entry }
+import ./expected { Expected }
 import ./frame { Frame }
-import ./headings
 import ./layout { Spacing }
 import ./lists { Dialect }
 import ./ordering
@@ -20,7 +19,7 @@ import ./parser { parse }
 import ./reading { Reading }
 import ./refusal { Refusal }
 import ./removal
-import ./renaming { Rename, Spellings }
+import ./renaming { Rename, Renaming, in_rows }
 import ./signature { Real }
 import ./source { Excerpt }
 
@@ -61,30 +60,20 @@ pub fn repair(
   page = Page(raw, comment, indentation)
 
   report = signature.check(doc, real)
-  spellings = renaming.resolve(renames, doc, real, report)
-  named = renaming.of_names(spellings, reading.entries)
-  mentioned = renaming.of_mentions(spellings, real, comment, reading.code_map, reading.entries)
-  reworded_errors = renaming.reworded_errors(mentioned, reading.entries)
-  renamed = renaming.in_doc(spellings, mentioned, reworded_errors, comment, doc)
-  if not spellings.is_empty() {
-    with_names = rewrite(raw, comment, page, renaming.in_rows(named, comment, page.rows))
-    if names_in(parse(with_names.text)) != names_in(renamed) { fail :unwritable_name }
+  missing = Set.of(report.missing)
+  renaming = Renaming(renames, real, comment, reading, doc, report)
+  var expected = Expected(doc, comment, reading.entries, renaming, missing)
+  if not renaming.spellings.is_empty() {
+    with_names = rewrite(raw, comment, page, in_rows(renaming.to_names, comment, page.rows))
+    if names_in(parse(with_names.text)) != names_in(expected.doc) { fail :unwritable_name }
   }
 
-  rows = renaming.in_rows((named + mentioned).sorted_by(it => it.start), comment, page.rows)
-  sections = if reading.convention == :sections {
-    headings.find_sections(comment, reading.code_map)
-  } else {
-    []
-  }
-
-  var blocks = outline.cut(comment, reading.entries, sections, spellings, rows)
-  left = signature.check(renamed, real)
+  var blocks = outline.cut(comment, reading, renaming, page.rows)
+  left = signature.check(expected.doc, real)
   unwanted = if takes_any_keyword(real) { left.repeated } else { left.repeated + left.stale }
-  removed = removal.remove(edit blocks, unwanted)
+  expected.allowance.removed = removal.remove(edit blocks, unwanted)
   ranks = ordering.ranks_of(real)
   blocks = ordering.reorder(blocks, ranks)
-  missing = Set.of(report.missing)
   if names.any(
     name => missing.has(signature.read_one(name).name) and not comment.frame.can_hold(name)
   ) {
@@ -93,11 +82,6 @@ pub fn repair(
 
   wanted = additions.plan(blocks, names, left.missing, ranks)
   blocks = additions.add_below(blocks, wanted.below)
-  allowance = Allowance {
-    ..allowance_for(reading.entries, spellings, missing),
-    removed,
-    reworded_errors,
-  }
 
   // The plainest layout comes first, and nearly always passes.
   var tried = Set<Text>()
@@ -114,8 +98,8 @@ pub fn repair(
 
         if not tried.add(made.text) or Frame(made.text).reads_past_comment() { continue }
         after = parse(made.text)
-        if fits(after, real) and audit.loses_nothing(renamed, after, allowance) {
-          return Repair { ..made, removed }
+        if fits(after, real) and audit.loses_nothing(expected.doc, after, expected.allowance) {
+          return Repair { ..made, removed: expected.allowance.removed }
         }
       }
     }
@@ -149,23 +133,6 @@ fn rewrite(raw: Str, comment: Comment, page: Page, rows: [Row]) -> Repair {
   changes = edits.compare_lines(page.lines, page.write(rows), page.line_end)
   (text, made) = edits.apply(raw, comment, changes)
   Repair { text, edits: made }
-}
-
-// A separate type that's in `unknown` is renamed too, and goes to its parameter once that's there.
-fn allowance_for(entries: [Entry], spellings: Spellings, missing: Set<Text>) -> Allowance {
-  var allowance = Allowance {}
-  for item in entries {
-    if item.role is not :parameter_type { continue }
-    for name in item.names {
-      is_missing = missing.has(name.bare.text)
-      if is_missing { allowance.newly_typed.add(name.bare.text) }
-      if is_missing or spellings.has(name.bare.text) {
-        allowance.changed_types.add(item.whole.start)
-      }
-    }
-  }
-
-  allowance
 }
 
 fn names_in(doc: Doc) -> List<Text> { doc.parameters.map(parameter => parameter.name.text) }
