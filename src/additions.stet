@@ -1,14 +1,39 @@
 // The last step of a repair, which adds an entry for each missing name.
 
+import ./lists { Dialect }
 import ./outline { Block }
+import ./page { Page }
 import ./signature
 import ./styles { Style }
 
 // The missing names, as the caller wrote them. Those in `below` go under the entry with that
 // `leader` and the entries that follow it.
-pub data Additions { first: List<Text> = [], below: Map<Int, List<Text>> = Map() }
+data Additions { first: List<Text> = [], below: Map<Int, List<Text>> = Map() }
 
-pub fn plan(blocks: [Block], names: [Text], missing: [Text], ranks: Map<Text, Int>) -> Additions {
+// The ways to add the missing names, from the best. They only differ in the names that go first.
+pub fn drafts(
+  take blocks: List<Block>,
+  page: Page,
+  names: [Text],
+  missing: [Text],
+  ranks: Map<Text, Int>,
+  dialect: Dialect,
+) -> List<List<Block>> {
+  Additions { first, below } = plan(blocks, names, missing, ranks)
+  blocks = add_below(blocks, below)
+  var all = List<List<Block>>()
+  if lists.fill_heading(blocks, first) is some(filled) { all.push(filled) }
+  if first.is_empty() or blocks.any(block => block.kind is :parameter) {
+    all.push(add_first(blocks, first))
+  } else {
+    rows = lists.start(blocks, page, first, dialect)
+    all.push([Block { kind: :text, line: 0, end: page.rows.size, rows }])
+  }
+
+  all
+}
+
+fn plan(blocks: [Block], names: [Text], missing: [Text], ranks: Map<Text, Int>) -> Additions {
   var leaders = Map<Text, Int>()
   for block in blocks {
     leader = block.leader else continue
@@ -32,7 +57,7 @@ pub fn plan(blocks: [Block], names: [Text], missing: [Text], ranks: Map<Text, In
 }
 
 // Adds the names that go below another entry.
-pub fn add_below(blocks: [Block], below: Map<Int, List<Text>>) -> List<Block> {
+fn add_below(blocks: [Block], below: Map<Int, List<Text>>) -> List<Block> {
   var last_places = Map<Int, Int>()
   for at, block in blocks { last_places[block.leader else continue] = at }
 
@@ -52,7 +77,7 @@ pub fn add_below(blocks: [Block], below: Map<Int, List<Text>>) -> List<Block> {
 }
 
 // Adds names above the first entry. If its section has lost them all, they take the first's place.
-pub fn add_first(take blocks: List<Block>, names: [Text]) -> List<Block> {
+fn add_first(take blocks: List<Block>, names: [Text]) -> List<Block> {
   if names.is_empty() { return blocks }
   first = blocks.find_where(block => block.kind is :parameter) else return blocks
   at = blocks.find_where(block => block.is_entry() and block.section == blocks[first].section)

@@ -1,11 +1,12 @@
 // Puts a comment's blocks together again.
 
 import ./outline { Block }
-import ./page { Row }
+import ./page { Page, Row }
+import ./removal
 
 // Which blocks get a blank line above them, if the line above is no longer the one that they had.
 // Without it, text may run on from its new neighbor.
-pub type Spacing = nowhere | above_text | everywhere
+type Spacing = nowhere | above_text | everywhere
 
 table is_spaced(spacing: Spacing, is_text: Bool) -> Bool {
   :nowhere    | _     => false
@@ -13,8 +14,26 @@ table is_spaced(spacing: Spacing, is_text: Bool) -> Bool {
   _           | _     => true
 }
 
+// Offers each way to lay out each draft, until `accept` has an answer. The plainest way comes
+// first, and is nearly always taken.
+pub inline fn first_accepted<T: Owned>(
+  drafts: [List<Block>],
+  page: Page,
+  accept: fn([Row]) -> T?,
+) -> T? {
+  for draft in drafts {
+    emptied = removal.emptied_lines(draft, page)
+    for spacing in Spacing.all {
+      rows = join(draft, emptied, spacing)
+      return accept(rows) else accept(below_opening(rows)) else continue
+    }
+  }
+
+  none
+}
+
 // This leaves out the blocks that were removed, and the rows of `dropped_lines`.
-pub fn join(blocks: [Block], dropped_lines: Set<Int>, spacing: Spacing) -> List<Row> {
+fn join(blocks: [Block], dropped_lines: Set<Int>, spacing: Spacing) -> List<Row> {
   var rows = List<Row>(), above: Row? = none, is_under_heading = false
   for block in blocks {
     if block.is_removed { continue }
@@ -62,6 +81,6 @@ fn is_seam(above: Row, below: Row) -> Bool {
 
 // Moves the text off the opening line. There it doesn't count toward the margin, which is then lost
 // with the last of the other lines that stood at it.
-pub fn below_opening(rows: [Row]) -> List<Row> {
+fn below_opening(rows: [Row]) -> List<Row> {
   if rows.first()?.is_blank() == false { [Row.blank("")] + rows } else { copy rows }
 }

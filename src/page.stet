@@ -28,7 +28,7 @@ pub type Page {
   pub readonly margin: Text,  // The lead of a line that isn't indented.
   gutter: Text,               // The margin without its white space.
   frame: frame.Kind,
-  top_ruler: Int?,    // The line that new text goes below, if the comment has none.
+  top_ruler: Size?,   // The line that new text goes below, if the comment has none.
   opening: Text,      // What stands before the first line's text.
   closing: Text,      // The closing delimiter, unless it has a row of its own.
   indentation: Text,  // That of the comment itself.

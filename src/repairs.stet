@@ -10,7 +10,7 @@ import ./doc { Doc }
 import ./edits { Edit }
 import ./expected { Expected }
 import ./frame { Frame }
-import ./layout { Spacing }
+import ./layout
 import ./lists { Dialect }
 import ./ordering
 import ./outline { Block }
@@ -20,7 +20,7 @@ import ./reading { Reading }
 import ./refusal { Refusal }
 import ./removal
 import ./renaming { Rename, Renaming, in_rows }
-import ./signature { Real }
+import ./signature { Real, Report }
 import ./source { Excerpt }
 
 // `edits` make `text` from the original. They and `removed` are in the original's order.
@@ -50,6 +50,10 @@ pub fn repair(
   claim if succeeds { fits(parse(result.text), signature.read(names)) }
   claim if succeeds { edits.make(raw, result.edits, result.text) }
 
+  // A caller's proof can only use the first two claims if it knows that their calls return.
+  claim parse(raw) returns _ and fits(parse(raw), signature.read(names)) returns _
+  claim if succeeds { parse(result.text) returns _ }
+
   real = signature.read(names)
   comment = Comment(raw)
   reading = Reading(comment)
@@ -58,73 +62,79 @@ pub fn repair(
   if comment.frame.reads_past_comment() { fail :outside_comment }
 
   page = Page(raw, comment, indentation)
-
   report = signature.check(doc, real)
   missing = Set.of(report.missing)
+
+  // 1. Rename.
   renaming = Renaming(renames, real, comment, reading, doc, report)
   var expected = Expected(doc, comment, reading.entries, renaming, missing)
-  if not renaming.spellings.is_empty() {
-    with_names = rewrite(raw, comment, page, in_rows(renaming.to_names, comment, page.rows))
-    if names_in(parse(with_names.text)) != names_in(expected.doc) { fail :unwritable_name }
-  }
-
+  if not reads_back(raw, comment, page, renaming, expected.doc) { fail :unwritable_name }
   var blocks = outline.cut(comment, reading, renaming, page.rows)
+
+  // 2. Remove.
   left = signature.check(expected.doc, real)
-  unwanted = if takes_any_keyword(real) { left.repeated } else { left.repeated + left.stale }
-  expected.allowance.removed = removal.remove(edit blocks, unwanted)
+  expected.allowance.removed = removal.remove(edit blocks, unwanted(left, real))
+
+  // 3. Reorder.
   ranks = ordering.ranks_of(real)
   blocks = ordering.reorder(blocks, ranks)
-  if names.any(
-    name => missing.has(signature.read_one(name).name) and not comment.frame.can_hold(name)
-  ) {
-    fail :unwritable_name
-  }
 
-  wanted = additions.plan(blocks, names, left.missing, ranks)
-  blocks = additions.add_below(blocks, wanted.below)
+  // 4. Add.
+  if not can_hold_missing(comment.frame, names, missing) { fail :unwritable_name }
+  drafts = additions.drafts(blocks, page, names, left.missing, ranks, dialect)
 
-  // The plainest layout comes first, and nearly always passes.
-  var tried = Set<Text>()
-  for draft in drafts(blocks, page, wanted.first, dialect) {
-    emptied = removal.emptied_lines(draft, page)
-    for spacing in Spacing.all {
-      joined = layout.join(draft, emptied, spacing)
-      for is_lowered in [false, true] {
-        made = if is_lowered {
-          rewrite(raw, comment, page, layout.below_opening(joined))
-        } else {
-          rewrite(raw, comment, page, joined)
-        }
-
-        if not tried.add(made.text) or Frame(made.text).reads_past_comment() { continue }
-        after = parse(made.text)
-        if fits(after, real) and audit.loses_nothing(expected.doc, after, expected.allowance) {
-          return Repair { ..made, removed: expected.allowance.removed }
-        }
-      }
-    }
-  }
-
-  fail :breaks_rule
+  first_sound(raw, comment, page, drafts, real, expected) else fail :breaks_rule
 }
 
-// The ways to add the names that go first, from the best.
-fn drafts(
-  take blocks: List<Block>,
+// Whether the entries are read with their new names, before anything else has changed.
+fn reads_back(raw: Str, comment: Comment, page: Page, renaming: Renaming, renamed: Doc) -> Bool {
+  require page.rows.size == comment.lines.size
+
+  if renaming.spellings.is_empty() { return true }
+  made = rewrite(raw, comment, page, in_rows(renaming.to_names, comment, page.rows))
+  names_in(parse(made.text)) == names_in(renamed)
+}
+
+fn names_in(doc: Doc) -> List<Text> { doc.parameters.map(parameter => parameter.name.text) }
+
+fn unwanted(report: Report, real: [Real]) -> List<Excerpt> {
+  if takes_any_keyword(real) { report.repeated } else { report.repeated + report.stale }
+}
+
+// `names` are as the caller wrote them, and those in `missing` have no marks.
+fn can_hold_missing(frame: Frame, names: [Text], missing: Set<Text>) -> Bool {
+  names.all(name => frame.can_hold(name) or not missing.has(signature.read_one(name).name))
+}
+
+// The first layout of the drafts whose text passes the checks.
+fn first_sound(
+  raw: Str,
+  comment: Comment,
   page: Page,
-  first: [Text],
-  dialect: Dialect,
-) -> List<List<Block>> {
-  var all = List<List<Block>>()
-  if lists.fill_heading(blocks, first) is some(filled) { all.push(filled) }
-  if first.is_empty() or blocks.any(block => block.kind is :parameter) {
-    all.push(additions.add_first(blocks, first))
-  } else {
-    rows = lists.start(blocks, page, first, dialect)
-    all.push([Block { kind: :text, line: 0, end: page.rows.size, rows }])
+  drafts: [List<Block>],
+  real: [Real],
+  expected: Expected,
+) -> Repair? {
+  claim if result is some(made) { parse(made.text) returns _ }
+  claim if result is some(made) {
+    fits(parse(made.text), real) and edits.make(raw, made.edits, made.text)
   }
 
-  all
+  var tried = Set<Text>()
+  layout.first_accepted(drafts, page, rows => {
+    made = rewrite(raw, comment, page, rows)
+    if not tried.add(made.text) or not is_sound(made.text, real, expected) { return none }
+    Repair { ..made, removed: expected.allowance.removed }
+  })
+}
+
+fn is_sound(text: Str, real: [Real], expected: Expected) -> Bool {
+  claim if result { parse(text) returns _ }
+  claim if result { fits(parse(text), real) }
+
+  if Frame(text).reads_past_comment() { return false }
+  after = parse(text)
+  fits(after, real) and audit.loses_nothing(expected.doc, after, expected.allowance)
 }
 
 fn rewrite(raw: Str, comment: Comment, page: Page, rows: [Row]) -> Repair {
@@ -134,8 +144,6 @@ fn rewrite(raw: Str, comment: Comment, page: Page, rows: [Row]) -> Repair {
   (text, made) = edits.apply(raw, comment, changes)
   Repair { text, edits: made }
 }
-
-fn names_in(doc: Doc) -> List<Text> { doc.parameters.map(parameter => parameter.name.text) }
 
 // A repaired comment is left as it is. Nothing calls this, as it's only here to be proved.
 pub fn a_second_repair_changes_nothing(

@@ -40,7 +40,7 @@ fn ends_in_heading(texts: [Fragment]) -> Bool {
 // How text is put into a comment that has none.
 pub data Vacancy {
   marker: Text,  // That of a line comment, without any ruler. It's empty for any other.
-  below: Int?,   // The index of the ruler that the text goes below.
+  below: Size?,  // The index of the ruler that the text goes below.
 }
 
 // This takes the lines as they're written, and not as `without_rulers` saw them. A ruler only
