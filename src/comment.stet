@@ -28,7 +28,6 @@ pub type Comment {
   pub readonly frame: Frame,
   pub readonly lines: List<Line>,
   pub readonly first_indent: Indent,  // That of the first line with text.
-  pub readonly vacancy: Vacancy?,     // This is none if it has text.
 }
   claim @raw_line_starts.first() == 0
   claim @lines.last()?.end == @text.size
@@ -75,17 +74,13 @@ pub fn Comment.new(raw: Str) -> Comment {
   }
 
   raw_lines = Fragment { text: raw, start: 0 }.lines()
-  first = lines.first_where(line => not line.is_blank())
-  first_indent = first?.indent else 0
-  vacancy = if first is none { some(Vacancy(frame)) } else { none }
-  Comment {
-    text,
-    raw_line_starts: raw_lines.map(line => line.start),
-    frame,
-    lines,
-    first_indent,
-    vacancy,
-  }
+  first_indent = lines.first_where(line => not line.is_blank())?.indent else 0
+  Comment { text, raw_line_starts: raw_lines.map(line => line.start), frame, lines, first_indent }
+}
+
+// This is none if the comment has text.
+pub fn Comment.vacancy(self) -> Vacancy? {
+  if @lines.all(line => line.is_blank()) { Vacancy(@frame) } else { none }
 }
 
 pub fn Comment.between(self, start: Int, end: Int) -> Fragment {

@@ -5,6 +5,7 @@ import ./decoration { Indent }
 import ./edits { NewLine }
 import ./fragment { Fragment }
 import ./frame
+import ./rulers { Vacancy }
 import ./syntax { blanks }
 
 // A line without the comment's delimiters. `lead` is its gutter and indentation, and `origin` is
@@ -53,7 +54,8 @@ pub fn Page.new(raw: Str, comment: Comment, indentation: Str) -> Page {
   // A raw comment often begins at its delimiter, so a first line at the left edge shows nothing.
   is_shown = lines[0].start > raw_lines[0].start or not leading_blanks(opening).is_empty()
   outer = leading_blanks(if is_shown { opening } else { indentation })
-  margin = margin_of(comment, lines, outer)
+  vacancy = comment.vacancy()
+  margin = margin_of(comment, lines, vacancy, outer)
   (_, past_margin) = lines[0].cut_at(comment.lines[0].margin)
   rows[0].lead = margin + past_margin.cut_at(comment.lines[0].start).0.text
 
@@ -70,7 +72,7 @@ pub fn Page.new(raw: Str, comment: Comment, indentation: Str) -> Page {
     gutter: margin.trim(),
     margin,
     frame: comment.frame.kind,
-    top_ruler: comment.vacancy?.below,
+    top_ruler: vacancy?.below,
     opening,
     closing,
     indentation: outer,
@@ -90,7 +92,7 @@ fn line_end_of(raw: Str) -> Text {
 
 fn leading_blanks(text: Str) -> Str { text[..text.bytes.skip(0, blanks)] }
 
-fn margin_of(comment: Comment, lines: [Fragment], outer: Str) -> Text {
+fn margin_of(comment: Comment, lines: [Fragment], vacancy: Vacancy?, outer: Str) -> Text {
   require lines.size == comment.lines.size > 0
 
   // A later line with no text may still have a gutter or the closing delimiter.
@@ -104,7 +106,7 @@ fn margin_of(comment: Comment, lines: [Fragment], outer: Str) -> Text {
   match comment.frame.kind {
     :block => "{shown else "{outer} "}* "
     :docstring => shown else outer
-    :open => "{shown else outer}{marker_of(comment, lines)}"
+    :open => "{shown else outer}{marker_of(comment, lines, vacancy)}"
   }
 }
 
@@ -125,11 +127,11 @@ fn least_indented(comment: Comment, lines: [Fragment]) -> (Str, Indent)? {
 }
 
 // A line comment's marker with the space after it, or nothing for bare text.
-fn marker_of(comment: Comment, lines: [Fragment]) -> Text {
+fn marker_of(comment: Comment, lines: [Fragment], vacancy: Vacancy?) -> Text {
   require lines.size == comment.lines.size > 0
 
-  vacancy = comment.vacancy else return lines[0].cut_at(comment.lines[0].margin).0.text.trim_start()
-  if vacancy.marker.is_empty() { "" } else { "{vacancy.marker} " }
+  marker = vacancy?.marker else return lines[0].cut_at(comment.lines[0].margin).0.text.trim_start()
+  if marker.is_empty() { "" } else { "{marker} " }
 }
 
 // Whether a line is blank, and isn't a delimiter or a ruler.
