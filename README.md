@@ -238,6 +238,6 @@ So are a repair's four steps, its layout, that its edits touch no other lines, a
 | A rename changes only the old name, and no default or code, nor any type but a mention that passes for an error's. One that's ignored makes no difference | Jumbles with mentions | repair_any_comment.tests |
 | Nothing is written outside the comment's delimiters | Blocks and docstrings with code or another comment after them | repair_delimiters.tests |
 | The details below a parameter's tag stay in place | Each kind of paragraph and marked code, between tags that move or go | details.tests |
-| Rulers stay in place, and change nothing that's read | Rulers in ten frames, in six dialects | rulers.tests |
+| Rulers stay in place, and change nothing that's read | Rulers in ten decorations, in six dialects | rulers.tests |
 
 That large and hostile comments don't stall it is only tested too. Each of the one-megabyte comments in test/ was measured at under half a second to parse and check, and up to about four seconds to repair. Such a comment can take some 300 MB of memory to parse, and 600 MB to repair.

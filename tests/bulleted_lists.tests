@@ -2,7 +2,8 @@
 
 import doccomment { check, parse }
 import random
-import ./dialects { Decoration, pick }
+import ./decorations { Decoration }
+import ./dialects { pick }
 import ./helpers { parameters, unknown }
 import ./repairing { outcome }
 
@@ -44,7 +45,7 @@ test "the parameters are just the bullets, and any other paragraph stays" (seed:
     }
   }
 
-  style = Decoration.all[rng.below(Decoration.all.size)]
+  style = Decoration.draw(edit rng)
   raw = style.around(template.replace("%", "p"))
   expect parameters(parse(raw)) == ["p0||", "p1||", "p2||"] and unknown(parse(raw)) == notes
   expect outcome(raw, "p2 p1 p0")

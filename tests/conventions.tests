@@ -2,7 +2,8 @@
 
 import doccomment { Excerpt, parse }
 import random
-import ./dialects { Decoration, Dialect, pick, write_parameter }
+import ./decorations { Decoration }
+import ./dialects { Dialect, pick, write_parameter }
 import ./helpers { code, errors, parameters, results, unknown }
 
 // Several of these are also the names of headings or tags.
@@ -48,7 +49,7 @@ test "the same documentation reads the same in every convention" (items: List<Do
       .join("\n")
 
     text = "Adds.\n\n{heading}{listed}\n\n{dialect.ending}\n```\n{example}\n```"
-    for style in Decoration.all {
+    for style in Decoration.all_for(:usual) {
       doc = parse(style.around(text))
       expect parameters(doc) == items.map(item => {
         "{item.name.written}|{item.type_name?.written else ""}|{item.words.written}"
@@ -205,7 +206,7 @@ test "each parameter's type, optionality and default come back as they were mean
   var rng = random.new(seed)
   for _ in 0..40 {
     items = draw_parameters(edit rng)
-    style = Decoration.all[rng.below(Decoration.all.size)]
+    style = Decoration.draw(edit rng)
     for dialect in Dialect.all {
       listed = write_parameters(edit rng, dialect, items)
       expect_declared(style.around("Adds.\n\n{listed}"), items)
@@ -272,7 +273,7 @@ test "no opening line, decoration or depth in the source changes the parameters"
     each("Adds.", "Get URL:", "TODO:", "Note:\n  Slow.", "Returns:\nIt.", "Example:\n>>> f()")
   for dialect in Dialect.all {
     text = "{opening}\n\n{dialect.heading}{write_parameter(dialect, "x", "int", "one")}"
-    for style in Decoration.all {
+    for style in Decoration.all_for(:usual) {
       for depth in ["", "    ", "\t\t"] {
         // The last line break shows where the margin is, as a closing delimiter would.
         raw = style.around("{text}\n").replace("\n", "\n{depth}")

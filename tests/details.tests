@@ -2,7 +2,8 @@
 
 import doccomment { parse }
 import random
-import ./dialects { Decoration, pick }
+import ./decorations { Decoration }
+import ./dialects { pick }
 import ./helpers { description, parameters, results }
 import ./repairing { outcome, repaired }
 
@@ -90,7 +91,7 @@ test "whichever parameters are moved or removed, the details between them stay" 
   var moved = real.reversed().map(name => listed[names.find(name) else panic("it's listed")])
   wanted = names.map(name => if real.has(name) { moved.pop() else panic("it stays") } else { "" })
 
-  style = Decoration.all[rng.below(Decoration.all.size)]
+  style = Decoration.draw(edit rng)
   written = style.around(write(listed, below))
   expect description(parse(written)) == below.filter(it => it != "").map(it => copy it.trim())
 

@@ -1,4 +1,4 @@
-// Writes documentation in every dialect and decoration, for tests to read back.
+// Writes documentation in every dialect, for tests to read back.
 
 import doccomment { Convention }
 import random
@@ -25,16 +25,5 @@ pub fn write_parameter(dialect: Dialect, name: Str, type_name: Str?, description
     :markdown => "* `{name}`{bracketed} - {words}"
   }
 }
-
-pub table Decoration | open: Str  | newline: Str | close: Str {
-  stars              | "/**\n * " | "\n * "      | "\n */"
-  windows            | "\t/** "   | "\r\n\t *  " | " */"
-  slashes            | "/// "     | "\n  /// "   | "\n"
-  hashes             | "# "       | "\n# "       | ""
-  quotes             | "'''"      | "\n    "     | "\n    '''"
-  bare               | ""         | "\n"         | ""
-}
-
-pub fn Decoration.around(self, text: Str) -> Text { @open + text.replace("\n", @newline) + @close }
 
 pub fn pick(edit rng: random.Rng, choices: [Text]) -> Text { choices[rng.below(choices.size)] }

@@ -1,6 +1,7 @@
 import doccomment { Convention, parse, parse_as }
 import random
-import ./dialects { Decoration, Dialect, write_parameter }
+import ./decorations { Decoration }
+import ./dialects { Dialect, write_parameter }
 import ./helpers { code, description, parameters, unknown }
 import ./jumbles { bare_jumble }
 
@@ -58,7 +59,7 @@ test "any jumble of markers stays in the code that holds it" (seed: u64) {
     for marking in Marking.all {
       if marking.delimiter is some(delimiter) and source.contains(delimiter) { continue }
       dialect = Dialect.all[rng.below(Dialect.all.size)]
-      style = Decoration.all[rng.below(Decoration.all.size)]
+      style = Decoration.draw(edit rng)
       block = "{marking.open}\n{indented(source, marking.indent)}{marking.close}"
       real = dialect.heading + write_parameter(dialect, "x", "int", "one")
       doc = parse(style.around("Adds.\n\n{block}\n\n{real}"))
@@ -102,7 +103,7 @@ test "code keeps its markers however it's opened and closed" (seed: u64) {
       // An `@example` runs to the next tag, so it would take in another convention's parameter.
       dialects = Dialect.all.filter(it => it.convention is :tags or lead_in != "@example ")
       dialect = dialects[rng.below(dialects.size)]
-      style = Decoration.all[rng.below(Decoration.all.size)]
+      style = Decoration.draw(edit rng)
       real = dialect.heading + write_parameter(dialect, "x", "int", "one")
       doc = parse(style.around("Adds.\n\n{lead_in}{open}\n{source}\n{close}\n\n{real}"))
       expect parameters(doc) == ["x|int|one"] and unknown(doc) == [] and code(doc).has(source)
@@ -242,7 +243,7 @@ const labels: List<Text> = [
 test "markers stay under an example's label, however it's spelled and wherever it stands" {
   label = labels[each(0..labels.size)].replace("#", each("example", "Examples"))
   example = "{label}\n{indented("f()\n\n{lookalikes}", "  ")}"
-  for style in Decoration.all {
+  for style in Decoration.all_for(:usual) {
     for above in ["", "Adds.\n\n"] {
       for convention in Convention.all {
         expect parameters(parse_as(style.around(above + example), convention)) == []

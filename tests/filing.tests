@@ -3,7 +3,8 @@
 
 import doccomment { Doc, Span, parse }
 import random
-import ./dialects { Decoration, Dialect, pick, write_parameter }
+import ./decorations { Decoration }
+import ./dialects { Dialect, pick, write_parameter }
 import ./helpers
 
 table Kind  | tag: Str  | field: Str | title: Str {
@@ -122,7 +123,7 @@ test "each entry comes back in its place, with its own words and its own span" (
   for _ in 0..10 {
     entries = draw_entries(edit rng)
     for dialect in Dialect.all {
-      style = Decoration.all[rng.below(Decoration.all.size)]
+      style = Decoration.draw(edit rng)
       raw = style.around(write_all(edit rng, dialect, entries))
       doc = parse(raw)
       expect doc.summary?.text == "Adds." and helpers.description(doc) == ["More."]

@@ -1,6 +1,7 @@
 // Makes comments by jumbling every convention's markers with words that each occur once.
 
 import random
+import ./decorations { Decoration }
 
 const heads: List<Text> = [
   "",
@@ -105,14 +106,6 @@ const tails: List<Text> = [
   "</pre>",
 ]
 
-// Each is an opening, a line break with its gutter, and a closing.
-const decorations: List<(Text, Text, Text)> = [
-  ("", "\n", ""),
-  ("/** ", "\r\n * ", " */"),
-  ("/// ", "\n/// ", ""),
-  ("'''", "\r    ", "'''"),
-]
-
 pub data Jumble { raw: Text, newline: Text, words: List<Text> }
 
 pub fn bare_jumble(edit rng: random.Rng) -> Jumble {
@@ -136,6 +129,6 @@ pub fn bare_jumble(edit rng: random.Rng) -> Jumble {
 
 pub fn jumble(edit rng: random.Rng) -> Jumble {
   bare = bare_jumble(edit rng)
-  (open, newline, close) = decorations[rng.below(decorations.size)]
-  Jumble { raw: open + bare.raw.replace("\n", newline) + close, newline, words: bare.words }
+  style = Decoration.draw(edit rng, :jumbles)
+  Jumble { raw: style.around(bare.raw), newline: style.newline, words: bare.words }
 }

@@ -2,7 +2,8 @@
 
 import doccomment { check, parse }
 import random
-import ./dialects { Decoration, Dialect, pick, write_parameter }
+import ./decorations { Decoration }
+import ./dialects { Dialect, pick, write_parameter }
 import ./helpers { parameters, unknown }
 
 test "a name may begin with a dot or r#, or end in an apostrophe" {
@@ -50,7 +51,7 @@ test "any name is read the same in every convention, and documents just itself" 
     other = draw_name(edit rng)
     written = pick(edit rng, ["", "", "*", "..."]) + name + pick(edit rng, ["", "[]", "[][]"])
     words = pick(edit rng, descriptions)
-    style = Decoration.all[rng.below(Decoration.all.size)]
+    style = Decoration.draw(edit rng)
     for dialect in Dialect.all {
       listed = write_parameter(dialect, written, "int", words)
       doc = parse(style.around("Adds.\n\n{dialect.heading}{listed}"))

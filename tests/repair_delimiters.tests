@@ -2,6 +2,7 @@
 
 import doccomment { Repair, repair }
 import random
+import ./decorations { Decoration }
 import ./dialects { Dialect, pick, write_parameter }
 import ./repairing { outcome, renames_in, signature }
 
@@ -44,16 +45,6 @@ test "a renamed name's apostrophes don't close a docstring" {
   expect outcome("'''Like '@p a' is.\n@param a\n'''", "a''", "a>a''") == "!breaks_rule"
 }
 
-// Each is an opening, a line break with its gutter, and a closing.
-const frames: List<(Text, Text, Text)> = [
-  ("/** ", "\n * ", "*/"),
-  ("/*!", "\r\n", "*/"),
-  (`"""`, "\n  ", `"""`),
-  ("r'''", "\n", "'''"),
-  (`"`, "\n", `"`),
-  ("U'", "\n", "'"),
-]
-
 const sequels: List<Text> = ["", " \n", ";", "  # noqa", " // NOLINT", "\nf()", "\u{a0}"]
 
 // What a compiler would take for code, once the comment that a text opens with has ended.
@@ -70,7 +61,8 @@ fn code_after(source: Str, open: Str, close: Str) -> Text? {
 test "a repair leaves the code after a comment as it was, and adds none" (seed: u64) {
   var rng = random.new(seed)
   for dialect in Dialect.all {
-    (open, newline, close) = frames[rng.below(frames.size)]
+    style = Decoration.draw(edit rng, :delimiters)
+    (open, newline, close) = (style.open, style.newline, style.close)
     listed = ["b", "a"].map(name => write_parameter(dialect, name, none, "like @p b"))
     text = pick(edit rng, ["Adds.", "Adds.\n\n{dialect.heading}{listed.join("\n")}"])
     sequel = pick(edit rng, sequels + ["", "", " {open}More.{close}"])

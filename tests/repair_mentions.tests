@@ -1,6 +1,7 @@
 import doccomment { Repair, repair }
 import random
-import ./dialects { Decoration, Dialect, pick, write_parameter }
+import ./decorations { Decoration }
+import ./dialects { Dialect, pick, write_parameter }
 import ./repairing { outcome, renames_in, repaired }
 
 test "a rename reaches the summary and the text of every entry" {
@@ -223,7 +224,7 @@ test "every mention in an ordinary comment is renamed, and nothing else changes"
       ending = ending.replace(sentence, draw_sentence(edit rng))
     }
 
-    style = Decoration.all[rng.below(Decoration.all.size)]
+    style = Decoration.draw(edit rng)
     expect_renamed(style.around("{text}{ending}\n    f(`by`)\n    @p by"))
   }
 }

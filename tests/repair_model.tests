@@ -3,7 +3,8 @@
 
 import doccomment { Rename, repair }
 import random
-import ./dialects { Decoration, Dialect, pick, write_parameter }
+import ./decorations { Decoration }
+import ./dialects { Dialect, pick, write_parameter }
 import ./repairing { expect_sound }
 
 const real_names: List<Text> = ["a", "b", "c", "d", "_"]
@@ -144,7 +145,7 @@ test "an ordinary comment is never refused, and becomes what the four steps make
     case = draw_case(edit rng)
     (entries, removed) = modeled(case)
     for dialect in Dialect.all {
-      style = Decoration.all[rng.below(Decoration.all.size)]
+      style = Decoration.draw(edit rng)
       raw = without_trailing_space(style.around(write_all(dialect, case.entries, is_new: false)))
       made = repair(raw, case.real, case.renames)
       expect_sound(raw, case.real, case.renames, made)

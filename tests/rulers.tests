@@ -2,6 +2,7 @@
 
 import doccomment { parse }
 import random
+import ./decorations { Decoration }
 import ./dialects { Dialect, pick, write_parameter }
 import ./helpers { description, parameters, unknown }
 import ./repairing { outcome }
@@ -66,20 +67,6 @@ test "a repair is refused if a ruler would become an underline, or text a ruler"
   expect outcome("# Adds.\n# ----\n# @param a", "") == "!breaks_rule"
 }
 
-// Each is an opening, a line break with its gutter, and a closing. Each ¤ is a ruler.
-const frames: List<(Text, Text, Text)> = [
-  ("//¤\n// ", "\n// ", "\n//¤"),
-  ("\n  /// ¤\n  /// ", "\n  /// ", "\n  /// ¤\n"),
-  ("#\n# ¤\n#\n# ", "\n# ", "\n#¤ \n#"),
-  ("--¤\r\n-- ", "\r\n-- ", "\r\n-- ¤"),
-  (";; ", "\n;; ", "\n;;¤"),
-  ("% ¤\n% ", "\n% ", ""),
-  ("/**\n * ¤\n * ", "\n * ", "\n * ¤\n */"),
-  ("/*¤\n * ", "\n * ", "\n *¤*/"),
-  ("/** ¤\n   ", "\n   ", "\n¤ */"),
-  ("/*\n¤\n * ", "\n * ", "\n¤\n*/"),
-]
-
 fn lines_of(text: Str) -> List<Text> { text.lines().map(line => copy line.trim_end()) }
 
 test "between rulers, a text is read and repaired as it is without them" (seed: u64) {
@@ -90,14 +77,13 @@ test "between rulers, a text is read and repaired as it is without them" (seed: 
     text = "Adds." + pick(edit rng, ["", "\n\n{list}", "\n\nMore\nso.\n\n{list}"])
     names = pick(edit rng, ["", "a", "b", "a b", "c b a", "a b *args"])
 
-    (open, newline, close) = frames[rng.below(frames.size)]
+    style = Decoration.draw(edit rng, :rulers)
     ruler = pick(edit rng, ["-", "="]).repeat(4 + rng.below(8))
-    (above, below) = (open.replace("¤", ruler), close.replace("¤", ruler))
-    raw = above + text.replace("\n", newline) + below
+    raw = style.around(text).replace("¤", ruler)
     (doc, plain) = (parse(raw), parse(text))
     expect doc.summary?.text == "Adds." and description(doc) == description(plain)
     expect parameters(doc) == parameters(plain) and unknown(doc) == []
     expect lines_of(outcome(raw, names, "b>c"))
-      == lines_of(above + outcome(text, names, "b>c").replace("\n", newline) + below)
+      == lines_of(style.around(outcome(text, names, "b>c")).replace("¤", ruler))
   }
 }

@@ -1,5 +1,5 @@
 import doccomment { ParameterKind, check, parse }
-import ./dialects { Decoration }
+import ./decorations { Decoration }
 import ./helpers { description, errors, parameters, results, unknown }
 
 test "Google style" {
@@ -169,7 +169,7 @@ test "a remark is kept whole, and changes no parameter, wherever it stands among
     for place in 0..=2 {
       var items: List<Text> = ["x : int\n    one", "y"]
       items.insert(place, remark)
-      for style in Decoration.all {
+      for style in Decoration.all_for(:usual) {
         doc = parse(style.around("Adds.\n\n{title}\n---\n\n{items.join("\n\n")}"))
         expect parameters(doc) == ["x|int|one", "y||"] and unknown(doc) == ["{title}|{remark}"]
       }

@@ -2,7 +2,8 @@
 
 import doccomment { parse }
 import random
-import ./dialects { Decoration, pick }
+import ./decorations { Decoration }
+import ./dialects { pick }
 import ./helpers { parameters, results, unknown }
 import ./repairing { outcome }
 
@@ -100,7 +101,7 @@ test "any space and either colon part an entry, and stay as written in its text"
       with_separators(edit rng, form).replace("%", name).replace("#", type_name).replace("¤", text)
     }) else panic("there are two")
 
-    style = Decoration.all[rng.below(Decoration.all.size)]
+    style = Decoration.draw(edit rng)
     raw = style.around("Adds.\n\n{heading}{first}\n{second}")
     expect parameters(parse(raw)) == ["$a|{type_name}|{text}", "$名前|{type_name}|{text}"]
     expect unknown(parse(raw)) == []

@@ -2,7 +2,8 @@
 
 import doccomment { Doc, Position, parse }
 import random
-import ./dialects { Decoration, Dialect, pick, write_parameter }
+import ./decorations { Decoration }
+import ./dialects { Dialect, pick, write_parameter }
 import ./helpers { parameters, results, unknown }
 
 fn notes(doc: Doc) -> List<Text> {
@@ -66,7 +67,7 @@ test "a wrap before any note is a space, wherever the type is written" (seed: u6
         "@param $x one\n@type $x: {written}",
         ":param {written} $x: one",
       ]
-    style = Decoration.all[rng.below(Decoration.all.size)]
+    style = Decoration.draw(edit rng)
     for entry in entries {
       raw = style.around("Adds.\n\n{entry}")
       doc = parse(raw)
