@@ -3,7 +3,7 @@
 import doccomment { Excerpt, parse }
 import random
 import ./decorations { Decoration }
-import ./dialects { Dialect, pick, write_parameter }
+import ./dialects { SampleDialect, pick, write_parameter }
 import ./helpers { code, errors, parameters, results, unknown }
 
 // Several of these are also the names of headings or tags.
@@ -40,7 +40,7 @@ type Documented { name: Name, type_name: TypeName?, words: Words }
 const example = "@param fake\n:param fake:\nArgs:\n  fake: no\n\n# Errors\nReturns\n-------"
 
 test "the same documentation reads the same in every convention" (items: List<Documented>) {
-  for dialect in Dialect.all {
+  for dialect in SampleDialect.all {
     heading = if items.is_empty() { "" } else { dialect.heading }
     listed = items
       .map(item => {
@@ -161,7 +161,7 @@ fn draw_parameters(edit rng: random.Rng) -> List<Declared> {
 // A type stands in its dialect's usual place, bare before the name, or in an entry of its own.
 type TypePlace = usual | before_name | apart
 
-fn write_parameters(edit rng: random.Rng, dialect: Dialect, items: [Declared]) -> Text {
+fn write_parameters(edit rng: random.Rng, dialect: SampleDialect, items: [Declared]) -> Text {
   var entries = List<Text>(), types_apart = List<Text>()
   for item in items {
     Declared { name, meant, words } = item
@@ -207,7 +207,7 @@ test "each parameter's type, optionality and default come back as they were mean
   for _ in 0..40 {
     items = draw_parameters(edit rng)
     style = Decoration.draw(edit rng)
-    for dialect in Dialect.all {
+    for dialect in SampleDialect.all {
       listed = write_parameters(edit rng, dialect, items)
       expect_declared(style.around("Adds.\n\n{listed}"), items)
     }
@@ -271,7 +271,7 @@ test "the rarer names of fields and tags read as the usual ones do" {
 test "no opening line, decoration or depth in the source changes the parameters" {
   opening =
     each("Adds.", "Get URL:", "TODO:", "Note:\n  Slow.", "Returns:\nIt.", "Example:\n>>> f()")
-  for dialect in Dialect.all {
+  for dialect in SampleDialect.all {
     text = "{opening}\n\n{dialect.heading}{write_parameter(dialect, "x", "int", "one")}"
     for style in Decoration.all_for(:usual) {
       for depth in ["", "    ", "\t\t"] {
@@ -322,7 +322,7 @@ test "a description that's wrapped without indentation stays with its entry" {
     ("these: a or b", true),
   )
 
-  for dialect in Dialect.all {
+  for dialect in SampleDialect.all {
     if needs_bullet and dialect is :google | :numpy { continue }
     margin = if dialect is :google { "  " } else { "" }
     first = if dialect is :numpy {

@@ -1,7 +1,7 @@
 import doccomment { Convention, parse, parse_as }
 import random
 import ./decorations { Decoration }
-import ./dialects { Dialect, write_parameter }
+import ./dialects { SampleDialect, write_parameter }
 import ./helpers { code, description, parameters, unknown }
 import ./jumbles { bare_jumble }
 
@@ -58,7 +58,7 @@ test "any jumble of markers stays in the code that holds it" (seed: u64) {
     source = "begin\n{bare_jumble(edit rng).raw}\nend"
     for marking in Marking.all {
       if marking.delimiter is some(delimiter) and source.contains(delimiter) { continue }
-      dialect = Dialect.all[rng.below(Dialect.all.size)]
+      dialect = SampleDialect.all[rng.below(SampleDialect.all.size)]
       style = Decoration.draw(edit rng)
       block = "{marking.open}\n{indented(source, marking.indent)}{marking.close}"
       real = dialect.heading + write_parameter(dialect, "x", "int", "one")
@@ -101,7 +101,7 @@ test "code keeps its markers however it's opened and closed" (seed: u64) {
       source = "begin\n{resemblance}{inner}\n{lookalikes}\nend"
 
       // An `@example` runs to the next tag, so it would take in another convention's parameter.
-      dialects = Dialect.all.filter(it => it.convention is :tags or lead_in != "@example ")
+      dialects = SampleDialect.all.filter(it => it.convention is :tags or lead_in != "@example ")
       dialect = dialects[rng.below(dialects.size)]
       style = Decoration.draw(edit rng)
       real = dialect.heading + write_parameter(dialect, "x", "int", "one")
@@ -209,7 +209,7 @@ test "a delimiter that's quoted in a sentence opens nothing" {
 
   summary = "It adds {quoting.replace("#", open)} first."
   words = "up to {quoting.replace("#", close)}"
-  for dialect in Dialect.all {
+  for dialect in SampleDialect.all {
     doc = parse("{summary}\n\n{dialect.heading}{write_parameter(dialect, "x", none, words)}")
     expect doc.summary?.text == summary and parameters(doc) == ["x||{words}"] and code(doc) == []
   }
@@ -250,7 +250,7 @@ test "markers stay under an example's label, however it's spelled and wherever i
       }
     }
 
-    for dialect in Dialect.all {
+    for dialect in SampleDialect.all {
       // Only a heading of its own form ends an underlined example.
       if label.ends_with("-") and dialect is :google | :markdown { continue }
       real = dialect.heading + write_parameter(dialect, "x", none, "one")

@@ -4,7 +4,7 @@
 import doccomment { Doc, Span, parse }
 import random
 import ./decorations { Decoration }
-import ./dialects { Dialect, pick, write_parameter }
+import ./dialects { SampleDialect, pick, write_parameter }
 import ./helpers
 
 table Kind  | tag: Str  | field: Str | title: Str {
@@ -42,7 +42,7 @@ fn draw_entries(edit rng: random.Rng) -> List<Entry> {
   entries
 }
 
-fn write_entry(dialect: Dialect, entry: Entry) -> Text {
+fn write_entry(dialect: SampleDialect, entry: Entry) -> Text {
   Entry { kind, name, type_name, text } = entry
   words = text.replace("\n", "\n    ")
   tag = if dialect is :doxygen { "\\{kind.tag}" } else { "@{kind.tag}" }
@@ -69,7 +69,7 @@ fn write_entry(dialect: Dialect, entry: Entry) -> Text {
   }
 }
 
-fn heading(dialect: Dialect, kind: Kind) -> Text {
+fn heading(dialect: SampleDialect, kind: Kind) -> Text {
   match dialect {
     :jsdoc | :doxygen | :sphinx => ""
     :google => "{kind.title}:\n"
@@ -78,7 +78,7 @@ fn heading(dialect: Dialect, kind: Kind) -> Text {
   }
 }
 
-fn write_all(edit rng: random.Rng, dialect: Dialect, entries: [Entry]) -> Text {
+fn write_all(edit rng: random.Rng, dialect: SampleDialect, entries: [Entry]) -> Text {
   var text = "Adds.\n\nMore.\n"
   for at, entry in entries {
     text.add(pick(edit rng, ["\n", "\n\n"]))
@@ -91,7 +91,7 @@ fn write_all(edit rng: random.Rng, dialect: Dialect, entries: [Entry]) -> Text {
 }
 
 // The entry as the helpers would show it.
-fn meaning(dialect: Dialect, entry: Entry) -> Text {
+fn meaning(dialect: SampleDialect, entry: Entry) -> Text {
   match entry.kind {
     :parameter => "{entry.name}|{entry.type_name}|{entry.text}"
     :returned | :yielded => "|{entry.type_name}|{entry.text}"
@@ -122,7 +122,7 @@ test "each entry comes back in its place, with its own words and its own span" (
   var rng = random.new(seed)
   for _ in 0..10 {
     entries = draw_entries(edit rng)
-    for dialect in Dialect.all {
+    for dialect in SampleDialect.all {
       style = Decoration.draw(edit rng)
       raw = style.around(write_all(edit rng, dialect, entries))
       doc = parse(raw)

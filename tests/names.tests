@@ -3,7 +3,7 @@
 import doccomment { check, parse }
 import random
 import ./decorations { Decoration }
-import ./dialects { Dialect, pick, write_parameter }
+import ./dialects { SampleDialect, pick, write_parameter }
 import ./helpers { parameters, unknown }
 
 test "a name may begin with a dot or r#, or end in an apostrophe" {
@@ -52,7 +52,7 @@ test "any name is read the same in every convention, and documents just itself" 
     written = pick(edit rng, ["", "", "*", "..."]) + name + pick(edit rng, ["", "[]", "[][]"])
     words = pick(edit rng, descriptions)
     style = Decoration.draw(edit rng)
-    for dialect in Dialect.all {
+    for dialect in SampleDialect.all {
       listed = write_parameter(dialect, written, "int", words)
       doc = parse(style.around("Adds.\n\n{dialect.heading}{listed}"))
       expect parameters(doc) == ["{name}|int|{words}"]
@@ -69,7 +69,7 @@ test "any name keeps its members, whichever is documented first" (seed: u64) {
   name = draw_name(edit rng)
   var paths = ["", "[]", "[][]", "[0]", ".id", ".ids[]", "[].id"].map(member => "{name}{member}")
   rng.shuffle(edit paths)
-  for dialect in Dialect.all {
+  for dialect in SampleDialect.all {
     listed = paths.map(path => write_parameter(dialect, path, "T{path.size}", "one"))
     doc = parse("Adds.\n\n{dialect.heading}{listed.join("\n")}")
     expect parameters(doc) == paths.map(path => "{path}|T{path.size}|one")

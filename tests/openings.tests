@@ -1,7 +1,7 @@
 // Where the margin is in a docstring whose closing quotes have no line of their own.
 
 import doccomment { Doc, parse }
-import ./dialects { Dialect, write_parameter }
+import ./dialects { SampleDialect, write_parameter }
 import ./helpers { parameters, unknown }
 
 fn docstring(text: Str) -> Doc { parse(`"""` + text + `"""`) }
@@ -20,7 +20,7 @@ test "a heading, an example's label or a double colon keeps the lines under it" 
 test "wherever its quotes close, a docstring has the same summary and parameters" {
   opening = each("Adds.", "Get URL:", "Usage:", "Get the URL:", "Return Values Of:", "**Get URL:**")
   (open, close) = each((`"""`, `"""`), ("r'''", "'''"), (`"""`, ""))
-  for dialect in Dialect.all {
+  for dialect in SampleDialect.all {
     text = "{opening}\n\n{dialect.heading}{write_parameter(dialect, "x", "int", "one")}"
     for depth in ["", "  ", "    ", "\t\t"] {
       for ending in ["", " ", "\n"] {

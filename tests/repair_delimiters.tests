@@ -3,7 +3,7 @@
 import doccomment { Repair, repair }
 import random
 import ./decorations { Decoration }
-import ./dialects { Dialect, pick, write_parameter }
+import ./dialects { SampleDialect, pick, write_parameter }
 import ./repairing { outcome, renames_in, signature }
 
 test "a docstring in plain quotes, or a comment with more after it, is refused unless it's clean" {
@@ -60,7 +60,7 @@ fn code_after(source: Str, open: Str, close: Str) -> Text? {
 
 test "a repair leaves the code after a comment as it was, and adds none" (seed: u64) {
   var rng = random.new(seed)
-  for dialect in Dialect.all {
+  for dialect in SampleDialect.all {
     style = Decoration.draw(edit rng, :delimiters)
     (open, newline, close) = (style.open, style.newline, style.close)
     listed = ["b", "a"].map(name => write_parameter(dialect, name, none, "like @p b"))

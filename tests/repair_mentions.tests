@@ -1,7 +1,7 @@
 import doccomment { Repair, repair }
 import random
 import ./decorations { Decoration }
-import ./dialects { Dialect, pick, write_parameter }
+import ./dialects { SampleDialect, pick, write_parameter }
 import ./repairing { outcome, renames_in, repaired }
 
 test "a rename reaches the summary and the text of every entry" {
@@ -215,7 +215,7 @@ fn draw_sentence(edit rng: random.Rng) -> Text {
 
 test "every mention in an ordinary comment is renamed, and nothing else changes" (seed: u64) {
   var rng = random.new(seed)
-  for dialect in Dialect.all {
+  for dialect in SampleDialect.all {
     var text = "{draw_sentence(edit rng)}\n\n{draw_sentence(edit rng)}\n{draw_sentence(edit rng)}"
     words = "{draw_sentence(edit rng)}\n\n{draw_sentence(edit rng)}"
     text.add("\n\n{dialect.heading}{write_parameter(dialect, "¤", "by", words)}\n")

@@ -4,7 +4,7 @@
 import doccomment { Rename, repair }
 import random
 import ./decorations { Decoration }
-import ./dialects { Dialect, pick, write_parameter }
+import ./dialects { SampleDialect, pick, write_parameter }
 import ./repairing { expect_sound }
 
 const real_names: List<Text> = ["a", "b", "c", "d", "_"]
@@ -98,7 +98,7 @@ fn modeled(case: Case) -> (List<Entry>, List<Entry>) {
   (entries + leading, removed)
 }
 
-fn write_entry(dialect: Dialect, entry: Entry) -> Text {
+fn write_entry(dialect: SampleDialect, entry: Entry) -> Text {
   if entry.text is some(text) {
     words = text.replace("%", entry.mention)
     return write_parameter(dialect, entry.name, entry.type_name.map(it => it[..]), words)
@@ -114,7 +114,7 @@ fn write_entry(dialect: Dialect, entry: Entry) -> Text {
   }
 }
 
-fn write_all(dialect: Dialect, entries: [Entry], is_new: Bool) -> Text {
+fn write_all(dialect: SampleDialect, entries: [Entry], is_new: Bool) -> Text {
   list = entries.map(entry => write_entry(dialect, entry) + "\n").join("")
   heading = match dialect {
     :numpy if is_new => "Parameters\n----------\n"
@@ -144,7 +144,7 @@ test "an ordinary comment is never refused, and becomes what the four steps make
   for _ in 0..5 {
     case = draw_case(edit rng)
     (entries, removed) = modeled(case)
-    for dialect in Dialect.all {
+    for dialect in SampleDialect.all {
       style = Decoration.draw(edit rng)
       raw = without_trailing_space(style.around(write_all(dialect, case.entries, is_new: false)))
       made = repair(raw, case.real, case.renames)

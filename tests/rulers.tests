@@ -3,7 +3,7 @@
 import doccomment { parse }
 import random
 import ./decorations { Decoration }
-import ./dialects { Dialect, pick, write_parameter }
+import ./dialects { SampleDialect, pick, write_parameter }
 import ./helpers { description, parameters, unknown }
 import ./repairing { outcome }
 
@@ -71,7 +71,7 @@ fn lines_of(text: Str) -> List<Text> { text.lines().map(line => copy line.trim_e
 
 test "between rulers, a text is read and repaired as it is without them" (seed: u64) {
   var rng = random.new(seed)
-  for dialect in Dialect.all {
+  for dialect in SampleDialect.all {
     listed = ["b", "a"].map(name => write_parameter(dialect, name, "int", "one\ntwo"))
     list = dialect.heading + listed.join("\n")
     text = "Adds." + pick(edit rng, ["", "\n\n{list}", "\n\nMore\nso.\n\n{list}"])

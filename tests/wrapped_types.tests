@@ -3,7 +3,7 @@
 import doccomment { Doc, Position, parse }
 import random
 import ./decorations { Decoration }
-import ./dialects { Dialect, pick, write_parameter }
+import ./dialects { SampleDialect, pick, write_parameter }
 import ./helpers { parameters, results, unknown }
 
 fn notes(doc: Doc) -> List<Text> {
@@ -59,7 +59,7 @@ test "a wrap before any note is a space, wherever the type is written" (seed: u6
       written.add(part)
     }
 
-    entries = Dialect.all.map(
+    entries = SampleDialect.all.map(
       dialect => dialect.heading + write_parameter(dialect, "$x", written, "one")
     )
       + [
