@@ -14,6 +14,13 @@ pub fn parameters(doc: Doc) -> List<Text> {
   })
 }
 
+// Whether each parameter is optional, and its default.
+pub fn notes(doc: Doc) -> List<Text> {
+  doc.parameters.map(item => {
+    "{if item.is_optional { "optional" } else { "required" }}|{item.default?.text else ""}"
+  })
+}
+
 pub fn results(doc: Doc) -> List<Text> {
   doc.results.map(item => {
     "{item.name?.text else ""}|{item.type_name?.text else ""}|{item.description?.text else ""}"

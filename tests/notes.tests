@@ -1,13 +1,12 @@
 // The notes that a parameter's type may end in: `optional`, and a default.
 
 import doccomment { Doc, Position, parse }
-import ./helpers { errors, parameters, results }
+import ./helpers { errors, notes, parameters, results }
 
 // Shows what's declared of the only parameter.
 fn declared(doc: Doc) -> Text {
   [item] = doc.parameters else return "{doc.parameters.size} parameters"
-  need = if item.is_optional { "optional" } else { "required" }
-  "{item.type_name?.text else ""}|{need}|{item.default?.text else ""}"
+  "{item.type_name?.text else ""}|{notes(doc)[0]}"
 }
 
 fn numpy(written: Str) -> Text {

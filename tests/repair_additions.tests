@@ -1,10 +1,7 @@
 import doccomment { repair }
-import ./repairing { outcome, repaired }
+import ./repairing { against_a_b, outcome, repaired }
 
-// Each is repaired against `a, b`.
-fn completed(raw: Str) -> Text { outcome(raw, "a b") }
-
-test completed {
+test against_a_b {
   "/// \\param a one\n///   more\n/// \\return it" => "/// \\param a one\n///   more\n/// \\param b\n/// \\return it"
   ":type b: B\n:keyword b: two"                    => ":param a:\n:type b: B\n:keyword b: two"
   ":param a:\n:type a: A\n:rtype: R"               => ":param a:\n:type a: A\n:param b:\n:rtype: R"

@@ -1,22 +1,16 @@
 // Comments whose plainest repair would be misread.
 
 import doccomment { repair }
-import ./repairing { outcome }
+import ./repairing { against_a_b, against_no_names, outcome }
 
-// Each is repaired against `a, b`.
-fn parted(raw: Str) -> Text { outcome(raw, "a b") }
-
-test parted {
+test against_a_b {
   "Args:\n  a: one\n    more\n  so it is"           => "Args:\n  a: one\n    more\n  b:\n\n  so it is"
   "Args:\n  b: two\n  a: one\n    more\n  so it is" => "Args:\n  a: one\n    more\n  b: two\n\n  so it is"
   "A.\n\nArgs:\n  the first"                        => "A.\n\nArgs:\n  a:\n  b:\n\n  the first"
   "@param a one\n>>> f()\n\n@return it"             => "@param a one\n>>> f()\n\n@param b\n\n@return it"
 }
 
-// Each is repaired against no names.
-fn emptied(raw: Str) -> Text { outcome(raw, "") }
-
-test emptied {
+test against_no_names {
   "A.\n\nArgs:\n  z: x\nB."                  => "A.\n\nB."
   "A.\nArgs:\n  z: x\n\nB."                  => "A.\n\nB."
   "A.\nArgs:\n  z: x\nB."                    => "A.\n\nB."
@@ -25,10 +19,8 @@ test emptied {
   ":param z: x\n:returns: it\n\n  So."       => "\n:returns: it\n\n  So."
 }
 
-// README.md's known ways to be refused for the fourth reason.
-fn refusal(raw: Str, names: Str) -> Text { outcome(raw, names) }
-
-test refusal {
+// README.md's known ways to get `:breaks_rule`.
+test outcome {
   "A.\n\n```\nf(1)", "a"                            => "!breaks_rule"
   "@param b\n@param a\n```\nf(1)", "a b"            => "!breaks_rule"
   "A.\n\nNote: so\n\n@param z", ""                  => "!breaks_rule"

@@ -1,5 +1,5 @@
 import doccomment { Dialect, repair }
-import ./repairing { expect_sound, outcome, signature }
+import ./repairing { against_a, expect_sound, signature }
 
 fn started(raw: Str, dialect: Dialect, indentation: Str, names: Str = "a") -> Text {
   made = repair(raw, signature(names), dialect: dialect, indentation: indentation)
@@ -31,9 +31,7 @@ test started {
   "", :tags, ""                       => "@param a"
 }
 
-fn listed(raw: Str) -> Text { outcome(raw, "a") }
-
-test listed {
+test against_a {
   "A.\n@since 2\n@throws Oops\n@return it" => "A.\n@since 2\n@param a\n@throws Oops\n@return it"
   "A.\n@return it"                         => "A.\n\n@param a\n@return it"
   "\\brief A.\n\nB.\n\\since 2"            => "\\brief A.\n\nB.\n\\since 2\n\\param a"
@@ -49,8 +47,8 @@ test listed {
 }
 
 test "a heading for parameters that has none is used, unless that would change what's under it" {
-  expect listed("A.\n\nArgs:\n\nReturns:\n  it") == "A.\n\nArgs:\n    a:\n\nReturns:\n  it"
-  expect listed("A.\n\n# Arguments") == "A.\n\n# Arguments\n\n* `a`"
-  expect listed("A.\n\nArgs:\n  int a: one") == "A.\n\nArgs:\n  a:\n  int a: one"
-  expect listed("A.\n\nArgs:\n  None") == "A.\n\nArgs:\n  None\n\nArgs:\n  a:"
+  expect against_a("A.\n\nArgs:\n\nReturns:\n  it") == "A.\n\nArgs:\n    a:\n\nReturns:\n  it"
+  expect against_a("A.\n\n# Arguments") == "A.\n\n# Arguments\n\n* `a`"
+  expect against_a("A.\n\nArgs:\n  int a: one") == "A.\n\nArgs:\n  a:\n  int a: one"
+  expect against_a("A.\n\nArgs:\n  None") == "A.\n\nArgs:\n  None\n\nArgs:\n  a:"
 }

@@ -1,4 +1,4 @@
-import ./repairing { outcome, repaired }
+import ./repairing { against_a_b, outcome, repaired }
 
 test "an entry moves whole, and what stands between the places stays" {
   raw =
@@ -15,10 +15,7 @@ test "one entry that has moved doesn't disturb those that it passed" {
   expect made.edits.map(it => it.replacement) == ["", "@param d\n"]
 }
 
-// Each is repaired against `a, b`.
-fn sorted(raw: Str) -> Text { outcome(raw, "a b") }
-
-test sorted {
+test against_a_b {
   ":type b: B\n:param b:\n:param a:\n\n:type a: A" => ":param a:\n\n:type a: A\n:type b: B\n:param b:"
   ":param b:\n:param z:\n:type b: B\n:param a:"    => ":param a:\n:param b:\n:type b: B"
   ":param b:\n:param a:\n:type b: B\n:type a: A"   => ":param a:\n:param b:\n:type b: B\n:type a: A"

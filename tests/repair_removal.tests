@@ -1,4 +1,4 @@
-import ./repairing { outcome, repaired }
+import ./repairing { against_no_names, outcome, repaired }
 
 fn removed(raw: Str, names: Str, renames: Str = "") -> List<Text> {
   repaired(raw, names, renames).removed.map(it => it.text)
@@ -34,10 +34,7 @@ test "an entry isn't split" {
   expect outcome("@param x,y both\n@param a", "a") == "@param a"
 }
 
-// Each is repaired against no names.
-fn emptied(raw: Str) -> Text { outcome(raw, "") }
-
-test emptied {
+test against_no_names {
   "A.\n\nArgs:\n  z: x\n\nReturns:\n  it"              => "A.\n\nReturns:\n  it"
   "A.\n\nArgs:\n  z: x\n\n  y: x\n\nKwargs:\n  k: x\n" => "A.\n"
   "A.\n\nArgs:\n  z: x\n\n  So it is."                 => "A.\n\nArgs:\n\n  So it is."

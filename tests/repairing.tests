@@ -40,3 +40,10 @@ pub fn repaired(raw: Str, names: Str, renames: Str = "") -> Repair {
 pub fn outcome(raw: Str, names: Str, renames: Str = "") -> Text {
   repaired(raw, names, renames).text catch refusal { "!{refusal.name}" }
 }
+
+// These are for tables of comments that share a signature.
+pub fn against_no_names(raw: Str) -> Text { outcome(raw, "") }
+
+pub fn against_a(raw: Str) -> Text { outcome(raw, "a") }
+
+pub fn against_a_b(raw: Str) -> Text { outcome(raw, "a b") }

@@ -5,7 +5,7 @@ import random
 import ./decorations { Decoration }
 import ./dialects { SampleDialect, pick, write_parameter }
 import ./helpers { description, parameters, unknown }
-import ./repairing { outcome }
+import ./repairing { against_a, outcome }
 
 test "a ruler is in no text, and stays at its end of the comment" {
   raw = "//--------\n// Adds.\n// @param b two\n// @param a one\n//--------"
@@ -41,10 +41,8 @@ test summary {
   "'''\n----\nAdds.\n'''"                       => "----\nAdds."
 }
 
-// Each is repaired against `a`.
-fn filled(raw: Str) -> Text { outcome(raw, "a") }
-
-test filled {
+// A comment that has only rulers gets its list below the first.
+test against_a {
   "//----"                     => "//----\n// @param a"
   "# ====\n#\n# ===="          => "# ====\n# @param a\n#\n# ===="
   "--====\n--===="             => "--====\n-- @param a\n--===="

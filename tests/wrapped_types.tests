@@ -1,16 +1,10 @@
 // A parameter's type that's wrapped with a backslash, as in Python's source.
 
-import doccomment { Doc, Position, parse }
+import doccomment { Position, parse }
 import random
 import ./decorations { Decoration }
 import ./dialects { SampleDialect, pick, write_parameter }
-import ./helpers { parameters, results, unknown }
-
-fn notes(doc: Doc) -> List<Text> {
-  doc.parameters.map(item => {
-    "{if item.is_optional { "optional" } else { "required" }}|{item.default?.text else ""}"
-  })
-}
+import ./helpers { notes, parameters, results, unknown }
 
 test "a default may follow a backslash" {
   numpy = "Parameters\n----------\nx : int, \\\n        default=3\n    one"
