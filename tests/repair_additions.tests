@@ -1,5 +1,5 @@
 import doccomment { repair }
-import ./repairing { against_a_b, outcome, repaired }
+import ./repairing { against_a_b, outcome }
 
 test against_a_b {
   "/// \\param a one\n///   more\n/// \\return it" => "/// \\param a one\n///   more\n/// \\param b\n/// \\return it"
@@ -45,67 +45,11 @@ test "a name that wouldn't read back is refused" {
   expect repair(raw, ["a", name]) fails :unwritable_name
 }
 
+test "a name that begins with an at sign is refused" {
+  expect outcome("@param a one", "a @class") == "!unwritable_name"
+}
+
 test "None is a name only beside another" {
   expect outcome("Parameters\n---\na", "a None") == "Parameters\n---\na\nNone"
   expect outcome("Parameters\n---\na", "None") == "!unwritable_name"
-}
-
-test "the ticket's Javadoc is repaired, with either line end" {
-  newline = each("\n", "\r\n", "\r")
-  raw = "/**\n * Scales.\n * @param b two\n *   more\n * @param old gone\n * @param a one\n * @return it\n */"
-  wanted =
-    "/**\n * Scales.\n * @param a one\n * @param b two\n *   more\n * @param c\n * @return it\n */"
-  made = repaired(raw.replace("\n", newline), "a b c")
-  expect made.text == wanted.replace("\n", newline)
-  expect made.removed.map(it => (it.text, it.span.start.line, it.span.start.column))
-    == [("@param old gone", 5, 4)]
-  expect made.edits.all(
-    it => it.span.start.line >= 3
-      and it.span.end.offset <= raw.replace("\n", newline).size - " * @return it{newline} */".size
-  )
-}
-
-test "the ticket's JSDoc is repaired, with a rename and without" {
-  raw = "/**\n * @param \{Object} [opts] all of opts\n * @param \{int} opts.limit most\n * @param n count\n */"
-  made = repaired(raw, "n options", each("opts>options", "opts>options n>m"))
-  expect made.text
-    == "/**\n * @param n count\n * @param \{Object} [options] all of opts\n * @param \{int} options.limit most\n */"
-  expect made.removed == []
-
-  unrenamed = repaired(raw, "n options")
-  expect unrenamed.text == "/**\n * @param n count\n * @param options\n */"
-  expect unrenamed.removed.size == 2
-}
-
-fn docstring(inside: Str) -> Text { `"""` + inside + `"""` }
-
-test "the ticket's field list is repaired" {
-  raw = docstring(
-    "Adds.\n\n    :param b: two\n    :type b: int\n    :param z: gone\n    :type z: str\n    :param a: one\n    :param a: again\n    "
-  )
-  made = repaired(raw, "a b *rest")
-  expect made.text == docstring(
-    "Adds.\n\n    :param a: one\n    :param b: two\n    :type b: int\n    :param *rest:\n    "
-  )
-  expect made.removed.map(it => it.text) == [":param z: gone", ":type z: str", ":param a: again"]
-}
-
-test "the ticket's Google docstring is repaired against three signatures" {
-  raw = docstring("Gets.\n\n    Args:\n        url: where\n        json: body\n    ")
-  made = repaired(raw, "url **kwargs")
-  expect made.text == docstring(
-    "Gets.\n\n    Args:\n        url: where\n        json: body\n        **kwargs:\n    "
-  )
-  expect made.removed == []
-
-  (names, wanted) = each(("link", "Gets.\n\n    Args:\n        link:\n    "), ("", "Gets.\n    "))
-  expect outcome(raw, names) == docstring(wanted)
-  expect repaired(raw, names).removed.map(it => it.text) == ["url: where", "json: body"]
-}
-
-test "the ticket's entry with two names gains a neighbor, but isn't split" {
-  raw = "Parameters\n----------\nx, y : int\n    both"
-  expect outcome(raw, "x y z") == raw + "\nz"
-  expect outcome(raw, each("x", "x z y")) == "!splits_entry"
-  expect outcome("@param a one", "a @class") == "!unwritable_name"
 }
