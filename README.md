@@ -1,35 +1,109 @@
 # doccomment
 
-A Stet package that parses a documentation comment into one structure, whether it's written with tags, headed sections or a field list, checks it against the signature that it describes, and repairs it to fit.
+This Stet package reads documentation comments for editors, documentation builders and interface generators. It does three things:
 
-Add it with `stet add DIR local/doccomment`, where DIR is this folder. It needs no permissions.
+- It **parses** a comment into one structure, whether that's written with tags (`@param x`), headed sections (`Args:`) or a field list (`:param x:`).
+- It **checks** the comment against the names of the function's real parameters.
+- It **repairs** the comment to fit those names.
+
+## Getting started
+
+Add the package to your project with `stet add DIR local/doccomment`, where DIR is this folder. It needs no permissions.
+
+This program takes the comment of a function whose parameters are now `shape` and `factor`. The second used to be called `by`.
 
 ```stet
 import local/doccomment
 
+const comment = """
+  /**
+   * Scales a shape by `by`.
+   * @param by how much
+   * @param origin where from
+   */
+  """
+
 fn main() {
-  doc = doccomment.parse("/**\n * Scales it.\n * @param factor by how much\n */")
+  doc = doccomment.parse(comment)
   for parameter in doc.parameters {
-    // 3: factor, by how much
-    line = parameter.span.start.line
-    Console.print("{line}: {parameter.name.text}, {parameter.description?.text else ""}")
+    text = parameter.description?.text else ""
+    Console.print("Line {parameter.span.start.line} documents {parameter.name.text}: {text}")
   }
 
-  report = doccomment.check(doc, ["shape", "factor"])
-  Console.print("{report.missing}")  // ["shape"]
+  names: List<Text> = ["shape", "factor"]
+  report = doccomment.check(doc, names)
+  for name in report.missing { Console.print("Missing: {name}") }
+  for name in report.stale { Console.print("Stale: {name.text}") }
+
+  renames = [doccomment.Rename { old_name: "by", new_name: "factor" }]
+  repaired = doccomment.repair(comment, names, renames) catch refusal {
+    Log.line("can't repair it: {refusal}")
+    return
+  }
+
+  Console.print(repaired.text)
+  for entry in repaired.removed { Console.print("Removed: {entry.text}") }
 }
 ```
 
-demo/main.stet is a longer program.
+It prints this:
 
-| Call | What it returns |
-|-|-|
-| `parse(raw)` | A `Doc`, with its `convention`, `summary`, `description`, `parameters`, `results`, `errors`, `examples`, `references` and `unknown`. It accepts any text. |
-| `parse_as(raw, convention)` | The same, read as `:tags`, `:sections` or `:fields`. |
-| `check(doc, names)` | A `Report` of the parameters that are `missing`, `repeated`, `out_of_order` or `stale` (no longer there). `is_clean()` says that there are none. |
-| `repair(raw, names, renames, dialect, indentation)` | A `Repair`, with the new `text`, the `edits` that make it, and what was `removed`. It fails with a `Refusal`. The last three arguments may be left out. |
+```text
+Line 3 documents by: how much
+Line 4 documents origin: where from
+Missing: shape
+Missing: factor
+Stale: by
+Stale: origin
+/**
+ * Scales a shape by `factor`.
+ * @param shape
+ * @param factor how much
+ */
+Removed: @param origin where from
+```
 
-Each piece of text is an `Excerpt`: its `text` without decoration, and its `span` in the raw comment. Offsets count UTF-8 bytes from 0. Lines and columns count from 1, and columns are in bytes too. src/doc.stet has the types. A `Doc`, a `Report`, a `Repair` and a `Refusal` can be written as JSON.
+**A repair can take out correct text.** It removes whatever passes for a stale entry, and that includes text that the parser has misread. So show your user what's in `removed` before you apply a repair. [Limits](#limits) lists the known ways to be misread.
+
+## The calls
+
+`parse(raw)` accepts any text, with or without the comment's delimiters, and never fails. It returns a `Doc`, which has the comment's `convention`, `summary`, `description`, `parameters`, `results`, `errors`, `examples` and `references`. Whatever it doesn't understand is kept in `unknown`. To choose the convention yourself, call `parse_as(raw, convention)` with `:tags`, `:sections` or `:fields`. [What it reads](#what-it-reads) has the details.
+
+`check(doc, names)` takes the real parameters' names in the signature's order. It returns a `Report` of those that are `missing`, `repeated`, `out_of_order` or `stale` (no longer in the signature). The report's `is_clean()` says whether there are none.
+
+`repair(raw, names, renames, dialect, indentation)` renames, removes, reorders and adds entries until the comment fits. You can leave out the last three arguments. It returns a `Repair`, which has the new `text`, the `edits` that make it, and what was `removed`. If it can't do that safely, it fails with a `Refusal`. [Repairing](#repairing) has the details.
+
+Each piece of text that you get from a comment is an `Excerpt`, which has its `text` without decoration and its `span` in the raw comment. Offsets count UTF-8 bytes from 0. Lines and columns count from 1, and columns are in bytes too. A `Doc`, a `Report`, a `Repair` and a `Refusal` can be written as JSON. The parts of a `Doc` are declared in src/doc.stet, and demo/main.stet is another whole program.
+
+## What's proved
+
+**No comment crashes it.** `parse`, `parse_as`, `check` and `repair` never panic and never loop forever, whatever they're given. That doesn't cover running out of memory, or say how long a call takes.
+
+**`check` compares the documented names with the signature correctly,** for any `Doc` and any names. src/complaints.stet has the exact terms.
+- `missing` has just the signature's names that aren't documented, each once, in the signature's order.
+- `repeated` has just the extra times that a name is documented. A name may be documented once, or as often as the signature has it. So for `_, a, _`, only a third `_` is repeated.
+- `stale` has just the documented names that the signature doesn't have, each at its first place. It leaves out a member, such as `options.limit`, if the signature has `options`. It also leaves out a keyword argument while the signature takes any keyword.
+- `out_of_order` has the fewest names that would have to move for the rest to be in the signature's order. Only a name that the signature has just once counts, and only where it's first documented.
+- Those last three lists have the `Doc`'s own excerpts, in its order.
+- A `Doc` that lists just the signature's names, in order, gets a clean report, even if some of them are the same.
+
+That proof starts from the `Doc`, so it doesn't say that parsing found the right parameters. It covers reading a name in the signature only if that has just ASCII letters, digits, `_` and `$`. Reading any other is only tested, such as `.data`, `argv[]` or `**kwargs`, and so is seeing that `**kwargs` takes any keyword.
+
+**A repair leaves a clean comment alone, and its edits make its text.** If `check` has no complaint about a comment, `repair` returns it byte for byte, with no edits and nothing removed. The edits of any repair are in order, don't overlap, and turn the original into `text`. That's proved of their byte offsets. Their lines and columns are only tested.
+
+**A repaired comment draws no complaint,** apart from stale names while the signature takes any keyword, **and repairing it again changes nothing.** This is checked on every call: `repair` parses its own result, and refuses if that fails the check. The proof only shows that the check can't be skipped, and not that any repair succeeds.
+
+It isn't proved that a repair loses nothing, but that's checked on every call too: what's parsed afterward has to say all that was parsed before, apart from what was renamed or removed. That check is only tested, and it doesn't ask whether the right things were renamed or removed. So a rename can change a word that's no mention, or miss one that is, and an entry that was misread can be removed as stale. Look over `edits` and `removed` before you apply a repair.
+
+## What's only tested
+
+**Nothing that parsing returns is proved.** It's only tested, by examples and on generated comments. That includes the rules that a tag in an example stays there, that no word is lost, and that every convention gives the same parameters.
+
+A repair's four steps and its layout are only tested too. So are the rules that its edits touch no other lines, and that an ordinary comment isn't refused.
+
+It's only tested that large and hostile comments don't stall it. Each of the one-megabyte comments in test/ was measured at under half a second to parse and check, and up to about four seconds to repair. Such a comment can take some 300 MB of memory to parse, and 600 MB to repair.
+
+[The generated tests](#the-generated-tests) says what each rule is tried on.
 
 ## What it reads
 
@@ -76,16 +150,6 @@ Under an underlined heading, a parameter's type whose line ends in a backslash r
 JSDoc's `[x]`, `[x=3]` and `{int=}` make a parameter optional too, as does `x?`. Descriptions aren't searched for defaults, and the types of results and errors stay as written.
 
 ## Repairing
-
-```stet
-renames = [doccomment.Rename { old_name: "by", new_name: "factor" }]
-made = doccomment.repair("/** @param by how much */", ["shape", "factor"], renames) catch refusal {
-  Log.line("can't repair it: {refusal}")
-  return
-}
-
-Console.print(made.text)  // "/** @param shape\n * @param factor how much */"
-```
 
 A clean comment comes back byte for byte, with no edits. Any other goes through four steps:
 
@@ -151,7 +215,7 @@ These are the known ways to get `:breaks_rule`:
 
 ## Limits
 
-A correct comment can still be misread in these ways, and may then draw a complaint. **A repair then takes out what passes for a stale entry, correct text included,** so show your user what's in `removed`.
+A correct comment can still be misread in these ways, and may then draw a complaint. A repair then takes out what passes for a stale entry, correct text included.
 
 | Limit | What to write instead |
 |-|-|
@@ -190,29 +254,9 @@ A repair has these limits too:
 
 The names of one entry share its type, default, direction and description, which are `Frozen`. JSON repeats them for each name, as in `@param a,b,c text`, so a hostile comment of 16 KB can make 33 MB. If you don't trust a comment, look at its parameters' sizes before you encode its `Doc`.
 
-## What's proved
+## The generated tests
 
-**No comment crashes it.** `parse`, `parse_as`, `check` and `repair` never panic and never loop forever, whatever they're given. That doesn't cover running out of memory, or say how long a call takes.
-
-**`check` compares the documented names with the signature correctly,** for any `Doc` and any names. src/complaints.stet has the exact terms.
-- `missing` has just the signature's names that aren't documented, each once, in the signature's order.
-- `repeated` has just the extra times that a name is documented. A name may be documented once, or as often as the signature has it. So for `_, a, _`, only a third `_` is repeated.
-- `stale` has just the documented names that the signature doesn't have, each at its first place. It leaves out a member, such as `options.limit`, if the signature has `options`. It also leaves out a keyword argument while the signature takes any keyword.
-- `out_of_order` has the fewest names that would have to move for the rest to be in the signature's order. Only a name that the signature has just once counts, and only where it's first documented.
-- Those last three lists have the `Doc`'s own excerpts, in its order.
-- A `Doc` that lists just the signature's names, in order, gets a clean report, even if some of them are the same.
-
-That proof starts from the `Doc`, so it doesn't say that parsing found the right parameters. It covers reading a name in the signature only if that has just ASCII letters, digits, `_` and `$`. Reading any other is only tested, such as `.data`, `argv[]` or `**kwargs`, and so is seeing that `**kwargs` takes any keyword.
-
-**A repair leaves a clean comment alone, and its edits make its text.** If `check` has no complaint about a comment, `repair` returns it byte for byte, with no edits and nothing removed. The edits of any repair are in order, don't overlap, and turn the original into `text`. That's proved of their byte offsets. Their lines and columns are only tested.
-
-**A repaired comment draws no complaint,** apart from stale names while the signature takes any keyword, **and repairing it again changes nothing.** This is checked on every call: `repair` parses its own result, and refuses if that fails the check. The proof only shows that the check can't be skipped, and not that any repair succeeds.
-
-That a repair loses nothing isn't proved, but is checked on every call too: what's parsed afterward has to say all that was parsed before, apart from what was renamed or removed. That check is only tested, and it doesn't ask whether the right things were renamed or removed. So a rename can change a word that's no mention, or miss one that is, and an entry that was misread can be removed as stale. Look over `edits` and `removed` before you apply a repair.
-
-## What's only tested
-
-All that parsing returns is only tested, by examples and on generated comments:
+These test parsing:
 
 | Rule | What it's tried on | In tests/ |
 |-|-|-|
@@ -228,7 +272,7 @@ All that parsing returns is only tested, by examples and on generated comments:
 | Unicode's spaces and `：` part a parameter's entry | Each space and colon in each gap, in twelve forms of entry | wide_separators.tests |
 | In a bulleted list, only a bullet begins a parameter | Paragraphs that look like entries, under each form of heading | bulleted_lists.tests |
 
-So are a repair's four steps, its layout, that its edits touch no other lines, and that an ordinary comment isn't refused:
+These test repairs:
 
 | Rule | What it's tried on | In tests/ |
 |-|-|-|
@@ -239,5 +283,3 @@ So are a repair's four steps, its layout, that its edits touch no other lines, a
 | Nothing is written outside the comment's delimiters | Blocks and docstrings with code or another comment after them | repair_delimiters.tests |
 | The details below a parameter's tag stay in place | Each kind of paragraph and marked code, between tags that move or go | details.tests |
 | Rulers stay in place, and change nothing that's read | Rulers in ten decorations, in six dialects | rulers.tests |
-
-That large and hostile comments don't stall it is only tested too. Each of the one-megabyte comments in test/ was measured at under half a second to parse and check, and up to about four seconds to repair. Such a comment can take some 300 MB of memory to parse, and 600 MB to repair.
