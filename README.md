@@ -107,7 +107,9 @@ It's only tested that large and hostile comments don't stall it. Each of the one
 
 ## What it reads
 
-The comment may be a block (`/** */`, `/*! */`), a run of line comments (`//`, `///`, `//!`, `#`, `#'`, `--`, `;;`, `%`), a docstring in triple quotes, or bare text. A gutter may be several stars wide, and a run may mix its markers, as in `///` and `//!`. In a block or a run, a first or last line of just four or more dashes or equals signs is a ruler, and no part of the text, unless it underlines a known heading.
+The comment may be a block (`/** */`, `/*! */`), a run of line comments (`//`, `///`, `//!`, `#`, `#'`, `--`, `;;`, `%`), a docstring in triple quotes, or bare text. A gutter may be several stars wide, and a run may mix its markers, as in `///` and `//!`.
+
+In a block or a run, the first or the last line that has any text is a ruler if it's just four or more dashes or equals signs, in any mix. A ruler is no part of the text. Such a line under a known title is that heading's underline instead, unless the title is in lower case and just below other text, as a wrapped word or NumPy's `*args` is.
 
 | Convention | Dialects | A parameter |
 |-|-|-|
@@ -115,7 +117,7 @@ The comment may be a block (`/** */`, `/*! */`), a run of line comments (`//`, `
 | Sections | Google (`Args:`), NumPy (underlined), Markdown (`# Arguments`) | `x (int): text` |
 | Fields | reStructuredText, Sphinx | `:param int x: text` |
 
-A paragraph or marked code that follows a parameter's tag after a blank line is more description, unless it's indented under the tag. Other tags run on to the next.
+A parameter's tag, a field or an indented section ends where a paragraph is no longer indented under it. What follows is more description, or the summary if there's none above. Marked code after a blank line ends a parameter's tag in the same way. A `@keyword`, Epydoc's `@type x:` and an unread `@param <T>` count as a parameter's tags, and any other tag runs on to the next.
 
 Nothing is read as a tag, heading or field in a fence, a doctest, `<pre>`, `{@code}`, `@code`, a `::` block or a code directive, or when it's indented under an example's label. Where an example is neither marked nor indented, its end has to be guessed, and NOTES.md says how. A tag, section or field that isn't known, or can't be read, goes into `unknown` with its text.
 
@@ -125,9 +127,9 @@ A name may begin with one `.` before a letter, or with `r#`, and may end in apos
 
 After a name with `$`, `,...` is the same mark as `...` before it, so PHPDoc's `$rest,...` is one variadic parameter.
 
-Any of Unicode's spaces parts a parameter's marker, type, name and text as a plain one does, and `：` after its name or type does what `:` does. Within the text, both stay as written.
+In a parameter's entry and its separate type, any of Unicode's spaces parts the marker or bullet, the type, the name and the text as a plain one does. `：` after the name or the type does what `:` does, and needs no space after it, even if there's one before it. Within the text both stay as written, and in `sep='：'` the colon is the default.
 
-Empty square brackets that end an otherwise plain name, as in `argv[]`, are a mark, which is dropped in the comment and in the signature. But where the comment also documents `argv`, `argv[]` stays a member of it.
+Empty square brackets that end an otherwise plain name, as in `argv[]` or `grid[][]`, are a mark, which is dropped in the comment and in the signature. But where the comment also documents that name with fewer, such as `argv`, then `argv[]` stays a member of it.
 
 ### Optional parameters and defaults
 
@@ -186,6 +188,7 @@ New lines have the comment's gutter, margin and line ends, and no trailing white
 - Blank lines between entries stay, even beside one that's removed, and a new entry gets none. An emptied section takes the blank line above it, or else the one below.
 - A name that goes first is put above the first entry that stays in the first section for parameters, or else where the first one was.
 - A new list copies the tag, field or heading that it goes above, or else the last one: its `@` or `\`, its indentation and that of its text, its underline's character, or its number of `#`. Under `#` it has `*` bullets.
+- In a comment that has only rulers, a new list goes below the first that has a line to itself, behind the comment's own gutter.
 - A heading for parameters that has no entry is filled, unless that would change how its text reads. So `Args:` over `None` stays, and the comment gets a second list.
 - If the result would be misread, blank lines are put between lines that have newly come together, first above loose text and then everywhere. That keeps the blank line of an emptied section between two paragraphs. If the margin would be lost, the opening line's text moves down a line.
 
@@ -199,12 +202,16 @@ New lines have the comment's gutter, margin and line ends, and no trailing white
 | `:unwritable_name` | A new or renamed name wouldn't read back, as `@class` wouldn't. |
 | `:breaks_rule` | The result would draw a complaint, or something in it would read differently. |
 
-These are the known ways to get `:breaks_rule`:
-- New lines or other entries would fall in a fence that's never closed.
-- The comment mixes conventions, and the other one would win. That's refused however ordinary the comment is. So `Note: text` in the prose would become a section if the only tags or fields were removed.
+An ordinary comment can get `:breaks_rule` in these ways:
+- The comment mixes conventions, and the other one would win. So `Note: text` in the prose would become a section if the only tags or fields were removed.
 - The details below a removed `@param` would become a part of another tag, such as a `@return` above it.
-- A paragraph such as `Note: text` would pass for a parameter, once the bullets above it are gone. Or a bullet would come to open a list whose other entries have none.
-- A line of dashes in the text would become the comment's first or last, and so a ruler. Or a ruler would come to underline a known title.
+- A paragraph such as `Note: text` would pass for a parameter, once the bullets above it are gone.
+- A line of dashes in the text would become the comment's first or last, and so a ruler.
+
+These are the other known ways:
+- New lines or other entries would fall in a fence that's never closed.
+- A bullet would come to open a list whose other entries have none.
+- A ruler would come to underline a known title.
 - An unknown Doxygen command, such as `\custom`, would become text without the `\param` above it.
 - Prose would run on from an example that's neither marked nor indented, once the section between them is gone.
 - A stray `:type x:` would displace the type of an entry that's renamed to `x`.
@@ -238,7 +245,7 @@ A correct comment can still be misread in these ways, and may then draw a compla
 | With no blank line above it, an example or a group's `@{` is a part of the `@param` above, and is moved or removed with it. | A blank line |
 | If a tag or a field opens bare text or a docstring, and the only lines below are indented under it, they set the margin. So its later paragraphs aren't its own. | Begin with a line break |
 | `{@code "{"}`, or a `<pre>` in a sentence, hides the tags down to a later `}` or `</pre>`. | Backticks |
-| A Unicode space doesn't indent an item, or end a tag that isn't a parameter's. | A plain space |
+| A Unicode space doesn't indent a line. It and `：` are ordinary characters in a heading, a type's notes and any entry that isn't a parameter's, so `@return` with such a space after it is no tag. | A plain space or colon |
 
 These draw no complaint:
 - The backslash of a docstring that opens with `"""\` is in its summary.
