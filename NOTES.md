@@ -11,7 +11,7 @@
 8. A repair loses nothing. Apart from renamed names and their mentions, whether such a mention passes for an error's type, emptied or filled headings, and a stray type that gets its parameter, every entry, example and stretch of prose reads as before, or is handed back as it was written.
 9. A repair's edits make its text. They're in order, never overlap, and touch no line that needn't change.
 10. A repair is refused only if an entry would be split or change section, a name wouldn't read back, it could break rule 12, or rule 7 or 8 would be broken. An ordinary comment meets the last only in the four ways that README.md lists for one.
-11. After a rename, my prose has no mention of the old name. A repair changes no other word of my prose, and none of an example's code.
+11. After a rename, my prose has no mention of the old name, and no other word of it changes in any repair. A rename never reaches an example's code.
 12. A repair never writes outside my comment's delimiters.
 13. Moving or removing a `@param` leaves the details below it, and my rulers, in place.
 
