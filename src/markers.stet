@@ -73,8 +73,8 @@ fn find_all<M: Marker + Copy>(comment: Comment, code_map: CodeMap) -> List<M> {
   for index, line in comment.lines {
     invariant every marker in found { marker.line_index() < index }
 
-    is_code = code_map.is_code[index] or code_map.is_under_example[index]
-    if is_code or line.indent >= margin + nesting_indent { continue }
+    if line.is_blank() or line.indent >= margin + nesting_indent { continue }
+    if code_map.is_code[index] or code_map.is_under_example[index] { continue }
     found.push(M.on_line(comment, index, found.last()) else continue)
     margin = line.indent
   }

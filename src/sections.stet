@@ -156,10 +156,10 @@ fn read_item(comment: Comment, heading: Heading, item: Fragment) -> Entry? {
   claim if result is some(read) { read.content == item }
 
   blank = blank_entry(heading, item)
-  text = without_bullet(blank.role, item)
   is_numpy = heading.form is :underlined and not has_bullet(heading.role, item.text)
+  if heading.lists_parameters() { return read_parameter(comment, blank, is_numpy) }
+  text = without_bullet(blank.role, item)
   match blank.role {
-    :parameter | :keyword => read_parameter(comment, blank, is_numpy)
     :returned | :yielded => read_result(comment, blank, text, is_numpy)
     :error => read_error(blank, text)
     :reference => links.read_targets(blank, text, needs_separator: true)
